@@ -1,0 +1,137 @@
+// The quoting styles: which characters each can hold, and how it writes and reads one of them.
+
+// A string may change its style only for another of the same family, since whatever reads the text
+// around it has to understand the new quotes.
+pub type Family = config | shell
+
+pub table Style | quote: Char | family: Family | title: Str {
+  json          | '"'         | :config        | "JSON string"
+  yaml_single   | '\''        | :config        | "YAML single quotes"
+  shell_single  | '\''        | :shell         | "shell single quotes"
+  shell_double  | '"'         | :shell         | "shell double quotes"
+  shell_spliced | '\''        | :shell         | `shell single quotes with '\''`
+}
+
+// What a reader finds at one place in a quoted string.
+pub type Token =
+  | char(value: Char, size: Size)
+  | continuation  // A backslash and a line break, which stand for nothing.
+  | closing_quote
+  | invalid
+
+// The characters that JSON or YAML forbids, or that YAML reads as a line break.
+fn is_control(char: Char) -> Bool {
+  Int(char) is 0..=0x1f | 0x7f..=0x9f | 0x2028 | 0x2029 | 0xfeff | 0xfffe | 0xffff
+}
+
+// The characters that a backslash escapes in the shell's double quotes.
+pub fn is_shell_special(char: Char) -> Bool { char is '"' | '\\' | '$' | '`' }
+
+pub fn Style.can_hold(self, char: Char) -> Bool {
+  match self {
+    :json => true
+    :yaml_single => char == '\t' or not is_control(char)
+    :shell_single => char != '\'' and char != '\0'
+    :shell_double | :shell_spliced => char != '\0'
+  }
+}
+
+// Returns how a newly typed character is written between this style's quotes.
+pub fn Style.spell(self, char: Char) -> List<Char> {
+  match self {
+    :json => spell_json(char)
+    :yaml_single => if char == '\'' { ['\'', '\''] } else { [char] }
+    :shell_single => [char]
+    :shell_double => if is_shell_special(char) { ['\\', char] } else { [char] }
+    :shell_spliced => if char == '\'' { ['\'', '\\', '\'', '\''] } else { [char] }
+  }
+}
+
+fn spell_json(char: Char) -> List<Char> {
+  code = Int(char)
+  match char {
+    '"' | '\\' => ['\\', char]
+    '\n' => ['\\', 'n']
+    '\r' => ['\\', 'r']
+    '\t' => ['\\', 't']
+    _ if is_control(char) => [
+      '\\',
+      'u',
+      hex_digit(code / 4096),
+      hex_digit(code / 256 % 16),
+      hex_digit(code / 16 % 16),
+      hex_digit(code % 16),
+    ]
+    else => [char]
+  }
+}
+
+fn hex_digit(value: Int) -> Char {
+  require 0 <= value < 16
+
+  Char(if value < 10 { '0' + u8(value) } else { 'a' + u8(value - 10) })
+}
+
+// Reads the token that starts at `at`, in any of the spellings that the style allows.
+pub fn Style.token_at(self, source: [Char], at: Size) -> Token {
+  require at < source.size
+  claim if result is :char(char, size) { 1 <= size <= source.size - at and @can_hold(char) }
+  claim if result is :continuation { at + 2 <= source.size }
+  claim if result is :closing_quote { source[at] == @quote }
+
+  match (self, source[at..]) {
+    (:json, ['\\', 'u', ..]) => unicode_escape_at(source, at)
+    (:json, ['\\', letter, ..]) => if json_escape(letter) is some(char) {
+      :char(char, 2)
+    } else {
+      :invalid
+    }
+    (:json, [char, ..]) if char < ' ' => :invalid
+    (:yaml_single, ['\'', '\'', ..]) => :char('\'', 2)
+    (:shell_double, ['\\', '\n', ..]) => :continuation
+    (:shell_double, ['\\', char, ..]) if is_shell_special(char) => :char(char, 2)
+    (:shell_spliced, ['\'', '\\', '\'', '\'', ..]) => :char('\'', 4)
+    (:shell_spliced, ['\'', '"', '\'', '"', '\'', ..]) => :char('\'', 5)
+    _ if source[at] == @quote => :closing_quote
+    _ if @can_hold(source[at]) => :char(source[at], 1)
+    else => :invalid
+  }
+}
+
+table json_escape(letter: Char) -> Char? {
+  '"' or '\\' or '/' => letter
+  'b'                => '\x08'
+  'f'                => '\x0c'
+  'n'                => '\n'
+  'r'                => '\r'
+  't'                => '\t'
+  else               => none
+}
+
+// Reads \uXXXX, or two of those that are a surrogate pair. Half of a pair isn't a character.
+fn unicode_escape_at(source: [Char], at: Size) -> Token {
+  first = code_unit_at(source, at) else return :invalid
+  if Char.of(u32(first)) is some(char) { return :char(char, 6) }
+
+  second = code_unit_at(source, at + 6) else return :invalid
+  if not (0xd800 <= first < 0xdc00 and 0xdc00 <= second < 0xe000) { return :invalid }
+  char = Char.of(u32(0x10000 + (first - 0xd800) * 0x400 + second - 0xdc00))
+    else panic("a surrogate pair is always a character")
+  :char(char, 12)
+}
+
+fn code_unit_at(source: [Char], at: Size) -> Int? {
+  claim if result is some(code) { 0 <= code <= 0xffff and at + 6 <= source.size }
+
+  ['\\', 'u', a, b, c, d, ..] = source[at..] else return none
+  (try a.to_digit(16)) * 4096
+    + (try b.to_digit(16)) * 256
+    + (try c.to_digit(16)) * 16
+    + (try d.to_digit(16))
+}
+
+// A character that was written reads back as itself, whatever stands before and after it.
+pub proof fn spelling_reads_back(style: Style, char: Char, source: [Char], at: Size, end: Size) {
+  require style.can_hold(char), at <= end <= source.size, source[at..end] == style.spell(char)
+  claim at < end and style.token_at(source, at) == :char(char, end - at)
+}
