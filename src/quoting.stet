@@ -75,6 +75,7 @@ fn hex_digit(value: Int) -> Char {
 // Reads the token that starts at `at`, in any of the spellings that the style allows.
 pub fn Style.token_at(self, source: [Char], at: Size) -> Token {
   require at < source.size
+  claim never panics
   claim if result is :char(char, size) { 1 <= size <= source.size - at and @can_hold(char) }
   claim if result is :continuation { at + 2 <= source.size }
   claim if result is :closing_quote { source[at] == @quote }

@@ -1,0 +1,94 @@
+// Decodes a quoted string, and remembers where each of its characters came from.
+import ./quoting { Style }
+
+// No real list is longer than this, though one in a proof can be.
+const max_list_size = 1 << 48
+
+// The positions from `start` up to, but not including, `end`.
+pub data Span { start: Size, end: Size }
+
+// Where a string's opening quote is, and how to read what follows it.
+pub data Opening { style: Style, at: Size }
+
+pub data Literal {
+  opening: Opening,
+  closing_at: Size,
+  text: List<Char>,
+  // Where the source spells each character of `text`. A line continuation leaves a gap.
+  spans: List<Span>,
+}
+
+pub type Unreadable = unclosed | invalid(at: Size)
+
+// What the rest of a string stands for, from `at` to its closing quote.
+pub spec fn decoded(style: Style, source: [Char], at: Int) -> [Char]? {
+  decreases source.size - at
+
+  if not (0 <= at < source.size <= max_list_size) { return none }
+  match style.token_at(source, at) {
+    :char(char, size) => [char] + try decoded(style, source, at + size)
+    :continuation => decoded(style, source, at + 2)
+    :closing_quote => []
+    :invalid => none
+  }
+}
+
+pub spec fn Literal.is_read_from(self, source: [Char]) -> Bool {
+  @opening.at < @closing_at < source.size
+    and source[@opening.at] == @opening.style.quote
+    and decoded(@opening.style, source, @opening.at + 1) == @text
+    and @spans.size == @text.size
+    and every i, span in @spans { spells(@opening.style, source, span, @text[i]) }
+}
+
+pub spec fn spells(style: Style, source: [Char], span: Span, char: Char) -> Bool {
+  span.start < span.end <= source.size <= max_list_size
+    and style.token_at(source, span.start) == :char(char, span.end - span.start)
+}
+
+pub fn decode(source: [Char], opening: Opening) -> Literal {
+  claim if succeeds { result.opening == opening and result.is_read_from(source) }
+  claim succeeds
+    == (source.get(opening.at) == opening.style.quote
+      and decoded(opening.style, source, opening.at + 1) is not none)
+
+  style = opening.style
+  if source.get(opening.at) != style.quote { fail Unreadable.invalid(opening.at) }
+
+  var text = List<Char>(), spans = List<Span>(), at = opening.at + 1
+  while at < source.size {
+    invariant match decoded(style, source, at) {
+      some(rest) => decoded(style, source, opening.at + 1) == text + rest
+      none => decoded(style, source, opening.at + 1) is none
+    }
+
+    invariant spans.size == text.size
+    invariant every i, span in spans { spells(style, source, span, text[i]) }
+
+    match style.token_at(source, at) {
+      :char(char, size) => {
+        text.push(char)
+        spans.push(Span { start: at, end: at + size })
+        at += size
+      }
+      :continuation => at += 2
+      :closing_quote => return Literal { opening, closing_at: at, text, spans }
+      :invalid => fail Unreadable.invalid(at)
+    }
+  }
+
+  fail Unreadable.unclosed
+}
+
+// Returns the place in the source that matches a caret in the text.
+pub fn Literal.outer_position(self, caret: Size) -> Size {
+  require caret <= @spans.size
+
+  if caret == @spans.size { @closing_at } else { @spans[caret].start }
+}
+
+// Returns the place in the text that matches a caret in the source. A caret in the middle of an
+// escape is on the character that it spells.
+pub fn Literal.inner_position(self, caret: Size) -> Size {
+  @spans.partition_point(span => span.end <= caret)
+}
