@@ -37,7 +37,9 @@ pub spec fn Literal.is_read_from(self, source: [Char]) -> Bool {
   @opening.at < @closing_at < source.size
     and source[@opening.at] == @opening.style.quote
     and decoded(@opening.style, source, @opening.at + 1) == @text
+    and source[@closing_at] == @opening.style.quote
     and @spans.size == @text.size
+    and (every i, span in @spans { decoded(@opening.style, source, span.start) == @text[i..] })
     and every i, span in @spans { spells(@opening.style, source, span, @text[i]) }
 }
 
@@ -63,6 +65,10 @@ pub fn decode(source: [Char], opening: Opening) -> Literal {
     }
 
     invariant spans.size == text.size
+    invariant if decoded(style, source, at) is some(rest) {
+      every i, span in spans { decoded(style, source, span.start) == text[i..] + rest }
+    }
+
     invariant every i, span in spans { spells(style, source, span, text[i]) }
 
     match style.token_at(source, at) {
@@ -80,11 +86,30 @@ pub fn decode(source: [Char], opening: Opening) -> Literal {
   fail Unreadable.unclosed
 }
 
+// The outer caret is at the start of the spelling of the inner caret's character. If the inner one
+// is at the end of the text, the outer one is on the closing quote.
+pub spec fn Literal.carets_match(self, source: [Char], outer: Int, inner: Int) -> Bool {
+  if inner == @text.size {
+    return outer == @closing_at and source.get(outer) == @opening.style.quote
+  }
+
+  0 <= inner < min(@text.size, @spans.size)
+    and outer == @spans[inner].start
+    and spells(@opening.style, source, @spans[inner], @text[inner])
+    and decoded(@opening.style, source, outer) == @text[inner..]
+}
+
 // Returns the place in the source that matches a caret in the text.
 pub fn Literal.outer_position(self, caret: Size) -> Size {
   require caret <= @spans.size
 
   if caret == @spans.size { @closing_at } else { @spans[caret].start }
+}
+
+// Returns the stretch of the source that spells a stretch of the text.
+pub fn Literal.outer_span(self, span: Span) -> Span {
+  start = @outer_position(span.start)
+  Span { start, end: if span.end == span.start { start } else { @spans[span.end - 1].end } }
 }
 
 // Returns the place in the text that matches a caret in the source. A caret in the middle of an

@@ -1,0 +1,123 @@
+// A file, and the strings that are open in it, each inside the one before.
+//
+// Depth 0 is the file, and depth 1 is the decoded text of the outermost open string. An edit is
+// escaped outward one layer at a time. Every layer is then decoded afresh from the new file, and
+// the edit is accepted only if each gives the text that was meant.
+import ./literal { Literal, Opening, Span }
+import ./patch { Splice }
+
+pub type Document { pub readonly file: List<Char>, pub readonly layers: List<Literal> }
+  // Each layer is what the one around it decodes to.
+  claim every depth, layer in @layers {
+    layer.is_read_from(if depth == 0 { @file } else { @layers[depth - 1].text })
+  }
+
+pub type Refusal = cannot_hold(depth: Size, char: Char) | would_read_differently
+
+pub fn Document.new(take file: List<Char>) -> Document { Document { file, layers: [] } }
+
+pub fn Document.depth(self) -> Size { @layers.size }
+
+pub fn Document.text_at(self, depth: Size) -> [Char] {
+  require depth <= @layers.size
+
+  if depth == 0 { @file } else { @layers[depth - 1].text }
+}
+
+// The innermost text, which is the one that's being edited.
+pub fn Document.text(self) -> [Char] { @text_at(@layers.size) }
+
+pub fn Document.path(self) -> List<Opening> { @layers.map(layer => layer.opening) }
+
+// Opens a string in the innermost text.
+pub fn Document.enter(edit self, opening: Opening) {
+  claim @file == old @file
+  claim if succeeds {
+    @layers.size == (old @layers).size + 1
+      and @layers[..@layers.size - 1] == old @layers
+      and @layers[@layers.size - 1].opening == opening
+  }
+
+  layer = literal.decode(@text(), opening)
+  @layers.push(layer)
+}
+
+pub fn Document.leave(edit self) {
+  require @layers.size > 0
+  claim @file == old @file
+
+  @layers.truncate(@layers.size - 1)
+}
+
+// Returns the caret at every depth that matches this one in the innermost text.
+pub fn Document.carets(self, caret: Size) -> List<Size> {
+  require caret <= @text().size
+  claim result.size == @layers.size + 1 and result[@layers.size] == caret
+  claim every depth, layer in @layers {
+    layer.carets_match(@text_at(depth), result[depth], result[depth + 1])
+  }
+
+  var carets = List.filled(@layers.size + 1, caret)
+  for depth in reverse 0..@layers.size {
+    carets[depth] = @layers[depth].outer_position(carets[depth + 1])
+  }
+
+  carets
+}
+
+// Returns the document after an edit to its innermost text.
+pub fn Document.edited(self, splice: Splice) -> Document {
+  require splice.span.start <= splice.span.end <= @text().size
+  claim if succeeds { result.text() == patch.spliced(@text(), splice) }
+  claim if succeeds { result.path() == @path() }
+
+  @rewritten(@layers.size, [splice])
+}
+
+// Patches the text at one depth. The result has only the layers down to that depth.
+fn Document.rewritten(self, depth: Size, splices: [Splice]) -> Document fails Refusal {
+  require depth <= @layers.size
+  claim if succeeds {
+    result.layers.size == depth and result.text() == patch.apply(@text_at(depth), splices)
+  }
+
+  claim if succeeds {
+    every i in 0..depth { result.layers[i].opening == @layers[i].opening }
+  }
+
+  wanted = patch.apply(@text_at(depth), splices)
+  if depth == 0 { return Document.new(wanted) }
+
+  var next = @rewritten(depth - 1, @escaped(depth, splices))
+  next.reenter(@layers[depth - 1].opening, wanted)
+  next
+}
+
+// Opens a string again after a change, and checks that it holds what it should.
+fn Document.reenter(edit self, opening: Opening, wanted: [Char]) {
+  @enter(opening) catch _ { fail Refusal.would_read_differently }
+  if @text() != wanted { fail Refusal.would_read_differently }
+}
+
+// Turns a patch of one layer's text into a patch of the text around it.
+fn Document.escaped(self, depth: Size, splices: [Splice]) -> List<Splice> {
+  require 1 <= depth <= @layers.size
+
+  layer = @layers[depth - 1]
+  style = layer.opening.style
+  var outer = List<Splice>()
+  for splice in splices {
+    if splice.text.first_where(char => not style.can_hold(char)) is some(refused) {
+      fail Refusal.cannot_hold(depth, refused)
+    }
+
+    spelled = Splice {
+      span: layer.outer_span(splice.span),
+      text: splice.text.flat_map(char => style.spell(char)),
+    }
+
+    patch.add(edit outer, spelled)
+  }
+
+  outer
+}

@@ -1,0 +1,75 @@
+import ./chars
+import ./quoting { Style }
+import ./samples { awkward, file_of, opened, splice }
+
+const setting = `{0: "sh -c \"echo 'caf\u00E9 \/x'\""}`
+const three_layers: List<Style> = [:json, :shell_double, :shell_single]
+
+test "typing three layers deep puts back every escape, and respells nothing else" {
+  before = opened(setting, three_layers)
+  expect chars.to_text(before.text()) == "café /x"
+
+  after = before.edited(splice(4, 5, `"$\`))
+  expect chars.to_text(after.text()) == `café"$\/x`
+  expect file_of(after) == `{0: "sh -c \"echo 'caf\u00E9\\\"\\$\\\\\/x'\""}`
+}
+
+test "deleting a character deletes its whole escape" {
+  expect file_of(opened(setting, three_layers).edited(splice(3, 4, "")))
+    == `{0: "sh -c \"echo 'caf \/x'\""}`
+}
+
+test "a line continuation beside the edit stays" {
+  before = opened("\"a\\\nb\"", [:shell_double])
+  expect file_of(before.edited(splice(0, 1, ""))) == "\"\\\nb\""
+  expect file_of(before.edited(splice(1, 2, "c"))) == "\"a\\\nc\""
+}
+
+test "the caret has a place at every depth" {
+  sample = opened(setting, three_layers)
+  expect sample.carets(0) == [19, 13, 6, 0]
+  expect sample.carets(7) == [32, 20, 13, 7]
+}
+
+test "a refusal names the layer that can't hold the character" {
+  expect opened(setting, three_layers).edited(splice(0, 0, "it's")) fails Refusal.cannot_hold(
+    3,
+    '\'',
+  )
+  expect opened(`'echo "a"'`, [:yaml_single, :shell_double])
+    .edited(splice(0, 0, "\n")) fails Refusal.cannot_hold(1, '\n')
+}
+
+// The plain way to write a file: quote the whole text again at each layer.
+fn quoted_whole(text: [Char], styles: [Style]) -> List<Char>? {
+  var quoted = copy text
+  for style in reverse styles {
+    if not quoted.all(char => style.can_hold(char)) { return none }
+    quoted = [style.quote] + quoted.flat_map(char => style.spell(char)) + [style.quote]
+  }
+
+  quoted
+}
+
+test "edits give the same file as quoting the whole text again" (
+  any_styles: List<Style>,
+  edits: List<(u8, u8, List<u8>)>,
+) {
+  styles = any_styles.first_items(4)
+  var current = opened(chars.to_text(quoted_whole([], styles) else return), styles)
+  for (from, count, picks) in edits {
+    text = copy current.text()
+    start = from % (text.size + 1)
+    end = min(start + count % 3, text.size)
+    change = Splice { span: Span { start, end }, text: awkward(picks) }
+    match quoted_whole(text[..start] + change.text + text[end..], styles) {
+      some(file) => {
+        current = current.edited(change)
+        expect current.file == file
+      }
+      none => {
+        expect current.edited(change) fails Refusal.cannot_hold(_, _)
+      }
+    }
+  }
+}

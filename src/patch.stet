@@ -1,0 +1,51 @@
+// Changes to a text. A patch is a list of splices, in order, with unchanged text between them.
+import ./literal { Span }
+
+// Replaces the characters in `span` with `text`.
+pub data Splice { span: Span, text: List<Char> }
+
+pub fn insertion(at: Size, take text: List<Char>) -> Splice {
+  Splice { span: Span { start: at, end: at }, text }
+}
+
+// Adds a splice to the end of a patch, and joins it to the last one if they touch.
+pub fn add(edit splices: List<Splice>, take splice: Splice) {
+  if edit splices.last() is some(last) and last.span.end == splice.span.start {
+    last.span.end = splice.span.end
+    last.text.extend(splice.text)
+  } else {
+    splices.push(splice)
+  }
+}
+
+pub spec fn spliced(text: [Char], splice: Splice) -> [Char] {
+  text[..splice.span.start] + splice.text + text[splice.span.end..]
+}
+
+pub fn apply(text: [Char], splices: [Splice]) -> List<Char> {
+  claim if splices is [only] { result == spliced(text, only) }
+
+  var patched = List<Char>(), done: Size = 0
+  for index, splice in splices {
+    invariant if index == 0 { patched.is_empty() and done == 0 }
+    invariant if index == 1 {
+      patched == text[..splices[0].span.start] + splices[0].text and done == splices[0].span.end
+    }
+
+    patched.extend(text[done..splice.span.start])
+    patched.extend(splice.text)
+    done = splice.span.end
+  }
+
+  patched.extend(text[done..])
+  patched
+}
+
+test "splices that touch are joined, and all are applied" {
+  var splices = List<Splice>()
+  add(edit splices, insertion(1, ['x']))
+  add(edit splices, Splice { span: Span { start: 1, end: 2 }, text: ['y'] })
+  add(edit splices, Splice { span: Span { start: 3, end: 4 }, text: [] })
+  expect splices.size == 2
+  expect apply("abcde".char_list(), splices) == "axyce".char_list()
+}
