@@ -5,6 +5,7 @@
 // the edit is accepted only if each gives the text that was meant.
 import ./literal { Literal, Opening, Span }
 import ./patch { Splice }
+import ./shell
 
 pub type Document { pub readonly file: List<Char>, pub readonly layers: List<Literal> }
   // Each layer is what the one around it decodes to.
@@ -12,7 +13,10 @@ pub type Document { pub readonly file: List<Char>, pub readonly layers: List<Lit
     layer.is_read_from(if depth == 0 { @file } else { @layers[depth - 1].text })
   }
 
-pub type Refusal = cannot_hold(depth: Size, char: Char) | would_read_differently
+pub type Refusal =
+  | cannot_hold(depth: Size, char: Char)
+  | inside_expansion(depth: Size)
+  | would_read_differently
 
 pub fn Document.new(take file: List<Char>) -> Document { Document { file, layers: [] } }
 
@@ -39,6 +43,7 @@ pub fn Document.enter(edit self, opening: Opening) {
   }
 
   layer = literal.decode(@text(), opening)
+  if not shell.is_whole(layer, @text()) { fail literal.Unreadable.ends_in_expansion }
   @layers.push(layer)
 }
 
@@ -105,6 +110,8 @@ fn Document.escaped(self, depth: Size, splices: [Splice]) -> List<Splice> {
 
   layer = @layers[depth - 1]
   style = layer.opening.style
+  source = @text_at(depth - 1)
+  expansions = shell.expansions(layer, source)
   var outer = List<Splice>()
   for splice in splices {
     if splice.text.first_where(char => not style.can_hold(char)) is some(refused) {
@@ -114,6 +121,16 @@ fn Document.escaped(self, depth: Size, splices: [Splice]) -> List<Splice> {
     spelled = Splice {
       span: layer.outer_span(splice.span),
       text: splice.text.flat_map(char => style.spell(char)),
+    }
+
+    if [spelled.span.start, spelled.span.end].any(
+      at => shell.expansion_around(expansions, at) is not none
+    ) {
+      fail Refusal.inside_expansion(depth)
+    }
+
+    if shell.separator(layer, source, expansions, splice.span.start, spelled) is some(separator) {
+      patch.add(edit outer, separator)
     }
 
     patch.add(edit outer, spelled)

@@ -14,11 +14,11 @@ pub data Literal {
   opening: Opening,
   closing_at: Size,
   text: List<Char>,
-  // Where the source spells each character of `text`. A line continuation leaves a gap.
+  // Where the source spells each character of `text`. A filler leaves a gap.
   spans: List<Span>,
 }
 
-pub type Unreadable = unclosed | invalid(at: Size)
+pub type Unreadable = unclosed | invalid(at: Size) | ends_in_expansion
 
 // What the rest of a string stands for, from `at` to its closing quote.
 pub spec fn decoded(style: Style, source: [Char], at: Int) -> [Char]? {
@@ -27,7 +27,7 @@ pub spec fn decoded(style: Style, source: [Char], at: Int) -> [Char]? {
   if not (0 <= at < source.size <= max_list_size) { return none }
   match style.token_at(source, at) {
     :char(char, size) => [char] + try decoded(style, source, at + size)
-    :continuation => decoded(style, source, at + 2)
+    :filler => decoded(style, source, at + 2)
     :closing_quote => []
     :invalid => none
   }
@@ -77,7 +77,7 @@ pub fn decode(source: [Char], opening: Opening) -> Literal {
         spans.push(Span { start: at, end: at + size })
         at += size
       }
-      :continuation => at += 2
+      :filler => at += 2
       :closing_quote => return Literal { opening, closing_at: at, text, spans }
       :invalid => fail Unreadable.invalid(at)
     }

@@ -15,7 +15,7 @@ pub table Style | quote: Char | family: Family | title: Str {
 // What a reader finds at one place in a quoted string.
 pub type Token =
   | char(value: Char, size: Size)
-  | continuation  // A backslash and a line break, which stand for nothing.
+  | filler  // Two characters that stand for nothing: a line continuation, or the shell's "".
   | closing_quote
   | invalid
 
@@ -77,7 +77,7 @@ pub fn Style.token_at(self, source: [Char], at: Size) -> Token {
   require at < source.size
   claim never panics
   claim if result is :char(char, size) { 1 <= size <= source.size - at and @can_hold(char) }
-  claim if result is :continuation { at + 2 <= source.size }
+  claim if result is :filler { at + 2 <= source.size }
   claim if result is :closing_quote { source[at] == @quote }
 
   match (self, source[at..]) {
@@ -89,7 +89,7 @@ pub fn Style.token_at(self, source: [Char], at: Size) -> Token {
     }
     (:json, [char, ..]) if char < ' ' => :invalid
     (:yaml_single, ['\'', '\'', ..]) => :char('\'', 2)
-    (:shell_double, ['\\', '\n', ..]) => :continuation
+    (:shell_double, ['\\', '\n', ..] | ['"', '"', ..]) => :filler
     (:shell_double, ['\\', char, ..]) if is_shell_special(char) => :char(char, 2)
     (:shell_spliced, ['\'', '\\', '\'', '\'', ..]) => :char('\'', 4)
     (:shell_spliced, ['\'', '"', '\'', '"', '\'', ..]) => :char('\'', 5)

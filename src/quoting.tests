@@ -27,7 +27,8 @@ test "spellings that the editor never writes are read too" {
   expect first_token(:json, `\ud83d\uDC33`) == :char('🐳', 12)
   expect first_token(:shell_spliced, `'"'"'`) == :char('\'', 5)
   expect first_token(:shell_double, `\n`) == :char('\\', 1)
-  expect first_token(:shell_double, "\\\n") == :continuation
+  expect first_token(:shell_double, "\\\n") == :filler
+  expect first_token(:shell_double, `""`) == :filler
 }
 
 test "JSON's bad escapes and raw control characters are invalid" {

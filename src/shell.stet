@@ -1,0 +1,145 @@
+// The parts of the shell's quoting that depend on a character's neighbors.
+//
+// In double quotes, the shell expands $NAME, ${…}, $(…) and `…`. The editor leaves those as they
+// are written, and sees to it that an edit never starts one, lengthens one or cuts into one.
+import ./literal { Literal, Span }
+import ./patch { Splice }
+import ./quoting
+
+table closer(opener: Char) -> Char {
+  '('  => ')'
+  '{'  => '}'
+  '['  => ']'
+  else => opener
+}
+
+fn is_name_char(char: Char) -> Bool { char is 'a'..='z' | 'A'..='Z' | '0'..='9' | '_' }
+fn starts_name(char: Char) -> Bool { is_name_char(char) and not char.is_digit() }
+fn is_bracket(char: Char) -> Bool { char is '(' | '{' | '[' }
+
+fn expands_after_dollar(char: Char) -> Bool {
+  is_name_char(char) or is_bracket(char) or char is '@' | '*' | '#' | '?' | '-' | '$' | '!'
+}
+
+// Skips line continuations, which the shell removes before it looks for expansions.
+fn skip_continuations(source: [Char], from: Size) -> Size {
+  var at = from
+  while source[at..] is ['\\', '\n', ..] { at += 2 }
+  at
+}
+
+// Finds what closes the quote or bracket at `opener_at`, looking past any that are nested in it.
+pub fn closing_position(source: [Char], opener_at: Size) -> Size? {
+  var awaited: List<Char> = [closer(source[opener_at])], at = opener_at + 1
+  while at < source.size {
+    char = source[at]
+    innermost = awaited[awaited.size - 1]
+    match (innermost, char) {
+      ('"', '"') if source.get(at + 1) == '"' => at += 1
+      _ if char == innermost => {
+        awaited.truncate(awaited.size - 1)
+        if awaited.is_empty() { return at }
+      }
+      ('\'', _) => {}
+      (_, '\\') => at += 1
+      ('`', _) => {}
+      (_, '"' | '`') | (')', '(' | '\'') | (']', '[') => awaited.push(closer(char))
+      (_, '$') => {
+        next_at = skip_continuations(source, at + 1)
+        next = try source.get(next_at)
+        if is_bracket(next) { awaited.push(closer(next)) }
+        if is_bracket(next) or next == '$' { at = next_at }
+      }
+      else => {}
+    }
+
+    at += 1
+  }
+
+  none
+}
+
+// Returns false for a string such as "$(cat "a")", which goes on past the quote where it seems to
+// end.
+pub fn is_whole(layer: Literal, source: [Char]) -> Bool {
+  layer.opening.style != :shell_double
+    or closing_position(source, layer.opening.at) == layer.closing_at
+}
+
+// Returns where the source has each of a whole string's expansions, in order.
+pub fn expansions(layer: Literal, source: [Char]) -> List<Span> {
+  var found = List<Span>()
+  if layer.opening.style != :shell_double { return found }
+
+  for span in layer.spans {
+    if found.last() is some(previous) and span.start < previous.end { continue }
+    if expansion_end(source, span.start) is some(end) {
+      found.push(Span { start: span.start, end })
+    }
+  }
+
+  found
+}
+
+fn expansion_end(source: [Char], start: Size) -> Size? {
+  if source[start] == '`' { return nested_end(source, start) }
+  if source[start] != '$' { return none }
+
+  var last = skip_continuations(source, start + 1)
+  if not expands_after_dollar(source[last]) { return none }
+  if is_bracket(source[last]) { return nested_end(source, last) }
+  if starts_name(source[last]) {
+    while is_name_char(source[skip_continuations(source, last + 1)]) {
+      last = skip_continuations(source, last + 1)
+    }
+  }
+
+  last + 1
+}
+
+fn nested_end(source: [Char], opener_at: Size) -> Size {
+  (closing_position(source, opener_at) else panic("a whole string closes all that it opens")) + 1
+}
+
+// Returns the expansion that has characters on both sides of this position.
+pub fn expansion_around(found: [Span], at: Size) -> Span? {
+  next = try found.get(found.partition_point(span => span.end <= at))
+  if next.start < at { next } else { none }
+}
+
+// Returns what has to be inserted so that the character before an edit doesn't combine with its new
+// neighbor. `start` is where the edit begins in the text, and `spelled` is the edit to the source.
+pub fn separator(
+  layer: Literal,
+  source: [Char],
+  found: [Span],
+  start: Size,
+  spelled: Splice,
+) -> Splice? {
+  if layer.opening.style != :shell_double or start == 0 { return none }
+
+  before = layer.spans[start - 1]
+  if skip_continuations(source, before.end) != spelled.span.start { return none }
+
+  adjacent = spelled.text.first() else source[spelled.span.end]
+  next = spelled.text.first() else source[skip_continuations(source, spelled.span.end)]
+  if expansion_around(found, before.start) is some(expansion) {
+    is_name = source[expansion.start] == '$'
+      and starts_name(source[skip_continuations(source, expansion.start + 1)])
+
+    // Writing ${NAME} would end the name too, but would change the decoded text.
+    return if is_name and is_name_char(next) {
+      patch.insertion(before.end, ['"', '"'])
+    } else {
+      none
+    }
+  }
+
+  combines = match source[before.start..before.end] {
+    ['\\'] => quoting.is_shell_special(adjacent) or adjacent == '\n'
+    ['$'] => expands_after_dollar(next)
+    else => false
+  }
+
+  if combines { patch.insertion(before.start, ['\\']) } else { none }
+}

@@ -1,0 +1,99 @@
+import ./chars
+import ./document { Document, Refusal }
+import ./samples { file_of, opened, splice }
+
+fn after_edit(file: Str, start: Size, end: Size, typed: Str) -> Text {
+  file_of(opened(file, [:shell_double]).edited(splice(start, end, typed)))
+}
+
+fn expansions_in(sample: Document) -> List<Text> {
+  expansions(sample.layers[0], sample.file)
+    .map(span => chars.to_text(sample.file[span.start..span.end]))
+}
+
+test "expansions are found, but not escaped or lone dollars" {
+  sample = opened(`"$A_1.\$B $12 $$x ${C:-$D} $(a ')' (b)) $ $"`, [:shell_double])
+  expect expansions_in(sample) == ["$A_1", "$1", "$$", `${C:-$D}`, "$(a ')' (b))"]
+  expect expansions_in(opened("\"`a $b` $\\\nA\\\nB\"\"c\"", [:shell_double]))
+    == ["`a $b`", "$\\\nA\\\nB"]
+}
+
+test "an expansion stays live, and a typed one is plain text" {
+  expect after_edit(`"$A "`, 3, 3, "$(b)") == `"$A \$(b)"`
+}
+
+test "a lone backslash is doubled only when it would become an escape" {
+  expect after_edit(`"\d"`, 1, 1, "x") == `"\xd"`
+  expect after_edit(`"\d"`, 1, 1, "$") == `"\\\$d"`
+  expect after_edit(`"\d"`, 1, 1, "\n") == "\"\\\\\nd\""
+  expect after_edit(`"\d"`, 1, 2, "") == `"\\"`
+}
+
+test "a lone dollar is escaped only when it would start an expansion" {
+  expect after_edit(`"5$"`, 2, 2, " ") == `"5$ "`
+  expect after_edit(`"5$"`, 2, 2, "(reboot)") == `"5\$(reboot)"`
+  expect after_edit(`"$ x"`, 1, 2, "") == `"\$x"`
+}
+
+test "typing after a variable doesn't change its name" {
+  expect after_edit(`"$A"`, 2, 2, "/") == `"$A/"`
+  expect after_edit(`"$A"`, 2, 2, "b") == `"$A""b"`
+  expect after_edit(`"$A b"`, 2, 3, "") == `"$A""b"`
+  expect after_edit(`"$A""b"`, 2, 2, "c") == `"$A""cb"`
+  expect after_edit(`"${A}"`, 4, 4, "b") == `"${A}b"`
+}
+
+test "an expansion can't be cut into, even from a deeper layer" {
+  expect after_edit(`"$(date)"`, 3, 3, "x") fails Refusal.inside_expansion(1)
+  expect after_edit(`"$HOME"`, 0, 1, "") fails Refusal.inside_expansion(1)
+  expect opened(`"echo '$HOME'"`, [:shell_double, :shell_single])
+    .edited(splice(4, 5, "")) fails Refusal.inside_expansion(1)
+}
+
+test "a string whose expansion has quotes of its own isn't opened" {
+  var sample = Document.new(`"$(cat "a")"`.char_list())
+  expect sample.enter(literal.Opening {
+    style: :shell_double,
+    at: 0,
+  }) fails literal.Unreadable.ends_in_expansion
+}
+
+const fragments: List<Text> = [
+  "$",
+  "a",
+  " ",
+  `\d`,
+  `\\`,
+  `\$`,
+  "\\\n",
+  `""`,
+  "$(b)",
+  `${c}`,
+  "`d`",
+  "(",
+  ")",
+  "1",
+]
+
+test "no edit adds or alters an expansion" (
+  body: List<u8>,
+  from: u8,
+  deletes: Bool,
+  typed: List<u8>,
+) {
+  file = "\"{body.map(pick => fragments[pick % fragments.size]).join("")}\""
+  var before = Document.new(file.char_list())
+
+  // The fragments can make a $( that's never closed.
+  before.enter(literal.Opening { style: :shell_double, at: 0 }) catch :ends_in_expansion { return }
+
+  start = from % (before.text().size + 1)
+  end = if deletes and start < before.text().size { start + 1 } else { start }
+  change = Splice {
+    span: Span { start, end },
+    text: samples.awkward(typed).filter(char => char != '\0'),
+  }
+
+  after = before.edited(change) catch :inside_expansion(_) { return }
+  expect expansions_in(after) == expansions_in(before)
+}
