@@ -5,6 +5,7 @@
 // the edit is accepted only if each gives the text that was meant.
 import ./literal { Literal, Opening, Span }
 import ./patch { Splice }
+import ./quoting { Style }
 import ./shell
 
 pub type Document { pub readonly file: List<Char>, pub readonly layers: List<Literal> }
@@ -77,6 +78,46 @@ pub fn Document.edited(self, splice: Splice) -> Document {
   claim if succeeds { result.path() == @path() }
 
   @rewritten(@layers.size, [splice])
+}
+
+// Returns the document with one layer in another style.
+pub fn Document.restyled(self, depth: Size, style: Style) -> Document {
+  require 1 <= depth <= @layers.size
+  claim if succeeds {
+    result.layers.size == @layers.size and result.text() == @text()
+  }
+
+  var next = @rewritten(depth - 1, @requoted(depth, style))
+  for index in depth - 1..@layers.size {
+    invariant next.layers.size == index
+    invariant index < depth or next.text() == @text_at(index)
+
+    layer = @layers[index]
+    opening = if index == depth - 1 { Opening { ..layer.opening, style } } else { layer.opening }
+    next.reenter(opening, layer.text)
+  }
+
+  next
+}
+
+// Returns a patch of the text around a layer that gives it another style. It touches only what the
+// two styles spell differently, so that the outer layers keep their escapes for all the rest.
+fn Document.requoted(self, depth: Size, style: Style) -> List<Splice> {
+  layer = @layers[depth - 1]
+  source = @text_at(depth - 1)
+  var splices = List<Splice>()
+  respell(edit splices, source, Span.of_one(layer.opening.at), [style.quote])
+  for index, char in layer.text {
+    if not style.can_hold(char) { fail Refusal.cannot_hold(depth, char) }
+    respell(edit splices, source, layer.spans[index], style.spell(char))
+  }
+
+  respell(edit splices, source, Span.of_one(layer.closing_at), [style.quote])
+  splices
+}
+
+fn respell(edit splices: List<Splice>, source: [Char], span: Span, take text: List<Char>) {
+  if source[span.start..span.end] != text { patch.add(edit splices, Splice { span, text }) }
 }
 
 // Patches the text at one depth. The result has only the layers down to that depth.

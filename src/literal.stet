@@ -7,6 +7,8 @@ const max_list_size = 1 << 48
 // The positions from `start` up to, but not including, `end`.
 pub data Span { start: Size, end: Size }
 
+pub fn Span.of_one(at: Size) -> Span { Span { start: at, end: at + 1 } }
+
 // Where a string's opening quote is, and how to read what follows it.
 pub data Opening { style: Style, at: Size }
 

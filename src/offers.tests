@@ -1,0 +1,52 @@
+import ./literal
+import ./samples { file_of, opened, splice }
+
+fn offered_files(file: Str, styles: [Style], at: Size, typed: Str) -> List<Text> {
+  for_edit(opened(file, styles), splice(at, at, typed)).map(offer => file_of(offer.outcome.value))
+}
+
+test "an apostrophe in the shell's single quotes has two ways in" {
+  expect offered_files(`'its $5'`, [:shell_single], 2, "'") == [`"it's \$5"`, `'it'\''s $5'`]
+}
+
+test "a line break in YAML's single quotes needs double ones" {
+  expect offered_files(`'a''"b'`, [:yaml_single], 0, "\n") == [`"\na'\"b"`]
+}
+
+test "a switch keeps the outer layer's escapes" {
+  expect offered_files(`"'\u0041\/'"`, [:json, :shell_single], 1, "'")
+    == [`"\"\u0041'\/\""`, `"'\u0041'\\''\/'"`]
+}
+
+test "one paste can need a switch at two layers" {
+  found = for_edit(opened("'a ''b'''", [:yaml_single, :shell_single]), splice(1, 1, "'\n"))
+  expect found.map(offer => file_of(offer.outcome.value)) == [`"a \"b'\n\""`, `"a 'b'\\''\n'"`]
+  expect found[0].switches
+    == [Switch { depth: 2, style: :shell_double }, Switch { depth: 1, style: :json }]
+}
+
+test "a switch that would change the meaning isn't offered" {
+  expect offered_files(`'a'"$b"`, [:shell_single], 0, "'") == [`''\''a'"$b"`]
+  expect offered_files(`"'$A'"`, [:shell_double, :shell_single], 0, "'") == [`"''\\''$A'"`]
+}
+
+test "nothing is offered for a NUL in the shell" {
+  expect offered_files("'a'", [:shell_single], 0, "\0").is_empty()
+}
+
+test "any other text gets in, through any layers" (any_styles: List<Style>, picks: List<u8>) {
+  var current = Document.new([])
+  for style in any_styles.first_items(4) {
+    current =
+      copy for_edit(current, patch.insertion(0, [style.quote, style.quote]))[0].outcome.value
+    current.enter(literal.Opening { style, at: 0 })
+  }
+
+  typed = samples.awkward(picks).filter(char => char != '\0')
+  found = for_edit(current, patch.insertion(0, typed))
+  expect not found.is_empty()
+  for offer in found {
+    styles = offer.outcome.value.path().map(opening => opening.style)
+    expect opened(file_of(offer.outcome.value), styles).text() == typed
+  }
+}
