@@ -1,0 +1,138 @@
+// Finds the string that the caret is in, and guesses its style from what stands around it.
+import ./chars
+import ./literal { Span }
+import ./quoting { Style }
+import ./shell
+
+// `mixed` is for YAML, Dockerfiles and the like, where values and shell commands share a file.
+pub type Syntax = json | shell | mixed
+
+// `span` includes the quotes. `style` is none for bash's $'…', which the editor can't read.
+pub data Found { span: Span, style: Style? }
+
+pub fn file_syntax(name: Str, text: [Char]) -> Syntax {
+  if name.ends_with(".json") or name.ends_with(".jsonc") { return :json }
+  if name.ends_with(".sh") or name.ends_with(".bash") or text is ['#', '!', ..] { return :shell }
+  :mixed
+}
+
+// A string's contents are taken for a command, unless they begin as JSON or YAML does.
+pub fn contents_syntax(text: [Char]) -> Syntax {
+  rest = text[text.find_where(char => not char.is_space()) else text.size..]
+  word = rest[..rest.find_where(char => char.is_space()) else rest.size]
+  if word is ['{' | '[' | '"', ..] or word.last() == ':' { :mixed } else { :shell }
+}
+
+// A caret on either quote counts as in the string.
+pub fn string_at(text: [Char], syntax: Syntax, caret: Size) -> Found? {
+  // Comments are skipped, apart from one that the caret may be in.
+  caret_line = chars.line_start(text, caret)
+  var at: Size = 0
+  while at <= caret and at < text.size {
+    char = text[at]
+    if char is '"' | '\'' and string_from(text, syntax, at) is some(found) {
+      if caret < found.span.end { return found }
+      at = found.span.end
+    } else if at < caret_line and starts_comment(text, at) {
+      at = chars.line_end(text, at)
+    } else {
+      at += if char == '\\' { 2 } else { 1 }
+    }
+  }
+
+  none
+}
+
+fn starts_comment(text: [Char], at: Size) -> Bool {
+  (text[at..] is ['#', ..] | ['/', '/', ..]) and (at == 0 or text[at - 1].is_space())
+}
+
+// Returns the string that the quote at `start` opens. One that's never closed ends with its line.
+fn string_from(text: [Char], syntax: Syntax, start: Size) -> Found? {
+  is_double = text[start] == '"'
+  if syntax == :json and not is_double { return none }
+
+  if syntax != :shell {
+    value_end = if is_double {
+      backslashed_end(text, start)
+    } else {
+      styled_end(text, start, :yaml_single)
+    }
+
+    if syntax == :json or (value_end is some(end) and stands_as_value(text[..start], text[end..])) {
+      return found_from(text, start, value_end, if is_double { :json } else { :yaml_single })
+    }
+  }
+
+  (end, style) = shell_string(text, start)
+
+  // Prose has quotes that open nothing, as in "don't".
+  follows_word = text[..start].last() is some('a'..='z' | 'A'..='Z' | '0'..='9')
+  closes_on_its_line = end is some(position) and not text[start..position].has('\n')
+  if syntax == :mixed and follows_word and not closes_on_its_line { return none }
+  found_from(text, start, end, style)
+}
+
+fn found_from(text: [Char], start: Size, end: Size?, style: Style?) -> Found {
+  Found { span: Span { start, end: end else chars.line_end(text, start) }, style }
+}
+
+fn shell_string(text: [Char], start: Size) -> (Size?, Style?) {
+  if text[start] == '"' {
+    return (shell.closing_position(text, start).map(at => at + 1), :shell_double)
+  }
+
+  if text[..start].last() == '$' { return (backslashed_end(text, start), none) }
+
+  plain_end = styled_end(text, start, :shell_single)
+  spliced_end = styled_end(text, start, :shell_spliced)
+  if spliced_end is none or spliced_end == plain_end {
+    (plain_end, :shell_single)
+  } else {
+    (spliced_end, :shell_spliced)
+  }
+}
+
+// These two look past what's invalid, so that one bad string doesn't hide the ones after it.
+fn styled_end(text: [Char], start: Size, style: Style) -> Size? {
+  var at = start + 1
+  while at < text.size {
+    match style.token_at(text, at) {
+      :closing_quote => return at + 1
+      :char(_, size) => at += size
+      :filler => at += 2
+      :invalid => at += 1
+    }
+  }
+
+  none
+}
+
+fn backslashed_end(text: [Char], start: Size) -> Size? {
+  var at = start + 1
+  while at < text.size {
+    if text[at] == text[start] { return at + 1 }
+    at += if text[at] == '\\' { 2 } else { 1 }
+  }
+
+  none
+}
+
+// Returns whether a string is a whole key or value of a config file, and not a word of a command.
+fn stands_as_value(before: [Char], after: [Char]) -> Bool {
+  next = after.first_where(char => not is_blank(char)) else '\n'
+  ends_line = next is '\n' | '\r' | '#'
+  if not (ends_line or next is ',' | ':' | ']' | '}') { return false }
+
+  last_at = before.find_last_where(char => not is_blank(char)) else return true
+  is_spaced = last_at < before.size - 1
+  match before[..last_at + 1] {
+    [.., '\\', '\n'] | [.., '\\', '\r', '\n'] => false
+    [.., '\n' | '\u{feff}' | '[' | '{' | ','] | [.., '"', ':'] => true
+    [.., ':'] | ['-'] | [.., ' ' | '\n', '-'] => is_spaced
+    [.., ' ', '='] => is_spaced and ends_line
+    else => false
+  }
+}
+
+fn is_blank(char: Char) -> Bool { char is ' ' | '\t' }

@@ -1,0 +1,55 @@
+import ./samples
+
+// In these samples, ^ marks the caret.
+fn found(syntax: Syntax, sample: Str) -> (Text, Style?)? {
+  caret = sample.char_list().find('^') else panic("the sample has no caret")
+  text = sample.replace("^", "").char_list()
+  string = try string_at(text, syntax, caret)
+  (chars.to_text(text[string.span.start..string.span.end]), string.style)
+}
+
+test "a caret is in a string from one quote to the other" {
+  expect found(:json, each(`["a", ^"b\""]`, `["a", "b\^""]`, `["a", "b\"^"]`)) == (`"b\""`, :json)
+  expect found(:json, each(`["a"^, "b"]`, `["a",^ "b"]`, `["a", "b"]^`, "^")) is none
+}
+
+test "values are told from the words of a command" {
+  expect found(:mixed, `CMD ["sh", "^a"]`) == (`"a"`, :json)
+  expect found(:mixed, `{"k":"^a"}`) == (`"a"`, :json)
+  expect found(:mixed, "args:\r\n  - '^it''s' # why\r\n") == ("'it''s'", :yaml_single)
+  expect found(:mixed, `command: sh -c "^a"`) == (`"a"`, :shell_double)
+  expect found(:mixed, `RUN [ "^a" = "b" ]`) == (`"a"`, :shell_double)
+  expect found(:mixed, `RUN [ "a" = "^b" ]`) == (`"b"`, :shell_double)
+  expect found(:mixed, "RUN echo \\\n  '^a'") == ("'a'", :shell_single)
+  expect found(:shell, `echo key: "^a"`) == (`"a"`, :shell_double)
+}
+
+test "the shell's strings end where the shell ends them" {
+  expect found(:shell, `echo 'it'\''^s' b`) == (`'it'\''s'`, :shell_spliced)
+  expect found(:shell, `echo \" "$(cat "a")" '^b'`) == ("'b'", :shell_single)
+  expect found(:shell, `echo "$(cat "a"^)"`) == (`"$(cat "a")"`, :shell_double)
+  expect found(:shell, `echo $'a\'^b'`) == (`'a\'b'`, none)
+}
+
+test "stray quotes and broken strings don't hide the next string" {
+  expect found(:shell, "# don't\necho '^a'") == ("'a'", :shell_single)
+  expect found(:mixed, "note: don't\nrun: '^a'") == ("'a'", :yaml_single)
+  expect found(:json, "// 5\" disk\n\"^a\"") == (`"a"`, :json)
+  expect found(:json, `["\q", "^a"]`) == (`"a"`, :json)
+}
+
+test "the syntax goes by a file's name, and by how a string's contents begin" {
+  expect file_syntax("a.json", []) == :json and file_syntax("Dockerfile", []) == :mixed
+  expect file_syntax("a.sh", []) == :shell and file_syntax("a", "#!/bin/sh".char_list()) == :shell
+  expect contents_syntax(each(` {"a": 1}`, "key: 'a'").char_list()) == :mixed
+  expect contents_syntax(each("", "echo a: 'b'").char_list()) == :shell
+}
+
+test "whatever is found holds the caret" (syntax: Syntax, picks: List<u8>) {
+  text = samples.awkward(picks)
+  for caret in 0..=text.size {
+    if string_at(text, syntax, caret) is some(string) {
+      expect string.span.start <= caret < string.span.end <= text.size
+    }
+  }
+}
