@@ -1,0 +1,139 @@
+// A document with a caret in its innermost text: moving, stepping in and out, and editing.
+import ./chars
+import ./document { Document }
+import ./finder
+import ./layout { Columns }
+import ./literal { Opening, Span }
+import ./offers { Offer }
+import ./patch { Splice }
+import ./quoting { Style }
+
+pub type Editor {
+  pub readonly document: Frozen<Document>,
+  pub readonly caret: Size = 0,
+  file_syntax: finder.Syntax,
+  // The column that a run of moves up and down began in.
+  goal_column: Int? = none,
+}
+
+pub type Motion = left | right | line_start | line_end | text_start | text_end
+pub type NoString = none_here | unknown_style
+
+pub fn Editor.new(file_name: Str, contents: Str) -> Editor {
+  file = contents.char_list()
+  Editor {
+    file_syntax: finder.file_syntax(file_name, file),
+    document: Frozen.of(Document.new(file)),
+  }
+}
+
+pub fn Editor.text(self) -> [Char] { @document.value.text() }
+pub fn Editor.depth(self) -> Size { @document.value.depth() }
+
+fn Editor.show(edit self, take next: Frozen<Document>, caret: Size) {
+  (@document, @caret, @goal_column) = (next, caret, none)
+}
+
+fn Editor.destination(self, motion: Motion) -> Size {
+  text = @text()
+  match motion {
+    :left => if @caret == 0 { 0 } else { layout.previous_stop(text, @caret) }
+    :right => min(layout.next_stop(text, @caret), text.size)
+    :line_start => chars.line_start(text, @caret)
+    :line_end => {
+      end = chars.line_end(text, @caret)
+      if end < text.size { layout.previous_stop(text, end + 1) } else { end }
+    }
+    :text_start => 0
+    :text_end => text.size
+  }
+}
+
+pub fn Editor.move(edit self, motion: Motion) { @show(@document, @destination(motion)) }
+
+pub fn Editor.move_down(edit self, rows: Int, columns: Columns) {
+  column = @goal_column else layout.column_of(@text(), @caret, columns)
+  @caret = layout.position_below(@text(), @caret, columns, rows, column)
+  @goal_column = column
+}
+
+pub fn Editor.string_at_caret(self) -> finder.Found? {
+  syntax = if @depth() == 0 { @file_syntax } else { finder.contents_syntax(@text()) }
+  finder.string_at(@text(), syntax, @caret)
+}
+
+pub fn Editor.step_in(edit self) {
+  claim @document.file == old @document.file
+
+  found = @string_at_caret() else fail NoString.none_here
+  @open(Opening { style: found.style else fail NoString.unknown_style, at: found.span.start })
+}
+
+fn Editor.open(edit self, opening: Opening) {
+  var next = copy @document.value
+  next.enter(opening)
+  caret = next.layers[next.depth() - 1].inner_position(@caret)
+  @show(Frozen.of(next), caret)
+}
+
+pub fn Editor.step_out(edit self) {
+  claim @document.file == old @document.file
+
+  innermost = @document.layers.last() else return
+  caret = innermost.outer_position(@caret)
+  var next = copy @document.value
+  next.leave()
+  @show(Frozen.of(next), caret)
+}
+
+// Reads the innermost string in the next style that fits it, for when the guess was wrong. Returns
+// false if no other does.
+pub fn Editor.read_as_next_style(edit self) -> Bool {
+  claim @document.file == old @document.file
+
+  current = @document.layers.last()?.opening else return false
+  for step in 1..Style.all.size {
+    style = Style.all[(Int(current.style) + step) % Style.all.size]
+    var attempt = copy self
+    attempt.step_out()
+    attempt.open(Opening { ..current, style }) catch _ { continue }
+    self = attempt
+    return true
+  }
+
+  false
+}
+
+// Returns the edit that types this text. In a file whose lines end in CR LF, new lines do too.
+pub fn Editor.typing(self, typed: Str) -> Splice {
+  file = @document.file
+  uses_crlf = @depth() == 0 and typed.has('\n') and file[..chars.line_end(file, 0)].last() == '\r'
+  patch.insertion(
+    @caret,
+    if uses_crlf { typed.replace("\n", "\r\n").char_list() } else { typed.char_list() },
+  )
+}
+
+// Returns the edit that deletes what a motion would pass over.
+pub fn Editor.deletion(self, motion: Motion) -> Splice {
+  other = @destination(motion)
+  Splice { span: Span { start: min(@caret, other), end: max(@caret, other) }, text: [] }
+}
+
+pub fn Editor.apply(edit self, splice: Splice) {
+  require splice.span.start <= splice.span.end <= @text().size
+  claim if succeeds { @text() == patch.spliced((old self).text(), splice) }
+  claim @document.value.path() == (old @document).value.path()
+  claim if fails { identical(self, old self) }
+
+  @finish_edit(Frozen.of(@document.value.edited(splice)), splice)
+}
+
+// Takes one of the offers for an edit that `apply` has just refused.
+pub fn Editor.accept(edit self, offer: Offer, splice: Splice) {
+  @finish_edit(offer.outcome, splice)
+}
+
+fn Editor.finish_edit(edit self, take next: Frozen<Document>, splice: Splice) {
+  @show(next, splice.span.start + splice.text.size)
+}

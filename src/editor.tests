@@ -1,0 +1,64 @@
+// In these samples, ^ marks the caret.
+fn editing(sample: Str) -> Editor {
+  caret = sample.char_list().find('^') else panic("the sample has no caret")
+  Editor { ..Editor.new("sample", sample.replace("^", "")), caret }
+}
+
+fn Editor.marked(self) -> Text {
+  "{chars.to_text(@text()[..@caret])}^{chars.to_text(@text()[@caret..])}"
+}
+
+test "the caret keeps its place on the way in and out" {
+  var editor = editing(`{"cmd": "sh -c \"echo \\\^"hi\\\"\""}`)
+  editor.step_in()
+  expect editor.marked() == `sh -c "echo \^"hi\""`
+  editor.step_in()
+  expect editor.marked() == `echo ^"hi"`
+  editor.step_in()
+  expect editor.marked() == "^hi"
+  expect editor.step_in() fails NoString.none_here
+
+  editor.apply(editor.typing("$"))
+  for _ in 0..4 { editor.step_out() }
+  expect editor.marked() == `{"cmd": "sh -c \"echo \\\"\\\\\\$^hi\\\"\""}`
+}
+
+test "a wrong guess at the style can be corrected" {
+  var editor = editing(`"a\n^"`)
+  expect not editor.read_as_next_style()
+  editor.step_in()
+  expect editor.marked() == "a\n^"
+  expect editor.read_as_next_style() and editor.marked() == `a\n^`
+  expect editor.read_as_next_style() and editor.marked() == "a\n^"
+}
+
+test "moving and deleting stop at the ends of the text" {
+  var editor = editing(`["^"]`)
+  editor.step_in()
+  motion = each(Motion.all)
+  editor.move(motion)
+  editor.apply(editor.deletion(motion))
+  editor.step_out()
+  expect editor.marked() == `["^"]`
+}
+
+test "CR LF is one line break, and is kept up in the file but not in a string" {
+  var editor = editing("^\"a\"\r\nb")
+  editor.move(:line_end)
+  editor.apply(editor.typing("\n"))
+  expect editor.marked() == "\"a\"\r\n^\r\nb"
+  editor.apply(editor.deletion(:left))
+  expect editor.marked() == "\"a\"^\r\nb"
+
+  editor.move(:left)
+  editor.step_in()
+  editor.apply(editor.typing("\n"))
+  expect editor.marked() == "a\n^"
+}
+
+test "the column is remembered across a short line" {
+  var editor = editing("abc^d\n\nefgh")
+  editor.move_down(1, 80)
+  editor.move_down(1, 80)
+  expect editor.marked() == "abcd\n\nefg^h"
+}
