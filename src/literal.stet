@@ -8,6 +8,7 @@ const max_list_size = 1 << 48
 pub data Span { start: Size, end: Size }
 
 pub fn Span.of_one(at: Size) -> Span { Span { start: at, end: at + 1 } }
+pub fn Span.overlaps(self, other: Span) -> Bool { max(@start, other.start) < min(@end, other.end) }
 
 // Where a string's opening quote is, and how to read what follows it.
 pub data Opening { style: Style, at: Size }
@@ -118,4 +119,8 @@ pub fn Literal.outer_span(self, span: Span) -> Span {
 // escape is on the character that it spells.
 pub fn Literal.inner_position(self, caret: Size) -> Size {
   @spans.partition_point(span => span.end <= caret)
+}
+
+pub fn Literal.inner_span(self, span: Span) -> Span {
+  Span { start: @inner_position(span.start), end: @inner_position(span.end) }
 }

@@ -1,0 +1,45 @@
+// What the editor says when it can't do something.
+import ./chars
+import ./document { Document, Refusal }
+import ./editor { NoString }
+import ./literal { Unreadable }
+
+fn char_name(char: Char) -> Text {
+  match char {
+    '\'' => "an apostrophe"
+    '\n' => "a line break"
+    else => "U+{Int(char).hex(4).upper_ascii()}"
+  }
+}
+
+fn layer_name(current: Document, depth: Size) -> Text {
+  "Layer {depth} ({current.layers[depth - 1].opening.style.title})"
+}
+
+pub fn refusal(current: Document, reason: Refusal) -> Text {
+  match reason {
+    :cannot_hold(depth, char) => "{layer_name(current, depth)} can't hold {char_name(char)}."
+    :inside_expansion(depth) => "The shell expands this. Step out of layer {depth} to change it."
+    :would_read_differently => "That edit wouldn't decode to what you typed, so it wasn't made."
+  }
+}
+
+pub table no_string(reason: NoString) -> Str {
+  :none_here     => "The caret isn't in a quoted string."
+  :unknown_style => "The editor can't read bash's $'…' strings."
+}
+
+pub fn unreadable(text: [Char], reason: Unreadable) -> Text {
+  match reason {
+    :unclosed => "This string has no closing quote."
+    :ends_in_expansion => "This string has an expansion that's unclosed or has quotes of its own."
+    :invalid(at) => {
+      culprit = if text[at] == '\\' { "an unknown escape" } else { char_name(text[at]) }
+      "This string can't be opened: it has {culprit} at {place(text, at)}."
+    }
+  }
+}
+
+pub fn place(text: [Char], at: Size) -> Text {
+  "line {text[..at].count(char => char == '\n') + 1}, column {at - chars.line_start(text, at) + 1}"
+}
