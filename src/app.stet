@@ -1,10 +1,18 @@
-// An editing session: the editor, and what the program has to say about it.
+// An editing session: the editor, and what the program has to say or ask about it.
 import ./editor { Editor, NoString }
 import ./literal { Unreadable }
 import ./messages
+import ./offers { Offer }
 import ./patch { Splice }
 
-pub data App { name: Text, editor: Editor, notice: Text = "" }
+// An edit that's waiting for a style that can hold it.
+pub data Choice { splice: Splice, reason: Text, offers: List<Offer>, selected: Size = 0 }
+
+pub fn Choice.offer(self) -> read Offer { @offers[@selected] }
+
+pub type Question = which_style(Choice)
+
+pub data App { name: Text, editor: Editor, question: Question? = none, notice: Text = "" }
 
 pub fn App.new(name: Str, contents: Str) -> App { App { name, editor: Editor.new(name, contents) } }
 
@@ -25,6 +33,61 @@ pub fn App.read_as_next_style(edit self) {
   }
 }
 
+// Makes an edit, or else asks which style should hold it, or says why it can't be made.
 pub fn App.attempt(edit self, splice: Splice) {
-  @editor.apply(splice) catch reason { @notice = messages.refusal(@editor.document.value, reason) }
+  claim @editor.document.value.path() == (old @editor).document.value.path()
+  claim identical(@editor, old @editor)
+    or @editor.text() == patch.spliced((old @editor).text(), splice)
+
+  @editor.apply(splice) catch refusal {
+    reason = messages.refusal(@editor.document.value, refusal)
+    found = offers.for_edit(@editor.document.value, splice)
+    if found.is_empty() {
+      @notice = reason
+    } else {
+      @question = :which_style(Choice { splice, reason, offers: found })
+    }
+
+    return
+  }
+
+  @question = none
+}
+
+// What's typed while styles are on offer joins the edit that's waiting, so a fast typist loses
+// nothing.
+pub fn App.type_text(edit self, typed: Str) {
+  some(:which_style(waiting)) = copy @question else return @attempt(@editor.typing(typed))
+  @revise(waiting, waiting.splice.text + typed.char_list())
+}
+
+pub fn App.delete_backward(edit self) {
+  some(:which_style(waiting)) = copy @question else return @attempt(@editor.deletion(:left))
+  @revise(waiting, waiting.splice.text[..waiting.splice.text.size - 1])
+}
+
+fn App.revise(edit self, waiting: Choice, text: [Char]) {
+  @attempt(Splice { ..waiting.splice, text })
+  if edit @question is some(:which_style(choice)) {
+    choice.selected =
+      choice.offers.find_where(offer => offer.switches.has(waiting.offer().switches[0])) else 0
+  }
+}
+
+pub fn App.select_offer(edit self, distance: Int) {
+  if edit @question is some(:which_style(choice)) {
+    choice.selected = (choice.selected + distance).floor_mod(choice.offers.size)
+  }
+}
+
+// Returns the editor as it would be if the selected offer were accepted.
+pub fn App.preview(self) -> Editor {
+  var next = copy @editor
+  if @question is some(:which_style(choice)) { next.accept(choice.offer(), choice.splice) }
+  next
+}
+
+pub fn App.accept_offer(edit self) {
+  @editor = @preview()
+  @question = none
 }

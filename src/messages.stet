@@ -3,6 +3,7 @@ import ./chars
 import ./document { Document, Refusal }
 import ./editor { NoString }
 import ./literal { Unreadable }
+import ./offers { Offer }
 
 fn char_name(char: Char) -> Text {
   match char {
@@ -22,6 +23,10 @@ pub fn refusal(current: Document, reason: Refusal) -> Text {
     :inside_expansion(depth) => "The shell expands this. Step out of layer {depth} to change it."
     :would_read_differently => "That edit wouldn't decode to what you typed, so it wasn't made."
   }
+}
+
+pub fn offer(proposal: Offer) -> Text {
+  proposal.switches.map(switch => "{switch.style.title} for layer {switch.depth}").join(", and ")
 }
 
 pub table no_string(reason: NoString) -> Str {

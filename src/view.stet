@@ -3,6 +3,7 @@ import extra/term_ui as ui
 import extra/tui { Event, Frame, Style }
 import ./app { App }
 import ./layout { Columns }
+import ./messages
 import ./panes
 
 const page_rows = 10
@@ -12,7 +13,11 @@ pub fn show(edit app: App) {
   ui.with_size((columns, _) => {
     ui.intercept_keys(event => {
       app.notice.clear()
-      on_editing_key(edit app, event, panes.text_columns(columns))
+      match app.question {
+        none => on_editing_key(edit app, event, panes.text_columns(columns))
+        some(:which_style(_)) => on_offer_key(edit app, event)
+      }
+
       true
     })
 
@@ -23,17 +28,34 @@ pub fn show(edit app: App) {
 }
 
 fn draw_panes(edit frame: Frame, app: App) {
+  shown = app.preview()
   panes.draw(
     edit frame,
-    app.name,
-    app.editor.document.value,
-    app.editor.caret,
-    app.editor.string_at_caret()?.span,
+    file_title(app),
+    shown.document.value,
+    shown.caret,
+    shown.string_at_caret()?.span,
   )
 }
 
+fn file_title(app: App) -> Text {
+  if app.question is some(:which_style(_)) { "{app.name} (preview)" } else { app.name }
+}
+
 fn footer(app: App) {
-  if app.notice.is_empty() { hint(editing_help) } else { announce(app.notice) }
+  if not app.notice.is_empty() { announce(app.notice) }
+  match app.question {
+    none => if app.notice.is_empty() { hint(editing_help) }
+    some(:which_style(choice)) => ui.panel("Use another style?", padding: (1, 0), () => {
+      announce(choice.reason)
+      for index, offer in choice.offers {
+        mark = if index == choice.selected { "▸" } else { " " }
+        ui.label("{mark} {messages.offer(offer)}", style: Style { bold: index == choice.selected })
+      }
+
+      hint("↑↓ choose  Enter accept  Esc cancel")
+    })
+  }
 }
 
 fn announce(text: Str) { ui.text(text, style: Style { bold: true }) }
@@ -66,8 +88,19 @@ fn on_editing_key(edit app: App, event: Event, columns: Columns) {
     :key(:down, _) => app.editor.move_down(1, columns)
     :key(:page_up, _) => app.editor.move_down(-page_rows, columns)
     :key(:page_down, _) => app.editor.move_down(page_rows, columns)
-    :key(:backspace, _) | :key(:char('h'), :ctrl) => app.attempt(app.editor.deletion(:left))
+    :key(:backspace, _) | :key(:char('h'), :ctrl) => app.delete_backward()
     :key(:delete, _) => app.attempt(app.editor.deletion(:right))
-    else => if typed_text(event) is some(text) { app.attempt(app.editor.typing(text)) }
+    else => if typed_text(event) is some(text) { app.type_text(text) }
+  }
+}
+
+fn on_offer_key(edit app: App, event: Event) {
+  match event {
+    :key(:up, _) => app.select_offer(-1)
+    :key(:down, _) => app.select_offer(1)
+    :key(:enter, _) => app.accept_offer()
+    :key(:backspace, _) | :key(:char('h'), :ctrl) => app.delete_backward()
+    :key(:escape, _) | :key(:char('c'), :ctrl) => app.question = none
+    else => if typed_text(event) is some(text) { app.type_text(text) }
   }
 }

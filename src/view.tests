@@ -5,6 +5,7 @@ const step_in = "\x0f"
 const escape = "\x1b"
 const right = "\x1b[C"
 const left = "\x1b[D"
+const down = "\x1b[B"
 const backspace = "\x7f"
 
 const setting = `{"cmd": "sh -c \"echo 'a\\\\b'\""}`
@@ -67,4 +68,27 @@ test "a screen of any size can be drawn" {
   var screen = Screen.new(setting, (each(0, 1, 3, 20), each(0..6)))
   _ = screen.press(to_innermost + "🐳\x1b[A\x1b[B")
   expect screen.file().contains("a🐳")
+}
+
+test "an apostrophe waits for another style, which the panes preview" {
+  var screen = Screen.new("echo 'it'")
+  frame = screen.press(right.repeat(8) + step_in + "'")
+  expect frame.text().contains("Layer 1 (shell single quotes) can't hold an apostrophe.")
+  expect frame.text().contains(`echo "it'"`) and screen.file() == "echo 'it'"
+
+  expect screen.press(down + "s").text().contains(`echo 'it'\''s'`) and screen.file() == "echo 'it'"
+  _ = screen.press("\r!")
+  expect screen.file() == `echo 'it'\''s!'`
+}
+
+test "declining the offer, or deleting what needed it, changes nothing" {
+  var screen = Screen.new(setting)
+  before = screen.press(to_innermost).text()
+  expect screen.press("'s" + each(escape, "\x7f\x7f")).text() == before and screen.file() == setting
+}
+
+test "a paste that no style can hold is refused whole" {
+  var screen = Screen.new(setting)
+  expect screen.press(to_innermost + "\x1b[200~a\0\x1b[201~").text().contains("can't hold U+0000")
+  expect screen.file() == setting and screen.app.question is none
 }
