@@ -1,20 +1,40 @@
 // An editing session: the editor, and what the program has to say or ask about it.
+import io
 import ./editor { Editor, NoString }
 import ./literal { Unreadable }
 import ./messages
 import ./offers { Offer }
 import ./patch { Splice }
+import ./storage { ChangedOnDisk, StoredFile }
 
 // An edit that's waiting for a style that can hold it.
 pub data Choice { splice: Splice, reason: Text, offers: List<Offer>, selected: Size = 0 }
 
 pub fn Choice.offer(self) -> read Offer { @offers[@selected] }
 
-pub type Question = which_style(Choice)
+pub type Question = which_style(Choice) | discard_changes | overwrite_file
 
-pub data App { name: Text, editor: Editor, question: Question? = none, notice: Text = "" }
+pub data App { stored: StoredFile, editor: Editor, question: Question? = none, notice: Text = "" }
 
-pub fn App.new(name: Str, contents: Str) -> App { App { name, editor: Editor.new(name, contents) } }
+pub fn App.new(take stored: StoredFile) -> App {
+  App { editor: Editor.new(stored.name(), stored.contents()), stored }
+}
+
+pub fn App.is_modified(self) -> Bool { @editor.document.file != @stored.contents() }
+
+pub fn App.save(edit self, may_overwrite: Bool = false) {
+  @question = none
+  @stored.save(@editor.document.file, may_overwrite) catch problem {
+    match problem {
+      ChangedOnDisk(_) => @question = :overwrite_file
+      io.Error(reason) => @notice = "Not saved: {reason}"
+    }
+
+    return
+  }
+
+  @notice = "Saved."
+}
 
 pub fn App.step_in(edit self) {
   @editor.step_in() catch problem {

@@ -19,8 +19,7 @@ pub type Editor {
 pub type Motion = left | right | line_start | line_end | text_start | text_end
 pub type NoString = none_here | unknown_style
 
-pub fn Editor.new(file_name: Str, contents: Str) -> Editor {
-  file = contents.char_list()
+pub fn Editor.new(file_name: Str, take file: List<Char>) -> Editor {
   Editor {
     file_syntax: finder.file_syntax(file_name, file),
     document: Frozen.of(Document.new(file)),

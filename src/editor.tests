@@ -1,7 +1,7 @@
 // In these samples, ^ marks the caret.
 fn editing(sample: Str) -> Editor {
   caret = sample.char_list().find('^') else panic("the sample has no caret")
-  Editor { ..Editor.new("sample", sample.replace("^", "")), caret }
+  Editor { ..Editor.new("sample", sample.replace("^", "").char_list()), caret }
 }
 
 fn Editor.marked(self) -> Text {

@@ -7,6 +7,7 @@ import screen_io { ScreenIo }
 import terminal
 import extra/term_ui as ui
 import ./app { App }
+import ./storage
 import ./view
 
 // Nothing in the file is ever executed.
@@ -37,12 +38,13 @@ fn run_on_screen(edit app: App) -> ui.Ending {
 
 fn main() -> u8 {
   options = cli.read<Options>("quotes") catch e { return cli.report(e) }
-  path = options.file.path()
-  contents = io.read_text(path) catch e { return io.report(1, "quotes: {e}") }
-  var app = App.new("{path.display()}", contents)
+  stored = storage.open(options.file.path()) catch e { return io.report(1, "quotes: {e}") }
+  var app = App.new(stored)
   ending = run_on_screen(edit app) catch e {
     return io.report(1, "quotes: can't use the terminal: {e}")
   }
+
+  if ending is :interrupted and app.is_modified() { Log.line("quotes: your changes weren't saved") }
 
   match ending {
     :quit => 0

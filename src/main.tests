@@ -43,3 +43,17 @@ test "it says so if there's no terminal" {
   Terminal.attached = false
   expect main() == 1 and Log.lines.any(line => line.contains("can't use the terminal"))
 }
+
+test "an edit inside a string is saved with its escapes" {
+  run_as_written()
+  Stdin.after(1s, "\x0f\x05\"\x13\x11")
+  expect main() == 0 and Fs.files["a.json"] == `"caf\u00E9\""`
+}
+
+test "a signal doesn't save, and says so" {
+  run_as_written()
+  Stdin.after(1s, "x")
+  Signals.after(2s, :term)
+  expect main() == 130 and Fs.files["a.json"] == `"caf\u00E9"`
+  expect Log.lines.any(line => line.contains("weren't saved"))
+}

@@ -7,17 +7,12 @@ import ./messages
 import ./panes
 
 const page_rows = 10
-const editing_help = "^O step in  Esc step out  ^T read as  ^Q quit"
+const editing_help = "^O step in  Esc step out  ^T read as  ^S save  ^Q quit"
 
 pub fn show(edit app: App) {
   ui.with_size((columns, _) => {
     ui.intercept_keys(event => {
-      app.notice.clear()
-      match app.question {
-        none => on_editing_key(edit app, event, panes.text_columns(columns))
-        some(:which_style(_)) => on_offer_key(edit app, event)
-      }
-
+      on_key(edit app, event, panes.text_columns(columns))
       true
     })
 
@@ -39,13 +34,17 @@ fn draw_panes(edit frame: Frame, app: App) {
 }
 
 fn file_title(app: App) -> Text {
-  if app.question is some(:which_style(_)) { "{app.name} (preview)" } else { app.name }
+  name = app.stored.name()
+  if app.question is some(:which_style(_)) { return "{name} (preview)" }
+  if app.is_modified() { "{name} (modified)" } else { name }
 }
 
 fn footer(app: App) {
   if not app.notice.is_empty() { announce(app.notice) }
   match app.question {
     none => if app.notice.is_empty() { hint(editing_help) }
+    some(:discard_changes) => announce("Quit and lose your changes? (y/n)")
+    some(:overwrite_file) => announce("Something else has changed the file. Overwrite it? (y/n)")
     some(:which_style(choice)) => ui.panel("Use another style?", padding: (1, 0), () => {
       announce(choice.reason)
       for index, offer in choice.offers {
@@ -72,12 +71,32 @@ fn typed_text(event: Event) -> Text? {
   }
 }
 
+fn on_key(edit app: App, event: Event, columns: Columns) {
+  app.notice.clear()
+  is_yes = event is :key(:char('y' | 'Y'), :plain)
+  match app.question {
+    none => on_editing_key(edit app, event, columns)
+    some(:which_style(_)) => on_offer_key(edit app, event)
+    some(:discard_changes) => if is_yes { ui.quit() } else { app.question = none }
+    some(:overwrite_file) => if is_yes {
+      app.save(may_overwrite: true)
+    } else {
+      app.question = none
+    }
+  }
+}
+
 fn on_editing_key(edit app: App, event: Event, columns: Columns) {
   match event {
     :key(:char('o'), :ctrl) => app.step_in()
     :key(:escape, _) => app.editor.step_out()
     :key(:char('t'), :ctrl) => app.read_as_next_style()
-    :key(:char('q' | 'c'), :ctrl) => ui.quit()
+    :key(:char('s'), :ctrl) => app.save()
+    :key(:char('q' | 'c'), :ctrl) => if app.is_modified() {
+      app.question = :discard_changes
+    } else {
+      ui.quit()
+    }
     :key(:left, _) => app.editor.move(:left)
     :key(:right, _) => app.editor.move(:right)
     :key(:home, :ctrl) => app.editor.move(:text_start)

@@ -1,5 +1,9 @@
 // A Session runs the view with no terminal.
+import system { FakeDisk }
 import ./samples { file_of }
+import ./storage
+
+with Fs, Disk, FileInfo, FileControl = FakeDisk.new()
 
 const step_in = "\x0f"
 const escape = "\x1b"
@@ -14,7 +18,8 @@ const to_innermost = right.repeat(24) + step_in.repeat(3)
 data Screen { app: App, session: ui.Session }
 
 fn Screen.new(contents: Str, size: (Int, Int) = (80, 24)) -> Screen {
-  Screen { app: App.new("sample", contents), session: ui.Session.new(size) }
+  Fs.write_file("sample", contents)
+  Screen { app: App.new(storage.open("sample")), session: ui.Session.new(size) }
 }
 
 fn Screen.press(edit self, keys: Str) -> Frame {
@@ -91,4 +96,30 @@ test "a paste that no style can hold is refused whole" {
   var screen = Screen.new(setting)
   expect screen.press(to_innermost + "\x1b[200~a\0\x1b[201~").text().contains("can't hold U+0000")
   expect screen.file() == setting and screen.app.question is none
+}
+
+test "quitting asks before it loses changes" {
+  var screen = Screen.new("")
+  expect screen.press("x" + each("\x11", "\x03")).text().contains("lose your changes?")
+  expect screen.press("n").text().contains("(modified)") and not screen.session.has_quit()
+  _ = screen.press("\x11y")
+  expect screen.session.has_quit() and Fs.files["sample"] == ""
+}
+
+test "saving asks before it replaces what another editor saved" {
+  var mine = Screen.new(""), theirs = Screen.new("")
+  _ = theirs.press("theirs\x13")
+  expect mine.press("mine\x13").text().contains("Overwrite it?")
+  expect mine.press("n").text().contains("(modified)") and Fs.files["sample"] == "theirs"
+  expect mine.press("\x13y").text().contains("Saved.") and Fs.files["sample"] == "mine"
+  expect mine.press("!\x13").text().contains("Saved.") and Fs.files["sample"] == "mine!"
+}
+
+test "a save that fails says so, and keeps both the file and the changes" {
+  var screen = Screen.new("old")
+  Fs.free_bytes = 0
+  shown = screen.press("x\x13").text()
+  expect shown.contains("Not saved")
+    and shown.contains("(modified)")
+    and Fs.files["sample"] == "old"
 }
