@@ -2,6 +2,7 @@
 import ./chars
 import ./document { Document }
 import ./finder
+import ./history { History }
 import ./layout { Columns }
 import ./literal { Opening, Span }
 import ./offers { Offer }
@@ -14,6 +15,8 @@ pub type Editor {
   file_syntax: finder.Syntax,
   // The column that a run of moves up and down began in.
   goal_column: Int? = none,
+  past: History = History.new(),
+  future: History = History.new(),
 }
 
 pub type Motion = left | right | line_start | line_end | text_start | text_end
@@ -134,5 +137,19 @@ pub fn Editor.accept(edit self, offer: Offer, splice: Splice) {
 }
 
 fn Editor.finish_edit(edit self, take next: Frozen<Document>, splice: Splice) {
+  @past.push(@document.value, @caret, next.value)
+  @future = History.new()
   @show(next, splice.span.start + splice.text.size)
+}
+
+pub fn Editor.undo(edit self) {
+  (restored, caret) = @past.pop(@document.value) else return
+  @future.push(@document.value, @caret, restored)
+  @show(Frozen.of(restored), caret)
+}
+
+pub fn Editor.redo(edit self) {
+  (restored, caret) = @future.pop(@document.value) else return
+  @past.push(@document.value, @caret, restored)
+  @show(Frozen.of(restored), caret)
 }

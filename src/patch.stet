@@ -41,6 +41,27 @@ pub fn apply(text: [Char], splices: [Splice]) -> List<Char> {
   patched
 }
 
+// Returns a splice that turns one text into another, and leaves their common ends alone.
+pub fn between(from: [Char], to: [Char]) -> Splice {
+  claim spliced(from, result) == to
+
+  shortest = min(from.size, to.size)
+  var head: Size = 0, tail: Size = 0
+  while head < shortest and from[head] == to[head] {
+    invariant head <= shortest and from[..head] == to[..head]
+
+    head += 1
+  }
+
+  while head + tail < shortest and from[from.size - 1 - tail] == to[to.size - 1 - tail] {
+    invariant head + tail <= shortest and from[from.size - tail..] == to[to.size - tail..]
+
+    tail += 1
+  }
+
+  Splice { span: Span { start: head, end: from.size - tail }, text: to[head..to.size - tail] }
+}
+
 test "splices that touch are joined, and all are applied" {
   var splices = List<Splice>()
   add(edit splices, insertion(1, ['x']))

@@ -7,7 +7,7 @@ import ./messages
 import ./panes
 
 const page_rows = 10
-const editing_help = "^O step in  Esc step out  ^T read as  ^S save  ^Q quit"
+const editing_help = "^O step in  Esc step out  ^T read as  ^Z undo  ^Y redo  ^S save  ^Q quit"
 
 pub fn show(edit app: App) {
   ui.with_size((columns, _) => {
@@ -92,6 +92,8 @@ fn on_editing_key(edit app: App, event: Event, columns: Columns) {
     :key(:escape, _) => app.editor.step_out()
     :key(:char('t'), :ctrl) => app.read_as_next_style()
     :key(:char('s'), :ctrl) => app.save()
+    :key(:char('z'), :ctrl) => app.editor.undo()
+    :key(:char('y'), :ctrl) => app.editor.redo()
     :key(:char('q' | 'c'), :ctrl) => if app.is_modified() {
       app.question = :discard_changes
     } else {

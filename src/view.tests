@@ -11,6 +11,8 @@ const right = "\x1b[C"
 const left = "\x1b[D"
 const down = "\x1b[B"
 const backspace = "\x7f"
+const undo = "\x1a"
+const redo = "\x19"
 
 const setting = `{"cmd": "sh -c \"echo 'a\\\\b'\""}`
 const to_innermost = right.repeat(24) + step_in.repeat(3)
@@ -122,4 +124,47 @@ test "a save that fails says so, and keeps both the file and the changes" {
   expect shown.contains("Not saved")
     and shown.contains("(modified)")
     and Fs.files["sample"] == "old"
+}
+
+test "undo brings back an escape's own spelling, and the layer that it was in" {
+  var screen = Screen.new(`"\u00E9"`)
+  _ = screen.press(step_in + right + backspace + escape + undo)
+  expect screen.file() == `"\u00E9"`
+    and screen.app.editor.depth() == 1
+    and screen.app.editor.caret == 1
+  _ = screen.press("x" + redo)
+  expect screen.file() == `"\u00E9x"`
+}
+
+const any_keys: List<Text> = [
+  step_in,
+  escape,
+  left,
+  right,
+  down,
+  backspace,
+  undo,
+  redo,
+  "\x14",
+  "\r",
+  "'",
+  "\"",
+  `\`,
+  "$",
+  "a",
+  " ",
+]
+
+test "after any keys, undo goes back to the start and redo to the end, and nothing is saved" (
+  picks: List<u8>,
+) {
+  var screen = Screen.new(setting)
+  _ = screen.press(to_innermost + picks.map(pick => any_keys[pick % any_keys.size]).join(""))
+  _ = screen.press(escape.repeat(screen.app.editor.depth() + 1) + "x")
+  last = screen.file()
+
+  _ = screen.press(undo.repeat(picks.size + 1))
+  expect screen.file() == setting
+  _ = screen.press(redo.repeat(picks.size + 1))
+  expect screen.file() == last and Fs.files["sample"] == setting
 }
