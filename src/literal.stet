@@ -124,3 +124,6 @@ pub fn Literal.inner_position(self, caret: Size) -> Size {
 pub fn Literal.inner_span(self, span: Span) -> Span {
   Span { start: @inner_position(span.start), end: @inner_position(span.end) }
 }
+
+// The stretch of the source from one quote to the other, including both.
+pub fn Literal.quoted_span(self) -> Span { Span { start: @opening.at, end: @closing_at + 1 } }

@@ -48,7 +48,7 @@ fn describe(file_title: Str, shown: Document, caret: Size, next_string: Span?) -
   carets = shown.carets(caret)
   var found = List<Pane>(), expansions = List<Span>()
   for depth, start in carets {
-    inner = shown.layers.get(depth)
+    is_innermost = depth == shown.depth()
     found.push(Pane {
       depth,
       title: if depth == 0 {
@@ -56,15 +56,14 @@ fn describe(file_title: Str, shown: Document, caret: Size, next_string: Span?) -
       } else {
         "{depth}: {shown.layers[depth - 1].opening.style.title}"
       },
-      is_innermost: inner is none,
+      is_innermost,
       caret: Span { start, end: caret_end(shown, carets, depth) },
-      string: inner.map(layer => Span { start: layer.opening.at, end: layer.closing_at + 1 })
-        else next_string,
+      string: if is_innermost { next_string } else { shown.layers[depth].quoted_span() },
       expansions,
     })
 
     // An expansion is marked in its own layer and in all the deeper ones.
-    if inner is some(layer) {
+    if shown.layers.get(depth) is some(layer) {
       expansions = (expansions + shell.expansions(layer, shown.text_at(depth))).map(
         span => layer.inner_span(span)
       )
