@@ -1,0 +1,125 @@
+#!/usr/bin/env python3
+"""Types into the built program on a pseudo-terminal, and has other people's decoders read what it
+saves: Python's json, the real sh, and PyYAML where that's installed."""
+import fcntl
+import itertools
+import json
+import os
+import pty
+import select
+import struct
+import subprocess
+import termios
+import time
+from pathlib import Path
+
+try:
+    import yaml
+except ImportError:
+    yaml = None
+
+STEP_IN, SAVE, QUIT = "\x0f", "\x13", "\x11"
+LEFT, DOWN, TEXT_END = "\x1b[D", "\x1b[B", "\x1b[1;5F"
+AWKWARD = 'a"b\\ \\\\n\t$HOME $(touch ran) `touch ran` é🐳\n\\\n!*\\'
+
+
+def paste(text):
+    return f"\x1b[200~{text}\x1b[201~"
+
+
+def read_output(terminal):
+    assert select.select([terminal], [], [], 60)[0], "the program stopped responding"
+    try:
+        return os.read(terminal, 65536)
+    except OSError:  # The program has closed its end.
+        return b""
+
+
+def edit(name, contents, keys):
+    """Opens a file, presses the keys, saves, quits, and returns what the file then holds."""
+    Path(name).write_bytes(contents.encode())
+    terminal, other_end = pty.openpty()
+    fcntl.ioctl(other_end, termios.TIOCSWINSZ, struct.pack("4H", 24, 80, 0, 0))
+    child = subprocess.Popen(
+        [os.environ["PROGRAM"], name],
+        stdin=other_end,
+        stdout=other_end,
+        env={**os.environ, "TERM": "xterm"},
+    )
+    os.close(other_end)
+    try:
+        shown = b""
+        while b"quit" not in shown:
+            output = read_output(terminal)
+            assert output, "the program ended before it drew a screen"
+            shown += output
+        os.write(terminal, (keys + SAVE + QUIT).encode())
+        while read_output(terminal):
+            pass
+        assert child.wait(10) == 0
+    finally:
+        child.kill()
+        os.close(terminal)
+    return Path(name).read_bytes().decode()
+
+
+def from_shell(command):
+    env = {"PATH": os.defpath, "NAME": "Ada"}
+    return subprocess.check_output(["sh", "-c", command], env=env).decode()
+
+
+# Each layer has the text of an empty string in its setting, and a decoder for that setting.
+JSON = ('[""]', lambda text: json.loads(text)[0])
+DOUBLE = ('printf %s "";', from_shell)
+SINGLE = ("printf %s '';", from_shell)
+INTO_STRING = TEXT_END + LEFT + LEFT + STEP_IN
+
+
+def check_layers(layers, typed, then=""):
+    """Builds the nested strings in the editor itself, and types in the innermost."""
+    keys = "".join(empty + INTO_STRING for empty, _ in layers) + paste(typed) + then
+    text = edit("sample", "", keys)
+    for _, decode in layers:
+        text = decode(text)
+    assert text == typed, (layers, text)
+
+
+def test_nestings_decode():
+    for others in itertools.product([JSON, DOUBLE], repeat=2):
+        for position in range(3):
+            layers = [*others[:position], SINGLE, *others[position:]]
+            check_layers(layers, AWKWARD)
+            check_layers(layers, AWKWARD + "'", then="\r")
+            check_layers(layers, AWKWARD + "'", then=DOWN + "\r")
+    assert not Path("ran").exists()
+
+
+def test_yaml():
+    if yaml is None:
+        return print("PyYAML isn't installed, so YAML wasn't compared with it")
+    layers = [("['']", lambda text: yaml.safe_load(text)[0]), DOUBLE]
+    check_layers(layers, "it's: #1")
+    check_layers(layers, AWKWARD + "\x7f\x85\u2028", then="\r")
+
+
+def test_expansions_keep_their_meaning():
+    for body, expected in [("$NAME", "Ada"), ("5$", "5$"), ("$(echo a)", "a"), ("$NAME\\\n", "Ada")]:
+        saved = edit("a.sh", f'printf %s "{body}";', INTO_STRING + "NAME")
+        assert from_shell(saved) == expected + "NAME", saved
+
+
+def test_large_file():
+    """A 10 MB file on one line, with a 1 MB command that has to change its style."""
+    filler, argument = ["a setting"] * 700_000, 'say "hi" $5; ' * 75_000
+    contents = json.dumps([*filler, f"echo '{argument}'"])
+    started = time.monotonic()
+    saved = edit("large.json", contents, INTO_STRING + LEFT + STEP_IN + "it's\r ok")
+    print(f"the large file took {time.monotonic() - started:.1f} s")
+    escaped = argument.replace('"', '\\"').replace("$", "\\$")
+    assert json.loads(saved) == [*filler, f'echo "{escaped}it\'s ok"']
+
+
+test_nestings_decode()
+test_yaml()
+test_expansions_keep_their_meaning()
+test_large_file()
