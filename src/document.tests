@@ -1,3 +1,4 @@
+import random
 import ./chars
 import ./quoting { Style }
 import ./samples { awkward, file_of, opened, splice }
@@ -72,4 +73,43 @@ test "edits give the same file as quoting the whole text again" (
       }
     }
   }
+}
+
+// One of the ways that a person or a tool might have written a character.
+fn any_spelling(style: Style, char: Char, pick: Int) -> List<Char> {
+  match (style, char) {
+    (:json, _) if pick % 3 == 0 and Int(char) <= 0xffff =>
+      "\\u{Int(char).hex(4).upper_ascii()}".char_list()
+    (:json, '/') if pick % 3 == 1 => `\/`.char_list()
+    (:shell_spliced, '\'') if pick % 2 == 0 => `'"'"'`.char_list()
+    else => style.spell(char)
+  }
+}
+
+test "every character outside an edit keeps its spelling in the file" (
+  style_picks: List<u8>,
+  picks: List<u8>,
+  from: u8,
+  count: u8,
+) {
+  universal: List<Style> = [:json, :shell_double, :shell_spliced]
+  styles = style_picks.first_items(3).map(pick => universal[pick % 3])
+
+  // Each piece is the file's spelling of one innermost character.
+  var pieces = awkward(picks).filter(char => char != '\0').map(char => List.filled(1, char))
+  var opening = List<Char>(), closing = List<Char>(), rng = random.new(from)
+  for style in reverse styles {
+    for edit piece in pieces {
+      piece = piece.flat_map(char => any_spelling(style, char, rng.below(6)))
+    }
+
+    opening = [style.quote] + opening.flat_map(char => style.spell(char))
+    closing = closing.flat_map(char => style.spell(char)) + [style.quote]
+  }
+
+  start = from % (pieces.size + 1)
+  end = min(start + count % 3, pieces.size)
+  before = opened(chars.to_text(opening + pieces.join([]) + closing), styles)
+  expect before.edited(splice(start, end, "x")).file
+    == opening + pieces[..start].join([]) + ['x'] + pieces[end..].join([]) + closing
 }
