@@ -3,6 +3,7 @@
 ## Open questions
 - **Which quoting styles?** The spec says "a few". These are the ones that container files use: JSON strings, YAML single quotes, and the shell's double quotes, single quotes, and single quotes that are spliced with `'\''`.
 - **What does `"$HOME"` decode to, if nothing is executed?** To the characters `$HOME`. What she types is always plain text, so her own `$` is saved as `\$`.
+- **Is unquoted text a layer?** No: only quoted strings are. So a line break in a shell string on a Dockerfile's `RUN` line, or in a YAML plain or block scalar, is written as the shell needs it, with no regard for that file's own rules about lines and indentation. The top pane shows the result.
 
 ## Rules that must always hold
 1. Decoding the saved file through the same layers gives exactly what I typed.
@@ -11,3 +12,14 @@
 4. Every pane shows my caret at the same place in the text.
 5. Nothing in my file is ever executed.
 6. My file changes only when I save, and a save never leaves half a file or silently replaces someone else's changes.
+
+## Other rules
+- A string's style is guessed. In a .json or .jsonc file it's JSON, and in a shell script it's the shell's. In other files, one that stands as a whole key or value is JSON or YAML, and any other is the shell's. A string's contents count as a command, unless they begin as JSON or YAML does.
+- In the shell's double quotes, `$NAME`, `${…}`, `$(…)` and backticks stay live, and are underlined. To add, change or delete one, step out of those quotes.
+- If an edit there would give a meaning to a lone `\` or `$` just before it, that character gains a backslash. A letter typed right after `$NAME` is set apart by `""`, which decodes to nothing.
+- A change of style respells only the quotes and the characters that the two styles write differently. One that would alter an expansion, or run into the next string, isn't offered. If nothing can be offered, the whole edit is refused.
+- While styles are on offer, further typing joins the text that's waiting, and Esc drops all of it.
+- These can't be opened, and the editor says why: a string that's unclosed, an escape that JSON lacks (such as YAML's `\x41`) or half of a surrogate pair, a YAML string that's folded over lines, bash's `$'…'`, and a string such as `"$(cat "a")"`. They can still be edited from outside.
+- The file has to be UTF-8. A missing one is created by the first save. Its line endings and byte-order mark are kept.
+- A typed or pasted line break is LF in a string. In the file itself it's CR LF if the first line ends that way.
+- A signal, or a terminal that closes, ends the program without saving.
