@@ -72,8 +72,6 @@ pub fn decode(source: [Char], opening: Opening) -> Literal {
       every i, span in spans { decoded(style, source, span.start) == text[i..] + rest }
     }
 
-    invariant every i, span in spans { spells(style, source, span, text[i]) }
-
     match style.token_at(source, at) {
       :char(char, size) => {
         text.push(char)

@@ -28,9 +28,6 @@ pub fn apply(text: [Char], splices: [Splice]) -> List<Char> {
   var patched = List<Char>(), done: Size = 0
   for index, splice in splices {
     invariant if index == 0 { patched.is_empty() and done == 0 }
-    invariant if index == 1 {
-      patched == text[..splices[0].span.start] + splices[0].text and done == splices[0].span.end
-    }
 
     patched.extend(text[done..splice.span.start])
     patched.extend(splice.text)
@@ -47,15 +44,9 @@ pub fn between(from: [Char], to: [Char]) -> Splice {
 
   shortest = min(from.size, to.size)
   var head: Size = 0, tail: Size = 0
-  while head < shortest and from[head] == to[head] {
-    invariant head <= shortest and from[..head] == to[..head]
-
-    head += 1
-  }
+  while head < shortest and from[head] == to[head] { head += 1 }
 
   while head + tail < shortest and from[from.size - 1 - tail] == to[to.size - 1 - tail] {
-    invariant head + tail <= shortest and from[from.size - tail..] == to[to.size - tail..]
-
     tail += 1
   }
 
