@@ -117,7 +117,7 @@ fn Document.requoted(self, depth: Size, style: Style) -> List<Splice> {
 }
 
 fn respell(edit splices: List<Splice>, source: [Char], span: Span, take text: List<Char>) {
-  if source[span.start..span.end] != text { patch.add(edit splices, Splice { span, text }) }
+  if source[span.start..span.end] != text { splices.push(Splice { span, text }) }
 }
 
 // Patches the text at one depth. The result has only the layers down to that depth.
@@ -145,7 +145,8 @@ fn Document.reenter(edit self, opening: Opening, wanted: [Char]) {
   if @text() != wanted { fail Refusal.would_read_differently }
 }
 
-// Turns a patch of one layer's text into a patch of the text around it.
+// Turns a patch of one layer's text into a patch of the text around it. Splices that touch aren't
+// joined, since the source may have a filler between them, or an expansion that runs through both.
 fn Document.escaped(self, depth: Size, splices: [Splice]) -> List<Splice> {
   require 1 <= depth <= @layers.size
 
@@ -154,7 +155,7 @@ fn Document.escaped(self, depth: Size, splices: [Splice]) -> List<Splice> {
   source = @text_at(depth - 1)
   expansions = shell.expansions(layer, source)
   var outer = List<Splice>()
-  for splice in splices {
+  for index, splice in splices {
     if splice.text.first_where(char => not style.can_hold(char)) is some(refused) {
       fail Refusal.cannot_hold(depth, refused)
     }
@@ -170,11 +171,15 @@ fn Document.escaped(self, depth: Size, splices: [Splice]) -> List<Splice> {
       fail Refusal.inside_expansion(depth)
     }
 
-    if shell.separator(layer, source, expansions, splice.span.start, spelled) is some(separator) {
-      patch.add(edit outer, separator)
+    // What the editor has just spelled never combines with what follows it.
+    follows_new_text = index > 0 and splices[index - 1].span.end == splice.span.start
+    if not follows_new_text
+        and shell.separator(layer, source, expansions, splice.span.start, spelled)
+          is some(separator) {
+      outer.push(separator)
     }
 
-    patch.add(edit outer, spelled)
+    outer.push(spelled)
   }
 
   outer

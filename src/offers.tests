@@ -50,3 +50,12 @@ test "any other text gets in, through any layers" (any_styles: List<Style>, pick
     expect opened(file_of(offer.outcome.value), styles).text() == typed
   }
 }
+
+test "a switch doesn't swallow an expansion whose every character it would respell" {
+  expect offered_files(`"'$$'"`, [:shell_double, :shell_single], 0, "'") == [`"''\\''$$'"`]
+}
+
+test "a switch keeps a line continuation between two characters that it respells" {
+  expect offered_files("\"'\\\n\\$'\"", [:shell_double, :shell_single], 1, "'")[0]
+    == "\"\\\"\\\n\\\\\\$'\\\"\""
+}

@@ -1,4 +1,4 @@
-// Changes to a text. A patch is a list of splices, in order, with unchanged text between them.
+// Changes to a text. A patch is a list of splices, in order, that may touch but don't overlap.
 import ./literal { Span }
 
 // Replaces the characters in `span` with `text`.
@@ -6,16 +6,6 @@ pub data Splice { span: Span, text: List<Char> }
 
 pub fn insertion(at: Size, take text: List<Char>) -> Splice {
   Splice { span: Span { start: at, end: at }, text }
-}
-
-// Adds a splice to the end of a patch, and joins it to the last one if they touch.
-pub fn add(edit splices: List<Splice>, take splice: Splice) {
-  if edit splices.last() is some(last) and last.span.end == splice.span.start {
-    last.span.end = splice.span.end
-    last.text.extend(splice.text)
-  } else {
-    splices.push(splice)
-  }
 }
 
 pub spec fn spliced(text: [Char], splice: Splice) -> [Char] {
@@ -53,11 +43,12 @@ pub fn between(from: [Char], to: [Char]) -> Splice {
   Splice { span: Span { start: head, end: from.size - tail }, text: to[head..to.size - tail] }
 }
 
-test "splices that touch are joined, and all are applied" {
-  var splices = List<Splice>()
-  add(edit splices, insertion(1, ['x']))
-  add(edit splices, Splice { span: Span { start: 1, end: 2 }, text: ['y'] })
-  add(edit splices, Splice { span: Span { start: 3, end: 4 }, text: [] })
-  expect splices.size == 2
+test "all the splices are applied, including those that touch" {
+  splices = [
+    insertion(1, ['x']),
+    Splice { span: Span { start: 1, end: 2 }, text: ['y'] },
+    Splice { span: Span { start: 3, end: 4 }, text: [] },
+  ]
+
   expect apply("abcde".char_list(), splices) == "axyce".char_list()
 }
