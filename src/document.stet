@@ -50,7 +50,7 @@ pub fn Document.enter(edit self, opening: Opening) {
 
 pub fn Document.leave(edit self) {
   require @layers.size > 0
-  claim @file == old @file
+  claim @file == old @file and @layers == (old @layers)[..(old @layers).size - 1]
 
   @layers.truncate(@layers.size - 1)
 }

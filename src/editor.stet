@@ -64,8 +64,16 @@ pub fn Editor.string_at_caret(self) -> finder.Found? {
   finder.string_at(@text(), syntax, @caret)
 }
 
+// This editor is `outer` with one more string open, and with its caret on the same character.
+spec fn Editor.is_one_step_into(self, outer: Editor) -> Bool {
+  @document.layers.last() is some(innermost)
+    and @document.layers == outer.document.layers + [innermost]
+    and innermost.is_entered_at(outer.caret, @caret)
+}
+
 pub fn Editor.step_in(edit self) {
   claim @document.file == old @document.file
+  claim if succeeds { @is_one_step_into(old self) } else { identical(self, old self) }
 
   found = @string_at_caret() else fail NoString.none_here
   @open(Opening { style: found.style else fail NoString.unknown_style, at: found.span.start })
@@ -80,6 +88,11 @@ fn Editor.open(edit self, opening: Opening) {
 
 pub fn Editor.step_out(edit self) {
   claim @document.file == old @document.file
+  claim match (old @document).layers.last() {
+    some(left) =>
+      (old self).is_one_step_into(self) and left.carets_match(@text(), @caret, old @caret)
+    none => identical(self, old self)
+  }
 
   innermost = @document.layers.last() else return
   caret = innermost.outer_position(@caret)
@@ -92,6 +105,14 @@ pub fn Editor.step_out(edit self) {
 // false if no other does.
 pub fn Editor.read_as_next_style(edit self) -> Bool {
   claim @document.file == old @document.file
+  claim result or identical(self, old self)
+  claim if result {
+    (old @document).layers.last() is some(before)
+      and @document.layers.last() is some(after)
+      and @document.layers == (old @document).layers.with_item_at(@depth() - 1, after)
+      and after.opening.at == before.opening.at
+      and after.is_entered_at(before.outer_position(old @caret), @caret)
+  }
 
   current = @document.layers.last()?.opening else return false
   for step in 1..Style.all.size {

@@ -62,3 +62,16 @@ test "the column is remembered across a short line" {
   editor.move_down(1, 80)
   expect editor.marked() == "abcd\n\nefg^h"
 }
+
+test "stepping in from a quote, a filler or the middle of an escape finds the nearest character" {
+  (outer, inner) = each(
+    (`^"a\u00e9b"`, "^aéb"),
+    (`"a\u0^0e9b"`, "a^éb"),
+    (`"a\u00e9b^"`, "aéb^"),
+    (`echo "a"^"b"`, "a^b"),
+    (`echo 'a'\^''b'`, "a^'b"),
+  )
+  var editor = editing(outer)
+  editor.step_in()
+  expect editor.marked() == inner
+}

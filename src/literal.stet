@@ -43,7 +43,38 @@ pub spec fn Literal.is_read_from(self, source: [Char]) -> Bool {
     and source[@closing_at] == @opening.style.quote
     and @spans.size == @text.size
     and (every i, span in @spans { decoded(@opening.style, source, span.start) == @text[i..] })
-    and every i, span in @spans { spells(@opening.style, source, span, @text[i]) }
+    and (every i, span in @spans { spells(@opening.style, source, span, @text[i]) })
+    and @is_in_order()
+    and @skips_only_fillers(source)
+}
+
+pub spec fn Literal.is_in_order(self) -> Bool {
+  (every span in @spans { @opening.at < span.start < span.end <= @closing_at })
+    and every j, later in @spans {
+      every i in 0..j { @spans[i].end <= later.start }
+    }
+}
+
+// Only fillers stand between the opening quote, the spans and the closing quote.
+pub spec fn Literal.skips_only_fillers(self, source: [Char]) -> Bool {
+  @opening.style.token_at(source, @closing_at) == :closing_quote
+    and past_fillers(@opening.style, source, end_of_first(@opening, @spans, @spans.size))
+      == @closing_at
+    and every i, span in @spans {
+      past_fillers(@opening.style, source, end_of_first(@opening, @spans, i)) == span.start
+    }
+}
+
+// Where the source has finished spelling the first `count` characters.
+pub spec fn end_of_first(opening: Opening, spans: [Span], count: Int) -> Int {
+  if 0 < count <= spans.size { spans[count - 1].end } else { opening.at + 1 }
+}
+
+pub spec fn past_fillers(style: Style, source: [Char], at: Int) -> Int {
+  decreases source.size - at
+
+  is_filler = 0 <= at < source.size <= max_list_size and style.token_at(source, at) is :filler
+  if is_filler { past_fillers(style, source, at + 2) } else { at }
 }
 
 pub spec fn spells(style: Style, source: [Char], span: Span, char: Char) -> Bool {
@@ -70,6 +101,18 @@ pub fn decode(source: [Char], opening: Opening) -> Literal {
     invariant spans.size == text.size
     invariant if decoded(style, source, at) is some(rest) {
       every i, span in spans { decoded(style, source, span.start) == text[i..] + rest }
+    }
+
+    invariant opening.at < at and every span in spans { opening.at < span.start < span.end <= at }
+    invariant every j, later in spans {
+      every i in 0..j { spans[i].end <= later.start }
+    }
+
+    invariant past_fillers(style, source, end_of_first(opening, spans, spans.size))
+      == past_fillers(style, source, at)
+
+    invariant every i, span in spans {
+      past_fillers(style, source, end_of_first(opening, spans, i)) == span.start
     }
 
     match style.token_at(source, at) {
@@ -113,10 +156,27 @@ pub fn Literal.outer_span(self, span: Span) -> Span {
   Span { start, end: if span.end == span.start { start } else { @spans[span.end - 1].end } }
 }
 
-// Returns the place in the text that matches a caret in the source. A caret in the middle of an
-// escape is on the character that it spells.
+// The inner caret is on the character whose spelling has the outer caret, even in the middle of an
+// escape. From the opening quote or a filler, it's on the next character, or else at the end.
+pub spec fn Literal.is_entered_at(self, outer: Int, inner: Int) -> Bool {
+  0 <= inner <= @spans.size
+    and (every i, span in @spans { (i < inner) == (span.end <= outer) })
+    and every i, span in @spans {
+      if span.start <= outer < span.end { inner == i }
+    }
+}
+
+// Returns the place in the text that matches a caret in the source.
 pub fn Literal.inner_position(self, caret: Size) -> Size {
+  claim if @is_in_order() { @is_entered_at(caret, result) }
+
   @spans.partition_point(span => span.end <= caret)
+}
+
+// Stepping out of a string and back into it doesn't move the caret.
+pub proof fn caret_comes_back(layer: Literal, caret: Size) {
+  require layer.is_in_order(), caret <= layer.spans.size
+  claim layer.inner_position(layer.outer_position(caret)) == caret
 }
 
 pub fn Literal.inner_span(self, span: Span) -> Span {
