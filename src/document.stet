@@ -2,7 +2,7 @@
 //
 // Depth 0 is the file, and depth 1 is the decoded text of the outermost open string. An edit is
 // escaped outward one layer at a time. Every layer is then decoded afresh from the new file, and
-// the edit is accepted only if each gives the text that was meant.
+// the edit is accepted only if each gives the text that was meant, and has the same expansions.
 import ./literal { Literal, Opening, Span }
 import ./patch { Splice }
 import ./quoting { Style }
@@ -18,6 +18,7 @@ pub type Refusal =
   | cannot_hold(depth: Size, char: Char)
   | inside_expansion(depth: Size)
   | would_read_differently
+  | would_change_expansion
 
 pub fn Document.new(take file: List<Char>) -> Document { Document { file, layers: [] } }
 
@@ -33,6 +34,18 @@ pub fn Document.text_at(self, depth: Size) -> [Char] {
 pub fn Document.text(self) -> [Char] { @text_at(@layers.size) }
 
 pub fn Document.path(self) -> List<Opening> { @layers.map(layer => layer.opening) }
+
+// Returns what the shell would expand in each layer, as it's written there. The decoded text
+// doesn't show this, since $HOME and \$HOME decode alike.
+pub fn Document.expansions(self) -> List<List<List<Char>>> {
+  var found = List<List<List<Char>>>()
+  for depth, layer in @layers {
+    source = @text_at(depth)
+    found.push(shell.expansions(layer, source).map(span => copy source[span.start..span.end]))
+  }
+
+  found
+}
 
 // Opens a string in the innermost text.
 pub fn Document.enter(edit self, opening: Opening) {
@@ -76,8 +89,11 @@ pub fn Document.edited(self, splice: Splice) -> Document {
   require splice.span.start <= splice.span.end <= @text().size
   claim if succeeds { result.text() == patch.spliced(@text(), splice) }
   claim if succeeds { result.path() == @path() }
+  claim if succeeds { result.expansions() == @expansions() }
 
-  @rewritten(@layers.size, [splice])
+  next = @rewritten(@layers.size, [splice])
+  @check_expansions(next)
+  next
 }
 
 // Returns the document with one layer in another style.
@@ -86,6 +102,8 @@ pub fn Document.restyled(self, depth: Size, style: Style) -> Document {
   claim if succeeds {
     result.layers.size == @layers.size and result.text() == @text()
   }
+
+  claim if succeeds { result.expansions() == @expansions() }
 
   var next = @rewritten(depth - 1, @requoted(depth, style))
   for index in depth - 1..@layers.size {
@@ -97,7 +115,12 @@ pub fn Document.restyled(self, depth: Size, style: Style) -> Document {
     next.reenter(opening, layer.text)
   }
 
+  @check_expansions(next)
   next
+}
+
+fn Document.check_expansions(self, next: Document) {
+  if next.expansions() != @expansions() { fail Refusal.would_change_expansion }
 }
 
 // Returns a patch of the text around a layer that gives it another style. It touches only what the

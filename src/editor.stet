@@ -146,6 +146,7 @@ pub fn Editor.deletion(self, motion: Motion) -> Splice {
 pub fn Editor.apply(edit self, splice: Splice) {
   require splice.span.start <= splice.span.end <= @text().size
   claim if succeeds { @text() == patch.spliced((old self).text(), splice) }
+  claim @document.value.expansions() == (old @document).value.expansions()
   claim @document.value.path() == (old @document).value.path()
   claim if fails { identical(self, old self) }
 

@@ -22,6 +22,7 @@ pub fn refusal(current: Document, reason: Refusal) -> Text {
     :cannot_hold(depth, char) => "{layer_name(current, depth)} can't hold {char_name(char)}."
     :inside_expansion(depth) => "The shell expands this. Step out of layer {depth} to change it."
     :would_read_differently => "That edit wouldn't decode to what you typed, so it wasn't made."
+    :would_change_expansion => "That edit would change what the shell expands, so it wasn't made."
   }
 }
 

@@ -16,6 +16,8 @@ pub fn for_edit(current: Document, splice: Splice) -> List<Offer> {
     offer.outcome.value.text() == patch.spliced(current.text(), splice)
   }
 
+  claim every offer in result { offer.outcome.value.expansions() == current.expansions() }
+
   outcome = current.edited(splice) catch refusal {
     :cannot_hold(depth, char) = refusal else return []
 

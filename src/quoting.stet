@@ -131,8 +131,17 @@ fn code_unit_at(source: [Char], at: Size) -> Int? {
     + (try d.to_digit(16))
 }
 
-// A character that was written reads back as itself, whatever stands before and after it.
+// The shell acts on a $ or a backtick in double quotes, unless it's escaped. Both ways decode to
+// the same character, so only the spelling tells them apart. `first` is the spelling's first
+// character.
+pub spec fn is_bare_sign(style: Style, first: Char) -> Bool {
+  style is :shell_double and first is '$' | '`'
+}
+
+// A character that was written reads back as itself, whatever follows it, and is never left bare
+// for the shell to expand.
 pub proof fn spelling_reads_back(style: Style, char: Char, source: [Char], at: Size, end: Size) {
   require style.can_hold(char), at <= end <= source.size, source[at..end] == style.spell(char)
   claim at < end and style.token_at(source, at) == :char(char, end - at)
+  claim not is_bare_sign(style, source[at])
 }

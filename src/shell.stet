@@ -23,6 +23,8 @@ fn expands_after_dollar(char: Char) -> Bool {
 
 // Skips line continuations, which the shell removes before it looks for expansions.
 fn skip_continuations(source: [Char], from: Size) -> Size {
+  claim result == past_continuations(source, from) and result >= from
+
   var at = from
   while source[at..] is ['\\', '\n', ..] { at += 2 }
   at
@@ -30,6 +32,8 @@ fn skip_continuations(source: [Char], from: Size) -> Size {
 
 // Finds what closes the quote or bracket at `opener_at`, looking past any that are nested in it.
 pub fn closing_position(source: [Char], opener_at: Size) -> Size? {
+  claim if result is some(at) { opener_at < at < source.size }
+
   var awaited: List<Char> = [closer(source[opener_at])], at = opener_at + 1
   while at < source.size {
     char = source[at]
@@ -66,12 +70,55 @@ pub fn is_whole(layer: Literal, source: [Char]) -> Bool {
     or closing_position(source, layer.opening.at) == layer.closing_at
 }
 
+// Whether the shell expands something at a place where a character's spelling begins. This is
+// POSIX's rule, with bash's $[…].
+pub spec fn starts_expansion(style: quoting.Style, source: [Char], at: Int) -> Bool {
+  if not (0 <= at < source.size and quoting.is_bare_sign(style, source[at])) { return false }
+  source[at] == '`'
+    or source.get(past_continuations(source, at + 1)) is some(
+      'a'..='z' | 'A'..='Z' | '0'..='9' | '_' | '(' | '{' | '[' | '@' | '*' | '#' | '?' | '-' | '$'
+        | '!'
+    )
+}
+
+pub spec fn past_continuations(source: [Char], at: Int) -> Int {
+  decreases source.size - at
+
+  is_continued = 0 <= at < source.size - 1 and source[at] == '\\' and source[at + 1] == '\n'
+  if is_continued { past_continuations(source, at + 2) } else { at }
+}
+
+pub spec fn covers(spans: [Span], at: Int) -> Bool {
+  any span in spans { span.start <= at < span.end }
+}
+
 // Returns where the source has each of a whole string's expansions, in order.
 pub fn expansions(layer: Literal, source: [Char]) -> List<Span> {
+  claim every expansion in result {
+    starts_expansion(layer.opening.style, source, expansion.start)
+  }
+
+  // None is missed, though one may be part of another, as in ${A:-$B}.
+  claim if layer.is_in_order() {
+    every span in layer.spans {
+      if starts_expansion(layer.opening.style, source, span.start) { covers(result, span.start) }
+    }
+  }
+
   var found = List<Span>()
   if layer.opening.style != :shell_double { return found }
 
-  for span in layer.spans {
+  for index, span in layer.spans {
+    invariant if layer.is_in_order() and found.last() is some(previous) {
+      index > 0 and previous.start <= layer.spans[index - 1].start
+    }
+
+    invariant if layer.is_in_order() {
+      every done in layer.spans[..index] {
+        if starts_expansion(:shell_double, source, done.start) { covers(found, done.start) }
+      }
+    }
+
     if found.last() is some(previous) and span.start < previous.end { continue }
     if expansion_end(source, span.start) is some(end) {
       found.push(Span { start: span.start, end })
@@ -82,6 +129,9 @@ pub fn expansions(layer: Literal, source: [Char]) -> List<Span> {
 }
 
 fn expansion_end(source: [Char], start: Size) -> Size? {
+  claim (result is not none) == starts_expansion(:shell_double, source, start)
+  claim if result is some(end) { start < end }
+
   if source[start] == '`' { return nested_end(source, start) }
   if source[start] != '$' { return none }
 

@@ -50,6 +50,19 @@ test "an expansion can't be cut into, even from a deeper layer" {
     .edited(splice(4, 5, "")) fails Refusal.inside_expansion(1)
 }
 
+test "the check on every change tells a live sign from an escaped one" {
+  live = each(`"$HOME"`, "\"`id`\"", `"$(id)"`)
+  before = opened(live.replace("$", `\$`).replace("`", "\\`"), [:shell_double])
+  after = opened(live, [:shell_double])
+  expect before.text() == after.text() and before.expansions() != after.expansions()
+}
+
+test "a change that would drop a whole expansion is refused" {
+  expect after_edit(`"a$HOME"`, 1, 6, "") fails Refusal.would_change_expansion
+  expect opened(`"$HOME"`, [:shell_double])
+    .restyled(1, :shell_single) fails Refusal.would_change_expansion
+}
+
 test "a string whose expansion has quotes of its own isn't opened" {
   var sample = Document.new(`"$(cat "a")"`.char_list())
   expect sample.enter(literal.Opening {
