@@ -7,6 +7,7 @@ import ./literal { Literal, Opening, Span }
 import ./patch { Splice }
 import ./quoting { Style }
 import ./shell
+import ./spelling
 
 pub type Document { pub readonly file: List<Char>, pub readonly layers: List<Literal> }
   // Each layer is what the one around it decodes to.
@@ -90,6 +91,9 @@ pub fn Document.edited(self, splice: Splice) -> Document {
   claim if succeeds { result.text() == patch.spliced(@text(), splice) }
   claim if succeeds { result.path() == @path() }
   claim if succeeds { result.expansions() == @expansions() }
+  claim if succeeds {
+    spelling.is_rewritten(self, @layers.size, [splice], result.file)
+  }
 
   next = @rewritten(@layers.size, [splice])
   @check_expansions(next)
@@ -154,6 +158,8 @@ fn Document.rewritten(self, depth: Size, splices: [Splice]) -> Document fails Re
     every i in 0..depth { result.layers[i].opening == @layers[i].opening }
   }
 
+  claim if succeeds { spelling.is_rewritten(self, depth, splices, result.file) }
+
   wanted = patch.apply(@text_at(depth), splices)
   if depth == 0 { return Document.new(wanted) }
 
@@ -172,6 +178,9 @@ fn Document.reenter(edit self, opening: Opening, wanted: [Char]) {
 // joined, since the source may have a filler between them, or an expansion that runs through both.
 fn Document.escaped(self, depth: Size, splices: [Splice]) -> List<Splice> {
   require 1 <= depth <= @layers.size
+  claim if succeeds {
+    spelling.carries(@layers[depth - 1], @text_at(depth - 1), splices, result)
+  }
 
   layer = @layers[depth - 1]
   style = layer.opening.style
@@ -179,6 +188,8 @@ fn Document.escaped(self, depth: Size, splices: [Splice]) -> List<Splice> {
   expansions = shell.expansions(layer, source)
   var outer = List<Splice>()
   for index, splice in splices {
+    invariant spelling.carries(layer, source, splices[..index], outer)
+
     if splice.text.first_where(char => not style.can_hold(char)) is some(refused) {
       fail Refusal.cannot_hold(depth, refused)
     }

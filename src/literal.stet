@@ -152,6 +152,8 @@ pub fn Literal.outer_position(self, caret: Size) -> Size {
 
 // Returns the stretch of the source that spells a stretch of the text.
 pub fn Literal.outer_span(self, span: Span) -> Span {
+  require span.start <= span.end
+
   start = @outer_position(span.start)
   Span { start, end: if span.end == span.start { start } else { @spans[span.end - 1].end } }
 }

@@ -12,20 +12,39 @@ pub spec fn spliced(text: [Char], splice: Splice) -> [Char] {
   text[..splice.span.start] + splice.text + text[splice.span.end..]
 }
 
+// The text with every splice made, and all that's around and between them left as it was.
+pub spec fn patched(text: [Char], splices: [Splice]) -> [Char] {
+  through_last(text, splices) + stretch(text, end_of(splices), text.size)
+}
+
+// The patched text as far as the end of its last splice.
+spec fn through_last(text: [Char], splices: [Splice]) -> [Char] {
+  last = splices.last() else return []
+  earlier = splices[..splices.size - 1]
+  through_last(text, earlier) + stretch(text, end_of(earlier), last.span.start) + last.text
+}
+
+spec fn end_of(splices: [Splice]) -> Int { splices.last()?.span.end else 0 }
+
+spec fn stretch(text: [Char], start: Int, end: Int) -> [Char] {
+  if 0 <= start <= end <= text.size { text[start..end] } else { [] }
+}
+
 pub fn apply(text: [Char], splices: [Splice]) -> List<Char> {
+  claim result == patched(text, splices)
   claim if splices is [only] { result == spliced(text, only) }
 
-  var patched = List<Char>(), done: Size = 0
+  var changed = List<Char>(), done: Size = 0
   for index, splice in splices {
-    invariant if index == 0 { patched.is_empty() and done == 0 }
+    invariant changed == through_last(text, splices[..index]) and done == end_of(splices[..index])
 
-    patched.extend(text[done..splice.span.start])
-    patched.extend(splice.text)
+    changed.extend(text[done..splice.span.start])
+    changed.extend(splice.text)
     done = splice.span.end
   }
 
-  patched.extend(text[done..])
-  patched
+  changed.extend(text[done..])
+  changed
 }
 
 // Returns a splice that turns one text into another, and leaves their common ends alone.

@@ -70,15 +70,18 @@ pub fn is_whole(layer: Literal, source: [Char]) -> Bool {
     or closing_position(source, layer.opening.at) == layer.closing_at
 }
 
-// Whether the shell expands something at a place where a character's spelling begins. This is
-// POSIX's rule, with bash's $[…].
+// Whether the shell expands something at a place where a character's spelling begins.
 pub spec fn starts_expansion(style: quoting.Style, source: [Char], at: Int) -> Bool {
   if not (0 <= at < source.size and quoting.is_bare_sign(style, source[at])) { return false }
   source[at] == '`'
-    or source.get(past_continuations(source, at + 1)) is some(
-      'a'..='z' | 'A'..='Z' | '0'..='9' | '_' | '(' | '{' | '[' | '@' | '*' | '#' | '?' | '-' | '$'
-        | '!'
-    )
+    or (source.get(past_continuations(source, at + 1)) is some(next)
+      and is_expanded_after_dollar(next))
+}
+
+// This is POSIX's rule, with bash's $[…].
+pub spec fn is_expanded_after_dollar(char: Char) -> Bool {
+  char is 'a'..='z' | 'A'..='Z' | '0'..='9' | '_' | '(' | '{' | '['
+    or char is '@' | '*' | '#' | '?' | '-' | '$' | '!'
 }
 
 pub spec fn past_continuations(source: [Char], at: Int) -> Int {
@@ -157,6 +160,32 @@ pub fn expansion_around(found: [Span], at: Size) -> Span? {
   if next.start < at { next } else { none }
 }
 
+// The two things that an edit may add just before itself: a backslash for a lone \ or $ that it
+// would give a meaning, and "" ahead of what could lengthen a name.
+pub spec fn is_separator(
+  layer: Literal,
+  source: [Char],
+  start: Int,
+  spelled: Splice,
+  added: Splice,
+) -> Bool {
+  if not (layer.opening.style is :shell_double and 1 <= start <= layer.spans.size) { return false }
+
+  before = layer.spans[start - 1]
+  adjacent = spelled.text.first() else source.get(spelled.span.end) else '"'
+  next = spelled.text.first() else source.get(past_continuations(source, spelled.span.end)) else '"'
+  gains_meaning = (is_lone(source, before, '\\') and adjacent is '"' | '\\' | '$' | '`' | '\n')
+    or (is_lone(source, before, '$') and is_expanded_after_dollar(next))
+
+  added.span.start == added.span.end
+    and ((added.text == ['\\'] and added.span.start == before.start and gains_meaning)
+      or (added.text == ['"', '"'] and added.span.start == before.end and is_name_char(next)))
+}
+
+pub spec fn is_lone(source: [Char], span: Span, char: Char) -> Bool {
+  span.end == span.start + 1 and source.get(span.start) == char
+}
+
 // Returns what has to be inserted so that the character before an edit doesn't combine with its new
 // neighbor. `start` is where the edit begins in the text, and `spelled` is the edit to the source.
 pub fn separator(
@@ -166,6 +195,8 @@ pub fn separator(
   start: Size,
   spelled: Splice,
 ) -> Splice? {
+  claim if result is some(added) { is_separator(layer, source, start, spelled, added) }
+
   if layer.opening.style != :shell_double or start == 0 { return none }
 
   before = layer.spans[start - 1]
