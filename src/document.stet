@@ -95,7 +95,12 @@ pub fn Document.edited(self, splice: Splice) -> Document {
     spelling.is_rewritten(self, @layers.size, [splice], result.file)
   }
 
+  claim if succeeds {
+    patch.is_same_outside(spelling.in_file(self, @layers.size, splice.span), @file, result.file)
+  }
+
   next = @rewritten(@layers.size, [splice])
+  proof spelling.leaves_the_rest(self, @layers.size, [splice], splice.span, next.file)
   @check_expansions(next)
   next
 }
@@ -151,7 +156,7 @@ fn respell(edit splices: List<Splice>, source: [Char], span: Span, take text: Li
 fn Document.rewritten(self, depth: Size, splices: [Splice]) -> Document fails Refusal {
   require depth <= @layers.size
   claim if succeeds {
-    result.layers.size == depth and result.text() == patch.apply(@text_at(depth), splices)
+    result.layers.size == depth and result.text() == patch.patched(@text_at(depth), splices)
   }
 
   claim if succeeds {

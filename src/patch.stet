@@ -47,6 +47,35 @@ pub fn apply(text: [Char], splices: [Splice]) -> List<Char> {
   changed
 }
 
+pub spec fn stays_within(splices: [Splice], span: Span) -> Bool {
+  every splice in splices {
+    span.start <= splice.span.start <= splice.span.end <= span.end
+  }
+}
+
+// The two texts have the same start and the same end, and differ at most in this span of the first.
+pub spec fn is_same_outside(span: Span, before: [Char], after: [Char]) -> Bool {
+  tail = before.size - span.end
+  span.start <= span.end <= before.size
+    and span.start + tail <= after.size
+    and after[..span.start] == before[..span.start]
+    and after[after.size - tail..] == before[span.end..]
+}
+
+pub proof fn leaves_the_rest(text: [Char], splices: [Splice], span: Span) {
+  require span.start <= span.end <= text.size, stays_within(splices, span)
+  claim is_same_outside(span, text, patched(text, splices))
+
+  if splices.size > 0 { leaves_the_start(text, splices, span) }
+}
+
+proof fn leaves_the_start(text: [Char], splices: [Splice], span: Span) {
+  require span.start <= span.end <= text.size, stays_within(splices, span), splices.size > 0
+  claim text[..span.start].is_prefix_of(through_last(text, splices))
+
+  if splices.size > 1 { leaves_the_start(text, splices[..splices.size - 1], span) }
+}
+
 // Returns a splice that turns one text into another, and leaves their common ends alone.
 pub fn between(from: [Char], to: [Char]) -> Splice {
   claim spliced(from, result) == to

@@ -36,7 +36,82 @@ pub spec fn carries(layer: Literal, source: [Char], inner: [Splice], outer: [Spl
 pub spec fn is_spelling_of(layer: Literal, inner: Splice, outer: Splice) -> Bool {
   Span { start, end } = inner.span
   start <= end <= layer.spans.size
-    and outer.span.start == (layer.spans.get(start)?.start else layer.closing_at)
+    and outer.span.start == start_of(layer, start)
     and outer.span.end == (if start == end { outer.span.start } else { layer.spans[end - 1].end })
     and outer.text == inner.text.flat_map(char => layer.opening.style.spell(char))
+}
+
+// The stretch of the file that spells a stretch of the text at `depth`, with room for a separator.
+pub spec fn in_file(before: Document, depth: Int, span: Span) -> Span {
+  decreases depth
+
+  if not (1 <= depth <= before.layers.size) { return span }
+  in_file(before, depth - 1, in_source(before.layers[depth - 1], before.text_at(depth - 1), span))
+}
+
+spec fn in_source(layer: Literal, source: [Char], span: Span) -> Span {
+  end = start_of(layer, span.end)
+  if not (layer.opening.style is :shell_double and 1 <= span.start <= layer.spans.size) {
+    return Span { start: start_of(layer, span.start), end }
+  }
+
+  previous = layer.spans[span.start - 1]
+  is_lone = shell.is_lone(source, previous, '\\') or shell.is_lone(source, previous, '$')
+  Span { start: if is_lone { previous.start } else { previous.end }, end }
+}
+
+spec fn start_of(layer: Literal, index: Int) -> Size {
+  layer.spans.get(index)?.start else layer.closing_at
+}
+
+// However many layers a patch goes through, the file is untouched outside the stretch that it's in.
+pub proof fn leaves_the_rest(
+  before: Document,
+  depth: Size,
+  splices: [Splice],
+  span: Span,
+  file: [Char],
+) {
+  require depth <= before.layers.size, span.start <= span.end <= before.text_at(depth).size
+  require patch.stays_within(splices, span), is_rewritten(before, depth, splices, file)
+  claim patch.is_same_outside(in_file(before, depth, span), before.file, file)
+  decreases depth
+
+  if depth == 0 {
+    patch.leaves_the_rest(before.file, splices, span)
+  } else {
+    layer = before.layers[depth - 1]
+    source = before.text_at(depth - 1)
+    prove layer.is_read_from(source)
+    prove every outer: List<Splice> {
+      if carries(layer, source, splices, outer) and is_rewritten(before, depth - 1, outer, file) {
+        patch.is_same_outside(in_file(before, depth, span), before.file, file)
+      }
+    } by {
+      carried_within(layer, source, splices, outer, span)
+      leaves_the_rest(before, depth - 1, outer, in_source(layer, source, span), file)
+    }
+  }
+}
+
+proof fn carried_within(
+  layer: Literal,
+  source: [Char],
+  inner: [Splice],
+  outer: [Splice],
+  span: Span,
+) {
+  require layer.is_in_order(), span.start <= span.end <= layer.spans.size
+  require patch.stays_within(inner, span), carries(layer, source, inner, outer)
+  claim patch.stays_within(outer, in_source(layer, source, span))
+  decreases inner.size
+
+  if inner.size > 0 {
+    earlier = inner[..inner.size - 1]
+    if carries(layer, source, earlier, outer[..outer.size - 1]) {
+      carried_within(layer, source, earlier, outer[..outer.size - 1], span)
+    } else {
+      carried_within(layer, source, earlier, outer[..outer.size - 2], span)
+    }
+  }
 }
