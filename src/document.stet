@@ -91,10 +91,13 @@ pub fn Document.edited(self, splice: Splice) -> Document {
   claim if succeeds { result.text() == patch.spliced(@text(), splice) }
   claim if succeeds { result.path() == @path() }
   claim if succeeds { result.expansions() == @expansions() }
+
+  // The file changes by the spelling of this edit, and by nothing else but separators.
   claim if succeeds {
     spelling.is_rewritten(self, @layers.size, [splice], result.file)
   }
 
+  // The file is untouched before and after the edited stretch.
   claim if succeeds {
     patch.is_same_outside(spelling.in_file(self, @layers.size, splice.span), @file, result.file)
   }
@@ -105,19 +108,43 @@ pub fn Document.edited(self, splice: Splice) -> Document {
   next
 }
 
+// The same strings, with the one at `depth` in another style.
+pub spec fn with_style(path: [Opening], depth: Int, style: Style) -> [Opening] {
+  if not (1 <= depth <= path.size) { return path }
+  path.with_item_at(depth - 1, Opening { style, at: path[depth - 1].at })
+}
+
 // Returns the document with one layer in another style.
 pub fn Document.restyled(self, depth: Size, style: Style) -> Document {
   require 1 <= depth <= @layers.size
   claim if succeeds {
-    result.layers.size == @layers.size and result.text() == @text()
+    result.path() == with_style(@path(), depth, style) and result.text() == @text()
   }
 
   claim if succeeds { result.expansions() == @expansions() }
 
-  var next = @rewritten(depth - 1, @requoted(depth, style))
+  // Only the quotes and the characters that the new style writes differently are respelled.
+  claim if succeeds { spelling.is_restyled(self, depth, style, result.file) }
+
+  // The file is untouched outside the string.
+  claim if succeeds {
+    patch.is_same_outside(
+      spelling.in_file(self, depth - 1, @layers[depth - 1].quoted_span()),
+      @file,
+      result.file,
+    )
+  }
+
+  splices = @requoted(depth, style)
+  var next = @rewritten(depth - 1, splices)
+  spec file = next.file
+  proof spelling.leaves_the_rest(self, depth - 1, splices, @layers[depth - 1].quoted_span(), file)
   for index in depth - 1..@layers.size {
-    invariant next.layers.size == index
+    invariant next.layers.size == index and next.file == file
     invariant index < depth or next.text() == @text_at(index)
+    invariant every i in 0..index {
+      next.layers[i].opening == with_style(@path(), depth, style)[i]
+    }
 
     layer = @layers[index]
     opening = if index == depth - 1 { Opening { ..layer.opening, style } } else { layer.opening }
@@ -135,11 +162,20 @@ fn Document.check_expansions(self, next: Document) {
 // Returns a patch of the text around a layer that gives it another style. It touches only what the
 // two styles spell differently, so that the outer layers keep their escapes for all the rest.
 fn Document.requoted(self, depth: Size, style: Style) -> List<Splice> {
+  claim if succeeds {
+    spelling.only_requotes(@layers[depth - 1], @text_at(depth - 1), style, result)
+  }
+
   layer = @layers[depth - 1]
   source = @text_at(depth - 1)
   var splices = List<Splice>()
   respell(edit splices, source, Span.of_one(layer.opening.at), [style.quote])
   for index, char in layer.text {
+    invariant spelling.only_requotes(layer, source, style, splices)
+    invariant if splices.last() is some(last) {
+      last.span.end <= literal.end_of_first(layer.opening, layer.spans, index)
+    }
+
     if not style.can_hold(char) { fail Refusal.cannot_hold(depth, char) }
     respell(edit splices, source, layer.spans[index], style.spell(char))
   }

@@ -113,3 +113,25 @@ test "every character outside an edit keeps its spelling in the file" (
   expect before.edited(splice(start, end, "x")).file
     == opening + pieces[..start].join([]) + ['x'] + pieces[end..].join([]) + closing
 }
+
+test "a change of style keeps the file's spelling of all that both styles write alike" (
+  outer_pick: u8,
+  picks: List<u8>,
+  seed: u8,
+) {
+  outer: Style = if outer_pick % 2 == 0 { :json } else { :shell_double }
+  var before = List<Char>(), after = List<Char>(), rng = random.new(seed)
+  for char in awkward(picks).filter(char => char is not '\0' | '\'') {
+    written = any_spelling(outer, char, rng.below(6))
+    is_escaped = char is '"' | '\\' | '$' | '`'
+    before += written
+    after += if is_escaped { outer.spell('\\') + outer.spell(char) } else { written }
+    if outer is :shell_double and rng.below(3) == 0 {
+      before += ['\\', '\n']
+      after += ['\\', '\n']
+    }
+  }
+
+  sample = opened(`"\/ '` + chars.to_text(before) + `' \/"`, [outer, :shell_single])
+  expect file_of(sample.restyled(2, :shell_double)) == `"\/ \"` + chars.to_text(after) + `\" \/"`
+}

@@ -3,6 +3,7 @@
 import ./document { Document }
 import ./literal { Literal, Span }
 import ./patch { Splice }
+import ./quoting { Style }
 import ./shell
 
 // `file` is what the document's file becomes if the text at `depth` is patched, and each layer
@@ -39,6 +40,30 @@ pub spec fn is_spelling_of(layer: Literal, inner: Splice, outer: Splice) -> Bool
     and outer.span.start == start_of(layer, start)
     and outer.span.end == (if start == end { outer.span.start } else { layer.spans[end - 1].end })
     and outer.text == inner.text.flat_map(char => layer.opening.style.spell(char))
+}
+
+// `file` is what the document's file becomes if the string at `depth` is given another style.
+pub spec fn is_restyled(before: Document, depth: Int, style: Style, file: [Char]) -> Bool {
+  1 <= depth <= before.layers.size and any splices: List<Splice> {
+    only_requotes(before.layers[depth - 1], before.text_at(depth - 1), style, splices)
+      and is_rewritten(before, depth - 1, splices, file)
+  }
+}
+
+pub spec fn only_requotes(layer: Literal, source: [Char], style: Style, splices: [Splice]) -> Bool {
+  (every splice in splices { is_requoting(layer, source, style, splice) })
+    and every i in 1..splices.size { splices[i - 1].span.end <= splices[i].span.start }
+}
+
+// The splice replaces one quote or one character, which the new style writes differently.
+pub spec fn is_requoting(layer: Literal, source: [Char], style: Style, splice: Splice) -> Bool {
+  Span { start, end } = splice.span
+  is_quote = end == start + 1 and (start == layer.opening.at or start == layer.closing_at)
+  layer.opening.at <= start < end <= min(layer.closing_at + 1, source.size)
+    and source[start..end] != splice.text
+    and ((is_quote and splice.text == [style.quote]) or any i, char in layer.text {
+      layer.spans.get(i) == splice.span and splice.text == style.spell(char)
+    })
 }
 
 // The stretch of the file that spells a stretch of the text at `depth`, with room for a separator.
