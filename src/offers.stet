@@ -1,21 +1,59 @@
 // The changes of style that would let an edit through, when a layer can't hold one of its
 // characters.
 import ./document { Document }
+import ./literal { Opening }
 import ./patch { Splice }
 import ./quoting { Style }
+import ./spelling
 
 pub data Switch { depth: Size, style: Style }
 
 // `outcome` is the document with the styles switched and the edit made.
 pub data Offer { switches: List<Switch>, outcome: Frozen<Document> }
 
+// The outcome has the edit and the styles that are listed, and no other change.
+pub spec fn Offer.is_for(self, current: Document, splice: Splice) -> Bool {
+  splice.span.start <= splice.span.end <= current.text().size
+    and @outcome.value.text() == patch.spliced(current.text(), splice)
+    and @outcome.value.path() == switched_path(current.path(), @switches)
+    and keeps_other_styles(current.path(), @switches, @outcome.value.path())
+    and leads_to(current, @switches, splice, @outcome.value.file)
+}
+
+spec fn switched_path(path: [Opening], switches: [Switch]) -> [Opening] {
+  decreases switches.size
+
+  first = switches.first() else return path
+  switched_path(document.with_style(path, first.depth, first.style), switches[1..])
+}
+
+// No string moves or leaves its family, and one that isn't listed keeps its style.
+spec fn keeps_other_styles(before: [Opening], switches: [Switch], after: [Opening]) -> Bool {
+  after.size == before.size and every i, opening in before {
+    after[i].at == opening.at
+      and after[i].style.family == opening.style.family
+      and (after[i].style == opening.style or any switch in switches { switch.depth == i + 1 })
+  }
+}
+
+// `file` comes from making each switch in turn and then the edit, which all keep other spellings.
+spec fn leads_to(current: Document, switches: [Switch], splice: Splice, file: [Char]) -> Bool {
+  decreases switches.size
+
+  first =
+    switches.first() else return spelling.is_rewritten(current, current.layers.size, [splice], file)
+
+  any switched: Document {
+    spelling.is_restyled(current, first.depth, first.style, switched.file)
+      and switched.path() == document.with_style(current.path(), first.depth, first.style)
+      and leads_to(switched, switches[1..], splice, file)
+  }
+}
+
 // Returns every way to make an edit. If it needs no switch, that's a single offer with none.
 pub fn for_edit(current: Document, splice: Splice) -> List<Offer> {
   require splice.span.start <= splice.span.end <= current.text().size
-  claim every offer in result {
-    offer.outcome.value.text() == patch.spliced(current.text(), splice)
-  }
-
+  claim every offer in result { offer.is_for(current, splice) }
   claim every offer in result { offer.outcome.value.expansions() == current.expansions() }
 
   outcome = current.edited(splice) catch refusal {
@@ -37,7 +75,9 @@ pub fn for_edit(current: Document, splice: Splice) -> List<Offer> {
 }
 
 fn alternatives(current: Style, char: Char) -> List<Style> {
-  claim every style in result { style.family == current.family and style.can_hold(char) }
+  claim every style: Style {
+    result.has(style) == (style.family == current.family and style.can_hold(char))
+  }
 
   Style.all.filter(style => style.family == current.family and style.can_hold(char))
 }
