@@ -1,10 +1,12 @@
 // An editing session: the editor, and what the program has to say or ask about it.
 import io
-import ./editor { Editor, NoString }
+import ./editor { Editor, Motion, NoString }
+import ./layout { Columns }
 import ./literal { Unreadable }
 import ./messages
 import ./offers { Offer }
 import ./patch { Splice }
+import ./spelling
 import ./storage { ChangedOnDisk, StoredFile }
 
 // An edit that's waiting for a style that can hold it.
@@ -14,7 +16,27 @@ pub fn Choice.offer(self) -> read Offer { @offers[@selected] }
 
 pub type Question = which_style(Choice) | discard_changes | overwrite_file
 
-pub data App { stored: StoredFile, editor: Editor, question: Question? = none, notice: Text = "" }
+pub type App {
+  pub readonly stored: StoredFile,
+  pub readonly editor: Editor,
+  pub readonly question: Question? = none,
+  pub notice: Text = "",
+}
+  // An offer is never stale: it's for the edit that's waiting, in the document as it is now.
+  claim if @question is some(:which_style(choice)) {
+    choice.selected < choice.offers.size
+      and every offer in choice.offers { offer.is_for(@editor.document.value, choice.splice) }
+  }
+
+  // Nor does an offer change what the shell expands.
+  claim if @question is some(:which_style(choice)) {
+    every offer in choice.offers {
+      if offer.outcome.value.expansions() returns after
+          and @editor.document.value.expansions() returns before {
+        after == before
+      }
+    }
+  }
 
 pub fn App.new(take stored: StoredFile) -> App {
   App { editor: Editor.new(stored.name(), stored.contents()), stored }
@@ -36,7 +58,34 @@ pub fn App.save(edit self, may_overwrite: Bool = false) {
   @notice = "Saved."
 }
 
+pub fn App.ask_to_discard(edit self) { @question = :discard_changes }
+
+pub fn App.dismiss_question(edit self) {
+  claim @question is none and identical(@editor, old @editor)
+
+  @question = none
+}
+
+pub fn App.move(edit self, motion: Motion) { @editor.move(motion) }
+pub fn App.move_down(edit self, rows: Int, columns: Columns) { @editor.move_down(rows, columns) }
+
+pub fn App.undo(edit self) {
+  @question = none
+  @editor.undo()
+}
+
+pub fn App.redo(edit self) {
+  @question = none
+  @editor.redo()
+}
+
+pub fn App.step_out(edit self) {
+  @question = none
+  @editor.step_out()
+}
+
 pub fn App.step_in(edit self) {
+  @question = none
   @editor.step_in() catch problem {
     @notice = match problem {
       NoString(reason) => copy messages.no_string(reason)
@@ -46,6 +95,7 @@ pub fn App.step_in(edit self) {
 }
 
 pub fn App.read_as_next_style(edit self) {
+  @question = none
   if @editor.depth() == 0 {
     @notice = "Step into a string first."
   } else if not @editor.read_as_next_style() {
@@ -53,11 +103,41 @@ pub fn App.read_as_next_style(edit self) {
   }
 }
 
+// The edit was made in the same styles. Or else the editor is as it was, and either this edit is
+// waiting for a style, or it was dropped.
+spec fn App.has_attempted(self, before: App, splice: Splice) -> Bool {
+  is_made = @editor.text() == patch.spliced(before.editor.text(), splice)
+    and @editor.document.value.path() == before.editor.document.value.path()
+    and spelling.is_rewritten(
+      before.editor.document.value,
+      before.editor.depth(),
+      [splice],
+      @editor.document.file,
+    )
+    and @editor.caret == splice.span.start + splice.text.size
+    and @question is none
+
+  is_made
+    or (identical(@editor, before.editor)
+      and (@waiting_edit() == splice or @waiting_edit() == before.waiting_edit()))
+}
+
+spec fn App.waiting_edit(self) -> Splice? {
+  if @question is some(:which_style(choice)) { choice.splice } else { none }
+}
+
 // Makes an edit, or else asks which style should hold it, or says why it can't be made.
 pub fn App.attempt(edit self, splice: Splice) {
-  claim @editor.document.value.path() == (old @editor).document.value.path()
-  claim identical(@editor, old @editor)
-    or @editor.text() == patch.spliced((old @editor).text(), splice)
+  require splice.span.start <= splice.span.end <= @editor.text().size
+  claim @has_attempted(old self, splice)
+  claim @editor.document.value.expansions() == (old @editor).document.value.expansions()
+
+  // It's dropped only if there's no way to make it.
+  claim if (old @editor).document.value.edited(splice) returns next {
+    identical(@editor.document.value, next)
+  } else if offers.for_edit((old @editor).document.value, splice) returns found {
+    found.is_empty() or @waiting_edit() == splice
+  }
 
   @editor.apply(splice) catch refusal {
     reason = messages.refusal(@editor.document.value, refusal)
@@ -77,6 +157,12 @@ pub fn App.attempt(edit self, splice: Splice) {
 // What's typed while styles are on offer joins the edit that's waiting, so a fast typist loses
 // nothing.
 pub fn App.type_text(edit self, typed: Str) {
+  claim match (old self).waiting_edit() {
+    some(waiting) =>
+      @has_attempted(old self, Splice { ..waiting, text: waiting.text + typed.char_list() })
+    none => @has_attempted(old self, (old @editor).typing(typed))
+  }
+
   some(:which_style(waiting)) = copy @question else return @attempt(@editor.typing(typed))
   @revise(waiting, waiting.splice.text + typed.char_list())
 }
@@ -95,6 +181,8 @@ fn App.revise(edit self, waiting: Choice, text: [Char]) {
 }
 
 pub fn App.select_offer(edit self, distance: Int) {
+  claim identical(@editor, old @editor) and @waiting_edit() == (old self).waiting_edit()
+
   if edit @question is some(:which_style(choice)) {
     choice.selected = (choice.selected + distance).floor_mod(choice.offers.size)
   }
@@ -108,6 +196,20 @@ pub fn App.preview(self) -> Editor {
 }
 
 pub fn App.accept_offer(edit self) {
+  claim @question is none
+
+  // The editor holds the text that was waiting, and only the styles that were listed have changed.
+  claim if old @question is some(:which_style(choice)) {
+    identical(@editor.document, choice.offer().outcome)
+      and choice.offer().is_for((old @editor).document.value, choice.splice)
+      and @editor.text() == patch.spliced((old @editor).text(), choice.splice)
+      and @editor.document.value.path()
+        == offers.switched_path((old @editor).document.value.path(), choice.offer().switches)
+      and @editor.caret == choice.splice.span.start + choice.splice.text.size
+  } else {
+    identical(@editor, old @editor)
+  }
+
   @editor = @preview()
   @question = none
 }

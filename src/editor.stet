@@ -129,6 +129,9 @@ pub fn Editor.read_as_next_style(edit self) -> Bool {
 
 // Returns the edit that types this text. In a file whose lines end in CR LF, new lines do too.
 pub fn Editor.typing(self, typed: Str) -> Splice {
+  claim result.span == Span { start: @caret, end: @caret }
+  claim if @depth() > 0 or not typed.has('\n') { result.text == typed.char_list() }
+
   file = @document.file
   uses_crlf = @depth() == 0 and typed.has('\n') and file[..chars.line_end(file, 0)].last() == '\r'
   patch.insertion(
@@ -155,6 +158,9 @@ pub fn Editor.apply(edit self, splice: Splice) {
 
 // Takes one of the offers for an edit that `apply` has just refused.
 pub fn Editor.accept(edit self, offer: Offer, splice: Splice) {
+  proved require offer.is_for(@document.value, splice)
+  claim identical(@document, offer.outcome) and @caret == splice.span.start + splice.text.size
+
   @finish_edit(offer.outcome, splice)
 }
 

@@ -20,7 +20,7 @@ pub spec fn Offer.is_for(self, current: Document, splice: Splice) -> Bool {
     and leads_to(current, @switches, splice, @outcome.value.file)
 }
 
-spec fn switched_path(path: [Opening], switches: [Switch]) -> [Opening] {
+pub spec fn switched_path(path: [Opening], switches: [Switch]) -> [Opening] {
   decreases switches.size
 
   first = switches.first() else return path

@@ -77,11 +77,11 @@ fn on_key(edit app: App, event: Event, columns: Columns) {
   match app.question {
     none => on_editing_key(edit app, event, columns)
     some(:which_style(_)) => on_offer_key(edit app, event)
-    some(:discard_changes) => if is_yes { ui.quit() } else { app.question = none }
+    some(:discard_changes) => if is_yes { ui.quit() } else { app.dismiss_question() }
     some(:overwrite_file) => if is_yes {
       app.save(may_overwrite: true)
     } else {
-      app.question = none
+      app.dismiss_question()
     }
   }
 }
@@ -89,26 +89,26 @@ fn on_key(edit app: App, event: Event, columns: Columns) {
 fn on_editing_key(edit app: App, event: Event, columns: Columns) {
   match event {
     :key(:char('o'), :ctrl) => app.step_in()
-    :key(:escape, _) => app.editor.step_out()
+    :key(:escape, _) => app.step_out()
     :key(:char('t'), :ctrl) => app.read_as_next_style()
     :key(:char('s'), :ctrl) => app.save()
-    :key(:char('z'), :ctrl) => app.editor.undo()
-    :key(:char('y'), :ctrl) => app.editor.redo()
+    :key(:char('z'), :ctrl) => app.undo()
+    :key(:char('y'), :ctrl) => app.redo()
     :key(:char('q' | 'c'), :ctrl) => if app.is_modified() {
-      app.question = :discard_changes
+      app.ask_to_discard()
     } else {
       ui.quit()
     }
-    :key(:left, _) => app.editor.move(:left)
-    :key(:right, _) => app.editor.move(:right)
-    :key(:home, :ctrl) => app.editor.move(:text_start)
-    :key(:end, :ctrl) => app.editor.move(:text_end)
-    :key(:home, _) | :key(:char('a'), :ctrl) => app.editor.move(:line_start)
-    :key(:end, _) | :key(:char('e'), :ctrl) => app.editor.move(:line_end)
-    :key(:up, _) => app.editor.move_down(-1, columns)
-    :key(:down, _) => app.editor.move_down(1, columns)
-    :key(:page_up, _) => app.editor.move_down(-page_rows, columns)
-    :key(:page_down, _) => app.editor.move_down(page_rows, columns)
+    :key(:left, _) => app.move(:left)
+    :key(:right, _) => app.move(:right)
+    :key(:home, :ctrl) => app.move(:text_start)
+    :key(:end, :ctrl) => app.move(:text_end)
+    :key(:home, _) | :key(:char('a'), :ctrl) => app.move(:line_start)
+    :key(:end, _) | :key(:char('e'), :ctrl) => app.move(:line_end)
+    :key(:up, _) => app.move_down(-1, columns)
+    :key(:down, _) => app.move_down(1, columns)
+    :key(:page_up, _) => app.move_down(-page_rows, columns)
+    :key(:page_down, _) => app.move_down(page_rows, columns)
     :key(:backspace, _) | :key(:char('h'), :ctrl) => app.delete_backward()
     :key(:delete, _) => app.attempt(app.editor.deletion(:right))
     else => if typed_text(event) is some(text) { app.type_text(text) }
@@ -116,12 +116,16 @@ fn on_editing_key(edit app: App, event: Event, columns: Columns) {
 }
 
 fn on_offer_key(edit app: App, event: Event) {
+  // Only Enter changes a style.
+  claim event is :key(:enter, _)
+    or app.editor.document.value.path() == (old app).editor.document.value.path()
+
   match event {
     :key(:up, _) => app.select_offer(-1)
     :key(:down, _) => app.select_offer(1)
     :key(:enter, _) => app.accept_offer()
     :key(:backspace, _) | :key(:char('h'), :ctrl) => app.delete_backward()
-    :key(:escape, _) | :key(:char('c'), :ctrl) => app.question = none
+    :key(:escape, _) | :key(:char('c'), :ctrl) => app.dismiss_question()
     else => if typed_text(event) is some(text) { app.type_text(text) }
   }
 }

@@ -88,6 +88,20 @@ test "an apostrophe waits for another style, which the panes preview" {
   expect screen.file() == `echo 'it'\''s!'`
 }
 
+test "the offer that's accepted is the one that was shown, with all that was typed meanwhile" {
+  var screen = Screen.new(`["x", 'a ''b''', "y"]`)
+  (keys, listed, file) = each(
+    ("", "shell double quotes for layer 2", `["x", "a \"'\ncb\"", "y"]`),
+    (down, `shell single quotes with '\'' for layer 2`, `["x", "a ''\\''\ncb'", "y"]`),
+  )
+
+  frame = screen.press(right.repeat(11) + step_in + step_in + "'" + keys + "\x1b[200~\rc\x1b[201~")
+  expect frame.text().contains("▸ {listed}, and JSON string for layer 1")
+  expect frame.text().contains(file) and not screen.app.is_modified()
+  _ = screen.press("\r")
+  expect screen.file() == file
+}
+
 test "declining the offer, or deleting what needed it, changes nothing" {
   var screen = Screen.new(setting)
   before = screen.press(to_innermost).text()
