@@ -39,12 +39,25 @@ pub type App {
   }
 
 pub fn App.new(take stored: StoredFile) -> App {
+  claim result.editor.document.file == (old stored).contents()
+
   App { editor: Editor.new(stored.name(), stored.contents()), stored }
 }
 
 pub fn App.is_modified(self) -> Bool { @editor.document.file != @stored.contents() }
 
 pub fn App.save(edit self, may_overwrite: Bool = false) {
+  claim before StoredFile.save(_, contents, is_allowed) {
+    contents == old @editor.document.file and is_allowed == may_overwrite
+  }
+
+  claim StoredFile.save.calls.size == 1 and identical(@editor, old @editor)
+  claim if StoredFile.save returned _ {
+    not @is_modified()
+  } else {
+    @is_modified() == (old self).is_modified()
+  }
+
   @question = none
   @stored.save(@editor.document.file, may_overwrite) catch problem {
     match problem {

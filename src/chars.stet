@@ -1,8 +1,30 @@
 // The editor keeps text as lists of characters, so that no position can be inside one.
+import unicode
+
+// `bytes` is these characters in UTF-8, and nothing else.
+pub spec fn encodes(bytes: [u8], chars: [Char]) -> Bool {
+  is_utf8(bytes) and utf8_chars(bytes) == chars.map(char => Int(u32(char)))
+}
+
+// No other bytes encode the same characters.
+pub proof fn encoding_is_unique(a: [u8], b: [u8], chars: [Char]) {
+  claim if encodes(a, chars) and encodes(b, chars) { a == b } by {
+    unicode.utf8_round_trips_text(a)
+    unicode.utf8_round_trips_text(b)
+  }
+}
 
 pub fn to_text(chars: [Char]) -> Text {
+  claim encodes(result, chars)
+
   var text = Text()
-  for char in chars { text.push_char(char) }
+  for index, char in chars {
+    invariant encodes(text, chars[..index])
+
+    proof utf8_push(text, Int(u32(char)))
+    text.push_char(char)
+  }
+
   text
 }
 

@@ -13,6 +13,11 @@ import ./view
 // Nothing in the file is ever executed.
 claim never uses programs
 
+// The file is written only by a save, and only a key starts one.
+claim never uses files except [storage.open, storage.StoredFile.save]
+claim never uses storage.StoredFile.save except [App.save]
+claim never uses App.save except [view.on_key]
+
 // Edits the strings in FILE as plain text, however deeply they're nested.
 data Options { file: cli.File }
 

@@ -11,6 +11,16 @@ pub type StoredFile {
 pub type ChangedOnDisk {}
 
 pub fn open(path: Path) -> StoredFile {
+  claim never uses files except [files.read]
+  claim if succeeds and result.known is some(known) {
+    any io.read_text(from, _) returned found { from == path and chars.encodes(found, known.value) }
+  }
+
+  claim if succeeds { result.path == path }
+  claim if succeeds and result.known is none {
+    io.read_text failed io.Error { reason: :missing, .. }
+  }
+
   contents = io.read_text(path) catch io.Error { reason: :missing, .. } {
     return StoredFile { path, known: none }
   }
@@ -28,11 +38,27 @@ pub fn StoredFile.contents(self) -> [Char] {
 // changed it.
 pub fn StoredFile.save(edit self, contents: [Char], may_overwrite: Bool) {
   claim @contents() == if succeeds { contents } else { (old self).contents() }
+  claim @path == old @path and (fails or @known is not none)
+  claim never uses files except [io.update]
+  claim before io.update(path, _, _, _) { path == old @path and not io.update called }
+  claim succeeds == io.update returned _
 
-  expected = chars.to_text(@contents())
   io.update(@path, wait: 2s, found => {
-    if not may_overwrite and found is some(bytes) and bytes != expected.bytes {
-      fail ChangedOnDisk {}
+    // What's written is exactly `contents`.
+    claim if succeeds { chars.encodes(result, contents) }
+
+    // It's refused just when it would replace someone else's changes unasked.
+    claim if not may_overwrite and found is some(bytes) {
+      succeeds == (@known is some(known) and chars.encodes(bytes, known.value))
+    } else {
+      succeeds
+    }
+
+    if not may_overwrite and found is some(bytes) {
+      known = @known else fail ChangedOnDisk {}
+      expected = chars.to_text(known.value)
+      proof chars.encoding_is_unique(bytes, expected, known.value)
+      if bytes != expected.bytes { fail ChangedOnDisk {} }
     }
 
     chars.to_text(contents).into_bytes()

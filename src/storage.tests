@@ -33,3 +33,20 @@ test "of two editors that save at once, at most one succeeds" {
     expect saves.count(is_saved => is_saved) <= 1
   })
 }
+
+test "any text is read and saved byte for byte" (before: Text, after: Text) {
+  Fs.write_file("a", before)
+  var stored = open("a")
+  expect stored.contents() == before.char_list()
+  stored.save(after.char_list(), false)
+  expect Fs.files["a"] == after
+}
+
+test "a file that someone else has made, changed or emptied isn't replaced unasked" {
+  if each(true, false) { Fs.write_file("a", "old") }
+  var stored = open("a")
+  theirs = each("older", "ol", "new", "")
+  Fs.write_file("a", theirs)
+  expect stored.save(['x'], false) fails ChangedOnDisk {}
+  expect Fs.files["a"] == theirs
+}

@@ -72,6 +72,15 @@ fn typed_text(event: Event) -> Text? {
 }
 
 fn on_key(edit app: App, event: Event, columns: Columns) {
+  // Ctrl-S saves, and only a yes to the question may replace someone else's changes.
+  claim before App.save(_, may_overwrite) {
+    if may_overwrite {
+      old app.question is some(:overwrite_file) and event is :key(:char('y' | 'Y'), :plain)
+    } else {
+      event is :key(:char('s'), :ctrl)
+    }
+  }
+
   app.notice.clear()
   is_yes = event is :key(:char('y' | 'Y'), :plain)
   match app.question {
