@@ -37,6 +37,19 @@ pub fn line_end(text: [Char], at: Size) -> Size {
   if text[at..].find('\n') is some(distance) { at + distance } else { text.size }
 }
 
+pub fn is_blank(char: Char) -> Bool { char is ' ' | '\t' }
+
+pub fn trimmed(text: [Char]) -> [Char] {
+  rest = text[text.find_where(char => not char.is_space()) else text.size..]
+  rest[..(rest.find_last_where(char => not char.is_space()) else -1) + 1]
+}
+
+// Returns whether an odd number of backslashes comes just before this position.
+pub fn is_escaped(text: [Char], at: Size) -> Bool {
+  run_start = (text[..at].find_last_where(char => char != '\\') else -1) + 1
+  (at - run_start) % 2 == 1
+}
+
 test "text is unchanged by a trip through characters" (text: Text) {
   expect to_text(text.char_list()) == text
 }

@@ -20,7 +20,7 @@ pub type Editor {
 }
 
 pub type Motion = left | right | line_start | line_end | text_start | text_end
-pub type NoString = none_here | unknown_style
+pub type NoString = none_here | unknown_style | in_expanded_text
 
 pub fn Editor.new(file_name: Str, take file: List<Char>) -> Editor {
   Editor {
@@ -74,9 +74,22 @@ spec fn Editor.is_one_step_into(self, outer: Editor) -> Bool {
 pub fn Editor.step_in(edit self) {
   claim @document.file == old @document.file
   claim if succeeds { @is_one_step_into(old self) } else { identical(self, old self) }
+  claim if succeeds and @document.layers.last() is some(opened) {
+    opened.quoted_span().has(old @caret)
+  }
 
   found = @string_at_caret() else fail NoString.none_here
-  @open(Opening { style: found.style else fail NoString.unknown_style, at: found.span.start })
+  if found.is_in_expanded_text { fail NoString.in_expanded_text }
+
+  var inside = copy self
+  inside.open(Opening { style: found.style else fail NoString.unknown_style, at: found.span.start })
+
+  // A quote beyond the here-document or the YAML value that a string began in doesn't close it.
+  if inside.document.layers[@depth()].quoted_span() != found.span {
+    fail literal.Unreadable.unclosed
+  }
+
+  self = inside
 }
 
 fn Editor.open(edit self, opening: Opening) {

@@ -23,6 +23,16 @@ test "the caret keeps its place on the way in and out" {
   expect editor.marked() == `{"cmd": "sh -c \"echo \\\"\\\\\\$^hi\\\"\""}`
 }
 
+test "a string isn't opened where the shell would expand what's typed in it" {
+  var editor = editing(each("#!\ncat <<E\n'^a'\nE\n", "#!\nb=`echo '^a'`"))
+  expect editor.step_in() fails NoString.in_expanded_text
+}
+
+test "a string doesn't run out of its here-document" {
+  var editor = editing("#!\ncat <<'E'\nit'^s\nE\necho 'a'")
+  expect editor.step_in() fails literal.Unreadable.unclosed
+}
+
 test "a wrong guess at the style can be corrected" {
   var editor = editing(`"a\n^"`)
   expect not editor.read_as_next_style()

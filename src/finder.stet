@@ -1,5 +1,6 @@
 // Finds the string that the caret is in, and guesses its style from what stands around it.
 import ./chars
+import ./here_document
 import ./literal { Span }
 import ./quoting { Style }
 import ./shell
@@ -8,7 +9,13 @@ import ./shell
 pub type Syntax = json | shell | mixed
 
 // `span` includes the quotes. `style` is none for bash's $'…', which the editor can't read.
-pub data Found { span: Span, style: Style? }
+pub data Found {
+  span: Span,
+  style: Style?,
+  // It's in backticks or an unquoted here-document, which the shell unescapes before the string is
+  // read. No style allows for that.
+  is_in_expanded_text: Bool = false,
+}
 
 pub fn file_syntax(name: Str, text: [Char]) -> Syntax {
   if name.ends_with(".json") or name.ends_with(".jsonc") { return :json }
@@ -25,16 +32,44 @@ pub fn contents_syntax(text: [Char]) -> Syntax {
 
 // A caret on either quote counts as in the string.
 pub fn string_at(text: [Char], syntax: Syntax, caret: Size) -> Found? {
+  require caret <= text.size
+  claim if result is some(found) { found.span.start <= caret < found.span.end }
+
   // Comments are skipped, apart from one that the caret may be in.
   caret_line = chars.line_start(text, caret)
-  var at: Size = 0
+  var at: Size = 0, bodies = Span { start: 0, end: 0 }  // of the latest line's here-documents
   while at <= caret and at < text.size {
     char = text[at]
-    if char is '"' | '\'' and string_from(text, syntax, at) is some(found) {
+    if bodies.has(at) {
+      at = bodies.end
+    } else if char is '"' | '\'' and string_from(text, syntax, at) is some(found) {
       if caret < found.span.end { return found }
       at = found.span.end
-    } else if at < caret_line and starts_comment(text, at) {
+    } else if at < caret_line and starts_comment(text, syntax, at) {
       at = chars.line_end(text, at)
+    } else if syntax == :shell and char == '`' and backslashed_end(text, at) is some(end) {
+      if caret < end {
+        return string_in_expanded(text, Span { start: at, end }, caret)
+      }
+
+      at = end
+    } else if syntax == :shell
+        and char == '<'
+        and here_document.opened_at(text, at, bodies.end) is some(here) {
+      if here.body.has(caret) {
+        return if here.is_expanded {
+          string_in_expanded(text, here.body, caret)
+        } else {
+          string_in_contents(text, here.body, caret)
+        }
+      }
+
+      bodies = Span {
+        start: if at < bodies.start { bodies.start } else { here.body.start },
+        end: here.body.end,
+      }
+
+      at += 2
     } else {
       at += if char == '\\' { 2 } else { 1 }
     }
@@ -43,7 +78,25 @@ pub fn string_at(text: [Char], syntax: Syntax, caret: Size) -> Found? {
   none
 }
 
-fn starts_comment(text: [Char], at: Size) -> Bool {
+// Looks in just the part of the text that has the caret.
+fn string_in(text: [Char], part: Span, syntax: Syntax, caret: Size) -> Found? {
+  found = try string_at(text[part.start..part.end], syntax, caret - part.start)
+  Found {
+    ..found,
+    span: Span { start: part.start + found.span.start, end: part.start + found.span.end },
+  }
+}
+
+fn string_in_contents(text: [Char], part: Span, caret: Size) -> Found? {
+  string_in(text, part, contents_syntax(text[part.start..part.end]), caret)
+}
+
+fn string_in_expanded(text: [Char], part: Span, caret: Size) -> Found? {
+  Found { ..try string_in(text, part, :mixed, caret), is_in_expanded_text: true }
+}
+
+fn starts_comment(text: [Char], syntax: Syntax, at: Size) -> Bool {
+  if syntax == :shell { return shell.starts_comment(text, at) }
   (text[at..] is ['#', ..] | ['/', '/', ..]) and (at == 0 or text[at - 1].is_space())
 }
 
@@ -82,7 +135,9 @@ fn shell_string(text: [Char], start: Size) -> (Size?, Style?) {
     return (shell.closing_position(text, start).map(at => at + 1), :shell_double)
   }
 
-  if text[..start].last() == '$' { return (backslashed_end(text, start), none) }
+  if text[..start].last() == '$' and not chars.is_escaped(text, start - 1) {
+    return (backslashed_end(text, start), none)
+  }
 
   plain_end = styled_end(text, start, :shell_single)
   spliced_end = styled_end(text, start, :shell_spliced)
@@ -120,11 +175,11 @@ fn backslashed_end(text: [Char], start: Size) -> Size? {
 
 // Returns whether a string is a whole key or value of a config file, and not a word of a command.
 fn stands_as_value(before: [Char], after: [Char]) -> Bool {
-  next = after.first_where(char => not is_blank(char)) else '\n'
+  next = after.first_where(char => not chars.is_blank(char)) else '\n'
   ends_line = next is '\n' | '\r' | '#'
   if not (ends_line or next is ',' | ':' | ']' | '}') { return false }
 
-  last_at = before.find_last_where(char => not is_blank(char)) else return true
+  last_at = before.find_last_where(char => not chars.is_blank(char)) else return true
   is_spaced = last_at < before.size - 1
   match before[..last_at + 1] {
     [.., '\\', '\n'] | [.., '\\', '\r', '\n'] => false
@@ -134,5 +189,3 @@ fn stands_as_value(before: [Char], after: [Char]) -> Bool {
     else => false
   }
 }
-
-fn is_blank(char: Char) -> Bool { char is ' ' | '\t' }

@@ -28,6 +28,7 @@ test "the shell's strings end where the shell ends them" {
   expect found(:shell, `echo 'it'\''^s' b`) == (`'it'\''s'`, :shell_spliced)
   expect found(:shell, `echo \" "$(cat "a")" '^b'`) == ("'b'", :shell_single)
   expect found(:shell, `echo "$(cat "a"^)"`) == (`"$(cat "a")"`, :shell_double)
+  expect found(:shell, `echo \$'^a'`) == ("'a'", :shell_single)
   expect found(:shell, `echo $'a\'^b'`) == (`'a\'b'`, none)
 }
 
@@ -36,6 +37,27 @@ test "stray quotes and broken strings don't hide the next string" {
   expect found(:mixed, "note: don't\nrun: '^a'") == ("'a'", :yaml_single)
   expect found(:json, "// 5\" disk\n\"^a\"") == (`"a"`, :json)
   expect found(:json, `["\q", "^a"]`) == (`"a"`, :json)
+}
+
+test "a quote in a here-document or a comment doesn't hide the next string" {
+  noise = each(
+    "cat <<E\nit's\nE",
+    "cat <<-'E' >b\n\t5\"\n\tE",
+    "cat <<A \\\n  <<B\nit's\nA\n\"\nB",
+    "b \"$(cat <<E\nit's\nE\n)\"",
+    "b \"$(c # it's\n)\"",
+    "b;# it's",
+    "b `c # it's`",
+    "b // 'c\nd'",
+    "b \\ #'c\nd'",
+    "b $((1 <<E)) <<<F",
+  )
+  expect found(:shell, "{noise}\necho '^a'\nF") == ("'a'", :shell_single)
+}
+
+test "a quoted here-document is read by itself" {
+  expect found(:shell, "cat <<'E'\n\{\"k\": \"^a\"}\nE") == (`"a"`, :json)
+  expect found(:shell, "sh <<'E' '^a'\nit's\nE") == ("'a'", :shell_single)
 }
 
 test "the syntax goes by a file's name, and by how a string's contents begin" {

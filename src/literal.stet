@@ -8,6 +8,7 @@ const max_list_size = 1 << 48
 pub data Span { start: Size, end: Size }
 
 pub fn Span.of_one(at: Size) -> Span { Span { start: at, end: at + 1 } }
+pub fn Span.has(self, at: Size) -> Bool { @start <= at < @end }
 pub fn Span.overlaps(self, other: Span) -> Bool { max(@start, other.start) < min(@end, other.end) }
 
 // Where a string's opening quote is, and how to read what follows it.

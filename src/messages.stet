@@ -31,8 +31,9 @@ pub fn offer(proposal: Offer) -> Text {
 }
 
 pub table no_string(reason: NoString) -> Str {
-  :none_here     => "The caret isn't in a quoted string."
-  :unknown_style => "The editor can't read bash's $'…' strings."
+  :none_here        => "The caret isn't in a quoted string."
+  :unknown_style    => "The editor can't read bash's $'…' strings."
+  :in_expanded_text => "A string in backticks or an unquoted here-document can't be opened."
 }
 
 pub fn unreadable(text: [Char], reason: Unreadable) -> Text {

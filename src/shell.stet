@@ -2,6 +2,8 @@
 //
 // In double quotes, the shell expands $NAME, ${…}, $(…) and `…`. The editor leaves those as they
 // are written, and sees to it that an edit never starts one, lengthens one or cuts into one.
+import ./chars
+import ./here_document
 import ./literal { Literal, Span }
 import ./patch { Splice }
 import ./quoting
@@ -30,6 +32,14 @@ fn skip_continuations(source: [Char], from: Size) -> Size {
   at
 }
 
+// A # starts a comment only where a word could start.
+pub fn starts_comment(source: [Char], at: Size) -> Bool {
+  if source[at] != '#' { return false }
+  previous = source[..at].last() else return true
+  (previous.is_space() or previous is ';' | '&' | '|' | '(')
+    and not chars.is_escaped(source, at - 1)
+}
+
 // Finds what closes the quote or bracket at `opener_at`, looking past any that are nested in it.
 pub fn closing_position(source: [Char], opener_at: Size) -> Size? {
   claim if result is some(at) { opener_at < at < source.size }
@@ -48,6 +58,8 @@ pub fn closing_position(source: [Char], opener_at: Size) -> Size? {
       (_, '\\') => at += 1
       ('`', _) => {}
       (_, '"' | '`') | (')', '(' | '\'') | (']', '[') => awaited.push(closer(char))
+      (')', '#') if starts_comment(source, at) => at = chars.line_end(source, at)
+      (')', '<') => if here_document.opened_at(source, at) is some(here) { at = here.body.end - 1 }
       (_, '$') => {
         next_at = skip_continuations(source, at + 1)
         next = try source.get(next_at)
