@@ -14,7 +14,8 @@
 6. My file changes only when I save, and a save never leaves half a file or silently replaces someone else's changes.
 
 ## Other rules
-- A string's style is guessed. In a .json or .jsonc file it's JSON, and in a shell script it's the shell's. In other files, one that stands as a whole key or value is JSON or YAML, and any other is the shell's. A string's contents count as a command, unless they begin as JSON or YAML does.
+- A string's style is guessed. In a .json or .jsonc file it's JSON, and in a shell script it's the shell's. In a .yaml or .yml file, a quoted key or value is YAML's, and a value without quotes is a command. In other files, a string that stands as a whole key or value is JSON or YAML, and any other is the shell's.
+- The contents of a string, a YAML block or a quoted here-document count as a command, unless they begin as JSON, YAML or TOML does.
 - In the shell's double quotes, `$NAME`, `${…}`, `$(…)` and backticks stay live, and are underlined. To add, change or delete one, step out of those quotes.
 - If an edit there would give a meaning to a lone `\` or `$` just before it, that character gains a backslash. A letter typed right after `$NAME` is set apart by `""`, which decodes to nothing.
 - A change of style respells only the quotes and the characters that the two styles write differently. One that would alter an expansion, or run into the next string, isn't offered. If nothing can be offered, the whole edit is refused.

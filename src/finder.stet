@@ -4,9 +4,10 @@ import ./here_document
 import ./literal { Span }
 import ./quoting { Style }
 import ./shell
+import ./yaml
 
-// `mixed` is for YAML, Dockerfiles and the like, where values and shell commands share a file.
-pub type Syntax = json | shell | mixed
+// `mixed` is for Dockerfiles and any other text, where values and shell commands may share a file.
+pub type Syntax = json | yaml | shell | mixed
 
 // `span` includes the quotes. `style` is none for bash's $'…', which the editor can't read.
 pub data Found {
@@ -19,21 +20,31 @@ pub data Found {
 
 pub fn file_syntax(name: Str, text: [Char]) -> Syntax {
   if name.ends_with(".json") or name.ends_with(".jsonc") { return :json }
+  if name.ends_with(".yaml") or name.ends_with(".yml") { return :yaml }
   if name.ends_with(".sh") or name.ends_with(".bash") or text is ['#', '!', ..] { return :shell }
   :mixed
 }
 
-// A string's contents are taken for a command, unless they begin as JSON or YAML does.
+// A string's contents are taken for a command, unless they begin as JSON, YAML or TOML does, after
+// any comments.
 pub fn contents_syntax(text: [Char]) -> Syntax {
-  rest = text[text.find_where(char => not char.is_space()) else text.size..]
+  var rest = chars.trimmed(text)
+  if rest is ['#', '!', ..] { return :shell }
+  while rest is ['#', ..] { rest = chars.trimmed(rest[chars.line_end(rest, 0)..]) }
+
   word = rest[..rest.find_where(char => char.is_space()) else rest.size]
-  if word is ['{' | '[' | '"', ..] or word.last() == ':' { :mixed } else { :shell }
+  is_setting = word is ['{' | '[' | '"', ..] | ['-'] | ['-', '-', '-'] | [.., ':']
+    or chars.trimmed(rest[word.size..]) is ['=', ..]
+
+  if is_setting { :mixed } else { :shell }
 }
 
 // A caret on either quote counts as in the string.
 pub fn string_at(text: [Char], syntax: Syntax, caret: Size) -> Found? {
   require caret <= text.size
   claim if result is some(found) { found.span.start <= caret < found.span.end }
+
+  if syntax == :yaml { return string_in_yaml(text, caret) }
 
   // Comments are skipped, apart from one that the caret may be in.
   caret_line = chars.line_start(text, caret)
@@ -76,6 +87,16 @@ pub fn string_at(text: [Char], syntax: Syntax, caret: Size) -> Found? {
   }
 
   none
+}
+
+fn string_in_yaml(text: [Char], caret: Size) -> Found? {
+  yaml.Part { kind, span } = try yaml.part_at(text, caret)
+  match kind {
+    :quoted => Found { span, style: if text[span.start] == '"' { :json } else { :yaml_single } }
+    :plain => string_in(text, span, :shell, caret)
+    :block => string_in_contents(text, span, caret)
+    :comment => string_in(text, span, :mixed, caret)
+  }
 }
 
 // Looks in just the part of the text that has the caret.

@@ -60,8 +60,32 @@ test "a quoted here-document is read by itself" {
   expect found(:shell, "sh <<'E' '^a'\nit's\nE") == ("'a'", :shell_single)
 }
 
+test "in a YAML file, a quote opens a value only where a value starts" {
+  before = each(
+    "k: &name !!str ",
+    "? ",
+    "\u{feff}--- ",
+    "a: the '90s\n  and 5\"\nk: ",
+    "- a: |\n    \"it's\n\n  k: ",
+    "&name a: >- # it's\n  'b\nk:\n  - ",
+    "k: [a 'b, *name,",
+    "k: \{\"a\":",
+    "|\n'a\n---\n",
+  )
+  expect found(:yaml, before + `"^a"`) == (`"a"`, :json)
+  expect found(:yaml, before + "'^a''b'") == ("'a''b'", :yaml_single)
+}
+
+test "a YAML value without quotes is a command, and a block goes by how it begins" {
+  expect found(:yaml, each(`k: test a = "^a"`, "k: |\n  echo\n  \"^a\"", "k: echo\n  \"^a\""))
+    == (`"a"`, :shell_double)
+  expect found(:yaml, each("k: |\n  # why\n  - \"^a\"", "k: |\n  b = \"^a\"", `# k: "^a"`))
+    == (`"a"`, :json)
+}
+
 test "the syntax goes by a file's name, and by how a string's contents begin" {
   expect file_syntax("a.json", []) == :json and file_syntax("Dockerfile", []) == :mixed
+  expect file_syntax(each("a.yaml", "a.yml"), []) == :yaml
   expect file_syntax("a.sh", []) == :shell and file_syntax("a", "#!/bin/sh".char_list()) == :shell
   expect contents_syntax(each(` {"a": 1}`, "key: 'a'").char_list()) == :mixed
   expect contents_syntax(each("", "echo a: 'b'").char_list()) == :shell
@@ -73,5 +97,35 @@ test "whatever is found holds the caret" (syntax: Syntax, picks: List<u8>) {
     if string_at(text, syntax, caret) is some(string) {
       expect string.span.start <= caret < string.span.end <= text.size
     }
+  }
+}
+
+const punctuation: List<Text> = [
+  "\n",
+  " ",
+  "a",
+  "'",
+  "\"",
+  `\`,
+  "`",
+  "#",
+  "$(",
+  ")",
+  "<<a",
+  "<<'a'",
+  "\na\n",
+  ": ",
+  "- ",
+  "|",
+  "[",
+  "]",
+  "&",
+  "---",
+]
+
+test "text that's all structure has an answer at every caret" (syntax: Syntax, picks: List<u8>) {
+  text = picks.map(pick => punctuation[pick % punctuation.size]).join("").char_list()
+  for caret in 0..=text.size {
+    if string_at(text, syntax, caret) is some(string) { expect string.span.end <= text.size }
   }
 }

@@ -4,14 +4,21 @@ found the right string and guessed the right style.
 
 In the samples, a string to type in has the word MARK, or OFFER if an apostrophe there needs another
 style. What's typed comes out wrong in any style but the right one."""
+import json
 import os
 import random
 import re
 import shutil
 import subprocess
+import tomllib
 from pathlib import Path
 
 from driver import LINE_END, RIGHT, STEP_IN, edit, paste
+
+try:
+    import yaml
+except ImportError:
+    yaml = None
 
 SAMPLES = Path(__file__).parent / "samples"
 TYPED = """it's "$NAME" \\n\\\\ `touch ran` $(touch ran) é\\"""
@@ -53,4 +60,82 @@ def test_shell_scripts():
         random.Random(seed).shuffle(paragraphs)
 
 
+def scalars(text):
+    return [token for token in yaml.scan(text) if isinstance(token, yaml.ScalarToken)]
+
+
+def check_quoted_values(name, text):
+    """Types at the start of each string that PyYAML finds, unless it's folded over lines."""
+    tokens = scalars(text)
+    for index, token in enumerate(tokens):
+        if token.style in ("'", '"') and token.start_mark.line == token.end_mark.line:
+            accept = "\r" if token.style == "'" else ""
+            typed = TYPED + ": #\n"
+            keys = keys_to(text, token.start_mark.index) + STEP_IN + paste(typed) + accept
+            after = edit(name, text, keys)
+            expected = [each.value for each in tokens]
+            expected[index] = typed + token.value
+            assert [each.value for each in scalars(after)] == expected, after
+            assert after.startswith(text[: token.start_mark.index]), after
+            assert after.endswith(text[token.end_mark.index :]), after
+
+
+def leaves(tree):
+    if isinstance(tree, (dict, list)):
+        branches = tree.values() if isinstance(tree, dict) else tree
+        return [leaf for branch in branches for leaf in leaves(branch)]
+    return [tree]
+
+
+def embedded_values(text):
+    """The file's values, with the one that's being edited read as its key says, or else run."""
+    decoders = {".json": json.loads, ".toml": tomllib.loads, ".yaml": yaml.safe_load}
+    values = []
+    for token in scalars(text):
+        if "HERE" in token.value:
+            values += leaves(decoders.get(Path(values[-1]).suffix, outputs)(token.value))
+        else:
+            values.append(token.value)
+    return values
+
+
+def test_yaml_files():
+    for name in ["compose.yaml", "kubernetes.yaml"]:
+        text = (SAMPLES / name).read_text()
+        check_marks(name, text, embedded_values)
+        check_quoted_values(name, text)
+        check_quoted_values("windows.yml", text.replace("\n", "\r\n"))
+
+    # Tools lay the same data out in other ways. Without allow_unicode, é would be written as \xE9,
+    # which the editor refuses to open.
+    services = yaml.safe_load((SAMPLES / "compose.yaml").read_text())["services"]
+    for layout in [{"width": 30}, {"default_flow_style": True}, {"canonical": True}]:
+        check_quoted_values("dumped.yaml", yaml.safe_dump(services, allow_unicode=True, **layout))
+
+
+def any_node(rng, depth):
+    """A YAML tree of awkward text, in any mix of styles."""
+    if depth == 0 or rng.random() < 0.2:
+        text = "a" + "".join(rng.choices([*"aaa   ''\"\"\\\n#:-|[],&"], k=rng.randrange(16)))
+        style = rng.choice([None, None, "'", '"', "|", ">"])
+        return yaml.ScalarNode("tag:yaml.org,2002:str", text[rng.randrange(2) :], style=style)
+    is_flow = rng.random() < 0.2
+    values = [any_node(rng, depth - 1) for _ in range(rng.randrange(1, 4))]
+    if rng.random() < 0.5:
+        return yaml.SequenceNode("tag:yaml.org,2002:seq", values, flow_style=is_flow)
+    pairs = [(any_node(rng, 0), value) for value in values]
+    return yaml.MappingNode("tag:yaml.org,2002:map", pairs, flow_style=is_flow)
+
+
+def test_generated_yaml():
+    for seed in range(30):
+        rng = random.Random(seed)
+        check_quoted_values("any.yaml", yaml.serialize(any_node(rng, 3), width=rng.choice([20, 80])))
+
+
 test_shell_scripts()
+if yaml is None:
+    print("PyYAML isn't installed, so YAML wasn't compared with it")
+else:
+    test_yaml_files()
+    test_generated_yaml()

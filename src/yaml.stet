@@ -1,0 +1,111 @@
+// Follows a YAML file's structure, just far enough to tell what kind of text the caret is in.
+import ./chars
+import ./literal { Span }
+
+// The span of a `quoted` value includes its quotes, and that of a `block` is the lines below its |
+// or >.
+pub type Kind = quoted | plain | block | comment
+pub data Part { kind: Kind, span: Span }
+
+// Returns none if the caret is on punctuation or between values.
+pub fn part_at(text: [Char], caret: Size) -> Part? {
+  claim if result is some(part) { part.span.has(caret) and part.span.end <= text.size }
+
+  // A value may go on in lines that are indented further than its key or its dash, at `indent`.
+  var at: Size = 0, open_brackets = 0, indent = -1, node_start: Size? = none
+  while at <= caret and at < text.size {
+    char = text[at]
+    is_in_brackets = open_brackets > 0
+    if char.is_space() or char == '\u{feff}' {
+      if char == '\n' { node_start = none }
+      at += 1
+    } else if starts_document(text, at) {
+      (at, open_brackets, indent) = (at + 3, 0, -1)
+    } else if char is '[' | '{' {
+      (at, open_brackets) = (at + 1, open_brackets + 1)
+    } else if is_in_brackets and char is ']' | '}' | ',' | ':' {
+      if char is ']' | '}' { open_brackets -= 1 }
+      at += 1
+    } else if char is '-' | '?' | ':' and is_break(text, at + 1) {
+      if not is_in_brackets { indent = (node_start else at) - chars.line_start(text, at) }
+      (at, node_start) = (at + 1, none)
+    } else if char is '&' | '*' | '!' {
+      node_start = node_start else at
+      at += 1
+      while not is_break(text, at) and not (is_in_brackets and is_punctuation(text[at])) { at += 1 }
+    } else {
+      part = part_from(text, at, indent, is_in_brackets)
+      if part.span.has(caret) { return part }
+      (at, node_start) = (part.span.end, node_start else at)
+    }
+  }
+
+  none
+}
+
+fn is_break(text: [Char], at: Size) -> Bool { at >= text.size or text[at].is_space() }
+fn is_punctuation(char: Char) -> Bool { char is '[' | ']' | '{' | '}' | ',' }
+
+fn starts_document(text: [Char], at: Size) -> Bool {
+  text[at..] is ['-', '-', '-', ..] | ['.', '.', '.', ..]
+    and is_break(text, at + 3)
+    and (text[..at].last() else '\n') is '\n' | '\u{feff}'
+}
+
+fn part_from(text: [Char], start: Size, indent: Int, is_in_brackets: Bool) -> Part {
+  claim result.span.end <= text.size
+
+  match text[start] {
+    '#' => Part { kind: :comment, span: Span { start, end: chars.line_end(text, start) } }
+    '"' | '\'' => Part { kind: :quoted, span: Span { start, end: quoted_end(text, start) } }
+    '|' | '>' if not is_in_brackets => {
+      header_end = chars.line_end(text, start)
+      var end = header_end
+      while continuation(text, end, indent) is some(next) { end = chars.line_end(text, next) }
+      Part { kind: :block, span: Span { start: header_end, end } }
+    }
+    else => Part {
+      kind: :plain,
+      span: Span {
+        start,
+        end: plain_end(text, start, if is_in_brackets { -1 } else { indent }, is_in_brackets),
+      },
+    }
+  }
+}
+
+// A string that's never closed ends with its line.
+fn quoted_end(text: [Char], start: Size) -> Size {
+  quote = text[start]
+  var at = start + 1
+  while at < text.size {
+    is_escape = if quote == '"' { text[at] == '\\' } else { text[at..] is ['\'', '\'', ..] }
+    if text[at] == quote and not is_escape { return at + 1 }
+    at += if is_escape { 2 } else { 1 }
+  }
+
+  chars.line_end(text, start)
+}
+
+fn plain_end(text: [Char], start: Size, indent: Int, is_in_brackets: Bool) -> Size {
+  var at = start + 1
+  while at < text.size {
+    match text[at] {
+      ':' if is_break(text, at + 1) => return at
+      '#' if text[at - 1].is_space() => return at
+      '\n' => at = continuation(text, at, indent) else return at
+      char if is_in_brackets and is_punctuation(char) => return at
+      else => at += 1
+    }
+  }
+
+  text.size
+}
+
+// Returns the first character after a line's end that isn't a space, if it's further in than
+// `indent` and in the same document.
+fn continuation(text: [Char], line_end: Size, indent: Int) -> Size? {
+  next = line_end + try text[line_end..].find_where(char => not char.is_space())
+  column = next - chars.line_start(text, next)
+  if column > indent and not starts_document(text, next) { next } else { none }
+}
