@@ -110,3 +110,32 @@ test "no edit adds or alters an expansion" (
   after = before.edited(change) catch :inside_expansion(_) { return }
   expect expansions_in(after) == expansions_in(before)
 }
+
+test "two layers deep, only an edit that cuts into an expansion is refused" (
+  body: List<u8>,
+  is_single: Bool,
+  from: u8,
+  deletes: Bool,
+  typed: List<u8>,
+) {
+  style: quoting.Style = if is_single { :shell_single } else { :shell_double }
+  quote = if is_single { "'" } else { `\"` }
+  inside = body.map(pick => fragments[pick % fragments.size]).join("")
+  var before = Document.new("\"{quote}{inside}{quote}\"".char_list())
+
+  // The fragments can leave either string unclosed.
+  before.enter(literal.Opening { style: :shell_double, at: 0 }) catch _ { return }
+  before.enter(literal.Opening { style, at: 0 }) catch _ { return }
+
+  start = from % (before.text().size + 1)
+  change = Splice {
+    span: Span {
+      start,
+      end: if deletes and start < before.text().size { start + 1 } else { start },
+    },
+    text: samples.awkward(typed).filter(char => char is not '\0' | '\''),
+  }
+
+  after = before.edited(change) catch :inside_expansion(_) { return }
+  expect expansions_in(after) == expansions_in(before)
+}

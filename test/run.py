@@ -63,6 +63,16 @@ def test_expansions_keep_their_meaning():
         assert from_shell(saved) == expected + "NAME", saved
 
 
+def test_typed_signs_are_never_live():
+    """The text before the caret must not pair up with what's typed, nor with its backslash."""
+    starts = [("\\d", "\\"), ("$.", "$"), ("\\\\d", "\\"), ("$NAME.", "Ada"), ("$\\\n.", "$")]
+    texts = ["$NAME", "`touch ran`", "(touch ran)", "{NAME}", "\\$NAME"]
+    for (body, printed), typed in itertools.product(starts, texts):
+        saved = edit("a.sh", f'printf %s "{body}";', INTO_STRING + LEFT + paste(typed))
+        assert from_shell(saved) == printed + typed + body[-1], saved
+    assert not Path("ran").exists()
+
+
 def test_large_file():
     """A 10 MB file on one line, with a 1 MB command that has to change its style."""
     filler, argument = ["a setting"] * 700_000, 'say "hi" $5; ' * 75_000
@@ -77,4 +87,5 @@ def test_large_file():
 test_nestings_decode()
 test_yaml()
 test_expansions_keep_their_meaning()
+test_typed_signs_are_never_live()
 test_large_file()
