@@ -3,7 +3,8 @@
 ## Open questions
 - **Which quoting styles?** The spec says "a few". These are the ones that container files use: JSON strings, YAML single quotes, and the shell's double quotes, single quotes, and single quotes that are spliced with `'\''`.
 - **What does `"$HOME"` decode to, if nothing is executed?** To the characters `$HOME`. What she types is always plain text, so her own `$` is saved as `\$`.
-- **Is unquoted text a layer?** No: only quoted strings are. So a line break in a shell string on a Dockerfile's `RUN` line, or in a YAML plain or block scalar, is written as the shell needs it, with no regard for that file's own rules about lines and indentation. The top pane shows the result.
+- **Is unquoted text a layer?** No: only quoted strings are. So a line break in a shell string on a Dockerfile's `RUN` line, or in a YAML plain or block scalar, is written as the shell needs it, with no regard for that file's own rules about lines and indentation. In a YAML plain scalar the same goes for `: `, for ` #`, which starts a comment, and between brackets for `,[]{}`. The top pane shows the result.
+- **Is Compose's `$$` a layer?** No. Compose fills in `$NAME` in any value, and Kubernetes `$(NAME)` in a command, whatever the quotes. The editor writes a `$` as YAML and the shell need it, and doesn't double it.
 
 ## Rules that must always hold
 1. Decoding the saved file through the same layers gives exactly what I typed.
@@ -12,6 +13,7 @@
 4. Every pane shows my caret at the same place in the text.
 5. Nothing in my file is ever executed.
 6. My file changes only when I save, and a save never leaves half a file or silently replaces someone else's changes.
+7. Inside the shell's double quotes, nothing that I type or accept starts, alters or removes an expansion.
 
 ## Other rules
 - A string's style is guessed. In a .json or .jsonc file it's JSON, and in a shell script it's the shell's. In a .yaml or .yml file, a quoted key or value is YAML's, and a value without quotes is a command. In other files, a string that stands as a whole key or value is JSON or YAML, and any other is the shell's.
