@@ -10,6 +10,8 @@ pub spec fn encodes(bytes: [u8], chars: [Char]) -> Bool {
 pub proof fn encoding_is_unique(a: [u8], b: [u8], chars: [Char]) {
   claim if encodes(a, chars) and encodes(b, chars) { a == b } by {
     unicode.utf8_round_trips_text(a)
+
+    // So each is what encoding its own characters gives.
     unicode.utf8_round_trips_text(b)
   }
 }
@@ -21,7 +23,6 @@ pub fn to_text(chars: [Char]) -> Text {
   for index, char in chars {
     invariant encodes(text, chars[..index])
 
-    proof utf8_push(text, Int(u32(char)))
     text.push_char(char)
   }
 

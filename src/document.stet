@@ -142,9 +142,6 @@ pub fn Document.restyled(self, depth: Size, style: Style) -> Document {
   for index in depth - 1..@layers.size {
     invariant next.layers.size == index and next.file == file
     invariant index < depth or next.text() == @text_at(index)
-    invariant every i in 0..index {
-      next.layers[i].opening == with_style(@path(), depth, style)[i]
-    }
 
     layer = @layers[index]
     opening = if index == depth - 1 { Opening { ..layer.opening, style } } else { layer.opening }
@@ -171,7 +168,6 @@ fn Document.requoted(self, depth: Size, style: Style) -> List<Splice> {
   var splices = List<Splice>()
   respell(edit splices, source, Span.of_one(layer.opening.at), [style.quote])
   for index, char in layer.text {
-    invariant spelling.only_requotes(layer, source, style, splices)
     invariant if splices.last() is some(last) {
       last.span.end <= literal.end_of_first(layer.opening, layer.spans, index)
     }

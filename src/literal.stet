@@ -104,11 +104,6 @@ pub fn decode(source: [Char], opening: Opening) -> Literal {
       every i, span in spans { decoded(style, source, span.start) == text[i..] + rest }
     }
 
-    invariant opening.at < at and every span in spans { opening.at < span.start < span.end <= at }
-    invariant every j, later in spans {
-      every i in 0..j { spans[i].end <= later.start }
-    }
-
     invariant past_fillers(style, source, end_of_first(opening, spans, spans.size))
       == past_fillers(style, source, at)
 

@@ -128,6 +128,7 @@ pub fn expansions(layer: Literal, source: [Char]) -> List<Span> {
       index > 0 and previous.start <= layer.spans[index - 1].start
     }
 
+    // Each expansion that starts before this character has been found.
     invariant if layer.is_in_order() {
       every done in layer.spans[..index] {
         if starts_expansion(:shell_double, source, done.start) { covers(found, done.start) }

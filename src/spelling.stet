@@ -107,7 +107,6 @@ pub proof fn leaves_the_rest(
   } else {
     layer = before.layers[depth - 1]
     source = before.text_at(depth - 1)
-    prove layer.is_read_from(source)
     prove every outer: List<Splice> {
       if carries(layer, source, splices, outer) and is_rewritten(before, depth - 1, outer, file) {
         patch.is_same_outside(in_file(before, depth, span), before.file, file)
