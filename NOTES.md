@@ -22,7 +22,7 @@
 - If an edit there would give a meaning to a lone `\` or `$` just before it, that character gains a backslash. A letter typed right after `$NAME` is set apart by `""`, which decodes to nothing.
 - A change of style respells only the quotes and the characters that the two styles write differently. One that would alter an expansion, or run into the next string, isn't offered. If nothing can be offered, the whole edit is refused.
 - While styles are on offer, further typing joins the text that's waiting, and Esc drops all of it.
-- These can't be opened, and the editor says why: a string that's unclosed, an escape that JSON lacks (such as YAML's `\x41`) or half of a surrogate pair, a YAML string that's folded over lines, bash's `$'…'`, a string such as `"$(cat "a")"`, and one inside the shell's backticks or an unquoted here-document, where what she types would be expanded. They can still be edited from outside.
+- These can't be opened, and the editor says why: a string that's unclosed, an escape that JSON lacks (such as YAML's `\x41`) or half of a surrogate pair, a YAML string that's folded over lines, bash's `$'…'`, a string such as `"$(cat "a")"`, and one inside the shell's backticks or an unquoted here-document, where what she types would be expanded. They can still be edited from outside. Backticks and here-documents are noticed only in a shell script or in text that counts as a command, and not in a Dockerfile.
 - The file has to be UTF-8. A missing one is created by a save, without a question, even if it was there when it was opened. Its line endings and byte-order mark are kept.
 - A typed or pasted line break is LF in a string. In the file itself it's CR LF if the first line ends that way.
 - A signal, or a terminal that closes, ends the program without saving.
