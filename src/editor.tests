@@ -1,7 +1,7 @@
 // In these samples, ^ marks the caret.
-fn editing(sample: Str) -> Editor {
+fn editing(sample: Str, name: Str = "sample") -> Editor {
   caret = sample.char_list().find('^') else panic("the sample has no caret")
-  Editor { ..Editor.new("sample", sample.replace("^", "").char_list()), caret }
+  Editor { ..Editor.new(name, sample.replace("^", "").char_list()), caret }
 }
 
 fn Editor.marked(self) -> Text {
@@ -31,6 +31,27 @@ test "a string isn't opened where the shell would expand what's typed in it" {
 test "a string doesn't run out of its here-document" {
   var editor = editing("#!\ncat <<'E'\nit'^s\nE\necho 'a'")
   expect editor.step_in() fails literal.Unreadable.unclosed
+}
+
+test "a string doesn't run out of its comment" {
+  var editor = editing("# it's ^ok\necho 'a'", each("a.sh", "sample"))
+  expect editor.step_in() fails _
+}
+
+test "an edit is refused if the unquoted text around the string wouldn't pass it on" {
+  (name, sample, typed) = each(
+    ("a.yaml", `k: echo "a^"`, " #1"),
+    ("a.yaml", `k: echo "a^"`, ": b"),
+    ("a.yaml", `k: [echo "a^"]`, ", b"),
+    ("a.yaml", "k: |\n  echo \"a^\"", "\nprivileged: yes"),
+    ("a.yaml", "k: >\n  echo \"a^\"", "\n  b"),
+    ("a.yaml", "k: |\n  run: echo \"a^\"", " #1"),
+    ("a.sh", `# echo "a^"`, "\nreboot #"),
+    ("a.sh", "cat <<'E'\necho 'a^'\nE\n", "\nE\nreboot #"),
+  )
+  var editor = editing(sample, name)
+  editor.step_in()
+  expect editor.apply(editor.typing(typed)) fails _
 }
 
 test "a wrong guess at the style can be corrected" {
