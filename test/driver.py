@@ -3,6 +3,7 @@ import fcntl
 import os
 import pty
 import select
+import shutil
 import struct
 import subprocess
 import termios
@@ -10,10 +11,17 @@ from pathlib import Path
 
 STEP_IN, SAVE, QUIT = "\x0f", "\x13", "\x11"
 LEFT, RIGHT, DOWN, LINE_END, TEXT_END = "\x1b[D", "\x1b[C", "\x1b[B", "\x05", "\x1b[1;5F"
+DELETE = "\x1b[3~"
+SHELLS = [shell for shell in ["sh", "bash"] if shutil.which(shell)]
 
 
 def paste(text):
     return f"\x1b[200~{text}\x1b[201~"
+
+
+def keys_to(text, index):
+    lines = text[:index].split("\n")
+    return (LINE_END + RIGHT) * (len(lines) - 1) + RIGHT * len(lines[-1])
 
 
 def read_output(terminal):

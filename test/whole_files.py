@@ -8,12 +8,11 @@ import json
 import os
 import random
 import re
-import shutil
 import subprocess
 import tomllib
 from pathlib import Path
 
-from driver import LINE_END, RIGHT, STEP_IN, edit, paste
+from driver import SHELLS, STEP_IN, edit, keys_to, paste
 
 try:
     import yaml
@@ -22,12 +21,6 @@ except ImportError:
 
 SAMPLES = Path(__file__).parent / "samples"
 TYPED = """it's "$NAME" \\n\\\\ `touch ran` $(touch ran) é\\"""
-SHELLS = [shell for shell in ["sh", "bash"] if shutil.which(shell)]
-
-
-def keys_to(text, index):
-    lines = text[:index].split("\n")
-    return (LINE_END + RIGHT) * (len(lines) - 1) + RIGHT * len(lines[-1])
 
 
 def check_marks(name, text, decode):

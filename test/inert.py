@@ -1,0 +1,110 @@
+#!/usr/bin/env python3
+"""Edits at every caret of some strings in the built program, and has real decoders say whether the
+edit was inert: either it's refused, or they read just that change, in just one place.
+
+In the samples, the carets between « and » are tried. All of those at a ^ have to take plain words,
+so an editor that refused everything wouldn't pass."""
+import os
+import random
+import subprocess
+import tempfile
+from concurrent.futures import ProcessPoolExecutor
+
+from driver import DELETE, SHELLS, STEP_IN, TEXT_END, edit, keys_to, paste
+
+try:
+    import yaml
+except ImportError:
+    yaml = None
+
+PLAIN = "two words"
+HOSTILE = [
+    *[" ", "\t", "#", ":", " #a", ": a", "?", ", a", "]", "}", "\\", '"', "\x1b", "\x85", "*/"],
+    *["\n", "\n  a", "\n\ta", "\nk: a", "\nE\n", "\\\n", "\necho ran #"],
+    *["$NAME", "$(echo ran)", "`echo ran`", "; echo ran"],
+]
+
+
+def printed(script, shell):
+    env = {"PATH": os.defpath, "NAME": "Ada"}
+    done = subprocess.run([shell, "-c", script], env=env, capture_output=True)
+    assert done.returncode == 0 and not done.stderr, (script, done.stderr)
+    return done.stdout.decode()
+
+
+def script(text):
+    return [printed(text, shell) for shell in SHELLS]
+
+
+def script_that_prints_one(text):
+    return script(script(text)[0])
+
+
+def run_key(text):
+    """Runs the one value of a YAML file, or of the YAML that's in that value."""
+    [(key, value)] = yaml.safe_load(text).items()
+    if key == "list":
+        [value] = value
+    return run_key(value) if key == "nested" else script(value)
+
+
+def differs_by(shorter, longer, text):
+    return any(shorter[:at] + text + shorter[at:] == longer for at in range(len(shorter) + 1))
+
+
+def check(sample):
+    name, marked, decode = sample
+    os.chdir(tempfile.mkdtemp(dir="."))
+    rng = random.Random(marked)
+    before = marked.translate(dict.fromkeys(map(ord, "«^»")))
+    read_before = decode(before)
+
+    def caret_of(index):
+        return index - sum(char in "«^»" for char in marked[:index])
+
+    required = [caret_of(index) for index, char in enumerate(marked) if char == "^"]
+    for caret in range(caret_of(marked.index("«")), caret_of(marked.index("»")) + 1):
+        step_in = keys_to(before, caret) + STEP_IN
+        if edit(name, before, step_in + TEXT_END + "@") == before + "@":
+            assert caret not in required, f"the string wasn't opened: {marked!r}"
+            continue
+
+        for typed in [PLAIN, *(HOSTILE if caret in required else rng.sample(HOSTILE, 6))]:
+            after = edit(name, before, step_in + paste(typed))
+            if after == before:
+                assert typed != PLAIN or caret not in required, f"refused: {marked!r}"
+                continue
+            for old, new in zip(read_before, decode(after)):
+                is_comment = name.startswith("comment")
+                assert old == new if is_comment else differs_by(old, new, typed), (after, new)
+
+        after = edit(name, before, step_in + DELETE)
+        for old, new in zip(read_before, decode(after)):
+            assert new == old or any(differs_by(new, old, char) for char in old), (after, new)
+    os.chdir("..")
+
+
+SHELL_SAMPLES = [
+    ("comment.sh", 'echo a # echo "«b^»"\necho c\n', script),
+    ("comment.sh", "# it«'s ok»\necho 'a'\n", script),
+    ("comment", "# echo '«b^»'\necho c\n", script),
+    ("a.sh", "cat <<'E'\nprintf %s '«a^\nEa\nb»'\nE\n", script_that_prints_one),
+    ("a.sh", "cat <<-'E'\n\tprintf %s \"«a^\n\tb^\n\t\tEa\n»\"\n\tE\n", script_that_prints_one),
+]
+YAML_SAMPLES = [
+    ("a.yaml", 'run: printf %s "«a^:b c#d :e»"\n', run_key),
+    ("a.yaml", "run: printf %s '«a^ b\n  c^\n\n  d»' # why\n", run_key),
+    ("a.yaml", 'list: [printf %s "«a^ b»"]\n', run_key),
+    ("a.yaml", 'run: |\n  printf %s "«a^\n  ^b^\n\n    ^c \\\n  d»"\n', run_key),
+    ("a.yaml", "run: |2\r\n   printf %s '«a^\r\n\r\n   b^»' #\r\n", run_key),
+    ("a.yaml", "run: >-\n  printf %s '«a^\n  ^b c^\n  d\n\n   e»'\n", run_key),
+    ("a.yaml", "run: |\n  sh <<'E'\n  printf %s '«a^\n  Ea\n  b»'\n  E\n", run_key),
+    ("a.yaml", 'nested: |\n  run: printf %s "«a^ b»"\n', run_key),
+    ("comment.yaml", '# run: echo "«a^»"\nrun: echo b\n', run_key),
+]
+
+if __name__ == "__main__":
+    if yaml is None:
+        print("PyYAML isn't installed, so YAML wasn't compared with it")
+    with ProcessPoolExecutor(4) as pool:
+        list(pool.map(check, SHELL_SAMPLES + (YAML_SAMPLES if yaml else [])))
