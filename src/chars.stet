@@ -40,6 +40,12 @@ pub fn line_end(text: [Char], at: Size) -> Size {
 
 pub fn is_blank(char: Char) -> Bool { char is ' ' | '\t' }
 
+// Returns how far the first line that isn't empty is indented.
+pub fn first_indent(text: [Char]) -> Size {
+  first = text.find_where(char => not char.is_space()) else return 0
+  first - line_start(text, first)
+}
+
 pub fn trimmed(text: [Char]) -> [Char] {
   rest = text[text.find_where(char => not char.is_space()) else text.size..]
   rest[..(rest.find_last_where(char => not char.is_space()) else -1) + 1]

@@ -2,7 +2,9 @@
 //
 // Depth 0 is the file, and depth 1 is the decoded text of the outermost open string. An edit is
 // escaped outward one layer at a time. Every layer is then decoded afresh from the new file, and
-// the edit is accepted only if each gives the text that was meant, and has the same expansions.
+// the edit is accepted only if each gives the text that was meant, has the same expansions, and
+// leaves its enclosures nothing new to act on.
+import ./enclosure { Enclosure }
 import ./literal { Literal, Opening, Span }
 import ./patch { Splice }
 import ./quoting { Style }
@@ -20,6 +22,7 @@ pub type Refusal =
   | inside_expansion(depth: Size)
   | would_read_differently
   | would_change_expansion
+  | reserved_by(Enclosure)
 
 pub fn Document.new(take file: List<Char>) -> Document { Document { file, layers: [] } }
 
@@ -43,6 +46,17 @@ pub fn Document.expansions(self) -> List<List<List<Char>>> {
   for depth, layer in @layers {
     source = @text_at(depth)
     found.push(shell.expansions(layer, source).map(span => copy source[span.start..span.end]))
+  }
+
+  found
+}
+
+// Returns the stretches of the open strings that each enclosure's reader acts on.
+pub fn Document.reserved(self) -> List<(Enclosure, List<List<Char>>)> {
+  var found = List<(Enclosure, List<List<Char>>)>()
+  for depth, layer in @layers {
+    string = @text_at(depth)[layer.opening.at..layer.closing_at + 1]
+    for around in layer.opening.enclosures { found.push((around, around.reserved(string))) }
   }
 
   found
@@ -91,6 +105,7 @@ pub fn Document.edited(self, splice: Splice) -> Document {
   claim if succeeds { result.text() == patch.spliced(@text(), splice) }
   claim if succeeds { result.path() == @path() }
   claim if succeeds { result.expansions() == @expansions() }
+  claim if succeeds { result.reserved() == @reserved() }
 
   // The file changes by the spelling of this edit, and by nothing else but separators.
   claim if succeeds {
@@ -105,13 +120,14 @@ pub fn Document.edited(self, splice: Splice) -> Document {
   next = @rewritten(@layers.size, [splice])
   proof spelling.leaves_the_rest(self, @layers.size, [splice], splice.span, next.file)
   @check_expansions(next)
+  @check_enclosures(next)
   next
 }
 
 // The same strings, with the one at `depth` in another style.
 pub spec fn with_style(path: [Opening], depth: Int, style: Style) -> [Opening] {
   if not (1 <= depth <= path.size) { return path }
-  path.with_item_at(depth - 1, Opening { style, at: path[depth - 1].at })
+  path.with_item_at(depth - 1, Opening { ..path[depth - 1], style })
 }
 
 // Returns the document with one layer in another style.
@@ -122,6 +138,7 @@ pub fn Document.restyled(self, depth: Size, style: Style) -> Document {
   }
 
   claim if succeeds { result.expansions() == @expansions() }
+  claim if succeeds { result.reserved() == @reserved() }
 
   // Only the quotes and the characters that the new style writes differently are respelled.
   claim if succeeds { spelling.is_restyled(self, depth, style, result.file) }
@@ -144,16 +161,30 @@ pub fn Document.restyled(self, depth: Size, style: Style) -> Document {
     invariant index < depth or next.text() == @text_at(index)
 
     layer = @layers[index]
-    opening = if index == depth - 1 { Opening { ..layer.opening, style } } else { layer.opening }
+    opening = Opening {
+      ..copy layer.opening,
+      style: if index == depth - 1 { style } else { layer.opening.style },
+    }
+
     next.reenter(opening, layer.text)
   }
 
   @check_expansions(next)
+  @check_enclosures(next)
   next
 }
 
 fn Document.check_expansions(self, next: Document) {
   if next.expansions() != @expansions() { fail Refusal.would_change_expansion }
+}
+
+fn Document.check_enclosures(self, next: Document) {
+  before = @reserved()
+  after = next.reserved()
+  if before.size != after.size { panic("an edit keeps each string in the same enclosures") }
+  for index, entry in before {
+    if after[index] != entry { fail Refusal.reserved_by(entry.0) }
+  }
 }
 
 // Returns a patch of the text around a layer that gives it another style. It touches only what the

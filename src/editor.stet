@@ -82,9 +82,10 @@ pub fn Editor.step_in(edit self) {
   if found.is_in_expanded_text { fail NoString.in_expanded_text }
 
   var inside = copy self
-  inside.open(Opening { style: found.style else fail NoString.unknown_style, at: found.span.start })
+  style = found.style else fail NoString.unknown_style
+  inside.open(Opening { style, at: found.span.start, enclosures: found.enclosures })
 
-  // A quote beyond the here-document or the YAML value that a string began in doesn't close it.
+  // A quote beyond the enclosure that a string began in doesn't close it.
   if inside.document.layers[@depth()].quoted_span() != found.span {
     fail literal.Unreadable.unclosed
   }
@@ -132,7 +133,7 @@ pub fn Editor.read_as_next_style(edit self) -> Bool {
     style = Style.all[(Int(current.style) + step) % Style.all.size]
     var attempt = copy self
     attempt.step_out()
-    attempt.open(Opening { ..current, style }) catch _ { continue }
+    attempt.open(Opening { ..copy current, style }) catch _ { continue }
     self = attempt
     return true
   }
@@ -163,6 +164,7 @@ pub fn Editor.apply(edit self, splice: Splice) {
   require splice.span.start <= splice.span.end <= @text().size
   claim if succeeds { @text() == patch.spliced((old self).text(), splice) }
   claim @document.value.expansions() == (old @document).value.expansions()
+  claim @document.value.reserved() == (old @document).value.reserved()
   claim @document.value.path() == (old @document).value.path()
   claim if fails { identical(self, old self) }
 

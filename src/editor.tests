@@ -51,7 +51,7 @@ test "an edit is refused if the unquoted text around the string wouldn't pass it
   )
   var editor = editing(sample, name)
   editor.step_in()
-  expect editor.apply(editor.typing(typed)) fails _
+  expect editor.apply(editor.typing(typed)) fails document.Refusal.reserved_by(_)
 }
 
 test "a wrong guess at the style can be corrected" {

@@ -1,6 +1,7 @@
 // Finds the string that the caret is in, and guesses its style from what stands around it.
 import ./chars
-import ./here_document
+import ./enclosure { Enclosure }
+import ./here_document { HereDocument }
 import ./literal { Span }
 import ./quoting { Style }
 import ./shell
@@ -16,6 +17,11 @@ pub data Found {
   // It's in backticks or an unquoted here-document, which the shell unescapes before the string is
   // read. No style allows for that.
   is_in_expanded_text: Bool = false,
+  enclosures: List<Enclosure> = [],
+}
+
+fn Found.inside(self, around: Enclosure) -> Found {
+  Found { ..self, enclosures: [around] + @enclosures }
 }
 
 pub fn file_syntax(name: Str, text: [Char]) -> Syntax {
@@ -33,10 +39,11 @@ pub fn contents_syntax(text: [Char]) -> Syntax {
   while rest is ['#', ..] { rest = chars.trimmed(rest[chars.line_end(rest, 0)..]) }
 
   word = rest[..rest.find_where(char => char.is_space()) else rest.size]
-  is_setting = word is ['{' | '[' | '"', ..] | ['-'] | ['-', '-', '-'] | [.., ':']
-    or chars.trimmed(rest[word.size..]) is ['=', ..]
-
-  if is_setting { :mixed } else { :shell }
+  match word {
+    ['{' | '[' | '"', ..] => :mixed
+    ['-'] | ['-', '-', '-'] | [.., ':'] => :yaml
+    else => if chars.trimmed(rest[word.size..]) is ['=', ..] { :mixed } else { :shell }
+  }
 }
 
 // A caret on either quote counts as in the string.
@@ -46,8 +53,6 @@ pub fn string_at(text: [Char], syntax: Syntax, caret: Size) -> Found? {
 
   if syntax == :yaml { return string_in_yaml(text, caret) }
 
-  // Comments are skipped, apart from one that the caret may be in.
-  caret_line = chars.line_start(text, caret)
   var at: Size = 0, bodies = Span { start: 0, end: 0 }  // of the latest line's here-documents
   while at <= caret and at < text.size {
     char = text[at]
@@ -56,8 +61,13 @@ pub fn string_at(text: [Char], syntax: Syntax, caret: Size) -> Found? {
     } else if char is '"' | '\'' and string_from(text, syntax, at) is some(found) {
       if caret < found.span.end { return found }
       at = found.span.end
-    } else if at < caret_line and starts_comment(text, syntax, at) {
-      at = chars.line_end(text, at)
+    } else if starts_comment(text, syntax, at) {
+      end = chars.line_end(text, at)
+      if caret < end {
+        return string_in_comment(text, Span { start: at, end }, syntax, caret)
+      }
+
+      at = end
     } else if syntax == :shell and char == '`' and backslashed_end(text, at) is some(end) {
       if caret < end {
         return string_in_expanded(text, Span { start: at, end }, caret)
@@ -67,13 +77,7 @@ pub fn string_at(text: [Char], syntax: Syntax, caret: Size) -> Found? {
     } else if syntax == :shell
         and char == '<'
         and here_document.opened_at(text, at, bodies.end) is some(here) {
-      if here.body.has(caret) {
-        return if here.is_expanded {
-          string_in_expanded(text, here.body, caret)
-        } else {
-          string_in_contents(text, here.body, caret)
-        }
-      }
+      if here.body.has(caret) { return string_in_here_document(text, here, caret) }
 
       bodies = Span {
         start: if at < bodies.start { bodies.start } else { here.body.start },
@@ -93,10 +97,29 @@ fn string_in_yaml(text: [Char], caret: Size) -> Found? {
   yaml.Part { kind, span } = try yaml.part_at(text, caret)
   match kind {
     :quoted => Found { span, style: if text[span.start] == '"' { :json } else { :yaml_single } }
-    :plain => string_in(text, span, :shell, caret)
-    :block => string_in_contents(text, span, caret)
-    :comment => string_in(text, span, :mixed, caret)
+    :plain(around) => (try string_in(text, span, :shell, caret)).inside(around)
+    :block(around) => (try string_in_contents(text, span, caret)).inside(around)
+    :comment => string_in_comment(text, span, :mixed, caret)
   }
+}
+
+fn string_in_comment(text: [Char], comment: Span, syntax: Syntax, caret: Size) -> Found? {
+  var at = comment.start
+  while at <= caret {
+    if text[at] is '"' | '\'' and string_from(text[..comment.end], syntax, at) is some(found) {
+      if caret < found.span.end { return found.inside(:comment) }
+      at = found.span.end
+    } else {
+      at += if text[at] == '\\' { 2 } else { 1 }
+    }
+  }
+
+  none
+}
+
+fn string_in_here_document(text: [Char], here: HereDocument, caret: Size) -> Found? {
+  if here.is_expanded { return string_in_expanded(text, here.body, caret) }
+  (try string_in_contents(text, here.body, caret)).inside(here.enclosure)
 }
 
 // Looks in just the part of the text that has the caret.

@@ -1,10 +1,11 @@
 // The shell's here-documents, in whose lines a quote is just a character.
 import ./chars
+import ./enclosure { Enclosure }
 import ./literal { Span }
 
 // `body` includes the line that ends it. Unless the delimiter is quoted, the shell expands the body
 // and takes a layer of backslashes off it.
-pub data HereDocument { body: Span, is_expanded: Bool }
+pub data HereDocument { body: Span, is_expanded: Bool, enclosure: Enclosure }
 
 // Returns the here-document that a << at this position opens. Its body starts on the next line, or
 // at `earliest` if that's later. A << that no line ever ends is taken for a shift, as in $((1<<n)).
@@ -13,7 +14,8 @@ pub fn opened_at(text: [Char], at: Size, earliest: Size = 0) -> HereDocument? {
 
   if text[at..] is not ['<', '<', ..] or text[..at].last() == '<' { return none }
 
-  word = first_word(text[if text.get(at + 2) == '-' { at + 3 } else { at + 2 }..])
+  strips_tabs = text.get(at + 2) == '-'
+  word = first_word(text[if strips_tabs { at + 3 } else { at + 2 }..])
   delimiter = word.filter(char => char is not '"' | '\'' | '\\')
   if delimiter.is_empty() { return none }
 
@@ -27,6 +29,7 @@ pub fn opened_at(text: [Char], at: Size, earliest: Size = 0) -> HereDocument? {
       return HereDocument {
         body: Span { start, end: min(line_end + 1, text.size) },
         is_expanded: delimiter.size == word.size,
+        enclosure: :here_document(delimiter, strips_tabs),
       }
     }
 

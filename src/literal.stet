@@ -1,4 +1,5 @@
 // Decodes a quoted string, and remembers where each of its characters came from.
+import ./enclosure { Enclosure }
 import ./quoting { Style }
 
 // No real list is longer than this, though one in a proof can be.
@@ -11,8 +12,8 @@ pub fn Span.of_one(at: Size) -> Span { Span { start: at, end: at + 1 } }
 pub fn Span.has(self, at: Size) -> Bool { @start <= at < @end }
 pub fn Span.overlaps(self, other: Span) -> Bool { max(@start, other.start) < min(@end, other.end) }
 
-// Where a string's opening quote is, and how to read what follows it.
-pub data Opening { style: Style, at: Size }
+// Where a string's opening quote is, how to read what follows it, and what unquoted text it's in.
+pub data Opening { style: Style, at: Size, enclosures: List<Enclosure> = [] }
 
 pub data Literal {
   opening: Opening,

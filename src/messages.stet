@@ -2,6 +2,7 @@
 import ./chars
 import ./document { Document, Refusal }
 import ./editor { NoString }
+import ./enclosure { Enclosure }
 import ./literal { Unreadable }
 import ./offers { Offer }
 
@@ -23,7 +24,15 @@ pub fn refusal(current: Document, reason: Refusal) -> Text {
     :inside_expansion(depth) => "The shell expands this. Step out of layer {depth} to change it."
     :would_read_differently => "That edit wouldn't decode to what you typed, so it wasn't made."
     :would_change_expansion => "That edit would change what the shell expands, so it wasn't made."
+    :reserved_by(around) => "Refused: {objection(around)}"
   }
+}
+
+table objection(around: Enclosure) -> Str {
+  :comment                                     => "that would break the comment that this string is in."
+  :here_document(_, _)                         => "the here-document would misread that. Step out to change its lines."
+  :yaml_plain(_)                               => "YAML would misread that in an unquoted value. Step out, and quote the value."
+  :yaml_literal_block(_) or :yaml_folded_block => "the YAML block would misread that. Step out to change its lines."
 }
 
 pub fn offer(proposal: Offer) -> Text {

@@ -55,6 +55,7 @@ pub fn for_edit(current: Document, splice: Splice) -> List<Offer> {
   require splice.span.start <= splice.span.end <= current.text().size
   claim every offer in result { offer.is_for(current, splice) }
   claim every offer in result { offer.outcome.value.expansions() == current.expansions() }
+  claim every offer in result { offer.outcome.value.reserved() == current.reserved() }
 
   outcome = current.edited(splice) catch refusal {
     :cannot_hold(depth, char) = refusal else return []

@@ -20,7 +20,7 @@ pub type Token =
   | invalid
 
 // The characters that JSON or YAML forbids, or that YAML reads as a line break.
-fn is_control(char: Char) -> Bool {
+pub fn is_control(char: Char) -> Bool {
   Int(char) is 0..=0x1f | 0x7f..=0x9f | 0x2028 | 0x2029 | 0xfeff | 0xfffe | 0xffff
 }
 

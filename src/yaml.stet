@@ -1,10 +1,11 @@
 // Follows a YAML file's structure, just far enough to tell what kind of text the caret is in.
 import ./chars
+import ./enclosure { Enclosure }
 import ./literal { Span }
 
 // The span of a `quoted` value includes its quotes, and that of a `block` is the lines below its |
 // or >.
-pub type Kind = quoted | plain | block | comment
+pub type Kind = quoted | plain(Enclosure) | block(Enclosure) | comment
 pub data Part { kind: Kind, span: Span }
 
 // Returns none if the caret is on punctuation or between values.
@@ -62,10 +63,16 @@ fn part_from(text: [Char], start: Size, indent: Int, is_in_brackets: Bool) -> Pa
       header_end = chars.line_end(text, start)
       var end = header_end
       while continuation(text, end, indent) is some(next) { end = chars.line_end(text, next) }
-      Part { kind: :block, span: Span { start: header_end, end } }
+      around: Enclosure = if text[start] == '>' {
+        :yaml_folded_block
+      } else {
+        :yaml_literal_block(chars.first_indent(text[header_end..end]))
+      }
+
+      Part { kind: :block(around), span: Span { start: header_end, end } }
     }
     else => Part {
-      kind: :plain,
+      kind: :plain(:yaml_plain(is_in_brackets)),
       span: Span {
         start,
         end: plain_end(text, start, if is_in_brackets { -1 } else { indent }, is_in_brackets),

@@ -1,0 +1,70 @@
+// The unquoted text that a string may stand in, such as a YAML block or a comment.
+//
+// Its reader sees the string before the shell does, and pays no regard to the quotes. It has no
+// escapes either, so the editor leaves whatever it would act on as it is, and adds no more.
+import ./chars
+import ./quoting { is_control }
+
+pub type Enclosure =
+  | comment
+  | here_document(delimiter: List<Char>, strips_tabs: Bool)
+  | yaml_plain(is_in_brackets: Bool)
+  | yaml_literal_block(indent: Size)
+  | yaml_folded_block
+
+// Returns each stretch of a quoted string that the enclosure's reader wouldn't pass on as it is.
+// Stretches may overlap.
+pub fn Enclosure.reserved(self, string: [Char]) -> List<List<Char>> {
+  var found = List<List<Char>>()
+  for at in 0..string.size {
+    stretch = if string[at] == '\n' {
+      @reserved_at_break(string, at)
+    } else {
+      @reserved_at(string, at)
+    }
+
+    if not stretch.is_empty() { found.push(copy stretch) }
+  }
+
+  found
+}
+
+fn Enclosure.reserved_at(self, string: [Char], at: Size) -> [Char] {
+  size = match (self, string[at..]) {
+    (:here_document(_, _), _) => 0
+    (:yaml_plain(_), [':', ' ' | '\r' | '\n', ..] | [' ', '#', ..]) => 2
+    // PyYAML takes no tab in a plain value, and no ? between brackets.
+    (:yaml_plain(_), ['\t', ..]) => 1
+    (:yaml_plain(true), [',' | '[' | ']' | '{' | '}' | '?', ..]) => 1
+    (_, ['\r', '\n', ..]) => 2
+    else => if is_control(string[at]) and string[at] != '\t' { 1 } else { 0 }
+  }
+
+  string[at..at + size]
+}
+
+// A line break is taken together with as much of its two lines as decides how it's read.
+fn Enclosure.reserved_at_break(self, string: [Char], at: Size) -> [Char] {
+  next_line = string[at + 1..chars.line_end(string, at + 1)]
+  margin = next_line[..next_line.find_where(char => not char.is_space()) else next_line.size]
+
+  // Folding treats an empty line differently, so that counts with its own break.
+  folded_end = min(at + 1 + margin.size + (if margin == next_line { 1 } else { 0 }), string.size)
+  match self {
+    :comment => string[at..at + 1]
+    :here_document(delimiter, strips_tabs) => if chars.trimmed(next_line) == delimiter {
+      next_line
+    } else if strips_tabs {
+      string[at..at + 2 + (margin.find_last_where(char => char == '\t') else -1)]
+    } else {
+      []
+    }
+    :yaml_plain(_) => {
+      line = string[chars.line_start(string, at)..at]
+      trailing = line.size - 1 - (line.find_last_where(char => not char.is_space()) else -1)
+      string[at - trailing..if next_line is ['#', ..] { at + 2 } else { folded_end }]
+    }
+    :yaml_literal_block(indent) => string[at..at + 1 + min(indent, next_line.size)]
+    :yaml_folded_block => string[at..folded_end]
+  }
+}
