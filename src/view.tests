@@ -114,6 +114,16 @@ test "a paste that no style can hold is refused whole" {
   expect screen.file() == setting and screen.app.question is none
 }
 
+test "a refusal names what no style can get past, and not what another style would hold" {
+  (contents, typed, reason) = each(
+    ("echo 'a'", "'\x1b[200~\0\x1b[201~", "can't hold U+0000"),
+    ("#cho 'a'", "\x1b[200~it's\r\x1b[201~", "would break the comment"),
+  )
+  var screen = Screen.new(contents)
+  _ = screen.press(right.repeat(6) + step_in + typed)
+  expect screen.app.notice.contains(reason) and screen.file() == contents
+}
+
 test "quitting asks before it loses changes" {
   var screen = Screen.new("")
   expect screen.press("x" + each("\x11", "\x03")).text().contains("lose your changes?")
