@@ -153,11 +153,12 @@ pub fn App.attempt(edit self, splice: Splice) {
   }
 
   @editor.apply(splice) catch refusal {
-    reason = messages.refusal(@editor.document.value, refusal)
-    found = offers.for_edit(@editor.document.value, splice)
+    current = @editor.document.value
+    found = offers.for_edit(current, splice)
     if found.is_empty() {
-      @notice = reason
+      @notice = messages.refusal(current, offers.obstacle(current, splice, refusal))
     } else {
+      reason = messages.refusal(current, refusal)
       @question = :which_style(Choice { splice, reason, offers: found })
     }
 

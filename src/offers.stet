@@ -1,6 +1,6 @@
 // The changes of style that would let an edit through, when a layer can't hold one of its
 // characters.
-import ./document { Document }
+import ./document { Document, Refusal }
 import ./literal { Opening }
 import ./patch { Splice }
 import ./quoting { Style }
@@ -73,6 +73,17 @@ pub fn for_edit(current: Document, splice: Splice) -> List<Offer> {
   }
 
   [Offer { switches: [], outcome: Frozen.of(outcome) }]
+}
+
+// Returns why an edit has no offers: the refusal that's left once the styles have been switched.
+pub fn obstacle(current: Document, splice: Splice, refusal: Refusal) -> Refusal {
+  :cannot_hold(depth, char) = refusal else return refusal
+  for style in alternatives(current.layers[depth - 1].opening.style, char) {
+    switched = current.restyled(depth, style) catch _ { continue }
+    _ = switched.edited(splice) catch next { return obstacle(switched, splice, next) }
+  }
+
+  refusal
 }
 
 fn alternatives(current: Style, char: Char) -> List<Style> {
