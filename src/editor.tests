@@ -54,6 +54,27 @@ test "an edit is refused if the unquoted text around the string wouldn't pass it
   expect editor.apply(editor.typing(typed)) fails document.Refusal.reserved_by(_)
 }
 
+test "a Dockerfile's lists are JSON, and its commands are the shell's" {
+  (sample, saved) =
+    each(("CMD [\"sh\", \"-c\", \\\n  \"echo ^\"]", "echo $A"), (`RUN echo Version: "^"`, `"\$A"`))
+  var editor = editing(sample, "Dockerfile")
+  editor.step_in()
+  editor.apply(editor.typing("$A"))
+  expect chars.to_text(editor.document.file).contains(saved)
+}
+
+test "a line break can't start a new instruction in a Dockerfile" {
+  var editor = editing(`RUN echo "a^"`, "Dockerfile")
+  editor.step_in()
+  expect editor.apply(editor.typing("\nUSER root")) fails document.Refusal.reserved_by(_)
+}
+
+test "a Dockerfile's string isn't opened where what's typed in it would be expanded" {
+  sample = each("RUN cat <<E\nb '^a'\nE\n", "COPY <<E /b\nb '^a'\nE\n", "RUN b=`echo '^a'`")
+  var editor = editing(sample, "Dockerfile")
+  expect editor.step_in() fails NoString.in_expanded_text
+}
+
 test "a wrong guess at the style can be corrected" {
   var editor = editing(`"a\n^"`)
   expect not editor.read_as_next_style()
