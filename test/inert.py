@@ -4,8 +4,10 @@ edit was inert: either it's refused, or they read just that change, in just one 
 
 In the samples, the carets between « and » are tried. All of those at a ^ have to take plain words,
 so an editor that refused everything wouldn't pass."""
+import json
 import os
 import random
+import re
 import subprocess
 import tempfile
 from concurrent.futures import ProcessPoolExecutor
@@ -46,6 +48,26 @@ def run_key(text):
     if key == "list":
         [value] = value
     return run_key(value) if key == "nested" else script(value)
+
+
+def dockerfile(text):
+    """A model of how Docker reads instructions, with the real json and shells for their text."""
+    lines, values = iter(re.split(r"\r?\n", text)), []
+    significant = (line for line in lines if line.strip() and not line.lstrip().startswith("#"))
+    for line in significant:
+        while re.search(r"\\[ \t]*$", line):
+            line = line.rstrip(" \t")[:-1] + next(significant)
+        found = re.fullmatch(r"(?is)(?:HEALTHCHECK .*?)?(?:RUN|CMD) +(?:--\S+ +)*(.*)", line)
+        assert found, line
+        command = found[1]
+        if here := re.search(r"<<'?(\w+)'?$", command):
+            body = "".join(each + "\n" for each in iter(lines.__next__, here[1]))
+            command = body if here.start() == 0 else f"{command}\n{body}{here[1]}\n"
+        try:
+            values.append("|".join(json.loads(command)))
+        except json.JSONDecodeError:
+            values.append(script(command)[0])
+    return ["|".join(values)]
 
 
 def differs_by(shorter, longer, text):
@@ -91,6 +113,18 @@ SHELL_SAMPLES = [
     ("a.sh", "cat <<'E'\nprintf %s '«a^\nEa\nb»'\nE\n", script_that_prints_one),
     ("a.sh", "cat <<-'E'\n\tprintf %s \"«a^\n\tb^\n\t\tEa\n»\"\n\tE\n", script_that_prints_one),
 ]
+DOCKER_SAMPLES = [
+    ("Dockerfile", 'CMD ["sh", "-c", \\\n  # it\'s\n  "«a^»" \\\n]\n', dockerfile),
+    ("Dockerfile", 'HEALTHCHECK --retries=2 \\\r\n  CMD [ \\\r\n  "«a^»" ]\r\n', dockerfile),
+    ("Dockerfile.dev", 'run --network=none printf %s Version: "«a^»"\n', dockerfile),
+    ("a.Dockerfile", 'RUN [ "a" ] && printf %s, "«a^»",\nRUN echo "b"\n', dockerfile),
+    ("Containerfile", "RUN printf %s '«a^ \\\n\n  # why\n  ^b\\ \nc»'\n", dockerfile),
+    ("Dockerfile", "RUN echo \"<<E\" \\\n# it's\n && printf %s \"«a^ \\\n  ^b»\"\nRUN <<E\n:\nE\n", dockerfile),
+    ("Dockerfile", "RUN <<E\nprintf %s k: \"«a^\nEa\nb»\"\nE\n", dockerfile),
+    ("Dockerfile", "RUN cat <<E\nit's \"«a\" 'b»'\nE\nRUN echo `echo 'c'`\n", dockerfile),
+    ("Dockerfile", "RUN cat <<E\nit's\nE\nRUN printf %s `echo '«a'` 'b^»'\n", dockerfile),
+    ("comment.Dockerfile", '# RUN echo "«a^»"\nRUN echo b\n', dockerfile),
+]
 YAML_SAMPLES = [
     ("a.yaml", 'run: printf %s "«a^:b c#d :e»"\n', run_key),
     ("a.yaml", "run: printf %s '«a^ b\n  c^\n\n  d»' # why\n", run_key),
@@ -107,4 +141,4 @@ if __name__ == "__main__":
     if yaml is None:
         print("PyYAML isn't installed, so YAML wasn't compared with it")
     with ProcessPoolExecutor(4) as pool:
-        list(pool.map(check, SHELL_SAMPLES + (YAML_SAMPLES if yaml else [])))
+        list(pool.map(check, SHELL_SAMPLES + DOCKER_SAMPLES + (YAML_SAMPLES if yaml else [])))
