@@ -70,7 +70,12 @@ test "a line break can't start a new instruction in a Dockerfile" {
 }
 
 test "a Dockerfile's string isn't opened where what's typed in it would be expanded" {
-  sample = each("RUN cat <<E\nb '^a'\nE\n", "COPY <<E /b\nb '^a'\nE\n", "RUN b=`echo '^a'`")
+  sample = each(
+    "RUN cat <<E\nb '^a'\nE\n",
+    "RUN <<E sh\nb '^a'\nE\n",
+    "COPY <<E /b\nb '^a'\nE\n",
+    "RUN b=`echo '^a'`",
+  )
   var editor = editing(sample, "Dockerfile")
   expect editor.step_in() fails NoString.in_expanded_text
 }

@@ -3,10 +3,12 @@
 // Its reader sees the string before the shell does, and pays no regard to the quotes. It has no
 // escapes either, so the editor leaves whatever it would act on as it is, and adds no more.
 import ./chars
+import ./dockerfile
 import ./quoting { is_control }
 
 pub type Enclosure =
   | comment
+  | docker_instruction
   | here_document(delimiter: List<Char>, strips_tabs: Bool)
   | yaml_plain(is_in_brackets: Bool)
   | yaml_literal_block(indent: Size)
@@ -31,7 +33,7 @@ pub fn Enclosure.reserved(self, string: [Char]) -> List<List<Char>> {
 
 fn Enclosure.reserved_at(self, string: [Char], at: Size) -> [Char] {
   size = match (self, string[at..]) {
-    (:here_document(_, _), _) => 0
+    (:docker_instruction | :here_document(_, _), _) => 0
     (:yaml_plain(_), [':', ' ' | '\r' | '\n', ..] | [' ', '#', ..]) => 2
     // PyYAML takes no tab in a plain value, and no ? between brackets.
     (:yaml_plain(_), ['\t', ..]) => 1
@@ -45,6 +47,8 @@ fn Enclosure.reserved_at(self, string: [Char], at: Size) -> [Char] {
 
 // A line break is taken together with as much of its two lines as decides how it's read.
 fn Enclosure.reserved_at_break(self, string: [Char], at: Size) -> [Char] {
+  line = string[chars.line_start(string, at)..at]
+  line_end = at - count_last(line, char => char.is_space())
   next_line = string[at + 1..chars.line_end(string, at + 1)]
   margin = next_line[..next_line.find_where(char => not char.is_space()) else next_line.size]
 
@@ -52,6 +56,11 @@ fn Enclosure.reserved_at_break(self, string: [Char], at: Size) -> [Char] {
   folded_end = min(at + 1 + margin.size + (if margin == next_line { 1 } else { 0 }), string.size)
   match self {
     :comment => string[at..at + 1]
+    :docker_instruction => {
+      start = line_end - count_last(string[..line_end], char => char == '\\')
+      dropped = if dockerfile.is_dropped(next_line) { next_line.size + 1 } else { 0 }
+      string[start..min(at + 1 + dropped, string.size)]
+    }
     :here_document(delimiter, strips_tabs) => if chars.trimmed(next_line) == delimiter {
       next_line
     } else if strips_tabs {
@@ -59,12 +68,12 @@ fn Enclosure.reserved_at_break(self, string: [Char], at: Size) -> [Char] {
     } else {
       []
     }
-    :yaml_plain(_) => {
-      line = string[chars.line_start(string, at)..at]
-      trailing = line.size - 1 - (line.find_last_where(char => not char.is_space()) else -1)
-      string[at - trailing..if next_line is ['#', ..] { at + 2 } else { folded_end }]
-    }
+    :yaml_plain(_) => string[line_end..if next_line is ['#', ..] { at + 2 } else { folded_end }]
     :yaml_literal_block(indent) => string[at..at + 1 + min(indent, next_line.size)]
     :yaml_folded_block => string[at..folded_end]
   }
+}
+
+fn count_last(text: [Char], is_counted: fn(Char) -> Bool) -> Int {
+  text.size - 1 - (text.find_last_where(char => not is_counted(char)) else -1)
 }

@@ -1,5 +1,6 @@
 // Finds the string that the caret is in, and guesses its style from what stands around it.
 import ./chars
+import ./dockerfile
 import ./enclosure { Enclosure }
 import ./here_document { HereDocument }
 import ./literal { Span }
@@ -7,8 +8,8 @@ import ./quoting { Style }
 import ./shell
 import ./yaml
 
-// `mixed` is for Dockerfiles and any other text, where values and shell commands may share a file.
-pub type Syntax = json | yaml | shell | mixed
+// `mixed` is for any other text, where values and shell commands may share a file.
+pub type Syntax = json | yaml | shell | dockerfile | mixed
 
 // `span` includes the quotes. `style` is none for bash's $'…', which the editor can't read.
 pub data Found {
@@ -20,6 +21,10 @@ pub data Found {
   enclosures: List<Enclosure> = [],
 }
 
+fn Found.moved(self, distance: Size) -> Found {
+  Found { ..self, span: Span { start: @span.start + distance, end: @span.end + distance } }
+}
+
 fn Found.inside(self, around: Enclosure) -> Found {
   Found { ..self, enclosures: [around] + @enclosures }
 }
@@ -28,7 +33,7 @@ pub fn file_syntax(name: Str, text: [Char]) -> Syntax {
   if name.ends_with(".json") or name.ends_with(".jsonc") { return :json }
   if name.ends_with(".yaml") or name.ends_with(".yml") { return :yaml }
   if name.ends_with(".sh") or name.ends_with(".bash") or text is ['#', '!', ..] { return :shell }
-  :mixed
+  if dockerfile.is_named(name) { :dockerfile } else { :mixed }
 }
 
 // A string's contents are taken for a command, unless they begin as JSON, YAML or TOML does, after
@@ -52,6 +57,7 @@ pub fn string_at(text: [Char], syntax: Syntax, caret: Size) -> Found? {
   claim if result is some(found) { found.span.start <= caret < found.span.end }
 
   if syntax == :yaml { return string_in_yaml(text, caret) }
+  if syntax == :dockerfile { return string_in_dockerfile(text, caret) }
 
   var at: Size = 0, bodies = Span { start: 0, end: 0 }  // of the latest line's here-documents
   while at <= caret and at < text.size {
@@ -103,6 +109,17 @@ fn string_in_yaml(text: [Char], caret: Size) -> Found? {
   }
 }
 
+fn string_in_dockerfile(text: [Char], caret: Size) -> Found? {
+  match try dockerfile.part_at(text, caret) {
+    :comment(span) => string_in_comment(text, span, :mixed, caret)
+    :here_document(here) => string_in_here_document(text, here, caret)
+    :instruction(start, instruction) => {
+      syntax: Syntax = if dockerfile.has_list(instruction) { :json } else { :shell }
+      (try string_at(instruction, syntax, caret - start)).moved(start).inside(:docker_instruction)
+    }
+  }
+}
+
 fn string_in_comment(text: [Char], comment: Span, syntax: Syntax, caret: Size) -> Found? {
   var at = comment.start
   while at <= caret {
@@ -124,11 +141,7 @@ fn string_in_here_document(text: [Char], here: HereDocument, caret: Size) -> Fou
 
 // Looks in just the part of the text that has the caret.
 fn string_in(text: [Char], part: Span, syntax: Syntax, caret: Size) -> Found? {
-  found = try string_at(text[part.start..part.end], syntax, caret - part.start)
-  Found {
-    ..found,
-    span: Span { start: part.start + found.span.start, end: part.start + found.span.end },
-  }
+  (try string_at(text[part.start..part.end], syntax, caret - part.start)).moved(part.start)
 }
 
 fn string_in_contents(text: [Char], part: Span, caret: Size) -> Found? {

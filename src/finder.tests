@@ -84,7 +84,8 @@ test "a YAML value without quotes is a command, and a block goes by how it begin
 }
 
 test "the syntax goes by a file's name, and by how a string's contents begin" {
-  expect file_syntax("a.json", []) == :json and file_syntax("Dockerfile", []) == :mixed
+  expect file_syntax("a.json", []) == :json and file_syntax("dockerfiles/a", []) == :mixed
+  expect file_syntax(each("a/Dockerfile", "Containerfile.dev"), []) == :dockerfile
   expect file_syntax(each("a.yaml", "a.yml"), []) == :yaml
   expect file_syntax("a.sh", []) == :shell and file_syntax("a", "#!/bin/sh".char_list()) == :shell
   expect contents_syntax(` {"a": 1}`.char_list()) == :mixed
@@ -122,6 +123,7 @@ const punctuation: List<Text> = [
   "]",
   "&",
   "---",
+  "RUN ",
 ]
 
 test "text that's all structure has an answer at every caret" (syntax: Syntax, picks: List<u8>) {
