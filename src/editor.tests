@@ -28,6 +28,17 @@ test "a string isn't opened where the shell would expand what's typed in it" {
   expect editor.step_in() fails NoString.in_expanded_text
 }
 
+test "an indented delimiter doesn't end a here-document" {
+  var editor = editing("#!\ncat <<E\n  E\n'^a'\nE\n")
+  expect editor.step_in() fails NoString.in_expanded_text
+}
+
+test "a script that begins with a test or a quoted command isn't taken for JSON" {
+  first = each("[ -f b ] || exit", `[[ "$B" ]] || exit`, `"$B" c`)
+  var editor = editing("k: |\n  {first}\n  cat <<E\n  b '^a'\n  E\n", "a.yaml")
+  expect editor.step_in() fails NoString.in_expanded_text
+}
+
 test "a string doesn't run out of its here-document" {
   var editor = editing("#!\ncat <<'E'\nit'^s\nE\necho 'a'")
   expect editor.step_in() fails literal.Unreadable.unclosed

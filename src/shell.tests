@@ -18,6 +18,11 @@ test "expansions are found, but not escaped or lone dollars" {
     == ["`a $b`", "$\\\nA\\\nB"]
 }
 
+test "an expansion doesn't end at a case's pattern or a quoted brace" {
+  whole = each("$(case a in a) b;; (c) d esac;; esac)", "$(a case b)", `${A#'}'}`, `${A:?it's}`)
+  expect expansions_in(opened("\"{whole} c)\"", [:shell_double])) == [whole]
+}
+
 test "an expansion stays live, and a typed one is plain text" {
   expect after_edit(`"$A "`, 3, 3, "$(b)") == `"$A \$(b)"`
 }
