@@ -112,6 +112,19 @@ SHELL_SAMPLES = [
     ("comment", "# echo '«b^»'\necho c\n", script),
     ("a.sh", "cat <<'E'\nprintf %s '«a^\nEa\nb»'\nE\n", script_that_prints_one),
     ("a.sh", "cat <<-'E'\n\tprintf %s \"«a^\n\tb^\n\t\tEa\n»\"\n\tE\n", script_that_prints_one),
+    *[
+        ("a.sh", f'printf %s "«^<{expansion}>^»"\n', script)
+        for expansion in [
+            "$(case a in b) echo b;; a) echo c;; esac)",
+            "$(if :; then case a in (a) case b in b) echo c; esac\nesac; fi)",
+            "$(echo case 'a)' \\)) $(: # it's)\n) $((1 + (2)))",
+            "${NAME#'}'} ${NAME:-${B:-c}} ${NAME%'a'}",
+            "`echo ')'` $(cat <<E\n  E\n)\nE\n)",
+        ]
+    ],
+    ("a.sh", "cat <<E\n  E\n'«a'\n\tE\n'b'\nE \n'c'\nE\nprintf %s 'd^»'\n", script),
+    ("a.sh", "cat <<-E\n\t E\n'«a'\n\tE\nprintf %s 'b^»'\n", script),
+    ("a.sh", "echo a \\\n# it's\nprintf %s '«b^»'\n", script),
 ]
 DOCKER_SAMPLES = [
     ("Dockerfile", 'CMD ["sh", "-c", \\\n  # it\'s\n  "«a^»" \\\n]\n', dockerfile),
@@ -134,6 +147,10 @@ YAML_SAMPLES = [
     ("a.yaml", "run: >-\n  printf %s '«a^\n  ^b c^\n  d\n\n   e»'\n", run_key),
     ("a.yaml", "run: |\n  sh <<'E'\n  printf %s '«a^\n  Ea\n  b»'\n  E\n", run_key),
     ("a.yaml", 'nested: |\n  run: printf %s "«a^ b»"\n', run_key),
+    *[
+        ("a.yaml", f"run: |\n  {first}\n  cat <<E\n  b '«a'\n  E\n  printf %s k: \"c^»\"\n", run_key)
+        for first in ["[ -f b ] || :", '[ "$NAME" = Ada ]', "[ ! -d b ]", '"${B:-true}" c', "{ :; }"]
+    ],
     ("comment.yaml", '# run: echo "«a^»"\nrun: echo b\n', run_key),
 ]
 
