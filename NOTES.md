@@ -17,7 +17,7 @@
 
 ## Other rules
 - A string's style is guessed. In a .json or .jsonc file it's JSON, and in a shell script it's the shell's. In a .yaml or .yml file, or contents that begin as YAML does, a quoted key or value is YAML's, and a value without quotes is a command. In a file with Dockerfile or Containerfile in its name, a list of strings is JSON, and any other instruction is a command. In other files, a string that stands as a whole key or value is JSON or YAML, and any other is the shell's.
-- The contents of a string, a YAML block or a quoted here-document count as a command, unless they begin as JSON, YAML or TOML does.
+- The contents of a string, a YAML block or a quoted here-document count as a command, unless they begin as JSON, YAML or TOML does. `[ -f`, `[ "$A"`, `{ command` and `"$TOOL"` begin a command.
 - In the shell's double quotes, `$NAME`, `${…}`, `$(…)` and backticks stay live, and are underlined. To add, change or delete one, step out of those quotes.
 - If an edit there would give a meaning to a lone `\` or `$` just before it, that character gains a backslash. A letter typed right after `$NAME` is set apart by `""`, which decodes to nothing.
 - In a string that stands in unquoted text, an edit is refused if that text would misread it. In a YAML plain value or block, or a comment, she can't add or remove a line break, its indentation or a control character. A plain value also can't take a tab, `: ` or ` #`, nor `,[]{}?` between brackets. In a Dockerfile's instruction, line breaks, their backslashes and the comments between them stay as they are. In a here-document no line can become the delimiter, and after `<<-` the line breaks and their tabs stay as they are. A string's pane shows its line breaks and indentation as they're written there.

@@ -43,12 +43,22 @@ pub fn contents_syntax(text: [Char]) -> Syntax {
   if rest is ['#', '!', ..] { return :shell }
   while rest is ['#', ..] { rest = chars.trimmed(rest[chars.line_end(rest, 0)..]) }
 
-  word = rest[..rest.find_where(char => char.is_space()) else rest.size]
-  match word {
-    ['{' | '[' | '"', ..] => :mixed
-    ['-'] | ['-', '-', '-'] | [.., ':'] => :yaml
-    else => if chars.trimmed(rest[word.size..]) is ['=', ..] { :mixed } else { :shell }
+  first = leading_word(rest)
+  match (first, leading_word(chars.trimmed(rest[first.size..]))) {
+    (['['], [.., ',']) => :mixed
+    // The shell's tests, groups and quoted commands begin with the same characters as JSON.
+    (['['] | ['[', '['], ['-', 'a'..='z' | 'A'..='Z'] | ['!' | '$', ..] | ['"', '$', ..]) => :shell
+    (['{'], ['"' | '\'' | '}' | '/' | '#', ..] | [.., ':']) => :mixed
+    (['{'] | ['"', '$', ..], _) if first.last() != ':' => :shell
+    (['{' | '[' | '"', ..], _) => :mixed
+    (['-'] | ['-', '-', '-'] | [.., ':'], _) => :yaml
+    (_, ['=', ..]) => :mixed
+    else => :shell
   }
+}
+
+fn leading_word(text: [Char]) -> [Char] {
+  text[..text.find_where(char => char.is_space()) else text.size]
 }
 
 // A caret on either quote counts as in the string.

@@ -20,23 +20,38 @@ pub fn opened_at(text: [Char], at: Size, earliest: Size = 0) -> HereDocument? {
   if delimiter.is_empty() { return none }
 
   start = max(command_end(text, at) + 1, earliest)
-  var line_start = start
-  while line_start < text.size {
-    line_end = chars.line_end(text, line_start)
+  end = try body_end(text, start, delimiter, strips_tabs)
+  HereDocument {
+    body: Span { start, end },
+    is_expanded: delimiter.size == word.size,
+    enclosure: :here_document(delimiter, strips_tabs),
+  }
+}
 
-    // A script in a YAML file has all of its lines indented.
-    if chars.trimmed(text[line_start..line_end]) == delimiter {
-      return HereDocument {
-        body: Span { start, end: min(line_end + 1, text.size) },
-        is_expanded: delimiter.size == word.size,
-        enclosure: :here_document(delimiter, strips_tabs),
-      }
+// A script in a YAML file has all of its lines indented, so the delimiter may be as far in as the
+// first line. If none is, the first line is no guide, and any indentation will do.
+fn body_end(text: [Char], start: Size, delimiter: [Char], strips_tabs: Bool) -> Size? {
+  claim if result is some(end) { start <= end <= text.size }
+
+  indent = chars.first_indent(text)
+  var line_start = start, indented_end: Size? = none
+  while line_start < text.size {
+    invariant if indented_end is some(end) { start <= end <= text.size }
+
+    line_end = chars.line_end(text, line_start)
+    line = text[line_start..line_end]
+    if chars.trimmed(line) == delimiter {
+      end = min(line_end + 1, text.size)
+      margin = line[..line.find_where(char => not char.is_space()) else 0]
+      is_flush = margin[min(indent, margin.size)..].all(char => strips_tabs and char == '\t')
+      if is_flush and line[margin.size + delimiter.size..] is [] | ['\r'] { return end }
+      indented_end = indented_end else end
     }
 
     line_start = line_end + 1
   }
 
-  none
+  indented_end
 }
 
 fn first_word(text: [Char]) -> [Char] {

@@ -35,9 +35,45 @@ fn skip_continuations(source: [Char], from: Size) -> Size {
 // A # starts a comment only where a word could start.
 pub fn starts_comment(source: [Char], at: Size) -> Bool {
   if source[at] != '#' { return false }
-  previous = source[..at].last() else return true
+
+  var start = at
+  while start > 0 and source[start - 1] == '\n' and chars.is_escaped(source, start - 1) {
+    start -= 2
+  }
+
+  previous = source[..start].last() else return true
   (previous.is_space() or previous is ';' | '&' | '|' | '(')
-    and not chars.is_escaped(source, at - 1)
+    and not chars.is_escaped(source, start - 1)
+}
+
+// A word such as `case` is a keyword only where a command could start.
+fn has_keyword(source: [Char], at: Size, keyword: Str) -> Bool {
+  is_whole_word = source[at..].first_items(keyword.size) == keyword.char_list()
+    and (source.get(at + keyword.size) else ' ') is ' ' | '\t' | '\n' | ';' | '&' | '|' | ')' | '>'
+
+  if not is_whole_word { return false }
+
+  before = source[..(source[..at].find_last_where(char => not chars.is_blank(char)) else -1) + 1]
+  if before.last() is some('\n' | ';' | '&' | '|' | '(' | ')') { return true }
+
+  word =
+    before[(before.find_last_where(char => char.is_space() or char is ';' | '(') else -1) + 1..]
+  before.size < at
+    and chars.to_text(word) is "\{" | "!" | "if" | "then" | "elif" | "else" | "while" | "until"
+      | "do"
+}
+
+// In ${…}, single quotes hide a brace, though dash takes a lone one for an apostrophe. Returns
+// where the second of a pair is, if the expansion could end after it.
+fn paired_quote(source: [Char], at: Size) -> Size? {
+  claim if result is some(second) { at < second < source.size }
+
+  rest = source[at + 1..]
+  distance = try rest.find_where(char => char is '\'' | '"')
+  is_paired =
+    rest[distance] == '\'' and rest[distance..].first_where(char => char is '}' | '"') == '}'
+
+  if is_paired { at + 1 + distance } else { none }
 }
 
 // Finds what closes the quote or bracket at `opener_at`, looking past any that are nested in it.
@@ -45,11 +81,13 @@ pub fn closing_position(source: [Char], opener_at: Size) -> Size? {
   claim if result is some(at) { opener_at < at < source.size }
 
   var awaited: List<Char> = [closer(source[opener_at])], at = opener_at + 1
+  var open_cases = List<Size>()  // how much was awaited where each began
   while at < source.size {
     char = source[at]
     innermost = awaited[awaited.size - 1]
     match (innermost, char) {
       ('"', '"') if source.get(at + 1) == '"' => at += 1
+      (')', ')') if open_cases.last() == awaited.size => {}  // This ends a pattern.
       _ if char == innermost => {
         awaited.truncate(awaited.size - 1)
         if awaited.is_empty() { return at }
@@ -58,6 +96,9 @@ pub fn closing_position(source: [Char], opener_at: Size) -> Size? {
       (_, '\\') => at += 1
       ('`', _) => {}
       (_, '"' | '`') | (')', '(' | '\'') | (']', '[') => awaited.push(closer(char))
+      ('}', '\'') => at = paired_quote(source, at) else at
+      (')', 'c') if has_keyword(source, at, "case") => open_cases.push(awaited.size)
+      (')', 'e') if has_keyword(source, at, "esac") => _ = open_cases.pop()
       (')', '#') if starts_comment(source, at) => at = chars.line_end(source, at)
       (')', '<') => if here_document.opened_at(source, at) is some(here) { at = here.body.end - 1 }
       (_, '$') => {
