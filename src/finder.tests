@@ -39,6 +39,11 @@ test "stray quotes and broken strings don't hide the next string" {
   expect found(:json, `["\q", "^a"]`) == (`"a"`, :json)
 }
 
+test "a quote in a JSON file's comment doesn't hide the next string" {
+  comment = each(`/* 5" disk */`, "/*\n 5\"\n*/", "1,// 5\" disk\n")
+  expect found(:json, `[` + comment + ` "^a"]`) == (`"a"`, :json)
+}
+
 test "a quote in a here-document or a comment doesn't hide the next string" {
   noise = each(
     "cat <<E\nit's\nE",
