@@ -44,6 +44,12 @@ test "a quote in a JSON file's comment doesn't hide the next string" {
   expect found(:json, `[` + comment + ` "^a"]`) == (`"a"`, :json)
 }
 
+test "no comment changes what's found after it in a JSON file" (picks: List<u8>, is_block: Bool) {
+  words = picks.map(pick => punctuation[pick % punctuation.size]).join("")
+  comment = if is_block { "/*{words}*/" } else { "//{words.replace("\n", " ")}\n" }
+  expect found(:json, "[\"//\",\"/*\",{comment}\"^a\"]") == (`"a"`, :json)
+}
+
 test "a quote in a here-document or a comment doesn't hide the next string" {
   noise = each(
     "cat <<E\nit's\nE",

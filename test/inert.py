@@ -70,6 +70,10 @@ def dockerfile(text):
     return ["|".join(values)]
 
 
+def jsonc(text):
+    return json.loads(re.sub(r'("(?:\\.|[^"\\])*")|//[^\n]*|/\*.*?\*/', r"\1", text, flags=re.S))
+
+
 def differs_by(shorter, longer, text):
     return any(shorter[:at] + text + shorter[at:] == longer for at in range(len(shorter) + 1))
 
@@ -126,6 +130,11 @@ SHELL_SAMPLES = [
     ("a.sh", "cat <<-E\n\t E\n'«a'\n\tE\nprintf %s 'b^»'\n", script),
     ("a.sh", "echo a \\\n# it's\nprintf %s '«b^»'\n", script),
 ]
+JSON_SAMPLES = [
+    ("a.jsonc", '[/* 5" */"«a^»"]', jsonc),
+    ("comment.jsonc", '[/* "«a^*b/»" */ "c"]', jsonc),
+    ("comment.jsonc", '["a"// "«b^»"\n]', jsonc),
+]
 DOCKER_SAMPLES = [
     ("Dockerfile", 'CMD ["sh", "-c", \\\n  # it\'s\n  "«a^»" \\\n]\n', dockerfile),
     ("Dockerfile", 'HEALTHCHECK --retries=2 \\\r\n  CMD [ \\\r\n  "«a^»" ]\r\n', dockerfile),
@@ -158,4 +167,4 @@ if __name__ == "__main__":
     if yaml is None:
         print("PyYAML isn't installed, so YAML wasn't compared with it")
     with ProcessPoolExecutor(4) as pool:
-        list(pool.map(check, SHELL_SAMPLES + DOCKER_SAMPLES + (YAML_SAMPLES if yaml else [])))
+        list(pool.map(check, SHELL_SAMPLES + JSON_SAMPLES + DOCKER_SAMPLES + (YAML_SAMPLES if yaml else [])))
