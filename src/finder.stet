@@ -77,8 +77,7 @@ pub fn string_at(text: [Char], syntax: Syntax, caret: Size) -> Found? {
     } else if char is '"' | '\'' and string_from(text, syntax, at) is some(found) {
       if caret < found.span.end { return found }
       at = found.span.end
-    } else if starts_comment(text, syntax, at) {
-      end = chars.line_end(text, at)
+    } else if comment_end(text, syntax, at) is some(end) {
       if caret < end {
         return string_in_comment(text, Span { start: at, end }, syntax, caret)
       }
@@ -131,10 +130,16 @@ fn string_in_dockerfile(text: [Char], caret: Size) -> Found? {
 }
 
 fn string_in_comment(text: [Char], comment: Span, syntax: Syntax, caret: Size) -> Found? {
+  around: Enclosure = if text[comment.start..] is ['/', '*', ..] {
+    :block_comment
+  } else {
+    :comment
+  }
+
   var at = comment.start
   while at <= caret {
     if text[at] is '"' | '\'' and string_from(text[..comment.end], syntax, at) is some(found) {
-      if caret < found.span.end { return found.inside(:comment) }
+      if caret < found.span.end { return found.inside(around) }
       at = found.span.end
     } else {
       at += if text[at] == '\\' { 2 } else { 1 }
@@ -162,9 +167,24 @@ fn string_in_expanded(text: [Char], part: Span, caret: Size) -> Found? {
   Found { ..try string_in(text, part, :mixed, caret), is_in_expanded_text: true }
 }
 
-fn starts_comment(text: [Char], syntax: Syntax, at: Size) -> Bool {
-  if syntax == :shell { return shell.starts_comment(text, at) }
-  (text[at..] is ['#', ..] | ['/', '/', ..]) and (at == 0 or text[at - 1].is_space())
+// Returns the end of the comment that starts at this position, if one does.
+fn comment_end(text: [Char], syntax: Syntax, at: Size) -> Size? {
+  if syntax == :json and text[at..] is ['/', '*', ..] {
+    for end in at + 4..text.size {
+      if text[..end] is [.., '*', '/'] { return end }
+    }
+
+    return text.size
+  }
+
+  is_comment = match (syntax, text[at..]) {
+    (:shell, _) => shell.starts_comment(text, at)
+    (:json, ['/', '/', ..]) => true
+    (_, ['#', ..] | ['/', '/', ..]) => at == 0 or text[at - 1].is_space()
+    else => false
+  }
+
+  if is_comment { chars.line_end(text, at) } else { none }
 }
 
 // Returns the string that the quote at `start` opens. One that's never closed ends with its line.

@@ -29,7 +29,7 @@ pub fn refusal(current: Document, reason: Refusal) -> Text {
 }
 
 table objection(around: Enclosure) -> Str {
-  :comment                                     => "that would break the comment that this string is in."
+  :comment or :block_comment                   => "that would break the comment that this string is in."
   :docker_instruction                          => "Docker would misread that. Step out to change the instruction's lines."
   :here_document(_, _)                         => "the here-document would misread that. Step out to change its lines."
   :yaml_plain(_)                               => "YAML would misread that in an unquoted value. Step out, and quote the value."
