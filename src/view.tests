@@ -160,6 +160,13 @@ test "undo brings back an escape's own spelling, and the layer that it was in" {
   expect screen.file() == `"\u00E9x"`
 }
 
+test "a key that changes nothing leaves redo alone" {
+  var screen = Screen.new("echo ''")
+  _ = screen.press(right.repeat(6) + step_in + "a" + undo)
+  _ = screen.press(each(backspace, "\x1b[3~", "'" + backspace) + redo)
+  expect screen.file() == "echo 'a'"
+}
+
 const any_keys: List<Text> = [
   step_in,
   escape,
