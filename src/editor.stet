@@ -180,6 +180,11 @@ pub fn Editor.accept(edit self, offer: Offer, splice: Splice) {
 }
 
 fn Editor.finish_edit(edit self, take next: Frozen<Document>, splice: Splice) {
+  // Only a change to the file adds an undo step, or gives up what could be redone.
+  claim if @document.file == old @document.file {
+    identical(@past, old @past) and identical(@future, old @future)
+  }
+
   @past.push(@document.value, @caret, next.value)
   @future = History.new()
   @show(next, splice.span.start + splice.text.size)
