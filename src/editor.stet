@@ -185,8 +185,11 @@ fn Editor.finish_edit(edit self, take next: Frozen<Document>, splice: Splice) {
     identical(@past, old @past) and identical(@future, old @future)
   }
 
-  @past.push(@document.value, @caret, next.value)
-  @future = History.new()
+  if next.file != @document.file {
+    @past.push(@document.value, @caret, next.value)
+    @future = History.new()
+  }
+
   @show(next, splice.span.start + splice.text.size)
 }
 
