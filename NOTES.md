@@ -22,6 +22,7 @@
 - If an edit there would give a meaning to a lone `\` or `$` just before it, that character gains a backslash. A letter typed right after `$NAME` is set apart by `""`, which decodes to nothing.
 - In a string that stands in unquoted text, an edit is refused if that text would misread it. In a YAML plain value or block, or a comment, she can't add or remove a line break, its indentation or a control character. A plain value also can't take a tab, `: ` or ` #`, nor `,[]{}?` between brackets. A `/* */` comment can't take `*/`. In a Dockerfile's instruction, line breaks, their backslashes and the comments between them stay as they are. In a here-document no line can become the delimiter, and after `<<-` the line breaks and their tabs stay as they are. A string's pane shows its line breaks and indentation as they're written there.
 - A change of style respells only the quotes and the characters that the two styles write differently. One that would alter an expansion, or run into the next string, isn't offered. If nothing can be offered, the whole edit is refused.
+- A refused key is dropped, and the reason stays on the screen for as long as she goes on typing.
 - While styles are on offer, further typing joins the text that's waiting, and Esc drops all of it.
 - These can't be opened, and the editor says why: a string that's unclosed, an escape that JSON lacks (such as YAML's `\x41`) or half of a surrogate pair, a YAML string that's folded over lines, bash's `$'…'`, a string such as `"$(cat "a")"`, and one inside the shell's backticks or an unquoted here-document, where what she types would be expanded. They can still be edited from outside. Backticks and here-documents are noticed only in a shell script or in text that counts as a command. The here-document of a bare `RUN` is a script, so its strings do open.
 - The file has to be UTF-8. A missing one is created by a save, without a question, even if it was there when it was opened. Its line endings and byte-order mark are kept.

@@ -20,7 +20,8 @@ pub type App {
   pub readonly stored: StoredFile,
   pub readonly editor: Editor,
   pub readonly question: Question? = none,
-  pub notice: Text = "",
+  pub readonly notice: Text = "",
+  is_notice_a_refusal: Bool = false,
 }
   // An offer is never stale: it's for the edit that's waiting, in the document as it is now.
   claim if @question is some(:which_style(choice)) {
@@ -69,6 +70,11 @@ pub fn App.save(edit self, may_overwrite: Bool = false) {
   }
 
   @notice = "Saved."
+}
+
+// A refusal stays up while typing goes on, or a fast typist wouldn't see that a key was dropped.
+pub fn App.expire_notice(edit self, is_typing: Bool) {
+  if not (is_typing and @is_notice_a_refusal) { (@notice, @is_notice_a_refusal) = ("", false) }
 }
 
 pub fn App.ask_to_discard(edit self) { @question = :discard_changes }
@@ -157,6 +163,7 @@ pub fn App.attempt(edit self, splice: Splice) {
     found = offers.for_edit(current, splice)
     if found.is_empty() {
       @notice = messages.refusal(current, offers.obstacle(current, splice, refusal))
+      @is_notice_a_refusal = true
     } else {
       reason = messages.refusal(current, refusal)
       @question = :which_style(Choice { splice, reason, offers: found })

@@ -81,7 +81,7 @@ fn on_key(edit app: App, event: Event, columns: Columns) {
     }
   }
 
-  app.notice.clear()
+  app.expire_notice(is_typing: typed_text(event) is not none)
   is_yes = event is :key(:char('y' | 'Y'), :plain)
   match app.question {
     none => on_editing_key(edit app, event, columns)

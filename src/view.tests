@@ -124,6 +124,12 @@ test "a refusal names what no style can get past, and not what another style wou
   expect screen.app.notice.contains(reason) and screen.file() == contents
 }
 
+test "a refusal stays on the screen until typing stops" {
+  var screen = Screen.new("# 'a'")
+  expect screen.press(right.repeat(3) + step_in + "b\rc").text().contains("would break the comment")
+  expect not screen.press(left).text().contains("would break") and screen.file() == "# 'bca'"
+}
+
 test "quitting asks before it loses changes" {
   var screen = Screen.new("")
   expect screen.press("x" + each("\x11", "\x03")).text().contains("lose your changes?")
