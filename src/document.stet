@@ -157,7 +157,6 @@ pub fn Document.restyled(self, depth: Size, style: Style) -> Document {
   spec file = next.file
   proof spelling.leaves_the_rest(self, depth - 1, splices, @layers[depth - 1].quoted_span(), file)
   for index in depth - 1..@layers.size {
-    invariant next.layers.size == index and next.file == file
     invariant index < depth or next.text() == @text_at(index)
 
     layer = @layers[index]

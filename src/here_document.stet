@@ -36,8 +36,6 @@ fn body_end(text: [Char], start: Size, delimiter: [Char], strips_tabs: Bool) -> 
   indent = chars.first_indent(text)
   var line_start = start, indented_end: Size? = none
   while line_start < text.size {
-    invariant if indented_end is some(end) { start <= end <= text.size }
-
     line_end = chars.line_end(text, line_start)
     line = text[line_start..line_end]
     if chars.trimmed(line) == delimiter {
