@@ -28,12 +28,15 @@ pub fn refusal(current: Document, reason: Refusal) -> Text {
   }
 }
 
-table objection(around: Enclosure) -> Str {
-  :comment or :block_comment                   => "that would break the comment that this string is in."
-  :docker_instruction                          => "Docker would misread that. Step out to change the instruction's lines."
-  :here_document(_, _)                         => "the here-document would misread that. Step out to change its lines."
-  :yaml_plain(_)                               => "YAML would misread that in an unquoted value. Step out, and quote the value."
-  :yaml_literal_block(_) or :yaml_folded_block => "the YAML block would misread that. Step out to change its lines."
+fn objection(around: Enclosure) -> Str {
+  match around {
+    :comment | :block_comment => "that would break the comment that this string is in."
+    :docker_instruction => "Docker would misread that. Step out to change the instruction's lines."
+    :here_document(_, _) => "the here-document would misread that. Step out to change its lines."
+    :yaml_plain(_) => "YAML would misread that in an unquoted value. Step out, and quote the value."
+    :yaml_literal_block(_) | :yaml_folded_block =>
+      "the YAML block would misread that. Step out to change its lines."
+  }
 }
 
 pub fn offer(proposal: Offer) -> Text {
