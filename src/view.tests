@@ -13,15 +13,23 @@ const down = "\x1b[B"
 const backspace = "\x7f"
 const undo = "\x1a"
 const redo = "\x19"
+const save = "\x13"
 
 const setting = `{"cmd": "sh -c \"echo 'a\\\\b'\""}`
 const to_innermost = right.repeat(24) + step_in.repeat(3)
 
 data Screen { app: App, session: ui.Session }
 
-fn Screen.new(contents: Str, size: (Int, Int) = (80, 24)) -> Screen {
-  Fs.write_file("sample", contents)
-  Screen { app: App.new(storage.open("sample")), session: ui.Session.new(size) }
+fn Screen.new(contents: Str, size: (Int, Int) = (80, 24), path: Path = "sample") -> Screen {
+  Fs.write_file(path.display(), contents)
+  Screen { app: App.new(storage.open(path)), session: ui.Session.new(size) }
+}
+
+// Opens a file, with the caret on the h of its first "hi".
+fn Screen.at_hi(name: Str, contents: Str) -> Screen {
+  var screen = Screen.new(contents, path: "./{name}")
+  _ = screen.press(right.repeat(contents.cut_text("hi").0.char_count()))
+  screen
 }
 
 fn Screen.press(edit self, keys: Str) -> Frame {
@@ -171,6 +179,28 @@ test "a key that changes nothing leaves redo alone" {
   _ = screen.press(right.repeat(6) + step_in + "a" + undo)
   _ = screen.press(each(backspace, "\x1b[3~", "'" + backspace) + redo)
   expect screen.file() == "echo 'a'"
+}
+
+test "an apostrophe in TOML's single quotes waits for a JSON string" {
+  (name, start) = each(("config.toml", ""), ("kind.yaml", "patch: |\n  [plugins.cri]\n  "))
+  var screen = Screen.at_hi(name, start + `a = 'c:\hi'`)
+  expect screen.press(step_in + "it's ").text().contains("▸ JSON string for layer 1")
+  expect screen.file() == start + `a = 'c:\ithi'`
+  _ = screen.press("\r" + save)
+  expect Fs.files[name] == (start + `a = "c:\\it's hi"`).bytes
+}
+
+test "double quotes in a TOML file's inline table are a JSON string" {
+  var screen = Screen.at_hi("config.toml", `a = { b = "hi" }`)
+  _ = screen.press(step_in + "$5 " + save)
+  expect Fs.files["config.toml"] == `a = { b = "$5 hi" }`
+}
+
+test "nothing opens between TOML's triple quotes, but what follows them does" {
+  var screen = Screen.at_hi("config.toml", "a = \"\"\"\nsay \"hi\"\n\"\"\"\nb = 'hi'")
+  expect screen.press(step_in).text().contains("triple quotes can't be opened")
+  expect screen.app.editor.depth() == 0
+  expect screen.press(down + down + step_in).text().contains("1: TOML single quotes")
 }
 
 const any_keys: List<Text> = [
