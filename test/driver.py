@@ -9,7 +9,7 @@ import subprocess
 import termios
 from pathlib import Path
 
-STEP_IN, SAVE, QUIT = "\x0f", "\x13", "\x11"
+STEP_IN, READ_AS, SAVE, QUIT = "\x0f", "\x14", "\x13", "\x11"
 LEFT, RIGHT, DOWN, LINE_END, TEXT_END = "\x1b[D", "\x1b[C", "\x1b[B", "\x05", "\x1b[1;5F"
 DELETE = "\x1b[3~"
 SHELLS = [shell for shell in ["sh", "bash"] if shutil.which(shell)]
