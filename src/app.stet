@@ -1,6 +1,7 @@
 // An editing session: the editor, and what the program has to say or ask about it.
 import io
-import ./editor { Editor, Motion, NoString }
+import ./editor { Editor, Motion }
+import ./finder { NoString }
 import ./layout { Columns }
 import ./literal { Unreadable }
 import ./messages

@@ -1,7 +1,7 @@
 // A document with a caret in its innermost text: moving, stepping in and out, and editing.
 import ./chars
 import ./document { Document }
-import ./finder
+import ./finder { NoString }
 import ./history { History }
 import ./layout { Columns }
 import ./literal { Opening, Span }
@@ -20,7 +20,6 @@ pub type Editor {
 }
 
 pub type Motion = left | right | line_start | line_end | text_start | text_end
-pub type NoString = none_here | unknown_style | in_expanded_text
 
 pub fn Editor.new(file_name: Str, take file: List<Char>) -> Editor {
   Editor {
@@ -79,10 +78,9 @@ pub fn Editor.step_in(edit self) {
   }
 
   found = @string_at_caret() else fail NoString.none_here
-  if found.is_in_expanded_text { fail NoString.in_expanded_text }
+  style = found.style else fail found.obstacle
 
   var inside = copy self
-  style = found.style else fail NoString.unknown_style
   inside.open(Opening { style, at: found.span.start, enclosures: found.enclosures })
 
   // A quote beyond the enclosure that a string began in doesn't close it.
@@ -129,6 +127,10 @@ pub fn Editor.read_as_next_style(edit self) -> Bool {
   }
 
   current = @document.layers.last()?.opening else return false
+
+  // A TOML file's own strings aren't guessed, and another style's escapes would spoil the file.
+  if @file_syntax == :toml and @depth() == 1 { return false }
+
   for step in 1..Style.all.size {
     style = Style.all[(Int(current.style) + step) % Style.all.size]
     var attempt = copy self

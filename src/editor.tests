@@ -100,6 +100,19 @@ test "a wrong guess at the style can be corrected" {
   expect editor.read_as_next_style() and editor.marked() == "a\n^"
 }
 
+test "TOML's single quotes can be picked, and a TOML file's own strings have no other style" {
+  var editor = editing("b '^a'")
+  editor.step_in()
+  expect editor.read_as_next_style() and editor.read_as_next_style()
+  expect editor.document.layers[0].opening.style == :toml_single
+
+  editor = editing(`b = "c '^a'"`, "a.toml")
+  editor.step_in()
+  expect not editor.read_as_next_style()
+  editor.step_in()
+  expect editor.read_as_next_style()
+}
+
 test "moving and deleting stop at the ends of the text" {
   var editor = editing(`["^"]`)
   editor.step_in()

@@ -6,18 +6,25 @@ import ./here_document { HereDocument }
 import ./literal { Span }
 import ./quoting { Style }
 import ./shell
+import ./toml
 import ./yaml
 
 // `mixed` is for any other text, where values and shell commands may share a file.
-pub type Syntax = json | yaml | shell | dockerfile | mixed
+pub type Syntax = json | yaml | toml | shell | dockerfile | mixed
 
-// `span` includes the quotes. `style` is none for bash's $'…', which the editor can't read.
+pub type NoString =
+  | none_here
+  | unknown_style  // bash's $'…'
+  // It's in backticks or an unquoted here-document, which the shell unescapes before the string is
+  // read. No style allows for that.
+  | in_expanded_text
+  | triple_quotes
+
+// `span` includes the quotes. A string with no `style` can't be opened, and `obstacle` says why.
 pub data Found {
   span: Span,
   style: Style?,
-  // It's in backticks or an unquoted here-document, which the shell unescapes before the string is
-  // read. No style allows for that.
-  is_in_expanded_text: Bool = false,
+  obstacle: NoString = :unknown_style,
   enclosures: List<Enclosure> = [],
 }
 
@@ -32,6 +39,7 @@ fn Found.inside(self, around: Enclosure) -> Found {
 pub fn file_syntax(name: Str, text: [Char]) -> Syntax {
   if name.ends_with(".json") or name.ends_with(".jsonc") { return :json }
   if name.ends_with(".yaml") or name.ends_with(".yml") { return :yaml }
+  if name.ends_with(".toml") { return :toml }
   if name.ends_with(".sh") or name.ends_with(".bash") or text is ['#', '!', ..] { return :shell }
   if dockerfile.is_named(name) { :dockerfile } else { :mixed }
 }
@@ -164,7 +172,7 @@ fn string_in_contents(text: [Char], part: Span, caret: Size) -> Found? {
 }
 
 fn string_in_expanded(text: [Char], part: Span, caret: Size) -> Found? {
-  Found { ..try string_in(text, part, :mixed, caret), is_in_expanded_text: true }
+  Found { ..try string_in(text, part, :mixed, caret), style: none, obstacle: :in_expanded_text }
 }
 
 // Returns the end of the comment that starts at this position, if one does.
@@ -180,6 +188,7 @@ fn comment_end(text: [Char], syntax: Syntax, at: Size) -> Size? {
   is_comment = match (syntax, text[at..]) {
     (:shell, _) => shell.starts_comment(text, at)
     (:json, ['/', '/', ..]) => true
+    (:toml, _) => text[at] == '#'
     (_, ['#', ..] | ['/', '/', ..]) => at == 0 or text[at - 1].is_space()
     else => false
   }
@@ -189,6 +198,8 @@ fn comment_end(text: [Char], syntax: Syntax, at: Size) -> Size? {
 
 // Returns the string that the quote at `start` opens. One that's never closed ends with its line.
 fn string_from(text: [Char], syntax: Syntax, start: Size) -> Found? {
+  if syntax == :toml { return toml_string(text, start) }
+
   is_double = text[start] == '"'
   if syntax == :json and not is_double { return none }
 
@@ -200,17 +211,40 @@ fn string_from(text: [Char], syntax: Syntax, start: Size) -> Found? {
     }
 
     if syntax == :json or (value_end is some(end) and stands_as_value(text[..start], text[end..])) {
-      return found_from(text, start, value_end, if is_double { :json } else { :yaml_single })
+      found = found_from(text, start, value_end, if is_double { :json } else { :yaml_single })
+      return if is_double { found } else { as_toml_value(text, found.span) else found }
     }
   }
 
   (end, style) = shell_string(text, start)
+  if syntax == :mixed and is_prose(text, start, end) { return none }
+  found_from(text, start, end, style)
+}
 
-  // Prose has quotes that open nothing, as in "don't".
+// Prose has quotes that open nothing, as in "don't".
+fn is_prose(text: [Char], start: Size, end: Size?) -> Bool {
   follows_word = text[..start].last() is some('a'..='z' | 'A'..='Z' | '0'..='9')
   closes_on_its_line = end is some(position) and not text[start..position].has('\n')
-  if syntax == :mixed and follows_word and not closes_on_its_line { return none }
-  found_from(text, start, end, style)
+  follows_word and not closes_on_its_line
+}
+
+fn toml_string(text: [Char], start: Size) -> Found? {
+  end = toml.string_end(text, start)
+  if toml.starts_triple_quotes(text, start) {
+    span = Span { start, end: end else text.size }
+    return Found { span, style: none, obstacle: :triple_quotes }
+  }
+
+  if is_prose(text, start, end) { return none }
+  found_from(text, start, end, if text[start] == '"' { :json } else { :toml_single })
+}
+
+// A value in single quotes after an = is TOML's, unless TOML would end it sooner, as in 'it''s'.
+fn as_toml_value(text: [Char], value: Span) -> Found? {
+  if text[..value.start].last_where(char => not chars.is_blank(char)) != '=' { return none }
+
+  found = try toml_string(text, value.start)
+  if found.span == value { found } else { none }
 }
 
 fn found_from(text: [Char], start: Size, end: Size?, style: Style?) -> Found {

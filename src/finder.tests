@@ -94,10 +94,29 @@ test "a YAML value without quotes is a command, and a block goes by how it begin
     == (`"a"`, :json)
 }
 
+test "a TOML file's strings are TOML's wherever they stand" {
+  before = each("", "[b.", "b=", "b = \{ c = ", `b = ['c\', `, "b=1#'\n", "# ", "b = \"c\n")
+  expect found(:toml, before + `"^a" c`) == (`"a"`, :json)
+  expect found(:toml, before + `'^a\' c`) == (`'a\'`, :toml_single)
+  expect found(:toml, `# don't "^a"`) == (`"a"`, :json)
+}
+
+test "triple quotes that are never closed take the rest of a TOML file" {
+  expect found(:toml, "b = '''\nc = \"^a\"") == ("'''\nc = \"a\"", none)
+}
+
+test "elsewhere, single quotes after an equals sign are TOML's if TOML can read them" {
+  expect found(:mixed, each(`b = '^a\'`, "b =  '^a\\' # c\n")) == (`'a\'`, :toml_single)
+  expect found(:mixed, "b = '''^a'''") == ("'''a'''", none)
+  expect found(:mixed, "b = 'it''^s'") == ("'it''s'", :yaml_single)
+  expect found(:mixed, each("b = ['^a']", "b: '^a'")) == ("'a'", :yaml_single)
+  expect found(:mixed, each("b='^a'", "[ b = '^a' ]")) == ("'a'", :shell_single)
+}
+
 test "the syntax goes by a file's name, and by how a string's contents begin" {
   expect file_syntax("a.json", []) == :json and file_syntax("dockerfiles/a", []) == :mixed
   expect file_syntax(each("a/Dockerfile", "Containerfile.dev"), []) == :dockerfile
-  expect file_syntax(each("a.yaml", "a.yml"), []) == :yaml
+  expect file_syntax(each("a.yaml", "a.yml"), []) == :yaml and file_syntax("a.toml", []) == :toml
   expect file_syntax("a.sh", []) == :shell and file_syntax("a", "#!/bin/sh".char_list()) == :shell
   expect contents_syntax(
     each(` {"a": 1}`, `{ "$a": 1 }`, "\{ a: 1 }", `[ "$a", "b" ]`, `"$a": 1`).char_list()

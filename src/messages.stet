@@ -1,8 +1,8 @@
 // What the editor says when it can't do something.
 import ./chars
 import ./document { Document, Refusal }
-import ./editor { NoString }
 import ./enclosure { Enclosure }
+import ./finder { NoString }
 import ./literal { Unreadable }
 import ./offers { Offer }
 
@@ -47,6 +47,7 @@ pub table no_string(reason: NoString) -> Str {
   :none_here        => "The caret isn't in a quoted string."
   :unknown_style    => "The editor can't read bash's $'…' strings."
   :in_expanded_text => "A string in backticks or an unquoted here-document can't be opened."
+  :triple_quotes    => "TOML's triple quotes can't be opened."
 }
 
 pub fn unreadable(text: [Char], reason: Unreadable) -> Text {

@@ -3,7 +3,7 @@
 import ./document { Document, Refusal }
 import ./literal { Opening }
 import ./patch { Splice }
-import ./quoting { Style }
+import ./quoting { Style, may_become }
 import ./spelling
 
 pub data Switch { depth: Size, style: Style }
@@ -27,11 +27,11 @@ pub spec fn switched_path(path: [Opening], switches: [Switch]) -> [Opening] {
   switched_path(document.with_style(path, first.depth, first.style), switches[1..])
 }
 
-// No string moves or leaves its family, and one that isn't listed keeps its style.
+// No string moves or takes a style that its reader lacks, and one that isn't listed keeps its own.
 spec fn keeps_other_styles(before: [Opening], switches: [Switch], after: [Opening]) -> Bool {
   after.size == before.size and every i, opening in before {
     after[i].at == opening.at
-      and after[i].style.family == opening.style.family
+      and (after[i].style == opening.style or may_become(opening.style, after[i].style))
       and (after[i].style == opening.style or any switch in switches { switch.depth == i + 1 })
   }
 }
@@ -88,8 +88,8 @@ pub fn obstacle(current: Document, splice: Splice, refusal: Refusal) -> Refusal 
 
 fn alternatives(current: Style, char: Char) -> List<Style> {
   claim every style: Style {
-    result.has(style) == (style.family == current.family and style.can_hold(char))
+    result.has(style) == (may_become(current, style) and style.can_hold(char))
   }
 
-  Style.all.filter(style => style.family == current.family and style.can_hold(char))
+  Style.all.filter(style => may_become(current, style) and style.can_hold(char))
 }

@@ -13,6 +13,11 @@ test "a line break in YAML's single quotes needs double ones" {
   expect offered_files(`'a''"b'`, [:yaml_single], 0, "\n") == [`"\na'\"b"`]
 }
 
+test "what TOML's single quotes can't hold needs a JSON string, and never YAML's quotes" {
+  (typed, file) = each(("'", `"'\\"`), ("\n", `"\n\\"`), ("\x7f", `"\u007f\\"`), ("\t", "'\t\\'"))
+  expect offered_files(`'\'`, [:toml_single], 0, typed) == [file]
+}
+
 test "a switch keeps the outer layer's escapes" {
   expect offered_files(`"'\u0041\/'"`, [:json, :shell_single], 1, "'")
     == [`"\"\u0041'\/\""`, `"'\u0041'\\''\/'"`]

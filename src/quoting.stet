@@ -1,15 +1,20 @@
 // The quoting styles: which characters each can hold, and how it writes and reads one of them.
 
-// A string may change its style only for another of the same family, since whatever reads the text
-// around it has to understand the new quotes.
-pub type Family = config | shell
+pub table Style | quote: Char | title: Str {
+  json          | '"'         | "JSON string"
+  yaml_single   | '\''        | "YAML single quotes"
+  shell_single  | '\''        | "shell single quotes"
+  shell_double  | '"'         | "shell double quotes"
+  shell_spliced | '\''        | `shell single quotes with '\''`
+  toml_single   | '\''        | "TOML single quotes"
+}
 
-pub table Style | quote: Char | family: Family | title: Str {
-  json          | '"'         | :config        | "JSON string"
-  yaml_single   | '\''        | :config        | "YAML single quotes"
-  shell_single  | '\''        | :shell         | "shell single quotes"
-  shell_double  | '"'         | :shell         | "shell double quotes"
-  shell_spliced | '\''        | :shell         | `shell single quotes with '\''`
+// A string may change its style only for one that holds more, and that whatever reads the text
+// around it understands too.
+pub table may_become(current: Style, next: Style) -> Bool {
+  :yaml_single or :toml_single | :json                           => true
+  :shell_single                | :shell_double or :shell_spliced => true
+  _                            | _                               => false
 }
 
 // What a reader finds at one place in a quoted string.
@@ -31,6 +36,7 @@ pub fn Style.can_hold(self, char: Char) -> Bool {
   match self {
     :json => true
     :yaml_single => char == '\t' or not is_control(char)
+    :toml_single => char != '\'' and (char == '\t' or not is_control(char))
     :shell_single => char != '\'' and char != '\0'
     :shell_double | :shell_spliced => char != '\0'
   }
@@ -41,7 +47,7 @@ pub fn Style.spell(self, char: Char) -> List<Char> {
   match self {
     :json => spell_json(char)
     :yaml_single => if char == '\'' { ['\'', '\''] } else { [char] }
-    :shell_single => [char]
+    :shell_single | :toml_single => [char]
     :shell_double => if is_shell_special(char) { ['\\', char] } else { [char] }
     :shell_spliced => if char == '\'' { ['\'', '\\', '\'', '\''] } else { [char] }
   }

@@ -8,14 +8,14 @@ test "each style escapes only what it has to" {
   expect spelled(:json, '\x1b') == `\u001b` and spelled(:json, '\u{2028}') == `\u2028`
   expect spelled(:json, '/') == "/" and spelled(:json, '🐳') == "🐳"
   expect spelled(:yaml_single, '\'') == "''" and spelled(:yaml_single, '\\') == `\`
-  expect spelled(:shell_single, '$') == "$"
+  expect spelled(:shell_single, '$') == "$" and spelled(:toml_single, '\\') == `\`
   expect spelled(:shell_double, '$') == `\$` and spelled(:shell_double, '\n') == "\n"
   expect spelled(:shell_spliced, '\'') == `'\''`
 }
 
 test "some styles can't hold some characters" {
-  expect Style.all.filter(style => not style.can_hold('\'')) == [:shell_single]
-  expect Style.all.filter(style => not style.can_hold('\n')) == [:yaml_single]
+  expect Style.all.filter(style => not style.can_hold('\'')) == [:shell_single, :toml_single]
+  expect Style.all.filter(style => not style.can_hold('\n')) == [:yaml_single, :toml_single]
   expect Style.all.filter(style => style.can_hold('\0')) == [:json]
 }
 
