@@ -203,6 +203,16 @@ test "nothing opens between TOML's triple quotes, but what follows them does" {
   expect screen.press(down + down + step_in).text().contains("1: TOML single quotes")
 }
 
+test "JSON after a YAML value's first NAME= is JSON, but a later word is the shell's" {
+  (contents, title, saved) = each(
+    ("args:\n" + `  - --config={"a":"hi"}`, "JSON string", `"$5 hi"`),
+    (`command: echo A="hi"`, "shell double quotes", `"\$5 hi"`),
+  )
+  var screen = Screen.at_hi("pod.yaml", contents)
+  expect screen.press(step_in + "$5 " + save).text().contains("1: {title}")
+  expect Fs.files["pod.yaml"] == contents.replace(`"hi"`, saved).bytes
+}
+
 const any_keys: List<Text> = [
   step_in,
   escape,
