@@ -50,6 +50,20 @@ def run_key(text):
     return run_key(value) if key == "nested" else script(value)
 
 
+def assigned_json(text):
+    """Reads what follows the = in the one item of a YAML list, which may be in a block."""
+    [item] = yaml.safe_load(text)
+    if item.startswith("- "):
+        return assigned_json(item)
+    return [" ".join(strings_in(json.loads(item.split("=", 1)[1])))]
+
+
+def strings_in(tree):
+    if isinstance(tree, dict):
+        return strings_in([*tree.items()])
+    return [tree] if isinstance(tree, str) else [leaf for each in tree for leaf in strings_in(each)]
+
+
 def dockerfile(text):
     """A model of how Docker reads instructions, with the real json and shells for their text."""
     lines, values = iter(re.split(r"\r?\n", text)), []
@@ -160,6 +174,12 @@ YAML_SAMPLES = [
         ("a.yaml", f"run: |\n  {first}\n  cat <<E\n  b '«a'\n  E\n  printf %s k: \"c^»\"\n", run_key)
         for first in ["[ -f b ] || :", '[ "$NAME" = Ada ]', "[ ! -d b ]", '"${B:-true}" c', "{ :; }"]
     ],
+    ("a.yaml", '- CFG={"«^a":"^b=$c \\u00e9\\n^»"}\n', assigned_json),
+    ("a.yaml", '- --list=["«it\'s^", {"`^":["$(^»"]}] # why\n', assigned_json),
+    ("a.yaml", '- a.b={"a":"\\"",\n  "b":"«^c»"}\n', assigned_json),
+    ("a.yaml", '- |\n  - CFG=["«^a»"]\n', assigned_json),
+    ("a.yaml", 'run: printf %s A={"«a^»"}\n', run_key),
+    ("a.yaml", 'run: A=b={"«a^»"} printenv A\n', run_key),
     ("comment.yaml", '# run: echo "«a^»"\nrun: echo b\n', run_key),
 ]
 
