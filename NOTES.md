@@ -7,7 +7,7 @@
 - **May Ctrl-T read a .toml file's string as another style?** No, since that style's escapes could stop the file from loading. It works in the strings inside one.
 - **Should there be a style for a Dockerfile's `ENV`, `ARG` and `LABEL`?** There's none. Those three instructions are read as commands, so a backtick gains a backslash, which Docker may keep. A Dockerfile's `# escape=` line is ignored.
 - **Should a save keep hard links, or ask about a read-only file?** It replaces the file by a new one with the same permissions, so another hard link keeps the old text.
-- **Is Compose's `$$` a layer?** No. Compose fills in `$NAME` in any value, and Kubernetes `$(NAME)` in a command, whatever the quotes. The editor writes a `$` as YAML and the shell need it, and doesn't double it, so Compose would fill in a `$NAME` that she types. The alternative is a layer for it, in files that are named as Compose's are.
+- **Is Compose's `$$` a layer?** No. Compose fills in `$NAME` in any value, and Kubernetes `$(NAME)` in a command, whatever the quotes. The editor writes a `$` as YAML and the shell need it, and doesn't double it, so Compose would fill in a `$NAME` that she types. The owner has left this for now. The alternative is a layer for it, in files that are named as Compose's are.
 
 ## Rules that must always hold
 1. Decoding the saved file through the same layers gives exactly what I typed.
@@ -20,7 +20,7 @@
 8. A .toml file that loaded before I edited inside a value's quotes still loads, and that value is exactly what its pane showed.
 
 ## Other rules
-- A string's style is guessed. In a .json or .jsonc file it's JSON, and in a shell script it's the shell's. In a .toml file, `"…"` is JSON and `'…'` is TOML's, wherever it stands. In a .yaml or .yml file, or contents that begin as YAML does, a quoted key or value is YAML's, and a value without quotes is a command. In a file with Dockerfile or Containerfile in its name, a list of strings is JSON, and any other instruction is a command. In other files, a string that stands as a whole key or value is JSON or YAML, or TOML's if it's in single quotes after ` = `, and any other is the shell's. YAML's and Docker's rules for unquoted text aren't applied in those.
+- A string's style is guessed. In a .json or .jsonc file it's JSON, and in a shell script it's the shell's. In a .toml file, `"…"` is JSON and `'…'` is TOML's, wherever it stands. In a .yaml or .yml file, or contents that begin as YAML does, a quoted key or value is YAML's, and a value without quotes is a command, except that if its first word's first `=` is followed by `{"` or `["`, the rest of it is JSON. In a file with Dockerfile or Containerfile in its name, a list of strings is JSON, and any other instruction is a command. In other files, a string that stands as a whole key or value is JSON or YAML, or TOML's if it's in single quotes after ` = `, and any other is the shell's. YAML's and Docker's rules for unquoted text aren't applied in those.
 - The contents of a string, a YAML block or a quoted here-document count as a command, unless they begin as JSON, YAML or TOML does. `[ -f`, `[ "$A"`, `{ command` and `"$TOOL"` begin a command.
 - In the shell's double quotes, `$NAME`, `${…}`, `$(…)` and backticks stay live, and are underlined. To add, change or delete one, step out of those quotes.
 - If an edit there would give a meaning to a lone `\` or `$` just before it, that character gains a backslash. A letter typed right after `$NAME` is set apart by `""`, which decodes to nothing.

@@ -120,10 +120,21 @@ fn string_in_yaml(text: [Char], caret: Size) -> Found? {
   yaml.Part { kind, span } = try yaml.part_at(text, caret)
   match kind {
     :quoted => Found { span, style: if text[span.start] == '"' { :json } else { :yaml_single } }
-    :plain(around) => (try string_in(text, span, :shell, caret)).inside(around)
+    :plain(around) => (try string_in_plain_value(text, span, caret)).inside(around)
     :block(around) => (try string_in_contents(text, span, caret)).inside(around)
     :comment => string_in_comment(text, span, :mixed, caret)
   }
+}
+
+// A YAML value without quotes is a command, apart from the JSON in one such as CFG={"a":"b"}.
+fn string_in_plain_value(text: [Char], value: Span, caret: Size) -> Found? {
+  word = leading_word(text[value.start..value.end])
+  if word.find('=') is some(at) and word[at..] is ['=', '{' | '[', '"', ..] {
+    json = Span { start: value.start + at + 1, end: value.end }
+    if json.has(caret) { return string_in(text, json, :json, caret) }
+  }
+
+  string_in(text, value, :shell, caret)
 }
 
 fn string_in_dockerfile(text: [Char], caret: Size) -> Found? {
