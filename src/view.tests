@@ -213,6 +213,30 @@ test "JSON after a YAML value's first NAME= is JSON, but a later word is the she
   expect Fs.files["pod.yaml"] == contents.replace(`"hi"`, saved).bytes
 }
 
+fn underlined(frame: Frame) -> Text {
+  frame.runs().join([]).filter(run => run.style.underline).map(run => copy run.text).join("")
+}
+
+test "a backtick is plain text in Docker's double quotes, but not in the shell's" {
+  (start, saved) =
+    each(("LABEL d=", "\"`make` \\$5 hi $V\""), ("RUN echo ", "\"\\`make\\` \\$5 hi $V\""))
+  var screen = Screen.at_hi("Dockerfile", start + `"hi $V"`)
+  expect underlined(screen.press(step_in + "`make` $5 " + save)) == "$V"
+  expect Fs.files["Dockerfile"] == (start + saved).bytes
+}
+
+test "a label with a lone backtick opens" {
+  var screen = Screen.at_hi("Dockerfile", "LABEL d=\"hi `\"")
+  expect screen.press(step_in).text().contains("1: Docker double quotes")
+}
+
+test "if a Dockerfile's escape is the backtick, only its JSON lists open" {
+  var screen = Screen.at_hi("Dockerfile", "# escape=`\nENV A=\"hi\"\nCMD [\"hi\"]")
+  expect screen.press(step_in).text().contains("escape character is the backtick")
+  expect screen.app.editor.depth() == 0
+  expect screen.press(down + step_in).text().contains("1: JSON string")
+}
+
 const any_keys: List<Text> = [
   step_in,
   escape,
