@@ -10,9 +10,10 @@ import random
 import re
 import subprocess
 import tempfile
+import zlib
 from concurrent.futures import ProcessPoolExecutor
 
-from driver import DELETE, SHELLS, STEP_IN, TEXT_END, edit, keys_to, paste
+from driver import DELETE, DOWN, SHELLS, STEP_IN, TEXT_END, edit, keys_to, paste
 
 try:
     import yaml
@@ -24,6 +25,7 @@ HOSTILE = [
     *[" ", "\t", "#", ":", " #a", ": a", "?", ", a", "]", "}", "\\", '"', "\x1b", "\x85", "*/"],
     *["\n", "\n  a", "\n\ta", "\nk: a", "\nE\n", "\\\n", "\necho ran #"],
     *["$NAME", "$(echo ran)", "`echo ran`", "; echo ran"],
+    *["é", "1", "{NAME}", "(echo ran)"],
 ]
 
 
@@ -64,13 +66,38 @@ def strings_in(tree):
     return [tree] if isinstance(tree, str) else [leaf for each in tree for leaf in strings_in(each)]
 
 
+def docker_words(text, escape):
+    """A model of how Docker itself reads quotes. An expansion gives a checksum of its spelling."""
+    expansion = re.compile(r"\$(\{(\$\{.*?\}|.)*?\}|\d+|[-@*#?$!]|\w+)")
+    words, quote, at = "", None, 0
+    while at < len(text):
+        char, following = text[at], text[at + 1 : at + 2]
+        if quote != "'" and (found := expansion.match(text, at)):
+            words += f"<{zlib.crc32(found[0].encode()):08x}>"
+            at = found.end() - 1
+        elif char == escape and (quote is None or quote == '"' and following in ('"', "$", escape)):
+            words += following
+            at += 1
+        elif char in "'\"" and quote in (None, char):
+            quote = None if quote else char
+        else:
+            words += "|" if char.isspace() and quote is None else char
+        at += 1
+    assert quote is None, text
+    return words
+
+
 def dockerfile(text):
     """A model of how Docker reads instructions, with the real json and shells for their text."""
+    escape = "`" if re.match(r"(?i)(\s*# *syntax=.*\n)? *# *escape *= *`", text) else "\\"
     lines, values = iter(re.split(r"\r?\n", text)), []
     significant = (line for line in lines if line.strip() and not line.lstrip().startswith("#"))
     for line in significant:
-        while re.search(r"\\[ \t]*$", line):
+        while line.rstrip(" \t").endswith(escape):
             line = line.rstrip(" \t")[:-1] + next(significant)
+        if found := re.fullmatch(r"(?is) *(?:ONBUILD +)?(?:ENV|ARG|LABEL)\s+(.*)", line):
+            values.append(docker_words(found[1], escape))
+            continue
         found = re.fullmatch(r"(?is)(?:HEALTHCHECK .*?)?(?:RUN|CMD) +(?:--\S+ +)*(.*)", line)
         assert found, line
         command = found[1]
@@ -124,6 +151,15 @@ def check(sample):
     os.chdir("..")
 
 
+def check_docker_offers():
+    """Takes each offer for an apostrophe in single quotes that hold what double quotes act on."""
+    for before in ["ENV A='hi `a` $B ${C} $(d) \\ \"'", "LABEL a=$B'hi'$C", "ARG A=$'hi\\'"]:
+        for offer in ["", DOWN]:
+            keys = keys_to(before, before.index("hi")) + STEP_IN + "'`$E" + offer + "\r"
+            after = edit("Dockerfile", before, keys)
+            assert dockerfile(after) == [dockerfile(before)[0].replace("hi", "'`$Ehi")], after
+
+
 SHELL_SAMPLES = [
     ("comment.sh", 'echo a # echo "«b^»"\necho c\n', script),
     ("comment.sh", "# it«'s ok»\necho 'a'\n", script),
@@ -159,6 +195,15 @@ DOCKER_SAMPLES = [
     ("Dockerfile", "RUN <<E\nprintf %s k: \"«a^\nEa\nb»\"\nE\n", dockerfile),
     ("Dockerfile", "RUN cat <<E\nit's \"«a\" 'b»'\nE\nRUN echo `echo 'c'`\n", dockerfile),
     ("Dockerfile", "RUN cat <<E\nit's\nE\nRUN printf %s `echo '«a'` 'b^»'\n", dockerfile),
+    ("Dockerfile", 'LABEL a="«^`^b $(^c) $^[ \\^` \\^d \\\\^ \\$^ \\"^»"\n', dockerfile),
+    ("Dockerfile", 'ENV A="«^$B^ ${C:-`${D}}^ $12^ $é^ $$^ $^ e»"\n', dockerfile),
+    ("Dockerfile", "onbuild arg\t\\\n # it's\n A=`#'«b^' #C=\"^d\" E=$'^f»'\n", dockerfile),
+    ("Dockerfile", 'ENV\\\n A=<<E\nENV B="«c^»"\nENV E\nRUN env A="b" printenv A\n', dockerfile),
+    ("Dockerfile", 'RUN env A="«b^»" printenv A\n', dockerfile),
+    ("Dockerfile", '# escape=`\nENV A="«b" C=\'d»\'\n', dockerfile),
+    ("Dockerfile", '# syntax=a\n #ESCAPE = `\r\nENV A=\\\nCMD [ `\n "«b^»"]\n', dockerfile),
+    ("Dockerfile", '# escape=`\nENV A=`\nCMD ["«b»"]\n', dockerfile),
+    ("Dockerfile", '# a\n# escape=`\nENV A="«b^»"\n', dockerfile),
     ("comment.Dockerfile", '# RUN echo "«a^»"\nRUN echo b\n', dockerfile),
 ]
 YAML_SAMPLES = [
@@ -186,5 +231,6 @@ YAML_SAMPLES = [
 if __name__ == "__main__":
     if yaml is None:
         print("PyYAML isn't installed, so YAML wasn't compared with it")
+    check_docker_offers()
     with ProcessPoolExecutor(4) as pool:
         list(pool.map(check, SHELL_SAMPLES + JSON_SAMPLES + DOCKER_SAMPLES + (YAML_SAMPLES if yaml else [])))
