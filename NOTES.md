@@ -1,11 +1,12 @@
 # Notes
 
 ## Open questions
-- **Which quoting styles?** The spec says "a few". These are the ones that container files use: JSON strings, YAML's and TOML's single quotes, and the shell's double quotes, single quotes, and single quotes that are spliced with `'\''`.
+- **Which quoting styles?** The spec says "a few". These are the ones that container files use: JSON strings, YAML's and TOML's single quotes, Docker's double quotes, and the shell's double quotes, single quotes, and single quotes that are spliced with `'\''`.
 - **What does `"$HOME"` decode to, if nothing is executed?** To the characters `$HOME`. What she types is always plain text, so her own `$` is saved as `\$`.
 - **Is unquoted text a layer?** No: only quoted strings are. A YAML plain value or block, a Dockerfile's instruction, a comment or a here-document has no escapes, so an edit that it would misread is refused, as the other rules say. The alternative is to make these layers too, so that the editor would indent a new line in a block, or offer to quote a plain value.
 - **May Ctrl-T read a .toml file's string as another style?** No, since that style's escapes could stop the file from loading. It works in the strings inside one.
-- **Should there be a style for a Dockerfile's `ENV`, `ARG` and `LABEL`?** There's none. Those three instructions are read as commands, so a backtick gains a backslash, which Docker may keep. A Dockerfile's `# escape=` line is ignored.
+- **Do `WORKDIR`, `COPY` and the like have Docker's double quotes too?** Not here: only `ENV`, `ARG` and `LABEL` do, as the owner asked. Docker probably reads the others' quotes in the same way, and Ctrl-T can pick that style.
+- **What's a `$NAME` in Docker's double quotes?** As in the shell, `$1`, `$$` and the like count. So do a name with letters of any script, and all the digits of `$12`, since Docker is believed to read them so. That wasn't checked against Docker.
 - **Should a save keep hard links, or ask about a read-only file?** It replaces the file by a new one with the same permissions, so another hard link keeps the old text.
 - **Is Compose's `$$` a layer?** No. Compose fills in `$NAME` in any value, and Kubernetes `$(NAME)` in a command, whatever the quotes. The editor writes a `$` as YAML and the shell need it, and doesn't double it, so Compose would fill in a `$NAME` that she types. The owner has left this for now. The alternative is a layer for it, in files that are named as Compose's are.
 
@@ -16,19 +17,20 @@
 4. Every pane shows my caret at the same place in the text.
 5. Nothing in my file is ever executed.
 6. My file changes only when I save, and a save never leaves half a file or silently replaces someone else's changes.
-7. Inside the shell's double quotes, nothing that I type or accept starts, alters or removes an expansion.
+7. Inside the shell's or Docker's double quotes, nothing that I type or accept starts, alters or removes an expansion.
 8. A .toml file that loaded before I edited inside a value's quotes still loads, and that value is exactly what its pane showed.
 
 ## Other rules
-- A string's style is guessed. In a .json or .jsonc file it's JSON, and in a shell script it's the shell's. In a .toml file, `"…"` is JSON and `'…'` is TOML's, wherever it stands. In a .yaml or .yml file, or contents that begin as YAML does, a quoted key or value is YAML's, and a value without quotes is a command, except that if its first word's first `=` is followed by `{"` or `["`, the rest of it is JSON. In a file with Dockerfile or Containerfile in its name, a list of strings is JSON, and any other instruction is a command. In other files, a string that stands as a whole key or value is JSON or YAML, or TOML's if it's in single quotes after ` = `, and any other is the shell's. YAML's and Docker's rules for unquoted text aren't applied in those.
+- A string's style is guessed. In a .json or .jsonc file it's JSON, and in a shell script it's the shell's. In a .toml file, `"…"` is JSON and `'…'` is TOML's, wherever it stands. In a .yaml or .yml file, or contents that begin as YAML does, a quoted key or value is YAML's, and a value without quotes is a command, except that if its first word's first `=` is followed by `{"` or `["`, the rest of it is JSON. In a file with Dockerfile or Containerfile in its name, a list of strings is JSON, the double quotes of `ENV`, `ARG` and `LABEL` are Docker's own, even after `ONBUILD`, and any other instruction is a command. In other files, a string that stands as a whole key or value is JSON or YAML, or TOML's if it's in single quotes after ` = `, and any other is the shell's. YAML's and Docker's rules for unquoted text aren't applied in those.
 - The contents of a string, a YAML block or a quoted here-document count as a command, unless they begin as JSON, YAML or TOML does. `[ -f`, `[ "$A"`, `{ command` and `"$TOOL"` begin a command.
-- In the shell's double quotes, `$NAME`, `${…}`, `$(…)` and backticks stay live, and are underlined. To add, change or delete one, step out of those quotes.
+- In the shell's double quotes, `$NAME`, `${…}`, `$(…)` and backticks stay live, and are underlined. To add, change or delete one, step out of those quotes. In Docker's, the same goes for `$NAME` and `${…}`, and a backslash escapes only `"`, `$` and itself.
 - If an edit there would give a meaning to a lone `\` or `$` just before it, that character gains a backslash. A letter typed right after `$NAME` is set apart by `""`, which decodes to nothing.
 - In a string that stands in unquoted text, an edit is refused if that text would misread it. In a YAML plain value or block, or a comment, she can't add or remove a line break, its indentation or a control character. A plain value also can't take a tab, `: ` or ` #`, nor `,[]{}?` between brackets. A `/* */` comment can't take `*/`. In a Dockerfile's instruction, line breaks, their backslashes and the comments between them stay as they are. In a here-document no line can become the delimiter, and after `<<-` the line breaks and their tabs stay as they are. A string's pane shows its line breaks and indentation as they're written there.
 - A change of style respells only the quotes and the characters that the two styles write differently. One that would alter an expansion, or run into the next string, isn't offered. If nothing can be offered, the whole edit is refused.
 - A refused key is dropped, and the reason stays on the screen for as long as she goes on typing.
 - While styles are on offer, further typing joins the text that's waiting, and Esc drops all of it.
 - These can't be opened, and the editor says why: a string that's unclosed, an escape that JSON lacks (such as YAML's `\x41` or TOML's `\U0001F433`) or half of a surrogate pair, a YAML string that's folded over lines, YAML's or TOML's double quotes with a raw tab, anything between TOML's triple quotes, bash's `$'…'`, a string such as `"$(cat "a")"`, and one inside the shell's backticks or an unquoted here-document, where what she types would be expanded. They can still be edited from outside. Backticks and here-documents are noticed only in a shell script or in text that counts as a command. The here-document of a bare `RUN` is a script, so its strings do open.
+- If a Dockerfile's `# escape=` directive names the backtick, nothing opens outside its JSON lists, even in a comment. The directive counts only on the first line, or after `# syntax=` and `# check=` lines.
 - The file has to be UTF-8. A missing one is created by a save, without a question, even if it was there when it was opened. Its line endings and byte-order mark are kept.
 - A typed or pasted line break is LF in a string. In the file itself it's CR LF if the first line ends that way.
 - A signal, or a terminal that closes, ends the program without saving.

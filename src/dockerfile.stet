@@ -16,8 +16,27 @@ pub fn is_named(path: Str) -> Bool {
   name.contains("dockerfile") or name.contains("containerfile")
 }
 
+// Returns the character that continues a line. Docker looks for directives only until the first
+// line that isn't one.
+pub fn escape_char(text: [Char]) -> Char {
+  var at: Size = if text is ['\u{feff}', ..] { 1 } else { 0 }
+  while at < text.size {
+    end = chars.line_end(text, at)
+    line = chars.trimmed(text[at..end])
+    if line is not ['#', ..] { break }
+
+    directive = chars.to_text(line[1..]).lower_ascii()
+    (name, some(value)) = directive.cut('=') else break
+    if name.trim() == "escape" and value.trim() == "`" { return '`' }
+    if name.trim() is not "syntax" | "check" { break }
+    at = end + 1
+  }
+
+  '\\'
+}
+
 // Returns none if the caret is between instructions.
-pub fn part_at(text: [Char], caret: Size) -> Part? {
+pub fn part_at(text: [Char], escape: Char, caret: Size) -> Part? {
   var at: Size = if text is ['\u{feff}', ..] { 1 } else { 0 }
   while at <= caret and at < text.size {
     line = Span { start: at, end: chars.line_end(text, at) }
@@ -27,7 +46,7 @@ pub fn part_at(text: [Char], caret: Size) -> Part? {
       continue
     }
 
-    instruction = instruction_from(text, at)
+    instruction = instruction_from(text, escape, at)
     end = at + instruction.size
     if caret < end {
       caret_line = Span { start: chars.line_start(text, caret), end: chars.line_end(text, caret) }
@@ -40,7 +59,7 @@ pub fn part_at(text: [Char], caret: Size) -> Part? {
       here = here_document.opened_at(text, at + offset, next) else continue
       if here.body.has(caret) {
         // If it's all that a RUN has, the body is the script itself.
-        is_script = keyword_of(instruction[..offset]) == "run"
+        is_script = keyword_of(instruction[..offset], escape) == "run"
           and not chars.trimmed(instruction[offset..]).any(chars.is_blank)
 
         return :here_document(HereDocument {
@@ -61,14 +80,14 @@ pub fn part_at(text: [Char], caret: Size) -> Part? {
 // Docker drops blank lines and comments, even in the middle of an instruction or a string.
 pub fn is_dropped(line: [Char]) -> Bool { chars.trimmed(line) is [] | ['#', ..] }
 
-fn instruction_from(text: [Char], start: Size) -> List<Char> {
+fn instruction_from(text: [Char], escape: Char, start: Size) -> List<Char> {
   var instruction = List<Char>()
   loop {
     at = start + instruction.size
     line = text[at..chars.line_end(text, at)]
     if is_dropped(line) { instruction.grow_by(line.size, ' ') } else { instruction.extend(line) }
 
-    goes_on = is_dropped(line) or chars.trimmed(line).last() == '\\'
+    goes_on = is_dropped(line) or chars.trimmed(line).last() == escape
     if not goes_on or at + line.size == text.size { return instruction }
     instruction.push('\n')
   }
@@ -94,18 +113,26 @@ fn redirections(instruction: [Char]) -> List<Size> {
 
 // Returns the keyword that an instruction's arguments follow, if its start has nothing else but
 // flags, or the HEALTHCHECK or ONBUILD that leads up to it.
-fn keyword_of(start: [Char]) -> Text? {
+fn keyword_of(start: [Char], escape: Char) -> Text? {
   lower = chars.to_text(start).lower_ascii()
   words = lower.words()
-    .filter(word => not word.starts_with("--") and word is not `\` | "healthcheck" | "onbuild")
+    .map(word => word.trim_suffix("{escape}"))
+    .filter(word => not word.starts_with("--") and word is not "" | "healthcheck" | "onbuild")
 
   if words is [only] { copy only } else { none }
 }
 
+// Returns whether Docker reads an instruction's quotes itself, and runs no shell.
+pub fn has_own_quotes(instruction: [Char]) -> Bool {
+  start = instruction[..instruction.find_where(char => char is '"' | '\'') else 0]
+  lower = chars.to_text(start).lower_ascii().replace(`\`, " ")
+  lower.words().first_where(word => word != "onbuild") is some("arg" | "env" | "label")
+}
+
 // Returns whether an instruction's arguments are a JSON list of strings, or the start of one.
-pub fn has_list(instruction: [Char]) -> Bool {
+pub fn has_list(instruction: [Char], escape: Char) -> Bool {
   start = instruction.find('[') else return false
-  keyword = keyword_of(instruction[..start]) else return false
+  keyword = keyword_of(instruction[..start], escape) else return false
   var at = start + 1, is_in_string = false
   while at < instruction.size {
     char = instruction[at]
@@ -113,7 +140,7 @@ pub fn has_list(instruction: [Char]) -> Bool {
       is_in_string = not is_in_string
     } else if is_in_string {
       if char == '\\' { at += 1 }
-    } else if not (char.is_space() or char is ',' | ']' | '\\') {
+    } else if not (char.is_space() or char is ',' | ']' or char == escape) {
       return false
     }
 

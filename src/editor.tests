@@ -74,6 +74,19 @@ test "a Dockerfile's lists are JSON, and its commands are the shell's" {
   expect chars.to_text(editor.document.file).contains(saved)
 }
 
+test "Docker's double quotes are offered in place of the shell's, where Docker reads them" {
+  (sample, depth, double) = each(
+    ("ENV A='^'", 1, Style.docker_double),
+    ("RUN A='^'", 1, Style.shell_double),
+    (`ENV A="echo '^'"`, 2, Style.shell_double),
+  )
+  var editor = editing(sample, "Dockerfile")
+  for _ in 0..depth { editor.step_in() }
+  expect offers.for_edit(editor.document.value, editor.typing("'"))
+      .map(offer => offer.switches[0].style)
+    == [double, :shell_spliced]
+}
+
 test "a line break can't start a new instruction in a Dockerfile" {
   var editor = editing(`RUN echo "a^"`, "Dockerfile")
   editor.step_in()
@@ -97,6 +110,7 @@ test "a wrong guess at the style can be corrected" {
   editor.step_in()
   expect editor.marked() == "a\n^"
   expect editor.read_as_next_style() and editor.marked() == `a\n^`
+  expect editor.read_as_next_style() and editor.document.layers[0].opening.style == :docker_double
   expect editor.read_as_next_style() and editor.marked() == "a\n^"
 }
 

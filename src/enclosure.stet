@@ -9,7 +9,7 @@ import ./quoting { is_control }
 pub type Enclosure =
   | comment
   | block_comment
-  | docker_instruction
+  | docker_instruction(has_own_quotes: Bool)
   | here_document(delimiter: List<Char>, strips_tabs: Bool)
   | yaml_plain(is_in_brackets: Bool)
   | yaml_literal_block(indent: Size)
@@ -35,7 +35,7 @@ pub fn Enclosure.reserved(self, string: [Char]) -> List<List<Char>> {
 fn Enclosure.reserved_at(self, string: [Char], at: Size) -> [Char] {
   size = match (self, string[at..]) {
     (:block_comment, ['*', '/', ..]) => 2
-    (:block_comment | :docker_instruction | :here_document(_, _), _) => 0
+    (:block_comment | :docker_instruction(_) | :here_document(_, _), _) => 0
     (:yaml_plain(_), [':', ' ' | '\r' | '\n', ..] | [' ', '#', ..]) => 2
     // PyYAML takes no tab in a plain value, and no ? between brackets.
     (:yaml_plain(_), ['\t', ..]) => 1
@@ -59,7 +59,7 @@ fn Enclosure.reserved_at_break(self, string: [Char], at: Size) -> [Char] {
   match self {
     :comment => string[at..at + 1]
     :block_comment => []
-    :docker_instruction => {
+    :docker_instruction(_) => {
       start = line_end - count_last(string[..line_end], char => char == '\\')
       dropped = if dockerfile.is_dropped(next_line) { next_line.size + 1 } else { 0 }
       string[start..min(at + 1 + dropped, string.size)]

@@ -9,8 +9,9 @@ import ./shell
 import ./toml
 import ./yaml
 
-// `mixed` is for any other text, where values and shell commands may share a file.
-pub type Syntax = json | yaml | toml | shell | dockerfile | mixed
+// `docker_words` is for an instruction whose quotes Docker reads itself. `mixed` is for any other
+// text, where values and shell commands may share a file.
+pub type Syntax = json | yaml | toml | shell | dockerfile | docker_words | mixed
 
 pub type NoString =
   | none_here
@@ -19,6 +20,7 @@ pub type NoString =
   // read. No style allows for that.
   | in_expanded_text
   | triple_quotes
+  | backtick_escape  // No style has a Dockerfile's other escape character.
 
 // `span` includes the quotes. A string with no `style` can't be opened, and `obstacle` says why.
 pub data Found {
@@ -138,12 +140,21 @@ fn string_in_plain_value(text: [Char], value: Span, caret: Size) -> Found? {
 }
 
 fn string_in_dockerfile(text: [Char], caret: Size) -> Found? {
-  match try dockerfile.part_at(text, caret) {
+  escape = dockerfile.escape_char(text)
+  part = try dockerfile.part_at(text, escape, caret)
+  is_list = part is :instruction(_, instruction) and dockerfile.has_list(instruction, escape)
+  if escape == '`' and not is_list {
+    return Found { span: Span.of_one(caret), style: none, obstacle: :backtick_escape }
+  }
+
+  match part {
     :comment(span) => string_in_comment(text, span, :mixed, caret)
     :here_document(here) => string_in_here_document(text, here, caret)
     :instruction(start, instruction) => {
-      syntax: Syntax = if dockerfile.has_list(instruction) { :json } else { :shell }
-      (try string_at(instruction, syntax, caret - start)).moved(start).inside(:docker_instruction)
+      has_own_quotes = dockerfile.has_own_quotes(instruction)
+      syntax: Syntax = if is_list { :json } else if has_own_quotes { :docker_words } else { :shell }
+      found = try string_at(instruction, syntax, caret - start)
+      found.moved(start).inside(:docker_instruction(has_own_quotes))
     }
   }
 }
@@ -200,6 +211,7 @@ fn comment_end(text: [Char], syntax: Syntax, at: Size) -> Size? {
     (:shell, _) => shell.starts_comment(text, at)
     (:json, ['/', '/', ..]) => true
     (:toml, _) => text[at] == '#'
+    (:docker_words, _) => false
     (_, ['#', ..] | ['/', '/', ..]) => at == 0 or text[at - 1].is_space()
     else => false
   }
@@ -214,7 +226,7 @@ fn string_from(text: [Char], syntax: Syntax, start: Size) -> Found? {
   is_double = text[start] == '"'
   if syntax == :json and not is_double { return none }
 
-  if syntax != :shell {
+  if syntax is not :shell | :docker_words {
     value_end = if is_double {
       backslashed_end(text, start)
     } else {
@@ -227,7 +239,7 @@ fn string_from(text: [Char], syntax: Syntax, start: Size) -> Found? {
     }
   }
 
-  (end, style) = shell_string(text, start)
+  (end, style) = shell_string(text, syntax, start)
   if syntax == :mixed and is_prose(text, start, end) { return none }
   found_from(text, start, end, style)
 }
@@ -262,12 +274,15 @@ fn found_from(text: [Char], start: Size, end: Size?, style: Style?) -> Found {
   Found { span: Span { start, end: end else chars.line_end(text, start) }, style }
 }
 
-fn shell_string(text: [Char], start: Size) -> (Size?, Style?) {
+fn shell_string(text: [Char], syntax: Syntax, start: Size) -> (Size?, Style?) {
   if text[start] == '"' {
-    return (shell.closing_position(text, start).map(at => at + 1), :shell_double)
+    style: Style = if syntax == :docker_words { :docker_double } else { :shell_double }
+    return (shell.closing_position(style, text, start).map(at => at + 1), style)
   }
 
-  if text[..start].last() == '$' and not chars.is_escaped(text, start - 1) {
+  if syntax != :docker_words
+      and text[..start].last() == '$'
+      and not chars.is_escaped(text, start - 1) {
     return (backslashed_end(text, start), none)
   }
 

@@ -113,6 +113,19 @@ test "elsewhere, single quotes after an equals sign are TOML's if TOML can read 
   expect found(:mixed, each("b='^a'", "[ b = '^a' ]")) == ("'a'", :shell_single)
 }
 
+test "with the backtick for an escape, a Dockerfile has no strings but those of its lists" {
+  top = each("#escape=`\n", "# check=a\r\n# Escape = ` \r\n")
+  expect found(:dockerfile, top + each("WORKDIR c:\\\nCMD [\"^a\"]", "CMD`\n [`\n\"^a\"]"))
+    == (`"a"`, :json)
+  other = each(`# "^a"`, `ENV B="c:\" D="^a"`, "RUN b `\nCMD [\"^a\"]", "RUN <<E\nb '^a'\nE")
+  expect found(:dockerfile, top + other) == ("a", none)
+}
+
+test "an escape directive counts only at the top of a Dockerfile" {
+  top = each("\n#escape=`", "# a=b\n#escape=`", "FROM a\n#escape=`", `#escape=\`)
+  expect found(:dockerfile, top + "\nARG B=\"^a\"") == (`"a"`, :docker_double)
+}
+
 test "the syntax goes by a file's name, and by how a string's contents begin" {
   expect file_syntax("a.json", []) == :json and file_syntax("dockerfiles/a", []) == :mixed
   expect file_syntax(each("a/Dockerfile", "Containerfile.dev"), []) == :dockerfile
@@ -156,6 +169,9 @@ const punctuation: List<Text> = [
   "&",
   "---",
   "RUN ",
+  "ENV ",
+  `${`,
+  "}",
 ]
 
 test "text that's all structure has an answer at every caret" (syntax: Syntax, picks: List<u8>) {

@@ -15,6 +15,10 @@ pub fn Span.overlaps(self, other: Span) -> Bool { max(@start, other.start) < min
 // Where a string's opening quote is, how to read what follows it, and what unquoted text it's in.
 pub data Opening { style: Style, at: Size, enclosures: List<Enclosure> = [] }
 
+pub fn Opening.may_become(self, style: Style) -> Bool {
+  quoting.may_become(@style, style, @enclosures.has(:docker_instruction(true)))
+}
+
 pub data Literal {
   opening: Opening,
   closing_at: Size,

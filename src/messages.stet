@@ -21,7 +21,11 @@ fn layer_name(current: Document, depth: Size) -> Text {
 pub fn refusal(current: Document, reason: Refusal) -> Text {
   match reason {
     :cannot_hold(depth, char) => "{layer_name(current, depth)} can't hold {char_name(char)}."
-    :inside_expansion(depth) => "The shell expands this. Step out of layer {depth} to change it."
+    :inside_expansion(depth) => {
+      is_dockers = current.layers[depth - 1].opening.style == :docker_double
+      reader = if is_dockers { "Docker" } else { "The shell" }
+      "{reader} expands this. Step out of layer {depth} to change it."
+    }
     :would_read_differently => "That edit wouldn't decode to what you typed, so it wasn't made."
     :would_change_expansion => "That edit would change what the shell expands, so it wasn't made."
     :reserved_by(around) => "Refused: {objection(around)}"
@@ -31,7 +35,8 @@ pub fn refusal(current: Document, reason: Refusal) -> Text {
 fn objection(around: Enclosure) -> Str {
   match around {
     :comment | :block_comment => "that would break the comment that this string is in."
-    :docker_instruction => "Docker would misread that. Step out to change the instruction's lines."
+    :docker_instruction(_) =>
+      "Docker would misread that. Step out to change the instruction's lines."
     :here_document(_, _) => "the here-document would misread that. Step out to change its lines."
     :yaml_plain(_) => "YAML would misread that in an unquoted value. Step out, and quote the value."
     :yaml_literal_block(_) | :yaml_folded_block =>
@@ -48,6 +53,7 @@ pub table no_string(reason: NoString) -> Str {
   :unknown_style    => "The editor can't read bash's $'…' strings."
   :in_expanded_text => "A string in backticks or an unquoted here-document can't be opened."
   :triple_quotes    => "TOML's triple quotes can't be opened."
+  :backtick_escape  => "This file's escape character is the backtick, so only JSON lists open."
 }
 
 pub fn unreadable(text: [Char], reason: Unreadable) -> Text {

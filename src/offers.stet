@@ -3,7 +3,7 @@
 import ./document { Document, Refusal }
 import ./literal { Opening }
 import ./patch { Splice }
-import ./quoting { Style, may_become }
+import ./quoting { Style }
 import ./spelling
 
 pub data Switch { depth: Size, style: Style }
@@ -31,7 +31,7 @@ pub spec fn switched_path(path: [Opening], switches: [Switch]) -> [Opening] {
 spec fn keeps_other_styles(before: [Opening], switches: [Switch], after: [Opening]) -> Bool {
   after.size == before.size and every i, opening in before {
     after[i].at == opening.at
-      and (after[i].style == opening.style or may_become(opening.style, after[i].style))
+      and (after[i].style == opening.style or opening.may_become(after[i].style))
       and (after[i].style == opening.style or any switch in switches { switch.depth == i + 1 })
   }
 }
@@ -61,7 +61,7 @@ pub fn for_edit(current: Document, splice: Splice) -> List<Offer> {
     :cannot_hold(depth, char) = refusal else return []
 
     var found = List<Offer>()
-    for style in alternatives(current.layers[depth - 1].opening.style, char) {
+    for style in alternatives(current.layers[depth - 1].opening, char) {
       // A switch is refused if it would alter an expansion, or run into the next string.
       switched = current.restyled(depth, style) catch _ { continue }
       for offer in for_edit(switched, splice) {
@@ -78,7 +78,7 @@ pub fn for_edit(current: Document, splice: Splice) -> List<Offer> {
 // Returns why an edit has no offers: the refusal that's left once the styles have been switched.
 pub fn obstacle(current: Document, splice: Splice, refusal: Refusal) -> Refusal {
   :cannot_hold(depth, char) = refusal else return refusal
-  for style in alternatives(current.layers[depth - 1].opening.style, char) {
+  for style in alternatives(current.layers[depth - 1].opening, char) {
     switched = current.restyled(depth, style) catch _ { continue }
     _ = switched.edited(splice) catch next { return obstacle(switched, splice, next) }
   }
@@ -86,10 +86,10 @@ pub fn obstacle(current: Document, splice: Splice, refusal: Refusal) -> Refusal 
   refusal
 }
 
-fn alternatives(current: Style, char: Char) -> List<Style> {
+fn alternatives(current: Opening, char: Char) -> List<Style> {
   claim every style: Style {
-    result.has(style) == (may_become(current, style) and style.can_hold(char))
+    result.has(style) == (current.may_become(style) and style.can_hold(char))
   }
 
-  Style.all.filter(style => may_become(current, style) and style.can_hold(char))
+  Style.all.filter(style => current.may_become(style) and style.can_hold(char))
 }

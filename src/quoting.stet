@@ -5,17 +5,23 @@ pub table Style | quote: Char | title: Str {
   yaml_single   | '\''        | "YAML single quotes"
   shell_single  | '\''        | "shell single quotes"
   shell_double  | '"'         | "shell double quotes"
+  docker_double | '"'         | "Docker double quotes"
   shell_spliced | '\''        | `shell single quotes with '\''`
   toml_single   | '\''        | "TOML single quotes"
 }
 
 // A string may change its style only for one that holds more, and that whatever reads the text
 // around it understands too.
-pub table may_become(current: Style, next: Style) -> Bool {
-  :yaml_single or :toml_single | :json                           => true
-  :shell_single                | :shell_double or :shell_spliced => true
-  _                            | _                               => false
+pub table may_become(current: Style, next: Style, is_read_by_docker: Bool) -> Bool {
+  :yaml_single or :toml_single | :json          | _     => true
+  :shell_single                | :shell_double  | false => true
+  :shell_single                | :docker_double | true  => true
+  :shell_single                | :shell_spliced | _     => true
+  _                            | _              | _     => false
 }
+
+// Whether a string in this style can have expansions, such as $NAME.
+pub fn Style.expands(self) -> Bool { self is :shell_double | :docker_double }
 
 // What a reader finds at one place in a quoted string.
 pub type Token =
@@ -29,8 +35,10 @@ pub fn is_control(char: Char) -> Bool {
   Int(char) is 0..=0x1f | 0x7f..=0x9f | 0x2028 | 0x2029 | 0xfeff | 0xfffe | 0xffff
 }
 
-// The characters that a backslash escapes in the shell's double quotes.
-pub fn is_shell_special(char: Char) -> Bool { char is '"' | '\\' | '$' | '`' }
+// The characters that a backslash escapes in a style that expands.
+pub fn Style.is_special(self, char: Char) -> Bool {
+  char is '"' | '\\' | '$' or (char == '`' and self == :shell_double)
+}
 
 pub fn Style.can_hold(self, char: Char) -> Bool {
   match self {
@@ -38,7 +46,7 @@ pub fn Style.can_hold(self, char: Char) -> Bool {
     :yaml_single => char == '\t' or not is_control(char)
     :toml_single => char != '\'' and (char == '\t' or not is_control(char))
     :shell_single => char != '\'' and char != '\0'
-    :shell_double | :shell_spliced => char != '\0'
+    :shell_double | :docker_double | :shell_spliced => char != '\0'
   }
 }
 
@@ -48,7 +56,7 @@ pub fn Style.spell(self, char: Char) -> List<Char> {
     :json => spell_json(char)
     :yaml_single => if char == '\'' { ['\'', '\''] } else { [char] }
     :shell_single | :toml_single => [char]
-    :shell_double => if is_shell_special(char) { ['\\', char] } else { [char] }
+    :shell_double | :docker_double => if @is_special(char) { ['\\', char] } else { [char] }
     :shell_spliced => if char == '\'' { ['\'', '\\', '\'', '\''] } else { [char] }
   }
 }
@@ -95,8 +103,8 @@ pub fn Style.token_at(self, source: [Char], at: Size) -> Token {
     }
     (:json, [char, ..]) if char < ' ' => :invalid
     (:yaml_single, ['\'', '\'', ..]) => :char('\'', 2)
-    (:shell_double, ['\\', '\n', ..] | ['"', '"', ..]) => :filler
-    (:shell_double, ['\\', char, ..]) if is_shell_special(char) => :char(char, 2)
+    (:shell_double | :docker_double, ['\\', '\n', ..] | ['"', '"', ..]) => :filler
+    (:shell_double | :docker_double, ['\\', char, ..]) if @is_special(char) => :char(char, 2)
     (:shell_spliced, ['\'', '\\', '\'', '\'', ..]) => :char('\'', 4)
     (:shell_spliced, ['\'', '"', '\'', '"', '\'', ..]) => :char('\'', 5)
     _ if source[at] == @quote => :closing_quote
@@ -137,15 +145,15 @@ fn code_unit_at(source: [Char], at: Size) -> Int? {
     + (try d.to_digit(16))
 }
 
-// The shell acts on a $ or a backtick in double quotes, unless it's escaped. Both ways decode to
-// the same character, so only the spelling tells them apart. `first` is the spelling's first
-// character.
+// The shell acts on a $ or a backtick in double quotes, and Docker on a $, unless it's escaped.
+// Both ways decode to the same character, so only the spelling tells them apart. `first` is the
+// spelling's first character.
 pub spec fn is_bare_sign(style: Style, first: Char) -> Bool {
-  style is :shell_double and first is '$' | '`'
+  (style is :shell_double and first is '$' | '`') or (style is :docker_double and first == '$')
 }
 
 // A character that was written reads back as itself, whatever follows it, and is never left bare
-// for the shell to expand.
+// for the shell or Docker to expand.
 pub proof fn spelling_reads_back(style: Style, char: Char, source: [Char], at: Size, end: Size) {
   require style.can_hold(char), at <= end <= source.size, source[at..end] == style.spell(char)
   claim at < end and style.token_at(source, at) == :char(char, end - at)

@@ -2,11 +2,15 @@
 //
 // In double quotes, the shell expands $NAME, ${…}, $(…) and `…`. The editor leaves those as they
 // are written, and sees to it that an edit never starts one, lengthens one or cuts into one.
+//
+// Docker's double quotes follow the same rules, but have only $NAME and ${…}, and a name there may
+// be in any script.
+import unicode
 import ./chars
 import ./here_document
 import ./literal { Literal, Span }
 import ./patch { Splice }
-import ./quoting
+import ./quoting { Style }
 
 table closer(opener: Char) -> Char {
   '('  => ')'
@@ -15,12 +19,27 @@ table closer(opener: Char) -> Char {
   else => opener
 }
 
-fn is_name_char(char: Char) -> Bool { char is 'a'..='z' | 'A'..='Z' | '0'..='9' | '_' }
-fn starts_name(char: Char) -> Bool { is_name_char(char) and not char.is_digit() }
-fn is_bracket(char: Char) -> Bool { char is '(' | '{' | '[' }
+fn is_name_char(style: Style, char: Char) -> Bool {
+  char is 'a'..='z' | 'A'..='Z' | '0'..='9' | '_'
+    or (style == :docker_double and (unicode.is_letter(char) or unicode.is_digit(char)))
+}
 
-fn expands_after_dollar(char: Char) -> Bool {
-  is_name_char(char) or is_bracket(char) or char is '@' | '*' | '#' | '?' | '-' | '$' | '!'
+// Returns whether `next` would be part of a name that begins with `first`. The shell reads $12 as
+// $1 and a 2, but Docker takes all the digits.
+fn lengthens_name(style: Style, first: Char, next: Char) -> Bool {
+  is_name_char(style, first)
+    and is_name_char(style, next)
+    and (not unicode.is_digit(first) or (style == :docker_double and unicode.is_digit(next)))
+}
+
+fn is_bracket(style: Style, char: Char) -> Bool {
+  char == '{' or (style == :shell_double and char is '(' | '[')
+}
+
+fn expands_after_dollar(style: Style, char: Char) -> Bool {
+  is_name_char(style, char)
+    or is_bracket(style, char)
+    or char is '@' | '*' | '#' | '?' | '-' | '$' | '!'
 }
 
 // Skips line continuations, which the shell removes before it looks for expansions.
@@ -77,7 +96,7 @@ fn paired_quote(source: [Char], at: Size) -> Size? {
 }
 
 // Finds what closes the quote or bracket at `opener_at`, looking past any that are nested in it.
-pub fn closing_position(source: [Char], opener_at: Size) -> Size? {
+pub fn closing_position(style: Style, source: [Char], opener_at: Size) -> Size? {
   claim if result is some(at) { opener_at < at < source.size }
 
   var awaited: List<Char> = [closer(source[opener_at])], at = opener_at + 1
@@ -95,6 +114,7 @@ pub fn closing_position(source: [Char], opener_at: Size) -> Size? {
       ('\'', _) => {}
       (_, '\\') => at += 1
       ('`', _) => {}
+      (_, '`') if style == :docker_double => {}
       (_, '"' | '`') | (')', '(' | '\'') | (']', '[') => awaited.push(closer(char))
       ('}', '\'') => at = paired_quote(source, at) else at
       (')', 'c') if has_keyword(source, at, "case") => open_cases.push(awaited.size)
@@ -104,8 +124,8 @@ pub fn closing_position(source: [Char], opener_at: Size) -> Size? {
       (_, '$') => {
         next_at = skip_continuations(source, at + 1)
         next = try source.get(next_at)
-        if is_bracket(next) { awaited.push(closer(next)) }
-        if is_bracket(next) or next == '$' { at = next_at }
+        if is_bracket(style, next) { awaited.push(closer(next)) }
+        if is_bracket(style, next) or next == '$' { at = next_at }
       }
       else => {}
     }
@@ -119,22 +139,24 @@ pub fn closing_position(source: [Char], opener_at: Size) -> Size? {
 // Returns false for a string such as "$(cat "a")", which goes on past the quote where it seems to
 // end.
 pub fn is_whole(layer: Literal, source: [Char]) -> Bool {
-  layer.opening.style != :shell_double
-    or closing_position(source, layer.opening.at) == layer.closing_at
+  not layer.opening.style.expands()
+    or closing_position(layer.opening.style, source, layer.opening.at) == layer.closing_at
 }
 
-// Whether the shell expands something at a place where a character's spelling begins.
-pub spec fn starts_expansion(style: quoting.Style, source: [Char], at: Int) -> Bool {
+// Whether something is expanded at a place where a character's spelling begins.
+pub spec fn starts_expansion(style: Style, source: [Char], at: Int) -> Bool {
   if not (0 <= at < source.size and quoting.is_bare_sign(style, source[at])) { return false }
   source[at] == '`'
     or (source.get(past_continuations(source, at + 1)) is some(next)
-      and is_expanded_after_dollar(next))
+      and is_expanded_after_dollar(style, next))
 }
 
-// This is POSIX's rule, with bash's $[…].
-pub spec fn is_expanded_after_dollar(char: Char) -> Bool {
-  char is 'a'..='z' | 'A'..='Z' | '0'..='9' | '_' | '(' | '{' | '['
+// For the shell this is POSIX's rule, with bash's $[…].
+pub spec fn is_expanded_after_dollar(style: Style, char: Char) -> Bool {
+  char is 'a'..='z' | 'A'..='Z' | '0'..='9' | '_' | '{'
     or char is '@' | '*' | '#' | '?' | '-' | '$' | '!'
+    or (style is :shell_double and char is '(' | '[')
+    or (style is :docker_double and (unicode.is_letter(char) or unicode.is_digit(char)))
 }
 
 pub spec fn past_continuations(source: [Char], at: Int) -> Int {
@@ -161,8 +183,9 @@ pub fn expansions(layer: Literal, source: [Char]) -> List<Span> {
     }
   }
 
+  style = layer.opening.style
   var found = List<Span>()
-  if layer.opening.style != :shell_double { return found }
+  if not style.expands() { return found }
 
   for index, span in layer.spans {
     invariant if layer.is_in_order() and found.last() is some(previous) {
@@ -172,12 +195,12 @@ pub fn expansions(layer: Literal, source: [Char]) -> List<Span> {
     // Each expansion that starts before this character has been found.
     invariant if layer.is_in_order() {
       every done in layer.spans[..index] {
-        if starts_expansion(:shell_double, source, done.start) { covers(found, done.start) }
+        if starts_expansion(style, source, done.start) { covers(found, done.start) }
       }
     }
 
     if found.last() is some(previous) and span.start < previous.end { continue }
-    if expansion_end(source, span.start) is some(end) {
+    if expansion_end(style, source, span.start) is some(end) {
       found.push(Span { start: span.start, end })
     }
   }
@@ -185,27 +208,30 @@ pub fn expansions(layer: Literal, source: [Char]) -> List<Span> {
   found
 }
 
-fn expansion_end(source: [Char], start: Size) -> Size? {
-  claim (result is not none) == starts_expansion(:shell_double, source, start)
+fn expansion_end(style: Style, source: [Char], start: Size) -> Size? {
+  require style.expands()
+  claim (result is not none) == starts_expansion(style, source, start)
   claim if result is some(end) { start < end }
 
-  if source[start] == '`' { return nested_end(source, start) }
+  if source[start] == '`' and style == :shell_double { return nested_end(style, source, start) }
   if source[start] != '$' { return none }
 
   var last = skip_continuations(source, start + 1)
-  if not expands_after_dollar(source[last]) { return none }
-  if is_bracket(source[last]) { return nested_end(source, last) }
-  if starts_name(source[last]) {
-    while is_name_char(source[skip_continuations(source, last + 1)]) {
-      last = skip_continuations(source, last + 1)
-    }
+  first = source[last]
+  if not expands_after_dollar(style, first) { return none }
+  if is_bracket(style, first) { return nested_end(style, source, last) }
+  while lengthens_name(style, first, source[skip_continuations(source, last + 1)]) {
+    last = skip_continuations(source, last + 1)
   }
 
   last + 1
 }
 
-fn nested_end(source: [Char], opener_at: Size) -> Size {
-  (closing_position(source, opener_at) else panic("a whole string closes all that it opens")) + 1
+fn nested_end(style: Style, source: [Char], opener_at: Size) -> Size {
+  closer_at =
+    closing_position(style, source, opener_at) else panic("a whole string closes all that it opens")
+
+  closer_at + 1
 }
 
 // Returns the expansion that has characters on both sides of this position.
@@ -223,17 +249,21 @@ pub spec fn is_separator(
   spelled: Splice,
   added: Splice,
 ) -> Bool {
-  if not (layer.opening.style is :shell_double and 1 <= start <= layer.spans.size) { return false }
+  style = layer.opening.style
+  if not (style.expands() and 1 <= start <= layer.spans.size) { return false }
 
   before = layer.spans[start - 1]
   adjacent = spelled.text.first() else source.get(spelled.span.end) else '"'
   next = spelled.text.first() else source.get(past_continuations(source, spelled.span.end)) else '"'
-  gains_meaning = (is_lone(source, before, '\\') and adjacent is '"' | '\\' | '$' | '`' | '\n')
-    or (is_lone(source, before, '$') and is_expanded_after_dollar(next))
+  is_escapable = adjacent is '"' | '\\' | '\n' or quoting.is_bare_sign(style, adjacent)
+  gains_meaning = (is_lone(source, before, '\\') and is_escapable)
+    or (is_lone(source, before, '$') and is_expanded_after_dollar(style, next))
 
   added.span.start == added.span.end
     and ((added.text == ['\\'] and added.span.start == before.start and gains_meaning)
-      or (added.text == ['"', '"'] and added.span.start == before.end and is_name_char(next)))
+      or (added.text == ['"', '"']
+        and added.span.start == before.end
+        and is_name_char(style, next)))
 }
 
 pub spec fn is_lone(source: [Char], span: Span, char: Char) -> Bool {
@@ -251,7 +281,8 @@ pub fn separator(
 ) -> Splice? {
   claim if result is some(added) { is_separator(layer, source, start, spelled, added) }
 
-  if layer.opening.style != :shell_double or start == 0 { return none }
+  style = layer.opening.style
+  if not style.expands() or start == 0 { return none }
 
   before = layer.spans[start - 1]
   if skip_continuations(source, before.end) != spelled.span.start { return none }
@@ -259,11 +290,10 @@ pub fn separator(
   adjacent = spelled.text.first() else source[spelled.span.end]
   next = spelled.text.first() else source[skip_continuations(source, spelled.span.end)]
   if expansion_around(found, before.start) is some(expansion) {
-    is_name = source[expansion.start] == '$'
-      and starts_name(source[skip_continuations(source, expansion.start + 1)])
+    first = source[skip_continuations(source, expansion.start + 1)]
 
     // Writing ${NAME} would end the name too, but would change the decoded text.
-    return if is_name and is_name_char(next) {
+    return if source[expansion.start] == '$' and lengthens_name(style, first, next) {
       patch.insertion(before.end, ['"', '"'])
     } else {
       none
@@ -271,8 +301,8 @@ pub fn separator(
   }
 
   combines = match source[before.start..before.end] {
-    ['\\'] => quoting.is_shell_special(adjacent) or adjacent == '\n'
-    ['$'] => expands_after_dollar(next)
+    ['\\'] => style.is_special(adjacent) or adjacent == '\n'
+    ['$'] => expands_after_dollar(style, next)
     else => false
   }
 

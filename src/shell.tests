@@ -23,6 +23,25 @@ test "an expansion doesn't end at a case's pattern or a quoted brace" {
   expect expansions_in(opened("\"{whole} c)\"", [:shell_double])) == [whole]
 }
 
+test "Docker expands only names and braces" {
+  sample = opened("\"`a` $(b $[c $D1.$é$12e $\{F:-`$(} \\$G $$ $\"", [:docker_double])
+  expect expansions_in(sample) == ["$D1", "$é", "$12", "$\{F:-`$(}", "$$"]
+}
+
+test "in Docker's double quotes, an edit is set apart only from what Docker would join it to" {
+  (before, typed, after) = each(
+    ("$", "(`", "$(`"),
+    (`\`, "`", "\\`"),
+    (`\`, "$", `\\\$`),
+    ("$", `{A}`, `\${A}`),
+    ("$A", "é", `$A""é`),
+    ("$1", "2", `$1""2`),
+    ("$1", "a", "$1a"),
+  )
+  sample = opened("\"{before}.\"", [:docker_double])
+  expect file_of(sample.edited(splice(before.size, before.size, typed))) == "\"{after}.\""
+}
+
 test "an expansion stays live, and a typed one is plain text" {
   expect after_edit(`"$A "`, 3, 3, "$(b)") == `"$A \$(b)"`
 }
@@ -95,6 +114,7 @@ const fragments: List<Text> = [
 
 test "no edit adds or alters an expansion" (
   body: List<u8>,
+  is_dockers: Bool,
   from: u8,
   deletes: Bool,
   typed: List<u8>,
@@ -103,7 +123,8 @@ test "no edit adds or alters an expansion" (
   var before = Document.new(file.char_list())
 
   // The fragments can make a $( that's never closed.
-  before.enter(literal.Opening { style: :shell_double, at: 0 }) catch :ends_in_expansion { return }
+  style: Style = if is_dockers { :docker_double } else { :shell_double }
+  before.enter(literal.Opening { style, at: 0 }) catch :ends_in_expansion { return }
 
   start = from % (before.text().size + 1)
   end = if deletes and start < before.text().size { start + 1 } else { start }

@@ -1,5 +1,5 @@
 // What it means for all that wasn't edited to keep its spelling. Only claims use this module, and
-// it shares no code with the functions that make an edit, apart from `Style.spell`.
+// it shares no code with the functions that make an edit, apart from `Style`'s.
 import ./document { Document }
 import ./literal { Literal, Span }
 import ./patch { Splice }
@@ -76,7 +76,7 @@ pub spec fn in_file(before: Document, depth: Int, span: Span) -> Span {
 
 spec fn in_source(layer: Literal, source: [Char], span: Span) -> Span {
   end = start_of(layer, span.end)
-  if not (layer.opening.style is :shell_double and 1 <= span.start <= layer.spans.size) {
+  if not (layer.opening.style.expands() and 1 <= span.start <= layer.spans.size) {
     return Span { start: start_of(layer, span.start), end }
   }
 
