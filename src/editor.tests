@@ -93,6 +93,13 @@ test "a line break can't start a new instruction in a Dockerfile" {
   expect editor.apply(editor.typing("\nUSER root")) fails document.Refusal.reserved_by(_)
 }
 
+test "a name can't be lengthened from the next line of a Dockerfile" {
+  start = each("ENV A=", "RUN echo ")
+  var editor = editing("{start}\"$B\\\r\n^ c\"", "Dockerfile")
+  editor.step_in()
+  expect editor.apply(editor.typing("d")) fails document.Refusal.reserved_by(_)
+}
+
 test "a Dockerfile's string isn't opened where what's typed in it would be expanded" {
   sample = each(
     "RUN cat <<E\nb '^a'\nE\n",
