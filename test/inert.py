@@ -200,6 +200,13 @@ DOCKER_SAMPLES = [
     ("Dockerfile", "onbuild arg\t\\\n # it's\n A=`#'«b^' #C=\"^d\" E=$'^f»'\n", dockerfile),
     ("Dockerfile", 'ENV\\\n A=<<E\nENV B="«c^»"\nENV E\nRUN env A="b" printenv A\n', dockerfile),
     ("Dockerfile", 'RUN env A="«b^»" printenv A\n', dockerfile),
+    *[
+        ("Dockerfile", f'{start}"«^{sign} \\{join}a^ {sign}\\{join}.a»"\n', dockerfile)
+        for start in ["ENV A=", "RUN printf %s "]
+        for sign, join in [("$NAME", "\r\n"), ("$", " \n"), ("$NAME", "\n# a\n"), ("$NAME", "\n")]
+    ],
+    ("Dockerfile", 'ENV A="«^a\\\\\nb»"\n', dockerfile),
+    ("Dockerfile", 'ENV A="«^a $\\\r\n{C}»"\n', dockerfile),
     ("Dockerfile", '# escape=`\nENV A="«b" C=\'d»\'\n', dockerfile),
     ("Dockerfile", '# syntax=a\n #ESCAPE = `\r\nENV A=\\\nCMD [ `\n "«b^»"]\n', dockerfile),
     ("Dockerfile", '# escape=`\nENV A=`\nCMD ["«b»"]\n', dockerfile),
