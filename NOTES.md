@@ -25,7 +25,7 @@
 - The contents of a string, a YAML block or a quoted here-document count as a command, unless they begin as JSON, YAML or TOML does. `[ -f`, `[ "$A"`, `{ command` and `"$TOOL"` begin a command.
 - In the shell's double quotes, `$NAME`, `${…}`, `$(…)` and backticks stay live, and are underlined. To add, change or delete one, step out of those quotes. In Docker's, the same goes for `$NAME` and `${…}`, and a backslash escapes only `"`, `$` and itself.
 - If an edit there would give a meaning to a lone `\` or `$` just before it, that character gains a backslash. A letter typed right after `$NAME` is set apart by `""`, which decodes to nothing.
-- In a string that stands in unquoted text, an edit is refused if that text would misread it. In a YAML plain value or block, or a comment, she can't add or remove a line break, its indentation or a control character. A plain value also can't take a tab, `: ` or ` #`, nor `,[]{}?` between brackets. A `/* */` comment can't take `*/`. In a Dockerfile's instruction, line breaks, their backslashes and the comments between them stay as they are. In a here-document no line can become the delimiter, and after `<<-` the line breaks and their tabs stay as they are. A string's pane shows its line breaks and indentation as they're written there.
+- In a string that stands in unquoted text, an edit is refused if that text would misread it. In a YAML plain value or block, or a comment, she can't add or remove a line break, its indentation or a control character. A plain value also can't take a tab, `: ` or ` #`, nor `,[]{}?` between brackets. A `/* */` comment can't take `*/`. In a Dockerfile's instruction, line breaks, their backslashes and the comments between them stay as they are. If its lines are joined over blanks, CR LF or a comment, she can't make a `$NAME` run across the join, and where an expansion or an escape already does, the rest of that string stays as it is. In a here-document no line can become the delimiter, and after `<<-` the line breaks and their tabs stay as they are. A string's pane shows its line breaks and indentation as they're written there.
 - A change of style respells only the quotes and the characters that the two styles write differently. One that would alter an expansion, or run into the next string, isn't offered. If nothing can be offered, the whole edit is refused.
 - A refused key is dropped, and the reason stays on the screen for as long as she goes on typing.
 - While styles are on offer, further typing joins the text that's waiting, and Esc drops all of it.

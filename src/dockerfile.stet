@@ -80,6 +80,19 @@ pub fn part_at(text: [Char], escape: Char, caret: Size) -> Part? {
 // Docker drops blank lines and comments, even in the middle of an instruction or a string.
 pub fn is_dropped(line: [Char]) -> Bool { chars.trimmed(line) is [] | ['#', ..] }
 
+// If a backslash at this position joins two lines, returns where the instruction goes on.
+pub fn past_join(text: [Char], at: Size) -> Size? {
+  if text.get(at) != '\\' { return none }
+
+  var end = at + 1 + try text[at + 1..].find_where(char => char is not ' ' | '\t' | '\r')
+  if text[end] != '\n' { return none }
+  while end < text.size and is_dropped(text[end + 1..chars.line_end(text, end + 1)]) {
+    end = chars.line_end(text, end + 1)
+  }
+
+  min(end + 1, text.size)
+}
+
 fn instruction_from(text: [Char], escape: Char, start: Size) -> List<Char> {
   var instruction = List<Char>()
   loop {

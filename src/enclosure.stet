@@ -5,6 +5,7 @@
 import ./chars
 import ./dockerfile
 import ./quoting { is_control }
+import ./shell
 
 pub type Enclosure =
   | comment
@@ -35,6 +36,8 @@ pub fn Enclosure.reserved(self, string: [Char]) -> List<List<Char>> {
 fn Enclosure.reserved_at(self, string: [Char], at: Size) -> [Char] {
   size = match (self, string[at..]) {
     (:block_comment, ['*', '/', ..]) => 2
+    // From here on, the style misreads the string, so all the rest has to stay as it is.
+    (:docker_instruction(_), ['$' | '\\', ..]) if is_split_by_join(string, at) => string.size - at
     (:block_comment | :docker_instruction(_) | :here_document(_, _), _) => 0
     (:yaml_plain(_), [':', ' ' | '\r' | '\n', ..] | [' ', '#', ..]) => 2
     // PyYAML takes no tab in a plain value, and no ? between brackets.
@@ -45,6 +48,34 @@ fn Enclosure.reserved_at(self, string: [Char], at: Size) -> [Char] {
   }
 
   string[at..at + size]
+}
+
+// Double quotes skip only a bare backslash and LF, but Docker also joins lines over blanks, CR and
+// comments. Returns whether such a join is inside the escape or expansion that starts at `at`.
+fn is_split_by_join(string: [Char], at: Size) -> Bool {
+  if string[0] != '"' { return false }
+  if string[at] == '\\' {
+    return dockerfile.past_join(string, at + 1) is not none and not chars.is_escaped(string, at)
+  }
+
+  var next = at + 1, has_name = false, is_joined = false
+  while next < string.size {
+    if dockerfile.past_join(string, next) is some(end) {
+      (next, is_joined) = (end, is_joined or end > next + 2)
+      continue
+    }
+
+    is_name = shell.is_name_char(:docker_double, string[next])
+    if is_joined or not is_name {
+      goes_on =
+        is_name or (not has_name and shell.expands_after_dollar(:shell_double, string[next]))
+      return is_joined and goes_on and not chars.is_escaped(string, at)
+    }
+
+    (next, has_name) = (next + 1, true)
+  }
+
+  false
 }
 
 // A line break is taken together with as much of its two lines as decides how it's read.

@@ -19,7 +19,7 @@ table closer(opener: Char) -> Char {
   else => opener
 }
 
-fn is_name_char(style: Style, char: Char) -> Bool {
+pub fn is_name_char(style: Style, char: Char) -> Bool {
   char is 'a'..='z' | 'A'..='Z' | '0'..='9' | '_'
     or (style == :docker_double and (unicode.is_letter(char) or unicode.is_digit(char)))
 }
@@ -36,7 +36,7 @@ fn is_bracket(style: Style, char: Char) -> Bool {
   char == '{' or (style == :shell_double and char is '(' | '[')
 }
 
-fn expands_after_dollar(style: Style, char: Char) -> Bool {
+pub fn expands_after_dollar(style: Style, char: Char) -> Bool {
   is_name_char(style, char)
     or is_bracket(style, char)
     or char is '@' | '*' | '#' | '?' | '-' | '$' | '!'
