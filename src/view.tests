@@ -237,6 +237,14 @@ test "if a Dockerfile's escape is the backtick, only its JSON lists open" {
   expect screen.press(down + step_in).text().contains("1: JSON string")
 }
 
+test "a byte-order mark stays first" {
+  (keys, saved) =
+    each(("\x1b[1;5H" + left + backspace + "b: 2\r", "b: 2\na: 1"), ("\x1b[3~", ": 1"))
+  var screen = Screen.new("\u{feff}a: 1\n", path: "a.yml")
+  _ = screen.press(keys + save)
+  expect Fs.files["a.yml"] == "\u{feff}{saved}\n".bytes
+}
+
 const any_keys: List<Text> = [
   step_in,
   escape,
