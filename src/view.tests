@@ -277,3 +277,16 @@ test "after any keys, undo goes back to the start and redo to the end, and nothi
   _ = screen.press(redo.repeat(picks.size + 1))
   expect screen.file() == last and Fs.files["sample"] == setting
 }
+
+test "any keys do to a file with a byte-order mark just what they do without it" (picks: List<u8>) {
+  // Up, Home, Ctrl-Home, Page Up and Delete
+  choices = any_keys + ["\x1b[A", "\x1b[H", "\x1b[1;5H", "\x1b[5~", "\x1b[3~", save]
+  keys = picks.map(pick => choices[pick % choices.size]).join("")
+  var plain = Screen.new("'a'\nb", path: "plain"), marked = Screen.new("\u{feff}'a'\nb")
+
+  // Esc drops any offer, which would otherwise ignore the save.
+  _ = plain.press(keys + escape + save)
+  _ = marked.press(keys + escape + save)
+  expect Fs.files["sample"] == concat(["\u{feff}", Fs.files["plain"]])
+  expect not marked.app.is_modified()
+}
