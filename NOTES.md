@@ -19,6 +19,7 @@
 6. My file changes only when I save, and a save never leaves half a file or silently replaces someone else's changes.
 7. Inside the shell's or Docker's double quotes, nothing that I type or accept starts, alters or removes an expansion.
 8. A .toml file that loaded before I edited inside a value's quotes still loads, and that value is exactly what its pane showed.
+9. My caret is never before the file's byte-order mark, and no edit moves or removes the mark.
 
 ## Other rules
 - A string's style is guessed. In a .json or .jsonc file it's JSON, and in a shell script it's the shell's. In a .toml file, `"…"` is JSON and `'…'` is TOML's, wherever it stands. In a .yaml or .yml file, or contents that begin as YAML does, a quoted key or value is YAML's, and a value without quotes is a command, except that if its first word's first `=` is followed by `{"` or `["`, the rest of it is JSON. In a file with Dockerfile or Containerfile in its name, a list of strings is JSON, the double quotes of `ENV`, `ARG` and `LABEL` are Docker's own, even after `ONBUILD`, and any other instruction is a command. In other files, a string that stands as a whole key or value is JSON or YAML, or TOML's if it's in single quotes after ` = `, and any other is the shell's. YAML's and Docker's rules for unquoted text aren't applied in those.
@@ -31,6 +32,6 @@
 - While styles are on offer, further typing joins the text that's waiting, and Esc drops all of it.
 - These can't be opened, and the editor says why: a string that's unclosed, an escape that JSON lacks (such as YAML's `\x41` or TOML's `\U0001F433`) or half of a surrogate pair, a YAML string that's folded over lines, YAML's or TOML's double quotes with a raw tab, anything between TOML's triple quotes, bash's `$'…'`, a string such as `"$(cat "a")"`, and one inside the shell's backticks or an unquoted here-document, where what she types would be expanded. They can still be edited from outside. Backticks and here-documents are noticed only in a shell script or in text that counts as a command. The here-document of a bare `RUN` is a script, so its strings do open.
 - If a Dockerfile's `# escape=` directive names the backtick, nothing opens outside its JSON lists, even in a comment. The directive counts only on the first line, or after `# syntax=` and `# check=` lines.
-- The file has to be UTF-8. A missing one is created by a save, without a question, even if it was there when it was opened. Its line endings and byte-order mark are kept.
+- The file has to be UTF-8. A missing one is created by a save, without a question, even if it was there when it was opened. Its line endings are kept. The byte-order mark that it was opened with isn't shown or counted as a column. Any other U+FEFF is an ordinary character.
 - A typed or pasted line break is LF in a string. In the file itself it's CR LF if the first line ends that way.
 - A signal, or a terminal that closes, ends the program without saving.

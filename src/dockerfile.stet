@@ -19,7 +19,7 @@ pub fn is_named(path: Str) -> Bool {
 // Returns the character that continues a line. Docker looks for directives only until the first
 // line that isn't one.
 pub fn escape_char(text: [Char]) -> Char {
-  var at: Size = if text is ['\u{feff}', ..] { 1 } else { 0 }
+  var at: Size = 0
   while at < text.size {
     end = chars.line_end(text, at)
     line = chars.trimmed(text[at..end])
@@ -37,7 +37,7 @@ pub fn escape_char(text: [Char]) -> Char {
 
 // Returns none if the caret is between instructions.
 pub fn part_at(text: [Char], escape: Char, caret: Size) -> Part? {
-  var at: Size = if text is ['\u{feff}', ..] { 1 } else { 0 }
+  var at: Size = 0
   while at <= caret and at < text.size {
     line = Span { start: at, end: chars.line_end(text, at) }
     if is_dropped(text[at..line.end]) {

@@ -37,9 +37,21 @@ test "of two editors that save at once, at most one succeeds" {
 test "any text is read and saved byte for byte" (before: Text, after: Text) {
   Fs.write_file("a", before)
   var stored = open("a")
-  expect stored.contents() == before.char_list()
+  mark = if before.starts_with("\u{feff}") { "\u{feff}" } else { "" }
+  expect mark.char_list() + stored.contents() == before.char_list()
   stored.save(after.char_list(), false)
-  expect Fs.files["a"] == after
+  expect Fs.files["a"] == (mark + after).bytes
+}
+
+test "only the first byte-order mark is kept from the editor, and losing it is a change" {
+  Fs.write_file("a", "\u{feff}\u{feff}")
+  var stored = open("a")
+  expect stored.contents() == ['\u{feff}']
+  stored.save([], false)
+  expect Fs.files["a"] == "\u{feff}"
+
+  Fs.write_file("a", "")
+  expect stored.save(['x'], false) fails ChangedOnDisk {}
 }
 
 test "a file that someone else has made, changed or emptied isn't replaced unasked" {
