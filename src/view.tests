@@ -1,4 +1,5 @@
 // A Session runs the view with no terminal.
+import file_details
 import system { FakeDisk }
 import ./samples { file_of }
 import ./storage
@@ -153,6 +154,24 @@ test "saving asks before it replaces what another editor saved" {
   expect mine.press("n").text().contains("(modified)") and Fs.files["sample"] == "theirs"
   expect mine.press("\x13y").text().contains("Saved.") and Fs.files["sample"] == "mine"
   expect mine.press("!\x13").text().contains("Saved.") and Fs.files["sample"] == "mine!"
+}
+
+fn mode_of(path: Path) -> Int? { file_details.metadata(path, follow: true)?.mode }
+
+test "saving a read-only file asks, and that yes doesn't overwrite another program's change" {
+  Fs.ignores_modes = each(true, false)  // as for root, and for the file's owner
+  var screen = Screen.at_hi("a.json", `{"a":"hi"}`)
+  file_details.chmod("a.json", 0o444)
+  expect screen.press(step_in + "x" + save).text().contains("read-only")
+  expect screen.press("n").text().contains("(modified)") and Fs.files["a.json"] == `{"a":"hi"}`
+
+  Fs.write_file("a.json", "theirs")
+  expect screen.press(save + "y").text().contains("Overwrite it?")
+  expect screen.press("n").text().contains("(modified)")
+  expect Fs.files["a.json"] == "theirs" and mode_of("a.json") == 0o444
+
+  expect screen.press(save + "yy").text().contains("Saved.")
+  expect Fs.files["a.json"] == `{"a":"xhi"}` and mode_of("a.json") == 0o444
 }
 
 test "a save that fails says so, and keeps both the file and the changes" {
