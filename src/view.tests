@@ -174,6 +174,51 @@ test "saving a read-only file asks, and that yes doesn't overwrite another progr
   expect Fs.files["a.json"] == `{"a":"xhi"}` and mode_of("a.json") == 0o444
 }
 
+type Happening = saves | says_yes | says_no | is_locked | is_unlocked | is_changed
+
+test "a read-only or changed file is replaced only after a yes to that, in the same save" (
+  is_root: Bool,
+  happenings: List<Happening>,
+) {
+  var screen = Screen.new("old"), shown = "", mode = 0o644, is_theirs = false
+  var may_replace_read_only = false, may_overwrite = false
+  file_details.chmod("sample", mode)
+  for index, happening in happenings + [:says_no, :saves, :says_yes, :says_yes] {
+    if happening is :is_locked | :is_unlocked {
+      mode = if happening == :is_unlocked { 0o640 } else { [0o444, 0o400, 0o555][index % 3] }
+      file_details.chmod("sample", mode)
+      continue
+    }
+
+    if happening == :is_changed {
+      Fs.ignores_modes = true
+      Fs.write_file("sample", "theirs {index}")
+      is_theirs = true
+      continue
+    }
+
+    // Any key but y is a no. If there's no question, y and n are typed.
+    is_yes = happening == :says_yes
+    may_replace_read_only = is_yes and (may_replace_read_only or shown.contains("read-only"))
+    may_overwrite = is_yes and shown.contains("Overwrite it?")
+    Fs.ignores_modes = is_root
+    before = copy Fs.files["sample"]
+    shown = screen.press(if happening == :saves { save } else if is_yes { "y" } else { "n" }).text()
+
+    expect mode_of("sample") == mode and not shown.contains("Not saved")
+    if shown.contains("Saved.") {
+      expect mode == 0o644 or mode == 0o640 or may_replace_read_only
+      expect may_overwrite or not is_theirs
+      expect Fs.files["sample"] == screen.file().bytes
+      (is_theirs, may_replace_read_only) = (false, false)
+    } else {
+      expect Fs.files["sample"] == before
+    }
+  }
+
+  expect not is_theirs and screen.app.question is none
+}
+
 test "a save that fails says so, and keeps both the file and the changes" {
   var screen = Screen.new("old")
   Fs.free_bytes = 0
