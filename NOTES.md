@@ -7,7 +7,6 @@
 - **May Ctrl-T read a .toml file's string as another style?** No, since that style's escapes could stop the file from loading. It works in the strings inside one.
 - **Do `WORKDIR`, `COPY` and the like have Docker's double quotes too?** Not here: only `ENV`, `ARG` and `LABEL` do, as the owner asked. Docker probably reads the others' quotes in the same way, and Ctrl-T can pick that style.
 - **What's a `$NAME` in Docker's double quotes?** As in the shell, `$1`, `$$` and the like count. So do a name with letters of any script, and all the digits of `$12`, since Docker is believed to read them so. That wasn't checked against Docker.
-- **Should a save keep hard links, or ask about a read-only file?** It replaces the file by a new one with the same permissions, so another hard link keeps the old text.
 - **Is Compose's `$$` a layer?** No. Compose fills in `$NAME` in any value, and Kubernetes `$(NAME)` in a command, whatever the quotes. The editor writes a `$` as YAML and the shell need it, and doesn't double it, so Compose would fill in a `$NAME` that she types. The owner has left this for now. The alternative is a layer for it, in files that are named as Compose's are.
 
 ## Rules that must always hold
@@ -20,6 +19,7 @@
 7. Inside the shell's or Docker's double quotes, nothing that I type or accept starts, alters or removes an expansion.
 8. A .toml file that loaded before I edited inside a value's quotes still loads, and that value is exactly what its pane showed.
 9. My caret is never before the file's byte-order mark, and no edit moves or removes the mark.
+10. A read-only file changes only after I've said yes to that.
 
 ## Other rules
 - A string's style is guessed. In a .json or .jsonc file it's JSON, and in a shell script it's the shell's. In a .toml file, `"…"` is JSON and `'…'` is TOML's, wherever it stands. In a .yaml or .yml file, or contents that begin as YAML does, a quoted key or value is YAML's, and a value without quotes is a command, except that if its first word's first `=` is followed by `{"` or `["`, the rest of it is JSON. In a file with Dockerfile or Containerfile in its name, a list of strings is JSON, the double quotes of `ENV`, `ARG` and `LABEL` are Docker's own, even after `ONBUILD`, and any other instruction is a command. In other files, a string that stands as a whole key or value is JSON or YAML, or TOML's if it's in single quotes after ` = `, and any other is the shell's. YAML's and Docker's rules for unquoted text aren't applied in those.
@@ -33,5 +33,6 @@
 - These can't be opened, and the editor says why: a string that's unclosed, an escape that JSON lacks (such as YAML's `\x41` or TOML's `\U0001F433`) or half of a surrogate pair, a YAML string that's folded over lines, YAML's or TOML's double quotes with a raw tab, anything between TOML's triple quotes, bash's `$'…'`, a string such as `"$(cat "a")"`, and one inside the shell's backticks or an unquoted here-document, where what she types would be expanded. They can still be edited from outside. Backticks and here-documents are noticed only in a shell script or in text that counts as a command. The here-document of a bare `RUN` is a script, so its strings do open.
 - If a Dockerfile's `# escape=` directive names the backtick, nothing opens outside its JSON lists, even in a comment. The directive counts only on the first line, or after `# syntax=` and `# check=` lines.
 - The file has to be UTF-8. A missing one is created by a save, without a question, even if it was there when it was opened. Its line endings are kept. The byte-order mark that it was opened with isn't shown or counted as a column. Any other U+FEFF is an ordinary character.
+- A file is read-only if nobody has write permission when she saves, even if she's root. Each save of one asks, and a yes saves it with the same mode. "Overwrite it?" is asked after that if it applies, and any key but Y is a no to either.
 - A typed or pasted line break is LF in a string. In the file itself it's CR LF if the first line ends that way.
 - A signal, or a terminal that closes, ends the program without saving.

@@ -8,14 +8,18 @@ import ./messages
 import ./offers { Offer }
 import ./patch { Splice }
 import ./spelling
-import ./storage { ChangedOnDisk, StoredFile }
+import ./storage { ChangedOnDisk, ReadOnly, StoredFile }
 
 // An edit that's waiting for a style that can hold it.
 pub data Choice { splice: Splice, reason: Text, offers: List<Offer>, selected: Size = 0 }
 
 pub fn Choice.offer(self) -> read Offer { @offers[@selected] }
 
-pub type Question = which_style(Choice) | discard_changes | overwrite_file
+pub type Question =
+  | which_style(Choice)
+  | discard_changes
+  | replace_read_only
+  | overwrite_file(may_replace_read_only: Bool)  // whether she has said yes to that, in this save
 
 pub type App {
   pub readonly stored: StoredFile,
@@ -48,10 +52,14 @@ pub fn App.new(take stored: StoredFile) -> App {
 
 pub fn App.is_modified(self) -> Bool { @editor.document.file != @stored.contents() }
 
-pub fn App.save(edit self, may_overwrite: Bool = false) {
-  claim before StoredFile.save(_, contents, is_allowed) {
-    contents == old @editor.document.file and is_allowed == may_overwrite
+pub fn App.save(edit self, may_overwrite: Bool = false, may_replace_read_only: Bool = false) {
+  claim before StoredFile.save(_, contents, overwrites, replaces_read_only) {
+    contents == old @editor.document.file
+      and overwrites == may_overwrite
+      and replaces_read_only == may_replace_read_only
   }
+
+  claim if @question is some(:overwrite_file(true)) { may_replace_read_only }
 
   claim StoredFile.save.calls.size == 1 and identical(@editor, old @editor)
   claim if StoredFile.save returned _ {
@@ -61,9 +69,10 @@ pub fn App.save(edit self, may_overwrite: Bool = false) {
   }
 
   @question = none
-  @stored.save(@editor.document.file, may_overwrite) catch problem {
+  @stored.save(@editor.document.file, may_overwrite, may_replace_read_only) catch problem {
     match problem {
-      ChangedOnDisk(_) => @question = :overwrite_file
+      ReadOnly(_) => @question = :replace_read_only
+      ChangedOnDisk(_) => @question = :overwrite_file(may_replace_read_only)
       io.Error(reason) => @notice = "Not saved: {reason}"
     }
 

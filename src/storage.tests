@@ -20,13 +20,54 @@ test "a power cut at any step leaves the old file or the new one" {
   expect Fs.files["a"] == "newer" or (not is_saved and Fs.files["a"] == "old")
 }
 
+test "a power cut while a read-only file is saved leaves it whole, and read-only" {
+  io.save("a", "old")
+  file_details.chmod("a", 0o444)
+  io.sync("a")
+  var stored = open("a"), is_saved = true
+  Fs.power_loss_after = each(0..20)
+  stored.save("newer".char_list(), false, may_replace_read_only: true) catch _ { is_saved = false }
+  Disk.restart(each(0..9))
+  expect Fs.files["a"] == "newer" or (not is_saved and Fs.files["a"] == "old")
+  expect file_details.metadata("a", follow: true)?.mode == 0o444
+}
+
+test "a full disk leaves a read-only file as it was" {
+  io.save("a", "old")
+  file_details.chmod("a", 0o444)
+  var stored = open("a")
+  Fs.free_bytes = each(0, 2)
+  expect stored.save("newer".char_list(), false, may_replace_read_only: true) fails io.Error { .. }
+  expect Fs.files["a"] == "old" and io.list_names(".") == ["a"]
+}
+
+test "a link to a read-only file stays a link" {
+  io.save("a", "old")
+  file_details.chmod("a", 0o400)
+  file_details.make_symlink("a", "link")
+  var stored = open("link")
+  expect stored.save(['x'], true) fails ReadOnly {}
+  stored.save(['x'], false, may_replace_read_only: true)
+  expect Fs.files["a"] == "x" and file_details.link_target("link") == "a"
+}
+
+test "a file that anyone may write isn't read-only" {
+  Fs.ignores_modes = true
+  io.save("a", "old")
+  file_details.chmod("a", each(0o644, 0o464, 0o446))
+  var stored = open("a")
+  stored.save(['x'], false)
+  expect Fs.files["a"] == "x"
+}
+
 test "of two editors that save at once, at most one succeeds" {
   io.save("a", "old")
+  file_details.chmod("a", each(0o644, 0o444))
   opened = open("a")
   simulate(() => {
     saves = tasks.map(['x', 'y'], char => {
       var stored = copy opened
-      stored.save([char], false) catch _ { return false }
+      stored.save([char], false, may_replace_read_only: true) catch _ { return false }
       true
     })
 

@@ -44,7 +44,8 @@ fn footer(app: App) {
   match app.question {
     none => if app.notice.is_empty() { hint(editing_help) }
     some(:discard_changes) => announce("Quit and lose your changes? (y/n)")
-    some(:overwrite_file) => announce("Something else has changed the file. Overwrite it? (y/n)")
+    some(:replace_read_only) => announce("The file is read-only. Save it anyway? (y/n)")
+    some(:overwrite_file(_)) => announce("Something else has changed the file. Overwrite it? (y/n)")
     some(:which_style(choice)) => ui.panel("Use another style?", padding: (1, 0), () => {
       announce(choice.reason)
       for index, offer in choice.offers {
@@ -72,13 +73,24 @@ fn typed_text(event: Event) -> Text? {
 }
 
 fn on_key(edit app: App, event: Event, columns: Columns) {
-  // Ctrl-S saves, and only a yes to the question may replace someone else's changes.
-  claim before App.save(_, may_overwrite) {
-    if may_overwrite {
-      old app.question is some(:overwrite_file) and event is :key(:char('y' | 'Y'), :plain)
-    } else {
-      event is :key(:char('s'), :ctrl)
-    }
+  // Ctrl-S saves. Only a yes to its own question may replace someone else's changes, or a read-only
+  // file.
+  claim before App.save(_, may_overwrite, may_replace_read_only) {
+    (if may_overwrite { old app.question is some(:overwrite_file(_)) })
+      and (if may_replace_read_only {
+        old app.question is some(:replace_read_only | :overwrite_file(true))
+      })
+      and if may_overwrite or may_replace_read_only {
+        event is :key(:char('y' | 'Y'), :plain)
+      } else {
+        event is :key(:char('s'), :ctrl)
+      }
+  }
+
+  // That yes is carried on only to the next question of the same save.
+  claim if app.question is some(:overwrite_file(true)) {
+    old app.question is some(:replace_read_only | :overwrite_file(true))
+      and event is :key(:char('y' | 'Y'), :plain)
   }
 
   app.expire_notice(is_typing: typed_text(event) is not none)
@@ -87,8 +99,13 @@ fn on_key(edit app: App, event: Event, columns: Columns) {
     none => on_editing_key(edit app, event, columns)
     some(:which_style(_)) => on_offer_key(edit app, event)
     some(:discard_changes) => if is_yes { ui.quit() } else { app.dismiss_question() }
-    some(:overwrite_file) => if is_yes {
-      app.save(may_overwrite: true)
+    some(:replace_read_only) => if is_yes {
+      app.save(may_replace_read_only: true)
+    } else {
+      app.dismiss_question()
+    }
+    some(:overwrite_file(may_replace_read_only)) => if is_yes {
+      app.save(may_overwrite: true, may_replace_read_only: may_replace_read_only)
     } else {
       app.dismiss_question()
     }

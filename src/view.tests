@@ -27,8 +27,8 @@ fn Screen.new(contents: Str, size: (Int, Int) = (80, 24), path: Path = "sample")
 }
 
 // Opens a file, with the caret on the h of its first "hi".
-fn Screen.at_hi(name: Str, contents: Str) -> Screen {
-  var screen = Screen.new(contents, path: "./{name}")
+fn Screen.at_hi(path: Path, contents: Str) -> Screen {
+  var screen = Screen.new(contents, path: path)
   _ = screen.press(right.repeat(contents.cut_text("hi").0.char_count()))
   screen
 }
@@ -246,12 +246,13 @@ test "a key that changes nothing leaves redo alone" {
 }
 
 test "an apostrophe in TOML's single quotes waits for a JSON string" {
-  (name, start) = each(("config.toml", ""), ("kind.yaml", "patch: |\n  [plugins.cri]\n  "))
-  var screen = Screen.at_hi(name, start + `a = 'c:\hi'`)
+  start = each("", "patch: |\n  [plugins.cri]\n  ")
+  path: Path = if start.is_empty() { "config.toml" } else { "kind.yaml" }
+  var screen = Screen.at_hi(path, start + `a = 'c:\hi'`)
   expect screen.press(step_in + "it's ").text().contains("▸ JSON string for layer 1")
   expect screen.file() == start + `a = 'c:\ithi'`
   _ = screen.press("\r" + save)
-  expect Fs.files[name] == (start + `a = "c:\\it's hi"`).bytes
+  expect Fs.files[path.display()] == (start + `a = "c:\\it's hi"`).bytes
 }
 
 test "double quotes in a TOML file's inline table are a JSON string" {

@@ -32,9 +32,10 @@ def read_output(terminal):
         return b""
 
 
-def edit(name, contents, keys):
+def edit(name, contents, keys, mode=0o644, after_save=QUIT):
     """Opens a file, presses the keys, saves, quits, and returns what the file then holds."""
     Path(name).write_bytes(contents.encode())
+    Path(name).chmod(mode)
     terminal, other_end = pty.openpty()
     fcntl.ioctl(other_end, termios.TIOCSWINSZ, struct.pack("4H", 24, 80, 0, 0))
     child = subprocess.Popen(
@@ -50,7 +51,7 @@ def edit(name, contents, keys):
             output = read_output(terminal)
             assert output, "the program ended before it drew a screen"
             shown += output
-        os.write(terminal, (keys + SAVE + QUIT).encode())
+        os.write(terminal, (keys + SAVE + after_save).encode())
         while read_output(terminal):
             pass
         assert child.wait(10) == 0

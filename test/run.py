@@ -8,7 +8,7 @@ import subprocess
 import time
 from pathlib import Path
 
-from driver import DOWN, LEFT, STEP_IN, TEXT_END, edit, paste
+from driver import DOWN, LEFT, QUIT, STEP_IN, TEXT_END, edit, paste
 
 try:
     import yaml
@@ -73,6 +73,16 @@ def test_typed_signs_are_never_live():
     assert not Path("ran").exists()
 
 
+def test_read_only_file():
+    """The file is reached by a link, and is in another folder."""
+    Path("locked").mkdir()
+    for name, answers, saved in [("no", "n" + QUIT + "y", "a"), ("yes", "y" + QUIT, "ba")]:
+        Path(name).symlink_to(f"locked/{name}")
+        assert edit(name, "a", "b", mode=0o444, after_save=answers) == saved
+        assert Path(name).is_symlink() and Path(name).stat().st_mode == 0o100444
+    assert sorted(os.listdir("locked")) == ["no", "yes"]
+
+
 def test_large_file():
     """A 10 MB file on one line, with a 1 MB command that has to change its style."""
     filler, argument = ["a setting"] * 700_000, 'say "hi" $5; ' * 75_000
@@ -88,4 +98,5 @@ test_nestings_decode()
 test_yaml()
 test_expansions_keep_their_meaning()
 test_typed_signs_are_never_live()
+test_read_only_file()
 test_large_file()
