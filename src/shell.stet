@@ -27,9 +27,8 @@ pub fn is_name_char(style: Style, char: Char) -> Bool {
 // Returns whether `next` would be part of a name that begins with `first`. The shell reads $12 as
 // $1 and a 2, but Docker takes all the digits.
 fn lengthens_name(style: Style, first: Char, next: Char) -> Bool {
-  is_name_char(style, first)
-    and is_name_char(style, next)
-    and (not unicode.is_digit(first) or (style == :docker_double and unicode.is_digit(next)))
+  if style == :docker_double and unicode.is_digit(first) { return unicode.is_digit(next) }
+  is_name_char(style, next) and is_name_char(style, first) and not first.is_digit()
 }
 
 fn is_bracket(style: Style, char: Char) -> Bool {
