@@ -5,7 +5,7 @@ import ./finder { NoString }
 import ./layout { Columns }
 import ./literal { Unreadable }
 import ./messages
-import ./offers { Offer }
+import ./offers { Offer, Switch }
 import ./patch { Splice }
 import ./spelling
 import ./storage { ChangedOnDisk, ReadOnly, StoredFile }
@@ -151,7 +151,7 @@ spec fn App.has_attempted(self, before: App, splice: Splice) -> Bool {
       and (@waiting_edit() == splice or @waiting_edit() == before.waiting_edit()))
 }
 
-spec fn App.waiting_edit(self) -> Splice? {
+fn App.waiting_edit(self) -> Splice? {
   if @question is some(:which_style(choice)) { choice.splice } else { none }
 }
 
@@ -194,20 +194,44 @@ pub fn App.type_text(edit self, typed: Str) {
     none => @has_attempted(old self, (old @editor).typing(typed))
   }
 
-  some(:which_style(waiting)) = copy @question else return @attempt(@editor.typing(typed))
-  @revise(waiting, waiting.splice.text + typed.char_list())
+  waiting = @waiting_edit() else return @attempt(@editor.typing(typed))
+  @revise(Splice { ..waiting, text: waiting.text + typed.char_list() })
 }
 
 pub fn App.delete_backward(edit self) {
-  some(:which_style(waiting)) = copy @question else return @attempt(@editor.deletion(:left))
-  @revise(waiting, waiting.splice.text[..waiting.splice.text.size - 1])
+  claim match (old self).waiting_edit() {
+    some(waiting) => @has_attempted(old self, (old @editor).with_backspace(waiting))
+    none => @has_attempted(old self, (old @editor).deletion(:left))
+  }
+
+  waiting = @waiting_edit() else return @attempt(@editor.deletion(:left))
+  @revise(@editor.with_backspace(waiting))
 }
 
-fn App.revise(edit self, waiting: Choice, text: [Char]) {
-  @attempt(Splice { ..waiting.splice, text })
+pub fn App.delete_forward(edit self) {
+  claim match (old self).waiting_edit() {
+    some(waiting) => @has_attempted(old self, (old @editor).with_delete(waiting))
+    none => @has_attempted(old self, (old @editor).deletion(:right))
+  }
+
+  waiting = @waiting_edit() else return @attempt(@editor.deletion(:right))
+  @revise(@editor.with_delete(waiting))
+}
+
+// Attempts an edit in place of the one that's waiting, and selects the offer that's most like the
+// one that was selected.
+fn App.revise(edit self, splice: Splice) {
+  chosen: List<Switch> = if @question is some(:which_style(earlier)) {
+    copy earlier.offer().switches
+  } else {
+    []
+  }
+
+  @attempt(splice)
   if edit @question is some(:which_style(choice)) {
-    choice.selected =
-      choice.offers.find_where(offer => offer.switches.has(waiting.offer().switches[0])) else 0
+    choice.selected = choice.offers.find_min_by(
+      offer => chosen.count(switch => not offer.switches.has(switch))
+    ) else 0
   }
 }
 

@@ -162,6 +162,21 @@ pub fn Editor.deletion(self, motion: Motion) -> Splice {
   Splice { span: Span { start: min(@caret, other), end: max(@caret, other) }, text: [] }
 }
 
+// Returns a waiting edit as it is after Backspace, which takes back what was typed before it
+// deletes any more.
+pub fn Editor.with_backspace(self, waiting: Splice) -> Splice {
+  Splice { span, text } = waiting
+  if not text.is_empty() { return Splice { span, text: text[..text.size - 1] } }
+  if span.start == 0 { return waiting }
+  Splice { span: Span { ..span, start: layout.previous_stop(@text(), span.start) }, text }
+}
+
+// Returns a waiting edit as it is after Delete.
+pub fn Editor.with_delete(self, waiting: Splice) -> Splice {
+  end = min(layout.next_stop(@text(), waiting.span.end), @text().size)
+  Splice { ..waiting, span: Span { ..waiting.span, end } }
+}
+
 pub fn Editor.apply(edit self, splice: Splice) {
   require splice.span.start <= splice.span.end <= @text().size
   claim if succeeds { @text() == patch.spliced((old self).text(), splice) }

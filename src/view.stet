@@ -136,7 +136,7 @@ fn on_editing_key(edit app: App, event: Event, columns: Columns) {
     :key(:page_up, _) => app.move_down(-page_rows, columns)
     :key(:page_down, _) => app.move_down(page_rows, columns)
     :key(:backspace, _) | :key(:char('h'), :ctrl) => app.delete_backward()
-    :key(:delete, _) => app.attempt(app.editor.deletion(:right))
+    :key(:delete, _) => app.delete_forward()
     else => if typed_text(event) is some(text) { app.type_text(text) }
   }
 }
@@ -151,6 +151,7 @@ fn on_offer_key(edit app: App, event: Event) {
     :key(:down, _) => app.select_offer(1)
     :key(:enter, _) => app.accept_offer()
     :key(:backspace, _) | :key(:char('h'), :ctrl) => app.delete_backward()
+    :key(:delete, _) => app.delete_forward()
     :key(:escape, _) | :key(:char('c'), :ctrl) => app.dismiss_question()
     else => if typed_text(event) is some(text) { app.type_text(text) }
   }

@@ -12,6 +12,7 @@ const right = "\x1b[C"
 const left = "\x1b[D"
 const down = "\x1b[B"
 const backspace = "\x7f"
+const delete = "\x1b[3~"
 const undo = "\x1a"
 const redo = "\x19"
 const save = "\x13"
@@ -115,6 +116,24 @@ test "declining the offer, or deleting what needed it, changes nothing" {
   var screen = Screen.new(setting)
   before = screen.press(to_innermost).text()
   expect screen.press("'s" + each(escape, "\x7f\x7f")).text() == before and screen.file() == setting
+}
+
+test "Delete carries a waiting edit on, and Esc drops all of it" {
+  (keys, file) = each(("\r", `echo "'s"`), (backspace, "echo 's'"), (escape, "echo 'his'"))
+  var screen = Screen.at_hi("a.sh", "echo 'his'")
+  expect screen.press(step_in + "'" + delete + delete).text().contains(`echo "'s"`)
+  expect screen.file() == "echo 'his'"
+  _ = screen.press(keys)
+  expect screen.file() == file and screen.app.question is none
+  _ = screen.press(undo)
+  expect screen.file() == "echo 'his'"
+}
+
+test "a waiting edit stops at the end of the text, and at an expansion" {
+  (contents, file) = each((`a "'hi'"`, `a "\"'\""`), (`a "'hi$B'"`, `a "''\\''$B'"`))
+  var screen = Screen.at_hi("a.sh", contents)
+  _ = screen.press(step_in + step_in + "'" + delete.repeat(4) + "\r")
+  expect screen.file() == file
 }
 
 test "a paste that no style can hold is refused whole" {
