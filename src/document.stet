@@ -10,6 +10,8 @@ import ./patch { Splice }
 import ./quoting { Style }
 import ./shell
 import ./spelling
+import ./yaml { Misfit }
+import ./yaml_plain
 
 pub type Document { pub readonly file: List<Char>, pub readonly layers: List<Literal> }
   // Each layer is what the one around it decodes to.
@@ -19,6 +21,7 @@ pub type Document { pub readonly file: List<Char>, pub readonly layers: List<Lit
 
 pub type Refusal =
   | cannot_hold(depth: Size, char: Char)
+  | misfit(depth: Size, reason: Misfit)
   | inside_expansion(depth: Size)
   | would_read_differently
   | would_change_expansion
@@ -55,7 +58,7 @@ pub fn Document.expansions(self) -> List<List<List<Char>>> {
 pub fn Document.reserved(self) -> List<(Enclosure, List<List<Char>>)> {
   var found = List<(Enclosure, List<List<Char>>)>()
   for depth, layer in @layers {
-    string = @text_at(depth)[layer.opening.at..layer.closing_at + 1]
+    string = @text_at(depth)[layer.opening.at..layer.span().end]
     for around in layer.opening.enclosures { found.push((around, around.reserved(string))) }
   }
 
@@ -146,7 +149,7 @@ pub fn Document.restyled(self, depth: Size, style: Style) -> Document {
   // The file is untouched outside the string.
   claim if succeeds {
     patch.is_same_outside(
-      spelling.in_file(self, depth - 1, @layers[depth - 1].quoted_span()),
+      spelling.in_file(self, depth - 1, @layers[depth - 1].span()),
       @file,
       result.file,
     )
@@ -155,7 +158,7 @@ pub fn Document.restyled(self, depth: Size, style: Style) -> Document {
   splices = @requoted(depth, style)
   var next = @rewritten(depth - 1, splices)
   spec file = next.file
-  proof spelling.leaves_the_rest(self, depth - 1, splices, @layers[depth - 1].quoted_span(), file)
+  proof spelling.leaves_the_rest(self, depth - 1, splices, @layers[depth - 1].span(), file)
   for index in depth - 1..@layers.size {
     invariant index < depth or next.text() == @text_at(index)
 
@@ -195,8 +198,11 @@ fn Document.requoted(self, depth: Size, style: Style) -> List<Splice> {
 
   layer = @layers[depth - 1]
   source = @text_at(depth - 1)
+  quote = style.quote else panic("a string only ever changes to a style with quotes")
   var splices = List<Splice>()
-  respell(edit splices, source, Span.of_one(layer.opening.at), [style.quote])
+  respell(edit splices, source, Span { start: layer.opening.at, end: layer.opening.inside_at() }, [
+    quote,
+  ])
   for index, char in layer.text {
     invariant if splices.last() is some(last) {
       last.span.end <= literal.end_of_first(layer.opening, layer.spans, index)
@@ -206,7 +212,7 @@ fn Document.requoted(self, depth: Size, style: Style) -> List<Splice> {
     respell(edit splices, source, layer.spans[index], style.spell(char))
   }
 
-  respell(edit splices, source, Span.of_one(layer.closing_at), [style.quote])
+  respell(edit splices, source, Span { start: layer.closing_at, end: layer.span().end }, [quote])
   splices
 }
 
@@ -230,9 +236,22 @@ fn Document.rewritten(self, depth: Size, splices: [Splice]) -> Document fails Re
   wanted = patch.apply(@text_at(depth), splices)
   if depth == 0 { return Document.new(wanted) }
 
-  var next = @rewritten(depth - 1, @escaped(depth, splices))
-  next.reenter(@layers[depth - 1].opening, wanted)
+  layer = @layers[depth - 1]
+  outer = @escaped(depth, splices)
+  if misfit(layer, wanted) is some(reason) { fail Refusal.misfit(depth, reason) }
+
+  var next = @rewritten(depth - 1, outer)
+  next.reenter(layer.opening, wanted)
   next
+}
+
+// A style without quotes may hold each character of a text, and yet not the text.
+fn misfit(layer: Literal, wanted: [Char]) -> Misfit? {
+  if layer.opening.style == :yaml_plain {
+    yaml_plain.misfit(wanted, layer.opening.place)
+  } else {
+    none
+  }
 }
 
 // Opens a string again after a change, and checks that it holds what it should.
@@ -257,7 +276,7 @@ fn Document.escaped(self, depth: Size, splices: [Splice]) -> List<Splice> {
   for index, splice in splices {
     invariant spelling.carries(layer, source, splices[..index], outer)
 
-    if splice.text.first_where(char => not style.can_hold(char)) is some(refused) {
+    if splice.text.first_where(char => not layer.opening.can_take(char)) is some(refused) {
       fail Refusal.cannot_hold(depth, refused)
     }
 

@@ -1,7 +1,7 @@
 import random
 import ./chars
 import ./quoting { Style }
-import ./samples { awkward, file_of, opened, splice }
+import ./samples { awkward, file_of, opened, quote_of, splice }
 
 const setting = `{0: "sh -c \"echo 'caf\u00E9 \/x'\""}`
 const three_layers: List<Style> = [:json, :shell_double, :shell_single]
@@ -46,7 +46,7 @@ fn quoted_whole(text: [Char], styles: [Style]) -> List<Char>? {
   var quoted = copy text
   for style in reverse styles {
     if not quoted.all(char => style.can_hold(char)) { return none }
-    quoted = [style.quote] + quoted.flat_map(char => style.spell(char)) + [style.quote]
+    quoted = [quote_of(style)] + quoted.flat_map(char => style.spell(char)) + [quote_of(style)]
   }
 
   quoted
@@ -56,7 +56,7 @@ test "edits give the same file as quoting the whole text again" (
   any_styles: List<Style>,
   edits: List<(u8, u8, List<u8>)>,
 ) {
-  styles = any_styles.first_items(4)
+  styles = any_styles.filter(style => style.has_quotes()).first_items(4)
   var current = opened(chars.to_text(quoted_whole([], styles) else return), styles)
   for (from, count, picks) in edits {
     text = copy current.text()
@@ -103,8 +103,8 @@ test "every character outside an edit keeps its spelling in the file" (
       piece = piece.flat_map(char => any_spelling(style, char, rng.below(6)))
     }
 
-    opening = [style.quote] + opening.flat_map(char => style.spell(char))
-    closing = closing.flat_map(char => style.spell(char)) + [style.quote]
+    opening = [quote_of(style)] + opening.flat_map(char => style.spell(char))
+    closing = closing.flat_map(char => style.spell(char)) + [quote_of(style)]
   }
 
   start = from % (pieces.size + 1)

@@ -73,9 +73,7 @@ spec fn Editor.is_one_step_into(self, outer: Editor) -> Bool {
 pub fn Editor.step_in(edit self) {
   claim @document.file == old @document.file
   claim if succeeds { @is_one_step_into(old self) } else { identical(self, old self) }
-  claim if succeeds and @document.layers.last() is some(opened) {
-    opened.quoted_span().has(old @caret)
-  }
+  claim if succeeds and @document.layers.last() is some(opened) { opened.span().has(old @caret) }
 
   found = @string_at_caret() else fail NoString.none_here
   style = found.style else fail found.obstacle
@@ -84,9 +82,7 @@ pub fn Editor.step_in(edit self) {
   inside.open(Opening { style, at: found.span.start, enclosures: found.enclosures })
 
   // A quote beyond the enclosure that a string began in doesn't close it.
-  if inside.document.layers[@depth()].quoted_span() != found.span {
-    fail literal.Unreadable.unclosed
-  }
+  if inside.document.layers[@depth()].span() != found.span { fail literal.Unreadable.unclosed }
 
   self = inside
 }
@@ -127,12 +123,15 @@ pub fn Editor.read_as_next_style(edit self) -> Bool {
   }
 
   current = @document.layers.last()?.opening else return false
+  if not current.style.has_quotes() { return false }
 
   // A TOML file's own strings aren't guessed, and another style's escapes would spoil the file.
   if @file_syntax == :toml and @depth() == 1 { return false }
 
   for step in 1..Style.all.size {
     style = Style.all[(Int(current.style) + step) % Style.all.size]
+    if not style.has_quotes() { continue }
+
     var attempt = copy self
     attempt.step_out()
     attempt.open(Opening { ..copy current, style }) catch _ { continue }

@@ -1,6 +1,8 @@
-// Decodes a quoted string, and remembers where each of its characters came from.
+// Decodes a string, and remembers where each of its characters came from.
 import ./enclosure { Enclosure }
 import ./quoting { Style }
+import ./yaml { Misfit, Place }
+import ./yaml_plain
 
 // No real list is longer than this, though one in a proof can be.
 const max_list_size = 1 << 48
@@ -13,7 +15,22 @@ pub fn Span.has(self, at: Size) -> Bool { @start <= at < @end }
 pub fn Span.overlaps(self, other: Span) -> Bool { max(@start, other.start) < min(@end, other.end) }
 
 // Where a string's opening quote is, how to read what follows it, and what unquoted text it's in.
-pub data Opening { style: Style, at: Size, enclosures: List<Enclosure> = [] }
+// A plain value has no quotes, and is `at` its first character.
+pub data Opening {
+  style: Style,
+  at: Size,
+  enclosures: List<Enclosure> = [],
+  place: Place = Place {},
+}
+
+// Where the string goes on after its opening quote, if it has one.
+pub fn Opening.inside_at(self) -> Int {
+  if @style == :yaml_plain { @at } else { @at + 1 }
+}
+
+pub fn Opening.can_take(self, char: Char) -> Bool {
+  @style.can_hold(char) and not (@style == :yaml_plain and yaml_plain.is_unportable(char, @place))
+}
 
 pub fn Opening.may_become(self, style: Style) -> Bool {
   quoting.may_become(@style, style, @enclosures.has(:docker_instruction(true)))
@@ -21,13 +38,14 @@ pub fn Opening.may_become(self, style: Style) -> Bool {
 
 pub data Literal {
   opening: Opening,
+  // Where the closing quote is, or else where the last character's spelling ends.
   closing_at: Size,
   text: List<Char>,
   // Where the source spells each character of `text`. A filler leaves a gap.
   spans: List<Span>,
 }
 
-pub type Unreadable = unclosed | invalid(at: Size) | ends_in_expansion
+pub type Unreadable = unclosed | invalid(at: Size) | ends_in_expansion | misfit(Misfit)
 
 // What the rest of a string stands for, from `at` to its closing quote.
 pub spec fn decoded(style: Style, source: [Char], at: Int) -> [Char]? {
@@ -43,19 +61,33 @@ pub spec fn decoded(style: Style, source: [Char], at: Int) -> [Char]? {
 }
 
 pub spec fn Literal.is_read_from(self, source: [Char]) -> Bool {
+  @spans.size == @text.size
+    and (every i, span in @spans { spells(@opening.style, source, span, @text[i]) })
+    and @is_in_order()
+    and match @opening.style {
+      :yaml_plain => @is_plain_value_in(source)
+      else => @is_quoted_in(source)
+    }
+}
+
+spec fn Literal.is_plain_value_in(self, source: [Char]) -> Bool {
+  @opening.at <= @closing_at <= source.size
+    and @text == source[@opening.at..@closing_at]
+    and (every i, span in @spans { span.start == @opening.at + i and span.end == span.start + 1 })
+    and yaml_plain.is_one_value(@text, @opening.place.is_in_brackets)
+}
+
+spec fn Literal.is_quoted_in(self, source: [Char]) -> Bool {
   @opening.at < @closing_at < source.size
     and source[@opening.at] == @opening.style.quote
     and decoded(@opening.style, source, @opening.at + 1) == @text
     and source[@closing_at] == @opening.style.quote
-    and @spans.size == @text.size
     and (every i, span in @spans { decoded(@opening.style, source, span.start) == @text[i..] })
-    and (every i, span in @spans { spells(@opening.style, source, span, @text[i]) })
-    and @is_in_order()
     and @skips_only_fillers(source)
 }
 
 pub spec fn Literal.is_in_order(self) -> Bool {
-  (every span in @spans { @opening.at < span.start < span.end <= @closing_at })
+  (every span in @spans { @opening.inside_at() <= span.start < span.end <= @closing_at })
     and every j, later in @spans {
       every i in 0..j { @spans[i].end <= later.start }
     }
@@ -73,7 +105,7 @@ pub spec fn Literal.skips_only_fillers(self, source: [Char]) -> Bool {
 
 // Where the source has finished spelling the first `count` characters.
 pub spec fn end_of_first(opening: Opening, spans: [Span], count: Int) -> Int {
-  if 0 < count <= spans.size { spans[count - 1].end } else { opening.at + 1 }
+  if 0 < count <= spans.size { spans[count - 1].end } else { opening.inside_at() }
 }
 
 pub spec fn past_fillers(style: Style, source: [Char], at: Int) -> Int {
@@ -89,6 +121,36 @@ pub spec fn spells(style: Style, source: [Char], span: Span, char: Char) -> Bool
 }
 
 pub fn decode(source: [Char], opening: Opening) -> Literal {
+  claim if succeeds { result.opening == opening and result.is_read_from(source) }
+
+  match opening.style {
+    :yaml_plain => decode_plain(source, opening)
+    else => decode_quoted(source, opening)
+  }
+}
+
+fn decode_plain(source: [Char], opening: Opening) -> Literal {
+  require opening.style == :yaml_plain
+  claim if succeeds { result.opening == opening and result.is_read_from(source) }
+
+  Span { start, end } = plain_span(source, opening)
+  spans = List.filled_by(end - start, index => Span.of_one(start + index))
+  Literal { opening, closing_at: end, text: source[start..end], spans }
+}
+
+pub fn plain_span(source: [Char], opening: Opening) -> Span {
+  span = Span { start: opening.at, end: yaml_plain.end(source, opening.at, opening.place) }
+  text = source[span.start..span.end]
+  if text.find_where(char => not opening.style.can_hold(char)) is some(index) {
+    fail Unreadable.invalid(span.start + index)
+  }
+
+  if yaml_plain.misfit(text, opening.place) is some(reason) { fail Unreadable.misfit(reason) }
+  span
+}
+
+fn decode_quoted(source: [Char], opening: Opening) -> Literal {
+  require opening.style.has_quotes()
   claim if succeeds { result.opening == opening and result.is_read_from(source) }
   claim succeeds
     == (source.get(opening.at) == opening.style.quote
@@ -132,16 +194,24 @@ pub fn decode(source: [Char], opening: Opening) -> Literal {
 }
 
 // The outer caret is at the start of the spelling of the inner caret's character. If the inner one
-// is at the end of the text, the outer one is on the closing quote.
+// is at the end of the text, the outer one is on the closing quote, or just after a value that has
+// none.
 pub spec fn Literal.carets_match(self, source: [Char], outer: Int, inner: Int) -> Bool {
   if inner == @text.size {
-    return outer == @closing_at and source.get(outer) == @opening.style.quote
+    return outer == @closing_at
+      and if @opening.style.has_quotes() {
+        source.get(outer) == @opening.style.quote
+      } else {
+        outer == end_of_first(@opening, @spans, inner)
+      }
   }
 
   0 <= inner < min(@text.size, @spans.size)
     and outer == @spans[inner].start
     and spells(@opening.style, source, @spans[inner], @text[inner])
-    and decoded(@opening.style, source, outer) == @text[inner..]
+    and (if @opening.style.has_quotes() {
+      decoded(@opening.style, source, outer) == @text[inner..]
+    })
 }
 
 // Returns the place in the source that matches a caret in the text.
@@ -186,5 +256,10 @@ pub fn Literal.inner_span(self, span: Span) -> Span {
   Span { start: @inner_position(span.start), end: @inner_position(span.end) }
 }
 
-// The stretch of the source from one quote to the other, including both.
-pub fn Literal.quoted_span(self) -> Span { Span { start: @opening.at, end: @closing_at + 1 } }
+// The stretch of the source that the string takes up, including any quotes.
+pub fn Literal.span(self) -> Span {
+  Span {
+    start: @opening.at,
+    end: if @opening.style.has_quotes() { @closing_at + 1 } else { @closing_at },
+  }
+}

@@ -34,10 +34,11 @@ test "any text that a style can hold reads back, and so does every caret" (
   style: Style,
   typed: List<Char>,
 ) {
+  quote = style.quote else return
   text = typed.filter(char => style.can_hold(char))
-  var source: List<Char> = [style.quote]
+  var source: List<Char> = [quote]
   for char in text { source.append(style.spell(char)) }
-  source.push(style.quote)
+  source.push(quote)
 
   literal = decode(source, Opening { style, at: 0 })
   expect literal.text == text and literal.closing_at == source.size - 1

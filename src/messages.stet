@@ -5,11 +5,15 @@ import ./enclosure { Enclosure }
 import ./finder { NoString }
 import ./literal { Unreadable }
 import ./offers { Offer }
+import ./yaml { Misfit }
 
 fn char_name(char: Char) -> Text {
   match char {
     '\'' => "an apostrophe"
     '\n' => "a line break"
+    '\t' => "a tab"
+    ' ' => "a space"
+    '!'..='~' => "'{char}'"
     else => "U+{Int(char).hex(4).upper_ascii()}"
   }
 }
@@ -21,6 +25,7 @@ fn layer_name(current: Document, depth: Size) -> Text {
 pub fn refusal(current: Document, reason: Refusal) -> Text {
   match reason {
     :cannot_hold(depth, char) => "{layer_name(current, depth)} can't hold {char_name(char)}."
+    :misfit(depth, misfit) => "{layer_name(current, depth)} {limitation(misfit)}."
     :inside_expansion(depth) => {
       is_dockers = current.layers[depth - 1].opening.style == :docker_double
       reader = if is_dockers { "Docker" } else { "The shell" }
@@ -29,6 +34,16 @@ pub fn refusal(current: Document, reason: Refusal) -> Text {
     :would_read_differently => "That edit wouldn't decode to what you typed, so it wasn't made."
     :would_change_expansion => "That edit would change what the shell expands, so it wasn't made."
     :reserved_by(around) => "Refused: {objection(around)}"
+  }
+}
+
+fn limitation(misfit: Misfit) -> Text {
+  match misfit {
+    :no_text => "can't be without text"
+    :not_a_string => "wouldn't be read as a string"
+    :first(char) => "can't start with {char_name(char)}"
+    :last(char) => "can't end with {char_name(char)}"
+    :within(text) => "can't hold '{chars.to_text(text)}'"
   }
 }
 
@@ -60,6 +75,9 @@ pub fn unreadable(text: [Char], reason: Unreadable) -> Text {
   match reason {
     :unclosed => "This string has no closing quote."
     :ends_in_expansion => "This string has an expansion that's unclosed or has quotes of its own."
+    :misfit(:no_text) => "This value has no text, so it can't be opened."
+    :misfit(:not_a_string) => "YAML doesn't read this value as a string, so it can't be opened."
+    :misfit(misfit) => "This can't be opened: a YAML value without quotes {limitation(misfit)}."
     :invalid(at) => {
       culprit = if text[at] == '\\' { "an unknown escape" } else { char_name(text[at]) }
       "This string can't be opened: it has {culprit} at {place(text, at)}."

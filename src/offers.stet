@@ -1,5 +1,4 @@
-// The changes of style that would let an edit through, when a layer can't hold one of its
-// characters.
+// The changes of style that would let an edit through, when a layer can't hold it.
 import ./document { Document, Refusal }
 import ./literal { Opening }
 import ./patch { Splice }
@@ -58,14 +57,14 @@ pub fn for_edit(current: Document, splice: Splice) -> List<Offer> {
   claim every offer in result { offer.outcome.value.reserved() == current.reserved() }
 
   outcome = current.edited(splice) catch refusal {
-    :cannot_hold(depth, char) = refusal else return []
-
     var found = List<Offer>()
-    for style in alternatives(current.layers[depth - 1].opening, char) {
+    for switch in remedies(current, refusal) {
       // A switch is refused if it would alter an expansion, or run into the next string.
-      switched = current.restyled(depth, style) catch _ { continue }
+      switched = current.restyled(switch.depth, switch.style) catch _ { continue }
       for offer in for_edit(switched, splice) {
-        found.push(Offer { ..offer, switches: [Switch { depth, style }] + offer.switches })
+        // If this layer has to change again, its last style has an offer of its own.
+        if offer.switches.any(later => later.depth == switch.depth) { continue }
+        found.push(Offer { ..offer, switches: [switch] + offer.switches })
       }
     }
 
@@ -77,19 +76,33 @@ pub fn for_edit(current: Document, splice: Splice) -> List<Offer> {
 
 // Returns why an edit has no offers: the refusal that's left once the styles have been switched.
 pub fn obstacle(current: Document, splice: Splice, refusal: Refusal) -> Refusal {
-  :cannot_hold(depth, char) = refusal else return refusal
-  for style in alternatives(current.layers[depth - 1].opening, char) {
-    switched = current.restyled(depth, style) catch _ { continue }
+  for switch in remedies(current, refusal) {
+    switched = current.restyled(switch.depth, switch.style) catch _ { continue }
     _ = switched.edited(splice) catch next { return obstacle(switched, splice, next) }
   }
 
   refusal
 }
 
-fn alternatives(current: Opening, char: Char) -> List<Style> {
-  claim every style: Style {
-    result.has(style) == (current.may_become(style) and style.can_hold(char))
+// Returns the switches that could get past a refusal.
+fn remedies(current: Document, refusal: Refusal) -> List<Switch> {
+  (depth, char): (Size, Char?) = match refusal {
+    :cannot_hold(layer, refused) => (layer, refused)
+    :misfit(layer, _) => (layer, none)
+    else => return []
   }
 
-  Style.all.filter(style => current.may_become(style) and style.can_hold(char))
+  alternatives(current.layers[depth - 1].opening, char).map(style => Switch { depth, style })
 }
+
+// JSON comes last, since it has the most escapes.
+fn alternatives(current: Opening, char: Char?) -> List<Style> {
+  claim every style: Style {
+    result.has(style) == (current.may_become(style) and can_hold(style, char))
+  }
+
+  in_order = Style.all.filter(style => style != :json) + [:json]
+  in_order.filter(style => current.may_become(style) and can_hold(style, char))
+}
+
+fn can_hold(style: Style, char: Char?) -> Bool { style.can_hold(char else return true) }

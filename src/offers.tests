@@ -41,9 +41,9 @@ test "nothing is offered for a NUL in the shell" {
 
 test "any other text gets in, through any layers" (any_styles: List<Style>, picks: List<u8>) {
   var current = Document.new([])
-  for style in any_styles.first_items(4) {
-    current =
-      copy for_edit(current, patch.insertion(0, [style.quote, style.quote]))[0].outcome.value
+  for style in any_styles.filter(style => style.has_quotes()).first_items(4) {
+    quote = samples.quote_of(style)
+    current = copy for_edit(current, patch.insertion(0, [quote, quote]))[0].outcome.value
     current.enter(literal.Opening { style, at: 0 })
   }
 

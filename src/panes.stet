@@ -58,7 +58,7 @@ fn describe(file_title: Str, shown: Document, caret: Size, next_string: Span?) -
       },
       is_innermost,
       caret: Span { start, end: caret_end(shown, carets, depth) },
-      string: if is_innermost { next_string } else { shown.layers[depth].quoted_span() },
+      string: if is_innermost { next_string } else { shown.layers[depth].span() },
       expansions,
     })
 

@@ -1,24 +1,28 @@
 // The quoting styles: which characters each can hold, and how it writes and reads one of them.
 
-pub table Style | quote: Char | title: Str {
-  json          | '"'         | "JSON string"
-  yaml_single   | '\''        | "YAML single quotes"
-  shell_single  | '\''        | "shell single quotes"
-  shell_double  | '"'         | "shell double quotes"
-  docker_double | '"'         | "Docker double quotes"
-  shell_spliced | '\''        | `shell single quotes with '\''`
-  toml_single   | '\''        | "TOML single quotes"
+pub table Style | quote: Char? | title: Str {
+  json          | '"'          | "JSON string"
+  yaml_single   | '\''         | "YAML single quotes"
+  shell_single  | '\''         | "shell single quotes"
+  shell_double  | '"'          | "shell double quotes"
+  docker_double | '"'          | "Docker double quotes"
+  shell_spliced | '\''         | `shell single quotes with '\''`
+  toml_single   | '\''         | "TOML single quotes"
+  yaml_plain    | none         | "YAML plain value"
 }
 
 // A string may change its style only for one that holds more, and that whatever reads the text
 // around it understands too.
 pub table may_become(current: Style, next: Style, is_read_by_docker: Bool) -> Bool {
-  :yaml_single or :toml_single | :json          | _     => true
-  :shell_single                | :shell_double  | false => true
-  :shell_single                | :docker_double | true  => true
-  :shell_single                | :shell_spliced | _     => true
-  _                            | _              | _     => false
+  :yaml_single or :toml_single | :json                 | _     => true
+  :yaml_plain                  | :yaml_single or :json | _     => true
+  :shell_single                | :shell_double         | false => true
+  :shell_single                | :docker_double        | true  => true
+  :shell_single                | :shell_spliced        | _     => true
+  _                            | _                     | _     => false
 }
+
+pub fn Style.has_quotes(self) -> Bool { @quote is not none }
 
 // Whether a string in this style can have expansions, such as $NAME.
 pub fn Style.expands(self) -> Bool { self is :shell_double | :docker_double }
@@ -43,7 +47,7 @@ pub fn Style.is_special(self, char: Char) -> Bool {
 pub fn Style.can_hold(self, char: Char) -> Bool {
   match self {
     :json => true
-    :yaml_single => char == '\t' or not is_control(char)
+    :yaml_single | :yaml_plain => char == '\t' or not is_control(char)
     :toml_single => char != '\'' and (char == '\t' or not is_control(char))
     :shell_single => char != '\'' and char != '\0'
     :shell_double | :docker_double | :shell_spliced => char != '\0'
@@ -55,7 +59,7 @@ pub fn Style.spell(self, char: Char) -> List<Char> {
   match self {
     :json => spell_json(char)
     :yaml_single => if char == '\'' { ['\'', '\''] } else { [char] }
-    :shell_single | :toml_single => [char]
+    :shell_single | :toml_single | :yaml_plain => [char]
     :shell_double | :docker_double => if @is_special(char) { ['\\', char] } else { [char] }
     :shell_spliced => if char == '\'' { ['\'', '\\', '\'', '\''] } else { [char] }
   }

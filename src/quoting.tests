@@ -15,7 +15,8 @@ test "each style escapes only what it has to" {
 
 test "some styles can't hold some characters" {
   expect Style.all.filter(style => not style.can_hold('\'')) == [:shell_single, :toml_single]
-  expect Style.all.filter(style => not style.can_hold('\n')) == [:yaml_single, :toml_single]
+  expect Style.all.filter(style => not style.can_hold('\n'))
+    == [:yaml_single, :toml_single, :yaml_plain]
   expect Style.all.filter(style => style.can_hold('\0')) == [:json]
 }
 

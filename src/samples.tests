@@ -5,11 +5,13 @@ import ./literal { Opening, Span }
 import ./patch { Splice }
 import ./quoting { Style }
 
+pub fn quote_of(style: Style) -> Char { style.quote else panic("a {style.title} has no quotes") }
+
 // Opens the first string of each style in turn.
 pub fn opened(file: Str, styles: [Style]) -> Document {
   var sample = Document.new(file.char_list())
   for style in styles {
-    at = sample.text().find(style.quote) else panic("there's no {style.title}")
+    at = sample.text().find(quote_of(style)) else panic("there's no {style.title}")
     sample.enter(Opening { style, at }) catch _ { panic("the {style.title} can't be opened") }
   }
 

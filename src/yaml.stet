@@ -8,6 +8,16 @@ import ./literal { Span }
 pub type Kind = quoted | plain(Enclosure) | block(Enclosure) | comment
 pub data Part { kind: Kind, span: Span }
 
+// What decides how a value without quotes is read, apart from its own text.
+pub data Place {
+  is_in_brackets: Bool = false,
+  starts_line: Bool = false,
+  is_tagged_string: Bool? = none,  // none unless it has one of YAML's own tags, such as !!str
+}
+
+// Why a text can't be such a value.
+pub type Misfit = no_text | not_a_string | first(Char) | last(Char) | within(List<Char>)
+
 // Returns none if the caret is on punctuation or between values.
 pub fn part_at(text: [Char], caret: Size) -> Part? {
   claim if result is some(part) { part.span.has(caret) and part.span.end <= text.size }
@@ -44,10 +54,10 @@ pub fn part_at(text: [Char], caret: Size) -> Part? {
   none
 }
 
-fn is_break(text: [Char], at: Size) -> Bool { at >= text.size or text[at].is_space() }
-fn is_punctuation(char: Char) -> Bool { char is '[' | ']' | '{' | '}' | ',' }
+pub fn is_break(text: [Char], at: Size) -> Bool { at >= text.size or text[at].is_space() }
+pub fn is_punctuation(char: Char) -> Bool { char is '[' | ']' | '{' | '}' | ',' }
 
-fn starts_document(text: [Char], at: Size) -> Bool {
+pub fn starts_document(text: [Char], at: Size) -> Bool {
   text[at..] is ['-', '-', '-', ..] | ['.', '.', '.', ..]
     and is_break(text, at + 3)
     and (text[..at].last() else '\n') is '\n' | '\u{feff}'
@@ -94,7 +104,7 @@ fn quoted_end(text: [Char], start: Size) -> Size {
   chars.line_end(text, start)
 }
 
-fn plain_end(text: [Char], start: Size, indent: Int, is_in_brackets: Bool) -> Size {
+pub fn plain_end(text: [Char], start: Size, indent: Int, is_in_brackets: Bool) -> Size {
   var at = start + 1
   while at < text.size {
     match text[at] {
