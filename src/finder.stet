@@ -34,9 +34,7 @@ fn Found.moved(self, distance: Size) -> Found {
   Found { ..self, span: Span { start: @span.start + distance, end: @span.end + distance } }
 }
 
-fn Found.inside(self, around: Enclosure) -> Found {
-  Found { ..self, enclosures: [around] + @enclosures }
-}
+fn Found.inside(self, around: [Enclosure]) -> Found { Found { ..self, enclosures: around } }
 
 pub fn file_syntax(name: Str, text: [Char]) -> Syntax {
   if name.ends_with(".json") or name.ends_with(".jsonc") { return :json }
@@ -71,12 +69,13 @@ fn leading_word(text: [Char]) -> [Char] {
   text[..text.find_where(char => char.is_space()) else text.size]
 }
 
-// A caret on either quote counts as in the string.
-pub fn string_at(text: [Char], syntax: Syntax, caret: Size) -> Found? {
+// A caret on either quote counts as in the string. `around` is the unquoted text that all of `text`
+// stands in, from the outside in.
+pub fn string_at(text: [Char], syntax: Syntax, caret: Size, around: [Enclosure] = []) -> Found? {
   require caret <= text.size
   claim if result is some(found) { found.span.start <= caret < found.span.end }
 
-  if syntax == :yaml { return string_in_yaml(text, caret) }
+  if syntax == :yaml { return string_in_yaml(text, caret, around) }
   if syntax == :dockerfile { return string_in_dockerfile(text, caret) }
 
   var at: Size = 0, bodies = Span { start: 0, end: 0 }  // of the latest line's here-documents
@@ -85,11 +84,11 @@ pub fn string_at(text: [Char], syntax: Syntax, caret: Size) -> Found? {
     if bodies.has(at) {
       at = bodies.end
     } else if char is '"' | '\'' and string_from(text, syntax, at) is some(found) {
-      if caret < found.span.end { return found }
+      if caret < found.span.end { return found.inside(around) }
       at = found.span.end
     } else if comment_end(text, syntax, at) is some(end) {
       if caret < end {
-        return string_in_comment(text, Span { start: at, end }, syntax, caret)
+        return string_in_comment(text, Span { start: at, end }, syntax, caret, around)
       }
 
       at = end
@@ -102,7 +101,7 @@ pub fn string_at(text: [Char], syntax: Syntax, caret: Size) -> Found? {
     } else if syntax == :shell
         and char == '<'
         and here_document.opened_at(text, at, bodies.end) is some(here) {
-      if here.body.has(caret) { return string_in_here_document(text, here, caret) }
+      if here.body.has(caret) { return string_in_here_document(text, here, caret, around) }
 
       bodies = Span {
         start: if at < bodies.start { bodies.start } else { here.body.start },
@@ -118,25 +117,28 @@ pub fn string_at(text: [Char], syntax: Syntax, caret: Size) -> Found? {
   none
 }
 
-fn string_in_yaml(text: [Char], caret: Size) -> Found? {
+fn string_in_yaml(text: [Char], caret: Size, around: [Enclosure]) -> Found? {
   yaml.Part { kind, span } = try yaml.part_at(text, caret)
   match kind {
-    :quoted => Found { span, style: if text[span.start] == '"' { :json } else { :yaml_single } }
-    :plain(around) => (try string_in_plain_value(text, span, caret)).inside(around)
-    :block(around) => (try string_in_contents(text, span, caret)).inside(around)
-    :comment => string_in_comment(text, span, :mixed, caret)
+    :quoted => Found {
+      span,
+      style: if text[span.start] == '"' { :json } else { :yaml_single },
+    }.inside(around)
+    :plain(value) => string_in_plain_value(text, span, caret, around + [value])
+    :block(block) => string_in_contents(text, span, caret, around + [block])
+    :comment => string_in_comment(text, span, :mixed, caret, around)
   }
 }
 
 // A YAML value without quotes is a command, apart from the JSON in one such as CFG={"a":"b"}.
-fn string_in_plain_value(text: [Char], value: Span, caret: Size) -> Found? {
+fn string_in_plain_value(text: [Char], value: Span, caret: Size, around: [Enclosure]) -> Found? {
   word = leading_word(text[value.start..value.end])
   if word.find('=') is some(at) and word[at..] is ['=', '{' | '[', '"', ..] {
     json = Span { start: value.start + at + 1, end: value.end }
-    if json.has(caret) { return string_in(text, json, :json, caret) }
+    if json.has(caret) { return string_in(text, json, :json, caret, around) }
   }
 
-  string_in(text, value, :shell, caret)
+  string_in(text, value, :shell, caret, around)
 }
 
 fn string_in_dockerfile(text: [Char], caret: Size) -> Found? {
@@ -148,28 +150,31 @@ fn string_in_dockerfile(text: [Char], caret: Size) -> Found? {
   }
 
   match part {
-    :comment(span) => string_in_comment(text, span, :mixed, caret)
-    :here_document(here) => string_in_here_document(text, here, caret)
+    :comment(span) => string_in_comment(text, span, :mixed, caret, [])
+    :here_document(here) => string_in_here_document(text, here, caret, [])
     :instruction(start, instruction) => {
       has_own_quotes = dockerfile.has_own_quotes(instruction)
       syntax: Syntax = if is_list { :json } else if has_own_quotes { :docker_words } else { :shell }
-      found = try string_at(instruction, syntax, caret - start)
-      found.moved(start).inside(:docker_instruction(has_own_quotes))
+      found =
+        try string_at(instruction, syntax, caret - start, [:docker_instruction(has_own_quotes)])
+      found.moved(start)
     }
   }
 }
 
-fn string_in_comment(text: [Char], comment: Span, syntax: Syntax, caret: Size) -> Found? {
-  around: Enclosure = if text[comment.start..] is ['/', '*', ..] {
-    :block_comment
-  } else {
-    :comment
-  }
+fn string_in_comment(
+  text: [Char],
+  comment: Span,
+  syntax: Syntax,
+  caret: Size,
+  around: [Enclosure],
+) -> Found? {
+  kind: Enclosure = if text[comment.start..] is ['/', '*', ..] { :block_comment } else { :comment }
 
   var at = comment.start
   while at <= caret {
     if text[at] is '"' | '\'' and string_from(text[..comment.end], syntax, at) is some(found) {
-      if caret < found.span.end { return found.inside(around) }
+      if caret < found.span.end { return found.inside(around + [kind]) }
       at = found.span.end
     } else {
       at += if text[at] == '\\' { 2 } else { 1 }
@@ -179,22 +184,27 @@ fn string_in_comment(text: [Char], comment: Span, syntax: Syntax, caret: Size) -
   none
 }
 
-fn string_in_here_document(text: [Char], here: HereDocument, caret: Size) -> Found? {
+fn string_in_here_document(
+  text: [Char],
+  here: HereDocument,
+  caret: Size,
+  around: [Enclosure],
+) -> Found? {
   if here.is_expanded { return string_in_expanded(text, here.body, caret) }
-  (try string_in_contents(text, here.body, caret)).inside(here.enclosure)
+  string_in_contents(text, here.body, caret, around + [here.enclosure])
 }
 
 // Looks in just the part of the text that has the caret.
-fn string_in(text: [Char], part: Span, syntax: Syntax, caret: Size) -> Found? {
-  (try string_at(text[part.start..part.end], syntax, caret - part.start)).moved(part.start)
+fn string_in(text: [Char], part: Span, syntax: Syntax, caret: Size, around: [Enclosure]) -> Found? {
+  (try string_at(text[part.start..part.end], syntax, caret - part.start, around)).moved(part.start)
 }
 
-fn string_in_contents(text: [Char], part: Span, caret: Size) -> Found? {
-  string_in(text, part, contents_syntax(text[part.start..part.end]), caret)
+fn string_in_contents(text: [Char], part: Span, caret: Size, around: [Enclosure]) -> Found? {
+  string_in(text, part, contents_syntax(text[part.start..part.end]), caret, around)
 }
 
 fn string_in_expanded(text: [Char], part: Span, caret: Size) -> Found? {
-  Found { ..try string_in(text, part, :mixed, caret), style: none, obstacle: :in_expanded_text }
+  Found { ..try string_in(text, part, :mixed, caret, []), style: none, obstacle: :in_expanded_text }
 }
 
 // Returns the end of the comment that starts at this position, if one does.
