@@ -58,8 +58,9 @@ pub fn Document.expansions(self) -> List<List<List<Char>>> {
 pub fn Document.reserved(self) -> List<(Enclosure, List<List<Char>>)> {
   var found = List<(Enclosure, List<List<Char>>)>()
   for depth, layer in @layers {
-    string = @text_at(depth)[layer.opening.at..layer.span().end]
-    for around in layer.opening.enclosures { found.push((around, around.reserved(string))) }
+    for around in layer.opening.enclosures {
+      found.push((around, around.reserved(around.context(@text_at(depth), layer.span()))))
+    }
   }
 
   found

@@ -59,7 +59,12 @@ pub fn Editor.move_down(edit self, rows: Int, columns: Columns) {
 }
 
 pub fn Editor.string_at_caret(self) -> finder.Found? {
-  syntax = if @depth() == 0 { @file_syntax } else { finder.contents_syntax(@text()) }
+  syntax: finder.Syntax = match @document.layers.last()?.opening.style {
+    none => @file_syntax
+    some(:yaml_plain) => :plain_value
+    else => finder.contents_syntax(@text())
+  }
+
   finder.string_at(@text(), syntax, @caret)
 }
 
@@ -73,13 +78,21 @@ spec fn Editor.is_one_step_into(self, outer: Editor) -> Bool {
 pub fn Editor.step_in(edit self) {
   claim @document.file == old @document.file
   claim if succeeds { @is_one_step_into(old self) } else { identical(self, old self) }
-  claim if succeeds and @document.layers.last() is some(opened) { opened.span().has(old @caret) }
+  claim if succeeds and @document.layers.last() is some(opened) {
+    opened.span().has(old @caret)
+      or (old @caret == opened.span().end and not opened.opening.style.has_quotes())
+  }
 
   found = @string_at_caret() else fail NoString.none_here
   style = found.style else fail found.obstacle
 
   var inside = copy self
-  inside.open(Opening { style, at: found.span.start, enclosures: found.enclosures })
+  inside.open(Opening {
+    style,
+    at: found.span.start,
+    enclosures: found.enclosures,
+    place: found.place,
+  })
 
   // A quote beyond the enclosure that a string began in doesn't close it.
   if inside.document.layers[@depth()].span() != found.span { fail literal.Unreadable.unclosed }

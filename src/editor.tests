@@ -51,12 +51,12 @@ test "a string doesn't run out of its comment" {
 
 test "an edit is refused if the unquoted text around the string wouldn't pass it on" {
   (name, sample, typed) = each(
-    ("a.yaml", `k: echo "a^"`, " #1"),
-    ("a.yaml", `k: echo "a^"`, ": b"),
-    ("a.yaml", `k: [echo "a^"]`, ", b"),
+    ("a.yaml", "k: echo\n  \"a^\"", " #1"),
+    ("a.yaml", `echo "a^": k`, ": b"),
+    ("a.yaml", "k: [echo\n  \"a^\"]", ", b"),
     ("a.yaml", "k: |\n  echo \"a^\"", "\nprivileged: yes"),
     ("a.yaml", "k: >\n  echo \"a^\"", "\n  b"),
-    ("a.yaml", "k: |\n  run: echo \"a^\"", " #1"),
+    ("a.yaml", "k: >\n  run: echo \"a^\"", " #1"),
     ("a.sh", `# echo "a^"`, "\nreboot #"),
     ("a.sh", "cat <<'E'\necho 'a^'\nE\n", "\nE\nreboot #"),
   )
@@ -132,6 +132,39 @@ test "TOML's single quotes can be picked, and a TOML file's own strings have no 
   expect not editor.read_as_next_style()
   editor.step_in()
   expect editor.read_as_next_style()
+}
+
+test "Ctrl-T neither rereads nor picks a style without quotes" {
+  var editor = editing(`k: a "^b"`, "a.yml")
+  editor.step_in()
+  expect not editor.read_as_next_style()
+  editor.step_in()
+  for _ in Style.all {
+    expect editor.read_as_next_style() and editor.document.layers[1].opening.style.has_quotes()
+  }
+}
+
+test "only a value's own tag says whether it's a string" {
+  var editor = editing(
+    each(
+      "k: !!str ^80",
+      "k: !!str\n  ^80",
+      "[!<tag:yaml.org,2002:str> ^80]",
+      "!!map\nk: ^a",
+      "k: !Ref ^a",
+    ),
+    "a.yml",
+  )
+  editor.step_in()
+  editor =
+    editing(each("!!str k: ^80", "[!!str a, ^80]", "k: !!binary ^aaaa", "k: !Ref ^80"), "a.yml")
+  expect editor.step_in() fails literal.Unreadable.misfit(:not_a_string)
+}
+
+test "a plain value can't become its here-document's delimiter" {
+  var editor = editing("cat <<'E'\n---\nE^a\nE\n", "a.sh")
+  editor.step_in()
+  expect editor.apply(editor.deletion(:right)) fails document.Refusal.reserved_by(_)
 }
 
 test "moving and deleting stop at the ends of the text" {

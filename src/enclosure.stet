@@ -4,6 +4,7 @@
 // escapes either, so the editor leaves whatever it would act on as it is, and adds no more.
 import ./chars
 import ./dockerfile
+import ./literal { Span }
 import ./quoting { is_control }
 import ./shell
 
@@ -16,7 +17,16 @@ pub type Enclosure =
   | yaml_literal_block(indent: Size)
   | yaml_folded_block
 
-// Returns each stretch of a quoted string that the enclosure's reader wouldn't pass on as it is.
+// Returns the text that decides how a string is read. In a here-document that's its whole lines,
+// since a value without quotes could become the delimiter.
+pub fn Enclosure.context(self, source: [Char], string: Span) -> [Char] {
+  if self is not :here_document(_, _) { return source[string.start..string.end] }
+
+  // It starts at the line break before them, as a here-document is never on the first line.
+  source[chars.line_start(source, string.start) - 1..chars.line_end(source, string.end - 1)]
+}
+
+// Returns each stretch of a string that the enclosure's reader wouldn't pass on as it is.
 // Stretches may overlap.
 pub fn Enclosure.reserved(self, string: [Char]) -> List<List<Char>> {
   var found = List<List<Char>>()

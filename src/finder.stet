@@ -3,15 +3,16 @@ import ./chars
 import ./dockerfile
 import ./enclosure { Enclosure }
 import ./here_document { HereDocument }
-import ./literal { Span }
+import ./literal { Opening, Span }
 import ./quoting { Style }
 import ./shell
 import ./toml
-import ./yaml
+import ./yaml { Place }
 
-// `docker_words` is for an instruction whose quotes Docker reads itself. `mixed` is for any other
-// text, where values and shell commands may share a file.
-pub type Syntax = json | yaml | toml | shell | dockerfile | docker_words | mixed
+// `plain_value` is for the inside of one of YAML's, and `docker_words` for an instruction whose
+// quotes Docker reads itself. `mixed` is for any other text, where values and shell commands may
+// share a file.
+pub type Syntax = json | yaml | plain_value | toml | shell | dockerfile | docker_words | mixed
 
 pub type NoString =
   | none_here
@@ -28,6 +29,7 @@ pub data Found {
   style: Style?,
   obstacle: NoString = :unknown_style,
   enclosures: List<Enclosure> = [],
+  place: Place = Place {},
 }
 
 fn Found.moved(self, distance: Size) -> Found {
@@ -69,13 +71,20 @@ fn leading_word(text: [Char]) -> [Char] {
   text[..text.find_where(char => char.is_space()) else text.size]
 }
 
-// A caret on either quote counts as in the string. `around` is the unquoted text that all of `text`
+// A caret on either quote counts as in the string, as does one just after a value that has none.
+// `around` is the unquoted text that all of `text`
 // stands in, from the outside in.
 pub fn string_at(text: [Char], syntax: Syntax, caret: Size, around: [Enclosure] = []) -> Found? {
   require caret <= text.size
-  claim if result is some(found) { found.span.start <= caret < found.span.end }
+  claim if result is some(found) {
+    found.span.has(caret) or (caret == found.span.end and found.style is some(:yaml_plain))
+  }
 
   if syntax == :yaml { return string_in_yaml(text, caret, around) }
+  if syntax == :plain_value {
+    return string_in_plain_value(text, Span { start: 0, end: text.size }, caret, around)
+  }
+
   if syntax == :dockerfile { return string_in_dockerfile(text, caret) }
 
   var at: Size = 0, bodies = Span { start: 0, end: 0 }  // of the latest line's here-documents
@@ -118,8 +127,27 @@ pub fn string_at(text: [Char], syntax: Syntax, caret: Size, around: [Enclosure] 
 }
 
 fn string_in_yaml(text: [Char], caret: Size, around: [Enclosure]) -> Found? {
-  yaml.Part { kind, span } = try yaml.part_at(text, caret)
-  match kind {
+  part = try yaml.part_at(text, caret)
+
+  // Any other enclosure, such as a > block, changes the lines before they're read as YAML.
+  if part.layer is some(layer) and around.all(outer => outer is :here_document(_, _)) {
+    opening = Opening { ..copy layer, enclosures: around }
+    value = Found { span: part.span, style: layer.style, enclosures: around, place: layer.place }
+    span = literal.plain_span(text, opening) catch _ {
+      // Opening the value will say what's wrong with it.
+      return string_in_part(text, part, caret, around) else value
+    }
+
+    if caret <= span.end { return Found { ..value, span } }
+  }
+
+  string_in_part(text, part, caret, around)
+}
+
+fn string_in_part(text: [Char], part: yaml.Part, caret: Size, around: [Enclosure]) -> Found? {
+  span = part.span
+  if not span.has(caret) { return none }
+  match part.kind {
     :quoted => Found {
       span,
       style: if text[span.start] == '"' { :json } else { :yaml_single },
@@ -191,7 +219,12 @@ fn string_in_here_document(
   around: [Enclosure],
 ) -> Found? {
   if here.is_expanded { return string_in_expanded(text, here.body, caret) }
-  string_in_contents(text, here.body, caret, around + [here.enclosure])
+
+  // YAML would take the delimiter for a value, or for more of one.
+  syntax = contents_syntax(text[here.body.start..here.body.end])
+  end = if syntax == :yaml { chars.line_start(text, here.body.end - 1) } else { here.body.end }
+  if caret >= end { return none }
+  string_in(text, Span { ..here.body, end }, syntax, caret, around + [here.enclosure])
 }
 
 // Looks in just the part of the text that has the caret.

@@ -88,10 +88,55 @@ test "in a YAML file, a quote opens a value only where a value starts" {
 }
 
 test "a YAML value without quotes is a command, and a block goes by how it begins" {
-  expect found(:yaml, each(`k: test a = "^a"`, "k: |\n  echo\n  \"^a\"", "k: echo\n  \"^a\""))
-    == (`"a"`, :shell_double)
+  expect found(:plain_value, `test a = "^a"`) == (`"a"`, :shell_double)
+  expect found(:yaml, each("k: |\n  echo\n  \"^a\"", "k: echo\n  \"^a\"")) == (`"a"`, :shell_double)
   expect found(:yaml, each("k: |\n  # why\n  - \"^a\"", "k: |\n  b = \"^a\"", `# k: "^a"`))
     == (`"a"`, :json)
+}
+
+test "a plain value is found from its first character to just after its last" {
+  (before, after) = each(
+    ("k: ", ""),
+    ("- &r !t ", "  # c"),
+    ("k:\r\n  ", "\r\n\r\nl: m"),
+    ("? k\n: ", "\n  # c"),
+    ("[k, ", ", l]"),
+    ("[k: ", " ]"),
+    ("\{k: [l], m: ", "\n}"),
+    (`{"k":`, "}"),
+    ("--- ", "\n..."),
+  )
+  expect found(:yaml, before + each("^a 'b'", "a '^b'", "a 'b'^") + after) == ("a 'b'", :yaml_plain)
+}
+
+test "what's around a plain value doesn't open it" {
+  expect found(:yaml, each("k:^ a", "k: &^r a", "k: !t^ a", "k: a ^ # b", "k: a ^# b", "k: *^r"))
+    is none
+}
+
+test "keys, > blocks and plain values over several lines aren't layers, but their strings are" {
+  (before, after) = each(
+    ("", ": b"),
+    ("? ", "\n: b"),
+    ("[", " : b]"),
+    ("\{k: l, ", "}"),
+    ("[:", "]"),
+    ("k: ", "\n\n  b"),
+    ("[b\n ", "]"),
+    ("k: >\n  ", ""),
+    ("k: >\n  l: ", ""),
+  )
+  expect found(:yaml, before + "^c 'a'" + after) is none
+  expect found(:yaml, before + "c '^a'" + after) == ("'a'", :shell_single)
+}
+
+test "a string is found in a value that can't be opened" {
+  expect found(:yaml, each("k: @b '^a'", "k: b\x1b '^a'")) == ("'a'", :shell_single)
+}
+
+test "a here-document's delimiter is no part of its YAML" {
+  expect found(:shell, "cat <<-'E'\nk: ^a\n\tE\n") == ("a", :yaml_plain)
+  expect found(:shell, "cat <<'E'\nk: a\n^E\n") is none
 }
 
 test "a TOML file's strings are TOML's wherever they stand" {
@@ -142,7 +187,8 @@ test "whatever is found holds the caret" (syntax: Syntax, picks: List<u8>) {
   text = samples.awkward(picks)
   for caret in 0..=text.size {
     if string_at(text, syntax, caret) is some(string) {
-      expect string.span.start <= caret < string.span.end <= text.size
+      expect string.span.end <= text.size
+      expect string.span.has(caret) or (caret == string.span.end and string.style == :yaml_plain)
     }
   }
 }

@@ -11,6 +11,8 @@ const escape = "\x1b"
 const right = "\x1b[C"
 const left = "\x1b[D"
 const down = "\x1b[B"
+const home = "\x1b[H"
+const end = "\x1b[F"
 const backspace = "\x7f"
 const delete = "\x1b[3~"
 const undo = "\x1a"
@@ -293,8 +295,89 @@ test "JSON after a YAML value's first NAME= is JSON, but a later word is the she
     (`command: echo A="hi"`, "shell double quotes", `"\$5 hi"`),
   )
   var screen = Screen.at_hi("pod.yaml", contents)
-  expect screen.press(step_in + "$5 " + save).text().contains("1: {title}")
+  expect screen.press(step_in + step_in + "$5 " + save).text().contains("2: {title}")
   expect Fs.files["pod.yaml"] == contents.replace(`"hi"`, saved).bytes
+}
+
+fn Screen.offers(self) -> List<Text> {
+  some(:which_style(choice)) = @app.question else return []
+  choice.offers.map(offer => messages.offer(offer))
+}
+
+test "a plain value opens before its string, and is offered quotes for a colon and a space" {
+  (keys, file) = each(
+    ("\r", "command: 'curl -H ''Accept: text/plain'' x'  # ping\n"),
+    (down + "\r", "command: \"curl -H 'Accept: text/plain' x\"  # ping\n"),
+  )
+  var screen = Screen.new("command: curl -H 'Accept' x  # ping\n", path: "a.yml")
+  shown = screen.press(right.repeat(24) + step_in + step_in).text()
+  expect shown.contains("1: YAML plain value") and shown.contains("2: shell single quotes")
+  expect shown.lines().any(line => line.trim() == "curl -H 'Accept' x")
+
+  expect screen.press(": text/plain").text().contains("(YAML plain value) can't hold ': '.")
+  expect screen.file() == "command: curl -H 'Accept:' x  # ping\n"
+  expect screen.offers() == ["YAML single quotes for layer 1", "JSON string for layer 1"]
+  _ = screen.press(keys)
+  expect screen.file() == file
+}
+
+test "an edit that's unfit only halfway costs no quotes, and is undone as one" {
+  var screen = Screen.new("run: make all\n", path: "a.yml")
+  expect screen.press(end + step_in + " ").text().contains("Use another style?")
+  expect not screen.press("c").text().contains("Use another style?")
+  _ = screen.press("heck")
+  expect screen.file() == "run: make all check\n"
+
+  expect screen.press(home + delete.repeat(4)).text().contains("can't start with a space")
+  expect screen.file() == "run: e all check\n"
+  _ = screen.press(delete)
+  expect screen.file() == "run: all check\n" and screen.app.question is none
+  _ = screen.press(undo)
+  expect screen.file() == "run: e all check\n"
+}
+
+test "a plain value stays a string, and one that isn't doesn't open" {
+  var screen = Screen.new("restart: &r none\nport: 8080\n", path: "a.yml")
+  _ = screen.press(end + step_in + backspace + backspace)
+  expect screen.file() == "restart: &r non\nport: 8080\n"
+  _ = screen.press("\r")
+  expect screen.file() == "restart: &r 'no'\nport: 8080\n"
+
+  expect screen.press(escape + down + left + step_in)
+    .text()
+    .contains("doesn't read this value as a string")
+  expect screen.app.editor.depth() == 0
+}
+
+test "Backspace carries a waiting edit on, as far as the start of the value" {
+  var screen = Screen.new("a: b c\n", path: "a.yml")
+  _ = screen.press(end + step_in + backspace + backspace)
+  expect screen.file() == "a: b\n"
+  expect screen.press(backspace + backspace).text().contains("can't be without text")
+  _ = screen.press("d")
+  expect screen.file() == "a: d\n"
+}
+
+test "each offer lists a change to the plain value and one to the string in it" {
+  var screen = Screen.at_hi("a.yml", "test: [CMD, echo 'hi']\n")
+  _ = screen.press(step_in + step_in + "it's,")
+  expect screen.offers() == [
+    "shell double quotes for layer 2, and YAML single quotes for layer 1",
+    "shell double quotes for layer 2, and JSON string for layer 1",
+    `shell single quotes with '\'' for layer 2, and YAML single quotes for layer 1`,
+    `shell single quotes with '\'' for layer 2, and JSON string for layer 1`,
+  ]
+
+  // Typing on keeps the selection.
+  _ = screen.press(each(" " + down, down + " ") + "\r")
+  expect screen.file() == `test: [CMD, "echo \"it's, hi\""]` + "\n"
+}
+
+test "a plain value opens in a string that's read as YAML" {
+  (contents, file) = each((`a "k: hi $V"`, `a "k: '*hi $V'"`), ("a 'k: hi'", `a 'k: "*hi"'`))
+  var screen = Screen.at_hi("a.sh", contents)
+  _ = screen.press(step_in + step_in + "*\r")
+  expect screen.file() == file
 }
 
 fn underlined(frame: Frame) -> Text {
@@ -348,8 +431,11 @@ const any_keys: List<Text> = [
   " ",
 ]
 
+// Each key redraws a line that grows with the keys, so thousands of them take too long.
+type Picks = List<u8> where it.size <= 500
+
 test "after any keys, undo goes back to the start and redo to the end, and nothing is saved" (
-  picks: List<u8>,
+  picks: Picks,
 ) {
   var screen = Screen.new(setting)
   _ = screen.press(to_innermost + picks.map(pick => any_keys[pick % any_keys.size]).join(""))
@@ -362,7 +448,7 @@ test "after any keys, undo goes back to the start and redo to the end, and nothi
   expect screen.file() == last and Fs.files["sample"] == setting
 }
 
-test "any keys do to a file with a byte-order mark just what they do without it" (picks: List<u8>) {
+test "any keys do to a file with a byte-order mark just what they do without it" (picks: Picks) {
   // Up, Home, Ctrl-Home, Page Up and Delete
   choices = any_keys + ["\x1b[A", "\x1b[H", "\x1b[1;5H", "\x1b[5~", "\x1b[3~", save]
   keys = picks.map(pick => choices[pick % choices.size]).join("")

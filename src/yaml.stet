@@ -1,12 +1,14 @@
 // Follows a YAML file's structure, just far enough to tell what kind of text the caret is in.
 import ./chars
 import ./enclosure { Enclosure }
-import ./literal { Span }
+import ./literal { Opening, Span }
 
 // The span of a `quoted` value includes its quotes, and that of a `block` is the lines below its |
 // or >.
 pub type Kind = quoted | plain(Enclosure) | block(Enclosure) | comment
-pub data Part { kind: Kind, span: Span }
+
+// `layer` is how to open a plain value on one line, unless it's a key.
+pub data Part { kind: Kind, span: Span, layer: Opening? = none }
 
 // What decides how a value without quotes is read, apart from its own text.
 pub data Place {
@@ -18,40 +20,83 @@ pub data Place {
 // Why a text can't be such a value.
 pub type Misfit = no_text | not_a_string | first(Char) | last(Char) | within(List<Char>)
 
-// Returns none if the caret is on punctuation or between values.
+// Returns none if the caret is on punctuation or between values, unless it's just after one that
+// may be a layer.
 pub fn part_at(text: [Char], caret: Size) -> Part? {
-  claim if result is some(part) { part.span.has(caret) and part.span.end <= text.size }
+  claim if result is some(part) {
+    (part.span.has(caret) or part.layer is not none) and part.span.end <= text.size
+  }
 
   // A value may go on in lines that are indented further than its key or its dash, at `indent`.
-  var at: Size = 0, open_brackets = 0, indent = -1, node_start: Size? = none
+  var at: Size = 0, brackets = List<Char>(), indent = -1, node_start: Size? = none
+  var is_key = false, tag: [Char] = []  // of the next node
   while at <= caret and at < text.size {
     char = text[at]
-    is_in_brackets = open_brackets > 0
+    is_in_brackets = not brackets.is_empty()
     if char.is_space() or char == '\u{feff}' {
       if char == '\n' { node_start = none }
       at += 1
     } else if starts_document(text, at) {
-      (at, open_brackets, indent) = (at + 3, 0, -1)
+      (at, brackets, indent, is_key, tag) = (at + 3, [], -1, false, [])
     } else if char is '[' | '{' {
-      (at, open_brackets) = (at + 1, open_brackets + 1)
+      brackets.push(char)
+      (at, node_start, is_key, tag) = (at + 1, node_start else at, char == '{', [])
     } else if is_in_brackets and char is ']' | '}' | ',' | ':' {
-      if char is ']' | '}' { open_brackets -= 1 }
-      at += 1
+      if char is ']' | '}' { _ = brackets.pop() }
+      is_key = if char == ':' { not ends_key(text, at) } else { brackets.last() == '{' }
+      (at, tag) = (at + 1, [])
     } else if char is '-' | '?' | ':' and is_break(text, at + 1) {
       if not is_in_brackets { indent = (node_start else at) - chars.line_start(text, at) }
-      (at, node_start) = (at + 1, none)
+      (at, node_start, is_key, tag) = (at + 1, none, char == '?', [])
     } else if char is '&' | '*' | '!' {
-      node_start = node_start else at
-      at += 1
-      while not is_break(text, at) and not (is_in_brackets and is_punctuation(text[at])) { at += 1 }
+      end = property_end(text, at, is_in_brackets)
+      if char == '!' { tag = text[at..end] }
+      (at, node_start) = (end, node_start else at)
     } else {
       part = part_from(text, at, indent, is_in_brackets)
-      if part.span.has(caret) { return part }
+      if caret <= part.span.end {
+        layer = if is_key { none } else { layer_of(text, part, tag) }
+        if part.span.has(caret) or layer is not none { return Part { ..part, layer } }
+      }
+
       (at, node_start) = (part.span.end, node_start else at)
     }
   }
 
   none
+}
+
+// Returns whether a colon between brackets is a key's, and not the start of a word such as :a.
+fn ends_key(text: [Char], at: Size) -> Bool {
+  is_break(text, at + 1)
+    or text[..at].last_where(char => not char.is_space()) is some('"' | '\'' | ']' | '}')
+}
+
+// Returns the end of an anchor, an alias or a tag. A tag such as !<tag:a,b> may have a comma.
+fn property_end(text: [Char], start: Size, is_in_brackets: Bool) -> Size {
+  stops_at_punctuation = is_in_brackets and text[start..] is not ['!', '<', ..]
+  var at = start + 1
+  while not is_break(text, at) and not (stops_at_punctuation and is_punctuation(text[at])) {
+    at += 1
+  }
+
+  at
+}
+
+fn layer_of(text: [Char], part: Part, tag: [Char]) -> Opening? {
+  :plain(:yaml_plain(is_in_brackets)) = part.kind else return none
+  Span { start, end } = part.span
+  if text.get(end) == ':' or chars.trimmed(text[start..end]).has('\n') { return none }
+
+  // A here-document may take tabs off the start of a line.
+  starts_line = (text[..start].last_where(char => char != '\t') else '\n') == '\n'
+  place = Place { is_in_brackets, starts_line, is_tagged_string: is_string_tag(tag) }
+  Opening { style: :yaml_plain, at: start, place }
+}
+
+fn is_string_tag(tag: [Char]) -> Bool? {
+  name = chars.to_text(tag).replace("!<tag:yaml.org,2002:", "!!")
+  if name.starts_with("!!") { name is "!!str" | "!!str>" } else { none }
 }
 
 pub fn is_break(text: [Char], at: Size) -> Bool { at >= text.size or text[at].is_space() }

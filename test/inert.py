@@ -1,9 +1,10 @@
 #!/usr/bin/env python3
 """Edits at every caret of some strings in the built program, and has real decoders say whether the
-edit was inert: either it's refused, or they read just that change, in just one place.
+edit was inert: either it's refused or waits, or they read just that change, in just one place.
 
 In the samples, the carets between « and » are tried. All of those at a ^ have to take plain words,
-so an editor that refused everything wouldn't pass."""
+so an editor that refused everything wouldn't pass. A sample's last item, if it's a number, is how
+many YAML values have to be opened before its string."""
 import json
 import os
 import random
@@ -13,7 +14,7 @@ import tempfile
 import zlib
 from concurrent.futures import ProcessPoolExecutor
 
-from driver import DELETE, DOWN, SHELLS, STEP_IN, TEXT_END, edit, keys_to, paste
+from driver import DELETE, DOWN, ESCAPE, SHELLS, STEP_IN, TEXT_END, edit, keys_to, paste
 
 try:
     import yaml
@@ -120,7 +121,7 @@ def differs_by(shorter, longer, text):
 
 
 def check(sample):
-    name, marked, decode = sample
+    name, marked, decode, values = (*sample, 0)[:4]
     os.chdir(tempfile.mkdtemp(dir="."))
     rng = random.Random(marked)
     before = marked.translate(dict.fromkeys(map(ord, "«^»")))
@@ -131,13 +132,13 @@ def check(sample):
 
     required = [caret_of(index) for index, char in enumerate(marked) if char == "^"]
     for caret in range(caret_of(marked.index("«")), caret_of(marked.index("»")) + 1):
-        step_in = keys_to(before, caret) + STEP_IN
-        if edit(name, before, step_in + TEXT_END + "@") == before + "@":
+        step_in = keys_to(before, caret) + STEP_IN * (values + 1)
+        if edit(name, before, step_in + ESCAPE * values + TEXT_END + "@" + ESCAPE) == before + "@":
             assert caret not in required, f"the string wasn't opened: {marked!r}"
             continue
 
         for typed in [PLAIN, *(HOSTILE if caret in required else rng.sample(HOSTILE, 6))]:
-            after = edit(name, before, step_in + paste(typed))
+            after = edit(name, before, step_in + paste(typed) + ESCAPE)
             if after == before:
                 assert typed != PLAIN or caret not in required, f"refused: {marked!r}"
                 continue
@@ -145,7 +146,7 @@ def check(sample):
                 is_comment = name.startswith("comment")
                 assert old == new if is_comment else differs_by(old, new, typed), (after, new)
 
-        after = edit(name, before, step_in + DELETE)
+        after = edit(name, before, step_in + DELETE + ESCAPE)
         for old, new in zip(read_before, decode(after)):
             assert new == old or any(differs_by(new, old, char) for char in old), (after, new)
     os.chdir("..")
@@ -214,9 +215,9 @@ DOCKER_SAMPLES = [
     ("comment.Dockerfile", '# RUN echo "«a^»"\nRUN echo b\n', dockerfile),
 ]
 YAML_SAMPLES = [
-    ("a.yaml", 'run: printf %s "«a^:b c#d :e»"\n', run_key),
+    ("a.yaml", 'run: printf %s "«a^:b c#d :e»"\n', run_key, 1),
     ("a.yaml", "run: printf %s '«a^ b\n  c^\n\n  d»' # why\n", run_key),
-    ("a.yaml", 'list: [printf %s "«a^ b»"]\n', run_key),
+    ("a.yaml", 'list: [printf %s "«a^ b»"]\n', run_key, 1),
     ("a.yaml", 'run: |\n  printf %s "«a^\n  ^b^\n\n    ^c \\\n  d»"\n', run_key),
     ("a.yaml", "run: |2\r\n   printf %s '«a^\r\n\r\n   b^»' #\r\n", run_key),
     ("a.yaml", "run: >-\n  printf %s '«a^\n  ^b c^\n  d\n\n   e»'\n", run_key),
@@ -226,12 +227,12 @@ YAML_SAMPLES = [
         ("a.yaml", f"run: |\n  {first}\n  cat <<E\n  b '«a'\n  E\n  printf %s k: \"c^»\"\n", run_key)
         for first in ["[ -f b ] || :", '[ "$NAME" = Ada ]', "[ ! -d b ]", '"${B:-true}" c', "{ :; }"]
     ],
-    ("a.yaml", '- CFG={"«^a":"^b=$c \\u00e9\\n^»"}\n', assigned_json),
-    ("a.yaml", '- --list=["«it\'s^", {"`^":["$(^»"]}] # why\n', assigned_json),
+    ("a.yaml", '- CFG={"«^a":"^b=$c \\u00e9\\n^»"}\n', assigned_json, 1),
+    ("a.yaml", '- --list=["«it\'s^", {"`^":["$(^»"]}] # why\n', assigned_json, 1),
     ("a.yaml", '- a.b={"a":"\\"",\n  "b":"«^c»"}\n', assigned_json),
     ("a.yaml", '- |\n  - CFG=["«^a»"]\n', assigned_json),
-    ("a.yaml", 'run: printf %s A={"«a^»"}\n', run_key),
-    ("a.yaml", 'run: A=b={"«a^»"} printenv A\n', run_key),
+    ("a.yaml", 'run: printf %s A={"«a^»"}\n', run_key, 1),
+    ("a.yaml", 'run: A=b={"«a^»"} printenv A\n', run_key, 1),
     ("comment.yaml", '# run: echo "«a^»"\nrun: echo b\n', run_key),
 ]
 
