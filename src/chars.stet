@@ -38,6 +38,8 @@ pub fn line_end(text: [Char], at: Size) -> Size {
   if text[at..].find('\n') is some(distance) { at + distance } else { text.size }
 }
 
+pub fn uses_crlf(text: [Char]) -> Bool { text[..line_end(text, 0)].last() == '\r' }
+
 pub fn is_blank(char: Char) -> Bool { char is ' ' | '\t' }
 
 // Returns how far the first line that isn't empty is indented.

@@ -11,6 +11,7 @@ import ./quoting { Style }
 import ./shell
 import ./spelling
 import ./yaml { Misfit }
+import ./yaml_block { Chomping }
 import ./yaml_plain
 
 pub type Document { pub readonly file: List<Char>, pub readonly layers: List<Literal> }
@@ -22,6 +23,7 @@ pub type Document { pub readonly file: List<Char>, pub readonly layers: List<Lit
 pub type Refusal =
   | cannot_hold(depth: Size, char: Char)
   | misfit(depth: Size, reason: Misfit)
+  | final_breaks(depth: Size, chomping: Chomping)
   | inside_expansion(depth: Size)
   | would_read_differently
   | would_change_expansion
@@ -242,17 +244,18 @@ fn Document.rewritten(self, depth: Size, splices: [Splice]) -> Document fails Re
   if misfit(layer, wanted) is some(reason) { fail Refusal.misfit(depth, reason) }
 
   var next = @rewritten(depth - 1, outer)
+  if layer.block is some(block) and not block.suits_final_breaks(layer.text, wanted) {
+    fail Refusal.final_breaks(depth, block.chomping)
+  }
+
   next.reenter(layer.opening, wanted)
   next
 }
 
 // A style without quotes may hold each character of a text, and yet not the text.
 fn misfit(layer: Literal, wanted: [Char]) -> Misfit? {
-  if layer.opening.style == :yaml_plain {
-    yaml_plain.misfit(wanted, layer.opening.place)
-  } else {
-    none
-  }
+  if layer.opening.style == :yaml_plain { return yaml_plain.misfit(wanted, layer.opening.place) }
+  (try layer.block).misfit(wanted)
 }
 
 // Opens a string again after a change, and checks that it holds what it should.
@@ -281,6 +284,12 @@ fn Document.escaped(self, depth: Size, splices: [Splice]) -> List<Splice> {
       fail Refusal.cannot_hold(depth, refused)
     }
 
+    follows_new_text = index > 0 and splices[index - 1].span.end == splice.span.start
+    if layer.block is some(block) {
+      outer.push(block.spelled(layer, source, splice, follows_new_text))
+      continue
+    }
+
     spelled = Splice {
       span: layer.outer_span(splice.span),
       text: splice.text.flat_map(char => style.spell(char)),
@@ -293,7 +302,6 @@ fn Document.escaped(self, depth: Size, splices: [Splice]) -> List<Splice> {
     }
 
     // What the editor has just spelled never combines with what follows it.
-    follows_new_text = index > 0 and splices[index - 1].span.end == splice.span.start
     if not follows_new_text
         and shell.separator(layer, source, expansions, splice.span.start, spelled)
           is some(separator) {

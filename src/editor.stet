@@ -160,8 +160,7 @@ pub fn Editor.typing(self, typed: Str) -> Splice {
   claim result.span == Span { start: @caret, end: @caret }
   claim if @depth() > 0 or not typed.has('\n') { result.text == typed.char_list() }
 
-  file = @document.file
-  uses_crlf = @depth() == 0 and typed.has('\n') and file[..chars.line_end(file, 0)].last() == '\r'
+  uses_crlf = @depth() == 0 and typed.has('\n') and chars.uses_crlf(@document.file)
   patch.insertion(
     @caret,
     if uses_crlf { typed.replace("\n", "\r\n").char_list() } else { typed.char_list() },

@@ -2,6 +2,7 @@
 import ./enclosure { Enclosure }
 import ./quoting { Style }
 import ./yaml { Misfit, Place }
+import ./yaml_block { Block }
 import ./yaml_plain
 
 // No real list is longer than this, though one in a proof can be.
@@ -15,7 +16,7 @@ pub fn Span.has(self, at: Size) -> Bool { @start <= at < @end }
 pub fn Span.overlaps(self, other: Span) -> Bool { max(@start, other.start) < min(@end, other.end) }
 
 // Where a string's opening quote is, how to read what follows it, and what unquoted text it's in.
-// A plain value has no quotes, and is `at` its first character.
+// A plain value has no quotes, and is `at` its first character. A block is at its |.
 pub data Opening {
   style: Style,
   at: Size,
@@ -41,8 +42,9 @@ pub data Literal {
   // Where the closing quote is, or else where the last character's spelling ends.
   closing_at: Size,
   text: List<Char>,
-  // Where the source spells each character of `text`. A filler leaves a gap.
+  // Where the source spells each character of `text`. A filler or indentation leaves a gap.
   spans: List<Span>,
+  block: Block? = none,
 }
 
 pub type Unreadable = unclosed | invalid(at: Size) | ends_in_expansion | misfit(Misfit)
@@ -64,8 +66,10 @@ pub spec fn Literal.is_read_from(self, source: [Char]) -> Bool {
   @spans.size == @text.size
     and (every i, span in @spans { spells(@opening.style, source, span, @text[i]) })
     and @is_in_order()
+    and (@block is not none) == (@opening.style == :yaml_block)
     and match @opening.style {
       :yaml_plain => @is_plain_value_in(source)
+      :yaml_block => @block is some(block) and @is_block_in(source, block)
       else => @is_quoted_in(source)
     }
 }
@@ -75,6 +79,20 @@ spec fn Literal.is_plain_value_in(self, source: [Char]) -> Bool {
     and @text == source[@opening.at..@closing_at]
     and (every i, span in @spans { span.start == @opening.at + i and span.end == span.start + 1 })
     and yaml_plain.is_one_value(@text, @opening.place.is_in_brackets)
+}
+
+// The text is all of the block's lines, less their indentation.
+spec fn Literal.is_block_in(self, source: [Char], block: Block) -> Bool {
+  @spans.last()?.end == @closing_at and @closing_at >= block.lines.end and every i, span in @spans {
+    span.start
+      == if i == 0 {
+        block.past_indentation(source, block.lines.start, @opening)
+      } else if @text[i - 1] == '\n' {
+        block.past_indentation(source, @spans[i - 1].end, @opening)
+      } else {
+        @spans[i - 1].end
+      }
+  }
 }
 
 spec fn Literal.is_quoted_in(self, source: [Char]) -> Bool {
@@ -125,6 +143,7 @@ pub fn decode(source: [Char], opening: Opening) -> Literal {
 
   match opening.style {
     :yaml_plain => decode_plain(source, opening)
+    :yaml_block => decode_block(source, opening)
     else => decode_quoted(source, opening)
   }
 }
@@ -140,13 +159,35 @@ fn decode_plain(source: [Char], opening: Opening) -> Literal {
 
 pub fn plain_span(source: [Char], opening: Opening) -> Span {
   span = Span { start: opening.at, end: yaml_plain.end(source, opening.at, opening.place) }
-  text = source[span.start..span.end]
-  if text.find_where(char => not opening.style.can_hold(char)) is some(index) {
-    fail Unreadable.invalid(span.start + index)
+  check_characters(source, span, opening.style)
+  if yaml_plain.misfit(source[span.start..span.end], opening.place) is some(reason) {
+    fail Unreadable.misfit(reason)
   }
 
-  if yaml_plain.misfit(text, opening.place) is some(reason) { fail Unreadable.misfit(reason) }
   span
+}
+
+pub fn check_characters(source: [Char], span: Span, style: Style) {
+  if source[span.start..span.end].find_where(char => not style.can_hold(char)) is some(index) {
+    fail Unreadable.invalid(span.start + index)
+  }
+}
+
+fn decode_block(source: [Char], opening: Opening) -> Literal {
+  require opening.style == :yaml_block
+  claim if succeeds { result.opening == opening and result.is_read_from(source) }
+
+  block = yaml_block.read(source, opening)
+  var text = List<Char>(), spans = List<Span>(), at = block.lines.start
+  while at < block.lines.end {
+    if (text.last() else '\n') == '\n' { at = block.past_indentation(source, at, opening) }
+    :char(char, size) = opening.style.token_at(source, at) else fail Unreadable.invalid(at)
+    text.push(char)
+    spans.push(Span { start: at, end: at + size })
+    at += size
+  }
+
+  Literal { opening, closing_at: at, text, spans, block }
 }
 
 fn decode_quoted(source: [Char], opening: Opening) -> Literal {

@@ -6,6 +6,7 @@ import ./finder { NoString }
 import ./literal { Unreadable }
 import ./offers { Offer }
 import ./yaml { Misfit }
+import ./yaml_block { Chomping }
 
 fn char_name(char: Char) -> Text {
   match char {
@@ -26,6 +27,7 @@ pub fn refusal(current: Document, reason: Refusal) -> Text {
   match reason {
     :cannot_hold(depth, char) => "{layer_name(current, depth)} can't hold {char_name(char)}."
     :misfit(depth, misfit) => "{layer_name(current, depth)} {limitation(misfit)}."
+    :final_breaks(depth, chomping) => "{layer_name(current, depth)} {ending(chomping)}."
     :inside_expansion(depth) => {
       is_dockers = current.layers[depth - 1].opening.style == :docker_double
       reader = if is_dockers { "Docker" } else { "The shell" }
@@ -45,6 +47,12 @@ fn limitation(misfit: Misfit) -> Text {
     :last(char) => "can't end with {char_name(char)}"
     :within(text) => "can't hold '{chars.to_text(text)}'"
   }
+}
+
+table ending(chomping: Chomping) -> Str {
+  :clip  => "has to end with just one line break"
+  :strip => "can't end with a line break"
+  :keep  => "has to end with a line break"
 }
 
 fn objection(around: Enclosure) -> Str {

@@ -9,6 +9,7 @@ pub table Style | quote: Char? | title: Str {
   shell_spliced | '\''         | `shell single quotes with '\''`
   toml_single   | '\''         | "TOML single quotes"
   yaml_plain    | none         | "YAML plain value"
+  yaml_block    | none         | "YAML block"
 }
 
 // A string may change its style only for one that holds more, and that whatever reads the text
@@ -48,18 +49,20 @@ pub fn Style.can_hold(self, char: Char) -> Bool {
   match self {
     :json => true
     :yaml_single | :yaml_plain => char == '\t' or not is_control(char)
+    :yaml_block => char is '\t' | '\n' or not is_control(char)
     :toml_single => char != '\'' and (char == '\t' or not is_control(char))
     :shell_single => char != '\'' and char != '\0'
     :shell_double | :docker_double | :shell_spliced => char != '\0'
   }
 }
 
-// Returns how a newly typed character is written between this style's quotes.
+// Returns how a newly typed character is written between this style's quotes. A block adds its
+// own indentation and line endings.
 pub fn Style.spell(self, char: Char) -> List<Char> {
   match self {
     :json => spell_json(char)
     :yaml_single => if char == '\'' { ['\'', '\''] } else { [char] }
-    :shell_single | :toml_single | :yaml_plain => [char]
+    :shell_single | :toml_single | :yaml_plain | :yaml_block => [char]
     :shell_double | :docker_double => if @is_special(char) { ['\\', char] } else { [char] }
     :shell_spliced => if char == '\'' { ['\'', '\\', '\'', '\''] } else { [char] }
   }
@@ -106,6 +109,7 @@ pub fn Style.token_at(self, source: [Char], at: Size) -> Token {
       :invalid
     }
     (:json, [char, ..]) if char < ' ' => :invalid
+    (:yaml_block, ['\r', '\n', ..]) => :char('\n', 2)
     (:yaml_single, ['\'', '\'', ..]) => :char('\'', 2)
     (:shell_double | :docker_double, ['\\', '\n', ..] | ['"', '"', ..]) => :filler
     (:shell_double | :docker_double, ['\\', char, ..]) if @is_special(char) => :char(char, 2)

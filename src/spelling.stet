@@ -26,7 +26,11 @@ pub spec fn carries(layer: Literal, source: [Char], inner: [Splice], outer: [Spl
   splice = inner.last() else return outer.size == 0
   spelled = outer.last() else return false
   earlier = inner[..inner.size - 1]
-  is_spelling_of(layer, splice, spelled)
+  (if layer.block is none {
+    is_spelling_of(layer, splice, spelled)
+  } else {
+    is_indented_spelling_of(layer, source, splice, spelled)
+  })
     and (carries(layer, source, earlier, outer[..outer.size - 1])
       or (outer.size >= 2
         and shell.is_separator(layer, source, splice.span.start, spelled, outer[outer.size - 2])
@@ -41,6 +45,26 @@ pub spec fn is_spelling_of(layer: Literal, inner: Splice, outer: Splice) -> Bool
     and outer.span.end == (if start == end { outer.span.start } else { layer.spans[end - 1].end })
     and outer.text == inner.text.flat_map(char => layer.opening.style.spell(char))
 }
+
+// In a block, the splice may also take the spaces that its first line starts with. It writes the
+// same text, but for spaces and the CR of a line break.
+spec fn is_indented_spelling_of(
+  layer: Literal,
+  source: [Char],
+  inner: Splice,
+  outer: Splice,
+) -> Bool {
+  Span { start, end } = inner.span
+  start <= end <= layer.spans.size
+    and literal.end_of_first(layer.opening, layer.spans, start)
+      <= outer.span.start
+      <= start_of(layer, start)
+    and (every at in outer.span.start..start_of(layer, start) { source.get(at) == ' ' })
+    and outer.span.end == start_of(layer, end)
+    and without_layout(outer.text) == without_layout(inner.text)
+}
+
+pub spec fn without_layout(text: [Char]) -> [Char] { text.filter(char => char is not ' ' | '\r') }
 
 // `file` is what the document's file becomes if the string at `depth` is given another style.
 pub spec fn is_restyled(before: Document, depth: Int, style: Style, file: [Char]) -> Bool {
@@ -68,7 +92,8 @@ pub spec fn is_requoting(layer: Literal, source: [Char], style: Style, splice: S
     })
 }
 
-// The stretch of the file that spells a stretch of the text at `depth`, with room for a separator.
+// The stretch of the file that spells a stretch of the text at `depth`, with room for a separator
+// or indentation.
 pub spec fn in_file(before: Document, depth: Int, span: Span) -> Span {
   decreases depth
 
@@ -78,6 +103,10 @@ pub spec fn in_file(before: Document, depth: Int, span: Span) -> Span {
 
 spec fn in_source(layer: Literal, source: [Char], span: Span) -> Span {
   end = start_of(layer, span.end)
+  if layer.block is not none {
+    return Span { start: literal.end_of_first(layer.opening, layer.spans, span.start), end }
+  }
+
   if not (layer.opening.style.expands() and 1 <= span.start <= layer.spans.size) {
     return Span { start: start_of(layer, span.start), end }
   }

@@ -14,6 +14,7 @@ pub data Part { kind: Kind, span: Span, layer: Opening? = none }
 pub data Place {
   is_in_brackets: Bool = false,
   starts_line: Bool = false,
+  parent_indent: Size = 0,         // the column of a block's key or dash
   is_tagged_string: Bool? = none,  // none unless it has one of YAML's own tags, such as !!str
 }
 

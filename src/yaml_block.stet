@@ -1,0 +1,153 @@
+// YAML's | blocks: which lines are a block's value, and how an edit to it is written.
+import ./chars
+import ./literal { Literal, Opening, Span, Unreadable }
+import ./patch { Splice }
+import ./yaml { Misfit }
+
+// What the header does with the final line breaks: | keeps one, |- none and |+ all.
+pub type Chomping = clip | strip | keep
+
+// `comment` is the rest of the header's line, with its blanks. `lines` spells the value, and ends
+// with the last line break that's part of it.
+pub data Block { chomping: Chomping, has_digit: Bool, indent: Size, comment: Span, lines: Span }
+
+pub fn read(source: [Char], opening: Opening) -> Block {
+  claim if succeeds {
+    opening.at < result.lines.start < result.lines.end <= source.size
+  }
+
+  (chomping, digit, comment) = read_header(source, opening.at)
+  if opening.place.is_tagged_string == false { fail Unreadable.misfit(:not_a_string) }
+
+  parent = opening.place.parent_indent
+  start = chars.line_end(source, opening.at) + 1
+  var at = start, indent: Size? = digit.map(extra => parent + extra), widest_empty: Size = 0
+  var end: Size? = none
+  while at < source.size {
+    line = Span { start: past_tabs(source, at, opening), end: text_end(source, at) }
+    first = line.start + count_spaces(source[line.start..line.end])
+    spaces = first - line.start
+    next = chars.line_end(source, at) + 1
+    if first == line.end and spaces <= (indent else spaces) {
+      widest_empty = max(widest_empty, spaces)
+      if chomping == :keep and end is not none and next <= source.size { end = next }
+    } else if spaces >= (indent else max(parent + 1, widest_empty)) {
+      literal.check_characters(source, line, opening.style)
+      indent = indent else spaces
+      end = if chomping == :strip { line.end } else { min(next, source.size) }
+    } else {
+      // Only a comment may be further in than the block's key, and not as far as its text.
+      is_mistake = source[first] == '\t' or (spaces > parent and source[first] != '#')
+      if is_mistake { fail Unreadable.invalid(first) }
+      break
+    }
+
+    at = next
+  }
+
+  (some(found_indent), some(found_end)) = (indent, end) else fail Unreadable.misfit(:no_text)
+  lines = Span { start, end: found_end }
+  Block { chomping, has_digit: digit is not none, indent: found_indent, comment, lines }
+}
+
+fn read_header(source: [Char], start: Size) -> (Chomping, Size?, Span) {
+  if source.get(start) != '|' { fail Unreadable.invalid(start) }
+
+  end = text_end(source, start)
+  var chomping = Chomping.clip, digit: Size? = none, at = start + 1
+  while at < end and not chars.is_blank(source[at]) {
+    match source[at] {
+      '-' if chomping == :clip => chomping = :strip
+      '+' if chomping == :clip => chomping = :keep
+      '1'..='9' if digit is none => digit = Int(source[at]) - Int('0')
+      else => fail Unreadable.invalid(at)
+    }
+
+    at += 1
+  }
+
+  if source[at..end].find_where(char => not chars.is_blank(char)) is some(blanks)
+      and source[at + blanks] != '#' {
+    fail Unreadable.invalid(at + blanks)
+  }
+
+  (chomping, digit, Span { start: at, end })
+}
+
+// Returns where the line ends, before its LF or CR LF.
+fn text_end(source: [Char], at: Size) -> Size {
+  end = chars.line_end(source, at)
+  if end < source.size and source[at..end].last() == '\r' { end - 1 } else { end }
+}
+
+fn count_spaces(text: [Char]) -> Size { text.find_where(char => char != ' ') else text.size }
+
+// After <<-, the shell takes the tabs off the start of each line before YAML sees it.
+fn past_tabs(source: [Char], line_start: Size, opening: Opening) -> Size {
+  if not opening.enclosures.any(around => around is :here_document(_, true)) { return line_start }
+  line_start
+    + (source[line_start..].find_where(char => char != '\t') else (source.size - line_start))
+}
+
+// Returns where a line's part of the value starts.
+pub fn Block.past_indentation(self, source: [Char], line_start: Size, opening: Opening) -> Size {
+  claim line_start <= result <= source.size
+  claim every at in line_start..result { source[at] is ' ' | '\t' }
+
+  start = past_tabs(source, line_start, opening)
+  start + count_spaces(source[start..].first_items(@indent))
+}
+
+// Returns why this text can't be the block's value, whatever its final line breaks.
+pub fn Block.misfit(self, text: [Char]) -> Misfit? {
+  first = text.first_where(char => char != '\n') else return :no_text
+  if first == ' ' and not @has_digit { :first(first) } else { none }
+}
+
+// A block at the very end of a file may have no line break to keep. Readers disagree about that, so
+// it's allowed only if it was already so.
+pub fn Block.suits_final_breaks(self, before: [Char], after: [Char]) -> Bool {
+  match after {
+    [.., '\n', '\n'] => @chomping == :keep
+    [.., '\n'] => @chomping != :strip
+    else => before.last() != '\n'
+  }
+}
+
+// Turns a splice of the block's text into one of its source, so that each line with text is
+// indented and a line that's left empty isn't. After another splice that it touches, it's taken to
+// be in the middle of a line.
+pub fn Block.spelled(
+  self,
+  layer: Literal,
+  source: [Char],
+  splice: Splice,
+  touches_previous: Bool,
+) -> Splice {
+  Span { start, end } = splice.span
+  span = Span { start: layer.outer_position(start), end: layer.outer_position(end) }
+  following = layer.text.get(end) else '\n'
+  line_break: List<Char> = if chars.uses_crlf(source) { ['\r', '\n'] } else { ['\n'] }
+
+  var text = List<Char>(), outer_start = span.start
+  if not touches_previous and (layer.text[..start].last() else '\n') == '\n' {
+    spaces = span.start - 1 - (source[..span.start].find_last_where(char => char != ' ') else -1)
+    if (splice.text.first() else following) != '\n' {
+      text.grow_by(@indent - spaces, ' ')
+    } else if layer.text.get(start) != '\n' {
+      outer_start -= spaces
+    }
+  }
+
+  for index, char in splice.text {
+    if char != '\n' {
+      text.push(char)
+      continue
+    }
+
+    text.extend(line_break)
+    if (splice.text.get(index + 1) else following) != '\n' { text.grow_by(@indent, ' ') }
+  }
+
+  Splice { span: Span { ..span, start: outer_start }, text }
+}

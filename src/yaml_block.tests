@@ -1,0 +1,100 @@
+import ./document { Document, Refusal }
+import ./samples { file_of, splice }
+
+// Opens the first block, whose key is in the first column.
+fn opened(file: Str) -> Document {
+  var sample = Document.new(file.char_list())
+  at = sample.file.find('|') else panic("the sample has no block")
+  sample.enter(Opening { style: :yaml_block, at })
+  sample
+}
+
+fn value_of(file: Str) -> Text { chars.to_text(opened(file).text()) }
+
+test "a block's text is what YAML reads, with the final line breaks that its header keeps" {
+  (header, value) = each(
+    ("|", "\na\n\n  b\n \n"),
+    ("|-  # c", "\na\n\n  b\n "),
+    ("|+", "\na\n\n  b\n \n\n\n"),
+    ("|1-", "\n a\n\n   b\n  \n "),
+  )
+  file = "k: {header}\n \n  a\n\n    b\n   \n  \n\n" + each("", "l: m\n", "# c\n", " ")
+  expect value_of(file.replace("\n", each("\n", "\r\n"))) == value
+}
+
+test "a block at the very end may have no final line break" {
+  expect value_of(each("k: |\n  a", "k: |+\n  a")) == "a"
+}
+
+test "a block with no text, or with a mistake, doesn't open" {
+  expect value_of(each("k: |", "k: |+\n\n  \nl: m")) fails Unreadable.misfit(:no_text)
+  mistake = each("k: |0\n  a", "k: | a\n  b", "k: |\n   \n  a", "k: |\n  a\n b", "k: |\n  a\rb")
+  expect value_of(mistake) fails Unreadable.invalid(_)
+}
+
+test "a line is indented once it has text, and only then" {
+  // The value is "a\n\nb\n", and its empty line has one space.
+  (start, end, typed, lines) = each(
+    (1, 1, "\n", "  a\n\n \n  b"),
+    (1, 1, "\n\n c", "  a\n\n   c\n \n  b"),
+    (0, 0, "\n", "\n  a\n \n  b"),
+    (2, 2, "c", "  a\n  c\n  b"),
+    (2, 2, "", "  a\n \n  b"),
+    (0, 1, "", "\n \n  b"),
+    (1, 3, "", "  ab"),
+    (2, 3, "", "  a\n  b"),
+    (5, 5, "c\n", "  a\n \n  b\n  c"),
+  )
+  line_break = each("\n", "\r\n")
+  before = opened("k: |\n  a\n \n  b\n\nl: m".replace("\n", line_break))
+  expect file_of(before.edited(splice(start, end, typed)))
+    == "k: |\n{lines}\n\nl: m".replace("\n", line_break)
+}
+
+test "a block refuses a control character, a first space, and being left without text" {
+  before = opened("k: |\n  a\n   b\n")
+  expect before.edited(splice(1, 1, each("\x1b", "\r", "\u{2028}"))) fails Refusal.cannot_hold(1, _)
+  expect before.edited(each(splice(0, 0, " \n"), splice(0, 1, ""))) fails Refusal.misfit(
+    1,
+    :first(' '),
+  )
+  expect before.edited(splice(0, 4, "")) fails Refusal.misfit(1, :no_text)
+}
+
+test "the final line breaks have to suit the header" {
+  (header, change) = each(
+    ("|", splice(1, 1, "\n")),
+    ("|", splice(2, 2, "b")),
+    ("|-", splice(1, 1, "\n")),
+    ("|+", splice(1, 2, "")),
+  )
+  expect opened("k: {header}\n  a\n").edited(change) fails Refusal.final_breaks(1, _)
+  expect file_of(opened("k: |+\n  a\n").edited(splice(2, 2, "\n"))) == "k: |+\n  a\n\n"
+  expect file_of(opened("k: |\n  a").edited(splice(1, 1, "\nb"))) == "k: |\n  a\n  b"
+}
+
+// The plain way to write a block: indent the whole text again.
+fn written(text: Str) -> Text {
+  lines = text.split('\n').map(line => if line.is_empty() { Text() } else { "  {line}" })
+  "k: |2+\n{lines.join("\n")}l: m\n"
+}
+
+test "edits give the same file as indenting the whole text again" (
+  edits: List<(u8, u8, List<u8>)>,
+) {
+  var current = opened(written("a\n"))
+  for (from, count, picks) in edits {
+    text = copy current.text()
+    start = from % (text.size + 1)
+    end = min(start + count % 4, text.size)
+    typed = picks.first_items(4).map(pick => "\n\n a\t#".char_list()[pick % 6])
+    wanted = chars.to_text(text[..start] + typed + text[end..])
+    change = Splice { span: Span { start, end }, text: typed }
+    if wanted.ends_with("\n") and wanted.replace("\n", "") != "" {
+      current = current.edited(change)
+      expect file_of(current) == written(wanted)
+    } else {
+      expect current.edited(change) fails _
+    }
+  }
+}
