@@ -11,7 +11,7 @@ import ./quoting { Style }
 import ./shell
 import ./spelling
 import ./yaml { Misfit }
-import ./yaml_block { Chomping }
+import ./yaml_block { Block, Chomping }
 import ./yaml_plain
 
 pub type Document { pub readonly file: List<Char>, pub readonly layers: List<Literal> }
@@ -176,7 +176,25 @@ pub fn Document.restyled(self, depth: Size, style: Style) -> Document {
 
   @check_expansions(next)
   @check_enclosures(next)
+  @check_moved_comment(next, depth)
   next
+}
+
+// A block's comment is written anew after its string, which mustn't cost it an outer layer's
+// escapes.
+fn Document.check_moved_comment(self, next: Document, depth: Size) {
+  comment = @layers[depth - 1].block?.comment else return
+  start = next.layers[depth - 1].span().end
+  moved = Span { start, end: start + comment.end - comment.start }
+  if next.spelling_in_file(depth - 1, moved) != @spelling_in_file(depth - 1, comment) {
+    fail Refusal.would_read_differently
+  }
+}
+
+fn Document.spelling_in_file(self, depth: Size, span: Span) -> [Char] {
+  var outer = span
+  for layer in reverse @layers[..depth] { outer = layer.outer_span(outer) }
+  @file[outer.start..outer.end]
 }
 
 fn Document.check_expansions(self, next: Document) {
@@ -202,6 +220,8 @@ fn Document.requoted(self, depth: Size, style: Style) -> List<Splice> {
   layer = @layers[depth - 1]
   source = @text_at(depth - 1)
   quote = style.quote else panic("a string only ever changes to a style with quotes")
+  if layer.block is some(block) { return requoted_block(layer, block, source, quote, style) }
+
   var splices = List<Splice>()
   respell(edit splices, source, Span { start: layer.opening.at, end: layer.opening.inside_at() }, [
     quote,
@@ -216,6 +236,35 @@ fn Document.requoted(self, depth: Size, style: Style) -> List<Splice> {
   }
 
   respell(edit splices, source, Span { start: layer.closing_at, end: layer.span().end }, [quote])
+  splices
+}
+
+// Puts a block's lines on one, where its header stood. The header's comment goes after them, and
+// the last line break stays to end that line.
+fn requoted_block(
+  layer: Literal,
+  block: Block,
+  source: [Char],
+  quote: Char,
+  style: Style,
+) -> List<Splice> {
+  require style == :json
+
+  has_last_break = layer.text.last() == '\n'
+  count = if has_last_break { layer.text.size - 1 } else { layer.text.size }
+
+  var splices = List<Splice>()
+  respell(edit splices, source, Span { start: layer.opening.at, end: layer.outer_position(0) }, [
+    quote,
+  ])
+  for index, char in layer.text[..count] {
+    span = Span { start: layer.outer_position(index), end: layer.outer_position(index + 1) }
+    respell(edit splices, source, span, style.spell(char))
+  }
+
+  last_break = if has_last_break { style.spell('\n') } else { [] }
+  ending = last_break + [quote] + source[block.comment.start..block.comment.end]
+  splices.push(patch.insertion(layer.outer_position(count), ending))
   splices
 }
 

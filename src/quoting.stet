@@ -17,6 +17,7 @@ pub table Style | quote: Char? | title: Str {
 pub table may_become(current: Style, next: Style, is_read_by_docker: Bool) -> Bool {
   :yaml_single or :toml_single | :json                 | _     => true
   :yaml_plain                  | :yaml_single or :json | _     => true
+  :yaml_block                  | :json                 | _     => true
   :shell_single                | :shell_double         | false => true
   :shell_single                | :docker_double        | true  => true
   :shell_single                | :shell_spliced        | _     => true

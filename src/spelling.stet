@@ -75,8 +75,12 @@ pub spec fn is_restyled(before: Document, depth: Int, style: Style, file: [Char]
 }
 
 pub spec fn only_requotes(layer: Literal, source: [Char], style: Style, splices: [Splice]) -> Bool {
-  (every splice in splices { is_requoting(layer, source, style, splice) })
-    and every i in 1..splices.size { splices[i - 1].span.end <= splices[i].span.start }
+  (every splice in splices {
+    match layer.block {
+      none => is_requoting(layer, source, style, splice)
+      some(block) => is_block_requoting(layer, block.comment, source, style, splice)
+    }
+  }) and every i in 1..splices.size { splices[i - 1].span.end <= splices[i].span.start }
 }
 
 // The splice adds one quote, or replaces a quote or a character that the new style writes
@@ -89,6 +93,38 @@ pub spec fn is_requoting(layer: Literal, source: [Char], style: Style, splice: S
     and source[start..end] != splice.text
     and ((is_quote and splice.text is [only] and only == style.quote) or any i, char in layer.text {
       layer.spans.get(i) == splice.span and splice.text == style.spell(char)
+    })
+}
+
+// The splice replaces a block's header with a quote, or respells one character and drops any
+// indentation after it, or ends the string ahead of its last line break and adds the header's
+// comment.
+spec fn is_block_requoting(
+  layer: Literal,
+  comment: Span,
+  source: [Char],
+  style: Style,
+  splice: Splice,
+) -> Bool {
+  Span { start, end } = splice.span
+  quote = style.quote else return false
+  if not (comment.start <= comment.end <= source.size) { return false }
+
+  ending = [quote] + source[comment.start..comment.end]
+  is_header = start == layer.opening.at and end == start_of(layer, 0) and splice.text == [quote]
+  is_end = start == end
+    and if layer.text.last() == '\n' {
+      start == start_of(layer, layer.text.size - 1) and splice.text == style.spell('\n') + ending
+    } else {
+      start == layer.closing_at and splice.text == ending
+    }
+
+  layer.opening.at <= start <= end <= min(layer.closing_at, source.size)
+    and (is_header or is_end or any i, char in layer.text {
+      start == start_of(layer, i)
+        and end == start_of(layer, i + 1)
+        and splice.text == style.spell(char)
+        and source[start..end] != splice.text
     })
 }
 

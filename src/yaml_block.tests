@@ -1,4 +1,5 @@
 import ./document { Document, Refusal }
+import ./offers
 import ./samples { file_of, splice }
 
 // Opens the first block, whose key is in the first column.
@@ -71,6 +72,32 @@ test "the final line breaks have to suit the header" {
   expect opened("k: {header}\n  a\n").edited(change) fails Refusal.final_breaks(1, _)
   expect file_of(opened("k: |+\n  a\n").edited(splice(2, 2, "\n"))) == "k: |+\n  a\n\n"
   expect file_of(opened("k: |\n  a").edited(splice(1, 1, "\nb"))) == "k: |\n  a\n  b"
+}
+
+fn offered_files(before: Document, typed: Str) -> List<Text> {
+  offers.for_edit(before, splice(0, 0, typed)).map(offer => file_of(offer.outcome.value))
+}
+
+test "a block is offered a JSON string, where its header stood" {
+  (header, rest) =
+    each(("|", `\n"` + "\n\n"), ("|-  # c", `"  # c` + "\n\n"), ("|+ # c", `\n\n" # c` + "\n"))
+  line_break = each("\n", "\r\n")
+  before = opened("k: &a {header}\n\n  a\"\n \n   b\n\n# d".replace("\n", line_break))
+  expect offered_files(before, " ")
+    == [(`k: &a " \na\"\n\n b` + rest + "# d").replace("\n", line_break)]
+}
+
+test "a block in a block becomes one line of it" {
+  var before = opened("k: |\n  l: |+ # c\n    a\n\n     b\n\n  m: n\n")
+  before.enter(Opening { style: :yaml_block, at: 3 })
+  expect offered_files(before, " ") == ["k: |\n  l: \" a\\n\\n b\\n\\n\" # c\n  m: n\n"]
+}
+
+test "a block's change of style keeps an outer layer's escapes, or else isn't offered" {
+  (comment, files): (Str, List<Text>) = each(("é", [`"k: \" \u00e9\\n\" #é\n"`]), (`\u00e9`, []))
+  var before = samples.opened(`"k: | #` + comment + `\n  \u00e9\n"`, [:json])
+  before.enter(Opening { style: :yaml_block, at: 3 })
+  expect offered_files(before, " ") == files
 }
 
 // The plain way to write a block: indent the whole text again.
