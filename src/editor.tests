@@ -36,6 +36,7 @@ test "an indented delimiter doesn't end a here-document" {
 test "a script that begins with a test or a quoted command isn't taken for JSON" {
   first = each("[ -f b ] || exit", `[[ "$B" ]] || exit`, `"$B" c`)
   var editor = editing("k: |\n  {first}\n  cat <<E\n  b '^a'\n  E\n", "a.yaml")
+  editor.step_in()
   expect editor.step_in() fails NoString.in_expanded_text
 }
 
@@ -54,7 +55,7 @@ test "an edit is refused if the unquoted text around the string wouldn't pass it
     ("a.yaml", "k: echo\n  \"a^\"", " #1"),
     ("a.yaml", `echo "a^": k`, ": b"),
     ("a.yaml", "k: [echo\n  \"a^\"]", ", b"),
-    ("a.yaml", "k: |\n  echo \"a^\"", "\nprivileged: yes"),
+    ("a.yaml", "? |\n  echo \"a^\"", "\nprivileged: yes"),
     ("a.yaml", "k: >\n  echo \"a^\"", "\n  b"),
     ("a.yaml", "k: >\n  run: echo \"a^\"", " #1"),
     ("a.sh", `# echo "a^"`, "\nreboot #"),
@@ -135,7 +136,7 @@ test "TOML's single quotes can be picked, and a TOML file's own strings have no 
 }
 
 test "Ctrl-T neither rereads nor picks a style without quotes" {
-  var editor = editing(`k: a "^b"`, "a.yml")
+  var editor = editing(each(`k: a "^b"`, "k: |\n  a \"^b\""), "a.yml")
   editor.step_in()
   expect not editor.read_as_next_style()
   editor.step_in()
@@ -165,6 +166,40 @@ test "a plain value can't become its here-document's delimiter" {
   var editor = editing("cat <<'E'\n---\nE^a\nE\n", "a.sh")
   editor.step_in()
   expect editor.apply(editor.deletion(:right)) fails document.Refusal.reserved_by(_)
+}
+
+test "from a block's header or indentation, the caret goes to the value's next character" {
+  (outer, inner) = each(
+    ("k: | #^ c\n  a\n", "^a\n"),
+    ("k: |\n  a\n ^  b\n", "a\n^ b\n"),
+    ("k: |-\r\n  a^\r\n", "a^"),
+    ("k:\n- l: |1\n ^   a\n", "^ a\n"),
+  )
+  var editor = editing(outer, "a.yml")
+  editor.step_in()
+  expect editor.marked() == inner
+}
+
+test "a block in a here-document keeps that document's rules" {
+  var editor = editing("cat <<'E'\nk: |\n  a^\nE\n", "a.sh")
+  editor.step_in()
+  expect editor.apply(editor.typing("\nE")) fails document.Refusal.reserved_by(_)
+  editor.apply(editor.typing("\nb"))
+  expect chars.to_text(editor.document.file) == "cat <<'E'\nk: |\n  a\n  b\nE\n"
+
+  editor = editing("cat <<-'E'\n\tk: |2\n\t   a\n\t^\n\t  c\n\tE\n", "a.sh")
+  editor.step_in()
+  expect editor.marked() == " a\n^\nc\n"
+  expect editor.apply(editor.typing("\n")) fails document.Refusal.reserved_by(_)
+  editor.apply(editor.typing("b"))
+  expect chars.to_text(editor.document.file) == "cat <<-'E'\n\tk: |2\n\t   a\n\t  b\n\t  c\n\tE\n"
+}
+
+test "a here-document in a block keeps its rules" {
+  var editor = editing("k: |\n  sh <<'E'\n  echo 'a^'\n  E\n", "a.yml")
+  editor.step_in()
+  editor.step_in()
+  expect editor.apply(editor.typing("\nE\n")) fails document.Refusal.reserved_by(_)
 }
 
 test "moving and deleting stop at the ends of the text" {

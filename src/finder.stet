@@ -77,7 +77,8 @@ fn leading_word(text: [Char]) -> [Char] {
 pub fn string_at(text: [Char], syntax: Syntax, caret: Size, around: [Enclosure] = []) -> Found? {
   require caret <= text.size
   claim if result is some(found) {
-    found.span.has(caret) or (caret == found.span.end and found.style is some(:yaml_plain))
+    found.span.has(caret)
+      or (caret == found.span.end and found.style is some(:yaml_plain | :yaml_block))
   }
 
   if syntax == :yaml { return string_in_yaml(text, caret, around) }
@@ -132,8 +133,14 @@ fn string_in_yaml(text: [Char], caret: Size, around: [Enclosure]) -> Found? {
   // Any other enclosure, such as a > block, changes the lines before they're read as YAML.
   if part.layer is some(layer) and around.all(outer => outer is :here_document(_, _)) {
     opening = Opening { ..copy layer, enclosures: around }
-    value = Found { span: part.span, style: layer.style, enclosures: around, place: layer.place }
-    span = literal.plain_span(text, opening) catch _ {
+    value = Found {
+      span: Span { start: layer.at, end: max(part.span.end, caret) },
+      style: layer.style,
+      enclosures: around,
+      place: layer.place,
+    }
+
+    span = literal.unquoted_span(text, opening) catch _ {
       // Opening the value will say what's wrong with it.
       return string_in_part(text, part, caret, around) else value
     }

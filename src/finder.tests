@@ -89,8 +89,8 @@ test "in a YAML file, a quote opens a value only where a value starts" {
 
 test "a YAML value without quotes is a command, and a block goes by how it begins" {
   expect found(:plain_value, `test a = "^a"`) == (`"a"`, :shell_double)
-  expect found(:yaml, each("k: |\n  echo\n  \"^a\"", "k: echo\n  \"^a\"")) == (`"a"`, :shell_double)
-  expect found(:yaml, each("k: |\n  # why\n  - \"^a\"", "k: |\n  b = \"^a\"", `# k: "^a"`))
+  expect found(:yaml, each("k: >\n  echo\n  \"^a\"", "k: echo\n  \"^a\"")) == (`"a"`, :shell_double)
+  expect found(:yaml, each("k: >\n  # why\n  - \"^a\"", "k: >\n  b = \"^a\"", `# k: "^a"`))
     == (`"a"`, :json)
 }
 
@@ -125,9 +125,22 @@ test "keys, > blocks and plain values over several lines aren't layers, but thei
     ("[b\n ", "]"),
     ("k: >\n  ", ""),
     ("k: >\n  l: ", ""),
+    ("k: >\n  l: |\n    ", ""),
+    ("? |\n  ", "\n: b"),
   )
   expect found(:yaml, before + "^c 'a'" + after) is none
   expect found(:yaml, before + "c '^a'" + after) == ("'a'", :shell_single)
+}
+
+test "a block is found from its header to its end, but not from the next key's line" {
+  block = "| # c\n  'a'\n"
+  at = each(0..=block.size)
+  expect found(:yaml, "k: {block[..at]}^{block[at..]}" + each("", "\nl: m")) == (block, :yaml_block)
+  expect found(
+    :yaml,
+    each("k:^ {block}", "k: {block}^l: m", "- k: |\n   a\n^  l: m", "k: {block}\n^\n"),
+  ) is none
+  expect found(:yaml, "k: {block} # '^b'") == ("'b'", :shell_single)
 }
 
 test "a string is found in a value that can't be opened" {
@@ -188,7 +201,8 @@ test "whatever is found holds the caret" (syntax: Syntax, picks: List<u8>) {
   for caret in 0..=text.size {
     if string_at(text, syntax, caret) is some(string) {
       expect string.span.end <= text.size
-      expect string.span.has(caret) or (caret == string.span.end and string.style == :yaml_plain)
+      expect string.span.has(caret)
+        or (caret == string.span.end and string.style is some(:yaml_plain | :yaml_block))
     }
   }
 }

@@ -157,7 +157,13 @@ fn decode_plain(source: [Char], opening: Opening) -> Literal {
   Literal { opening, closing_at: end, text: source[start..end], spans }
 }
 
-pub fn plain_span(source: [Char], opening: Opening) -> Span {
+// Returns the `span()` that a plain value or a block would have, without the cost of decoding it.
+pub fn unquoted_span(source: [Char], opening: Opening) -> Span {
+  if opening.style == :yaml_plain { return plain_span(source, opening) }
+  Span { start: opening.at, end: yaml_block.read(source, opening).lines.end }
+}
+
+fn plain_span(source: [Char], opening: Opening) -> Span {
   span = Span { start: opening.at, end: yaml_plain.end(source, opening.at, opening.place) }
   check_characters(source, span, opening.style)
   if yaml_plain.misfit(source[span.start..span.end], opening.place) is some(reason) {

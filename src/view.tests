@@ -1,6 +1,7 @@
 // A Session runs the view with no terminal.
 import file_details
 import system { FakeDisk }
+import ./chars
 import ./samples { file_of }
 import ./storage
 
@@ -270,7 +271,10 @@ test "an apostrophe in TOML's single quotes waits for a JSON string" {
   start = each("", "patch: |\n  [plugins.cri]\n  ")
   path: Path = if start.is_empty() { "config.toml" } else { "kind.yaml" }
   var screen = Screen.at_hi(path, start + `a = 'c:\hi'`)
-  expect screen.press(step_in + "it's ").text().contains("▸ JSON string for layer 1")
+  depth = if start.is_empty() { 1 } else { 2 }
+  expect screen.press(step_in.repeat(depth) + "it's ")
+    .text()
+    .contains("▸ JSON string for layer {depth}")
   expect screen.file() == start + `a = 'c:\ithi'`
   _ = screen.press("\r" + save)
   expect Fs.files[path.display()] == (start + `a = "c:\\it's hi"`).bytes
@@ -382,6 +386,50 @@ test "a plain value opens in a string that's read as YAML" {
 
 fn underlined(frame: Frame) -> Text {
   frame.runs().join([]).filter(run => run.style.underline).map(run => copy run.text).join("")
+}
+
+test "a string in a block takes line breaks, which end as the file's lines do" {
+  line_break = each("\n", "\r\n")
+  var screen =
+    Screen.new("args:\n- |\n  sh -c 'echo hi'\n  exit\n".replace("\n", line_break), path: "a.yml")
+  _ = screen.press(down + down + right.repeat(14) + step_in + step_in)
+  for key in ["a", "\r", "\r", "b", " "] {
+    _ = screen.press(key)
+    expect screen.app.question is none
+  }
+
+  expect screen.file()
+    == "args:\n- |\n  sh -c 'echo a\n\n  b hi'\n  exit\n".replace("\n", line_break)
+  expect screen.app.editor.document.layers.map(layer => chars.to_text(layer.text))
+    == ["sh -c 'echo a\n\nb hi'\nexit\n", "echo a\n\nb hi"]
+}
+
+test "a space before a block's first text needs a JSON string, or a digit in the header" {
+  var screen = Screen.new("a: |  # boot\n  one\n  two\nb: 2\n", path: "a.yml")
+  expect screen.press(right.repeat(3) + step_in).text().contains("1: YAML block")
+  expect screen.app.editor.caret == 0
+  _ = screen.press(" ")
+  expect screen.offers() == ["JSON string for layer 1"]
+  _ = screen.press("\r")
+  expect screen.file() == "a: \" one\\ntwo\\n\"  # boot\nb: 2\n"
+
+  screen = Screen.new("a: |2  # boot\n  one\n  two\nb: 2\n", path: "a.yml")
+  _ = screen.press(right.repeat(3) + step_in + " ")
+  expect screen.file() == "a: |2  # boot\n   one\n  two\nb: 2\n" and screen.app.question is none
+}
+
+test "a block with no text says so" {
+  var screen = Screen.new("a: |+\n\nb: 2\n", path: "a.yml")
+  expect screen.press(end + step_in).text().contains("has no text")
+    and screen.app.editor.depth() == 0
+}
+
+test "a new line in two blocks is indented for both, and an expansion there stays live" {
+  var screen = Screen.at_hi("a.yml", "app.yaml: |\n  run: |-\n    echo \"hi $V\"\n")
+  expect underlined(screen.press(step_in.repeat(3) + "$5\r")) == "$V"
+  expect screen.app.editor.document.layers.map(layer => layer.opening.style)
+    == [:yaml_block, :yaml_block, :shell_double]
+  expect screen.file() == "app.yaml: |\n  run: |-\n    echo \"\\$5\n    hi $V\"\n"
 }
 
 test "a backtick is plain text in Docker's double quotes, but not in the shell's" {

@@ -7,7 +7,7 @@ import ./literal { Opening, Span }
 // or >.
 pub type Kind = quoted | plain(Enclosure) | block(Enclosure) | comment
 
-// `layer` is how to open a plain value on one line, unless it's a key.
+// `layer` is how to open a | block or a plain value on one line, unless it's a key.
 pub data Part { kind: Kind, span: Span, layer: Opening? = none }
 
 // What decides how a value without quotes is read, apart from its own text.
@@ -21,8 +21,8 @@ pub data Place {
 // Why a text can't be such a value.
 pub type Misfit = no_text | not_a_string | first(Char) | last(Char) | within(List<Char>)
 
-// Returns none if the caret is on punctuation or between values, unless it's just after one that
-// may be a layer.
+// Returns none if the caret is on punctuation or between values, unless it's in the header of one
+// that may be a layer, or just after one.
 pub fn part_at(text: [Char], caret: Size) -> Part? {
   claim if result is some(part) {
     (part.span.has(caret) or part.layer is not none) and part.span.end <= text.size
@@ -55,8 +55,8 @@ pub fn part_at(text: [Char], caret: Size) -> Part? {
       (at, node_start) = (end, node_start else at)
     } else {
       part = part_from(text, at, indent, is_in_brackets)
-      if caret <= part.span.end {
-        layer = if is_key { none } else { layer_of(text, part, tag) }
+      if reaches(text, part, caret) {
+        layer = if is_key { none } else { layer_of(text, part, at, indent, tag) }
         if part.span.has(caret) or layer is not none { return Part { ..part, layer } }
       }
 
@@ -84,15 +84,38 @@ fn property_end(text: [Char], start: Size, is_in_brackets: Bool) -> Size {
   at
 }
 
-fn layer_of(text: [Char], part: Part, tag: [Char]) -> Opening? {
-  :plain(:yaml_plain(is_in_brackets)) = part.kind else return none
-  Span { start, end } = part.span
-  if text.get(end) == ':' or chars.trimmed(text[start..end]).has('\n') { return none }
+// Returns whether the caret isn't past a part, which for a block includes the blank lines after it.
+fn reaches(text: [Char], part: Part, caret: Size) -> Bool {
+  if caret <= part.span.end { return true }
+  if part.kind is not :block(_) { return false }
 
+  next = text[part.span.end..].find_where(char => not char.is_space()) else return true
+  caret < chars.line_start(text, part.span.end + next)
+}
+
+// `start` is where the part starts, or else its header.
+fn layer_of(text: [Char], part: Part, start: Size, indent: Int, tag: [Char]) -> Opening? {
   // A here-document may take tabs off the start of a line.
-  starts_line = (text[..start].last_where(char => char != '\t') else '\n') == '\n'
-  place = Place { is_in_brackets, starts_line, is_tagged_string: is_string_tag(tag) }
-  Opening { style: :yaml_plain, at: start, place }
+  before = text[chars.line_start(text, start)..start]
+  tabs = before.find_where(char => char != '\t') else before.size
+  place = Place { is_tagged_string: is_string_tag(tag) }
+  match part.kind {
+    :plain(:yaml_plain(is_in_brackets)) => {
+      end = part.span.end
+      if text.get(end) == ':' or chars.trimmed(text[start..end]).has('\n') { return none }
+      Opening {
+        style: :yaml_plain,
+        at: start,
+        place: Place { ..place, is_in_brackets, starts_line: tabs == before.size },
+      }
+    }
+    :block(:yaml_literal_block(_)) => Opening {
+      style: :yaml_block,
+      at: start,
+      place: Place { ..place, parent_indent: max(indent - tabs, 0) },
+    }
+    else => none
+  }
 }
 
 fn is_string_tag(tag: [Char]) -> Bool? {

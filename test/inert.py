@@ -218,19 +218,19 @@ YAML_SAMPLES = [
     ("a.yaml", 'run: printf %s "«a^:b c#d :e»"\n', run_key, 1),
     ("a.yaml", "run: printf %s '«a^ b\n  c^\n\n  d»' # why\n", run_key),
     ("a.yaml", 'list: [printf %s "«a^ b»"]\n', run_key, 1),
-    ("a.yaml", 'run: |\n  printf %s "«a^\n  ^b^\n\n    ^c \\\n  d»"\n', run_key),
-    ("a.yaml", "run: |2\r\n   printf %s '«a^\r\n\r\n   b^»' #\r\n", run_key),
+    ("a.yaml", 'run: |\n  printf %s "«a^\n  ^b^\n\n    ^c \\\n  d»"\n', run_key, 1),
+    ("a.yaml", "run: |2\r\n   printf %s '«a^\r\n\r\n   b^»' #\r\n", run_key, 1),
     ("a.yaml", "run: >-\n  printf %s '«a^\n  ^b c^\n  d\n\n   e»'\n", run_key),
-    ("a.yaml", "run: |\n  sh <<'E'\n  printf %s '«a^\n  Ea\n  b»'\n  E\n", run_key),
-    ("a.yaml", 'nested: |\n  run: printf %s "«a^ b»"\n', run_key),
+    ("a.yaml", "run: |\n  sh <<'E'\n  printf %s '«a^\n  Ea\n  b»'\n  E\n", run_key, 1),
+    ("a.yaml", 'nested: |\n  run: printf %s "«a^ b»"\n', run_key, 2),
     *[
-        ("a.yaml", f"run: |\n  {first}\n  cat <<E\n  b '«a'\n  E\n  printf %s k: \"c^»\"\n", run_key)
+        ("a.yaml", f"run: |\n  {first}\n  cat <<E\n  b '«a'\n  E\n  printf %s k: \"c^»\"\n", run_key, 1)
         for first in ["[ -f b ] || :", '[ "$NAME" = Ada ]', "[ ! -d b ]", '"${B:-true}" c', "{ :; }"]
     ],
     ("a.yaml", '- CFG={"«^a":"^b=$c \\u00e9\\n^»"}\n', assigned_json, 1),
     ("a.yaml", '- --list=["«it\'s^", {"`^":["$(^»"]}] # why\n', assigned_json, 1),
     ("a.yaml", '- a.b={"a":"\\"",\n  "b":"«^c»"}\n', assigned_json),
-    ("a.yaml", '- |\n  - CFG=["«^a»"]\n', assigned_json),
+    ("a.yaml", '- |\n  - CFG=["«^a»"]\n', assigned_json, 2),
     ("a.yaml", 'run: printf %s A={"«a^»"}\n', run_key, 1),
     ("a.yaml", 'run: A=b={"«a^»"} printenv A\n', run_key, 1),
     ("comment.yaml", '# run: echo "«a^»"\nrun: echo b\n', run_key),
