@@ -17,6 +17,8 @@ pub fn Choice.offer(self) -> read Offer { @offers[@selected] }
 
 pub type Question =
   | which_style(Choice)
+  // An edit that's waiting for a block's final line breaks to suit its header.
+  | final_breaks(splice: Splice, reason: Text)
   | discard_changes
   | replace_read_only
   | overwrite_file(may_replace_read_only: Bool)  // whether she has said yes to that, in this save
@@ -133,7 +135,7 @@ pub fn App.read_as_next_style(edit self) {
 }
 
 // The edit was made in the same styles. Or else the editor is as it was, and either this edit is
-// waiting for a style, or it was dropped.
+// waiting, or it was dropped.
 spec fn App.has_attempted(self, before: App, splice: Splice) -> Bool {
   is_made = @editor.text() == patch.spliced(before.editor.text(), splice)
     and @editor.document.value.path() == before.editor.document.value.path()
@@ -152,10 +154,15 @@ spec fn App.has_attempted(self, before: App, splice: Splice) -> Bool {
 }
 
 fn App.waiting_edit(self) -> Splice? {
-  if @question is some(:which_style(choice)) { choice.splice } else { none }
+  match @question {
+    some(:which_style(choice)) => choice.splice
+    some(:final_breaks(splice, _)) => splice
+    else => none
+  }
 }
 
-// Makes an edit, or else asks which style should hold it, or says why it can't be made.
+// Makes an edit, or else has it wait, with any styles that would hold it, or says why it can't be
+// made.
 pub fn App.attempt(edit self, splice: Splice) {
   require splice.span.start <= splice.span.end <= @editor.text().size
   claim @has_attempted(old self, splice)
@@ -171,12 +178,14 @@ pub fn App.attempt(edit self, splice: Splice) {
   @editor.apply(splice) catch refusal {
     current = @editor.document.value
     found = offers.for_edit(current, splice)
-    if found.is_empty() {
-      @notice = messages.refusal(current, offers.obstacle(current, splice, refusal))
-      @is_notice_a_refusal = true
-    } else {
-      reason = messages.refusal(current, refusal)
+    cause = if found.is_empty() { offers.obstacle(current, splice, refusal) } else { refusal }
+    reason = messages.refusal(current, cause)
+    if not found.is_empty() {
       @question = :which_style(Choice { splice, reason, offers: found })
+    } else if cause is :final_breaks(_, _) {
+      @question = :final_breaks(splice, reason)
+    } else {
+      (@notice, @is_notice_a_refusal) = (reason, true)
     }
 
     return
@@ -185,8 +194,7 @@ pub fn App.attempt(edit self, splice: Splice) {
   @question = none
 }
 
-// What's typed while styles are on offer joins the edit that's waiting, so a fast typist loses
-// nothing.
+// What's typed while an edit is waiting joins it, so a fast typist loses nothing.
 pub fn App.type_text(edit self, typed: Str) {
   claim match (old self).waiting_edit() {
     some(waiting) =>

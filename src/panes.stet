@@ -4,6 +4,7 @@ import ./document { Document }
 import ./layout { Columns }
 import ./literal { Span }
 import ./messages
+import ./patch { Splice }
 import ./shell
 
 // A pane needs its title and one row of text.
@@ -26,12 +27,31 @@ pub fn text_columns(screen_columns: Size) -> Columns { max(screen_columns - 2 * 
 
 // `next_string` is the string at the caret in the innermost text.
 pub fn draw(edit frame: Frame, file_title: Str, shown: Document, caret: Size, next_string: Span?) {
-  all = describe(file_title, shown, caret, next_string)
+  draw_all(edit frame, describe(file_title, shown, caret, next_string), shown, shown.text())
+}
+
+// Shows an edit that can't be written yet in the innermost pane. The others mark where it starts.
+pub fn draw_waiting(edit frame: Frame, file_title: Str, shown: Document, waiting: Splice) {
+  var all = describe(file_title, shown, waiting.span.start, none)
+  caret = waiting.span.start + waiting.text.size
+  edit innermost = all[shown.depth()]
+  innermost.caret = Span.of_one(caret)
+  for edit span in innermost.expansions {
+    if span.start >= waiting.span.end {
+      growth = caret - waiting.span.end
+      span = Span { start: span.start + growth, end: span.end + growth }
+    }
+  }
+
+  draw_all(edit frame, all, shown, patch.apply(shown.text(), [waiting]))
+}
+
+fn draw_all(edit frame: Frame, all: [Pane], shown: Document, innermost_text: [Char]) {
   fitting = all.last_items(max(frame.rows / min_pane_rows, 1))
   for index, pane in fitting {
     top = frame.rows * index / fitting.size
     bottom = frame.rows * (index + 1) / fitting.size
-    text = shown.text_at(pane.depth)
+    text = if pane.is_innermost { innermost_text } else { shown.text_at(pane.depth) }
     draw_title(edit frame, top, pane, text)
     for offset, row in layout.visible_rows(
       text,

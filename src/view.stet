@@ -23,6 +23,10 @@ pub fn show(edit app: App) {
 }
 
 fn draw_panes(edit frame: Frame, app: App) {
+  if app.question is some(:final_breaks(splice, _)) {
+    return panes.draw_waiting(edit frame, file_title(app), app.editor.document.value, splice)
+  }
+
   shown = app.preview()
   panes.draw(
     edit frame,
@@ -46,6 +50,10 @@ fn footer(app: App) {
     some(:discard_changes) => announce("Quit and lose your changes? (y/n)")
     some(:replace_read_only) => announce("The file is read-only. Save it anyway? (y/n)")
     some(:overwrite_file(_)) => announce("Something else has changed the file. Overwrite it? (y/n)")
+    some(:final_breaks(_, reason)) => {
+      announce(reason)
+      hint("This edit is waiting. Go on typing, or press Esc to drop it.")
+    }
     some(:which_style(choice)) => ui.panel("Use another style?", padding: (1, 0), () => {
       announce(choice.reason)
       for index, offer in choice.offers {
@@ -98,6 +106,7 @@ fn on_key(edit app: App, event: Event, columns: Columns) {
   match app.question {
     none => on_editing_key(edit app, event, columns)
     some(:which_style(_)) => on_offer_key(edit app, event)
+    some(:final_breaks(_, _)) => on_waiting_key(edit app, event)
     some(:discard_changes) => if is_yes { ui.quit() } else { app.dismiss_question() }
     some(:replace_read_only) => if is_yes {
       app.save(may_replace_read_only: true)
@@ -150,6 +159,14 @@ fn on_offer_key(edit app: App, event: Event) {
     :key(:up, _) => app.select_offer(-1)
     :key(:down, _) => app.select_offer(1)
     :key(:enter, _) => app.accept_offer()
+    else => on_waiting_key(edit app, event)
+  }
+}
+
+fn on_waiting_key(edit app: App, event: Event) {
+  claim app.editor.document.value.path() == (old app).editor.document.value.path()
+
+  match event {
     :key(:backspace, _) | :key(:char('h'), :ctrl) => app.delete_backward()
     :key(:delete, _) => app.delete_forward()
     :key(:escape, _) | :key(:char('c'), :ctrl) => app.dismiss_question()

@@ -418,6 +418,58 @@ test "a space before a block's first text needs a JSON string, or a digit in the
   expect screen.file() == "a: |2  # boot\n   one\n  two\nb: 2\n" and screen.app.question is none
 }
 
+test "an edit waits with no offer if only a block's final line breaks don't suit it" {
+  contents = "a: |\n  one\n\nb: 2\n"
+  var screen = Screen.new(contents, path: "a.yml")
+  _ = screen.press(down + end + step_in)
+  expect screen.app.editor.text() == "one\n".char_list()
+
+  frame = screen.press("\r\r")
+  expect frame.text().contains("has to end with just one line break")
+  expect not frame.text().contains("another style") and screen.file() == contents
+  expect frame.text().lines()[11..16].map(line => line.trim())[1..] == ["one↵", "↵", "↵", ""]
+  expect frame.cursor == (1, 14)
+
+  (keys, file) = each(
+    ("two", "a: |\n  one\n\n  two\n\nb: 2\n"),
+    (escape, contents),
+    (backspace + backspace, contents),
+  )
+  _ = screen.press(keys)
+  expect screen.file() == file and screen.app.question is none
+}
+
+test "text after a block's last line break waits for one of its own" {
+  var screen = Screen.new("a: |\n  one\nb: 2\n", path: "a.yml")
+  expect screen.press(end + step_in + down + "two").text().contains(" two")
+  expect not screen.app.is_modified()
+  _ = screen.press("\r")
+  expect screen.file() == "a: |\n  one\n  two\nb: 2\n"
+  _ = screen.press(undo)
+  expect not screen.app.is_modified()
+}
+
+test "a waiting edit gets an offer once more than its final line breaks are unfit" {
+  var screen = Screen.new("a: |\n  b\n", path: "a.yml")
+  _ = screen.press(end + step_in + end + delete)
+  expect screen.app.question is some(:final_breaks(_, _))
+  _ = screen.press(backspace)
+  expect screen.offers() == ["JSON string for layer 1"]
+  _ = screen.press("c")
+  expect screen.app.question is some(:final_breaks(_, _))
+  _ = screen.press("\r")
+  expect screen.file() == "a: |\n  c\n"
+}
+
+test "an outer block's final line breaks can make an edit wait" {
+  var screen = Screen.at_hi("a.yml", "a: |\n  b: |+\n    hi\n")
+  expect screen.press(step_in + step_in + end + "\r")
+    .text()
+    .contains("Layer 1 (YAML block) has to end")
+  _ = screen.press("c")
+  expect screen.file() == "a: |\n  b: |+\n    hi\n    c\n"
+}
+
 test "a block with no text says so" {
   var screen = Screen.new("a: |+\n\nb: 2\n", path: "a.yml")
   expect screen.press(end + step_in).text().contains("has no text")
@@ -494,6 +546,27 @@ test "after any keys, undo goes back to the start and redo to the end, and nothi
   expect screen.file() == setting
   _ = screen.press(redo.repeat(picks.size + 1))
   expect screen.file() == last and Fs.files["sample"] == setting
+}
+
+test "after any keys in YAML's values, the file has only changed in them, and undo goes back" (
+  picks: Picks,
+) {
+  contents = "a: |\n  b: |-\n    c 'hi'\n\n  d: e\nf: g\n"
+  var screen = Screen.at_hi("a.yml", contents)
+  _ = screen.press(step_in.repeat(3))
+  choices = any_keys + [delete, home, end, ":", "#", "\t"]
+  for pick in picks {
+    key = choices[pick % choices.size]
+    if key == escape and screen.app.editor.depth() == 1 and screen.app.question is none { continue }
+
+    before = screen.file()
+    _ = screen.press(key)
+    expect screen.app.question is none or screen.file() == before
+    expect screen.file().starts_with("a: ") and screen.file().ends_with("\nf: g\n")
+  }
+
+  _ = screen.press(escape + undo.repeat(picks.size))
+  expect screen.file() == contents
 }
 
 test "any keys do to a file with a byte-order mark just what they do without it" (picks: Picks) {
