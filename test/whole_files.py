@@ -12,7 +12,7 @@ import subprocess
 import tomllib
 from pathlib import Path
 
-from driver import SHELLS, STEP_IN, edit, keys_to, paste
+from driver import SHELLS, STEP_IN, TEXT_START, edit, keys_to, paste
 
 try:
     import yaml
@@ -73,6 +73,26 @@ def check_quoted_values(name, text):
             assert after.endswith(text[token.end_mark.index :]), after
 
 
+def check_unquoted_values(name, text):
+    """Steps in at each scalar without quotes, and types at the top of the pane that's then open."""
+    properties = (yaml.AnchorToken, yaml.TagToken)
+    tokens = [each for each in yaml.scan(text) if not isinstance(each, properties)]
+    for previous, token in zip(tokens, tokens[1:]):
+        if not isinstance(token, yaml.ScalarToken) or token.style in ("'", '"'):
+            continue
+        is_one_line = token.start_mark.line == token.end_mark.line
+        is_layer = token.value.strip("\n") and (token.style == "|" or token.plain and is_one_line)
+        after = edit(name, text, keys_to(text, token.start_mark.index) + STEP_IN + TEXT_START + "x")
+        if is_layer and not isinstance(previous, yaml.KeyToken):
+            expected = [
+                "x" * (each.start_mark.index == token.start_mark.index) + each.value
+                for each in scalars(text)
+            ]
+            assert [each.value for each in scalars(after)] == expected, after
+        else:
+            assert after == "x" + text, after
+
+
 def leaves(tree):
     if isinstance(tree, (dict, list)):
         branches = tree.values() if isinstance(tree, dict) else tree
@@ -98,6 +118,7 @@ def test_yaml_files():
         check_marks(name, text, embedded_values)
         check_quoted_values(name, text)
         check_quoted_values("windows.yml", text.replace("\n", "\r\n"))
+        check_unquoted_values(name, text)
 
     # Tools lay the same data out in other ways. Without allow_unicode, é would be written as \xE9,
     # which the editor refuses to open.
@@ -123,7 +144,9 @@ def any_node(rng, depth):
 def test_generated_yaml():
     for seed in range(30):
         rng = random.Random(seed)
-        check_quoted_values("any.yaml", yaml.serialize(any_node(rng, 3), width=rng.choice([20, 80])))
+        text = yaml.serialize(any_node(rng, 3), width=rng.choice([20, 80]))
+        check_quoted_values("any.yaml", text)
+        check_unquoted_values("any.yaml", text)
 
 
 test_shell_scripts()

@@ -1,0 +1,146 @@
+#!/usr/bin/env python3
+"""Presses generated keys in YAML's plain values and blocks, in the built program. A slow model asks
+PyYAML whether each edit can be made or has to wait, and PyYAML has to read what's saved as the model
+expects."""
+import json
+import os
+import random
+import re
+import tempfile
+from concurrent.futures import ProcessPoolExecutor
+
+from driver import BACKSPACE, DELETE, DOWN, ESCAPE, LINE_END, RIGHT, STEP_IN, edit, keys_to, paste
+
+try:
+    import yaml
+except ImportError:
+    raise SystemExit(print("PyYAML isn't installed, so YAML wasn't compared with it"))
+
+# What PyYAML takes for strings, though YAML 1.2's core schema or 1.1's types don't.
+OTHER_TYPES = re.compile(
+    r"[yYnN]|0o[0-7]+|[-+]?(\.[0-9]+|[0-9]+(\.[0-9]*)?)([eE][-+]?[0-9]+)?"
+    r"|[-+]\.[0-9][0-9_]*([eE][-+][0-9]+)?"
+)
+PLAIN_SETTINGS = [
+    *["k: @", "k: &a @  # why\nl: m\n", "- @\n- l\n", "k:\n  @\n\n  # why\n"],
+    *["? k\n: @\n", "---\n@\n"],
+    *["[@]", "k: [l, @ , m]\n", "{k: @, l: m}", '{"k":@}', "k: [\n  l: @\n]\n", "k: !!str @\n"],
+]
+# Each has the indentation that its block gets.
+BLOCK_SETTINGS = [("k: @l: m\n", 2), ("k:\n- &a @# why\n", 2), ("- k: @  l: m\n", 4), ("- - @", 4)]
+PLAIN_KEYS = [*"aaano   ::##-?,]*'\"\t\n\x1b.1%", "--- ", *[BACKSPACE, DELETE] * 6]
+BLOCK_KEYS = [*"aaa   \n\n\n\n#:'\t\x1b", "\n a", "---", *[BACKSPACE, DELETE] * 5]
+
+
+def is_string(text):
+    tag = yaml.resolver.Resolver().resolve(yaml.ScalarNode, text, (True, False))
+    return tag.endswith(":str") and not OTHER_TYPES.fullmatch(text)
+
+
+def reading(text):
+    """All that YAML finds in a file, but for its styles."""
+    fields = ["anchor", "tag", "value"]
+    try:
+        return [(type(e), *(getattr(e, name, None) for name in fields)) for e in yaml.parse(text)]
+    except yaml.YAMLError:
+        return None
+
+
+class Value:
+    """One value of a file, as the ticket describes it. A plain one has no header."""
+
+    def __init__(self, rng):
+        if rng.random() < 0.5:
+            self.header, self.setting = None, rng.choice(PLAIN_SETTINGS)
+            self.text = rng.choice(["a", "non", "a b", "1a", "a:b#c", "-a"])
+        else:
+            self.setting, self.indent = rng.choice(BLOCK_SETTINGS)
+            chomping, ending = rng.choice([("", "\n"), ("-", ""), ("+", "\n"), ("+", "\n\n")])
+            self.header = "|" + chomping + rng.choice(["", "2"]) + rng.choice(["", " # why"])
+            self.text = rng.choice(["a", "\na", "a\n b", "a\n\nb\n "]) + ending
+
+    def written(self, text):
+        if self.header:
+            lines = [line and " " * self.indent + line for line in text.split("\n")]
+            text = "\n".join([self.header, *lines]) + ("" if text.endswith("\n") else "\n")
+        return self.setting.replace("@", text)
+
+    def quoted(self, text):
+        return self.setting.replace("@", json.dumps(text) + ("\n" if self.header else ""))
+
+    def holds(self, text):
+        has_type = not self.header and "!!str" not in self.setting and not is_string(text)
+        is_read = reading(self.written(text)) == reading(self.quoted(text))
+        # PyYAML reads [-], but YAML 1.2 has no such plain value.
+        is_dash = not self.header and text == "-"
+        return bool(text.strip("\n")) and is_read and not has_type and not is_dash
+
+    def has_offer(self, text):
+        bare = text.rstrip("\n")
+        return not (self.header and (self.holds(bare) or self.holds(bare + "\n")))
+
+
+def in_block(text):
+    return "k: |+\n" + re.sub(r"(?m)^(?=.)", "  ", text)
+
+
+# Ways to store a file: how it's written, how many layers that adds, and how it's read.
+WRAPPERS = [
+    (lambda text: text, 0, lambda text: text),
+    (lambda text: text.replace("\n", "\r\n"), 0, lambda text: text.replace("\r\n", "\n")),
+    (lambda text: in_block("---\n" + text), 1, lambda text: yaml.safe_load(text)["k"][4:]),
+    (lambda text: json.dumps("---\n" + text), 1, lambda text: json.loads(text)[4:]),
+]
+
+
+def check_session(seed):
+    rng = random.Random(seed)
+    value = Value(rng)
+    wrap, depth, unwrap = rng.choice(WRAPPERS)
+    before = wrap(value.written(value.text))
+    made = shown = value.text
+    caret = rng.randrange(len(shown) + 1)
+    setting = wrap(value.setting)
+    keys = keys_to(setting, setting.index("@")) + STEP_IN * (depth + 1) + RIGHT * caret
+
+    for key in rng.choices(BLOCK_KEYS if value.header else PLAIN_KEYS, k=rng.randrange(1, 12)):
+        if key == BACKSPACE:
+            shown, caret = shown[: max(caret - 1, 0)] + shown[caret:], max(caret - 1, 0)
+        elif key == DELETE:
+            shown = shown[:caret] + shown[caret + 1 :]
+        else:
+            shown, caret = shown[:caret] + key + shown[caret:], caret + len(key)
+        keys += key if key in (BACKSPACE, DELETE) else paste(key)
+        made = shown if value.holds(shown) else made
+
+    # Esc drops what's waiting, and leaves the last edit that could be made, in the same style.
+    after = edit("a.yml", before, keys + ESCAPE)
+    assert after == wrap(value.written(made)), (seed, before, keys, after)
+
+    if shown != made and value.has_offer(shown):
+        after = edit("a.yml", before, keys + rng.choice(["", DOWN]) + "\r")
+        assert reading(unwrap(after)) == reading(value.quoted(shown)), (seed, before, keys, after)
+        assert after.count("# why") == before.count("# why"), (seed, after)
+        assert "|" not in unwrap(after), (seed, after)
+
+
+def check_types(seed):
+    """Tries to open values that look like other types. Where one opens, it gains a first x."""
+    rng = random.Random(seed)
+    pieces = [*"0000115789..__::--+eExob", "59", ".inf", "2027-01-08", " 9:00:00", "T10:00:00", "Z"]
+    texts = ["".join(rng.choices(pieces, k=rng.randrange(1, 6))).strip() for _ in range(100)]
+    texts = [text for text in texts if text != "-" and not re.search(r"[-:] |:$", text)]
+    keys = (LINE_END + STEP_IN + "\x01x" + ESCAPE + LINE_END + RIGHT) * len(texts)
+    after = edit("a.yml", "".join(f"k: {text}\n" for text in texts), keys)
+    for text, line in zip(texts, after.splitlines(), strict=True):
+        assert line == (f"k: x{text}" if is_string(text) else f"xk: {text}"), line
+
+
+def in_own_folder():
+    os.chdir(tempfile.mkdtemp(dir="."))
+
+
+if __name__ == "__main__":
+    with ProcessPoolExecutor(4, initializer=in_own_folder) as pool:
+        list(pool.map(check_session, range(1000)))
+        list(pool.map(check_types, range(40)))
