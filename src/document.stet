@@ -202,6 +202,8 @@ fn Document.check_expansions(self, next: Document) {
 }
 
 fn Document.check_enclosures(self, next: Document) {
+  claim if succeeds { next.reserved() == @reserved() }
+
   before = @reserved()
   after = next.reserved()
   if before.size != after.size { panic("an edit keeps each string in the same enclosures") }
@@ -223,9 +225,8 @@ fn Document.requoted(self, depth: Size, style: Style) -> List<Splice> {
   if layer.block is some(block) { return requoted_block(layer, block, source, quote, style) }
 
   var splices = List<Splice>()
-  respell(edit splices, source, Span { start: layer.opening.at, end: layer.opening.inside_at() }, [
-    quote,
-  ])
+  old_quote = Span { start: layer.opening.at, end: layer.opening.inside_at() }
+  respell(edit splices, source, old_quote, [quote])
   for index, char in layer.text {
     invariant if splices.last() is some(last) {
       last.span.end <= literal.end_of_first(layer.opening, layer.spans, index)
@@ -249,15 +250,19 @@ fn requoted_block(
   style: Style,
 ) -> List<Splice> {
   require style == :json
+  proved require layer.is_read_from(source) and layer.block == block and style.quote == quote
+  claim spelling.only_requotes(layer, source, style, result)
 
   has_last_break = layer.text.last() == '\n'
   count = if has_last_break { layer.text.size - 1 } else { layer.text.size }
 
   var splices = List<Splice>()
-  respell(edit splices, source, Span { start: layer.opening.at, end: layer.outer_position(0) }, [
-    quote,
-  ])
+  header = Span { start: layer.opening.at, end: layer.outer_position(0) }
+  respell(edit splices, source, header, [quote])
   for index, char in layer.text[..count] {
+    invariant spelling.only_requotes(layer, source, style, splices)
+    invariant if splices.last() is some(last) { last.span.end <= layer.outer_position(index) }
+
     span = Span { start: layer.outer_position(index), end: layer.outer_position(index + 1) }
     respell(edit splices, source, span, style.spell(char))
   }

@@ -132,6 +132,8 @@ pub fn Editor.read_as_next_style(edit self) -> Bool {
       and @document.layers.last() is some(after)
       and @document.layers == (old @document).layers.with_item_at(@depth() - 1, after)
       and after.opening.at == before.opening.at
+      and before.opening.style.has_quotes()
+      and after.opening.style.has_quotes()
       and after.is_entered_at(before.outer_position(old @caret), @caret)
   }
 

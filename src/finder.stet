@@ -72,14 +72,16 @@ fn leading_word(text: [Char]) -> [Char] {
 }
 
 // A caret on either quote counts as in the string, as does one just after a value that has none.
-// `around` is the unquoted text that all of `text`
-// stands in, from the outside in.
+spec fn Found.is_at(self, caret: Int) -> Bool {
+  @span.start <= caret
+    and (caret < @span.end or (caret == @span.end and @style is some(:yaml_plain | :yaml_block)))
+}
+
+// `around` is the unquoted text that all of `text` stands in, from the outside in.
 pub fn string_at(text: [Char], syntax: Syntax, caret: Size, around: [Enclosure] = []) -> Found? {
   require caret <= text.size
-  claim if result is some(found) {
-    found.span.has(caret)
-      or (caret == found.span.end and found.style is some(:yaml_plain | :yaml_block))
-  }
+  claim if result is some(found) { found.is_at(caret) }
+  claim if result is some(found) and syntax == :mixed { found.span.has(caret) }
 
   if syntax == :yaml { return string_in_yaml(text, caret, around) }
   if syntax == :plain_value {
@@ -128,6 +130,8 @@ pub fn string_at(text: [Char], syntax: Syntax, caret: Size, around: [Enclosure] 
 }
 
 fn string_in_yaml(text: [Char], caret: Size, around: [Enclosure]) -> Found? {
+  claim if result is some(found) { found.is_at(caret) }
+
   part = try yaml.part_at(text, caret)
 
   // Any other enclosure, such as a > block, changes the lines before they're read as YAML.
@@ -152,6 +156,8 @@ fn string_in_yaml(text: [Char], caret: Size, around: [Enclosure]) -> Found? {
 }
 
 fn string_in_part(text: [Char], part: yaml.Part, caret: Size, around: [Enclosure]) -> Found? {
+  claim if result is some(found) { found.is_at(caret) }
+
   span = part.span
   if not span.has(caret) { return none }
   match part.kind {
@@ -225,6 +231,8 @@ fn string_in_here_document(
   caret: Size,
   around: [Enclosure],
 ) -> Found? {
+  claim if result is some(found) { found.is_at(caret) }
+
   if here.is_expanded { return string_in_expanded(text, here.body, caret) }
 
   // YAML would take the delimiter for a value, or for more of one.
@@ -244,6 +252,8 @@ fn string_in_contents(text: [Char], part: Span, caret: Size, around: [Enclosure]
 }
 
 fn string_in_expanded(text: [Char], part: Span, caret: Size) -> Found? {
+  claim if result is some(found) { found.span.has(caret) }
+
   Found { ..try string_in(text, part, :mixed, caret, []), style: none, obstacle: :in_expanded_text }
 }
 

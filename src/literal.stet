@@ -83,15 +83,20 @@ spec fn Literal.is_plain_value_in(self, source: [Char]) -> Bool {
 
 // The text is all of the block's lines, less their indentation.
 spec fn Literal.is_block_in(self, source: [Char], block: Block) -> Bool {
-  @spans.last()?.end == @closing_at and @closing_at >= block.lines.end and every i, span in @spans {
-    span.start
-      == if i == 0 {
-        block.past_indentation(source, block.lines.start, @opening)
-      } else if @text[i - 1] == '\n' {
-        block.past_indentation(source, @spans[i - 1].end, @opening)
-      } else {
-        @spans[i - 1].end
-      }
+  block.is_at(source, @opening.at)
+    and @spans.last()?.end == @closing_at
+    and @closing_at >= block.lines.end
+    and skips_only_indentation(source, block, @text, @spans)
+}
+
+spec fn skips_only_indentation(source: [Char], block: Block, text: [Char], spans: [Span]) -> Bool {
+  every i, span in spans {
+    previous_end = if i == 0 { block.lines.start } else { spans[i - 1].end }
+    if i == 0 or text.get(i - 1) == '\n' {
+      yaml_block.is_indentation(source, previous_end, span.start, block.indent)
+    } else {
+      span.start == previous_end
+    }
   }
 }
 
@@ -186,6 +191,15 @@ fn decode_block(source: [Char], opening: Opening) -> Literal {
   block = yaml_block.read(source, opening)
   var text = List<Char>(), spans = List<Span>(), at = block.lines.start
   while at < block.lines.end {
+    invariant spans.size == text.size and at == (spans.last()?.end else block.lines.start)
+    invariant every i, span in spans { spells(opening.style, source, span, text[i]) }
+    invariant every span in spans { opening.at < span.start < span.end <= at }
+    invariant every j, later in spans {
+      every i in 0..j { spans[i].end <= later.start }
+    }
+
+    invariant skips_only_indentation(source, block, text, spans)
+
     if (text.last() else '\n') == '\n' { at = block.past_indentation(source, at, opening) }
     :char(char, size) = opening.style.token_at(source, at) else fail Unreadable.invalid(at)
     text.push(char)

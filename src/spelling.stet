@@ -33,6 +33,7 @@ pub spec fn carries(layer: Literal, source: [Char], inner: [Splice], outer: [Spl
   })
     and (carries(layer, source, earlier, outer[..outer.size - 1])
       or (outer.size >= 2
+        and layer.block is none
         and shell.is_separator(layer, source, splice.span.start, spelled, outer[outer.size - 2])
         and carries(layer, source, earlier, outer[..outer.size - 2])))
 }
@@ -48,7 +49,7 @@ pub spec fn is_spelling_of(layer: Literal, inner: Splice, outer: Splice) -> Bool
 
 // In a block, the splice may also take the spaces that its first line starts with. It writes the
 // same text, but for spaces and the CR of a line break.
-spec fn is_indented_spelling_of(
+pub spec fn is_indented_spelling_of(
   layer: Literal,
   source: [Char],
   inner: Splice,
@@ -140,7 +141,8 @@ pub spec fn in_file(before: Document, depth: Int, span: Span) -> Span {
 spec fn in_source(layer: Literal, source: [Char], span: Span) -> Span {
   end = start_of(layer, span.end)
   if layer.block is not none {
-    return Span { start: literal.end_of_first(layer.opening, layer.spans, span.start), end }
+    start = layer.spans.get(span.start - 1)?.end else layer.opening.at
+    return Span { start, end }
   }
 
   if not (layer.opening.style.expands() and 1 <= span.start <= layer.spans.size) {
@@ -199,9 +201,12 @@ proof fn carried_within(
 
   if inner.size > 0 {
     earlier = inner[..inner.size - 1]
+    prove patch.stays_within(earlier, span)
+    prove patch.stays_within(outer[outer.size - 1..], in_source(layer, source, span))
     if carries(layer, source, earlier, outer[..outer.size - 1]) {
       carried_within(layer, source, earlier, outer[..outer.size - 1], span)
     } else {
+      prove patch.stays_within(outer[outer.size - 2..], in_source(layer, source, span))
       carried_within(layer, source, earlier, outer[..outer.size - 2], span)
     }
   }

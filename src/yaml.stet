@@ -25,7 +25,10 @@ pub type Misfit = no_text | not_a_string | first(Char) | last(Char) | within(Lis
 // that may be a layer, or just after one.
 pub fn part_at(text: [Char], caret: Size) -> Part? {
   claim if result is some(part) {
-    (part.span.has(caret) or part.layer is not none) and part.span.end <= text.size
+    part.span.end <= text.size and match part.layer {
+      some(layer) => layer.at <= caret and layer.style is :yaml_plain | :yaml_block
+      none => part.span.has(caret)
+    }
   }
 
   // A value may go on in lines that are indented further than its key or its dash, at `indent`.

@@ -2,6 +2,7 @@
 import ./chars
 import ./literal { Literal, Opening, Span, Unreadable }
 import ./patch { Splice }
+import ./spelling
 import ./yaml { Misfit }
 
 // What the header does with the final line breaks: | keeps one, |- none and |+ all.
@@ -11,10 +12,13 @@ pub type Chomping = clip | strip | keep
 // with the last line break that's part of it.
 pub data Block { chomping: Chomping, has_digit: Bool, indent: Size, comment: Span, lines: Span }
 
+pub spec fn Block.is_at(self, source: [Char], at: Int) -> Bool {
+  source.get(at) == '|'
+    and at < @comment.start <= @comment.end < @lines.start < @lines.end <= source.size
+}
+
 pub fn read(source: [Char], opening: Opening) -> Block {
-  claim if succeeds {
-    opening.at < result.lines.start < result.lines.end <= source.size
-  }
+  claim if succeeds { result.is_at(source, opening.at) }
 
   (chomping, digit, comment) = read_header(source, opening.at)
   if opening.place.is_tagged_string == false { fail Unreadable.misfit(:not_a_string) }
@@ -51,6 +55,11 @@ pub fn read(source: [Char], opening: Opening) -> Block {
 }
 
 fn read_header(source: [Char], start: Size) -> (Chomping, Size?, Span) {
+  claim if succeeds {
+    source.get(start) == '|'
+      and start < result.2.start <= result.2.end <= chars.line_end(source, start)
+  }
+
   if source.get(start) != '|' { fail Unreadable.invalid(start) }
 
   end = text_end(source, start)
@@ -89,10 +98,20 @@ fn past_tabs(source: [Char], line_start: Size, opening: Opening) -> Size {
     + (source[line_start..].find_where(char => char != '\t') else (source.size - line_start))
 }
 
+// The stretch is blank, and has as many spaces as the block's indentation, or else all that are
+// there.
+pub spec fn is_indentation(source: [Char], start: Int, end: Int, indent: Int) -> Bool {
+  0 <= start <= end <= source.size
+    and (every at in start..end {
+      source[at] == '\t' or (source[at] == ' ' and at >= end - indent)
+    })
+    and (source.get(end) != ' '
+      or (start <= end - indent and every at in end - indent..end { source[at] == ' ' }))
+}
+
 // Returns where a line's part of the value starts.
 pub fn Block.past_indentation(self, source: [Char], line_start: Size, opening: Opening) -> Size {
-  claim line_start <= result <= source.size
-  claim every at in line_start..result { source[at] is ' ' | '\t' }
+  claim is_indentation(source, line_start, result, @indent)
 
   start = past_tabs(source, line_start, opening)
   start + count_spaces(source[start..].first_items(@indent))
@@ -124,6 +143,10 @@ pub fn Block.spelled(
   splice: Splice,
   touches_previous: Bool,
 ) -> Splice {
+  proved require layer.is_read_from(source) and layer.block == self
+  require splice.span.start <= splice.span.end
+  claim spelling.is_indented_spelling_of(layer, source, splice, result)
+
   Span { start, end } = splice.span
   span = Span { start: layer.outer_position(start), end: layer.outer_position(end) }
   following = layer.text.get(end) else '\n'
@@ -140,6 +163,8 @@ pub fn Block.spelled(
   }
 
   for index, char in splice.text {
+    invariant spelling.without_layout(text) == spelling.without_layout(splice.text[..index])
+
     if char != '\n' {
       text.push(char)
       continue
