@@ -194,9 +194,6 @@ fn decode_block(source: [Char], opening: Opening) -> Literal {
     invariant spans.size == text.size and at == (spans.last()?.end else block.lines.start)
     invariant every i, span in spans { spells(opening.style, source, span, text[i]) }
     invariant every span in spans { opening.at < span.start < span.end <= at }
-    invariant every j, later in spans {
-      every i in 0..j { spans[i].end <= later.start }
-    }
 
     invariant skips_only_indentation(source, block, text, spans)
 

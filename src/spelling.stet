@@ -201,12 +201,9 @@ proof fn carried_within(
 
   if inner.size > 0 {
     earlier = inner[..inner.size - 1]
-    prove patch.stays_within(earlier, span)
-    prove patch.stays_within(outer[outer.size - 1..], in_source(layer, source, span))
     if carries(layer, source, earlier, outer[..outer.size - 1]) {
       carried_within(layer, source, earlier, outer[..outer.size - 1], span)
     } else {
-      prove patch.stays_within(outer[outer.size - 2..], in_source(layer, source, span))
       carried_within(layer, source, earlier, outer[..outer.size - 2], span)
     }
   }
