@@ -10,7 +10,14 @@ pub type Chomping = clip | strip | keep
 
 // `comment` is the rest of the header's line, with its blanks. `lines` spells the value, and ends
 // with the last line break that's part of it.
-pub data Block { chomping: Chomping, has_digit: Bool, indent: Size, comment: Span, lines: Span }
+pub data Block {
+  chomping: Chomping,
+  has_digit: Bool,
+  indent: Size,
+  uses_crlf: Bool,
+  comment: Span,
+  lines: Span,
+}
 
 pub spec fn Block.is_at(self, source: [Char], at: Int) -> Bool {
   source.get(at) == '|'
@@ -51,7 +58,14 @@ pub fn read(source: [Char], opening: Opening) -> Block {
 
   (some(found_indent), some(found_end)) = (indent, end) else fail Unreadable.misfit(:no_text)
   lines = Span { start, end: found_end }
-  Block { chomping, has_digit: digit is not none, indent: found_indent, comment, lines }
+  Block {
+    chomping,
+    has_digit: digit is not none,
+    indent: found_indent,
+    uses_crlf: chars.uses_crlf(source),
+    comment,
+    lines,
+  }
 }
 
 fn read_header(source: [Char], start: Size) -> (Chomping, Size?, Span) {
@@ -150,7 +164,7 @@ pub fn Block.spelled(
   Span { start, end } = splice.span
   span = Span { start: layer.outer_position(start), end: layer.outer_position(end) }
   following = layer.text.get(end) else '\n'
-  line_break: List<Char> = if chars.uses_crlf(source) { ['\r', '\n'] } else { ['\n'] }
+  line_break: List<Char> = if @uses_crlf { ['\r', '\n'] } else { ['\n'] }
 
   var text = List<Char>(), outer_start = span.start
   if not touches_previous and (layer.text[..start].last() else '\n') == '\n' {

@@ -8,7 +8,7 @@ import subprocess
 import time
 from pathlib import Path
 
-from driver import DOWN, LEFT, QUIT, STEP_IN, TEXT_END, edit, paste
+from driver import DOWN, LEFT, QUIT, STEP_IN, TEXT_END, TEXT_START, edit, paste
 
 try:
     import yaml
@@ -94,9 +94,22 @@ def test_large_file():
     assert json.loads(saved) == [*filler, f'echo "{escaped}it\'s ok"']
 
 
+def test_large_block():
+    """A 1 MB block in a block, after a 9 MB line, that has to become a JSON string."""
+    filler, script = "# " + "a comment " * 900_000, 'say "hi"\n\n' * 100_000
+    lines = script.replace("say", "    say")
+    started = time.monotonic()
+    keys = TEXT_END + LEFT * 3 + STEP_IN * 2 + "\rok" + TEXT_START + " \r"
+    saved = edit("large.yml", f"{filler}\na: |+\n  b: |+\n{lines}", keys)
+    print(f"the large block took {time.monotonic() - started:.1f} s")
+    value = " " + script[:-3] + "\nok" + script[-3:]
+    assert saved == f"{filler}\na: |+\n  b: {json.dumps(value)}\n"
+
+
 test_nestings_decode()
 test_yaml()
 test_expansions_keep_their_meaning()
 test_typed_signs_are_never_live()
 test_read_only_file()
 test_large_file()
+test_large_block()
