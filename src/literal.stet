@@ -145,6 +145,11 @@ pub spec fn spells(style: Style, source: [Char], span: Span, char: Char) -> Bool
 
 pub fn decode(source: [Char], opening: Opening) -> Literal {
   claim if succeeds { result.opening == opening and result.is_read_from(source) }
+  claim if opening.style.has_quotes() {
+    succeeds
+      == (source.get(opening.at) == opening.style.quote
+        and decoded(opening.style, source, opening.at + 1) is not none)
+  }
 
   match opening.style {
     :yaml_plain => decode_plain(source, opening)
