@@ -1,6 +1,8 @@
 # Notes
 
 ## Open questions
+- **Does Ctrl-U take off quotes that the value needs?** No, as that would break rule 11. `'no'`, `"22:22"`, `'a: b'` and `''` keep theirs, as does any text that she couldn't type into a plain value there, and a value that would run into what follows it, as in `'a'#b`.
+- **Does Ctrl-U work wherever a pane says "YAML single quotes"?** Only where a plain value would open. So it doesn't in a comment, a `>` block, a `|` block that doesn't open, or a file such as a.txt, whose strings are guessed one by one. Nor does it after Ctrl-T has reread a YAML value in another style.
 - **Which quoting styles?** The spec says "a few". These are the ones that container files use: JSON strings, YAML's and TOML's single quotes, Docker's double quotes, and the shell's double quotes, single quotes, and single quotes that are spliced with `'\''`. YAML's plain values and `|` blocks are styles too, though they have no quotes.
 - **What does `"$HOME"` decode to, if nothing is executed?** To the characters `$HOME`. What she types is always plain text, so her own `$` is saved as `\$`.
 - **Which plain values aren't strings?** Those that YAML 1.1's types or 1.2's core schema match, so also `y`, `n`, `1e3`, `2027-01-08`, `=` and `<<`. `1.2.3` and `.` are strings, as PyYAML reads them, though a slip in 1.1's pattern for floats matches both.
@@ -20,23 +22,26 @@
 8. A .toml file that loaded before I edited inside a value's quotes still loads, and that value is exactly what its pane showed.
 9. My caret is never before the file's byte-order mark, and no edit moves or removes the mark.
 10. A read-only file changes only after I've said yes to that.
-11. After any edit inside a plain value or a block, YAML reads that value as a string, exactly as its pane shows, and reads the rest of the file as before.
-12. An edit that's waiting changes nothing, and no style changes unless I accept an offer.
+11. After any edit inside a plain value or a block, and after Ctrl-U has made one, YAML reads that value as a string, exactly as its pane shows, and reads the rest of the file as before.
+12. An edit that's waiting changes nothing, and no style changes unless I accept an offer or press Ctrl-U.
+13. Ctrl-U changes no text in the file outside that value and its quotes.
+14. One Ctrl-Z after Ctrl-U gives back exactly the file that I had, escapes included.
 
 ## Other rules
 - A string's style is guessed. In a .json or .jsonc file it's JSON, and in a shell script it's the shell's. In a .toml file, `"…"` is JSON and `'…'` is TOML's, wherever it stands. In a .yaml or .yml file, or contents that begin as YAML does, a quoted key or value is YAML's, and a value without quotes is a command, except that if its first word's first `=` is followed by `{"` or `["`, the rest of it is JSON. In a file with Dockerfile or Containerfile in its name, a list of strings is JSON, the double quotes of `ENV`, `ARG` and `LABEL` are Docker's own, even after `ONBUILD`, and any other instruction is a command. In other files, a string that stands as a whole key or value is JSON or YAML, or TOML's if it's in single quotes after ` = `, and any other is the shell's. YAML's and Docker's rules for unquoted text aren't applied in those.
 - The contents of a string, a YAML block or a quoted here-document count as a command, unless they begin as JSON, YAML or TOML does. `[ -f`, `[ "$A"`, `{ command` and `"$TOOL"` begin a command.
 - Ctrl-T doesn't reread a .toml file's own strings, though it works in the strings inside them. It neither rereads nor picks a YAML plain value or block.
 - Wherever text is read as YAML, Ctrl-O opens a plain value on one line or a `|` block before any string in it. A plain value leaves out its anchor, tag, comment and surrounding blanks, and also opens from just after its last character. A block opens from its header's `|` or comment, from its lines, and from its end if no other text is on that line. From the header or the indentation, the caret goes to the value's next character.
-- A plain value that isn't a string, a block with nothing but line breaks, and either one with a control character or a mistake that YAML would reject, don't open, and the editor says why. Any strings in them open as they do in a `>` block.
+- A plain value that isn't a string, a block with nothing but line breaks, one whose first text is a tab though its header has no digit, and either one with a control character or a mistake that YAML would reject, don't open, and the editor says why. Any strings in them open as they do in a `>` block.
 - In a block, a new line ends as the first line of the text around the block does. It's indented once it has text, and a line that she empties loses its indentation. An empty line that she types in gains what it lacks.
-- An edit at any depth waits if YAML would read a plain value or a block as anything but its text, or if it would leave one without text. A plain value can't take `: `, ` #`, a tab, a line break or other control character, a first or last space, a last colon, or a first character that YAML acts on, nor `,[]{}?` between brackets, nor stop being a string. A block can't take a control character other than tab and LF, nor a space before its first text unless its header has a digit.
+- An edit at any depth waits if YAML would read a plain value or a block as anything but its text, or if it would leave one without text. A plain value can't take `: `, ` #`, a tab, a line break or other control character, a first or last space, a last colon, or a first character that YAML acts on, nor `,[]{}?` between brackets, nor stop being a string. A block can't take a control character other than tab and LF, nor a space or a tab as its first character after any line breaks, unless its header has a digit.
 - A plain value is offered YAML's single quotes and then a JSON string, leaving out one that can't hold the text, or whose quotes the layer around it can't hold. A block is offered a JSON string where its header stood, with the header's comment after it. That isn't offered if moving the comment would respell an outer layer's escapes in it.
 - If only a block's final line breaks don't suit its header, the edit waits with no offer, and Enter types a line break. The innermost pane shows the edit, and the others mark where it starts.
 - In the shell's double quotes, `$NAME`, `${…}`, `$(…)` and backticks stay live, and are underlined. To add, change or delete one, step out of those quotes. In Docker's, the same goes for `$NAME` and `${…}`, and a backslash escapes only `"`, `$` and itself. A name there may have letters of any script, and takes all the digits of `$12`.
 - If an edit there would give a meaning to a lone `\` or `$` just before it, that character gains a backslash. A letter typed right after `$NAME` is set apart by `""`, which decodes to nothing.
 - In a string that stands in unquoted text, an edit is refused if that text would misread it. In a comment, or a YAML key, plain value or block that isn't a layer, she can't add or remove a line break, its indentation or a control character. A plain value also can't take a tab, `: ` or ` #`, nor `,[]{}?` between brackets. A `/* */` comment can't take `*/`. In a Dockerfile's instruction, line breaks, their backslashes and the comments between them stay as they are. If its lines are joined over blanks, CR LF or a comment, she can't make a `$NAME` run across the join, and where an expansion or an escape already does, the rest of that string stays as it is. In a here-document no line can become the delimiter, and after `<<-` the line breaks and their tabs stay as they are. A string's pane shows its line breaks and indentation as they're written there.
 - A change of style respells only the quotes and the characters that the two styles write differently. One that would alter an expansion, or run into the next string, isn't offered. If nothing can be offered, the whole edit is refused.
+- Ctrl-U never makes an offer. It's refused if an outer layer can't hold a character that was an escape, if it would alter an expansion, or if a line would become a here-document's delimiter. While an edit waits, it's ignored.
 - A refused key is dropped, and the reason stays on the screen for as long as she goes on typing.
 - While an edit waits, typing, Backspace and Delete carry it on. It's made as soon as the present styles can hold it, and is one step to undo. Esc drops all of it.
 - These can't be opened, and the editor says why: a string that's unclosed, an escape that JSON lacks (such as YAML's `\x41` or TOML's `\U0001F433`) or half of a surrogate pair, a YAML string that's folded over lines, YAML's or TOML's double quotes with a raw tab, anything between TOML's triple quotes, bash's `$'…'`, a string such as `"$(cat "a")"`, and one inside the shell's backticks or an unquoted here-document, where what she types would be expanded. They can still be edited from outside. Backticks and here-documents are noticed only in a shell script or in text that counts as a command. The here-document of a bare `RUN` is a script, so its strings do open.
