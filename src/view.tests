@@ -418,6 +418,32 @@ test "a space before a block's first text needs a JSON string, or a digit in the
   expect screen.file() == "a: |2  # boot\n   one\n  two\nb: 2\n" and screen.app.question is none
 }
 
+test "a tab before a block's first text needs a JSON string, or a digit in the header" {
+  var screen = Screen.new("a: |\n  one\n", path: "a.yml")
+  expect screen.press(down + right + right + step_in + "\t")
+    .text()
+    .contains("can't start with a tab")
+  expect screen.file() == "a: |\n  one\n" and screen.offers() == ["JSON string for layer 1"]
+  _ = screen.press("\r")
+  expect screen.file() == `a: "\tone\n"` + "\n"
+
+  screen = Screen.new("a: |2\n  one\n", path: "a.yml")
+  _ = screen.press(down + right + right + step_in + "\t")
+  expect screen.file() == "a: |2\n  \tone\n" and screen.app.question is none
+}
+
+test "a block that starts with a tab doesn't open, but its strings do" {
+  contents = "a: |\n  \techo 'b\n  hi'\n"
+  var screen = Screen.new(contents, path: "a.yml")
+  expect screen.press(end + step_in).text().contains("can't start with a tab")
+  expect screen.app.editor.depth() == 0
+
+  screen = Screen.at_hi("a.yml", contents)
+  expect screen.press(step_in + "c").text().contains("1: shell single quotes")
+  expect screen.press("\r").text().contains("the YAML block would misread that")
+  expect screen.file() == contents.replace("hi", "chi")
+}
+
 test "an edit waits with no offer if only a block's final line breaks don't suit it" {
   contents = "a: |\n  one\n\nb: 2\n"
   var screen = Screen.new(contents, path: "a.yml")

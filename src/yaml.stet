@@ -148,7 +148,7 @@ fn part_from(text: [Char], start: Size, indent: Int, is_in_brackets: Bool) -> Pa
       around: Enclosure = if text[start] == '>' {
         :yaml_folded_block
       } else {
-        :yaml_literal_block(chars.first_indent(text[header_end..end]))
+        :yaml_literal_block(block_indent(text[header_end..end]))
       }
 
       Part { kind: :block(around), span: Span { start: header_end, end } }
@@ -161,6 +161,16 @@ fn part_from(text: [Char], start: Size, indent: Int, is_in_brackets: Bool) -> Pa
       },
     }
   }
+}
+
+// A tab after the spaces is the block's text. One before them is a here-document's.
+fn block_indent(lines: [Char]) -> Size {
+  for at, char in lines {
+    if not char.is_space() { break }
+    if lines[at..] is [' ', '\t', ..] { return at + 1 - chars.line_start(lines, at) }
+  }
+
+  chars.first_indent(lines)
 }
 
 // A string that's never closed ends with its line.

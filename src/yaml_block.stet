@@ -43,6 +43,7 @@ pub fn read(source: [Char], opening: Opening) -> Block {
       widest_empty = max(widest_empty, spaces)
       if chomping == :keep and end is not none and next <= source.size { end = next }
     } else if spaces >= (indent else max(parent + 1, widest_empty)) {
+      if indent is none and source[first] == '\t' { fail Unreadable.misfit(:first('\t')) }
       literal.check_characters(source, line, opening.style)
       indent = indent else spaces
       end = if chomping == :strip { line.end } else { min(next, source.size) }
@@ -131,10 +132,11 @@ pub fn Block.past_indentation(self, source: [Char], line_start: Size, opening: O
   start + count_spaces(source[start..].first_items(@indent))
 }
 
-// Returns why this text can't be the block's value, whatever its final line breaks.
+// Returns why this text can't be the block's value, whatever its final line breaks. Without a
+// digit, YAML takes a first space for indentation, and libyaml rejects a first tab.
 pub fn Block.misfit(self, text: [Char]) -> Misfit? {
   first = text.first_where(char => char != '\n') else return :no_text
-  if first == ' ' and not @has_digit { :first(first) } else { none }
+  if chars.is_blank(first) and not @has_digit { :first(first) } else { none }
 }
 
 // A block at the very end of a file may have no line break to keep. Readers disagree about that, so

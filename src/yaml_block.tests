@@ -62,6 +62,14 @@ test "a block refuses a control character, a first space, and being left without
   expect before.edited(splice(0, 4, "")) fails Refusal.misfit(1, :no_text)
 }
 
+test "a block can't start with a tab, unless its header has a digit" {
+  change = each(splice(0, 0, "\t"), splice(0, 0, "\n\t\n"), splice(0, 1, ""))
+  expect opened("k: |\n  a\n  \tb\n").edited(change) fails Refusal.misfit(1, :first('\t'))
+  after = file_of(opened("k: |2\n  a\n  \tb\n").edited(change))
+  expect value_of(after).trim_chars("\n").starts_with("\t")
+  expect value_of(after.replace("|2", "|")) fails Unreadable.misfit(:first('\t'))
+}
+
 test "the final line breaks have to suit the header" {
   (header, change) = each(
     ("|", splice(1, 1, "\n")),

@@ -37,11 +37,12 @@ def is_string(text):
     return tag.endswith(":str") and not OTHER_TYPES.fullmatch(text)
 
 
-def reading(text):
+def reading(text, loader=yaml.Loader):
     """All that YAML finds in a file, but for its styles."""
     fields = ["anchor", "tag", "value"]
     try:
-        return [(type(e), *(getattr(e, name, None) for name in fields)) for e in yaml.parse(text)]
+        events = yaml.parse(text, loader)
+        return [(type(e), *(getattr(e, name, None) for name in fields)) for e in events]
     except yaml.YAMLError:
         return None
 
@@ -73,7 +74,9 @@ class Value:
         is_read = reading(self.written(text)) == reading(self.quoted(text))
         # PyYAML reads [-], but YAML 1.2 has no such plain value.
         is_dash = not self.header and text == "-"
-        return bool(text.strip("\n")) and is_read and not has_type and not is_dash
+        # It also reads a block that starts with a tab, which libyaml does only after a digit.
+        has_tab = self.header and "2" not in self.header and text.lstrip("\n").startswith("\t")
+        return bool(text.strip("\n")) and is_read and not (has_type or is_dash or has_tab)
 
     def has_offer(self, text):
         bare = text.rstrip("\n")
@@ -116,6 +119,8 @@ def check_session(seed):
     # Esc drops what's waiting, and leaves the last edit that could be made, in the same style.
     after = edit("a.yml", before, keys + ESCAPE)
     assert after == wrap(value.written(made)), (seed, before, keys, after)
+    if value.header and yaml.__with_libyaml__:
+        assert reading(unwrap(after), yaml.CLoader) == reading(value.quoted(made)), (seed, after)
 
     if shown != made and value.has_offer(shown):
         after = edit("a.yml", before, keys + rng.choice(["", DOWN]) + "\r")
