@@ -24,12 +24,14 @@ pub type NoString =
   | backtick_escape  // No style has a Dockerfile's other escape character.
 
 // `span` includes the quotes. A string with no `style` can't be opened, and `obstacle` says why.
+// It has a `role` only if its quotes are YAML's, in text where a plain value would open.
 pub data Found {
   span: Span,
   style: Style?,
   obstacle: NoString = :unknown_style,
   enclosures: List<Enclosure> = [],
   place: Place = Place {},
+  role: yaml.Role? = none,
 }
 
 fn Found.moved(self, distance: Size) -> Found {
@@ -133,9 +135,7 @@ fn string_in_yaml(text: [Char], caret: Size, around: [Enclosure]) -> Found? {
   claim if result is some(found) { found.is_at(caret) }
 
   part = try yaml.part_at(text, caret)
-
-  // Any other enclosure, such as a > block, changes the lines before they're read as YAML.
-  if part.layer is some(layer) and around.all(outer => outer is :here_document(_, _)) {
+  if part.layer is some(layer) and passes_yaml_on(around) {
     opening = Opening { ..copy layer, enclosures: around }
     value = Found {
       span: Span { start: layer.at, end: max(part.span.end, caret) },
@@ -155,6 +155,11 @@ fn string_in_yaml(text: [Char], caret: Size, around: [Enclosure]) -> Found? {
   string_in_part(text, part, caret, around)
 }
 
+// Any other enclosure, such as a > block, changes the lines before they're read as YAML.
+fn passes_yaml_on(around: [Enclosure]) -> Bool {
+  around.all(outer => outer is :here_document(_, _))
+}
+
 fn string_in_part(text: [Char], part: yaml.Part, caret: Size, around: [Enclosure]) -> Found? {
   claim if result is some(found) { found.is_at(caret) }
 
@@ -164,6 +169,7 @@ fn string_in_part(text: [Char], part: yaml.Part, caret: Size, around: [Enclosure
     :quoted => Found {
       span,
       style: if text[span.start] == '"' { :json } else { :yaml_single },
+      role: if passes_yaml_on(around) { part.role } else { none },
     }.inside(around)
     :plain(value) => string_in_plain_value(text, span, caret, around + [value])
     :block(block) => string_in_contents(text, span, caret, around + [block])

@@ -152,6 +152,56 @@ test "a here-document's delimiter is no part of its YAML" {
   expect found(:shell, "cat <<'E'\nk: a\n^E\n") is none
 }
 
+fn role(syntax: Syntax, sample: Str) -> yaml.Role? {
+  caret = sample.char_list().find('^') else panic("the sample has no caret")
+  string = string_at(sample.replace("^", "").char_list(), syntax, caret)
+    else panic("the sample has no string")
+  string.role
+}
+
+test "a quoted value has the place of a plain value that stood there" {
+  setting = each(
+    "k: @",
+    "- &a @  # c\r\n- b",
+    "k:\n  @\n  # c\nl: m",
+    "- k: @\n  l: m",
+    "? k\n: @",
+    "---\n@\n---\nb",
+    "k: !!str @",
+    "[@ , b]",
+    "[k: @\n]",
+    `{"k":@}`,
+  )
+  plain = string_at(setting.replace("@", "a").char_list(), :yaml, setting.find('@') else 0)
+    else panic("there's no plain value")
+  expect plain.style == :yaml_plain
+  expect role(:yaml, setting.replace("@", each("'^a'", `"^a"`))) == :value(plain.place)
+  expect role(:shell, "cat <<-'E'\n\tk: [\n\t'^a']\n\tE\n")
+    == :value(Place { is_in_brackets: true, starts_line: true })
+}
+
+test "a quoted key isn't a value" {
+  setting = each("@: b", "- @ : b", "k: l\n@:", "? @\n: b", "\{@}", "\{k: l, @\n: b}", `[@:"b"]`)
+  expect role(:yaml, setting.replace("@", each("'^a'", `"^a"`))) == :key
+}
+
+test "a quoted value runs on if a plain value would take in what follows it" {
+  expect role(:yaml, each("k: '^a'#c", "k: '^a' b", "k: '^a'\n  b", "['^a'\nb]", "['^a'\n: b]"))
+    == :runs_on
+}
+
+test "a string has no role where no plain value would open" {
+  (syntax, sample): (Syntax, Str) = each(
+    (:yaml, "k: >\n  l: '^a'"),
+    (:yaml, "k: |\n  \tl: '^a'"),
+    (:yaml, "# k: '^a'"),
+    (:yaml, "k: b\n  '^a'"),
+    (:mixed, "k: '^a'"),
+    (:json, `["^a"]`),
+  )
+  expect role(syntax, sample) is none
+}
+
 test "a TOML file's strings are TOML's wherever they stand" {
   before = each("", "[b.", "b=", "b = \{ c = ", `b = ['c\', `, "b=1#'\n", "# ", "b = \"c\n")
   expect found(:toml, before + `"^a" c`) == (`"a"`, :json)

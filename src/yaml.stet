@@ -7,8 +7,13 @@ import ./literal { Opening, Span }
 // or >.
 pub type Kind = quoted | plain(Enclosure) | block(Enclosure) | comment
 
-// `layer` is how to open a | block or a plain value on one line, unless it's a key.
-pub data Part { kind: Kind, span: Span, layer: Opening? = none }
+// What a quoted string is to YAML. A `value` or list item has the place that it would have without
+// its quotes. One that `runs_on` is set apart from the text after it only by its closing quote.
+pub type Role = key | value(Place) | runs_on
+
+// `layer` is how to open a | block or a plain value on one line, unless it's a key. Only a quoted
+// part has a `role`.
+pub data Part { kind: Kind, span: Span, layer: Opening? = none, role: Role? = none }
 
 // What decides how a value without quotes is read, apart from its own text.
 pub data Place {
@@ -58,6 +63,14 @@ pub fn part_at(text: [Char], caret: Size) -> Part? {
       (at, node_start) = (end, node_start else at)
     } else {
       part = part_from(text, at, indent, is_in_brackets)
+      if part.kind == :quoted and part.span.has(caret) {
+        place = plain_place(text, at, is_in_brackets, tag)
+        return Part {
+          ..part,
+          role: if is_key { :key } else { role_of(text, part.span, indent, place) },
+        }
+      }
+
       if reaches(text, part, caret) {
         layer = if is_key { none } else { layer_of(text, part, at, indent, tag) }
         if part.span.has(caret) or layer is not none { return Part { ..part, layer } }
@@ -98,10 +111,6 @@ fn reaches(text: [Char], part: Part, caret: Size) -> Bool {
 
 // `start` is where the part starts, or else its header.
 fn layer_of(text: [Char], part: Part, start: Size, indent: Int, tag: [Char]) -> Opening? {
-  // A here-document may take tabs off the start of a line.
-  before = text[chars.line_start(text, start)..start]
-  tabs = before.find_where(char => char != '\t') else before.size
-  place = Place { is_tagged_string: is_string_tag(tag) }
   match part.kind {
     :plain(:yaml_plain(is_in_brackets)) => {
       end = part.span.end
@@ -109,16 +118,36 @@ fn layer_of(text: [Char], part: Part, start: Size, indent: Int, tag: [Char]) -> 
       Opening {
         style: :yaml_plain,
         at: start,
-        place: Place { ..place, is_in_brackets, starts_line: tabs == before.size },
+        place: plain_place(text, start, is_in_brackets, tag),
       }
     }
-    :block(:yaml_literal_block(_)) => Opening {
-      style: :yaml_block,
-      at: start,
-      place: Place { ..place, parent_indent: max(indent - tabs, 0) },
+    :block(:yaml_literal_block(_)) => {
+      // A here-document may take tabs off the start of a line.
+      before = text[chars.line_start(text, start)..start]
+      tabs = before.find_where(char => char != '\t') else before.size
+      Opening {
+        style: :yaml_block,
+        at: start,
+        place: Place { parent_indent: max(indent - tabs, 0), is_tagged_string: is_string_tag(tag) },
+      }
     }
     else => none
   }
+}
+
+fn plain_place(text: [Char], start: Size, is_in_brackets: Bool, tag: [Char]) -> Place {
+  // Tabs before it may be a here-document's.
+  starts_line = (text[..start].last_where(char => char != '\t') else '\n') == '\n'
+  Place { is_in_brackets, starts_line, is_tagged_string: is_string_tag(tag) }
+}
+
+// Goes by what follows a quoted string.
+fn role_of(text: [Char], quoted: Span, indent: Int, place: Place) -> Role {
+  if text[quoted.end..].first_where(char => not chars.is_blank(char)) == ':' { return :key }
+
+  end = plain_end(text, quoted.end - 1, indent, place.is_in_brackets)
+  is_apart = text[quoted.end..end].all(char => char.is_space()) and text.get(end) != ':'
+  if is_apart { :value(place) } else { :runs_on }
 }
 
 fn is_string_tag(tag: [Char]) -> Bool? {
@@ -155,10 +184,7 @@ fn part_from(text: [Char], start: Size, indent: Int, is_in_brackets: Bool) -> Pa
     }
     else => Part {
       kind: :plain(:yaml_plain(is_in_brackets)),
-      span: Span {
-        start,
-        end: plain_end(text, start, if is_in_brackets { -1 } else { indent }, is_in_brackets),
-      },
+      span: Span { start, end: plain_end(text, start, indent, is_in_brackets) },
     }
   }
 }
@@ -192,7 +218,7 @@ pub fn plain_end(text: [Char], start: Size, indent: Int, is_in_brackets: Bool) -
     match text[at] {
       ':' if is_break(text, at + 1) => return at
       '#' if text[at - 1].is_space() => return at
-      '\n' => at = continuation(text, at, indent) else return at
+      '\n' => at = continuation(text, at, if is_in_brackets { -1 } else { indent }) else return at
       char if is_in_brackets and is_punctuation(char) => return at
       else => at += 1
     }
