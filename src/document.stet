@@ -10,7 +10,7 @@ import ./patch { Splice }
 import ./quoting { Style }
 import ./shell
 import ./spelling
-import ./yaml { Misfit }
+import ./yaml { Misfit, Place }
 import ./yaml_block { Block, Chomping }
 import ./yaml_plain
 
@@ -180,6 +180,29 @@ pub fn Document.restyled(self, depth: Size, style: Style) -> Document {
   next
 }
 
+// Returns the document with its innermost string as a plain value in this place.
+pub fn Document.unquoted(self, place: Place) -> Document {
+  require @layers.size > 0 and @layers[@layers.size - 1].opening.style.has_quotes()
+
+  depth = @layers.size
+  layer = @layers[depth - 1]
+  opening = Opening { ..copy layer.opening, style: :yaml_plain, place }
+  check_characters(opening, depth, layer.text)
+  if yaml_plain.misfit(layer.text, place) is some(reason) { fail Refusal.misfit(depth, reason) }
+
+  var next = @rewritten(depth - 1, @requoted(depth, opening.style))
+  next.reenter(opening, layer.text)
+  @check_expansions(next)
+  @check_enclosures(next)
+  next
+}
+
+fn check_characters(opening: Opening, depth: Size, text: [Char]) {
+  if text.first_where(char => not opening.can_take(char)) is some(refused) {
+    fail Refusal.cannot_hold(depth, refused)
+  }
+}
+
 // A block's comment is written anew after its string, which mustn't cost it an outer layer's
 // escapes.
 fn Document.check_moved_comment(self, next: Document, depth: Size) {
@@ -221,12 +244,12 @@ fn Document.requoted(self, depth: Size, style: Style) -> List<Splice> {
 
   layer = @layers[depth - 1]
   source = @text_at(depth - 1)
-  quote = style.quote else panic("a string only ever changes to a style with quotes")
-  if layer.block is some(block) { return requoted_block(layer, block, source, quote, style) }
+  if layer.block is some(block) { return requoted_block(layer, block, source, style) }
 
+  new_quote: List<Char> = if style.quote is some(quote) { [quote] } else { [] }
   var splices = List<Splice>()
   old_quote = Span { start: layer.opening.at, end: layer.opening.inside_at() }
-  respell(edit splices, source, old_quote, [quote])
+  respell(edit splices, source, old_quote, new_quote)
   for index, char in layer.text {
     invariant if splices.last() is some(last) {
       last.span.end <= literal.end_of_first(layer.opening, layer.spans, index)
@@ -236,23 +259,18 @@ fn Document.requoted(self, depth: Size, style: Style) -> List<Splice> {
     respell(edit splices, source, layer.spans[index], style.spell(char))
   }
 
-  respell(edit splices, source, Span { start: layer.closing_at, end: layer.span().end }, [quote])
+  respell(edit splices, source, Span { start: layer.closing_at, end: layer.span().end }, new_quote)
   splices
 }
 
 // Puts a block's lines on one, where its header stood. The header's comment goes after them, and
 // the last line break stays to end that line.
-fn requoted_block(
-  layer: Literal,
-  block: Block,
-  source: [Char],
-  quote: Char,
-  style: Style,
-) -> List<Splice> {
+fn requoted_block(layer: Literal, block: Block, source: [Char], style: Style) -> List<Splice> {
   require style == :json
-  proved require layer.is_read_from(source) and layer.block == block and style.quote == quote
+  proved require layer.is_read_from(source) and layer.block == block
   claim spelling.only_requotes(layer, source, style, result)
 
+  quote = '"'
   has_last_break = layer.text.last() == '\n'
   count = if has_last_break { layer.text.size - 1 } else { layer.text.size }
 
@@ -334,10 +352,7 @@ fn Document.escaped(self, depth: Size, splices: [Splice]) -> List<Splice> {
   for index, splice in splices {
     invariant spelling.carries(layer, source, splices[..index], outer)
 
-    if splice.text.first_where(char => not layer.opening.can_take(char)) is some(refused) {
-      fail Refusal.cannot_hold(depth, refused)
-    }
-
+    check_characters(layer.opening, depth, splice.text)
     follows_new_text = index > 0 and splices[index - 1].span.end == splice.span.start
     if layer.block is some(block) {
       outer.push(block.spelled(layer, source, splice, follows_new_text))

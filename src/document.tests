@@ -135,3 +135,82 @@ test "a change of style keeps the file's spelling of all that both styles write 
   sample = opened(`"\/ '` + chars.to_text(before) + `' \/"`, [outer, :shell_single])
   expect file_of(sample.restyled(2, :shell_double)) == `"\/ \"` + chars.to_text(after) + `\" \/"`
 }
+
+test "taking the quotes off undoes a value's own escapes, and keeps an outer layer's" {
+  before = opened(`"k\u003a \u0022caf\u00E9 \\u00E9\\/\\\"\\\\\" \u0023"`, [:json, :json])
+  after = before.unquoted(Place {})
+  expect file_of(after) == `"k\u003a caf\u00E9 é/\"\\ \u0023"` and after.text() == before.text()
+}
+
+test "quotes stay on a text that a plain value can't be" {
+  unfit = each("", "no", "22:22", "a: b", "a #b", " a", "a ", "*a", `\"a\"`)
+  expect opened("k: \"{unfit}\"", [:json]).unquoted(Place {}) fails Refusal.misfit(1, _)
+  expect opened(each(`"a\n"`, `"a\tb"`, `"\u0085"`, `"a?"`), [:json])
+    .unquoted(Place { is_in_brackets: true }) fails Refusal.cannot_hold(1, _)
+}
+
+test "quotes stay if an outer layer needs an escape in them" {
+  expect opened(`'k: "it\u0027s"'`, [:shell_single, :json])
+    .unquoted(Place {}) fails Refusal.cannot_hold(1, '\'')
+  expect opened(`"k: '$(b ''c'')'"`, [:shell_double, :yaml_single])
+    .unquoted(Place {}) fails Refusal.inside_expansion(1)
+}
+
+test "an escape that's undone neither starts nor lengthens an expansion" {
+  (inside, plain) =
+    each((`\u0024A`, `\$A`), (`$\u0041`, `\$A`), (`$A\u0042`, `$A""B`), ("$A", "$A"))
+  before = opened(`"k: \"` + inside + `\""`, [:shell_double, :json])
+  expect file_of(before.unquoted(Place {})) == "\"k: {plain}\""
+}
+
+// Writes a text inside other strings, in any of the ways that a person or a tool might have.
+fn any_spelling_in(styles: [Style], text: [Char], edit rng: random.Rng) -> List<Char> {
+  var written = copy text
+  for style in reverse styles {
+    written = written.flat_map(char => any_spelling(style, char, rng.below(6)))
+  }
+
+  written
+}
+
+test "taking the quotes off changes nothing else, however the outer layers spell it" (
+  style_picks: List<u8>,
+  is_double: Bool,
+  picks: List<u8>,
+  seed: u8,
+) {
+  universal: List<Style> = [:json, :shell_double, :shell_spliced]
+  styles = style_picks.first_items(3).map(pick => universal[pick % 3])
+  style: Style = if is_double { :json } else { :yaml_single }
+  var rng = random.new(seed), head = List<Char>(), tail = List<Char>()
+  for depth, outer in styles {
+    head += any_spelling_in(styles[..depth], [quote_of(outer)], edit rng)
+    tail = any_spelling_in(styles[..depth], [quote_of(outer)], edit rng) + tail
+  }
+
+  head += any_spelling_in(styles, "k/: &a  ".char_list(), edit rng)
+  tail = any_spelling_in(styles, "  # it's /".char_list(), edit rng) + tail
+
+  // A character that wasn't an escape of the value's own keeps its spelling too.
+  var quoted = List<Char>(), plain = List<Char>()
+  text = ['a'] + awkward(picks.first_items(20)).filter(char => not quoting.is_control(char)) + ['b']
+  for char in text {
+    own = any_spelling(style, char, rng.below(6))
+    written = any_spelling_in(styles, own, edit rng)
+    quoted += written
+    plain += if own == [char] { written } else { spelled_in(styles, char) }
+  }
+
+  quote = any_spelling_in(styles, [quote_of(style)], edit rng)
+  before = opened(chars.to_text(head + quote + quoted + quote + tail), styles + [style])
+  expect before.unquoted(Place {}).file == head + plain + tail
+}
+
+fn spelled_in(styles: [Style], char: Char) -> List<Char> {
+  var written: List<Char> = [char]
+  for style in reverse styles {
+    written = written.flat_map(each_char => style.spell(each_char))
+  }
+
+  written
+}

@@ -84,17 +84,18 @@ pub spec fn only_requotes(layer: Literal, source: [Char], style: Style, splices:
   }) and every i in 1..splices.size { splices[i - 1].span.end <= splices[i].span.start }
 }
 
-// The splice adds one quote, or replaces a quote or a character that the new style writes
-// differently.
+// The splice adds or removes one quote, or replaces a quote or a character that the new style
+// writes differently.
 pub spec fn is_requoting(layer: Literal, source: [Char], style: Style, splice: Splice) -> Bool {
   Span { start, end } = splice.span
   quote_size = if layer.opening.style.has_quotes() { 1 } else { 0 }
   is_quote = end == start + quote_size and (start == layer.opening.at or start == layer.closing_at)
   layer.opening.at <= start <= end <= min(layer.closing_at + quote_size, source.size)
     and source[start..end] != splice.text
-    and ((is_quote and splice.text is [only] and only == style.quote) or any i, char in layer.text {
-      layer.spans.get(i) == splice.span and splice.text == style.spell(char)
-    })
+    and ((is_quote and splice.text.size <= 1 and splice.text.first() == style.quote)
+      or any i, char in layer.text {
+        layer.spans.get(i) == splice.span and splice.text == style.spell(char)
+      })
 }
 
 // The splice replaces a block's header with a quote, or respells one character and drops any
