@@ -1,6 +1,7 @@
 // An editing session: the editor, and what the program has to say or ask about it.
 import io
-import ./editor { Editor, Motion }
+import ./document { Refusal }
+import ./editor { Editor, Motion, NoValue }
 import ./finder { NoString }
 import ./layout { Columns }
 import ./literal { Unreadable }
@@ -131,6 +132,16 @@ pub fn App.read_as_next_style(edit self) {
     @notice = "Step into a string first."
   } else if not @editor.read_as_next_style() {
     @notice = "No other style can read this string."
+  }
+}
+
+pub fn App.unquote(edit self) {
+  @question = none
+  @editor.unquote() catch problem {
+    @notice = match problem {
+      NoValue(reason) => copy messages.no_value(reason)
+      Refusal(reason) => messages.quotes_stay(@editor.document.value, reason)
+    }
   }
 }
 

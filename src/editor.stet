@@ -8,6 +8,7 @@ import ./literal { Opening, Span }
 import ./offers { Offer }
 import ./patch { Splice }
 import ./quoting { Style }
+import ./yaml { Place }
 
 pub type Editor {
   pub readonly document: Frozen<Document>,
@@ -20,6 +21,9 @@ pub type Editor {
 }
 
 pub type Motion = left | right | line_start | line_end | text_start | text_end
+
+// Why there's no YAML value here to take the quotes off.
+pub type NoValue = no_pane | no_quotes | not_yaml | key | runs_on
 
 pub fn Editor.new(file_name: Str, take file: List<Char>) -> Editor {
   Editor {
@@ -58,14 +62,17 @@ pub fn Editor.move_down(edit self, rows: Int, columns: Columns) {
   @goal_column = column
 }
 
-pub fn Editor.string_at_caret(self) -> finder.Found? {
-  syntax: finder.Syntax = match @document.layers.last()?.opening.style {
+pub fn Editor.string_at_caret(self) -> finder.Found? { @string_at(@depth(), @caret) }
+
+fn Editor.string_at(self, depth: Size, at: Size) -> finder.Found? {
+  text = @document.value.text_at(depth)
+  syntax: finder.Syntax = match @document.layers[..depth].last()?.opening.style {
     none => @file_syntax
     some(:yaml_plain) => :plain_value
-    else => finder.contents_syntax(@text())
+    else => finder.contents_syntax(text)
   }
 
-  finder.string_at(@text(), syntax, @caret)
+  finder.string_at(text, syntax, at)
 }
 
 // This editor is `outer` with one more string open, and with its caret on the same character.
@@ -157,6 +164,27 @@ pub fn Editor.read_as_next_style(edit self) -> Bool {
   false
 }
 
+// Makes the innermost string a YAML plain value.
+pub fn Editor.unquote(edit self) {
+  place = @quoted_value_place()
+  @finish_edit(Frozen.of(@document.value.unquoted(place)), @caret)
+}
+
+// The finder is asked again, since an offer or Ctrl-T may have changed the string's style.
+fn Editor.quoted_value_place(self) -> Place {
+  layer = @document.layers.last() else fail NoValue.no_pane
+  if not layer.opening.style.has_quotes() { fail NoValue.no_quotes }
+
+  found = @string_at(@depth() - 1, layer.opening.at) else fail NoValue.not_yaml
+  if found.span != layer.span() or found.style != layer.opening.style { fail NoValue.not_yaml }
+  match found.role {
+    some(:value(place)) => place
+    some(:key) => fail NoValue.key
+    some(:runs_on) => fail NoValue.runs_on
+    none => fail NoValue.not_yaml
+  }
+}
+
 // Returns the edit that types this text. In a file whose lines end in CR LF, new lines do too.
 pub fn Editor.typing(self, typed: Str) -> Splice {
   claim result.span == Span { start: @caret, end: @caret }
@@ -198,7 +226,7 @@ pub fn Editor.apply(edit self, splice: Splice) {
   claim @document.value.path() == (old @document).value.path()
   claim if fails { identical(self, old self) }
 
-  @finish_edit(Frozen.of(@document.value.edited(splice)), splice)
+  @finish_edit(Frozen.of(@document.value.edited(splice)), splice.span.start + splice.text.size)
 }
 
 // Takes one of the offers for an edit that `apply` has just refused.
@@ -206,10 +234,10 @@ pub fn Editor.accept(edit self, offer: Offer, splice: Splice) {
   proved require offer.is_for(@document.value, splice)
   claim identical(@document, offer.outcome) and @caret == splice.span.start + splice.text.size
 
-  @finish_edit(offer.outcome, splice)
+  @finish_edit(offer.outcome, splice.span.start + splice.text.size)
 }
 
-fn Editor.finish_edit(edit self, take next: Frozen<Document>, splice: Splice) {
+fn Editor.finish_edit(edit self, take next: Frozen<Document>, caret: Size) {
   // Only a change to the file adds an undo step, or gives up what could be redone.
   claim if @document.file == old @document.file {
     identical(@past, old @past) and identical(@future, old @future)
@@ -220,7 +248,7 @@ fn Editor.finish_edit(edit self, take next: Frozen<Document>, splice: Splice) {
     @future = History.new()
   }
 
-  @show(next, splice.span.start + splice.text.size)
+  @show(next, caret)
 }
 
 pub fn Editor.undo(edit self) {

@@ -1,6 +1,7 @@
 // What the editor says when it can't do something.
 import ./chars
 import ./document { Document, Refusal }
+import ./editor { NoValue }
 import ./enclosure { Enclosure }
 import ./finder { NoString }
 import ./literal { Unreadable }
@@ -37,6 +38,28 @@ pub fn refusal(current: Document, reason: Refusal) -> Text {
     :would_change_expansion => "That edit would change what the shell expands, so it wasn't made."
     :reserved_by(around) => "Refused: {objection(around)}"
   }
+}
+
+// Says why the innermost string can't become a plain value.
+pub fn quotes_stay(current: Document, reason: Refusal) -> Text {
+  cause = match reason {
+    :cannot_hold(depth, char) if depth == current.depth() =>
+      "A YAML plain value can't hold {char_name(char)}."
+    :misfit(depth, misfit) if depth == current.depth() => "A YAML plain value {limitation(misfit)}."
+    :reserved_by(:here_document(_, _)) => "The here-document would misread that line without them."
+    :would_read_differently => "The value wouldn't decode to the same text without them."
+    else => refusal(current, reason)
+  }
+
+  "The quotes stay. {cause}"
+}
+
+pub table no_value(reason: NoValue) -> Str {
+  :no_pane   => "Step into a quoted YAML value first."
+  :no_quotes => "This value has no quotes to take off."
+  :not_yaml  => "The quotes stay. This string isn't read as a YAML value."
+  :key       => "The quotes stay. This is a key, and not a value."
+  :runs_on   => "The quotes stay. The value would run into the text after it."
 }
 
 fn limitation(misfit: Misfit) -> Text {

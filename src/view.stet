@@ -7,7 +7,9 @@ import ./messages
 import ./panes
 
 const page_rows = 10
-const editing_help = "^O step in  Esc step out  ^T read as  ^Z undo  ^Y redo  ^S save  ^Q quit"
+
+const editing_help =
+  "^O step in  Esc out  ^T read as  ^U unquote  ^Z undo  ^Y redo  ^S save  ^Q quit"
 
 pub fn show(edit app: App) {
   ui.with_size((columns, _) => {
@@ -126,6 +128,7 @@ fn on_editing_key(edit app: App, event: Event, columns: Columns) {
     :key(:char('o'), :ctrl) => app.step_in()
     :key(:escape, _) => app.step_out()
     :key(:char('t'), :ctrl) => app.read_as_next_style()
+    :key(:char('u'), :ctrl) => app.unquote()
     :key(:char('s'), :ctrl) => app.save()
     :key(:char('z'), :ctrl) => app.undo()
     :key(:char('y'), :ctrl) => app.redo()

@@ -19,6 +19,8 @@ const delete = "\x1b[3~"
 const undo = "\x1a"
 const redo = "\x19"
 const save = "\x13"
+const read_as = "\x14"
+const unquote = "\x15"
 
 const setting = `{"cmd": "sh -c \"echo 'a\\\\b'\""}`
 const to_innermost = right.repeat(24) + step_in.repeat(3)
@@ -510,6 +512,142 @@ test "a new line in two blocks is indented for both, and an expansion there stay
   expect screen.file() == "app.yaml: |\n  run: |-\n    echo \"\\$5\n    hi $V\"\n"
 }
 
+test "Ctrl-U takes a value's quotes off, as one step, and the pane stays open" {
+  contents = "command: 'make all'  # build\n"
+  var screen = Screen.new(contents, path: "a.yml")
+  expect screen.press(right.repeat(15) + step_in + unquote).text().contains("1: YAML plain value")
+  expect screen.file() == "command: make all  # build\n" and screen.app.question is none
+  expect screen.app.editor.document.value.carets(screen.app.editor.caret) == [14, 5]
+
+  expect screen.press(undo).text().contains("1: YAML single quotes") and screen.file() == contents
+  expect screen.press(redo + "-j ").text().contains("1: YAML plain value")
+  expect screen.file() == "command: make -j all  # build\n"
+  _ = screen.press("#")
+  expect screen.offers() == ["YAML single quotes for layer 1", "JSON string for layer 1"]
+}
+
+// Presses Ctrl-U where it has to change nothing, and returns the screen's text.
+fn Screen.refuses_unquote(edit self) -> Text {
+  before = copy @app.editor
+  shown = @press(unquote).text()
+  expect @app.editor.document.value == before.document.value and @app.editor.caret == before.caret
+  expect @app.question is none
+  shown
+}
+
+test "Ctrl-U undoes the escapes, and keeps the anchor" {
+  contents = `- &c "echo \"it's\" a\\b"` + "\n"
+  var screen = Screen.new(contents, path: "a.yml")
+  _ = screen.press(right.repeat(6) + step_in + unquote)
+  expect screen.file() == `- &c echo "it's" a\b` + "\n"
+  expect screen.refuses_unquote().contains("has no quotes to take off")
+  _ = screen.press(undo)
+  expect screen.file() == contents
+}
+
+test "Ctrl-U is for the innermost pane, and a list item keeps the rules of its brackets" {
+  var screen = Screen.at_hi("a.yml", "test: [CMD, 'echo ''hi''']\n")
+  expect screen.press(step_in + step_in).text().contains("2: shell single quotes")
+  expect screen.refuses_unquote().contains("isn't read as a YAML value")
+  _ = screen.press(escape + unquote)
+  expect screen.file() == "test: [CMD, echo 'hi']\n"
+  expect screen.press(",").text().contains("can't hold ','")
+}
+
+test "Ctrl-U works in a block, and keeps its line endings" {
+  contents = "app.yaml: |\r\n  image: \"nginx:1.25\"\r\n  user: 'web'\r\n"
+  var screen = Screen.new(contents, path: "a.yml")
+  _ = screen.press(down + right.repeat(14) + step_in + step_in + unquote)
+  expect screen.file() == "app.yaml: |\r\n  image: nginx:1.25\r\n  user: 'web'\r\n"
+}
+
+test "Ctrl-U works wherever text is read as YAML" {
+  (path, around, depth): (Path, Str, Int) = each(
+    ("a.json", `{"a": "k: @\n"}`, 2),
+    ("a.toml", `a = "- @"`, 2),
+    ("a.sh", "cat <<'E'\nk: @\nE\n", 1),
+    ("Dockerfile", "COPY <<'E' /a\nk: @\nE\n", 1),
+    ("a.yml", "a: |\n  b: |-\n    k: [\n    @\n    ]\n", 3),
+  )
+  var screen = Screen.at_hi(path, around.replace("@", "'hi'"))
+  _ = screen.press(step_in.repeat(depth) + unquote)
+  expect screen.file() == around.replace("@", "hi") and screen.app.editor.depth() == depth
+}
+
+test "Ctrl-U changes nothing but a quoted YAML value, and says why" {
+  (path, line, keys, reason): (Path, Str, Text, Str) = each(
+    ("a.yml", "a: 'hi'", "", "Step into a quoted YAML value first"),
+    ("a.yml", `"hi": app`, step_in, "This is a key"),
+    ("a.yml", "a: hi", step_in, "has no quotes"),
+    ("a.yml", "a: |\n  hi", step_in, "has no quotes"),
+    ("a.json", `{"a": "hi"}`, step_in, "isn't read as a YAML value"),
+    ("a.toml", "a = 'hi'", step_in, "isn't read as a YAML value"),
+    ("Dockerfile", `ENV A="hi"`, step_in, "isn't read as a YAML value"),
+    ("a.txt", "a: 'hi'", step_in, "isn't read as a YAML value"),
+    ("a.yml", "a: >\n  b: 'hi'", step_in, "isn't read as a YAML value"),
+    ("a.yml", "a: |\n  \{\"b\": \"hi\"}", step_in + step_in, "isn't read as a YAML value"),
+    ("a.yml", "a: 'hi'", step_in + read_as, "isn't read as a YAML value"),
+  )
+  var screen = Screen.at_hi(path, "{line}\n")
+  _ = screen.press(keys)
+  expect screen.refuses_unquote().contains(reason)
+}
+
+test "Ctrl-U leaves the quotes that a value needs, and says why" {
+  (line, reason) = each(
+    ("a: '^no'", "A YAML plain value wouldn't be read as a string."),
+    ("a: !!binary '^aaaa'", "A YAML plain value wouldn't be read as a string."),
+    ("a: '^'", "A YAML plain value can't be without text."),
+    ("a: '^b: c'", "A YAML plain value can't hold ': '."),
+    ("a: ['^b,c']", "A YAML plain value can't hold ','."),
+    (`a: "^b\n"`, "A YAML plain value can't hold a line break."),
+    ("---\n'^--- b'", "A YAML plain value can't start with '-'."),
+    ("a: '^b'#c", "The value would run into the text after it."),
+  )
+  var screen = Screen.new(line.replace("^", "") + "\n", path: "a.yml")
+  _ = screen.press(right.repeat(line.cut('^').0.size) + step_in)
+  expect screen.refuses_unquote().contains("The quotes stay. {reason}")
+}
+
+test "Ctrl-U leaves the quotes that the text around the YAML needs, and offers nothing" {
+  (contents, depth, reason) = each(
+    (`a 'k: "hi\u0027"'`, 2, "Layer 1 (shell single quotes) can't hold an apostrophe."),
+    (`a "k: 'hi $(b ''c'')'"`, 2, "The shell expands this."),
+    ("cat <<'E'\nk: [\n'E'\n]\nE\n", 1, "The here-document would misread that line"),
+  )
+  var screen = Screen.new(contents, path: "a.sh")
+  _ = screen.press((if depth == 1 { down + down } else { right.repeat(7) }) + step_in.repeat(depth))
+  expect screen.refuses_unquote().contains(reason)
+}
+
+test "a refused Ctrl-U leaves redo alone, and a tag can let it through" {
+  var screen = Screen.new("a: '80'\nb: !!str '80'\n", path: "a.yml")
+  _ = screen.press(right.repeat(4) + step_in + "x" + undo + unquote + redo)
+  _ = screen.press(escape + down + end + left + step_in + unquote)
+  expect screen.file() == "a: 'x80'\nb: !!str 80\n"
+}
+
+test "Ctrl-U takes off the quotes that an offer put on" {
+  contents = each("a: hi # c\n", "a: |- # c\n  hi\n")
+  var screen = Screen.at_hi("a.yml", contents)
+  _ = screen.press(step_in + " \r" + backspace + unquote)
+  expect screen.file() == "a: hi # c\n"
+}
+
+test "Ctrl-U is ignored while an edit waits" {
+  (contents, keys) = each(("a: 'hi'\n", "\r"), ("a: |\n  hi\n", end + "\r"))
+  var screen = Screen.at_hi("a.yml", contents)
+  before = screen.press(step_in + keys).text()
+  expect screen.press(unquote).text() == before
+  expect screen.app.question is not none and screen.file() == contents
+}
+
+test "the line of keys lists Ctrl-U, and fits 80 columns" {
+  var screen = Screen.new("")
+  line = screen.press("").text().lines()[23]
+  expect line.starts_with("^O") and line.contains("^U unquote") and line.contains("^Q quit")
+}
+
 test "a backtick is plain text in Docker's double quotes, but not in the shell's" {
   (start, saved) =
     each(("LABEL d=", "\"`make` \\$5 hi $V\""), ("RUN echo ", "\"\\`make\\` \\$5 hi $V\""))
@@ -547,7 +685,7 @@ const any_keys: List<Text> = [
   backspace,
   undo,
   redo,
-  "\x14",
+  read_as,
   "\r",
   "'",
   "\"",
@@ -580,7 +718,7 @@ test "after any keys in YAML's values, the file has only changed in them, and un
   contents = "a: |\n  b: |-\n    c 'hi'\n\n  d: e\nf: g\n"
   var screen = Screen.at_hi("a.yml", contents)
   _ = screen.press(step_in.repeat(3))
-  choices = any_keys + [delete, home, end, ":", "#", "\t"]
+  choices = any_keys + [delete, home, end, ":", "#", "\t", unquote]
   for pick in picks {
     key = choices[pick % choices.size]
     if key == escape and screen.app.editor.depth() == 1 and screen.app.question is none { continue }
