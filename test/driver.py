@@ -12,6 +12,7 @@ from pathlib import Path
 STEP_IN, READ_AS, SAVE, QUIT = "\x0f", "\x14", "\x13", "\x11"
 LEFT, RIGHT, DOWN, LINE_END, TEXT_END = "\x1b[D", "\x1b[C", "\x1b[B", "\x05", "\x1b[1;5F"
 TEXT_START, BACKSPACE, DELETE, ESCAPE = "\x1b[1;5H", "\x7f", "\x1b[3~", "\x1b"
+UNQUOTE, UNDO = "\x15", "\x1a"
 SHELLS = [shell for shell in ["sh", "bash"] if shutil.which(shell)]
 
 

@@ -8,7 +8,7 @@ import subprocess
 import time
 from pathlib import Path
 
-from driver import DOWN, LEFT, QUIT, STEP_IN, TEXT_END, TEXT_START, edit, paste
+from driver import DOWN, LEFT, QUIT, STEP_IN, TEXT_END, TEXT_START, UNQUOTE, edit, paste
 
 try:
     import yaml
@@ -106,6 +106,16 @@ def test_large_block():
     assert saved == f"{filler}\na: |+\n  b: {json.dumps(value)}\n"
 
 
+def test_large_value():
+    """A 1 MB value in a block, after a 9 MB line, that loses its quotes and 200,000 escapes."""
+    filler, command = "# " + "a comment " * 900_000, 'say "hi";' * 100_000
+    started = time.monotonic()
+    keys = TEXT_END + LEFT * 2 + STEP_IN * 2 + UNQUOTE + " ok"
+    saved = edit("large.yml", f"{filler}\na: |\n  b: {json.dumps(command)}\n", keys)
+    print(f"the large value took {time.monotonic() - started:.1f} s")
+    assert saved == f"{filler}\na: |\n  b: {command} ok\n"
+
+
 test_nestings_decode()
 test_yaml()
 test_expansions_keep_their_meaning()
@@ -113,3 +123,4 @@ test_typed_signs_are_never_live()
 test_read_only_file()
 test_large_file()
 test_large_block()
+test_large_value()

@@ -1,7 +1,7 @@
 #!/usr/bin/env python3
 """Presses generated keys in YAML's plain values and blocks, in the built program. A slow model asks
 PyYAML whether each edit can be made or has to wait, and PyYAML has to read what's saved as the model
-expects."""
+expects. The same model says whether Ctrl-U can take a value's quotes off."""
 import json
 import os
 import random
@@ -9,7 +9,8 @@ import re
 import tempfile
 from concurrent.futures import ProcessPoolExecutor
 
-from driver import BACKSPACE, DELETE, DOWN, ESCAPE, LINE_END, RIGHT, STEP_IN, edit, keys_to, paste
+from driver import BACKSPACE, DELETE, DOWN, ESCAPE, LINE_END, RIGHT, STEP_IN, UNDO, UNQUOTE
+from driver import edit, keys_to, paste
 
 try:
     import yaml
@@ -30,6 +31,7 @@ PLAIN_SETTINGS = [
 BLOCK_SETTINGS = [("k: @l: m\n", 2), ("k:\n- &a @# why\n", 2), ("- k: @  l: m\n", 4), ("- - @", 4)]
 PLAIN_KEYS = [*"aaano   ::##-?,]*'\"\t\n\x1b.1%", "--- ", *[BACKSPACE, DELETE] * 6]
 BLOCK_KEYS = [*"aaa   \n\n\n\n#:'\t\x1b", "\n a", "---", *[BACKSPACE, DELETE] * 5]
+QUOTED_PIECES = [*"aaaaaaaaaaaa  ::##-?,[}*&!|'\"\\/\t\n.1%é", "no", "--- ", "..."]
 
 
 def is_string(text):
@@ -50,8 +52,8 @@ def reading(text, loader=yaml.Loader):
 class Value:
     """One value of a file, as the ticket describes it. A plain one has no header."""
 
-    def __init__(self, rng):
-        if rng.random() < 0.5:
+    def __init__(self, rng, is_plain=False):
+        if is_plain or rng.random() < 0.5:
             self.header, self.setting = None, rng.choice(PLAIN_SETTINGS)
             self.text = rng.choice(["a", "non", "a b", "1a", "a:b#c", "-a"])
         else:
@@ -87,12 +89,16 @@ def in_block(text):
     return "k: |+\n" + re.sub(r"(?m)^(?=.)", "  ", text)
 
 
+def in_json(text):
+    return json.dumps(text, ensure_ascii=False)
+
+
 # Ways to store a file: how it's written, how many layers that adds, and how it's read.
 WRAPPERS = [
     (lambda text: text, 0, lambda text: text),
     (lambda text: text.replace("\n", "\r\n"), 0, lambda text: text.replace("\r\n", "\n")),
     (lambda text: in_block("---\n" + text), 1, lambda text: yaml.safe_load(text)["k"][4:]),
-    (lambda text: json.dumps("---\n" + text), 1, lambda text: json.loads(text)[4:]),
+    (lambda text: in_json("---\n" + text), 1, lambda text: json.loads(text)[4:]),
 ]
 
 
@@ -129,6 +135,31 @@ def check_session(seed):
         assert "|" not in unwrap(after), (seed, after)
 
 
+def any_quoted(text, rng):
+    if text.isprintable() and rng.random() < 0.5:
+        return "'" + text.replace("'", "''") + "'"
+    spellings = [[f"\\u{ord(char):04X}", *[in_json(char)[1:-1]] * 3] for char in text]
+    return '"' + "".join(map(rng.choice, spellings)) + '"'
+
+
+def check_unquoting(seed):
+    """The quotes come off just where the text can be a plain value, and one undo puts them back."""
+    rng = random.Random(seed)
+    value = Value(rng, is_plain=True)
+    wrap, depth, unwrap = rng.choice(WRAPPERS)
+    text = "".join(rng.choices(QUOTED_PIECES, k=rng.randrange(5)))
+    before = wrap(value.written(any_quoted(text, rng)))
+    setting = wrap(value.setting)
+    keys = keys_to(setting, setting.index("@")) + STEP_IN * (depth + 1) + UNQUOTE
+
+    after = edit("a.yml", before, keys)
+    assert after == (wrap(value.written(text)) if value.holds(text) else before), (seed, after)
+    if yaml.__with_libyaml__:
+        assert reading(unwrap(after), yaml.CLoader) == reading(unwrap(before)), (seed, after)
+    if after != before:
+        assert edit("a.yml", before, keys + UNDO) == before, seed
+
+
 def check_types(seed):
     """Tries to open values that look like other types. Where one opens, it gains a first x."""
     rng = random.Random(seed)
@@ -148,4 +179,5 @@ def in_own_folder():
 if __name__ == "__main__":
     with ProcessPoolExecutor(4, initializer=in_own_folder) as pool:
         list(pool.map(check_session, range(1000)))
+        list(pool.map(check_unquoting, range(500)))
         list(pool.map(check_types, range(40)))
