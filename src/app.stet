@@ -102,6 +102,8 @@ pub fn App.move(edit self, motion: Motion) { @editor.move(motion) }
 pub fn App.move_down(edit self, rows: Int, columns: Columns) { @editor.move_down(rows, columns) }
 
 pub fn App.undo(edit self) {
+  claim if (old @editor).file_after_undo() is some(earlier) { @editor.document.file == earlier }
+
   @question = none
   @editor.undo()
 }
@@ -136,6 +138,9 @@ pub fn App.read_as_next_style(edit self) {
 }
 
 pub fn App.unquote(edit self) {
+  claim @question is none
+  claim @editor.is_unquoting_of(old @editor) or identical(@editor, old @editor)
+
   @question = none
   @editor.unquote() catch problem {
     @notice = match problem {

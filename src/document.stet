@@ -180,9 +180,37 @@ pub fn Document.restyled(self, depth: Size, style: Style) -> Document {
   next
 }
 
+// The same strings are open, but the innermost has become a plain value with the same text. Only
+// its quotes and escapes are respelled, and neither the text around it nor the file has changed
+// outside it.
+pub spec fn Document.is_unquoting_of(self, before: Document) -> Bool {
+  depth = before.layers.size
+  quoted = before.layers.last() else return false
+  plain = @layers.last() else return false
+  @layers.size == depth
+    and (every i in 0..depth - 1 { @layers[i].opening == before.layers[i].opening })
+    and quoted.opening.style.has_quotes()
+    and plain.opening.style == :yaml_plain
+    and plain.opening.at == quoted.opening.at
+    and plain.text == quoted.text
+    and spelling.is_restyled(before, depth, :yaml_plain, @file)
+    and patch.is_same_outside(quoted.span(), before.text_at(depth - 1), @text_at(depth - 1))
+    and patch.is_same_outside(
+      spelling.in_file(before, depth - 1, quoted.span()),
+      before.file,
+      @file,
+    )
+}
+
 // Returns the document with its innermost string as a plain value in this place.
 pub fn Document.unquoted(self, place: Place) -> Document {
   require @layers.size > 0 and @layers[@layers.size - 1].opening.style.has_quotes()
+  claim if succeeds {
+    result.is_unquoting_of(self) and result.layers.last()?.opening.place == place
+  }
+
+  claim if succeeds { result.expansions() == @expansions() }
+  claim if succeeds { result.reserved() == @reserved() }
 
   depth = @layers.size
   layer = @layers[depth - 1]
@@ -190,7 +218,11 @@ pub fn Document.unquoted(self, place: Place) -> Document {
   check_characters(opening, depth, layer.text)
   if yaml_plain.misfit(layer.text, place) is some(reason) { fail Refusal.misfit(depth, reason) }
 
-  var next = @rewritten(depth - 1, @requoted(depth, opening.style))
+  splices = @requoted(depth, opening.style)
+  var next = @rewritten(depth - 1, splices)
+  spec file = next.file
+  proof spelling.leaves_the_rest(self, depth - 1, splices, layer.span(), file)
+  proof patch.leaves_the_rest(@text_at(depth - 1), splices, layer.span())
   next.reenter(opening, layer.text)
   @check_expansions(next)
   @check_enclosures(next)

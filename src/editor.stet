@@ -164,10 +164,22 @@ pub fn Editor.read_as_next_style(edit self) -> Bool {
   false
 }
 
+// The caret is on the same character, and one undo gives the file back.
+pub spec fn Editor.is_unquoting_of(self, before: Editor) -> Bool {
+  @document.value.is_unquoting_of(before.document.value)
+    and @caret == before.caret
+    and @file_after_undo() == before.document.file
+}
+
 // Makes the innermost string a YAML plain value.
 pub fn Editor.unquote(edit self) {
-  place = @quoted_value_place()
-  @finish_edit(Frozen.of(@document.value.unquoted(place)), @caret)
+  claim if succeeds { @is_unquoting_of(old self) } else { identical(self, old self) }
+  claim @document.value.expansions() == (old @document).value.expansions()
+  claim @document.value.reserved() == (old @document).value.reserved()
+
+  next = @document.value.unquoted(@quoted_value_place())
+  @add_undo_step(next)
+  @show(Frozen.of(next), @caret)
 }
 
 // The finder is asked again, since an offer or Ctrl-T may have changed the string's style.
@@ -226,7 +238,7 @@ pub fn Editor.apply(edit self, splice: Splice) {
   claim @document.value.path() == (old @document).value.path()
   claim if fails { identical(self, old self) }
 
-  @finish_edit(Frozen.of(@document.value.edited(splice)), splice.span.start + splice.text.size)
+  @finish_edit(Frozen.of(@document.value.edited(splice)), splice)
 }
 
 // Takes one of the offers for an edit that `apply` has just refused.
@@ -234,24 +246,29 @@ pub fn Editor.accept(edit self, offer: Offer, splice: Splice) {
   proved require offer.is_for(@document.value, splice)
   claim identical(@document, offer.outcome) and @caret == splice.span.start + splice.text.size
 
-  @finish_edit(offer.outcome, splice.span.start + splice.text.size)
+  @finish_edit(offer.outcome, splice)
 }
 
-fn Editor.finish_edit(edit self, take next: Frozen<Document>, caret: Size) {
+fn Editor.finish_edit(edit self, take next: Frozen<Document>, splice: Splice) {
   // Only a change to the file adds an undo step, or gives up what could be redone.
   claim if @document.file == old @document.file {
     identical(@past, old @past) and identical(@future, old @future)
   }
 
-  if next.file != @document.file {
-    @past.push(@document.value, @caret, next.value)
-    @future = History.new()
-  }
-
-  @show(next, caret)
+  if next.file != @document.file { @add_undo_step(next.value) }
+  @show(next, splice.span.start + splice.text.size)
 }
 
+fn Editor.add_undo_step(edit self, next: Document) {
+  @past.push(@document.value, @caret, next)
+  @future = History.new()
+}
+
+pub spec fn Editor.file_after_undo(self) -> [Char]? { @past.file_before(@document.file) }
+
 pub fn Editor.undo(edit self) {
+  claim if (old self).file_after_undo() is some(earlier) { @document.file == earlier }
+
   (restored, caret) = @past.pop(@document.value) else return
   @future.push(@document.value, @caret, restored)
   @show(Frozen.of(restored), caret)
