@@ -382,6 +382,7 @@ fn Document.escaped(self, depth: Size, splices: [Splice]) -> List<Splice> {
   expansions = shell.expansions(layer, source)
   var outer = List<Splice>()
   for index, splice in splices {
+    // `outer` spells the splices that are done.
     invariant spelling.carries(layer, source, splices[..index], outer)
 
     check_characters(layer.opening, depth, splice.text)

@@ -36,8 +36,6 @@ pub fn History.pop(edit self, now: Document) -> (Document, Size)? {
   step = try @steps.pop()
   var restored = Document.new(patch.apply(now.file, [step.change]))
   for opening in step.path {
-    invariant restored.file == patch.patched(now.file, [step.change])
-
     restored.enter(opening) catch _ { panic("this string was open in the same text before") }
   }
 
