@@ -63,15 +63,13 @@ pub fn part_at(text: [Char], caret: Size) -> Part? {
       (at, node_start) = (end, node_start else at)
     } else {
       part = part_from(text, at, indent, is_in_brackets)
-      if part.kind == :quoted and part.span.has(caret) {
-        place = plain_place(text, at, is_in_brackets, tag)
-        return Part {
-          ..part,
-          role: if is_key { :key } else { role_of(text, part.span, indent, place) },
-        }
-      }
-
       if reaches(text, part, caret) {
+        if part.kind is :quoted and part.span.has(caret) {
+          place = plain_place(text, at, is_in_brackets, tag)
+          role: Role = if is_key { :key } else { role_of(text, part.span, indent, place) }
+          return Part { ..part, role }
+        }
+
         layer = if is_key { none } else { layer_of(text, part, at, indent, tag) }
         if part.span.has(caret) or layer is not none { return Part { ..part, layer } }
       }
