@@ -676,6 +676,39 @@ test "a byte-order mark stays first" {
   expect Fs.files["a.yml"] == "\u{feff}{saved}\n".bytes
 }
 
+test "a script that starts by giving a variable a default is a command" {
+  contents = "run: |\n  : \"$\{A:=1}\"\n  echo \"hi\"\n"
+  var screen = Screen.at_hi("a.yml", contents)
+  expect screen.press(step_in + step_in).text().contains("2: shell double quotes")
+  _ = screen.press("a: ")
+  expect screen.app.question is none and screen.file() == contents.replace("hi", "a: hi")
+
+  screen = Screen.new(contents, path: "a.yml")
+  _ = screen.press(down + right.repeat(10) + step_in + step_in)
+  expect screen.press("$").text().contains("The shell expands this.")
+  expect screen.refuses_unquote().contains("isn't read as a YAML value")
+  expect screen.file() == contents
+}
+
+test "a script that starts with a banner or a test is a command" {
+  first = each("echo === Go ===", `[ "a" = "$A" ]`)
+  var screen =
+    Screen.at_hi("a.yml", "run: |\n  {first}\n  cat <<EOF\n  \{\"name\": \"hi\"}\n  EOF\n")
+  expect screen.press(step_in).text().contains("1: YAML block")
+  expect screen.press(step_in).text().contains("an unquoted here-document can't be opened")
+  expect screen.app.editor.depth() == 1
+}
+
+test "a test of one string is a command, but a list with blanks in it is JSON" {
+  var screen = Screen.at_hi("a.json", `{"c": "[ 'hi' ] && x"}`)
+  expect screen.press(step_in + step_in).text().contains("2: shell single quotes")
+  expect screen.press("'").text().contains("Use another style?") and not screen.app.is_modified()
+
+  screen = Screen.at_hi("a.json", `{"c": "[ \"a\", \"hi\" ]"}`)
+  expect screen.press(step_in + step_in + "$").text().contains("2: JSON string")
+  expect screen.file() == `{"c": "[ \"a\", \"$hi\" ]"}`
+}
+
 const any_keys: List<Text> = [
   step_in,
   escape,
