@@ -246,6 +246,49 @@ test "the syntax goes by a file's name, and by how a string's contents begin" {
   expect contents_syntax(each("", "echo a: 'b'").char_list()) == :shell
 }
 
+fn syntax_of(contents: Str) -> Syntax { contents_syntax(contents.char_list()) }
+
+test "a command is one whatever its name and arguments look like, even in a group" {
+  name = each("echo", ":", "/bin/a", `"$A"`, `"$A"/b`, `"./a, b"`, "'a: b'", `A="b: c"`, "A='b: c'")
+  arguments = each("=== Go ===", "==", `"a"`, "'a, b'", `"${A:=1}"`, "-f a", "a = b", "a: b", "> a")
+  around = each("@", "# a: b\n\n@\nc = d", "\{ @; }", "\{\n  @\n}")
+  expect syntax_of(around.replace("@", "{name} {arguments}")) == :shell
+}
+
+test "a test is a command whatever it compares" {
+  operand = each(`"a"`, "'a'", "a", "1", `""`, `"a, b"`, `"a: ]"`, `"$A, b"`, "x$A", "`a b`")
+  condition = each(`@ = "$A" ]`, "@ != , ]", "@ -lt 2 ]", "@ ] && a", "@ ]; a", "! @ ]", "-n @ ]")
+  line = "[ " + condition.replace("@", operand)
+  expect syntax_of(each(line, "[" + line.replace(" ]", " ]]")) + each("", "\na, b")) == :shell
+}
+
+test "a list or an object isn't a command, however it's laid out" {
+  item = each(`"a"`, `"a b"`, `"a ] && b"`, `"a\" = "`, "'a b'", "-1", "true", "[ ]", `{ "a": 1 }`)
+  shape = each(
+    "[_@_]",
+    "[_@_] # a",
+    "[_@,_@_]",
+    "[_@ ,_@_]",
+    "[_@,@_]",
+    "[_@ // a b\n]",
+    "[_/* a b */ @_]",
+    `[_"$a b",_@_]`,
+    "[_a b, @_]",
+    "[_a: @_]",
+    "[[_@_],_[_@_]]",
+    `{_"a b":_@_}`,
+    `{_"$a" :@_}`,
+    "\{_a: @_}",
+    "\{_// a b\n}",
+  )
+  expect syntax_of(shape.replace("_", each("", " ", "\r\n  ")).replace("@", item)) == :mixed
+}
+
+test "TOML isn't a command, however it starts" {
+  start = each("a = 1", `a ="b"`, "a.b\t= [", `"a b" = 1`, "[a]", "[ a.b ]", `[[ "a b" ]] # c`)
+  expect syntax_of(start + "\nc = 'd'") == :mixed
+}
+
 test "whatever is found holds the caret" (syntax: Syntax, picks: List<u8>) {
   text = samples.awkward(picks)
   for caret in 0..=text.size {
