@@ -29,7 +29,7 @@
 
 ## Other rules
 - A string's style is guessed. In a .json or .jsonc file it's JSON, and in a shell script it's the shell's. In a .toml file, `"…"` is JSON and `'…'` is TOML's, wherever it stands. In a .yaml or .yml file, or contents that begin as YAML does, a quoted key or value is YAML's, and a value without quotes is a command, except that if its first word's first `=` is followed by `{"` or `["`, the rest of it is JSON. In a file with Dockerfile or Containerfile in its name, a list of strings is JSON, the double quotes of `ENV`, `ARG` and `LABEL` are Docker's own, even after `ONBUILD`, and any other instruction is a command. In other files, a string that stands as a whole key or value is JSON or YAML, or TOML's if it's in single quotes after ` = `, and any other is the shell's. YAML's and Docker's rules for unquoted text aren't applied in those.
-- The contents of a string, a YAML block or a quoted here-document count as a command, unless they begin as JSON, YAML or TOML does. `[ -f`, `[ "$A"`, `{ command` and `"$TOOL"` begin a command.
+- The contents of a string, a YAML block or a quoted here-document count as a command, unless they begin as JSON, YAML or TOML does, by the rule in README.md. If a first line is just one string, alone or as in `[ "a" ]`, it's JSON unless the string starts with `$`.
 - Ctrl-T doesn't reread a .toml file's own strings, though it works in the strings inside them. It neither rereads nor picks a YAML plain value or block.
 - Wherever text is read as YAML, Ctrl-O opens a plain value on one line or a `|` block before any string in it. A plain value leaves out its anchor, tag, comment and surrounding blanks, and also opens from just after its last character. A block opens from its header's `|` or comment, from its lines, and from its end if no other text is on that line. From the header or the indentation, the caret goes to the value's next character.
 - A plain value that isn't a string, a block with nothing but line breaks, one whose first text is a tab though its header has no digit, and either one with a control character or a mistake that YAML would reject, don't open, and the editor says why. Any strings in them open as they do in a `>` block.

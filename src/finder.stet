@@ -48,25 +48,78 @@ pub fn file_syntax(name: Str, text: [Char]) -> Syntax {
   if dockerfile.is_named(name) { :dockerfile } else { :mixed }
 }
 
-// A string's contents are taken for a command, unless they begin as JSON, YAML or TOML does, after
-// any comments.
+// A string's contents are taken for a command, unless their first word is punctuated as JSON, YAML
+// or TOML would have it. A quoted string counts as one word.
 pub fn contents_syntax(text: [Char]) -> Syntax {
-  var rest = chars.trimmed(text)
-  if rest is ['#', '!', ..] { return :shell }
-  while rest is ['#', ..] { rest = chars.trimmed(rest[chars.line_end(rest, 0)..]) }
+  if chars.trimmed(text) is ['#', '!', ..] { return :shell }
 
-  first = leading_word(rest)
-  match (first, leading_word(chars.trimmed(rest[first.size..]))) {
-    (['['], [.., ',']) => :mixed
-    // The shell's tests, groups and quoted commands begin with the same characters as JSON.
-    (['['] | ['[', '['], ['-', 'a'..='z' | 'A'..='Z'] | ['!' | '$', ..] | ['"', '$', ..]) => :shell
-    (['{'], ['"' | '\'' | '}' | '/' | '#', ..] | [.., ':']) => :mixed
-    (['{'] | ['"', '$', ..], _) if first.last() != ':' => :shell
-    (['{' | '[' | '"', ..], _) => :mixed
-    (['-'] | ['-', '-', '-'] | [.., ':'], _) => :yaml
-    (_, ['=', ..]) => :mixed
-    else => :shell
+  start = past_comments(text)
+  first = leading_word(start)
+  inside = past_comments(start[first.size..])
+  match (first, inside) {
+    (['-'] | ['-', '-', '-'], _) => :yaml
+    (['['] | ['[', '['] | ['{'], [] | [']' | '}', ..] | ['/', '/' | '*', ..]) => :mixed
+    // The shell's tests and groups begin with the same brackets, and a blank.
+    (['['] | ['[', '['], _) => if is_test(inside) { :shell } else { :mixed }
+    (['{'], _) => if first_word_syntax(inside) == :shell { :shell } else { :mixed }
+    (['[' | '{', ..], _) => :mixed
+    else => first_word_syntax(start)
   }
+}
+
+fn past_comments(text: [Char]) -> [Char] {
+  var rest = chars.trimmed(text)
+  while rest is ['#', ..] { rest = chars.trimmed(rest[chars.line_end(rest, 0)..]) }
+  rest
+}
+
+fn first_word_syntax(text: [Char]) -> Syntax {
+  (word, after) = cut_first_word(text)
+  match (word, after) {
+    (['"', ..], [':' | ',', ..]) => :mixed
+    _ if assigns_string(word) => :shell
+    (_, [':'] | [':', ' ' | '\t', ..]) => :yaml
+    (['"', '$', ..], _) => :shell
+    (['"', ..], [] | ['#', ..]) | (_, [':', ..]) => :mixed
+    else => match chars.trimmed(after) {
+      ['=', '=', ..] => :shell
+      ['=', ..] => :mixed
+      else => :shell
+    }
+  }
+}
+
+// The colon in A="b: c" isn't a key's.
+fn assigns_string(word: [Char]) -> Bool {
+  word[word.find_where(char => char is '=' | '"' | '\'') else word.size..] is ['=', '"' | '\'', ..]
+}
+
+// Tells what follows the shell's [ from a list's items, which have commas between them. A lone
+// word could be either, and is a test only if it's an expansion.
+fn is_test(inside: [Char]) -> Bool {
+  (word, after) = cut_first_word(inside)
+  rest = after[after.find_where(char => char is not ']' | ' ' | '\t') else after.size..]
+  match (word, rest) {
+    (['[' | '{', ..], _) | (_, [',', ..] | [':'] | [':', ' ', ..]) => false
+    (['$', ..] | ['"', '$', ..], _) => not after.is_empty()
+    (_, [] | ['#', ..] | ['/', '/' | '*', ..]) => false
+    else => cut_first_word(rest).1 is not [',', ..]
+  }
+}
+
+// Returns the quoted string that a text starts with, or else the word without a last comma or
+// colon, and then the rest of the line. Blanks after a quoted string are left out.
+fn cut_first_word(text: [Char]) -> ([Char], [Char]) {
+  line = chars.trimmed(text[..chars.line_end(text, 0)])
+  if line is ['"' | '\'', ..] {
+    var end = yaml.quoted_end(line, 0)
+    if line.get(end) == '.' { end += leading_word(line[end..]).size }  // as in TOML's "a".b
+    return (line[..end], chars.trimmed(line[end..]))
+  }
+
+  word = leading_word(line)
+  size = if word is [_, .., ',' | ':'] { word.size - 1 } else { word.size }
+  (line[..size], line[size..])
 }
 
 fn leading_word(text: [Char]) -> [Char] {

@@ -285,7 +285,8 @@ test "a list or an object isn't a command, however it's laid out" {
 }
 
 test "TOML isn't a command, however it starts" {
-  start = each("a = 1", `a ="b"`, "a.b\t= [", `"a b" = 1`, "[a]", "[ a.b ]", `[[ "a b" ]] # c`)
+  start =
+    each("a = 1", `a ="b"`, "a.b\t= [", `"a b".c = 1`, `"a"=1`, "[a]", "[ a.b ]", `[[ "a b" ]] # c`)
   expect syntax_of(start + "\nc = 'd'") == :mixed
 }
 

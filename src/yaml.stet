@@ -198,7 +198,7 @@ fn block_indent(lines: [Char]) -> Size {
 }
 
 // A string that's never closed ends with its line.
-fn quoted_end(text: [Char], start: Size) -> Size {
+pub fn quoted_end(text: [Char], start: Size) -> Size {
   quote = text[start]
   var at = start + 1
   while at < text.size {

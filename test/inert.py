@@ -225,7 +225,10 @@ YAML_SAMPLES = [
     ("a.yaml", 'nested: |\n  run: printf %s "«a^ b»"\n', run_key, 2),
     *[
         ("a.yaml", f"run: |\n  {first}\n  cat <<E\n  b '«a'\n  E\n  printf %s k: \"c^»\"\n", run_key, 1)
-        for first in ["[ -f b ] || :", '[ "$NAME" = Ada ]', "[ ! -d b ]", '"${B:-true}" c', "{ :; }"]
+        for first in [
+            *["[ -f b ] || :", '[ "$NAME" = Ada ]', "[ ! -d b ]", '"${B:-true}" c', "{ :; }"],
+            *["echo === Go ===", '[ "a" = "$NAME" ]', "[ 'b' ] && :", ': "${B:=1}"', 'B="c: d"'],
+        ]
     ],
     ("a.yaml", '- CFG={"«^a":"^b=$c \\u00e9\\n^»"}\n', assigned_json, 1),
     ("a.yaml", '- --list=["«it\'s^", {"`^":["$(^»"]}] # why\n', assigned_json, 1),
