@@ -50,6 +50,16 @@ test "an edit inside a string is saved with its escapes" {
   expect main() == 0 and Fs.files["a.json"] == `"caf\u00E9\""`
 }
 
+test "Alt with a key leaves the pane open, but Esc and a later key don't" {
+  run_as_written()
+  Fs.write_file("a.json", `{"a": "x\nhi"}`)
+  Stdin.after(1s, "\x1b[C".repeat(10) + "\x0f\x1b\x7f\x1bb")
+  Stdin.after(2s, "\"\x1b")
+  Stdin.after(3s, "b\"\x13\x11")
+  expect main() == 0 and Fs.files["a.json"] == `{"a": "x\n\"b"hi"}`
+  expect Stdout.out.contains("nothing")
+}
+
 test "a signal doesn't save, and says so" {
   run_as_written()
   Stdin.after(1s, "x")
