@@ -2,6 +2,7 @@
 import file_details
 import system { FakeDisk }
 import ./chars
+import ./quoting
 import ./samples { file_of }
 import ./storage
 
@@ -743,6 +744,57 @@ test "after any keys, undo goes back to the start and redo to the end, and nothi
   expect screen.file() == setting
   _ = screen.press(redo.repeat(picks.size + 1))
   expect screen.file() == last and Fs.files["sample"] == setting
+}
+
+test "after any keys, Alt with a character or Backspace changes nothing, and says so" (
+  picks: Picks,
+  char: Char,
+) {
+  var screen = Screen.at_hi("a.yml", "a: |\n  b: c 'hi'\n")
+  _ = screen.press(step_in.repeat(3))
+  for pick in picks.first_items(20) { _ = screen.press(any_keys[pick % any_keys.size]) }
+
+  before = copy screen.app
+  typed = if quoting.is_control(char) { [backspace, "\x08"][Int(char) % 2] } else { "{char}" }
+  expect screen.press(escape + typed).text().contains("does nothing here")
+  expect screen.app.editor.document.value == before.editor.document.value
+  expect screen.app.editor.caret == before.editor.caret and screen.app.question == before.question
+}
+
+test "Alt with any ASCII character keeps the panes, and an edit that's waiting" {
+  (contents, keys) = each(("a: 'hi'\n", ""), ("a: hi\n", ": "), ("a: |\n  hi\n", end + "\r"))
+  var screen = Screen.at_hi("a.yml", contents)
+  _ = screen.press(step_in + keys)
+  waiting = copy screen.app.question
+  for byte in u8(' ')..=0x7f {
+    expect screen.press("{escape}{Char(byte)}").text().contains("does nothing here")
+    expect screen.file() == contents and screen.app.editor.depth() == 1
+    expect screen.app.question == waiting
+  }
+}
+
+test "at a question, Alt with a character or Backspace is a no" {
+  var screen = Screen.at_hi("a.json", `"hi"`)
+  _ = screen.press(step_in + "x")
+  if each(true, false) { file_details.chmod("a.json", 0o444) } else { Fs.write_file("a.json", "") }
+  expect screen.press(each(save, "\x11")).text().contains("(y/n)")
+  expect not screen.press(escape + each("y", "Y", "b", backspace)).text().contains("(y/n)")
+  expect screen.file() == `"xhi"` and screen.app.editor.depth() == 1
+  expect screen.app.is_modified() and not screen.session.has_quit()
+}
+
+test "Esc and any other key do the same at once as after a pause" {
+  first = to_innermost + each("x", "'")
+  next = each(escape, "\r", "\t", left, "\x1b[1;5F", delete, undo, step_in, "\x1b[200~b\x1b[201~")
+  var quick = Screen.new(setting), slow = Screen.new(setting)
+  _ = slow.press(first + escape)
+  expect quick.press(first + escape + next).text() == slow.press(next).text()
+}
+
+test "an arrow or Delete that the terminal marks with Alt is just that key" {
+  (marked, key) = each(("\x1b[1;3D", left), ("\x1b[3;3~", delete))
+  var with_alt = Screen.new(setting), without = Screen.new(setting)
+  expect with_alt.press(to_innermost + marked).text() == without.press(to_innermost + key).text()
 }
 
 test "after any keys in YAML's values, the file has only changed in them, and undo goes back" (
