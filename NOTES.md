@@ -26,6 +26,7 @@
 12. An edit that's waiting changes nothing, and no style changes unless I accept an offer or press Ctrl-U.
 13. Ctrl-U changes no text in the file outside that value and its quotes.
 14. One Ctrl-Z after Ctrl-U gives back exactly the file that I had, escapes included.
+15. Alt with a character or Backspace never changes my text or closes a pane.
 
 ## Other rules
 - A string's style is guessed. In a .json or .jsonc file it's JSON, and in a shell script it's the shell's. In a .toml file, `"…"` is JSON and `'…'` is TOML's, wherever it stands. In a .yaml or .yml file, or contents that begin as YAML does, a quoted key or value is YAML's, and a value without quotes is a command, except that if its first word's first `=` is followed by `{"` or `["`, the rest of it is JSON. In a file with Dockerfile or Containerfile in its name, a list of strings is JSON, the double quotes of `ENV`, `ARG` and `LABEL` are Docker's own, even after `ONBUILD`, and any other instruction is a command. In other files, a string that stands as a whole key or value is JSON or YAML, or TOML's if it's in single quotes after ` = `, and any other is the shell's. YAML's and Docker's rules for unquoted text aren't applied in those.
@@ -42,7 +43,7 @@
 - In a string that stands in unquoted text, an edit is refused if that text would misread it. In a comment, or a YAML key, plain value or block that isn't a layer, she can't add or remove a line break, its indentation or a control character. A plain value also can't take a tab, `: ` or ` #`, nor `,[]{}?` between brackets. A `/* */` comment can't take `*/`. In a Dockerfile's instruction, line breaks, their backslashes and the comments between them stay as they are. If its lines are joined over blanks, CR LF or a comment, she can't make a `$NAME` run across the join, and where an expansion or an escape already does, the rest of that string stays as it is. In a here-document no line can become the delimiter, and after `<<-` the line breaks and their tabs stay as they are. A string's pane shows its line breaks and indentation as they're written there.
 - A change of style respells only the quotes and the characters that the two styles write differently. One that would alter an expansion, or run into the next string, isn't offered. If nothing can be offered, the whole edit is refused.
 - Ctrl-U never makes an offer. It's refused if an outer layer can't hold a character that was an escape, if it would alter an expansion, or if a line would become a here-document's delimiter. While an edit waits, it's ignored.
-- A refused key is dropped, and the reason stays on the screen for as long as she goes on typing.
+- A refused key is dropped, and the reason stays on the screen for as long as she goes on typing. The same goes for Alt with a character, Backspace or Ctrl-H, which some terminals send for Backspace. An edit that's waiting goes on waiting.
 - While an edit waits, typing, Backspace and Delete carry it on. It's made as soon as the present styles can hold it, and is one step to undo. Esc drops all of it.
 - These can't be opened, and the editor says why: a string that's unclosed, an escape that JSON lacks (such as YAML's `\x41` or TOML's `\U0001F433`) or half of a surrogate pair, a YAML string that's folded over lines, YAML's or TOML's double quotes with a raw tab, anything between TOML's triple quotes, bash's `$'…'`, a string such as `"$(cat "a")"`, and one inside the shell's backticks or an unquoted here-document, where what she types would be expanded. They can still be edited from outside. Backticks and here-documents are noticed only in a shell script or in text that counts as a command. The here-document of a bare `RUN` is a script, so its strings do open.
 - If a Dockerfile's `# escape=` directive names the backtick, nothing opens outside its JSON lists, even in a comment. The directive counts only on the first line, or after `# syntax=` and `# check=` lines.

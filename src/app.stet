@@ -30,6 +30,8 @@ pub type App {
   pub readonly question: Question? = none,
   pub readonly notice: Text = "",
   is_notice_a_refusal: Bool = false,
+  // When an Esc arrived that hasn't been acted on, since it may be half of Alt with a key.
+  pub escape_time: Duration? = none,
 }
   // An offer is never stale: it's for the edit that's waiting, in the document as it is now.
   claim if @question is some(:which_style(choice)) {
@@ -88,6 +90,10 @@ pub fn App.save(edit self, may_overwrite: Bool = false, may_replace_read_only: B
 // A refusal stays up while typing goes on, or a fast typist wouldn't see that a key was dropped.
 pub fn App.expire_notice(edit self, is_typing: Bool) {
   if not (is_typing and @is_notice_a_refusal) { (@notice, @is_notice_a_refusal) = ("", false) }
+}
+
+pub fn App.refuse_alt(edit self) {
+  (@notice, @is_notice_a_refusal) = ("Alt with that key does nothing here.", true)
 }
 
 pub fn App.ask_to_discard(edit self) { @question = :discard_changes }

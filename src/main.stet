@@ -28,7 +28,8 @@ const time_to_stop = 5s
 
 // Takes over the terminal, runs the view until it ends, and then puts the terminal back.
 fn run_on_screen(edit app: App) -> ui.Ending {
-  // Esc steps outward, so it's often followed at once by another key.
+  // Esc steps outward, so it's often followed at once by another key. The library would take all
+  // such pairs for Alt, and couldn't tell Esc and Left from Alt-Left, so the view picks them out.
   options = ui.Options { uses_mouse: false, uses_alt: false }
   (ending, received) = terminal.full_screen(time_to_stop, screen => with ScreenIo = screen.io() {
     ui.run(edit app, options, (edit draft, edit provider) => with ui.View = edit provider {

@@ -8,15 +8,24 @@ import ./panes
 
 const page_rows = 10
 
+// The library holds an Esc back for 50 ms, or until the next key has come. So if that key is the
+// rest of an Alt pair, it follows at once.
+const alt_wait = 10ms
+
 const editing_help =
   "^O step in  Esc out  ^T read as  ^U unquote  ^Z undo  ^Y redo  ^S save  ^Q quit"
 
 pub fn show(edit app: App) {
-  ui.with_size((columns, _) => {
+  ui.with_size((width, _) => {
+    columns = panes.text_columns(width)
     ui.intercept_keys(event => {
-      on_key(edit app, event, panes.text_columns(columns))
+      on_input(edit app, event, columns)
       true
     })
+
+    if app.escape_time is some(time) and ui.after("escape {time}", alt_wait) {
+      release_escape(edit app, columns)
+    }
 
     ui.canvas((edit frame) => draw_panes(edit frame, app))
   })
@@ -82,6 +91,35 @@ fn typed_text(event: Event) -> Text? {
   }
 }
 
+// A terminal sends Alt with a key as Esc and then that key, so an Esc waits to see what follows it.
+fn on_input(edit app: App, event: Event, columns: Columns) {
+  // It makes up no key that could save, or say yes.
+  claim before on_key(_, key, _) { key == event or key is :key(:escape, _) | :key(_, :alt) }
+
+  if app.escape_time is not none and with_alt(event) is some(pair) {
+    app.escape_time = none
+    return on_key(edit app, pair, columns)
+  }
+
+  release_escape(edit app, columns)
+  if event is :key(:escape, _) {
+    app.escape_time = ui.elapsed()
+  } else {
+    on_key(edit app, event, columns)
+  }
+}
+
+fn release_escape(edit app: App, columns: Columns) {
+  if app.escape_time.take() is not none { on_key(edit app, :key(:escape, :plain), columns) }
+}
+
+// Returns what a key is after an Esc, if the two are taken for Alt.
+table with_alt(event: Event) -> Event? {
+  :key(:char(char), :plain) => :key(:char(char), :alt)
+  :key(:backspace, :plain) or :key(:char('h'), :ctrl) => :key(:backspace, :alt)
+  else                      => none
+}
+
 fn on_key(edit app: App, event: Event, columns: Columns) {
   // Ctrl-S saves. Only a yes to its own question may replace someone else's changes, or a read-only
   // file.
@@ -103,9 +141,14 @@ fn on_key(edit app: App, event: Event, columns: Columns) {
       and event is :key(:char('y' | 'Y'), :plain)
   }
 
+  // Alt with a character or Backspace leaves the text, the panes and the caret alone.
+  claim if event is :key(:char(_) | :backspace, :alt) { identical(app.editor, old app.editor) }
+
   app.expire_notice(is_typing: typed_text(event) is not none)
   is_yes = event is :key(:char('y' | 'Y'), :plain)
+  is_alt = event is :key(:char(_) | :backspace, mods) and mods.has_alt
   match app.question {
+    none | some(:which_style(_) | :final_breaks(_, _)) if is_alt => app.refuse_alt()
     none => on_editing_key(edit app, event, columns)
     some(:which_style(_)) => on_offer_key(edit app, event)
     some(:final_breaks(_, _)) => on_waiting_key(edit app, event)

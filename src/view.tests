@@ -40,8 +40,15 @@ fn Screen.at_hi(path: Path, contents: Str) -> Screen {
   screen
 }
 
+// The keys come all at once, and then there's a pause.
 fn Screen.press(edit self, keys: Str) -> Frame {
   @session.send_keys(keys, uses_alt: false)
+  frame = @render()
+  @session.advance(@session.next_timeout() else return frame)
+  @render()
+}
+
+fn Screen.render(edit self) -> Frame {
   @session.render((edit provider) => with ui.View = edit provider { show(edit @app) })
 }
 
@@ -737,7 +744,8 @@ test "after any keys, undo goes back to the start and redo to the end, and nothi
 ) {
   var screen = Screen.new(setting)
   _ = screen.press(to_innermost + picks.map(pick => any_keys[pick % any_keys.size]).join(""))
-  _ = screen.press(escape.repeat(screen.app.editor.depth() + 1) + "x")
+  _ = screen.press(escape.repeat(screen.app.editor.depth() + 1))
+  _ = screen.press("x")
   last = screen.file()
 
   _ = screen.press(undo.repeat(picks.size + 1))
@@ -762,7 +770,7 @@ test "after any keys, Alt with a character or Backspace changes nothing, and say
 }
 
 test "Alt with any ASCII character keeps the panes, and an edit that's waiting" {
-  (contents, keys) = each(("a: 'hi'\n", ""), ("a: hi\n", ": "), ("a: |\n  hi\n", end + "\r"))
+  (contents, keys) = each(("a: 'hi'\n", ""), ("a: hi\n", "#"), ("a: |\n  hi\n", end + "\r"))
   var screen = Screen.at_hi("a.yml", contents)
   _ = screen.press(step_in + keys)
   waiting = copy screen.app.question

@@ -8,7 +8,8 @@ import subprocess
 import time
 from pathlib import Path
 
-from driver import DOWN, LEFT, QUIT, STEP_IN, TEXT_END, TEXT_START, UNQUOTE, edit, paste
+from driver import BACKSPACE, DOWN, ESCAPE, LEFT, QUIT, STEP_IN, TEXT_END, TEXT_START, UNQUOTE
+from driver import edit, paste
 
 try:
     import yaml
@@ -94,6 +95,13 @@ def test_large_file():
     assert json.loads(saved) == [*filler, f'echo "{escaped}it\'s ok"']
 
 
+def test_alt_in_large_file():
+    """Each key takes far longer here than an Esc waits for the rest of an Alt pair."""
+    filler = ["a setting"] * 700_000
+    keys = INTO_STRING + "".join(ESCAPE + key for key in [BACKSPACE, "b", "é", "P"]) + '"'
+    assert json.loads(edit("large.json", json.dumps([*filler, "x\n"]), keys)) == [*filler, 'x\n"']
+
+
 def test_large_block():
     """A 1 MB block in a block, after a 9 MB line, that has to become a JSON string."""
     filler, script = "# " + "a comment " * 900_000, 'say "hi"\n\n' * 100_000
@@ -122,5 +130,6 @@ test_expansions_keep_their_meaning()
 test_typed_signs_are_never_live()
 test_read_only_file()
 test_large_file()
+test_alt_in_large_file()
 test_large_block()
 test_large_value()
