@@ -717,6 +717,28 @@ test "a test of one string is a command, but a list with blanks in it is JSON" {
   expect screen.file() == `{"c": "[ \"a\", \"$hi\" ]"}`
 }
 
+test "a no-break or ideographic space is part of a plain value" {
+  space = each("\u{a0}", "\u{3000}")
+  (before, after, keys, saved): (Str, Str, Text, Str) = each(
+    ("", "Build_#12 failed", "CI: \r", "'CI: Build_#12 failed'"),
+    ("_", "hi", "\x01X", "X_hi"),
+    ("Note:_", "hi", "a: \r", "'Note:_a: hi'"),
+    (`Note:_"`, `hi"`, "a #1 \r", `'Note:_"a #1 hi"'`),
+    (`"Note:_`, `hi"`, unquote, "Note:_hi"),
+    ("Note:", "hi", "_", "Note:_hi"),
+  )
+  var screen = Screen.new("title: {before}{after}\n".replace("_", space), path: "a.yml")
+  _ = screen.press(right.repeat(7 + before.size) + step_in + keys.replace("_", space))
+  expect screen.file() == "title: {saved}\n".replace("_", space) and screen.app.question is none
+}
+
+test "quotes after a colon and a no-break space are a plain value's own text" {
+  var screen = Screen.at_hi("a.yml", "title: Note:\u{a0}\"hi\"\n")
+  expect screen.press(step_in).text().contains("1: YAML plain value")
+  expect chars.to_text(screen.app.editor.text()) == "Note:\u{a0}\"hi\""
+  expect screen.refuses_unquote().contains("has no quotes to take off")
+}
+
 const any_keys: List<Text> = [
   step_in,
   escape,
