@@ -334,3 +334,30 @@ test "text that's all structure has an answer at every caret" (syntax: Syntax, p
     if string_at(text, syntax, caret) is some(string) { expect string.span.end <= text.size }
   }
 }
+
+// All that's made of a text at one caret, but for the characters themselves.
+fn outline(text: [Char], syntax: Syntax, caret: Size) -> (Found, List<Int>)? {
+  string = try string_at(text, syntax, caret)
+  reserved = string.enclosures.flat_map(around => around.reserved(text).map(part => part.size))
+  (string.inside([]), reserved)
+}
+
+// Docker's own rules do take other spaces for blanks.
+test "to YAML and the shell, any other kind of space is text, wherever it stands" (
+  is_yaml: Bool,
+  kind: u8,
+  picks: List<u8>,
+) {
+  spaces = ["\u{a0}", "\u{1680}", "\u{2003}", "\u{202f}", "\u{205f}", "\u{3000}"]
+  pieces =
+    punctuation + ["§", "§", "§", "§#", ":§", "-§", "\n§", "§\n", "\n  ", "k: |\n ", "k: >\n "]
+  sample = picks.first_items(30).map(pick => pieces[pick % pieces.size]).join("")
+  text = sample.char_list()
+  spaced = sample.replace("§", spaces[kind % spaces.size]).char_list()
+
+  expect contents_syntax(spaced) == contents_syntax(text)
+  syntax: Syntax = if is_yaml { :yaml } else { :shell }
+  for caret in 0..=text.size {
+    expect outline(spaced, syntax, caret) == outline(text, syntax, caret)
+  }
+}

@@ -29,9 +29,10 @@ PLAIN_SETTINGS = [
 ]
 # Each has the indentation that its block gets.
 BLOCK_SETTINGS = [("k: @l: m\n", 2), ("k:\n- &a @# why\n", 2), ("- k: @  l: m\n", 4), ("- - @", 4)]
-PLAIN_KEYS = [*"aaano   ::##-?,]*'\"\t\n\x1b.1%", "--- ", *[BACKSPACE, DELETE] * 6]
-BLOCK_KEYS = [*"aaa   \n\n\n\n#:'\t\x1b", "\n a", "---", *[BACKSPACE, DELETE] * 5]
-QUOTED_PIECES = [*"aaaaaaaaaaaa  ::##-?,[}*&!|'\"\\/\t\n.1%é", "no", "--- ", "..."]
+SPACES = [*"\xa0\xa0\u2003\u3000"]
+PLAIN_KEYS = [*"aaano   ::##-?,]*'\"\t\n\x1b.1%", "--- ", *SPACES, *[BACKSPACE, DELETE] * 6]
+BLOCK_KEYS = [*"aaa   \n\n\n\n#:'\t\x1b", "\n a", "---", *SPACES, *[BACKSPACE, DELETE] * 5]
+QUOTED_PIECES = [*"aaaaaaaaaaaa  ::##-?,[}*&!|'\"\\/\t\n.1%é", "no", "--- ", "...", *SPACES]
 
 
 def is_string(text):
@@ -55,12 +56,13 @@ class Value:
     def __init__(self, rng, is_plain=False):
         if is_plain or rng.random() < 0.5:
             self.header, self.setting = None, rng.choice(PLAIN_SETTINGS)
-            self.text = rng.choice(["a", "non", "a b", "1a", "a:b#c", "-a"])
+            self.text = rng.choice(["a", "non", "a b", "1a", "a:b#c", "-a", "_a_", "-_a:_'b'_#c"])
         else:
             self.setting, self.indent = rng.choice(BLOCK_SETTINGS)
             chomping, ending = rng.choice([("", "\n"), ("-", ""), ("+", "\n"), ("+", "\n\n")])
             self.header = "|" + chomping + rng.choice(["", "2"]) + rng.choice(["", " # why"])
-            self.text = rng.choice(["a", "\na", "a\n b", "a\n\nb\n "]) + ending
+            self.text = rng.choice(["a", "\na", "a\n b", "a\n\nb\n ", "_", "_a\n_"]) + ending
+        self.text = self.text.replace("_", rng.choice(SPACES))
 
     def written(self, text):
         if self.header:
