@@ -22,7 +22,7 @@
 8. A .toml file that loaded before I edited inside a value's quotes still loads, and that value is exactly what its pane showed.
 9. My caret is never before the file's byte-order mark, and no edit moves or removes the mark.
 10. A read-only file changes only after I've said yes to that.
-11. After any edit inside a plain value or a block, and after Ctrl-U has made one, YAML reads that value as a string, exactly as its pane shows, and reads the rest of the file as before.
+11. After any edit inside a plain value or a block, and after Ctrl-U has made one, YAML reads that value as a string, exactly as its pane shows, whatever kinds of space are in it, and reads the rest of the file as before.
 12. An edit that's waiting changes nothing, and no style changes unless I accept an offer or press Ctrl-U.
 13. Ctrl-U changes no text in the file outside that value and its quotes.
 14. One Ctrl-Z after Ctrl-U gives back exactly the file that I had, escapes included.
@@ -34,6 +34,7 @@
 - Ctrl-T doesn't reread a .toml file's own strings, though it works in the strings inside them. It neither rereads nor picks a YAML plain value or block.
 - Wherever text is read as YAML, Ctrl-O opens a plain value on one line or a `|` block before any string in it. A plain value leaves out its anchor, tag, comment and surrounding blanks, and also opens from just after its last character. A block opens from its header's `|` or comment, from its lines, and from its end if no other text is on that line. From the header or the indentation, the caret goes to the value's next character.
 - A plain value that isn't a string, a block with nothing but line breaks, one whose first text is a tab though its header has no digit, and either one with a control character or a mistake that YAML would reject, don't open, and the editor says why. Any strings in them open as they do in a `>` block.
+- To YAML and the shell, only space and tab are blanks. Any other kind of space, such as U+00A0 or U+3000, is ordinary text. U+0085, U+2028 and U+2029, which YAML 1.1 reads as line breaks, count as control characters.
 - In a block, a new line ends as the first line of the text around the block does. It's indented once it has text, and a line that she empties loses its indentation. An empty line that she types in gains what it lacks.
 - An edit at any depth waits if YAML would read a plain value or a block as anything but its text, or if it would leave one without text. A plain value can't take `: `, ` #`, a tab, a line break or other control character, a first or last space, a last colon, or a first character that YAML acts on, nor `,[]{}?` between brackets, nor stop being a string. A block can't take a control character other than tab and LF, nor a space or a tab as its first character after any line breaks, unless its header has a digit.
 - A plain value is offered YAML's single quotes and then a JSON string, leaving out one that can't hold the text, or whose quotes the layer around it can't hold. A block is offered a JSON string where its header stood, with the header's comment after it. That isn't offered if moving the comment would respell an outer layer's escapes in it.

@@ -42,15 +42,18 @@ pub fn uses_crlf(text: [Char]) -> Bool { text[..line_end(text, 0)].last() == '\r
 
 pub fn is_blank(char: Char) -> Bool { char is ' ' | '\t' }
 
+// To YAML and the shell, the rest of Unicode's spaces are text, so `Char.is_space` won't do.
+pub fn is_spacing(char: Char) -> Bool { is_blank(char) or char is '\n' | '\r' }
+
 // Returns how far the first line that isn't empty is indented.
 pub fn first_indent(text: [Char]) -> Size {
-  first = text.find_where(char => not char.is_space()) else return 0
+  first = text.find_where(char => not is_spacing(char)) else return 0
   first - line_start(text, first)
 }
 
 pub fn trimmed(text: [Char]) -> [Char] {
-  rest = text[text.find_where(char => not char.is_space()) else text.size..]
-  rest[..(rest.find_last_where(char => not char.is_space()) else -1) + 1]
+  rest = text[text.find_where(char => not is_spacing(char)) else text.size..]
+  rest[..(rest.find_last_where(char => not is_spacing(char)) else -1) + 1]
 }
 
 // Returns whether an odd number of backslashes comes just before this position.

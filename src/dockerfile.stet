@@ -22,7 +22,7 @@ pub fn escape_char(text: [Char]) -> Char {
   var at: Size = 0
   while at < text.size {
     end = chars.line_end(text, at)
-    line = chars.trimmed(text[at..end])
+    line = unindented(text[at..end])
     if line is not ['#', ..] { break }
 
     directive = chars.to_text(line[1..]).lower_ascii()
@@ -78,7 +78,12 @@ pub fn part_at(text: [Char], escape: Char, caret: Size) -> Part? {
 }
 
 // Docker drops blank lines and comments, even in the middle of an instruction or a string.
-pub fn is_dropped(line: [Char]) -> Bool { chars.trimmed(line) is [] | ['#', ..] }
+pub fn is_dropped(line: [Char]) -> Bool { unindented(line) is [] | ['#', ..] }
+
+// Docker takes any kind of space off the start of a line.
+fn unindented(line: [Char]) -> [Char] {
+  line[line.find_where(char => not char.is_space()) else line.size..]
+}
 
 // If a backslash at this position joins two lines, returns where the instruction goes on.
 pub fn past_join(text: [Char], at: Size) -> Size? {

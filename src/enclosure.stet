@@ -91,9 +91,9 @@ fn is_split_by_join(string: [Char], at: Size) -> Bool {
 // A line break is taken together with as much of its two lines as decides how it's read.
 fn Enclosure.reserved_at_break(self, string: [Char], at: Size) -> [Char] {
   line = string[chars.line_start(string, at)..at]
-  line_end = at - count_last(line, char => char.is_space())
+  line_end = at - count_last(line, chars.is_spacing)
   next_line = string[at + 1..chars.line_end(string, at + 1)]
-  margin = next_line[..next_line.find_where(char => not char.is_space()) else next_line.size]
+  margin = next_line[..next_line.find_where(char => not chars.is_spacing(char)) else next_line.size]
 
   // Folding treats an empty line differently, so that counts with its own break.
   folded_end = min(at + 1 + margin.size + (if margin == next_line { 1 } else { 0 }), string.size)

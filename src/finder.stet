@@ -122,9 +122,7 @@ fn cut_first_word(text: [Char]) -> ([Char], [Char]) {
   (line[..size], line[size..])
 }
 
-fn leading_word(text: [Char]) -> [Char] {
-  text[..text.find_where(char => char.is_space()) else text.size]
-}
+fn leading_word(text: [Char]) -> [Char] { text[..text.find_where(chars.is_spacing) else text.size] }
 
 // A caret on either quote counts as in the string, as does one just after a value that has none.
 spec fn Found.is_at(self, caret: Int) -> Bool {
@@ -331,7 +329,7 @@ fn comment_end(text: [Char], syntax: Syntax, at: Size) -> Size? {
     (:json, ['/', '/', ..]) => true
     (:toml, _) => text[at] == '#'
     (:docker_words, _) => false
-    (_, ['#', ..] | ['/', '/', ..]) => at == 0 or text[at - 1].is_space()
+    (_, ['#', ..] | ['/', '/', ..]) => at == 0 or chars.is_spacing(text[at - 1])
     else => false
   }
 

@@ -40,7 +40,7 @@ fn body_end(text: [Char], start: Size, delimiter: [Char], strips_tabs: Bool) -> 
     line = text[line_start..line_end]
     if chars.trimmed(line) == delimiter {
       end = min(line_end + 1, text.size)
-      margin = line[..line.find_where(char => not char.is_space()) else 0]
+      margin = line[..line.find_where(char => not chars.is_spacing(char)) else 0]
       is_flush = margin[min(indent, margin.size)..].all(char => strips_tabs and char == '\t')
       if is_flush and line[margin.size + delimiter.size..] is [] | ['\r'] { return end }
       indented_end = indented_end else end
@@ -58,7 +58,7 @@ fn first_word(text: [Char]) -> [Char] {
 }
 
 fn ends_word(char: Char) -> Bool {
-  char.is_space() or char is ';' | '&' | '|' | '<' | '>' | '(' | ')'
+  chars.is_spacing(char) or char is ';' | '&' | '|' | '<' | '>' | '(' | ')'
 }
 
 // Returns the end of the line, or of the last line that continues it.

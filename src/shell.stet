@@ -60,7 +60,7 @@ pub fn starts_comment(source: [Char], at: Size) -> Bool {
   }
 
   previous = source[..start].last() else return true
-  (previous.is_space() or previous is ';' | '&' | '|' | '(')
+  (chars.is_spacing(previous) or previous is ';' | '&' | '|' | '(')
     and not chars.is_escaped(source, start - 1)
 }
 
@@ -74,8 +74,9 @@ fn has_keyword(source: [Char], at: Size, keyword: Str) -> Bool {
   before = source[..(source[..at].find_last_where(char => not chars.is_blank(char)) else -1) + 1]
   if before.last() is some('\n' | ';' | '&' | '|' | '(' | ')') { return true }
 
-  word =
-    before[(before.find_last_where(char => char.is_space() or char is ';' | '(') else -1) + 1..]
+  word = before[
+    (before.find_last_where(char => chars.is_spacing(char) or char is ';' | '(') else -1) + 1..
+  ]
   before.size < at
     and chars.to_text(word) is "\{" | "!" | "if" | "then" | "elif" | "else" | "while" | "until"
       | "do"

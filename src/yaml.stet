@@ -42,7 +42,7 @@ pub fn part_at(text: [Char], caret: Size) -> Part? {
   while at <= caret and at < text.size {
     char = text[at]
     is_in_brackets = not brackets.is_empty()
-    if char.is_space() or char == '\u{feff}' {
+    if chars.is_spacing(char) or char == '\u{feff}' {
       if char == '\n' { node_start = none }
       at += 1
     } else if starts_document(text, at) {
@@ -84,7 +84,7 @@ pub fn part_at(text: [Char], caret: Size) -> Part? {
 // Returns whether a colon between brackets is a key's, and not the start of a word such as :a.
 fn ends_key(text: [Char], at: Size) -> Bool {
   is_break(text, at + 1)
-    or text[..at].last_where(char => not char.is_space()) is some('"' | '\'' | ']' | '}')
+    or text[..at].last_where(char => not chars.is_spacing(char)) is some('"' | '\'' | ']' | '}')
 }
 
 // Returns the end of an anchor, an alias or a tag. A tag such as !<tag:a,b> may have a comma.
@@ -103,7 +103,7 @@ fn reaches(text: [Char], part: Part, caret: Size) -> Bool {
   if caret <= part.span.end { return true }
   if part.kind is not :block(_) { return false }
 
-  next = text[part.span.end..].find_where(char => not char.is_space()) else return true
+  next = text[part.span.end..].find_where(char => not chars.is_spacing(char)) else return true
   caret < chars.line_start(text, part.span.end + next)
 }
 
@@ -144,7 +144,7 @@ fn role_of(text: [Char], quoted: Span, indent: Int, place: Place) -> Role {
   if text[quoted.end..].first_where(char => not chars.is_blank(char)) == ':' { return :key }
 
   end = plain_end(text, quoted.end - 1, indent, place.is_in_brackets)
-  is_apart = text[quoted.end..end].all(char => char.is_space()) and text.get(end) != ':'
+  is_apart = text[quoted.end..end].all(chars.is_spacing) and text.get(end) != ':'
   if is_apart { :value(place) } else { :runs_on }
 }
 
@@ -153,7 +153,7 @@ fn is_string_tag(tag: [Char]) -> Bool? {
   if name.starts_with("!!") { name is "!!str" | "!!str>" } else { none }
 }
 
-pub fn is_break(text: [Char], at: Size) -> Bool { at >= text.size or text[at].is_space() }
+pub fn is_break(text: [Char], at: Size) -> Bool { at >= text.size or chars.is_spacing(text[at]) }
 pub fn is_punctuation(char: Char) -> Bool { char is '[' | ']' | '{' | '}' | ',' }
 
 pub fn starts_document(text: [Char], at: Size) -> Bool {
@@ -190,7 +190,7 @@ fn part_from(text: [Char], start: Size, indent: Int, is_in_brackets: Bool) -> Pa
 // A tab after the spaces is the block's text. One before them is a here-document's.
 fn block_indent(lines: [Char]) -> Size {
   for at, char in lines {
-    if not char.is_space() { break }
+    if not chars.is_spacing(char) { break }
     if lines[at..] is [' ', '\t', ..] { return at + 1 - chars.line_start(lines, at) }
   }
 
@@ -215,7 +215,7 @@ pub fn plain_end(text: [Char], start: Size, indent: Int, is_in_brackets: Bool) -
   while at < text.size {
     match text[at] {
       ':' if is_break(text, at + 1) => return at
-      '#' if text[at - 1].is_space() => return at
+      '#' if chars.is_spacing(text[at - 1]) => return at
       '\n' => at = continuation(text, at, if is_in_brackets { -1 } else { indent }) else return at
       char if is_in_brackets and is_punctuation(char) => return at
       else => at += 1
@@ -228,7 +228,7 @@ pub fn plain_end(text: [Char], start: Size, indent: Int, is_in_brackets: Bool) -
 // Returns the first character after a line's end that isn't a space, if it's further in than
 // `indent` and in the same document.
 fn continuation(text: [Char], line_end: Size, indent: Int) -> Size? {
-  next = line_end + try text[line_end..].find_where(char => not char.is_space())
+  next = line_end + try text[line_end..].find_where(char => not chars.is_spacing(char))
   column = next - chars.line_start(text, next)
   if column > indent and not starts_document(text, next) { next } else { none }
 }
