@@ -739,6 +739,22 @@ test "quotes after a colon and a no-break space are a plain value's own text" {
   expect screen.refuses_unquote().contains("has no quotes to take off")
 }
 
+test "YAML in a block is read as YAML if its first key is in double quotes" {
+  contents = "r: |\n  \"name\": \"up\"\n  \"run\": echo \"hi\"\n"
+  var screen = Screen.at_hi("a.yml", contents)
+  expect screen.press(step_in + step_in).text().contains("2: YAML plain value")
+  expect chars.to_text(screen.app.editor.text()) == `echo "hi"`
+  _ = screen.press("a #1 \r")
+  expect screen.file() == contents.replace(`echo "hi"`, `'echo "a #1 hi"'`)
+
+  screen = Screen.new(contents, path: "a.yml")
+  _ = screen.press(down + right.repeat(11) + step_in + step_in + unquote)
+  expect screen.file() == contents.replace(`"up"`, "up")
+
+  screen = Screen.at_hi("a.yml", "r: |\n  \"$TOOL\" -m 'hi'\n")
+  expect screen.press(step_in + step_in).text().contains("2: shell single quotes")
+}
+
 const any_keys: List<Text> = [
   step_in,
   escape,
