@@ -284,6 +284,13 @@ test "a list or an object isn't a command, however it's laid out" {
   expect syntax_of(shape.replace("_", each("", " ", "\r\n  ")).replace("@", item)) == :mixed
 }
 
+test "YAML is YAML however its first key is quoted" {
+  key = each("a", "a b", "$a", "a: b", "a, b", "a = b", "[", "#", `a\" b`, "a'' b", "")
+  quoted = each("\"{key}\"", "'{key}'") + each(":", " :")
+  value = each("", " b", "\t\"b\"", " |\n  b", "\r\n  - b", " # b")
+  expect syntax_of(each("", "# a\n  ") + quoted + value) == :yaml
+}
+
 test "TOML isn't a command, however it starts" {
   start =
     each("a = 1", `a ="b"`, "a.b\t= [", `"a b".c = 1`, `"a"=1`, "[a]", "[ a.b ]", `[[ "a b" ]] # c`)

@@ -91,6 +91,10 @@ def in_block(text):
     return "k: |+\n" + re.sub(r"(?m)^(?=.)", "  ", text)
 
 
+def under_quoted_key(text):
+    return in_block('"a b": "c"\n---\n' + text)
+
+
 def in_json(text):
     return json.dumps(text, ensure_ascii=False)
 
@@ -100,6 +104,7 @@ WRAPPERS = [
     (lambda text: text, 0, lambda text: text),
     (lambda text: text.replace("\n", "\r\n"), 0, lambda text: text.replace("\r\n", "\n")),
     (lambda text: in_block("---\n" + text), 1, lambda text: yaml.safe_load(text)["k"][4:]),
+    (under_quoted_key, 1, lambda text: yaml.safe_load(text)["k"].split("---\n", 1)[1]),
     (lambda text: in_json("---\n" + text), 1, lambda text: json.loads(text)[4:]),
 ]
 
