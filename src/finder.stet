@@ -76,11 +76,11 @@ fn past_comments(text: [Char]) -> [Char] {
 fn first_word_syntax(text: [Char]) -> Syntax {
   (word, after) = cut_first_word(text)
   match (word, after) {
-    (['"', ..], [':' | ',', ..]) => :mixed
     _ if assigns_string(word) => :shell
     (_, [':'] | [':', ' ' | '\t', ..]) => :yaml
+    (_, [':', ..]) | (['"', ..], [',', ..]) => :mixed
     (['"', '$', ..], _) => :shell
-    (['"', ..], [] | ['#', ..]) | (_, [':', ..]) => :mixed
+    (['"', ..], [] | ['#', ..]) => :mixed
     else => match chars.trimmed(after) {
       ['=', '=', ..] => :shell
       ['=', ..] => :mixed

@@ -240,9 +240,9 @@ test "the syntax goes by a file's name, and by how a string's contents begin" {
   expect file_syntax(each("a.yaml", "a.yml"), []) == :yaml and file_syntax("a.toml", []) == :toml
   expect file_syntax("a.sh", []) == :shell and file_syntax("a", "#!/bin/sh".char_list()) == :shell
   expect contents_syntax(
-    each(` {"a": 1}`, `{ "$a": 1 }`, "\{ a: 1 }", `[ "$a", "b" ]`, `"$a": 1`).char_list()
+    each(` {"a": 1}`, `{ "$a": 1 }`, "\{ a: 1 }", `[ "$a", "b" ]`, `"$a":1`).char_list()
   ) == :mixed
-  expect contents_syntax("key: 'a'".char_list()) == :yaml
+  expect contents_syntax(each("key: 'a'", `"$a": 1`).char_list()) == :yaml
   expect contents_syntax(each("", "echo a: 'b'").char_list()) == :shell
 }
 
