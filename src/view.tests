@@ -755,6 +755,16 @@ test "YAML in a block is read as YAML if its first key is in double quotes" {
   expect screen.press(step_in + step_in).text().contains("2: shell single quotes")
 }
 
+test "quotes in an earlier line's expansion don't spoil a string" {
+  first = each(`esc() { echo "${1//'"'/'\"'}"; }`, `echo "${A:-it's}"`)
+  (line, text) = each((`echo "say 'hi'"`, "say 'hi'"), (`echo "hi"`, "hi"))
+  var screen = Screen.at_hi("a.sh", "{first}\n{line}\n")
+  expect screen.press(step_in).text().contains("1: shell double quotes")
+  expect chars.to_text(screen.app.editor.text()) == text
+  _ = screen.press("$(touch ran)")
+  expect screen.file() == "{first}\n{line.replace("hi", `\$(touch ran)hi`)}\n"
+}
+
 const any_keys: List<Text> = [
   step_in,
   escape,
