@@ -1,6 +1,7 @@
 # Notes
 
 ## Open questions
+- **Which shell does rule 16 mean?** sh or bash, whichever could read the script before the edit, within the limits in README.md. The editor doesn't go by a `#!` line, since a script can be run without it. So after `"${A:-it's}"`, single quotes don't open even under `#!/bin/sh`.
 - **Does Ctrl-U take off quotes that the value needs?** No, as that would break rule 11. `'no'`, `"22:22"`, `'a: b'` and `''` keep theirs, as does any text that she couldn't type into a plain value there, and a value that would run into what follows it, as in `'a'#b`.
 - **Does Ctrl-U work wherever a pane says "YAML single quotes"?** Only where a plain value would open. So it doesn't in a comment, a `>` block, a `|` block that doesn't open, or a file such as a.txt, whose strings are guessed one by one. Nor does it after Ctrl-T has reread a YAML value in another style.
 - **Which quoting styles?** The spec says "a few". These are the ones that container files use: JSON strings, YAML's and TOML's single quotes, Docker's double quotes, and the shell's double quotes, single quotes, and single quotes that are spliced with `'\''`. YAML's plain values and `|` blocks are styles too, though they have no quotes.
@@ -27,6 +28,7 @@
 13. Ctrl-U changes no text in the file outside that value and its quotes.
 14. One Ctrl-Z after Ctrl-U gives back exactly the file that I had, escapes included.
 15. Alt with a character or Backspace never changes my text or closes a pane.
+16. In text that counts as a command, no quotes inside an earlier `${…}` can make the shell run what I type in a string.
 
 ## Other rules
 - A string's style is guessed. In a .json or .jsonc file it's JSON, and in a shell script it's the shell's. In a .toml file, `"…"` is JSON and `'…'` is TOML's, wherever it stands. In a .yaml or .yml file, or contents that begin as YAML does, a quoted key or value is YAML's, and a value without quotes is a command, except that if its first word's first `=` is followed by `{"` or `["`, the rest of it is JSON. In a file with Dockerfile or Containerfile in its name, a list of strings is JSON, the double quotes of `ENV`, `ARG` and `LABEL` are Docker's own, even after `ONBUILD`, and any other instruction is a command. In other files, a string that stands as a whole key or value is JSON or YAML, or TOML's if it's in single quotes after ` = `, and any other is the shell's. YAML's and Docker's rules for unquoted text aren't applied in those.
@@ -40,13 +42,14 @@
 - A plain value is offered YAML's single quotes and then a JSON string, leaving out one that can't hold the text, or whose quotes the layer around it can't hold. A block is offered a JSON string where its header stood, with the header's comment after it. That isn't offered if moving the comment would respell an outer layer's escapes in it.
 - If only a block's final line breaks don't suit its header, the edit waits with no offer, and Enter types a line break. The innermost pane shows the edit, and the others mark where it starts.
 - In the shell's double quotes, `$NAME`, `${…}`, `$(…)` and backticks stay live, and are underlined. To add, change or delete one, step out of those quotes. In Docker's, the same goes for `$NAME` and `${…}`, and a backslash escapes only `"`, `$` and itself. A name there may have letters of any script, and takes all the digits of `$12`.
+- If bash only ends an expansion later than sh does, as in `"${A:-'{}'}"`, all of it counts as the expansion. In `${…}`, a `#` starts no comment and a `<<` no here-document.
 - If an edit there would give a meaning to a lone `\` or `$` just before it, that character gains a backslash. A letter typed right after `$NAME` is set apart by `""`, which decodes to nothing.
 - In a string that stands in unquoted text, an edit is refused if that text would misread it. In a comment, or a YAML key, plain value or block that isn't a layer, she can't add or remove a line break, its indentation or a control character. A plain value also can't take a tab, `: ` or ` #`, nor `,[]{}?` between brackets. A `/* */` comment can't take `*/`. In a Dockerfile's instruction, line breaks, their backslashes and the comments between them stay as they are. If its lines are joined over blanks, CR LF or a comment, she can't make a `$NAME` run across the join, and where an expansion or an escape already does, the rest of that string stays as it is. In a here-document no line can become the delimiter, and after `<<-` the line breaks and their tabs stay as they are. A string's pane shows its line breaks and indentation as they're written there.
 - A change of style respells only the quotes and the characters that the two styles write differently. One that would alter an expansion, or run into the next string, isn't offered. If nothing can be offered, the whole edit is refused.
 - Ctrl-U never makes an offer. It's refused if an outer layer can't hold a character that was an escape, if it would alter an expansion, or if a line would become a here-document's delimiter. While an edit waits, it's ignored.
 - A refused key is dropped, and the reason stays on the screen for as long as she goes on typing. The same goes for Alt with a character, Backspace or Ctrl-H, which some terminals send for Backspace. An edit that's waiting goes on waiting.
 - While an edit waits, typing, Backspace and Delete carry it on. It's made as soon as the present styles can hold it, and is one step to undo. Esc drops all of it.
-- These can't be opened, and the editor says why: a string that's unclosed, an escape that JSON lacks (such as YAML's `\x41` or TOML's `\U0001F433`) or half of a surrogate pair, a YAML string that's folded over lines, YAML's or TOML's double quotes with a raw tab, anything between TOML's triple quotes, bash's `$'…'`, a string such as `"$(cat "a")"`, and one inside the shell's backticks or an unquoted here-document, where what she types would be expanded. They can still be edited from outside. Backticks and here-documents are noticed only in a shell script or in text that counts as a command. The here-document of a bare `RUN` is a script, so its strings do open.
+- These can't be opened, and the editor says why: a string that's unclosed, an escape that JSON lacks (such as YAML's `\x41` or TOML's `\U0001F433`) or half of a surrogate pair, a YAML string that's folded over lines, YAML's or TOML's double quotes with a raw tab, anything between TOML's triple quotes, bash's `$'…'`, a string such as `"$(cat "a")"`, one whose expansions sh and bash would find in different places, such as `"${A:-it's} ${B:-it's}"`, and one inside the shell's backticks or an unquoted here-document, where what she types would be expanded. They can still be edited from outside. Backticks and here-documents are noticed only in a shell script or in text that counts as a command. The here-document of a bare `RUN` is a script, so its strings do open.
 - If a Dockerfile's `# escape=` directive names the backtick, nothing opens outside its JSON lists, even in a comment. The directive counts only on the first line, or after `# syntax=` and `# check=` lines.
 - The file has to be UTF-8. A missing one is created by a save, without a question, even if it was there when it was opened. Its line endings are kept. The byte-order mark that it was opened with isn't shown or counted as a column. Any other U+FEFF is an ordinary character.
 - A file is read-only if nobody has write permission when she saves, even if she's root. Each save of one asks, and a yes saves it with the same mode. "Overwrite it?" is asked after that if it applies, and any key but Y is a no to either.

@@ -2,6 +2,7 @@
 import ./chars
 import ./here_document { HereDocument }
 import ./literal { Span }
+import ./shell
 
 pub type Part =
   | comment(Span)
@@ -118,6 +119,7 @@ fn redirections(instruction: [Char]) -> List<Size> {
     char = instruction[at]
     match (quote, char) {
       (none, '<') => found.push(at)
+      (none, '"') if shell.closing_position(:shell_double, instruction, at) is some(end) => at = end
       (none, '"' | '\'') => quote = char
       (none | some('"'), '\\') => at += 1
       else => if quote == char { quote = none }

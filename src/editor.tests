@@ -107,6 +107,7 @@ test "a Dockerfile's string isn't opened where what's typed in it would be expan
     "RUN <<E sh\nb '^a'\nE\n",
     "COPY <<E /b\nb '^a'\nE\n",
     "RUN b=`echo '^a'`",
+    "RUN b \"$\{A#'\"'}\" <<E\nb '^a'\nE\n",
   )
   var editor = editing(sample, "Dockerfile")
   expect editor.step_in() fails NoString.in_expanded_text

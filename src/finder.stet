@@ -21,6 +21,7 @@ pub type NoString =
   // read. No style allows for that.
   | in_expanded_text
   | triple_quotes
+  | disputed_quotes  // sh and bash wouldn't both find it.
   | backtick_escape  // No style has a Dockerfile's other escape character.
 
 // `span` includes the quotes. A string with no `style` can't be opened, and `obstacle` says why.
@@ -143,15 +144,53 @@ pub fn string_at(text: [Char], syntax: Syntax, caret: Size, around: [Enclosure] 
 
   if syntax == :dockerfile { return string_in_dockerfile(text, caret) }
 
+  var pairing = shell.Pairing.agreed
+  found = try scan(text, syntax, caret, around, edit pairing)
+  if found.style is some(style) and not pairing.lets_open(style) {
+    return Found { span: Span.of_one(caret), style: none, obstacle: :disputed_quotes }
+  }
+
+  found
+}
+
+// Directly `inside` the ${…} that has the caret, # and << are just text. Once one is `unclosed`,
+// the script can't run, and it would be slow to look for the end of each later one.
+type Braces = outside | inside | unclosed
+
+// Follows the quotes from the start of the text, as far as the caret.
+fn scan(
+  text: [Char],
+  syntax: Syntax,
+  caret: Size,
+  around: [Enclosure],
+  edit pairing: shell.Pairing,
+) -> Found? {
+  require caret <= text.size
+  claim if result is some(found) { found.is_at(caret) }
+  claim if result is some(found) and syntax == :mixed { found.span.has(caret) }
+
   var at: Size = 0, bodies = Span { start: 0, end: 0 }  // of the latest line's here-documents
+  var braces = Braces.outside
   while at <= caret and at < text.size {
     char = text[at]
+    if at >= bodies.end { pairing.note_unquoted(at) }
     if bodies.has(at) {
       at = bodies.end
+    } else if syntax == :shell and char == '"' {
+      found = found_from(text, at, pairing.end_of(text, at), :shell_double)
+      if caret < found.span.end { return found.inside(around) }
+      at = found.span.end
+    } else if syntax == :shell
+        and (braces, text[at..]) is (:outside, ['$', '{', ..]) | (:inside, ['$', '(', ..]) {
+      match pairing.end_of(text, at + 1) {
+        some(end) if end <= caret => at = end
+        some(_) => (at, braces) = (at + 2, if braces == :inside { :outside } else { :inside })
+        none => (at, braces) = (at + 2, :unclosed)
+      }
     } else if char is '"' | '\'' and string_from(text, syntax, at) is some(found) {
       if caret < found.span.end { return found.inside(around) }
       at = found.span.end
-    } else if comment_end(text, syntax, at) is some(end) {
+    } else if braces != :inside and comment_end(text, syntax, at) is some(end) {
       if caret < end {
         return string_in_comment(text, Span { start: at, end }, syntax, caret, around)
       }
@@ -165,6 +204,7 @@ pub fn string_at(text: [Char], syntax: Syntax, caret: Size, around: [Enclosure] 
       at = end
     } else if syntax == :shell
         and char == '<'
+        and braces != :inside
         and here_document.opened_at(text, at, bodies.end) is some(here) {
       if here.body.has(caret) { return string_in_here_document(text, here, caret, around) }
 

@@ -66,6 +66,28 @@ test "a quote in a here-document or a comment doesn't hide the next string" {
   expect found(:shell, "{noise}\necho '^a'\nF") == ("'a'", :shell_single)
 }
 
+test "a # or << in an expansion's braces is text, unless it's in a command there" {
+  expect found(:shell, each(`b ${1%% #*}`, `b ${1:-<<E}`) + " \"\n'^a'\"\nE")
+    == ("\"\n'a'\"", :shell_double)
+  expect found(:shell, "b $\{1:- #\"\n'^a'\"}") == ("\"\n'a'\"", :shell_double)
+  expect found(:shell, "b $\{1:-<<'E'\n\"^a\"\nE\n}") == (`"a"`, :shell_double)
+  expect found(:shell, "b $\{1:-$(c # it's\n" + each("'^a')}", ")'^a'}")) == ("'a'", :shell_single)
+  expect found(:shell, "b $\{\n# it's\nc '^a'") == ("'a'", :shell_single)
+}
+
+test "if only one shell can end a string, only double quotes open after it" {
+  first = each(`b "${A:-it's}"`, `b "${A:-'"'}"`, `b "${A#$'\''}"`) + each("\n", "; ")
+  expect found(:shell, first + `c "^a"`) == (`"a"`, :shell_double)
+  expect found(:shell, first + "c '^a'") == ("a", none)
+}
+
+test "if sh and bash end a string in different places, nothing opens until they're back in step" {
+  line = "b \"$\{A:-it's}\"\n"
+  expect found(:shell, line + each(`c "^a"`, "c '^a'") + "\n" + line) == ("a", none)
+  expect found(:shell, line + line + "c '^a'") == ("'a'", :shell_single)
+  expect found(:shell, line + "c '}' \"d\" \"^a\" '\"'") == ("a", none)
+}
+
 test "a quoted here-document is read by itself" {
   expect found(:shell, "cat <<'E'\n\{\"k\": \"^a\"}\nE") == (`"a"`, :json)
   expect found(:shell, "sh <<'E' '^a'\nit's\nE") == ("'a'", :shell_single)

@@ -98,6 +98,7 @@ pub table no_string(reason: NoString) -> Str {
   :none_here        => "The caret isn't in a quoted string."
   :unknown_style    => "The editor can't read bash's $'…' strings."
   :in_expanded_text => "A string in backticks or an unquoted here-document can't be opened."
+  :disputed_quotes  => "This can't be opened: sh and bash pair the quotes of a $\{…} differently."
   :triple_quotes    => "TOML's triple quotes can't be opened."
   :backtick_escape  => "This file's escape character is the backtick, so only JSON lists open."
 }

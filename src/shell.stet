@@ -12,12 +12,9 @@ import ./literal { Literal, Span }
 import ./patch { Splice }
 import ./quoting { Style }
 
-table closer(opener: Char) -> Char {
-  '('  => ')'
-  '{'  => '}'
-  '['  => ']'
-  else => opener
-}
+// In a default value in double quotes, as in "${A:-it's}", an apostrophe is text to POSIX's sh, but
+// a quote to bash. And only bash has $'…'.
+pub type Dialect = sh | bash
 
 pub fn is_name_char(style: Style, char: Char) -> Bool {
   char is 'a'..='z' | 'A'..='Z' | '0'..='9' | '_'
@@ -82,41 +79,72 @@ fn has_keyword(source: [Char], at: Size, keyword: Str) -> Bool {
       | "do"
 }
 
-// In ${…}, single quotes hide a brace, though dash takes a lone one for an apostrophe. Returns
-// where the second of a pair is, if the expansion could end after it.
-fn paired_quote(source: [Char], at: Size) -> Size? {
-  claim if result is some(second) { at < second < source.size }
+// What an apostrophe can be: just text, the start of '…', or also that of bash's $'…'.
+type Apostrophe = text | quote | any_quote
 
-  rest = source[at + 1..]
-  distance = try rest.find_where(char => char is '\'' | '"')
-  is_paired =
-    rest[distance] == '\'' and rest[distance..].first_where(char => char is '}' | '"') == '}'
+// A quote or bracket that's open, and how the text in it is read.
+data Nest {
+  closer: Char,
+  apostrophe: Apostrophe = :text,
+  is_in_double_quotes: Bool = false,
+  has_escapes: Bool = true,
+}
 
-  if is_paired { at + 1 + distance } else { none }
+fn nest_at(source: [Char], at: Size, dialect: Dialect, is_in_double_quotes: Bool) -> Nest {
+  usual: Apostrophe = if dialect == :bash { :any_quote } else { :quote }
+  match source[at] {
+    '"' => Nest { closer: '"', is_in_double_quotes: true }
+    '\'' => Nest { closer: '\'', has_escapes: false }
+    '(' => Nest { closer: ')', apostrophe: usual }
+    '[' => Nest { closer: ']' }
+    '{' => {
+      apostrophe: Apostrophe = match operator_of(source[at..]) {
+        some('#' | '%') => usual
+        some('/' | '^' | ',') => :any_quote  // Only bash has these patterns.
+        else => if dialect == :sh and is_in_double_quotes { :text } else { usual }
+      }
+
+      Nest { closer: '}', apostrophe, is_in_double_quotes }
+    }
+    else => Nest { closer: source[at] }
+  }
+}
+
+// Returns the first sign after the name in {…}. The name may itself be one sign, as in ${#}.
+fn operator_of(braces: [Char]) -> Char? {
+  braces[min(2, braces.size)..].first_where(
+    char => char is '#' | '%' | '/' | '^' | ',' | ':' | '-' | '=' | '?' | '+' | '{' | '}'
+  )
 }
 
 // Finds what closes the quote or bracket at `opener_at`, looking past any that are nested in it.
-pub fn closing_position(style: Style, source: [Char], opener_at: Size) -> Size? {
+pub fn closing_position(
+  style: Style,
+  source: [Char],
+  opener_at: Size,
+  dialect: Dialect = :sh,
+  is_in_double_quotes: Bool = false,
+) -> Size? {
   claim if result is some(at) { opener_at < at < source.size }
 
-  var awaited: List<Char> = [closer(source[opener_at])], at = opener_at + 1
-  var open_cases = List<Size>()  // how much was awaited where each began
+  var awaited: List<Nest> = [nest_at(source, opener_at, dialect, is_in_double_quotes)]
+  var at = opener_at + 1, open_cases = List<Size>()  // how much was awaited where each began
   while at < source.size {
     char = source[at]
     innermost = awaited[awaited.size - 1]
-    match (innermost, char) {
+    match (innermost.closer, char) {
       ('"', '"') if source.get(at + 1) == '"' => at += 1
       (')', ')') if open_cases.last() == awaited.size => {}  // This ends a pattern.
-      _ if char == innermost => {
+      _ if char == innermost.closer => {
         awaited.truncate(awaited.size - 1)
         if awaited.is_empty() { return at }
       }
-      ('\'', _) => {}
-      (_, '\\') => at += 1
-      ('`', _) => {}
+      (_, '\\') if innermost.has_escapes => at += 1
+      ('\'' | '`', _) => {}
       (_, '`') if style == :docker_double => {}
-      (_, '"' | '`') | (')', '(' | '\'') | (']', '[') => awaited.push(closer(char))
-      ('}', '\'') => at = paired_quote(source, at) else at
+      (_, '\'') if innermost.apostrophe == :text => {}
+      (_, '"' | '`' | '\'') | (')', '(') | (']', '[') =>
+        awaited.push(nest_at(source, at, dialect, innermost.is_in_double_quotes))
       (')', 'c') if has_keyword(source, at, "case") => open_cases.push(awaited.size)
       (')', 'e') if has_keyword(source, at, "esac") => _ = open_cases.pop()
       (')', '#') if starts_comment(source, at) => at = chars.line_end(source, at)
@@ -124,8 +152,15 @@ pub fn closing_position(style: Style, source: [Char], opener_at: Size) -> Size? 
       (_, '$') => {
         next_at = skip_continuations(source, at + 1)
         next = try source.get(next_at)
-        if is_bracket(style, next) { awaited.push(closer(next)) }
-        if is_bracket(style, next) or next == '$' { at = next_at }
+        if is_bracket(style, next) {
+          awaited.push(nest_at(source, next_at, dialect, innermost.is_in_double_quotes))
+          at = next_at
+        } else if next == '\'' and innermost.apostrophe == :any_quote {
+          awaited.push(Nest { closer: '\'', has_escapes: true })
+          at = next_at
+        } else if next == '$' {
+          at = next_at
+        }
       }
       else => {}
     }
@@ -136,11 +171,61 @@ pub fn closing_position(style: Style, source: [Char], opener_at: Size) -> Size? 
   none
 }
 
+// Whether sh and bash have paired a script's quotes alike so far. In a dispute, the editor follows
+// the one that was the first to end a string. `until` is where the other ends it, if it ever does.
+pub type Pairing = agreed | disputed(followed: Dialect, until: Size?)
+
+// Returns the end of the double quotes, or the brackets of an expansion, that open at this
+// position.
+pub fn Pairing.end_of(edit self, source: [Char], opener_at: Size) -> Size? {
+  if self is :disputed(followed, _) { return end_for(followed, source, opener_at) }
+
+  for_sh = end_for(:sh, source, opener_at)
+  if not source[opener_at..for_sh else source.size].has('\'') { return for_sh }
+
+  for_bash = end_for(:bash, source, opener_at)
+  if for_bash == for_sh { return for_sh }
+
+  is_sh_first = (for_sh else Size.largest()) < (for_bash else Size.largest())
+  self = if is_sh_first { :disputed(:sh, for_bash) } else { :disputed(:bash, for_sh) }
+  if is_sh_first { for_sh } else { for_bash }
+}
+
+fn end_for(dialect: Dialect, source: [Char], opener_at: Size) -> Size? {
+  closing_position(:shell_double, source, opener_at, dialect).map(at => at + 1)
+}
+
+// A dispute is over if both shells are outside all quotes at the same place.
+pub fn Pairing.note_unquoted(edit self, at: Size) {
+  if self is :disputed(_, until) and until == at { self = :agreed }
+}
+
+// A shell that never ends a string can't run the script, unless an edit ends it. What's typed in
+// double quotes is escaped for that shell too.
+pub fn Pairing.lets_open(self, style: Style) -> Bool {
+  match self {
+    :agreed => true
+    :disputed(_, until) => until is none and style == :shell_double
+  }
+}
+
 // Returns false for a string such as "$(cat "a")", which goes on past the quote where it seems to
-// end.
+// end, and for one whose expansions sh and bash would find in different places.
 pub fn is_whole(layer: Literal, source: [Char]) -> Bool {
-  not layer.opening.style.expands()
-    or closing_position(layer.opening.style, source, layer.opening.at) == layer.closing_at
+  style = layer.opening.style
+  if not style.expands() { return true }
+  if closing_position(style, source, layer.opening.at) != layer.closing_at { return false }
+
+  not layer.text.has('\'') or expansions(layer, source).all(span => {
+    (end_for_bash(style, source[..layer.closing_at], span) else span.end) == span.end
+  })
+}
+
+// Returns where bash ends an expansion that sh would read as `span`, if it does in this source.
+fn end_for_bash(style: Style, source: [Char], span: Span) -> Size? {
+  if source[span.start] != '$' or not source[span.start..span.end].has('\'') { return span.end }
+  closing_position(style, source, skip_continuations(source, span.start + 1), :bash)
+    .map(at => at + 1)
 }
 
 // Whether something is expanded at a place where a character's spelling begins.
@@ -201,7 +286,7 @@ pub fn expansions(layer: Literal, source: [Char]) -> List<Span> {
 
     if found.last() is some(previous) and span.start < previous.end { continue }
     if expansion_end(style, source, span.start) is some(end) {
-      found.push(Span { start: span.start, end })
+      found.push(widened(style, source[..layer.closing_at], Span { start: span.start, end }))
     }
   }
 
@@ -228,10 +313,19 @@ fn expansion_end(style: Style, source: [Char], start: Size) -> Size? {
 }
 
 fn nested_end(style: Style, source: [Char], opener_at: Size) -> Size {
-  closer_at =
-    closing_position(style, source, opener_at) else panic("a whole string closes all that it opens")
+  closer_at = closing_position(style, source, opener_at, is_in_double_quotes: true)
+    else panic("a whole string closes all that it opens")
 
   closer_at + 1
+}
+
+// bash may end an expansion later than sh, as in ${A:-'{}'}. The text between counts as part of it,
+// unless sh could start another expansion there.
+fn widened(style: Style, source: [Char], span: Span) -> Span {
+  claim result.start == span.start and result.end >= span.end
+
+  end = max(end_for_bash(style, source, span) else return span, span.end)
+  if source[span.end..end].any(char => char is '$' | '`') { span } else { Span { ..span, end } }
 }
 
 // Returns the expansion that has characters on both sides of this position.

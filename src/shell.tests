@@ -19,7 +19,14 @@ test "expansions are found, but not escaped or lone dollars" {
 }
 
 test "an expansion doesn't end at a case's pattern or a quoted brace" {
-  whole = each("$(case a in a) b;; (c) d esac;; esac)", "$(a case b)", `${A#'}'}`, `${A:?it's}`)
+  whole = each(
+    "$(case a in a) b;; (c) d esac;; esac)",
+    "$(a case b)",
+    `${A#'}'}`,
+    `${A:?it's}`,
+    `${A:-'{}'}`,
+    `${A/$'\'}'}`,
+  )
   expect expansions_in(opened("\"{whole} c)\"", [:shell_double])) == [whole]
 }
 
@@ -93,6 +100,29 @@ test "a string whose expansion has quotes of its own isn't opened" {
     style: :shell_double,
     at: 0,
   }) fails literal.Unreadable.ends_in_expansion
+}
+
+test "a string isn't opened if sh and bash would find its expansions in different places" {
+  var sample = Document.new(each(`"${A:-it's} $(b '}' c)"`, `"${A:-'${B'}c}}"`).char_list())
+  expect sample.enter(literal.Opening {
+    style: :shell_double,
+    at: 0,
+  }) fails literal.Unreadable.ends_in_expansion
+}
+
+test "whatever quotes a string's expansions have, it's refused or they're in order inside it" (
+  picks: List<u8>,
+) {
+  pieces = [`${A:-`, `${A#`, `${A/`, "$(", ")", "}", "}", "'", "'", "$", `\`, `""`, "`"]
+  body = picks.first_items(12).map(pick => pieces[pick % pieces.size]).join("")
+  var sample = Document.new("\"{body}\" '}\"".char_list())
+  sample.enter(literal.Opening { style: :shell_double, at: 0 }) catch _ { return }
+
+  var end: Size = 1
+  for span in expansions(sample.layers[0], sample.file) {
+    expect end <= span.start < span.end <= sample.layers[0].closing_at
+    end = span.end
+  }
 }
 
 const fragments: List<Text> = [

@@ -765,6 +765,12 @@ test "quotes in an earlier line's expansion don't spoil a string" {
   expect screen.file() == "{first}\n{line.replace("hi", `\$(touch ran)hi`)}\n"
 }
 
+test "a string that sh and bash wouldn't both find says why it doesn't open" {
+  var screen = Screen.at_hi("a.sh", "echo \"$\{A:-it's}\"\necho 'hi'\n")
+  expect screen.press(step_in).text().contains("sh and bash pair the quotes")
+  expect screen.app.editor.depth() == 0
+}
+
 const any_keys: List<Text> = [
   step_in,
   escape,

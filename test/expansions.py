@@ -53,7 +53,7 @@ def check_nothing_runs(seed):
         ]
     )
     shells = [[shell] for shell in SHELLS] + [["bash", "--posix"]] * ("bash" in SHELLS)
-    if re.search(r"\$\{A[/^[]", before):
+    if re.search(r"\$\{A[/^,[]", before):
         shells = [shell for shell in shells if "bash" in shell]
 
     shells = [shell for shell in shells if not run(shell, before, "-n").stderr]
