@@ -71,9 +71,8 @@ fn has_keyword(source: [Char], at: Size, keyword: Str) -> Bool {
   before = source[..(source[..at].find_last_where(char => not chars.is_blank(char)) else -1) + 1]
   if before.last() is some('\n' | ';' | '&' | '|' | '(' | ')') { return true }
 
-  word = before[
-    (before.find_last_where(char => chars.is_spacing(char) or char is ';' | '(') else -1) + 1..
-  ]
+  gap = before.find_last_where(char => chars.is_spacing(char) or char is ';' | '(') else -1
+  word = before[gap + 1..]
   before.size < at
     and chars.to_text(word) is "\{" | "!" | "if" | "then" | "elif" | "else" | "while" | "until"
       | "do"
@@ -175,8 +174,7 @@ pub fn closing_position(
 // the one that was the first to end a string. `until` is where the other ends it, if it ever does.
 pub type Pairing = agreed | disputed(followed: Dialect, until: Size?)
 
-// Returns the end of the double quotes, or the brackets of an expansion, that open at this
-// position.
+// Returns the end of the double quotes, or an expansion's brackets, that open at this position.
 pub fn Pairing.end_of(edit self, source: [Char], opener_at: Size) -> Size? {
   if self is :disputed(followed, _) { return end_for(followed, source, opener_at) }
 

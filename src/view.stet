@@ -23,7 +23,8 @@ pub fn show(edit app: App) {
       true
     })
 
-    if app.escape_time is some(time) and ui.after("escape {time}", alt_wait) {
+    // Each Esc needs a timer of its own, since an earlier one's may already be due.
+    if app.escape_time is some(time) and ui.after("escape {time.ms()}", alt_wait) {
       release_escape(edit app, columns)
     }
 
@@ -114,10 +115,12 @@ fn release_escape(edit app: App, columns: Columns) {
 }
 
 // Returns what a key is after an Esc, if the two are taken for Alt.
-table with_alt(event: Event) -> Event? {
-  :key(:char(char), :plain) => :key(:char(char), :alt)
-  :key(:backspace, :plain) or :key(:char('h'), :ctrl) => :key(:backspace, :alt)
-  else                      => none
+fn with_alt(event: Event) -> Event? {
+  match event {
+    :key(:char(char), :plain) => :key(:char(char), :alt)
+    :key(:backspace, :plain) | :key(:char('h'), :ctrl) => :key(:backspace, :alt)
+    else => none
+  }
 }
 
 fn on_key(edit app: App, event: Event, columns: Columns) {
