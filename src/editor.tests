@@ -1,7 +1,8 @@
-// In these samples, ^ marks the caret.
+import ./samples { cut_caret }
+
 fn editing(sample: Str, name: Str = "sample") -> Editor {
-  caret = sample.char_list().find('^') else panic("the sample has no caret")
-  Editor { ..Editor.new(name, sample.replace("^", "").char_list()), caret }
+  (text, caret) = cut_caret(sample)
+  Editor { ..Editor.new(name, text), caret }
 }
 
 fn Editor.marked(self) -> Text {

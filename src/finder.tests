@@ -1,9 +1,7 @@
-import ./samples
+import ./samples { cut_caret }
 
-// In these samples, ^ marks the caret.
 fn found(syntax: Syntax, sample: Str) -> (Text, Style?)? {
-  caret = sample.char_list().find('^') else panic("the sample has no caret")
-  text = sample.replace("^", "").char_list()
+  (text, caret) = cut_caret(sample)
   string = try string_at(text, syntax, caret)
   (chars.to_text(text[string.span.start..string.span.end]), string.style)
 }
@@ -175,9 +173,8 @@ test "a here-document's delimiter is no part of its YAML" {
 }
 
 fn role(syntax: Syntax, sample: Str) -> yaml.Role? {
-  caret = sample.char_list().find('^') else panic("the sample has no caret")
-  string = string_at(sample.replace("^", "").char_list(), syntax, caret)
-    else panic("the sample has no string")
+  (text, caret) = cut_caret(sample)
+  string = string_at(text, syntax, caret) else panic("the sample has no string")
   string.role
 }
 

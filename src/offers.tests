@@ -1,25 +1,22 @@
 import ./literal
-import ./samples { file_of, opened, splice }
-
-fn offered_files(file: Str, styles: [Style], at: Size, typed: Str) -> List<Text> {
-  for_edit(opened(file, styles), splice(at, at, typed)).map(offer => file_of(offer.outcome.value))
-}
+import ./samples { file_of, offered_files, opened, splice }
 
 test "an apostrophe in the shell's single quotes has two ways in" {
-  expect offered_files(`'its $5'`, [:shell_single], 2, "'") == [`"it's \$5"`, `'it'\''s $5'`]
+  expect offered_files(opened(`'its $5'`, [:shell_single]), splice(2, 2, "'"))
+    == [`"it's \$5"`, `'it'\''s $5'`]
 }
 
 test "a line break in YAML's single quotes needs double ones" {
-  expect offered_files(`'a''"b'`, [:yaml_single], 0, "\n") == [`"\na'\"b"`]
+  expect offered_files(opened(`'a''"b'`, [:yaml_single]), splice(0, 0, "\n")) == [`"\na'\"b"`]
 }
 
 test "what TOML's single quotes can't hold needs a JSON string, and never YAML's quotes" {
   (typed, file) = each(("'", `"'\\"`), ("\n", `"\n\\"`), ("\x7f", `"\u007f\\"`), ("\t", "'\t\\'"))
-  expect offered_files(`'\'`, [:toml_single], 0, typed) == [file]
+  expect offered_files(opened(`'\'`, [:toml_single]), splice(0, 0, typed)) == [file]
 }
 
 test "a switch keeps the outer layer's escapes" {
-  expect offered_files(`"'\u0041\/'"`, [:json, :shell_single], 1, "'")
+  expect offered_files(opened(`"'\u0041\/'"`, [:json, :shell_single]), splice(1, 1, "'"))
     == [`"\"\u0041'\/\""`, `"'\u0041'\\''\/'"`]
 }
 
@@ -31,12 +28,13 @@ test "one paste can need a switch at two layers" {
 }
 
 test "a switch that would change the meaning isn't offered" {
-  expect offered_files(`'a'"$b"`, [:shell_single], 0, "'") == [`''\''a'"$b"`]
-  expect offered_files(`"'$A'"`, [:shell_double, :shell_single], 0, "'") == [`"''\\''$A'"`]
+  expect offered_files(opened(`'a'"$b"`, [:shell_single]), splice(0, 0, "'")) == [`''\''a'"$b"`]
+  expect offered_files(opened(`"'$A'"`, [:shell_double, :shell_single]), splice(0, 0, "'"))
+    == [`"''\\''$A'"`]
 }
 
 test "nothing is offered for a NUL in the shell" {
-  expect offered_files("'a'", [:shell_single], 0, "\0").is_empty()
+  expect offered_files(opened("'a'", [:shell_single]), splice(0, 0, "\0")).is_empty()
 }
 
 test "any other text gets in, through any layers" (any_styles: List<Style>, picks: List<u8>) {
@@ -57,10 +55,13 @@ test "any other text gets in, through any layers" (any_styles: List<Style>, pick
 }
 
 test "a switch doesn't swallow an expansion whose every character it would respell" {
-  expect offered_files(`"'$$'"`, [:shell_double, :shell_single], 0, "'") == [`"''\\''$$'"`]
+  expect offered_files(opened(`"'$$'"`, [:shell_double, :shell_single]), splice(0, 0, "'"))
+    == [`"''\\''$$'"`]
 }
 
 test "a switch keeps a line continuation between two characters that it respells" {
-  expect offered_files("\"'\\\n\\$'\"", [:shell_double, :shell_single], 1, "'")[0]
-    == "\"\\\"\\\n\\\\\\$'\\\"\""
+  expect offered_files(
+    opened("\"'\\\n\\$'\"", [:shell_double, :shell_single]),
+    splice(1, 1, "'"),
+  )[0] == "\"\\\"\\\n\\\\\\$'\\\"\""
 }

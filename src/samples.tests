@@ -2,17 +2,25 @@
 import ./chars
 import ./document { Document }
 import ./literal { Opening, Span }
+import ./offers
 import ./patch { Splice }
 import ./quoting { Style }
 
 pub fn quote_of(style: Style) -> Char { style.quote else panic("a {style.title} has no quotes") }
 
-// Opens the first string of each style in turn.
+// In a sample, ^ marks the caret. Returns the text without the mark, and the caret's position.
+pub fn cut_caret(sample: Str) -> (List<Char>, Size) {
+  caret = sample.char_list().find('^') else panic("the sample has no caret")
+  (sample.replace("^", "").char_list(), caret)
+}
+
+// Opens the first string or block of each style in turn.
 pub fn opened(file: Str, styles: [Style]) -> Document {
   var sample = Document.new(file.char_list())
   for style in styles {
-    at = sample.text().find(quote_of(style)) else panic("there's no {style.title}")
-    sample.enter(Opening { style, at }) catch _ { panic("the {style.title} can't be opened") }
+    first = if style == :yaml_block { '|' } else { quote_of(style) }
+    at = sample.text().find(first) else panic("there's no {style.title}")
+    sample.enter(Opening { style, at })
   }
 
   sample
@@ -23,6 +31,11 @@ pub fn splice(start: Size, end: Size, text: Str) -> Splice {
 }
 
 pub fn file_of(sample: Document) -> Text { chars.to_text(sample.file) }
+
+// Returns the file that each way of making an edit leads to.
+pub fn offered_files(before: Document, change: Splice) -> List<Text> {
+  offers.for_edit(before, change).map(offer => file_of(offer.outcome.value))
+}
 
 // Maps generated bytes to the characters that quoting is likeliest to get wrong.
 pub fn awkward(picks: [u8]) -> List<Char> {

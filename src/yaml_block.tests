@@ -1,16 +1,10 @@
 import ./document { Document, Refusal }
-import ./offers
-import ./samples { file_of, splice }
+import ./samples { file_of, offered_files, opened, splice }
 
-// Opens the first block, whose key is in the first column.
-fn opened(file: Str) -> Document {
-  var sample = Document.new(file.char_list())
-  at = sample.file.find('|') else panic("the sample has no block")
-  sample.enter(Opening { style: :yaml_block, at })
-  sample
-}
+// The block's key has to be in the first column.
+fn first_block(file: Str) -> Document { opened(file, [:yaml_block]) }
 
-fn value_of(file: Str) -> Text { chars.to_text(opened(file).text()) }
+fn value_of(file: Str) -> Text { chars.to_text(first_block(file).text()) }
 
 test "a block's text is what YAML reads, with the final line breaks that its header keeps" {
   (header, value) = each(
@@ -47,13 +41,13 @@ test "a line is indented once it has text, and only then" {
     (5, 5, "c\n", "  a\n \n  b\n  c"),
   )
   line_break = each("\n", "\r\n")
-  before = opened("k: |\n  a\n \n  b\n\nl: m".replace("\n", line_break))
+  before = first_block("k: |\n  a\n \n  b\n\nl: m".replace("\n", line_break))
   expect file_of(before.edited(splice(start, end, typed)))
     == "k: |\n{lines}\n\nl: m".replace("\n", line_break)
 }
 
 test "a block refuses a control character, a first space, and being left without text" {
-  before = opened("k: |\n  a\n   b\n")
+  before = first_block("k: |\n  a\n   b\n")
   expect before.edited(splice(1, 1, each("\x1b", "\r", "\u{2028}"))) fails Refusal.cannot_hold(1, _)
   expect before.edited(each(splice(0, 0, " \n"), splice(0, 1, ""))) fails Refusal.misfit(
     1,
@@ -64,8 +58,8 @@ test "a block refuses a control character, a first space, and being left without
 
 test "a block can't start with a tab, unless its header has a digit" {
   change = each(splice(0, 0, "\t"), splice(0, 0, "\n\t\n"), splice(0, 1, ""))
-  expect opened("k: |\n  a\n  \tb\n").edited(change) fails Refusal.misfit(1, :first('\t'))
-  after = file_of(opened("k: |2\n  a\n  \tb\n").edited(change))
+  expect first_block("k: |\n  a\n  \tb\n").edited(change) fails Refusal.misfit(1, :first('\t'))
+  after = file_of(first_block("k: |2\n  a\n  \tb\n").edited(change))
   expect value_of(after).trim_chars("\n").starts_with("\t")
   expect value_of(after.replace("|2", "|")) fails Unreadable.misfit(:first('\t'))
 }
@@ -77,35 +71,32 @@ test "the final line breaks have to suit the header" {
     ("|-", splice(1, 1, "\n")),
     ("|+", splice(1, 2, "")),
   )
-  expect opened("k: {header}\n  a\n").edited(change) fails Refusal.final_breaks(1, _)
-  expect file_of(opened("k: |+\n  a\n").edited(splice(2, 2, "\n"))) == "k: |+\n  a\n\n"
-  expect file_of(opened("k: |\n  a").edited(splice(1, 1, "\nb"))) == "k: |\n  a\n  b"
-}
-
-fn offered_files(before: Document, typed: Str) -> List<Text> {
-  offers.for_edit(before, splice(0, 0, typed)).map(offer => file_of(offer.outcome.value))
+  expect first_block("k: {header}\n  a\n").edited(change) fails Refusal.final_breaks(1, _)
+  expect file_of(first_block("k: |+\n  a\n").edited(splice(2, 2, "\n"))) == "k: |+\n  a\n\n"
+  expect file_of(first_block("k: |\n  a").edited(splice(1, 1, "\nb"))) == "k: |\n  a\n  b"
 }
 
 test "a block is offered a JSON string, where its header stood" {
   (header, rest) =
     each(("|", `\n"` + "\n\n"), ("|-  # c", `"  # c` + "\n\n"), ("|+ # c", `\n\n" # c` + "\n"))
   line_break = each("\n", "\r\n")
-  before = opened("k: &a {header}\n\n  a\"\n \n   b\n\n# d".replace("\n", line_break))
-  expect offered_files(before, " ")
+  before = first_block("k: &a {header}\n\n  a\"\n \n   b\n\n# d".replace("\n", line_break))
+  expect offered_files(before, splice(0, 0, " "))
     == [(`k: &a " \na\"\n\n b` + rest + "# d").replace("\n", line_break)]
 }
 
 test "a block in a block becomes one line of it" {
-  var before = opened("k: |\n  l: |+ # c\n    a\n\n     b\n\n  m: n\n")
+  var before = first_block("k: |\n  l: |+ # c\n    a\n\n     b\n\n  m: n\n")
   before.enter(Opening { style: :yaml_block, at: 3 })
-  expect offered_files(before, " ") == ["k: |\n  l: \" a\\n\\n b\\n\\n\" # c\n  m: n\n"]
+  expect offered_files(before, splice(0, 0, " "))
+    == ["k: |\n  l: \" a\\n\\n b\\n\\n\" # c\n  m: n\n"]
 }
 
 test "a block's change of style keeps an outer layer's escapes, or else isn't offered" {
   (comment, files): (Str, List<Text>) = each(("é", [`"k: \" \u00e9\\n\" #é\n"`]), (`\u00e9`, []))
-  var before = samples.opened(`"k: | #` + comment + `\n  \u00e9\n"`, [:json])
+  var before = opened(`"k: | #` + comment + `\n  \u00e9\n"`, [:json])
   before.enter(Opening { style: :yaml_block, at: 3 })
-  expect offered_files(before, " ") == files
+  expect offered_files(before, splice(0, 0, " ")) == files
 }
 
 // The plain way to write a block: indent the whole text again.
@@ -117,7 +108,7 @@ fn written(text: Str) -> Text {
 test "edits give the same file as indenting the whole text again" (
   edits: List<(u8, u8, List<u8>)>,
 ) {
-  var current = opened(written("a\n"))
+  var current = first_block(written("a\n"))
   for (from, count, picks) in edits {
     text = copy current.text()
     start = from % (text.size + 1)

@@ -1,29 +1,26 @@
 import ./document { Document }
 import ./literal { Opening }
-import ./offers
-import ./samples { file_of, splice }
+import ./samples { cut_caret, file_of, offered_files, splice }
 
-// Opens the value that starts at the ^.
-fn opened(sample: Str, place: Place = Place {}) -> Document {
-  var file = Document.new(sample.replace("^", "").char_list())
-  at = sample.char_list().find('^') else panic("the sample has no value")
+fn value_at_caret(sample: Str, place: Place = Place {}) -> Document {
+  (text, at) = cut_caret(sample)
+  var file = Document.new(text)
   file.enter(Opening { style: :yaml_plain, at, place })
   file
 }
 
 // The files that replacing the whole value can lead to.
 fn outcomes(sample: Str, text: Str, place: Place = Place {}) -> List<Text> {
-  before = opened(sample, place)
-  offers.for_edit(before, splice(0, before.text().size, text))
-    .map(offer => file_of(offer.outcome.value))
+  before = value_at_caret(sample, place)
+  offered_files(before, splice(0, before.text().size, text))
 }
 
 const in_brackets = Place { is_in_brackets: true }
 
 test "a value ends before its blanks, its comment or its line break" {
   rest = each("", "\n", " \t\r\nb: c", "  # d")
-  expect chars.to_text(opened("a: ^b#c, 'd':e" + rest).text()) == "b#c, 'd':e"
-  expect chars.to_text(opened(each("[^a b , c]", "[^a b]"), in_brackets).text()) == "a b"
+  expect chars.to_text(value_at_caret("a: ^b#c, 'd':e" + rest).text()) == "b#c, 'd':e"
+  expect chars.to_text(value_at_caret(each("[^a b , c]", "[^a b]"), in_brackets).text()) == "a b"
 }
 
 test "a value takes whatever YAML leaves alone" {
@@ -47,12 +44,12 @@ test "more is misread between brackets, or at the start of a line" {
 }
 
 test "a value keeps a tab or a question mark that it has" {
-  expect file_of(opened("[^a\t?b]", in_brackets).edited(splice(0, 1, "c"))) == "[c\t?b]"
+  expect file_of(value_at_caret("[^a\t?b]", in_brackets).edited(splice(0, 1, "c"))) == "[c\t?b]"
 }
 
 test "a tag decides whether a value is a string" {
   expect outcomes("^80", "no", Place { is_tagged_string: true }) == ["no"]
-  expect opened("^a", Place { is_tagged_string: false }) fails literal.Unreadable.misfit(
+  expect value_at_caret("^a", Place { is_tagged_string: false }) fails literal.Unreadable.misfit(
     :not_a_string
   )
 }
