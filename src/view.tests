@@ -1,7 +1,9 @@
 // The panes, the line of keys and moving the caret. The view's other tests are in screens/.
 import system { FakeDisk }
 import ./screens/driver { Screen, nested, to_innermost }
-import ./screens/keys { backspace, delete, down, escape, left, paste, step_in, up }
+import ./screens/keys {
+  backspace, delete, down, escape, left, page_down, page_up, paste, step_in, up,
+}
 
 with Fs, Disk, FileInfo, FileControl = FakeDisk.new()
 
@@ -45,6 +47,18 @@ test "a string that can't be opened says why" {
   expect not screen.press(left).text().contains(reason)
 }
 
+test "an unclosed string hides the next line's only if a quote there can close it" {
+  var screen = Screen.new("a: \"x\nb: '^hi'\n", "a.yml")
+  expect screen.press(step_in).text().contains("1: YAML single quotes")
+
+  screen = Screen.new("a = \"x\nb = \"^hi\"\n", "a.toml")
+  expect screen.press(step_in + "\"").text().contains("1: JSON string")
+  expect screen.file().lines() == [`a = "x`, `b = "\"hi"`]
+
+  screen = Screen.new(`{"a": "x` + "\n" + `"b": "^hi"}` + "\n", "a.json")
+  expect screen.press(step_in).text().contains("The caret isn't in a quoted string.")
+}
+
 test "a screen of any size can be drawn" {
   var screen = Screen.new(nested, size: (each(0, 1, 3, 20), each(0..6)))
   _ = screen.press(to_innermost + "🐳" + up + down)
@@ -55,4 +69,18 @@ test "the line of keys lists Ctrl-U, and fits 80 columns" {
   var screen = Screen.new("^")
   line = screen.press("").text().lines()[23]
   expect line.starts_with("^O") and line.contains("^U unquote") and line.contains("^Q quit")
+}
+
+test "a small screen keeps the innermost pane, and wraps the line of keys" {
+  var screen = Screen.new("echo \"a '^hi'\"\n", "a.sh", (60, 5))
+  rows = screen.press(step_in + step_in).text().lines().map(row => copy row.trim())
+  expect rows.size == 5 and rows[0].contains("2: shell single quotes")
+  expect rows[1..3] == ["hi", ""]
+  expect rows[3..].join(" ").words().list() == editing_help.words().list()
+}
+
+test "Page Down and Page Up move ten rows" {
+  var screen = Screen.new("a^b\n" + "ab\n".repeat(14), "a.txt")
+  _ = screen.press(page_down + "X" + page_up + "Y")
+  expect screen.file() == "abY\n" + "ab\n".repeat(9) + "aXb\n" + "ab\n".repeat(4)
 }

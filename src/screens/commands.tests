@@ -38,6 +38,18 @@ test "a test of one string is a command, but a list with blanks in it is JSON" {
   expect screen.file() == `{"c": "[ \"a\", \"$hi\" ]"}`
 }
 
+test "a first line that could be data or a command decides a later string's style" {
+  (first, last) = each(
+    (`[ "$a" ]`, `"\$hi"`),
+    (`[ "a" ]`, `"$hi"`),
+    ("echo = Go", `"$hi"`),
+    ("#!/bin/sh\n  echo = Go", `"\$hi"`),
+  )
+  var screen = Screen.new("r: |\n  {first}\n  \"^hi\"\n", "a.yml")
+  _ = screen.press(step_in + step_in + "$")
+  expect screen.file() == "r: |\n  {first}\n  {last}\n"
+}
+
 test "YAML in a block is read as YAML if its first key is in double quotes" {
   var screen = Screen.new("r: |\n  \"name\": \"up\"\n  \"run\": echo \"^hi\"\n", "a.yml")
   expect screen.press(step_in + step_in).text().contains("2: YAML plain value")
@@ -67,4 +79,18 @@ test "a string that sh and bash wouldn't both find says why it doesn't open" {
   var screen = Screen.new("echo \"$\{A:-it's}\"\necho '^hi'\n", "a.sh")
   expect screen.press(step_in).text().contains("sh and bash pair the quotes")
   expect screen.app.editor.depth() == 0
+}
+
+test "a string whose own expansions sh and bash would end differently says why it doesn't open" {
+  var screen = Screen.new(`echo "${A:-it's} ${B:-it's} ^hi"` + "\n", "a.bash")
+  shown = screen.press(step_in).text()
+  expect shown.contains("This string has an expansion that's unclosed or has quotes of its own.")
+  expect screen.app.editor.depth() == 0
+}
+
+test "single quotes open after an apostrophe that has double quotes of its own in an expansion" {
+  first = `echo "${A:-"it's"}"`
+  var screen = Screen.new("{first}\necho '^hi'\n", "a.bash")
+  expect screen.press(step_in + "$").text().contains("1: shell single quotes")
+  expect screen.file() == "{first}\necho '$hi'\n"
 }

@@ -13,6 +13,14 @@ test "a backtick is plain text in Docker's double quotes, but not in the shell's
   expect Fs.files["Dockerfile"] == (start + saved).bytes
 }
 
+test "an edit inside an expansion is refused, and names what expands it" {
+  (keyword, reader) = each(("ENV", "Docker"), ("RUN", "The shell"))
+  var screen = Screen.new("{keyword} A=\"$H^OME\"\n", "Dockerfile")
+  shown = screen.press(step_in + "x").text()
+  expect shown.contains("{reader} expands this. Step out of layer 1 to change it.")
+  expect screen.is_unchanged()
+}
+
 test "a label with a lone backtick opens" {
   var screen = Screen.new("LABEL d=\"^hi `\"", "Dockerfile")
   expect screen.press(step_in).text().contains("1: Docker double quotes")

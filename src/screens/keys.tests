@@ -28,5 +28,6 @@ pub const end = "\x1b[F"
 pub const text_start = "\x1b[1;5H"
 pub const text_end = "\x1b[1;5F"
 pub const page_up = "\x1b[5~"
+pub const page_down = "\x1b[6~"
 
 pub fn paste(text: Str) -> Text { "\x1b[200~{text}\x1b[201~" }

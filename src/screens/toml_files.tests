@@ -1,7 +1,7 @@
 // Editing TOML's strings.
 import system { FakeDisk }
 import ./driver { Screen }
-import ./keys { down, enter, save, step_in }
+import ./keys { down, enter, read_as, save, step_in }
 
 with Fs, Disk, FileInfo, FileControl = FakeDisk.new()
 
@@ -29,4 +29,10 @@ test "nothing opens between TOML's triple quotes, but what follows them does" {
   expect screen.press(step_in).text().contains("triple quotes can't be opened")
   expect screen.app.editor.depth() == 0
   expect screen.press(down + down + step_in).text().contains("1: TOML single quotes")
+}
+
+test "Ctrl-T needs an open string, and has no other style for a TOML file's own" {
+  var screen = Screen.new("a = \"^hi\"\n", "a.toml")
+  expect screen.press(read_as).text().contains("Step into a string first.")
+  expect screen.press(step_in + read_as).text().contains("No other style can read this string.")
 }

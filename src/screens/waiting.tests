@@ -1,7 +1,7 @@
 // Edits that a style can't hold: the wait, the offers and the refusals.
 import system { FakeDisk }
 import ./driver { Screen, nested, to_innermost }
-import ./keys { backspace, delete, down, enter, escape, left, paste, step_in, undo }
+import ./keys { backspace, ctrl_c, ctrl_h, delete, down, enter, escape, left, paste, step_in, undo }
 
 with Fs, Disk, FileInfo, FileControl = FakeDisk.new()
 
@@ -35,6 +35,22 @@ test "declining the offer, or deleting what needed it, changes nothing" {
   before = screen.press(to_innermost).text()
   expect screen.press("'s" + each(escape, backspace + backspace)).text() == before
     and screen.is_unchanged()
+}
+
+test "Ctrl-H takes back what's waiting, and then deletes" {
+  var screen = Screen.new("echo 'a^b'\n", "a.sh")
+  expect screen.press(step_in + "'").text().contains("Use another style?")
+  expect not screen.press(ctrl_h).text().contains("Use another style?") and screen.is_unchanged()
+  _ = screen.press(ctrl_h)
+  expect screen.file() == "echo 'b'\n"
+}
+
+test "Ctrl-C drops a waiting edit, asks nothing, and leaves the pane open" {
+  var screen = Screen.new("echo 'a^b'\n", "a.sh")
+  before = screen.press(step_in).text()
+  expect screen.press("'" + ctrl_c).text() == before and not screen.session.has_quit()
+  _ = screen.press("$")
+  expect screen.file() == "echo 'a$b'\n" and screen.app.editor.depth() == 1
 }
 
 test "Delete carries a waiting edit on, and Esc drops all of it" {
