@@ -3,17 +3,19 @@ import fcntl
 import os
 import pty
 import select
-import shutil
 import struct
 import subprocess
+import tempfile
 import termios
+from concurrent.futures import ProcessPoolExecutor
 from pathlib import Path
 
-STEP_IN, READ_AS, SAVE, QUIT = "\x0f", "\x14", "\x13", "\x11"
-LEFT, RIGHT, DOWN, LINE_END, TEXT_END = "\x1b[D", "\x1b[C", "\x1b[B", "\x05", "\x1b[1;5F"
-TEXT_START, BACKSPACE, DELETE, ESCAPE = "\x1b[1;5H", "\x7f", "\x1b[3~", "\x1b"
-UNQUOTE, UNDO = "\x15", "\x1a"
-SHELLS = [shell for shell in ["sh", "bash"] if shutil.which(shell)]
+STEP_IN, READ_AS, UNQUOTE, UNDO, SAVE, QUIT = "\x0f", "\x14", "\x15", "\x1a", "\x13", "\x11"
+ENTER, ESCAPE, BACKSPACE, DELETE = "\r", "\x1b", "\x7f", "\x1b[3~"
+LEFT, RIGHT, DOWN = "\x1b[D", "\x1b[C", "\x1b[B"
+LINE_START, LINE_END, TEXT_START, TEXT_END = "\x01", "\x05", "\x1b[1;5H", "\x1b[1;5F"
+# This is for a text with one more character after its last closing quote.
+INTO_LAST_STRING = TEXT_END + LEFT + LEFT + STEP_IN
 
 
 def paste(text):
@@ -60,3 +62,13 @@ def edit(name, contents, keys, mode=0o644, after_save=QUIT):
         child.kill()
         os.close(terminal)
     return Path(name).read_bytes().decode()
+
+
+def in_own_folder():
+    os.chdir(tempfile.mkdtemp(dir="."))
+
+
+def check_each(check, cases):
+    """Checks the cases in several processes, each with its own folder for the files that it edits."""
+    with ProcessPoolExecutor(4, initializer=in_own_folder) as pool:
+        list(pool.map(check, cases))

@@ -2,15 +2,12 @@
 """Types into a string that comes after generated ${…} expansions with quotes in them, in the built
 program. No real shell may then run what was typed. And if the shells agree about the expansions,
 the edit has to be just what it is without them."""
-import os
 import random
 import re
-import subprocess
-import tempfile
-from concurrent.futures import ProcessPoolExecutor
 from pathlib import Path
 
-from driver import ESCAPE, SHELLS, STEP_IN, edit, keys_to, paste
+from driver import ENTER, ESCAPE, STEP_IN, TEXT_START, check_each, edit, keys_to, paste
+from readers import SHELLS, run_shell
 
 DEFAULTS, PATTERNS, BASH_ONLY = [":-", "-", ":+"], ["#", "%%"], ["//", "/#", "^^", "[0]/"]
 # Every shell ends these where they end, in a pattern or outside double quotes.
@@ -29,15 +26,9 @@ def any_line(rng, operators, pieces, settings):
 def typed_in(script, typed):
     """Types at hi, and takes any offer. If nothing opens there, returns the script as it was."""
     keys = keys_to(script, script.index("hi")) + STEP_IN
-    if edit("a.sh", script, keys + "\x1b[1;5H@") == "@" + script:
+    if edit("a.sh", script, keys + TEXT_START + "@") == "@" + script:
         return script
-    return edit("a.sh", script, keys + paste(typed) + "\r" + ESCAPE)
-
-
-def run(shell, script, *flags):
-    Path("run.sh").write_text(script)
-    command = [*shell, *flags, "run.sh"]
-    return subprocess.run(command, stdin=subprocess.DEVNULL, capture_output=True, timeout=60)
+    return edit("a.sh", script, keys + paste(typed) + ENTER + ESCAPE)
 
 
 def check_nothing_runs(seed):
@@ -56,13 +47,13 @@ def check_nothing_runs(seed):
     if re.search(r"\$\{A[/^,[]", before):
         shells = [shell for shell in shells if "bash" in shell]
 
-    shells = [shell for shell in shells if not run(shell, before, "-n").stderr]
+    shells = [shell for shell in shells if not run_shell(before, *shell, "-n").stderr]
     for typed in TYPED if shells else []:
         after = typed_in(before, typed)
         if after == before:
             continue
         for shell in shells:
-            run(shell, after)
+            run_shell(after, *shell)
             assert not Path("ran").exists(), (seed, shell, before, after)
 
 
@@ -81,11 +72,6 @@ def check_later_strings_open(seed):
     assert typed_in(first + line, typed) == first + typed_in(line, typed) != first + line, first
 
 
-def in_own_folder():
-    os.chdir(tempfile.mkdtemp(dir="."))
-
-
 if __name__ == "__main__":
-    with ProcessPoolExecutor(4, initializer=in_own_folder) as pool:
-        list(pool.map(check_nothing_runs, range(600)))
-        list(pool.map(check_later_strings_open, range(300)))
+    check_each(check_nothing_runs, range(600))
+    check_each(check_later_strings_open, range(300))

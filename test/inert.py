@@ -6,20 +6,12 @@ In the samples, the carets between « and » are tried. All of those at a ^ have
 so an editor that refused everything wouldn't pass. A sample's last item, if it's a number, is how
 many YAML values have to be opened before its string."""
 import json
-import os
 import random
 import re
-import subprocess
-import tempfile
 import zlib
-from concurrent.futures import ProcessPoolExecutor
 
-from driver import DELETE, DOWN, ESCAPE, SHELLS, STEP_IN, TEXT_END, edit, keys_to, paste
-
-try:
-    import yaml
-except ImportError:
-    yaml = None
+from driver import DELETE, DOWN, ENTER, ESCAPE, STEP_IN, TEXT_END, check_each, edit, keys_to, paste
+from readers import has_yaml, printed, printed_by_all, yaml
 
 PLAIN = "two words"
 HOSTILE = [
@@ -30,19 +22,8 @@ HOSTILE = [
 ]
 
 
-def printed(script, shell):
-    env = {"PATH": os.defpath, "NAME": "Ada"}
-    done = subprocess.run([shell, "-c", script], env=env, capture_output=True)
-    assert done.returncode == 0 and not done.stderr, (script, done.stderr)
-    return done.stdout.decode()
-
-
-def script(text):
-    return [printed(text, shell) for shell in SHELLS]
-
-
 def script_that_prints_one(text):
-    return script(script(text)[0])
+    return printed_by_all(printed(text))
 
 
 def run_key(text):
@@ -50,7 +31,7 @@ def run_key(text):
     [(key, value)] = yaml.safe_load(text).items()
     if key == "list":
         [value] = value
-    return run_key(value) if key == "nested" else script(value)
+    return run_key(value) if key == "nested" else printed_by_all(value)
 
 
 def assigned_json(text):
@@ -108,7 +89,7 @@ def dockerfile(text):
         try:
             values.append("|".join(json.loads(command)))
         except json.JSONDecodeError:
-            values.append(script(command)[0])
+            values.append(printed(command))
     return ["|".join(values)]
 
 
@@ -122,7 +103,6 @@ def differs_by(shorter, longer, text):
 
 def check(sample):
     name, marked, decode, values = (*sample, 0)[:4]
-    os.chdir(tempfile.mkdtemp(dir="."))
     rng = random.Random(marked)
     before = marked.translate(dict.fromkeys(map(ord, "«^»")))
     read_before = decode(before)
@@ -149,26 +129,25 @@ def check(sample):
         after = edit(name, before, step_in + DELETE + ESCAPE)
         for old, new in zip(read_before, decode(after)):
             assert new == old or any(differs_by(new, old, char) for char in old), (after, new)
-    os.chdir("..")
 
 
 def check_docker_offers():
     """Takes each offer for an apostrophe in single quotes that hold what double quotes act on."""
     for before in ["ENV A='hi `a` $B ${C} $(d) \\ \"'", "LABEL a=$B'hi'$C", "ARG A=$'hi\\'"]:
         for offer in ["", DOWN]:
-            keys = keys_to(before, before.index("hi")) + STEP_IN + "'`$E" + offer + "\r"
+            keys = keys_to(before, before.index("hi")) + STEP_IN + "'`$E" + offer + ENTER
             after = edit("Dockerfile", before, keys)
             assert dockerfile(after) == [dockerfile(before)[0].replace("hi", "'`$Ehi")], after
 
 
 SHELL_SAMPLES = [
-    ("comment.sh", 'echo a # echo "«b^»"\necho c\n', script),
-    ("comment.sh", "# it«'s ok»\necho 'a'\n", script),
-    ("comment", "# echo '«b^»'\necho c\n", script),
+    ("comment.sh", 'echo a # echo "«b^»"\necho c\n', printed_by_all),
+    ("comment.sh", "# it«'s ok»\necho 'a'\n", printed_by_all),
+    ("comment", "# echo '«b^»'\necho c\n", printed_by_all),
     ("a.sh", "cat <<'E'\nprintf %s '«a^\nEa\nb»'\nE\n", script_that_prints_one),
     ("a.sh", "cat <<-'E'\n\tprintf %s \"«a^\n\tb^\n\t\tEa\n»\"\n\tE\n", script_that_prints_one),
     *[
-        ("a.sh", f'printf %s "«^<{expansion}>^»"\n', script)
+        ("a.sh", f'printf %s "«^<{expansion}>^»"\n', printed_by_all)
         for expansion in [
             "$(case a in b) echo b;; a) echo c;; esac)",
             "$(if :; then case a in (a) case b in b) echo c; esac\nesac; fi)",
@@ -177,9 +156,9 @@ SHELL_SAMPLES = [
             "`echo ')'` $(cat <<E\n  E\n)\nE\n)",
         ]
     ],
-    ("a.sh", "cat <<E\n  E\n'«a'\n\tE\n'b'\nE \n'c'\nE\nprintf %s 'd^»'\n", script),
-    ("a.sh", "cat <<-E\n\t E\n'«a'\n\tE\nprintf %s 'b^»'\n", script),
-    ("a.sh", "echo a \\\n# it's\nprintf %s '«b^»'\n", script),
+    ("a.sh", "cat <<E\n  E\n'«a'\n\tE\n'b'\nE \n'c'\nE\nprintf %s 'd^»'\n", printed_by_all),
+    ("a.sh", "cat <<-E\n\t E\n'«a'\n\tE\nprintf %s 'b^»'\n", printed_by_all),
+    ("a.sh", "echo a \\\n# it's\nprintf %s '«b^»'\n", printed_by_all),
 ]
 JSON_SAMPLES = [
     ("a.jsonc", '[/* 5" */"«a^»"]', jsonc),
@@ -240,8 +219,6 @@ YAML_SAMPLES = [
 ]
 
 if __name__ == "__main__":
-    if yaml is None:
-        print("PyYAML isn't installed, so YAML wasn't compared with it")
     check_docker_offers()
-    with ProcessPoolExecutor(4) as pool:
-        list(pool.map(check, SHELL_SAMPLES + JSON_SAMPLES + DOCKER_SAMPLES + (YAML_SAMPLES if yaml else [])))
+    yaml_samples = YAML_SAMPLES if has_yaml() else []
+    check_each(check, SHELL_SAMPLES + JSON_SAMPLES + DOCKER_SAMPLES + yaml_samples)

@@ -6,7 +6,7 @@ import random
 import re
 import tomllib
 
-from driver import READ_AS, STEP_IN, TEXT_END, edit, keys_to, paste
+from driver import ENTER, READ_AS, STEP_IN, TEXT_END, edit, keys_to, paste
 
 # What each kind of string may have around its mark. None of these ends with a quote.
 PIECES = {
@@ -71,7 +71,7 @@ def check(before, mark, quotes, rng):
     for typed in rng.sample(TYPED, 4):
         needs_json = quotes == "'" and re.search("['\n\x1b\x7f]", typed)
         # No other reading of the string may spoil the file either.
-        keys = step_in + READ_AS * rng.randrange(3) + paste(typed) + ("\r" if needs_json else "")
+        keys = step_in + READ_AS * rng.randrange(3) + paste(typed) + (ENTER if needs_json else "")
         after = edit("a.toml", before, keys)
         assert tomllib.loads(after) == with_typed(loaded, mark, typed), (before, after)
 

@@ -5,19 +5,13 @@ found the right string and guessed the right style.
 In the samples, a string to type in has the word MARK, or OFFER if an apostrophe there needs another
 style. What's typed comes out wrong in any style but the right one."""
 import json
-import os
 import random
 import re
-import subprocess
 import tomllib
 from pathlib import Path
 
-from driver import SHELLS, STEP_IN, TEXT_START, edit, keys_to, paste
-
-try:
-    import yaml
-except ImportError:
-    yaml = None
+from driver import ENTER, STEP_IN, TEXT_START, edit, keys_to, paste
+from readers import has_yaml, printed_by_all, yaml
 
 SAMPLES = Path(__file__).parent / "samples"
 TYPED = """it's "$NAME" \\n\\\\ `touch ran` $(touch ran) é\\"""
@@ -29,7 +23,7 @@ def check_marks(name, text, decode):
     assert marks
     for mark in marks:
         before = text[: mark.start()] + "HERE" + text[mark.end() :]
-        accept = "\r" if mark[0] == "OFFER" else ""
+        accept = ENTER if mark[0] == "OFFER" else ""
         # A step inward does nothing once the caret is in the innermost string.
         keys = keys_to(before, mark.start()) + STEP_IN * 4 + paste(TYPED) + accept
         after = edit(name, before, keys)
@@ -39,17 +33,11 @@ def check_marks(name, text, decode):
     assert not Path("ran").exists()
 
 
-def outputs(script):
-    """What each shell prints for a script."""
-    env = {"PATH": os.defpath, "NAME": "Ada", "NUMBER": "2"}
-    return [subprocess.check_output([shell, "-c", script], env=env).decode() for shell in SHELLS]
-
-
 def test_shell_scripts():
     paragraphs = (SAMPLES / "entrypoint.txt").read_text().strip().split("\n\n")
     header = "#!/bin/sh\nlog() { printf '<%s>\\n' \"$@\"; }"
     for seed, name in enumerate(["entrypoint.sh", "entrypoint"]):
-        check_marks(name, "\n\n".join([header, *paragraphs]) + "\n", outputs)
+        check_marks(name, "\n\n".join([header, *paragraphs]) + "\n", printed_by_all)
         random.Random(seed).shuffle(paragraphs)
 
 
@@ -62,7 +50,7 @@ def check_quoted_values(name, text):
     tokens = scalars(text)
     for index, token in enumerate(tokens):
         if token.style in ("'", '"') and token.start_mark.line == token.end_mark.line:
-            accept = "\r" if token.style == "'" else ""
+            accept = ENTER if token.style == "'" else ""
             typed = TYPED + ": #\n"
             keys = keys_to(text, token.start_mark.index) + STEP_IN + paste(typed) + accept
             after = edit(name, text, keys)
@@ -106,7 +94,7 @@ def embedded_values(text):
     values = []
     for token in scalars(text):
         if "HERE" in token.value:
-            values += leaves(decoders.get(Path(values[-1]).suffix, outputs)(token.value))
+            values += leaves(decoders.get(Path(values[-1]).suffix, printed_by_all)(token.value))
         else:
             values.append(token.value)
     return values
@@ -150,8 +138,6 @@ def test_generated_yaml():
 
 
 test_shell_scripts()
-if yaml is None:
-    print("PyYAML isn't installed, so YAML wasn't compared with it")
-else:
+if has_yaml():
     test_yaml_files()
     test_generated_yaml()

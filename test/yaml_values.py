@@ -3,19 +3,12 @@
 PyYAML whether each edit can be made or has to wait, and PyYAML has to read what's saved as the model
 expects. The same model says whether Ctrl-U can take a value's quotes off."""
 import json
-import os
 import random
 import re
-import tempfile
-from concurrent.futures import ProcessPoolExecutor
 
-from driver import BACKSPACE, DELETE, DOWN, ESCAPE, LINE_END, RIGHT, STEP_IN, UNDO, UNQUOTE
-from driver import edit, keys_to, paste
-
-try:
-    import yaml
-except ImportError:
-    raise SystemExit(print("PyYAML isn't installed, so YAML wasn't compared with it"))
+from driver import BACKSPACE, DELETE, DOWN, ENTER, ESCAPE, LINE_END, LINE_START, RIGHT, STEP_IN
+from driver import UNDO, UNQUOTE, check_each, edit, keys_to, paste
+from readers import has_yaml, yaml
 
 # What PyYAML takes for strings, though YAML 1.2's core schema or 1.1's types don't.
 OTHER_TYPES = re.compile(
@@ -51,7 +44,7 @@ def reading(text, loader=yaml.Loader):
 
 
 class Value:
-    """One value of a file, as the ticket describes it. A plain one has no header."""
+    """A model of one plain value or block in a file. Only a block has a header."""
 
     def __init__(self, rng, is_plain=False):
         if is_plain or rng.random() < 0.5:
@@ -136,7 +129,7 @@ def check_session(seed):
         assert reading(unwrap(after), yaml.CLoader) == reading(value.quoted(made)), (seed, after)
 
     if shown != made and value.has_offer(shown):
-        after = edit("a.yml", before, keys + rng.choice(["", DOWN]) + "\r")
+        after = edit("a.yml", before, keys + rng.choice(["", DOWN]) + ENTER)
         assert reading(unwrap(after)) == reading(value.quoted(shown)), (seed, before, keys, after)
         assert after.count("# why") == before.count("# why"), (seed, after)
         assert "|" not in unwrap(after), (seed, after)
@@ -173,18 +166,13 @@ def check_types(seed):
     pieces = [*"0000115789..__::--+eExob", "59", ".inf", "2027-01-08", " 9:00:00", "T10:00:00", "Z"]
     texts = ["".join(rng.choices(pieces, k=rng.randrange(1, 6))).strip() for _ in range(100)]
     texts = [text for text in texts if text != "-" and not re.search(r"[-:] |:$", text)]
-    keys = (LINE_END + STEP_IN + "\x01x" + ESCAPE + LINE_END + RIGHT) * len(texts)
+    keys = (LINE_END + STEP_IN + LINE_START + "x" + ESCAPE + LINE_END + RIGHT) * len(texts)
     after = edit("a.yml", "".join(f"k: {text}\n" for text in texts), keys)
     for text, line in zip(texts, after.splitlines(), strict=True):
         assert line == (f"k: x{text}" if is_string(text) else f"xk: {text}"), line
 
 
-def in_own_folder():
-    os.chdir(tempfile.mkdtemp(dir="."))
-
-
-if __name__ == "__main__":
-    with ProcessPoolExecutor(4, initializer=in_own_folder) as pool:
-        list(pool.map(check_session, range(1000)))
-        list(pool.map(check_unquoting, range(500)))
-        list(pool.map(check_types, range(40)))
+if __name__ == "__main__" and has_yaml():
+    check_each(check_session, range(1000))
+    check_each(check_unquoting, range(500))
+    check_each(check_types, range(40))
