@@ -1,8 +1,8 @@
 // Follows a Dockerfile's instructions, just far enough to tell what kind of text the caret is in.
 import ./chars
 import ./here_document { HereDocument }
-import ./literal { Span }
 import ./shell
+import ./span { Span }
 
 pub type Part =
   | comment(Span)

@@ -5,10 +5,11 @@
 // the edit is accepted only if each gives the text that was meant, has the same expansions, and
 // leaves its enclosures nothing new to act on.
 import ./enclosure { Enclosure }
-import ./literal { Literal, Opening, Span }
+import ./literal { Literal, Opening }
 import ./patch { Splice }
 import ./quoting { Style }
 import ./shell
+import ./span { Span }
 import ./spelling
 import ./yaml { Misfit, Place }
 import ./yaml_block { Block, Chomping }

@@ -1,6 +1,5 @@
 import random
 import ./chars
-import ./quoting { Style }
 import ./samples { awkward, file_of, opened, quote_of, splice }
 
 const setting = `{0: "sh -c \"echo 'caf\u00E9 \/x'\""}`

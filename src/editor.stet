@@ -4,10 +4,11 @@ import ./document { Document }
 import ./finder { NoString }
 import ./history { History }
 import ./layout { Columns }
-import ./literal { Opening, Span }
+import ./literal { Opening }
 import ./offers { Offer }
 import ./patch { Splice }
 import ./quoting { Style }
+import ./span { Span }
 import ./yaml { Place }
 
 pub type Editor {

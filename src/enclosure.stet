@@ -4,9 +4,9 @@
 // escapes either, so the editor leaves whatever it would act on as it is, and adds no more.
 import ./chars
 import ./dockerfile
-import ./literal { Span }
-import ./quoting { is_control }
+import ./quoting
 import ./shell
+import ./span { Span }
 
 pub type Enclosure =
   | comment
@@ -54,7 +54,7 @@ fn Enclosure.reserved_at(self, string: [Char], at: Size) -> [Char] {
     (:yaml_plain(_), ['\t', ..]) => 1
     (:yaml_plain(true), [',' | '[' | ']' | '{' | '}' | '?', ..]) => 1
     (_, ['\r', '\n', ..]) => 2
-    else => if is_control(string[at]) and string[at] != '\t' { 1 } else { 0 }
+    else => if quoting.is_control(string[at]) and string[at] != '\t' { 1 } else { 0 }
   }
 
   string[at..at + size]

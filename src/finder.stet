@@ -3,9 +3,10 @@ import ./chars
 import ./dockerfile
 import ./enclosure { Enclosure }
 import ./here_document { HereDocument }
-import ./literal { Opening, Span }
+import ./literal { Opening }
 import ./quoting { Style }
 import ./shell
+import ./span { Span }
 import ./toml
 import ./yaml { Place }
 

@@ -1,7 +1,7 @@
 // The shell's here-documents, in whose lines a quote is just a character.
 import ./chars
 import ./enclosure { Enclosure }
-import ./literal { Span }
+import ./span { Span }
 
 // `body` includes the line that ends it. Unless the delimiter is quoted, the shell expands the body
 // and takes a layer of backslashes off it.

@@ -2,7 +2,7 @@
 // character with its accents, or CR LF. The end of the text is a blank glyph, to hold the caret.
 import unicode
 import ./chars
-import ./literal { Span }
+import ./span { Span }
 
 pub type Columns = Size where it >= 1
 

@@ -1,19 +1,13 @@
 // Decodes a string, and remembers where each of its characters came from.
 import ./enclosure { Enclosure }
 import ./quoting { Style }
+import ./span { Span }
 import ./yaml { Misfit, Place }
 import ./yaml_block { Block }
 import ./yaml_plain
 
 // No real list is longer than this, though one in a proof can be.
 const max_list_size = 1 << 48
-
-// The positions from `start` up to, but not including, `end`.
-pub data Span { start: Size, end: Size }
-
-pub fn Span.of_one(at: Size) -> Span { Span { start: at, end: at + 1 } }
-pub fn Span.has(self, at: Size) -> Bool { @start <= at < @end }
-pub fn Span.overlaps(self, other: Span) -> Bool { max(@start, other.start) < min(@end, other.end) }
 
 // Where a string's opening quote is, how to read what follows it, and what unquoted text it's in.
 // A plain value has no quotes, and is `at` its first character. A block is at its |.

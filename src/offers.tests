@@ -1,4 +1,3 @@
-import ./literal
 import ./samples { file_of, offered_files, opened, splice }
 
 test "an apostrophe in the shell's single quotes has two ways in" {

@@ -2,10 +2,10 @@
 import extra/tui { Color, Frame, Style }
 import ./document { Document }
 import ./layout { Columns }
-import ./literal { Span }
 import ./messages
 import ./patch { Splice }
 import ./shell
+import ./span { Span }
 
 // A pane needs its title and one row of text.
 const min_pane_rows = 2

@@ -1,5 +1,5 @@
 // Changes to a text. A patch is a list of splices, in order, that may touch but don't overlap.
-import ./literal { Span }
+import ./span { Span }
 
 // Replaces the characters in `span` with `text`.
 pub data Splice { span: Span, text: List<Char> }

@@ -1,10 +1,11 @@
 // Documents for the tests of several modules.
 import ./chars
 import ./document { Document }
-import ./literal { Opening, Span }
+import ./literal { Opening }
 import ./offers
 import ./patch { Splice }
 import ./quoting { Style }
+import ./span { Span }
 
 pub fn quote_of(style: Style) -> Char { style.quote else panic("a {style.title} has no quotes") }
 

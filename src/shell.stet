@@ -8,9 +8,10 @@
 import unicode
 import ./chars
 import ./here_document
-import ./literal { Literal, Span }
+import ./literal { Literal }
 import ./patch { Splice }
 import ./quoting { Style }
+import ./span { Span }
 
 // In a default value in double quotes, as in "${A:-it's}", an apostrophe is text to POSIX's sh, but
 // a quote to bash. And only bash has $'…'.

@@ -1,4 +1,3 @@
-import ./chars
 import ./document { Document, Refusal }
 import ./samples { file_of, opened, splice }
 

@@ -1,10 +1,11 @@
 // What it means for all that wasn't edited to keep its spelling. Only claims use this module, and
 // it shares no code with the functions that make an edit, apart from `Style`'s.
 import ./document { Document }
-import ./literal { Literal, Span }
+import ./literal { Literal }
 import ./patch { Splice }
 import ./quoting { Style }
 import ./shell
+import ./span { Span }
 
 // `file` is what the document's file becomes if the text at `depth` is patched, and each layer
 // carries that patch outward with nothing added but separators.

@@ -1,7 +1,8 @@
 // Follows a YAML file's structure, just far enough to tell what kind of text the caret is in.
 import ./chars
 import ./enclosure { Enclosure }
-import ./literal { Opening, Span }
+import ./literal { Opening }
+import ./span { Span }
 
 // The span of a `quoted` value includes its quotes, and that of a `block` is the lines below its |
 // or >.

@@ -1,7 +1,8 @@
 // YAML's | blocks: which lines are a block's value, and how an edit to it is written.
 import ./chars
-import ./literal { Literal, Opening, Span, Unreadable }
+import ./literal { Literal, Opening, Unreadable }
 import ./patch { Splice }
+import ./span { Span }
 import ./spelling
 import ./yaml { Misfit }
 
