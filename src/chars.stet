@@ -29,8 +29,26 @@ pub fn to_text(chars: [Char]) -> Text {
   text
 }
 
+// Returns the run of characters that a text starts with, which may be empty.
+pub inline fn leading(text: [Char], is_in_run: fn(Char) -> Bool) -> [Char] {
+  text[..text.find_where(char => not is_in_run(char)) else text.size]
+}
+
+pub inline fn without_leading(text: [Char], is_in_run: fn(Char) -> Bool) -> [Char] {
+  text[leading(text, is_in_run).size..]
+}
+
+// Returns the run of characters that a text ends with, which may be empty.
+pub inline fn trailing(text: [Char], is_in_run: fn(Char) -> Bool) -> [Char] {
+  text[without_trailing(text, is_in_run).size..]
+}
+
+pub inline fn without_trailing(text: [Char], is_in_run: fn(Char) -> Bool) -> [Char] {
+  text[..(text.find_last_where(char => not is_in_run(char)) else -1) + 1]
+}
+
 pub fn line_start(text: [Char], at: Size) -> Size {
-  if text[..at].find_last_where(char => char == '\n') is some(break_at) { break_at + 1 } else { 0 }
+  without_trailing(text[..at], char => char != '\n').size
 }
 
 // Returns the position of the next line feed, or else the end of the text.
@@ -52,16 +70,22 @@ pub fn first_indent(text: [Char]) -> Size {
 }
 
 pub fn trimmed(text: [Char]) -> [Char] {
-  rest = text[text.find_where(char => not is_spacing(char)) else text.size..]
-  rest[..(rest.find_last_where(char => not is_spacing(char)) else -1) + 1]
+  without_trailing(without_leading(text, is_spacing), is_spacing)
 }
 
 // Returns whether an odd number of backslashes comes just before this position.
 pub fn is_escaped(text: [Char], at: Size) -> Bool {
-  run_start = (text[..at].find_last_where(char => char != '\\') else -1) + 1
-  (at - run_start) % 2 == 1
+  trailing(text[..at], char => char == '\\').size % 2 == 1
 }
 
 test "text is unchanged by a trip through characters" (text: Text) {
   expect to_text(text.char_list()) == text
+}
+
+test "a run at either end may be none, some or all of a text" {
+  (sample, first, last) = each(("", 0, 0), ("a b", 0, 0), (" a b  ", 1, 2), ("  ", 2, 2))
+  text = sample.char_list()
+  expect leading(text, is_blank).size == first and trailing(text, is_blank).size == last
+  expect leading(text, is_blank) + without_leading(text, is_blank) == text
+  expect without_trailing(text, is_blank) + trailing(text, is_blank) == text
 }

@@ -82,16 +82,14 @@ pub fn part_at(text: [Char], escape: Char, caret: Size) -> Part? {
 pub fn is_dropped(line: [Char]) -> Bool { unindented(line) is [] | ['#', ..] }
 
 // Docker takes any kind of space off the start of a line.
-fn unindented(line: [Char]) -> [Char] {
-  line[line.find_where(char => not char.is_space()) else line.size..]
-}
+fn unindented(line: [Char]) -> [Char] { chars.without_leading(line, char => char.is_space()) }
 
 // If a backslash at this position joins two lines, returns where the instruction goes on.
 pub fn past_join(text: [Char], at: Size) -> Size? {
   if text.get(at) != '\\' { return none }
 
-  var end = at + 1 + try text[at + 1..].find_where(char => char is not ' ' | '\t' | '\r')
-  if text[end] != '\n' { return none }
+  var end = at + 1 + chars.leading(text[at + 1..], char => char is ' ' | '\t' | '\r').size
+  if text.get(end) != '\n' { return none }
   while end < text.size and is_dropped(text[end + 1..chars.line_end(text, end + 1)]) {
     end = chars.line_end(text, end + 1)
   }

@@ -91,9 +91,9 @@ fn is_split_by_join(string: [Char], at: Size) -> Bool {
 // A line break is taken together with as much of its two lines as decides how it's read.
 fn Enclosure.reserved_at_break(self, string: [Char], at: Size) -> [Char] {
   line = string[chars.line_start(string, at)..at]
-  line_end = at - count_last(line, chars.is_spacing)
+  line_end = at - chars.trailing(line, chars.is_spacing).size
   next_line = string[at + 1..chars.line_end(string, at + 1)]
-  margin = next_line[..next_line.find_where(char => not chars.is_spacing(char)) else next_line.size]
+  margin = chars.leading(next_line, chars.is_spacing)
 
   // Folding treats an empty line differently, so that counts with its own break.
   folded_end = min(at + 1 + margin.size + (if margin == next_line { 1 } else { 0 }), string.size)
@@ -101,14 +101,14 @@ fn Enclosure.reserved_at_break(self, string: [Char], at: Size) -> [Char] {
     :comment => string[at..at + 1]
     :block_comment => []
     :docker_instruction(_) => {
-      start = line_end - count_last(string[..line_end], char => char == '\\')
+      start = chars.without_trailing(string[..line_end], char => char == '\\').size
       dropped = if dockerfile.is_dropped(next_line) { next_line.size + 1 } else { 0 }
       string[start..min(at + 1 + dropped, string.size)]
     }
     :here_document(delimiter, strips_tabs) => if chars.trimmed(next_line) == delimiter {
       next_line
     } else if strips_tabs {
-      string[at..at + 2 + (margin.find_last_where(char => char == '\t') else -1)]
+      string[at..at + 1 + chars.without_trailing(margin, char => char != '\t').size]
     } else {
       []
     }
@@ -116,8 +116,4 @@ fn Enclosure.reserved_at_break(self, string: [Char], at: Size) -> [Char] {
     :yaml_literal_block(indent) => string[at..at + 1 + min(indent, next_line.size)]
     :yaml_folded_block => string[at..folded_end]
   }
-}
-
-fn count_last(text: [Char], is_counted: fn(Char) -> Bool) -> Int {
-  text.size - 1 - (text.find_last_where(char => not is_counted(char)) else -1)
 }

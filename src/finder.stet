@@ -93,14 +93,14 @@ fn first_word_syntax(text: [Char]) -> Syntax {
 
 // The colon in A="b: c" isn't a key's.
 fn assigns_string(word: [Char]) -> Bool {
-  word[word.find_where(char => char is '=' | '"' | '\'') else word.size..] is ['=', '"' | '\'', ..]
+  chars.without_leading(word, char => char is not '=' | '"' | '\'') is ['=', '"' | '\'', ..]
 }
 
 // Tells what follows the shell's [ from a list's items, which have commas between them. A lone
 // word could be either, and is a test only if it's an expansion.
 fn is_test(inside: [Char]) -> Bool {
   (word, after) = cut_first_word(inside)
-  rest = after[after.find_where(char => char is not ']' | ' ' | '\t') else after.size..]
+  rest = chars.without_leading(after, char => char is ']' | ' ' | '\t')
   match (word, rest) {
     (['[' | '{', ..], _) | (_, [',', ..] | [':'] | [':', ' ', ..]) => false
     (['$', ..] | ['"', '$', ..], _) => not after.is_empty()
@@ -124,7 +124,7 @@ fn cut_first_word(text: [Char]) -> ([Char], [Char]) {
   (line[..size], line[size..])
 }
 
-fn leading_word(text: [Char]) -> [Char] { text[..text.find_where(chars.is_spacing) else text.size] }
+fn leading_word(text: [Char]) -> [Char] { chars.leading(text, char => not chars.is_spacing(char)) }
 
 // A caret on either quote counts as in the string, as does one just after a value that has none.
 spec fn Found.is_at(self, caret: Int) -> Bool {
@@ -484,11 +484,11 @@ fn stands_as_value(before: [Char], after: [Char]) -> Bool {
   ends_line = next is '\n' | '\r' | '#'
   if not (ends_line or next is ',' | ':' | ']' | '}') { return false }
 
-  last_at = before.find_last_where(char => not chars.is_blank(char)) else return true
-  is_spaced = last_at < before.size - 1
-  match before[..last_at + 1] {
+  previous = chars.without_trailing(before, chars.is_blank)
+  is_spaced = previous.size < before.size
+  match previous {
     [.., '\\', '\n'] | [.., '\\', '\r', '\n'] => false
-    [.., '\n' | '\u{feff}' | '[' | '{' | ','] | [.., '"', ':'] => true
+    [] | [.., '\n' | '\u{feff}' | '[' | '{' | ','] | [.., '"', ':'] => true
     [.., ':'] | ['-'] | [.., ' ' | '\n', '-'] => is_spaced
     [.., ' ', '='] => is_spaced and ends_line
     else => false

@@ -40,7 +40,7 @@ fn body_end(text: [Char], start: Size, delimiter: [Char], strips_tabs: Bool) -> 
     line = text[line_start..line_end]
     if chars.trimmed(line) == delimiter {
       end = min(line_end + 1, text.size)
-      margin = line[..line.find_where(char => not chars.is_spacing(char)) else 0]
+      margin = chars.leading(line, chars.is_spacing)
       is_flush = margin[min(indent, margin.size)..].all(char => strips_tabs and char == '\t')
       if is_flush and line[margin.size + delimiter.size..] is [] | ['\r'] { return end }
       indented_end = indented_end else end
@@ -53,8 +53,7 @@ fn body_end(text: [Char], start: Size, delimiter: [Char], strips_tabs: Bool) -> 
 }
 
 fn first_word(text: [Char]) -> [Char] {
-  rest = text[text.find_where(char => not chars.is_blank(char)) else text.size..]
-  rest[..rest.find_where(ends_word) else rest.size]
+  chars.leading(chars.without_leading(text, chars.is_blank), char => not ends_word(char))
 }
 
 fn ends_word(char: Char) -> Bool {

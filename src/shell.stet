@@ -69,11 +69,10 @@ fn has_keyword(source: [Char], at: Size, keyword: Str) -> Bool {
 
   if not is_whole_word { return false }
 
-  before = source[..(source[..at].find_last_where(char => not chars.is_blank(char)) else -1) + 1]
+  before = chars.without_trailing(source[..at], chars.is_blank)
   if before.last() is some('\n' | ';' | '&' | '|' | '(' | ')') { return true }
 
-  gap = before.find_last_where(char => chars.is_spacing(char) or char is ';' | '(') else -1
-  word = before[gap + 1..]
+  word = chars.trailing(before, char => not chars.is_spacing(char) and char is not ';' | '(')
   before.size < at
     and chars.to_text(word) is "\{" | "!" | "if" | "then" | "elif" | "else" | "while" | "until"
       | "do"

@@ -1,4 +1,5 @@
 // Where TOML's strings end.
+import ./chars
 
 pub fn starts_triple_quotes(text: [Char], at: Size) -> Bool {
   text[at..] is ['"', '"', '"', ..] | ['\'', '\'', '\'', ..]
@@ -14,7 +15,7 @@ pub fn string_end(text: [Char], start: Size) -> Size? {
       if not is_triple { return at + 1 }
 
       // The text may end with quotes of its own, just before the three that close it.
-      run = text[at..].find_where(char => char != quote) else (text.size - at)
+      run = chars.leading(text[at..], char => char == quote).size
       if run >= 3 { return at + run }
     }
 

@@ -104,8 +104,8 @@ fn reaches(text: [Char], part: Part, caret: Size) -> Bool {
   if caret <= part.span.end { return true }
   if part.kind is not :block(_) { return false }
 
-  next = text[part.span.end..].find_where(char => not chars.is_spacing(char)) else return true
-  caret < chars.line_start(text, part.span.end + next)
+  next = part.span.end + chars.leading(text[part.span.end..], chars.is_spacing).size
+  next == text.size or caret < chars.line_start(text, next)
 }
 
 // `start` is where the part starts, or else its header.
@@ -123,7 +123,7 @@ fn layer_of(text: [Char], part: Part, start: Size, indent: Int, tag: [Char]) -> 
     :block(:yaml_literal_block(_)) => {
       // A here-document may take tabs off the start of a line.
       before = text[chars.line_start(text, start)..start]
-      tabs = before.find_where(char => char != '\t') else before.size
+      tabs = chars.leading(before, char => char == '\t').size
       Opening {
         style: :yaml_block,
         at: start,
@@ -229,7 +229,9 @@ pub fn plain_end(text: [Char], start: Size, indent: Int, is_in_brackets: Bool) -
 // Returns the first character after a line's end that isn't a space, if it's further in than
 // `indent` and in the same document.
 fn continuation(text: [Char], line_end: Size, indent: Int) -> Size? {
-  next = line_end + try text[line_end..].find_where(char => not chars.is_spacing(char))
+  next = line_end + chars.leading(text[line_end..], chars.is_spacing).size
+  if next == text.size { return none }
+
   column = next - chars.line_start(text, next)
   if column > indent and not starts_document(text, next) { next } else { none }
 }

@@ -37,7 +37,7 @@ pub fn read(source: [Char], opening: Opening) -> Block {
   var end: Size? = none
   while at < source.size {
     line = Span { start: past_tabs(source, at, opening), end: text_end(source, at) }
-    first = line.start + count_spaces(source[line.start..line.end])
+    first = line.start + chars.leading(source[line.start..line.end], char => char == ' ').size
     spaces = first - line.start
     next = chars.line_end(source, at) + 1
     if first == line.end and spaces <= (indent else spaces) {
@@ -91,10 +91,8 @@ fn read_header(source: [Char], start: Size) -> (Chomping, Size?, Span) {
     at += 1
   }
 
-  if source[at..end].find_where(char => not chars.is_blank(char)) is some(blanks)
-      and source[at + blanks] != '#' {
-    fail Unreadable.invalid(at + blanks)
-  }
+  next = at + chars.leading(source[at..end], chars.is_blank).size
+  if next < end and source[next] != '#' { fail Unreadable.invalid(next) }
 
   (chomping, digit, Span { start: at, end })
 }
@@ -105,13 +103,10 @@ fn text_end(source: [Char], at: Size) -> Size {
   if end < source.size and source[at..end].last() == '\r' { end - 1 } else { end }
 }
 
-fn count_spaces(text: [Char]) -> Size { text.find_where(char => char != ' ') else text.size }
-
 // After <<-, the shell takes the tabs off the start of each line before YAML sees it.
 fn past_tabs(source: [Char], line_start: Size, opening: Opening) -> Size {
   if not opening.enclosures.any(around => around is :here_document(_, true)) { return line_start }
-  line_start
-    + (source[line_start..].find_where(char => char != '\t') else (source.size - line_start))
+  line_start + chars.leading(source[line_start..], char => char == '\t').size
 }
 
 // The stretch is blank, and has as many spaces as the block's indentation, or else all that are
@@ -130,7 +125,7 @@ pub fn Block.past_indentation(self, source: [Char], line_start: Size, opening: O
   claim is_indentation(source, line_start, result, @indent)
 
   start = past_tabs(source, line_start, opening)
-  start + count_spaces(source[start..].first_items(@indent))
+  start + chars.leading(source[start..].first_items(@indent), char => char == ' ').size
 }
 
 // Returns why this text can't be the block's value, whatever its final line breaks. Without a
@@ -171,7 +166,7 @@ pub fn Block.spelled(
 
   var text = List<Char>(), outer_start = span.start
   if not touches_previous and (layer.text[..start].last() else '\n') == '\n' {
-    spaces = span.start - 1 - (source[..span.start].find_last_where(char => char != ' ') else -1)
+    spaces = chars.trailing(source[..span.start], char => char == ' ').size
     if (splice.text.first() else following) != '\n' {
       text.grow_by(@indent - spaces, ' ')
     } else if layer.text.get(start) != '\n' {

@@ -57,5 +57,5 @@ pub fn end(source: [Char], start: Size, place: Place) -> Size {
 
   line = source[start..chars.line_end(source, start)]
   value = line[..yaml.plain_end(line, 0, -1, place.is_in_brackets)]
-  start + 1 + (value.find_last_where(char => not chars.is_blank(char) and char != '\r') else -1)
+  start + chars.without_trailing(value, chars.is_spacing).size
 }
