@@ -1,5 +1,6 @@
 // Finds the string that the caret is in, and guesses its style from what stands around it.
 import ./chars
+import ./closing
 import ./dockerfile
 import ./enclosure { Enclosure }
 import ./here_document { HereDocument }
@@ -114,7 +115,7 @@ fn is_test(inside: [Char]) -> Bool {
 fn cut_first_word(text: [Char]) -> ([Char], [Char]) {
   line = chars.trimmed(text[..chars.line_end(text, 0)])
   if line is ['"' | '\'', ..] {
-    var end = yaml.quoted_end(line, 0)
+    var end = yaml.quoted_end(line, 0) else line.size
     if line.get(end) == '.' { end += leading_word(line[end..]).size }  // as in TOML's "a".b
     return (line[..end], chars.trimmed(line[end..]))
   }
@@ -197,7 +198,7 @@ fn scan(
       }
 
       at = end
-    } else if syntax == :shell and char == '`' and backslashed_end(text, at) is some(end) {
+    } else if syntax == :shell and char == '`' and closing.backslashed_end(text, at) is some(end) {
       if caret < end {
         return string_in_expanded(text, Span { start: at, end }, caret)
       }
@@ -385,12 +386,7 @@ fn string_from(text: [Char], syntax: Syntax, start: Size) -> Found? {
   if syntax == :json and not is_double { return none }
 
   if syntax is not :shell | :docker_words {
-    value_end = if is_double {
-      backslashed_end(text, start)
-    } else {
-      styled_end(text, start, :yaml_single)
-    }
-
+    value_end = yaml.quoted_end(text, start)
     if syntax == :json or (value_end is some(end) and stands_as_value(text[..start], text[end..])) {
       found = found_from(text, start, value_end, if is_double { :json } else { :yaml_single })
       return if is_double { found } else { as_toml_value(text, found.span) else found }
@@ -441,41 +437,16 @@ fn shell_string(text: [Char], syntax: Syntax, start: Size) -> (Size?, Style?) {
   if syntax != :docker_words
       and text[..start].last() == '$'
       and not chars.is_escaped(text, start - 1) {
-    return (backslashed_end(text, start), none)
+    return (closing.backslashed_end(text, start), none)
   }
 
-  plain_end = styled_end(text, start, :shell_single)
-  spliced_end = styled_end(text, start, :shell_spliced)
+  plain_end = closing.single_quoted_end(text, start, :shell_single)
+  spliced_end = closing.single_quoted_end(text, start, :shell_spliced)
   if spliced_end is none or spliced_end == plain_end {
     (plain_end, :shell_single)
   } else {
     (spliced_end, :shell_spliced)
   }
-}
-
-// These two look past what's invalid, so that one bad string doesn't hide the ones after it.
-fn styled_end(text: [Char], start: Size, style: Style) -> Size? {
-  var at = start + 1
-  while at < text.size {
-    match style.token_at(text, at) {
-      :closing_quote => return at + 1
-      :char(_, size) => at += size
-      :filler => at += 2
-      :invalid => at += 1
-    }
-  }
-
-  none
-}
-
-fn backslashed_end(text: [Char], start: Size) -> Size? {
-  var at = start + 1
-  while at < text.size {
-    if text[at] == text[start] { return at + 1 }
-    at += if text[at] == '\\' { 2 } else { 1 }
-  }
-
-  none
 }
 
 // Returns whether a string is a whole key or value of a config file, and not a word of a command.

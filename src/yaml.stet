@@ -1,5 +1,6 @@
 // Follows a YAML file's structure, just far enough to tell what kind of text the caret is in.
 import ./chars
+import ./closing
 import ./enclosure { Enclosure }
 import ./literal { Opening }
 import ./span { Span }
@@ -38,7 +39,7 @@ pub fn part_at(text: [Char], caret: Size) -> Part? {
   }
 
   // A value may go on in lines that are indented further than its key or its dash, at `indent`.
-  var at: Size = 0, brackets = List<Char>(), indent = -1, node_start: Size? = none
+  var at: Size = 0, brackets = List<Char>(), indent: Size? = none, node_start: Size? = none
   var is_key = false, tag: [Char] = []  // of the next node
   while at <= caret and at < text.size {
     char = text[at]
@@ -47,7 +48,7 @@ pub fn part_at(text: [Char], caret: Size) -> Part? {
       if char == '\n' { node_start = none }
       at += 1
     } else if starts_document(text, at) {
-      (at, brackets, indent, is_key, tag) = (at + 3, [], -1, false, [])
+      (at, brackets, indent, is_key, tag) = (at + 3, [], none, false, [])
     } else if char is '[' | '{' {
       brackets.push(char)
       (at, node_start, is_key, tag) = (at + 1, node_start else at, char == '{', [])
@@ -56,7 +57,11 @@ pub fn part_at(text: [Char], caret: Size) -> Part? {
       is_key = if char == ':' { not ends_key(text, at) } else { brackets.last() == '{' }
       (at, tag) = (at + 1, [])
     } else if char is '-' | '?' | ':' and is_break(text, at + 1) {
-      if not is_in_brackets { indent = (node_start else at) - chars.line_start(text, at) }
+      // A key that began on an earlier line has no column in this one.
+      if not is_in_brackets {
+        indent = Size.of((node_start else at) - chars.line_start(text, at))
+      }
+
       (at, node_start, is_key, tag) = (at + 1, none, char == '?', [])
     } else if char is '&' | '*' | '!' {
       end = property_end(text, at, is_in_brackets)
@@ -109,7 +114,7 @@ fn reaches(text: [Char], part: Part, caret: Size) -> Bool {
 }
 
 // `start` is where the part starts, or else its header.
-fn layer_of(text: [Char], part: Part, start: Size, indent: Int, tag: [Char]) -> Opening? {
+fn layer_of(text: [Char], part: Part, start: Size, indent: Size?, tag: [Char]) -> Opening? {
   match part.kind {
     :plain(:yaml_plain(is_in_brackets)) => {
       end = part.span.end
@@ -127,7 +132,10 @@ fn layer_of(text: [Char], part: Part, start: Size, indent: Int, tag: [Char]) -> 
       Opening {
         style: :yaml_block,
         at: start,
-        place: Place { parent_indent: max(indent - tabs, 0), is_tagged_string: is_string_tag(tag) },
+        place: Place {
+          parent_indent: max((indent else 0) - tabs, 0),
+          is_tagged_string: is_string_tag(tag),
+        },
       }
     }
     else => none
@@ -141,7 +149,7 @@ fn plain_place(text: [Char], start: Size, is_in_brackets: Bool, tag: [Char]) -> 
 }
 
 // Goes by what follows a quoted string.
-fn role_of(text: [Char], quoted: Span, indent: Int, place: Place) -> Role {
+fn role_of(text: [Char], quoted: Span, indent: Size?, place: Place) -> Role {
   if text[quoted.end..].first_where(char => not chars.is_blank(char)) == ':' { return :key }
 
   end = plain_end(text, quoted.end - 1, indent, place.is_in_brackets)
@@ -163,12 +171,16 @@ pub fn starts_document(text: [Char], at: Size) -> Bool {
     and (text[..at].last() else '\n') is '\n' | '\u{feff}'
 }
 
-fn part_from(text: [Char], start: Size, indent: Int, is_in_brackets: Bool) -> Part {
+fn part_from(text: [Char], start: Size, indent: Size?, is_in_brackets: Bool) -> Part {
   claim result.span.end <= text.size
 
   match text[start] {
     '#' => Part { kind: :comment, span: Span { start, end: chars.line_end(text, start) } }
-    '"' | '\'' => Part { kind: :quoted, span: Span { start, end: quoted_end(text, start) } }
+    '"' | '\'' => {
+      // A string that's never closed ends with its line.
+      end = quoted_end(text, start) else chars.line_end(text, start)
+      Part { kind: :quoted, span: Span { start, end } }
+    }
     '|' | '>' if not is_in_brackets => {
       header_end = chars.line_end(text, start)
       var end = header_end
@@ -198,26 +210,22 @@ fn block_indent(lines: [Char]) -> Size {
   chars.first_indent(lines)
 }
 
-// A string that's never closed ends with its line.
-pub fn quoted_end(text: [Char], start: Size) -> Size {
-  quote = text[start]
-  var at = start + 1
-  while at < text.size {
-    is_escape = if quote == '"' { text[at] == '\\' } else { text[at..] is ['\'', '\'', ..] }
-    if text[at] == quote and not is_escape { return at + 1 }
-    at += if is_escape { 2 } else { 1 }
-  }
-
-  chars.line_end(text, start)
+// Returns the end of the string that the quote at `start` opens, or none if it's never closed.
+pub fn quoted_end(text: [Char], start: Size) -> Size? {
+  if text[start] == '"' { return closing.backslashed_end(text, start) }
+  closing.single_quoted_end(text, start, :yaml_single)
 }
 
-pub fn plain_end(text: [Char], start: Size, indent: Int, is_in_brackets: Bool) -> Size {
+// Returns where a plain value ends, with any blanks after it. It goes on in lines that are further
+// in than `indent`, the column of its key or dash. If it has neither, or is between brackets, any
+// line will do.
+pub fn plain_end(text: [Char], start: Size, indent: Size?, is_in_brackets: Bool) -> Size {
   var at = start + 1
   while at < text.size {
     match text[at] {
       ':' if is_break(text, at + 1) => return at
       '#' if chars.is_spacing(text[at - 1]) => return at
-      '\n' => at = continuation(text, at, if is_in_brackets { -1 } else { indent }) else return at
+      '\n' => at = continuation(text, at, if is_in_brackets { none } else { indent }) else return at
       char if is_in_brackets and is_punctuation(char) => return at
       else => at += 1
     }
@@ -228,10 +236,11 @@ pub fn plain_end(text: [Char], start: Size, indent: Int, is_in_brackets: Bool) -
 
 // Returns the first character after a line's end that isn't a space, if it's further in than
 // `indent` and in the same document.
-fn continuation(text: [Char], line_end: Size, indent: Int) -> Size? {
+fn continuation(text: [Char], line_end: Size, indent: Size?) -> Size? {
   next = line_end + chars.leading(text[line_end..], chars.is_spacing).size
   if next == text.size { return none }
 
   column = next - chars.line_start(text, next)
-  if column > indent and not starts_document(text, next) { next } else { none }
+  is_further_in = if indent is some(parent) { column > parent } else { true }
+  if is_further_in and not starts_document(text, next) { next } else { none }
 }

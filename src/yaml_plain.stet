@@ -50,12 +50,13 @@ pub fn is_unportable(char: Char, place: Place) -> Bool {
   char == '\t' or (char == '?' and place.is_in_brackets)
 }
 
-// Returns where the value that starts at this position ends, before any blanks or comment.
+// Returns where the value that starts at this position ends, before any blanks or comment. Only its
+// own line is searched, so the indentation doesn't matter.
 pub fn end(source: [Char], start: Size, place: Place) -> Size {
   require start <= source.size
   claim start <= result <= source.size
 
   line = source[start..chars.line_end(source, start)]
-  value = line[..yaml.plain_end(line, 0, -1, place.is_in_brackets)]
+  value = line[..yaml.plain_end(line, 0, indent: none, is_in_brackets: place.is_in_brackets)]
   start + chars.without_trailing(value, chars.is_spacing).size
 }
