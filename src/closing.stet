@@ -3,7 +3,7 @@
 // opening quote, and return the one after the closing quote, or none if there isn't one.
 //
 // Two kinds of string need more. TOML's stop at a line's end or have triple quotes (`toml`), and
-// the shell's double quotes may have others nested in them (`shell`).
+// the shell's double quotes may have others nested in them (`shell_nesting`).
 import ./quoting { Style }
 
 // For quotes in which a backslash escapes whatever follows it, as in JSON, backticks and $'…'.

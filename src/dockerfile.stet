@@ -1,7 +1,7 @@
 // Follows a Dockerfile's instructions, just far enough to tell what kind of text the caret is in.
 import ./chars
 import ./here_document { HereDocument }
-import ./shell
+import ./shell_nesting
 import ./span { Span }
 
 pub type Part =
@@ -117,7 +117,8 @@ fn redirections(instruction: [Char]) -> List<Size> {
     char = instruction[at]
     match (quote, char) {
       (none, '<') => found.push(at)
-      (none, '"') if shell.closing_position(:shell_double, instruction, at) is some(end) => at = end
+      (none, '"') if shell_nesting.closing_position(:shell_double, instruction, at) is some(end) =>
+        at = end
       (none, '"' | '\'') => quote = char
       (none | some('"'), '\\') => at += 1
       else => if quote == char { quote = none }

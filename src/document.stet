@@ -8,7 +8,7 @@ import ./enclosure { Enclosure }
 import ./literal { Literal, Opening }
 import ./patch { Splice }
 import ./quoting { Style }
-import ./shell
+import ./shell_expansion
 import ./span { Span }
 import ./spelling
 import ./yaml { Misfit, Place }
@@ -51,7 +51,9 @@ pub fn Document.expansions(self) -> List<List<List<Char>>> {
   var found = List<List<List<Char>>>()
   for depth, layer in @layers {
     source = @text_at(depth)
-    found.push(shell.expansions(layer, source).map(span => copy source[span.start..span.end]))
+    found.push(
+      shell_expansion.find_all(layer, source).map(span => copy source[span.start..span.end])
+    )
   }
 
   found
@@ -79,7 +81,7 @@ pub fn Document.enter(edit self, opening: Opening) {
   }
 
   layer = literal.decode(@text(), opening)
-  if not shell.is_whole(layer, @text()) { fail literal.Unreadable.ends_in_expansion }
+  shell_expansion.check_unambiguous(layer, @text())
   @layers.push(layer)
 }
 
@@ -380,7 +382,7 @@ fn Document.escaped(self, depth: Size, splices: [Splice]) -> List<Splice> {
   layer = @layers[depth - 1]
   style = layer.opening.style
   source = @text_at(depth - 1)
-  expansions = shell.expansions(layer, source)
+  expansions = shell_expansion.find_all(layer, source)
   var outer = List<Splice>()
   for index, splice in splices {
     // `outer` spells the splices that are done.
@@ -399,14 +401,14 @@ fn Document.escaped(self, depth: Size, splices: [Splice]) -> List<Splice> {
     }
 
     if [spelled.span.start, spelled.span.end].any(
-      at => shell.expansion_around(expansions, at) is not none
+      at => shell_expansion.around(expansions, at) is not none
     ) {
       fail Refusal.inside_expansion(depth)
     }
 
     // What the editor has just spelled never combines with what follows it.
     if not follows_new_text
-        and shell.separator(layer, source, expansions, splice.span.start, spelled)
+        and shell_expansion.separator(layer, source, expansions, splice.span.start, spelled)
           is some(separator) {
       outer.push(separator)
     }

@@ -7,6 +7,8 @@ import ./here_document { HereDocument }
 import ./literal { Opening }
 import ./quoting { Style }
 import ./shell
+import ./shell_dispute
+import ./shell_nesting
 import ./span { Span }
 import ./toml
 import ./yaml { Place }
@@ -146,7 +148,7 @@ pub fn string_at(text: [Char], syntax: Syntax, caret: Size, around: [Enclosure] 
 
   if syntax == :dockerfile { return string_in_dockerfile(text, caret) }
 
-  var pairing = shell.Pairing.agreed
+  var pairing = shell_dispute.Pairing.agreed
   found = try scan(text, syntax, caret, around, edit pairing)
   if found.style is some(style) and not pairing.lets_open(style) {
     return Found { span: Span.of_one(caret), style: none, obstacle: :disputed_quotes }
@@ -165,7 +167,7 @@ fn scan(
   syntax: Syntax,
   caret: Size,
   around: [Enclosure],
-  edit pairing: shell.Pairing,
+  edit pairing: shell_dispute.Pairing,
 ) -> Found? {
   require caret <= text.size
   claim if result is some(found) { found.is_at(caret) }
@@ -431,7 +433,7 @@ fn found_from(text: [Char], start: Size, end: Size?, style: Style?) -> Found {
 fn shell_string(text: [Char], syntax: Syntax, start: Size) -> (Size?, Style?) {
   if text[start] == '"' {
     style: Style = if syntax == :docker_words { :docker_double } else { :shell_double }
-    return (shell.closing_position(style, text, start).map(at => at + 1), style)
+    return (shell_nesting.closing_position(style, text, start).map(at => at + 1), style)
   }
 
   if syntax != :docker_words

@@ -41,7 +41,12 @@ pub data Literal {
   block: Block? = none,
 }
 
-pub type Unreadable = unclosed | invalid(at: Size) | ends_in_expansion | misfit(Misfit)
+pub type Unreadable =
+  | unclosed
+  | invalid(at: Size)
+  | ends_in_expansion   // It goes on past the quote where it seems to end, as "$(cat "a")" does.
+  | disputed_expansion  // sh and bash would end one of its expansions in different places.
+  | misfit(Misfit)
 
 // What the rest of a string stands for, from `at` to its closing quote.
 pub spec fn decoded(style: Style, source: [Char], at: Int) -> [Char]? {

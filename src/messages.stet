@@ -106,7 +106,8 @@ pub table no_string(reason: NoString) -> Str {
 pub fn unreadable(text: [Char], reason: Unreadable) -> Text {
   match reason {
     :unclosed => "This string has no closing quote."
-    :ends_in_expansion => "This string has an expansion that's unclosed or has quotes of its own."
+    :ends_in_expansion | :disputed_expansion =>
+      "This string has an expansion that's unclosed or has quotes of its own."
     :misfit(:no_text) => "This value has no text, so it can't be opened."
     :misfit(:not_a_string) => "YAML doesn't read this value as a string, so it can't be opened."
     :misfit(misfit) => "This can't be opened: a YAML value without quotes {limitation(misfit)}."

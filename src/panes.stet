@@ -4,7 +4,7 @@ import ./document { Document }
 import ./layout { Columns }
 import ./messages
 import ./patch { Splice }
-import ./shell
+import ./shell_expansion
 import ./span { Span }
 
 // A pane needs its title and one row of text.
@@ -84,7 +84,7 @@ fn describe(file_title: Str, shown: Document, caret: Size, next_string: Span?) -
 
     // An expansion is marked in its own layer and in all the deeper ones.
     if shown.layers.get(depth) is some(layer) {
-      expansions = (expansions + shell.expansions(layer, shown.text_at(depth))).map(
+      expansions = (expansions + shell_expansion.find_all(layer, shown.text_at(depth))).map(
         span => layer.inner_span(span)
       )
     }

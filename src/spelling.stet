@@ -4,7 +4,7 @@ import ./document { Document }
 import ./literal { Literal }
 import ./patch { Splice }
 import ./quoting { Style }
-import ./shell
+import ./shell_expansion
 import ./span { Span }
 
 // `file` is what the document's file becomes if the text at `depth` is patched, and each layer
@@ -35,7 +35,13 @@ pub spec fn carries(layer: Literal, source: [Char], inner: [Splice], outer: [Spl
     and (carries(layer, source, earlier, outer[..outer.size - 1])
       or (outer.size >= 2
         and layer.block is none
-        and shell.is_separator(layer, source, splice.span.start, spelled, outer[outer.size - 2])
+        and shell_expansion.is_separator(
+          layer,
+          source,
+          splice.span.start,
+          spelled,
+          outer[outer.size - 2],
+        )
         and carries(layer, source, earlier, outer[..outer.size - 2])))
 }
 
@@ -152,7 +158,8 @@ spec fn in_source(layer: Literal, source: [Char], span: Span) -> Span {
   }
 
   previous = layer.spans[span.start - 1]
-  is_lone = shell.is_lone(source, previous, '\\') or shell.is_lone(source, previous, '$')
+  is_lone = shell_expansion.is_lone(source, previous, '\\')
+    or shell_expansion.is_lone(source, previous, '$')
   Span { start: if is_lone { previous.start } else { previous.end }, end }
 }
 

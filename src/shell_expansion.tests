@@ -1,3 +1,4 @@
+import ./chars
 import ./document { Document, Refusal }
 import ./samples { file_of, opened, splice }
 
@@ -6,7 +7,7 @@ fn after_edit(file: Str, start: Size, end: Size, typed: Str) -> Text {
 }
 
 fn expansions_in(sample: Document) -> List<Text> {
-  expansions(sample.layers[0], sample.file)
+  find_all(sample.layers[0], sample.file)
     .map(span => chars.to_text(sample.file[span.start..span.end]))
 }
 
@@ -106,7 +107,7 @@ test "a string isn't opened if sh and bash would find its expansions in differen
   expect sample.enter(literal.Opening {
     style: :shell_double,
     at: 0,
-  }) fails literal.Unreadable.ends_in_expansion
+  }) fails literal.Unreadable.disputed_expansion
 }
 
 test "whatever quotes a string's expansions have, it's refused or they're in order inside it" (
@@ -118,7 +119,7 @@ test "whatever quotes a string's expansions have, it's refused or they're in ord
   sample.enter(literal.Opening { style: :shell_double, at: 0 }) catch _ { return }
 
   var end: Size = 1
-  for span in expansions(sample.layers[0], sample.file) {
+  for span in find_all(sample.layers[0], sample.file) {
     expect end <= span.start < span.end <= sample.layers[0].closing_at
     end = span.end
   }
