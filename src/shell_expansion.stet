@@ -151,7 +151,13 @@ pub spec fn is_separator(
     and ((added.text == ['\\'] and added.span.start == before.start and gains_meaning)
       or (added.text == ['"', '"']
         and added.span.start == before.end
-        and shell.is_name_char(style, next)))
+        and could_be_in_name(style, next)))
+}
+
+// This repeats `shell.is_name_char` on purpose, so that a slip there can't change the claims too.
+spec fn could_be_in_name(style: Style, char: Char) -> Bool {
+  char is 'a'..='z' | 'A'..='Z' | '0'..='9' | '_'
+    or (style is :docker_double and (unicode.is_letter(char) or unicode.is_digit(char)))
 }
 
 pub spec fn is_lone(source: [Char], span: Span, char: Char) -> Bool {

@@ -1,5 +1,6 @@
-// What it means for all that wasn't edited to keep its spelling. Only claims use this module, and
-// it shares no code with the functions that make an edit, apart from `Style`'s.
+// What it means for all that wasn't edited to keep its spelling. Only claims use this module.
+// All that it shares with the code that makes an edit is `Style`'s methods and two accessors,
+// `Document.text_at` and `Opening.inside_at`. Whatever else it calls is a spec function.
 import ./document { Document }
 import ./literal { Literal }
 import ./patch { Splice }
