@@ -4,9 +4,9 @@ import ./document { Refusal }
 import ./editor { Editor, Motion, NoValue }
 import ./finder { NoString }
 import ./layout { Columns }
-import ./literal { Unreadable }
 import ./messages
 import ./offers { Offer, Switch }
+import ./opening { Unreadable }
 import ./patch { Splice }
 import ./spelling
 import ./storage { ChangedOnDisk, ReadOnly, StoredFile }

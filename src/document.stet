@@ -4,8 +4,10 @@
 // escaped outward one layer at a time. Every layer is then decoded afresh from the new file, and
 // the edit is accepted only if each gives the text that was meant, has the same expansions, and
 // leaves its enclosures nothing new to act on.
+import ./chars
 import ./enclosure { Enclosure }
-import ./literal { Literal, Opening }
+import ./literal { Literal }
+import ./opening { Opening }
 import ./patch { Splice }
 import ./quoting { Style }
 import ./shell_expansion
@@ -218,7 +220,7 @@ pub fn Document.unquoted(self, place: Place) -> Document {
   depth = @layers.size
   layer = @layers[depth - 1]
   opening = Opening { ..copy layer.opening, style: :yaml_plain, place }
-  check_characters(opening, depth, layer.text)
+  check_can_take(opening, depth, layer.text)
   if yaml_plain.misfit(layer.text, place) is some(reason) { fail Refusal.misfit(depth, reason) }
 
   splices = @requoted(depth, opening.style)
@@ -232,7 +234,7 @@ pub fn Document.unquoted(self, place: Place) -> Document {
   next
 }
 
-fn check_characters(opening: Opening, depth: Size, text: [Char]) {
+fn check_can_take(opening: Opening, depth: Size, text: [Char]) {
   if text.first_where(char => not opening.can_take(char)) is some(refused) {
     fail Refusal.cannot_hold(depth, refused)
   }
@@ -388,10 +390,10 @@ fn Document.escaped(self, depth: Size, splices: [Splice]) -> List<Splice> {
     // `outer` spells the splices that are done.
     invariant spelling.carries(layer, source, splices[..index], outer)
 
-    check_characters(layer.opening, depth, splice.text)
+    check_can_take(layer.opening, depth, splice.text)
     follows_new_text = index > 0 and splices[index - 1].span.end == splice.span.start
     if layer.block is some(block) {
-      outer.push(block.spelled(layer, source, splice, follows_new_text))
+      outer.push(spelled_in_block(layer, block, source, splice, follows_new_text))
       continue
     }
 
@@ -417,4 +419,48 @@ fn Document.escaped(self, depth: Size, splices: [Splice]) -> List<Splice> {
   }
 
   outer
+}
+
+// Turns a splice of a block's text into one of its source, so that each line with text is
+// indented and a line that's left empty isn't. After another splice that it touches, it's taken to
+// be in the middle of a line.
+fn spelled_in_block(
+  layer: Literal,
+  block: Block,
+  source: [Char],
+  splice: Splice,
+  touches_previous: Bool,
+) -> Splice {
+  proved require layer.is_read_from(source) and layer.block == block
+  require splice.span.start <= splice.span.end
+  claim spelling.is_indented_spelling_of(layer, source, splice, result)
+
+  Span { start, end } = splice.span
+  span = Span { start: layer.outer_position(start), end: layer.outer_position(end) }
+  following = layer.text.get(end) else '\n'
+  line_break: List<Char> = if block.uses_crlf { ['\r', '\n'] } else { ['\n'] }
+
+  var text = List<Char>(), outer_start = span.start
+  if not touches_previous and (layer.text[..start].last() else '\n') == '\n' {
+    spaces = chars.trailing(source[..span.start], char => char == ' ').size
+    if (splice.text.first() else following) != '\n' {
+      text.grow_by(block.indent - spaces, ' ')
+    } else if layer.text.get(start) != '\n' {
+      outer_start -= spaces
+    }
+  }
+
+  for index, char in splice.text {
+    invariant spelling.without_layout(text) == spelling.without_layout(splice.text[..index])
+
+    if char != '\n' {
+      text.push(char)
+      continue
+    }
+
+    text.extend(line_break)
+    if (splice.text.get(index + 1) else following) != '\n' { text.grow_by(block.indent, ' ') }
+  }
+
+  Splice { span: Span { ..span, start: outer_start }, text }
 }

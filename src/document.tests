@@ -1,5 +1,4 @@
 import random
-import ./chars
 import ./samples { awkward, file_of, opened, quote_of, splice }
 
 const setting = `{0: "sh -c \"echo 'caf\u00E9 \/x'\""}`

@@ -4,8 +4,8 @@ import ./document { Document }
 import ./finder { NoString }
 import ./history { History }
 import ./layout { Columns }
-import ./literal { Opening }
 import ./offers { Offer }
+import ./opening { Opening, Unreadable }
 import ./patch { Splice }
 import ./quoting { Style }
 import ./span { Span }
@@ -103,7 +103,7 @@ pub fn Editor.step_in(edit self) {
   })
 
   // A quote beyond the enclosure that a string began in doesn't close it.
-  if inside.document.layers[@depth()].span() != found.span { fail literal.Unreadable.unclosed }
+  if inside.document.layers[@depth()].span() != found.span { fail Unreadable.unclosed }
 
   self = inside
 }

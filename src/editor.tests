@@ -43,7 +43,7 @@ test "a script that begins with a test or a quoted command isn't taken for JSON"
 
 test "a string doesn't run out of its here-document" {
   var editor = editing("#!\ncat <<'E'\nit'^s\nE\necho 'a'")
-  expect editor.step_in() fails literal.Unreadable.unclosed
+  expect editor.step_in() fails Unreadable.unclosed
 }
 
 test "a string doesn't run out of its comment" {
@@ -161,7 +161,7 @@ test "only a value's own tag says whether it's a string" {
   editor.step_in()
   editor =
     editing(each("!!str k: ^80", "[!!str a, ^80]", "k: !!binary ^aaaa", "k: !Ref ^80"), "a.yml")
-  expect editor.step_in() fails literal.Unreadable.misfit(:not_a_string)
+  expect editor.step_in() fails Unreadable.misfit(:not_a_string)
 }
 
 test "a plain value can't become its here-document's delimiter" {

@@ -4,7 +4,8 @@ import ./closing
 import ./dockerfile
 import ./enclosure { Enclosure }
 import ./here_document { HereDocument }
-import ./literal { Opening }
+import ./literal
+import ./opening { Opening }
 import ./quoting { Style }
 import ./shell
 import ./shell_dispute
@@ -12,6 +13,7 @@ import ./shell_nesting
 import ./span { Span }
 import ./toml
 import ./yaml { Place }
+import ./yaml_structure { Role }
 
 // `plain_value` is for the inside of one of YAML's, and `docker_words` for an instruction whose
 // quotes Docker reads itself. `mixed` is for any other text, where values and shell commands may
@@ -36,7 +38,7 @@ pub data Found {
   obstacle: NoString = :unknown_style,
   enclosures: List<Enclosure> = [],
   place: Place = Place {},
-  role: yaml.Role? = none,
+  role: Role? = none,
 }
 
 fn Found.moved(self, distance: Size) -> Found {
@@ -229,7 +231,7 @@ fn scan(
 fn string_in_yaml(text: [Char], caret: Size, around: [Enclosure]) -> Found? {
   claim if result is some(found) { found.is_at(caret) }
 
-  part = try yaml.part_at(text, caret)
+  part = try yaml_structure.part_at(text, caret)
   if part.layer is some(layer) and passes_yaml_on(around) {
     opening = Opening { ..copy layer, enclosures: around }
     value = Found {
@@ -255,7 +257,12 @@ fn passes_yaml_on(around: [Enclosure]) -> Bool {
   around.all(outer => outer is :here_document(_, _))
 }
 
-fn string_in_part(text: [Char], part: yaml.Part, caret: Size, around: [Enclosure]) -> Found? {
+fn string_in_part(
+  text: [Char],
+  part: yaml_structure.Part,
+  caret: Size,
+  around: [Enclosure],
+) -> Found? {
   claim if result is some(found) { found.is_at(caret) }
 
   span = part.span
@@ -340,7 +347,9 @@ fn string_in_here_document(
   syntax = contents_syntax(text[here.body.start..here.body.end])
   end = if syntax == :yaml { chars.line_start(text, here.body.end - 1) } else { here.body.end }
   if caret >= end { return none }
-  string_in(text, Span { ..here.body, end }, syntax, caret, around + [here.enclosure])
+
+  body = Enclosure.here_document(here.delimiter, here.strips_tabs)
+  string_in(text, Span { ..here.body, end }, syntax, caret, around + [body])
 }
 
 // Looks in just the part of the text that has the caret.

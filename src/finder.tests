@@ -172,7 +172,7 @@ test "a here-document's delimiter is no part of its YAML" {
   expect found(:shell, "cat <<'E'\nk: a\n^E\n") is none
 }
 
-fn role(syntax: Syntax, sample: Str) -> yaml.Role? {
+fn role(syntax: Syntax, sample: Str) -> Role? {
   (text, caret) = cut_caret(sample)
   string = string_at(text, syntax, caret) else panic("the sample has no string")
   string.role

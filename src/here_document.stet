@@ -1,11 +1,10 @@
 // The shell's here-documents, in whose lines a quote is just a character.
 import ./chars
-import ./enclosure { Enclosure }
 import ./span { Span }
 
 // `body` includes the line that ends it. Unless the delimiter is quoted, the shell expands the body
 // and takes a layer of backslashes off it.
-pub data HereDocument { body: Span, is_expanded: Bool, enclosure: Enclosure }
+pub data HereDocument { body: Span, is_expanded: Bool, delimiter: List<Char>, strips_tabs: Bool }
 
 // Returns the here-document that a << at this position opens. Its body starts on the next line, or
 // at `earliest` if that's later. A << that no line ever ends is taken for a shift, as in $((1<<n)).
@@ -24,7 +23,8 @@ pub fn opened_at(text: [Char], at: Size, earliest: Size = 0) -> HereDocument? {
   HereDocument {
     body: Span { start, end },
     is_expanded: delimiter.size == word.size,
-    enclosure: :here_document(delimiter, strips_tabs),
+    delimiter,
+    strips_tabs,
   }
 }
 

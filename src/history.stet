@@ -1,7 +1,7 @@
 // A stack of earlier versions, for undo or redo. Each is kept as its difference from the next, so a
 // long session on a large file stays small.
 import ./document { Document }
-import ./literal { Opening }
+import ./opening { Opening }
 import ./patch { Splice }
 
 data Step { change: Splice, path: List<Opening>, caret: Size }

@@ -1,35 +1,12 @@
 // Decodes a string, and remembers where each of its characters came from.
-import ./enclosure { Enclosure }
+import ./opening { Opening, Unreadable }
 import ./quoting { Style }
 import ./span { Span }
-import ./yaml { Misfit, Place }
 import ./yaml_block { Block }
 import ./yaml_plain
 
 // No real list is longer than this, though one in a proof can be.
 const max_list_size = 1 << 48
-
-// Where a string's opening quote is, how to read what follows it, and what unquoted text it's in.
-// A plain value has no quotes, and is `at` its first character. A block is at its |.
-pub data Opening {
-  style: Style,
-  at: Size,
-  enclosures: List<Enclosure> = [],
-  place: Place = Place {},
-}
-
-// Where the string goes on after its opening quote, if it has one.
-pub fn Opening.inside_at(self) -> Int {
-  if @style == :yaml_plain { @at } else { @at + 1 }
-}
-
-pub fn Opening.can_take(self, char: Char) -> Bool {
-  @style.can_hold(char) and not (@style == :yaml_plain and yaml_plain.is_unportable(char, @place))
-}
-
-pub fn Opening.may_become(self, style: Style) -> Bool {
-  quoting.may_become(@style, style, @enclosures.has(:docker_instruction(true)))
-}
 
 pub data Literal {
   opening: Opening,
@@ -40,13 +17,6 @@ pub data Literal {
   spans: List<Span>,
   block: Block? = none,
 }
-
-pub type Unreadable =
-  | unclosed
-  | invalid(at: Size)
-  | ends_in_expansion   // It goes on past the quote where it seems to end, as "$(cat "a")" does.
-  | disputed_expansion  // sh and bash would end one of its expansions in different places.
-  | misfit(Misfit)
 
 // What the rest of a string stands for, from `at` to its closing quote.
 pub spec fn decoded(style: Style, source: [Char], at: Int) -> [Char]? {
@@ -174,18 +144,12 @@ pub fn unquoted_span(source: [Char], opening: Opening) -> Span {
 
 fn plain_span(source: [Char], opening: Opening) -> Span {
   span = Span { start: opening.at, end: yaml_plain.end(source, opening.at, opening.place) }
-  check_characters(source, span, opening.style)
+  opening.check_readable(source, span)
   if yaml_plain.misfit(source[span.start..span.end], opening.place) is some(reason) {
     fail Unreadable.misfit(reason)
   }
 
   span
-}
-
-pub fn check_characters(source: [Char], span: Span, style: Style) {
-  if source[span.start..span.end].find_where(char => not style.can_hold(char)) is some(index) {
-    fail Unreadable.invalid(span.start + index)
-  }
 }
 
 fn decode_block(source: [Char], opening: Opening) -> Literal {

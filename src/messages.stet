@@ -4,8 +4,8 @@ import ./document { Document, Refusal }
 import ./editor { NoValue }
 import ./enclosure { Enclosure }
 import ./finder { NoString }
-import ./literal { Unreadable }
 import ./offers { Offer }
+import ./opening { Unreadable }
 import ./yaml { Misfit }
 import ./yaml_block { Chomping }
 

@@ -1,6 +1,6 @@
 // The changes of style that would let an edit through, when a layer can't hold it.
 import ./document { Document, Refusal }
-import ./literal { Opening }
+import ./opening { Opening }
 import ./patch { Splice }
 import ./quoting { Style }
 import ./spelling

@@ -41,7 +41,7 @@ test "any other text gets in, through any layers" (any_styles: List<Style>, pick
   for style in any_styles.filter(style => style.has_quotes()).first_items(4) {
     quote = samples.quote_of(style)
     current = copy for_edit(current, patch.insertion(0, [quote, quote]))[0].outcome.value
-    current.enter(literal.Opening { style, at: 0 })
+    current.enter(Opening { style, at: 0 })
   }
 
   typed = samples.awkward(picks).filter(char => char != '\0')

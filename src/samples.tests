@@ -1,8 +1,8 @@
 // Documents for the tests of several modules.
 import ./chars
 import ./document { Document }
-import ./literal { Opening }
 import ./offers
+import ./opening { Opening }
 import ./patch { Splice }
 import ./quoting { Style }
 import ./span { Span }

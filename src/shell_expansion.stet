@@ -6,7 +6,8 @@
 // Docker's double quotes follow the same rules, but have only $NAME and ${…}, and a name there may
 // be in any script.
 import unicode
-import ./literal { Literal, Unreadable }
+import ./literal { Literal }
+import ./opening { Unreadable }
 import ./patch { Splice }
 import ./quoting { Style }
 import ./shell

@@ -1,5 +1,6 @@
 import ./chars
 import ./document { Document, Refusal }
+import ./opening { Opening }
 import ./samples { file_of, opened, splice }
 
 fn after_edit(file: Str, start: Size, end: Size, typed: Str) -> Text {
@@ -96,18 +97,12 @@ test "a change that would drop a whole expansion is refused" {
 
 test "a string whose expansion has quotes of its own isn't opened" {
   var sample = Document.new(`"$(cat "a")"`.char_list())
-  expect sample.enter(literal.Opening {
-    style: :shell_double,
-    at: 0,
-  }) fails literal.Unreadable.ends_in_expansion
+  expect sample.enter(Opening { style: :shell_double, at: 0 }) fails Unreadable.ends_in_expansion
 }
 
 test "a string isn't opened if sh and bash would find its expansions in different places" {
   var sample = Document.new(each(`"${A:-it's} $(b '}' c)"`, `"${A:-'${B'}c}}"`).char_list())
-  expect sample.enter(literal.Opening {
-    style: :shell_double,
-    at: 0,
-  }) fails literal.Unreadable.disputed_expansion
+  expect sample.enter(Opening { style: :shell_double, at: 0 }) fails Unreadable.disputed_expansion
 }
 
 test "whatever quotes a string's expansions have, it's refused or they're in order inside it" (
@@ -116,7 +111,7 @@ test "whatever quotes a string's expansions have, it's refused or they're in ord
   pieces = [`${A:-`, `${A#`, `${A/`, "$(", ")", "}", "}", "'", "'", "$", `\`, `""`, "`"]
   body = picks.first_items(12).map(pick => pieces[pick % pieces.size]).join("")
   var sample = Document.new("\"{body}\" '}\"".char_list())
-  sample.enter(literal.Opening { style: :shell_double, at: 0 }) catch _ { return }
+  sample.enter(Opening { style: :shell_double, at: 0 }) catch _ { return }
 
   var end: Size = 1
   for span in find_all(sample.layers[0], sample.file) {
@@ -154,7 +149,7 @@ test "no edit adds or alters an expansion" (
 
   // The fragments can make a $( that's never closed.
   style: Style = if is_dockers { :docker_double } else { :shell_double }
-  before.enter(literal.Opening { style, at: 0 }) catch :ends_in_expansion { return }
+  before.enter(Opening { style, at: 0 }) catch :ends_in_expansion { return }
 
   start = from % (before.text().size + 1)
   end = if deletes and start < before.text().size { start + 1 } else { start }
@@ -180,8 +175,8 @@ test "two layers deep, only an edit that cuts into an expansion is refused" (
   var before = Document.new("\"{quote}{inside}{quote}\"".char_list())
 
   // The fragments can leave either string unclosed.
-  before.enter(literal.Opening { style: :shell_double, at: 0 }) catch _ { return }
-  before.enter(literal.Opening { style, at: 0 }) catch _ { return }
+  before.enter(Opening { style: :shell_double, at: 0 }) catch _ { return }
+  before.enter(Opening { style, at: 0 }) catch _ { return }
 
   start = from % (before.text().size + 1)
   change = Splice {

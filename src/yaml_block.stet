@@ -1,9 +1,7 @@
-// YAML's | blocks: which lines are a block's value, and how an edit to it is written.
+// YAML's | blocks: which lines are a block's value, and which texts it can hold.
 import ./chars
-import ./literal { Literal, Opening, Unreadable }
-import ./patch { Splice }
+import ./opening { Opening, Unreadable }
 import ./span { Span }
-import ./spelling
 import ./yaml { Misfit }
 
 // What the header does with the final line breaks: | keeps one, |- none and |+ all.
@@ -45,7 +43,7 @@ pub fn read(source: [Char], opening: Opening) -> Block {
       if chomping == :keep and end is not none and next <= source.size { end = next }
     } else if spaces >= (indent else max(parent + 1, widest_empty)) {
       if indent is none and source[first] == '\t' { fail Unreadable.misfit(:first('\t')) }
-      literal.check_characters(source, line, opening.style)
+      opening.check_readable(source, line)
       indent = indent else spaces
       end = if chomping == :strip { line.end } else { min(next, source.size) }
     } else {
@@ -143,48 +141,4 @@ pub fn Block.suits_final_breaks(self, before: [Char], after: [Char]) -> Bool {
     [.., '\n'] => @chomping != :strip
     else => before.last() != '\n'
   }
-}
-
-// Turns a splice of the block's text into one of its source, so that each line with text is
-// indented and a line that's left empty isn't. After another splice that it touches, it's taken to
-// be in the middle of a line.
-pub fn Block.spelled(
-  self,
-  layer: Literal,
-  source: [Char],
-  splice: Splice,
-  touches_previous: Bool,
-) -> Splice {
-  proved require layer.is_read_from(source) and layer.block == self
-  require splice.span.start <= splice.span.end
-  claim spelling.is_indented_spelling_of(layer, source, splice, result)
-
-  Span { start, end } = splice.span
-  span = Span { start: layer.outer_position(start), end: layer.outer_position(end) }
-  following = layer.text.get(end) else '\n'
-  line_break: List<Char> = if @uses_crlf { ['\r', '\n'] } else { ['\n'] }
-
-  var text = List<Char>(), outer_start = span.start
-  if not touches_previous and (layer.text[..start].last() else '\n') == '\n' {
-    spaces = chars.trailing(source[..span.start], char => char == ' ').size
-    if (splice.text.first() else following) != '\n' {
-      text.grow_by(@indent - spaces, ' ')
-    } else if layer.text.get(start) != '\n' {
-      outer_start -= spaces
-    }
-  }
-
-  for index, char in splice.text {
-    invariant spelling.without_layout(text) == spelling.without_layout(splice.text[..index])
-
-    if char != '\n' {
-      text.push(char)
-      continue
-    }
-
-    text.extend(line_break)
-    if (splice.text.get(index + 1) else following) != '\n' { text.grow_by(@indent, ' ') }
-  }
-
-  Splice { span: Span { ..span, start: outer_start }, text }
 }

@@ -1,4 +1,5 @@
 import ./document { Document, Refusal }
+import ./patch { Splice }
 import ./samples { file_of, offered_files, opened, splice }
 
 // The block's key has to be in the first column.

@@ -1,5 +1,5 @@
 import ./document { Document }
-import ./literal { Opening }
+import ./opening { Opening, Unreadable }
 import ./samples { cut_caret, file_of, offered_files, splice }
 
 fn value_at_caret(sample: Str, place: Place = Place {}) -> Document {
@@ -49,7 +49,7 @@ test "a value keeps a tab or a question mark that it has" {
 
 test "a tag decides whether a value is a string" {
   expect outcomes("^80", "no", Place { is_tagged_string: true }) == ["no"]
-  expect value_at_caret("^a", Place { is_tagged_string: false }) fails literal.Unreadable.misfit(
+  expect value_at_caret("^a", Place { is_tagged_string: false }) fails Unreadable.misfit(
     :not_a_string
   )
 }
