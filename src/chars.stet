@@ -73,6 +73,8 @@ pub fn trimmed(text: [Char]) -> [Char] {
   without_trailing(without_leading(text, is_spacing), is_spacing)
 }
 
+pub fn leading_word(text: [Char]) -> [Char] { leading(text, char => not is_spacing(char)) }
+
 // Returns whether an odd number of backslashes comes just before this position.
 pub fn is_escaped(text: [Char], at: Size) -> Bool {
   trailing(text[..at], char => char == '\\').size % 2 == 1

@@ -9,12 +9,13 @@ import ./opening { Opening, Unreadable }
 import ./patch { Splice }
 import ./quoting { Style }
 import ./span { Span }
+import ./syntax_guess { Syntax }
 import ./yaml { Place }
 
 pub type Editor {
   pub readonly document: Frozen<Document>,
   pub readonly caret: Size = 0,
-  file_syntax: finder.Syntax,
+  file_syntax: Syntax,
   // The column that a run of moves up and down began in.
   goal_column: Int? = none,
   past: History = History.new(),
@@ -28,7 +29,7 @@ pub type NoValue = no_pane | no_quotes | not_yaml | key | runs_on
 
 pub fn Editor.new(file_name: Str, take file: List<Char>) -> Editor {
   Editor {
-    file_syntax: finder.file_syntax(file_name, file),
+    file_syntax: syntax_guess.for_file(file_name, file),
     document: Frozen.of(Document.new(file)),
   }
 }
@@ -67,10 +68,10 @@ pub fn Editor.string_at_caret(self) -> finder.Found? { @string_at(@depth(), @car
 
 fn Editor.string_at(self, depth: Size, at: Size) -> finder.Found? {
   text = @document.value.text_at(depth)
-  syntax: finder.Syntax = match @document.layers[..depth].last()?.opening.style {
+  syntax: Syntax = match @document.layers[..depth].last()?.opening.style {
     none => @file_syntax
     some(:yaml_plain) => :plain_value
-    else => finder.contents_syntax(text)
+    else => syntax_guess.for_contents(text)
   }
 
   finder.string_at(text, syntax, at)

@@ -11,14 +11,10 @@ import ./shell
 import ./shell_dispute
 import ./shell_nesting
 import ./span { Span }
+import ./syntax_guess { Syntax }
 import ./toml
 import ./yaml { Place }
 import ./yaml_structure { Role }
-
-// `plain_value` is for the inside of one of YAML's, and `docker_words` for an instruction whose
-// quotes Docker reads itself. `mixed` is for any other text, where values and shell commands may
-// share a file.
-pub type Syntax = json | yaml | plain_value | toml | shell | dockerfile | docker_words | mixed
 
 pub type NoString =
   | none_here
@@ -46,90 +42,6 @@ fn Found.moved(self, distance: Size) -> Found {
 }
 
 fn Found.inside(self, around: [Enclosure]) -> Found { Found { ..self, enclosures: around } }
-
-pub fn file_syntax(name: Str, text: [Char]) -> Syntax {
-  if name.ends_with(".json") or name.ends_with(".jsonc") { return :json }
-  if name.ends_with(".yaml") or name.ends_with(".yml") { return :yaml }
-  if name.ends_with(".toml") { return :toml }
-  if name.ends_with(".sh") or name.ends_with(".bash") or text is ['#', '!', ..] { return :shell }
-  if dockerfile.is_named(name) { :dockerfile } else { :mixed }
-}
-
-// A string's contents are taken for a command, unless their first word is punctuated as JSON, YAML
-// or TOML would have it. A quoted string counts as one word.
-pub fn contents_syntax(text: [Char]) -> Syntax {
-  if chars.trimmed(text) is ['#', '!', ..] { return :shell }
-
-  start = past_comments(text)
-  first = leading_word(start)
-  inside = past_comments(start[first.size..])
-  match (first, inside) {
-    (['-'] | ['-', '-', '-'], _) => :yaml
-    (['['] | ['[', '['] | ['{'], [] | [']' | '}', ..] | ['/', '/' | '*', ..]) => :mixed
-    // The shell's tests and groups begin with the same brackets, and a blank.
-    (['['] | ['[', '['], _) => if is_test(inside) { :shell } else { :mixed }
-    (['{'], _) => if first_word_syntax(inside) == :shell { :shell } else { :mixed }
-    (['[' | '{', ..], _) => :mixed
-    else => first_word_syntax(start)
-  }
-}
-
-fn past_comments(text: [Char]) -> [Char] {
-  var rest = chars.trimmed(text)
-  while rest is ['#', ..] { rest = chars.trimmed(rest[chars.line_end(rest, 0)..]) }
-  rest
-}
-
-fn first_word_syntax(text: [Char]) -> Syntax {
-  (word, after) = cut_first_word(text)
-  match (word, after) {
-    _ if assigns_string(word) => :shell
-    (_, [':'] | [':', ' ' | '\t', ..]) => :yaml
-    (_, [':', ..]) | (['"', ..], [',', ..]) => :mixed
-    (['"', '$', ..], _) => :shell
-    (['"', ..], [] | ['#', ..]) => :mixed
-    else => match chars.trimmed(after) {
-      ['=', '=', ..] => :shell
-      ['=', ..] => :mixed
-      else => :shell
-    }
-  }
-}
-
-// The colon in A="b: c" isn't a key's.
-fn assigns_string(word: [Char]) -> Bool {
-  chars.without_leading(word, char => char is not '=' | '"' | '\'') is ['=', '"' | '\'', ..]
-}
-
-// Tells what follows the shell's [ from a list's items, which have commas between them. A lone
-// word could be either, and is a test only if it's an expansion.
-fn is_test(inside: [Char]) -> Bool {
-  (word, after) = cut_first_word(inside)
-  rest = chars.without_leading(after, char => char is ']' | ' ' | '\t')
-  match (word, rest) {
-    (['[' | '{', ..], _) | (_, [',', ..] | [':'] | [':', ' ', ..]) => false
-    (['$', ..] | ['"', '$', ..], _) => not after.is_empty()
-    (_, [] | ['#', ..] | ['/', '/' | '*', ..]) => false
-    else => cut_first_word(rest).1 is not [',', ..]
-  }
-}
-
-// Returns the quoted string that a text starts with, or else the word without a last comma or
-// colon, and then the rest of the line. Blanks after a quoted string are left out.
-fn cut_first_word(text: [Char]) -> ([Char], [Char]) {
-  line = chars.trimmed(text[..chars.line_end(text, 0)])
-  if line is ['"' | '\'', ..] {
-    var end = yaml.quoted_end(line, 0) else line.size
-    if line.get(end) == '.' { end += leading_word(line[end..]).size }  // as in TOML's "a".b
-    return (line[..end], chars.trimmed(line[end..]))
-  }
-
-  word = leading_word(line)
-  size = if word is [_, .., ',' | ':'] { word.size - 1 } else { word.size }
-  (line[..size], line[size..])
-}
-
-fn leading_word(text: [Char]) -> [Char] { chars.leading(text, char => not chars.is_spacing(char)) }
 
 // A caret on either quote counts as in the string, as does one just after a value that has none.
 spec fn Found.is_at(self, caret: Int) -> Bool {
@@ -281,7 +193,7 @@ fn string_in_part(
 
 // A YAML value without quotes is a command, apart from the JSON in one such as CFG={"a":"b"}.
 fn string_in_plain_value(text: [Char], value: Span, caret: Size, around: [Enclosure]) -> Found? {
-  word = leading_word(text[value.start..value.end])
+  word = chars.leading_word(text[value.start..value.end])
   if word.find('=') is some(at) and word[at..] is ['=', '{' | '[', '"', ..] {
     json = Span { start: value.start + at + 1, end: value.end }
     if json.has(caret) { return string_in(text, json, :json, caret, around) }
@@ -344,7 +256,7 @@ fn string_in_here_document(
   if here.is_expanded { return string_in_expanded(text, here.body, caret) }
 
   // YAML would take the delimiter for a value, or for more of one.
-  syntax = contents_syntax(text[here.body.start..here.body.end])
+  syntax = syntax_guess.for_contents(text[here.body.start..here.body.end])
   end = if syntax == :yaml { chars.line_start(text, here.body.end - 1) } else { here.body.end }
   if caret >= end { return none }
 
@@ -358,7 +270,7 @@ fn string_in(text: [Char], part: Span, syntax: Syntax, caret: Size, around: [Enc
 }
 
 fn string_in_contents(text: [Char], part: Span, caret: Size, around: [Enclosure]) -> Found? {
-  string_in(text, part, contents_syntax(text[part.start..part.end]), caret, around)
+  string_in(text, part, syntax_guess.for_contents(text[part.start..part.end]), caret, around)
 }
 
 fn string_in_expanded(text: [Char], part: Span, caret: Size) -> Found? {

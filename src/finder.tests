@@ -253,69 +253,6 @@ test "an escape directive counts only at the top of a Dockerfile" {
   expect found(:dockerfile, top + "\nARG B=\"^a\"") == (`"a"`, :docker_double)
 }
 
-test "the syntax goes by a file's name, and by how a string's contents begin" {
-  expect file_syntax("a.json", []) == :json and file_syntax("dockerfiles/a", []) == :mixed
-  expect file_syntax(each("a/Dockerfile", "Containerfile.dev"), []) == :dockerfile
-  expect file_syntax(each("a.yaml", "a.yml"), []) == :yaml and file_syntax("a.toml", []) == :toml
-  expect file_syntax("a.sh", []) == :shell and file_syntax("a", "#!/bin/sh".char_list()) == :shell
-  expect contents_syntax(
-    each(` {"a": 1}`, `{ "$a": 1 }`, "\{ a: 1 }", `[ "$a", "b" ]`, `"$a":1`).char_list()
-  ) == :mixed
-  expect contents_syntax(each("key: 'a'", `"$a": 1`).char_list()) == :yaml
-  expect contents_syntax(each("", "echo a: 'b'").char_list()) == :shell
-}
-
-fn syntax_of(contents: Str) -> Syntax { contents_syntax(contents.char_list()) }
-
-test "a command is one whatever its name and arguments look like, even in a group" {
-  name = each("echo", ":", "/bin/a", `"$A"`, `"$A"/b`, `"./a, b"`, "'a: b'", `A="b: c"`, "A='b: c'")
-  arguments = each("=== Go ===", "==", `"a"`, "'a, b'", `"${A:=1}"`, "-f a", "a = b", "a: b", "> a")
-  around = each("@", "# a: b\n\n@\nc = d", "\{ @; }", "\{\n  @\n}")
-  expect syntax_of(around.replace("@", "{name} {arguments}")) == :shell
-}
-
-test "a test is a command whatever it compares" {
-  operand = each(`"a"`, "'a'", "a", "1", `""`, `"a, b"`, `"a: ]"`, `"$A, b"`, "x$A", "`a b`")
-  condition = each(`@ = "$A" ]`, "@ != , ]", "@ -lt 2 ]", "@ ] && a", "@ ]; a", "! @ ]", "-n @ ]")
-  line = "[ " + condition.replace("@", operand)
-  expect syntax_of(each(line, "[" + line.replace(" ]", " ]]")) + each("", "\na, b")) == :shell
-}
-
-test "a list or an object isn't a command, however it's laid out" {
-  item = each(`"a"`, `"a b"`, `"a ] && b"`, `"a\" = "`, "'a b'", "-1", "true", "[ ]", `{ "a": 1 }`)
-  shape = each(
-    "[_@_]",
-    "[_@_] # a",
-    "[_@,_@_]",
-    "[_@ ,_@_]",
-    "[_@,@_]",
-    "[_@ // a b\n]",
-    "[_/* a b */ @_]",
-    `[_"$a b",_@_]`,
-    "[_a b, @_]",
-    "[_a: @_]",
-    "[[_@_],_[_@_]]",
-    `{_"a b":_@_}`,
-    `{_"$a" :@_}`,
-    "\{_a: @_}",
-    "\{_// a b\n}",
-  )
-  expect syntax_of(shape.replace("_", each("", " ", "\r\n  ")).replace("@", item)) == :mixed
-}
-
-test "YAML is YAML however its first key is quoted" {
-  key = each("a", "a b", "$a", "a: b", "a, b", "a = b", "[", "#", `a\" b`, "a'' b", "")
-  quoted = each("\"{key}\"", "'{key}'") + each(":", " :")
-  value = each("", " b", "\t\"b\"", " |\n  b", "\r\n  - b", " # b")
-  expect syntax_of(each("", "# a\n  ") + quoted + value) == :yaml
-}
-
-test "TOML isn't a command, however it starts" {
-  start =
-    each("a = 1", `a ="b"`, "a.b\t= [", `"a b".c = 1`, `"a"=1`, "[a]", "[ a.b ]", `[[ "a b" ]] # c`)
-  expect syntax_of(start + "\nc = 'd'") == :mixed
-}
-
 test "whatever is found holds the caret" (syntax: Syntax, picks: List<u8>) {
   text = samples.awkward(picks)
   for caret in 0..=text.size {
@@ -381,7 +318,7 @@ test "to YAML and the shell, any other kind of space is text, wherever it stands
   text = sample.char_list()
   spaced = sample.replace("§", spaces[kind % spaces.size]).char_list()
 
-  expect contents_syntax(spaced) == contents_syntax(text)
+  expect syntax_guess.for_contents(spaced) == syntax_guess.for_contents(text)
   syntax: Syntax = if is_yaml { :yaml } else { :shell }
   for caret in 0..=text.size {
     expect outline(spaced, syntax, caret) == outline(text, syntax, caret)
