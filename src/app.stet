@@ -1,8 +1,8 @@
 // An editing session: the editor, and what the program has to say or ask about it.
 import io
 import ./document { Refusal }
-import ./editor { Editor, Motion, NoValue }
-import ./finder { NoString }
+import ./editor { Editor, Motion, NoString, NoValue }
+import ./found_string { Obstacle }
 import ./layout { Columns }
 import ./messages
 import ./offers { Offer, Switch }
@@ -128,7 +128,8 @@ pub fn App.step_in(edit self) {
   @question = none
   @editor.step_in() catch problem {
     @notice = match problem {
-      NoString(reason) => copy messages.no_string(reason)
+      NoString(_) => "The caret isn't in a quoted string."
+      Obstacle(reason) => copy messages.obstacle(reason)
       Unreadable(reason) => messages.unreadable(@editor.text(), reason)
     }
   }

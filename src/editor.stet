@@ -1,7 +1,8 @@
 // A document with a caret in its innermost text: moving, stepping in and out, and editing.
 import ./chars
 import ./document { Document }
-import ./finder { NoString }
+import ./finder
+import ./found_string { Found }
 import ./history { History }
 import ./layout { Columns }
 import ./offers { Offer }
@@ -23,6 +24,9 @@ pub type Editor {
 }
 
 pub type Motion = left | right | line_start | line_end | text_start | text_end
+
+// The caret isn't in a string.
+pub type NoString {}
 
 // Why there's no YAML value here to take the quotes off.
 pub type NoValue = no_pane | no_quotes | not_yaml | key | runs_on
@@ -64,9 +68,9 @@ pub fn Editor.move_down(edit self, rows: Int, columns: Columns) {
   @goal_column = column
 }
 
-pub fn Editor.string_at_caret(self) -> finder.Found? { @string_at(@depth(), @caret) }
+pub fn Editor.string_at_caret(self) -> Found? { @string_at(@depth(), @caret) }
 
-fn Editor.string_at(self, depth: Size, at: Size) -> finder.Found? {
+fn Editor.string_at(self, depth: Size, at: Size) -> Found? {
   text = @document.value.text_at(depth)
   syntax: Syntax = match @document.layers[..depth].last()?.opening.style {
     none => @file_syntax
@@ -92,8 +96,11 @@ pub fn Editor.step_in(edit self) {
       or (old @caret == opened.span().end and not opened.opening.style.has_quotes())
   }
 
-  found = @string_at_caret() else fail NoString.none_here
-  style = found.style else fail found.obstacle
+  found = @string_at_caret() else fail NoString {}
+  style = match found.reading {
+    :opens_as(guess) => guess
+    :blocked(obstacle) => fail obstacle
+  }
 
   var inside = copy self
   inside.open(Opening {
@@ -190,7 +197,10 @@ fn Editor.quoted_value_place(self) -> Place {
   if not layer.opening.style.has_quotes() { fail NoValue.no_quotes }
 
   found = @string_at(@depth() - 1, layer.opening.at) else fail NoValue.not_yaml
-  if found.span != layer.span() or found.style != layer.opening.style { fail NoValue.not_yaml }
+  if found.span != layer.span() or found.reading != :opens_as(layer.opening.style) {
+    fail NoValue.not_yaml
+  }
+
   match found.role {
     some(:value(place)) => place
     some(:key) => fail NoValue.key

@@ -1,3 +1,4 @@
+import ./found_string { Obstacle }
 import ./samples { cut_caret }
 
 fn editing(sample: Str, name: Str = "sample") -> Editor {
@@ -17,7 +18,7 @@ test "the caret keeps its place on the way in and out" {
   expect editor.marked() == `echo ^"hi"`
   editor.step_in()
   expect editor.marked() == "^hi"
-  expect editor.step_in() fails NoString.none_here
+  expect editor.step_in() fails NoString {}
 
   editor.apply(editor.typing("$"))
   for _ in 0..4 { editor.step_out() }
@@ -26,19 +27,19 @@ test "the caret keeps its place on the way in and out" {
 
 test "a string isn't opened where the shell would expand what's typed in it" {
   var editor = editing(each("#!\ncat <<E\n'^a'\nE\n", "#!\nb=`echo '^a'`"))
-  expect editor.step_in() fails NoString.in_expanded_text
+  expect editor.step_in() fails Obstacle.in_expanded_text
 }
 
 test "an indented delimiter doesn't end a here-document" {
   var editor = editing("#!\ncat <<E\n  E\n'^a'\nE\n")
-  expect editor.step_in() fails NoString.in_expanded_text
+  expect editor.step_in() fails Obstacle.in_expanded_text
 }
 
 test "a script that begins with a test or a quoted command isn't taken for JSON" {
   first = each("[ -f b ] || exit", `[[ "$B" ]] || exit`, `"$B" c`)
   var editor = editing("k: |\n  {first}\n  cat <<E\n  b '^a'\n  E\n", "a.yaml")
   editor.step_in()
-  expect editor.step_in() fails NoString.in_expanded_text
+  expect editor.step_in() fails Obstacle.in_expanded_text
 }
 
 test "a string doesn't run out of its here-document" {
@@ -111,7 +112,7 @@ test "a Dockerfile's string isn't opened where what's typed in it would be expan
     "RUN b \"$\{A#'\"'}\" <<E\nb '^a'\nE\n",
   )
   var editor = editing(sample, "Dockerfile")
-  expect editor.step_in() fails NoString.in_expanded_text
+  expect editor.step_in() fails Obstacle.in_expanded_text
 }
 
 test "a wrong guess at the style can be corrected" {

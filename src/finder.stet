@@ -3,6 +3,7 @@ import ./chars
 import ./closing
 import ./dockerfile
 import ./enclosure { Enclosure }
+import ./found_string { Found, Reading }
 import ./here_document { HereDocument }
 import ./literal
 import ./opening { Opening }
@@ -13,41 +14,8 @@ import ./shell_nesting
 import ./span { Span }
 import ./syntax_guess { Syntax }
 import ./toml
-import ./yaml { Place }
-import ./yaml_structure { Role }
-
-pub type NoString =
-  | none_here
-  | unknown_style  // bash's $'…'
-  // It's in backticks or an unquoted here-document, which the shell unescapes before the string is
-  // read. No style allows for that.
-  | in_expanded_text
-  | triple_quotes
-  | disputed_quotes  // sh and bash wouldn't both find it.
-  | backtick_escape  // No style has a Dockerfile's other escape character.
-
-// `span` includes the quotes. A string with no `style` can't be opened, and `obstacle` says why.
-// It has a `role` only if its quotes are YAML's, in text where a plain value would open.
-pub data Found {
-  span: Span,
-  style: Style?,
-  obstacle: NoString = :unknown_style,
-  enclosures: List<Enclosure> = [],
-  place: Place = Place {},
-  role: Role? = none,
-}
-
-fn Found.moved(self, distance: Size) -> Found {
-  Found { ..self, span: Span { start: @span.start + distance, end: @span.end + distance } }
-}
-
-fn Found.inside(self, around: [Enclosure]) -> Found { Found { ..self, enclosures: around } }
-
-// A caret on either quote counts as in the string, as does one just after a value that has none.
-spec fn Found.is_at(self, caret: Int) -> Bool {
-  @span.start <= caret
-    and (caret < @span.end or (caret == @span.end and @style is some(:yaml_plain | :yaml_block)))
-}
+import ./yaml
+import ./yaml_structure
 
 // `around` is the unquoted text that all of `text` stands in, from the outside in.
 pub fn string_at(text: [Char], syntax: Syntax, caret: Size, around: [Enclosure] = []) -> Found? {
@@ -64,8 +32,8 @@ pub fn string_at(text: [Char], syntax: Syntax, caret: Size, around: [Enclosure] 
 
   var pairing = shell_dispute.Pairing.agreed
   found = try scan(text, syntax, caret, around, edit pairing)
-  if found.style is some(style) and not pairing.lets_open(style) {
-    return Found { span: Span.of_one(caret), style: none, obstacle: :disputed_quotes }
+  if found.reading is :opens_as(style) and not pairing.lets_open(style) {
+    return Found.blocked_at(caret, :disputed_quotes)
   }
 
   found
@@ -95,7 +63,7 @@ fn scan(
     if bodies.has(at) {
       at = bodies.end
     } else if syntax == :shell and char == '"' {
-      found = found_from(text, at, pairing.end_of(text, at), :shell_double)
+      found = Found.quoted(text, at, pairing.end_of(text, at), :opens_as(:shell_double))
       if caret < found.span.end { return found.inside(around) }
       at = found.span.end
     } else if syntax == :shell
@@ -148,7 +116,7 @@ fn string_in_yaml(text: [Char], caret: Size, around: [Enclosure]) -> Found? {
     opening = Opening { ..copy layer, enclosures: around }
     value = Found {
       span: Span { start: layer.at, end: max(part.span.end, caret) },
-      style: layer.style,
+      reading: :opens_as(layer.style),
       enclosures: around,
       place: layer.place,
     }
@@ -182,7 +150,7 @@ fn string_in_part(
   match part.kind {
     :quoted => Found {
       span,
-      style: if text[span.start] == '"' { :json } else { :yaml_single },
+      reading: :opens_as(if text[span.start] == '"' { :json } else { :yaml_single }),
       role: if passes_yaml_on(around) { part.role } else { none },
     }.inside(around)
     :plain(value) => string_in_plain_value(text, span, caret, around + [value])
@@ -206,9 +174,7 @@ fn string_in_dockerfile(text: [Char], caret: Size) -> Found? {
   escape = dockerfile.escape_char(text)
   part = try dockerfile.part_at(text, escape, caret)
   is_list = part is :instruction(_, instruction) and dockerfile.has_list(instruction, escape)
-  if escape == '`' and not is_list {
-    return Found { span: Span.of_one(caret), style: none, obstacle: :backtick_escape }
-  }
+  if escape == '`' and not is_list { return Found.blocked_at(caret, :backtick_escape) }
 
   match part {
     :comment(span) => string_in_comment(text, span, :mixed, caret, [])
@@ -276,7 +242,7 @@ fn string_in_contents(text: [Char], part: Span, caret: Size, around: [Enclosure]
 fn string_in_expanded(text: [Char], part: Span, caret: Size) -> Found? {
   claim if result is some(found) { found.span.has(caret) }
 
-  Found { ..try string_in(text, part, :mixed, caret, []), style: none, obstacle: :in_expanded_text }
+  Found { ..try string_in(text, part, :mixed, caret, []), reading: :blocked(:in_expanded_text) }
 }
 
 // Returns the end of the comment that starts at this position, if one does.
@@ -311,14 +277,15 @@ fn string_from(text: [Char], syntax: Syntax, start: Size) -> Found? {
   if syntax is not :shell | :docker_words {
     value_end = yaml.quoted_end(text, start)
     if syntax == :json or (value_end is some(end) and stands_as_value(text[..start], text[end..])) {
-      found = found_from(text, start, value_end, if is_double { :json } else { :yaml_single })
+      style: Style = if is_double { :json } else { :yaml_single }
+      found = Found.quoted(text, start, value_end, :opens_as(style))
       return if is_double { found } else { as_toml_value(text, found.span) else found }
     }
   }
 
-  (end, style) = shell_string(text, syntax, start)
+  (end, reading) = shell_string(text, syntax, start)
   if syntax == :mixed and is_prose(text, start, end) { return none }
-  found_from(text, start, end, style)
+  Found.quoted(text, start, end, reading)
 }
 
 // Prose has quotes that open nothing, as in "don't".
@@ -332,11 +299,11 @@ fn toml_string(text: [Char], start: Size) -> Found? {
   end = toml.string_end(text, start)
   if toml.starts_triple_quotes(text, start) {
     span = Span { start, end: end else text.size }
-    return Found { span, style: none, obstacle: :triple_quotes }
+    return Found { span, reading: :blocked(:triple_quotes) }
   }
 
   if is_prose(text, start, end) { return none }
-  found_from(text, start, end, if text[start] == '"' { :json } else { :toml_single })
+  Found.quoted(text, start, end, :opens_as(if text[start] == '"' { :json } else { :toml_single }))
 }
 
 // A value in single quotes after an = is TOML's, unless TOML would end it sooner, as in 'it''s'.
@@ -347,28 +314,24 @@ fn as_toml_value(text: [Char], value: Span) -> Found? {
   if found.span == value { found } else { none }
 }
 
-fn found_from(text: [Char], start: Size, end: Size?, style: Style?) -> Found {
-  Found { span: Span { start, end: end else chars.line_end(text, start) }, style }
-}
-
-fn shell_string(text: [Char], syntax: Syntax, start: Size) -> (Size?, Style?) {
+fn shell_string(text: [Char], syntax: Syntax, start: Size) -> (Size?, Reading) {
   if text[start] == '"' {
     style: Style = if syntax == :docker_words { :docker_double } else { :shell_double }
-    return (shell_nesting.closing_position(style, text, start).map(at => at + 1), style)
+    return (shell_nesting.closing_position(style, text, start).map(at => at + 1), :opens_as(style))
   }
 
   if syntax != :docker_words
       and text[..start].last() == '$'
       and not chars.is_escaped(text, start - 1) {
-    return (closing.backslashed_end(text, start), none)
+    return (closing.backslashed_end(text, start), :blocked(:dollar_quotes))
   }
 
   plain_end = closing.single_quoted_end(text, start, :shell_single)
   spliced_end = closing.single_quoted_end(text, start, :shell_spliced)
   if spliced_end is none or spliced_end == plain_end {
-    (plain_end, :shell_single)
+    (plain_end, :opens_as(:shell_single))
   } else {
-    (spliced_end, :shell_spliced)
+    (spliced_end, :opens_as(:shell_spliced))
   }
 }
 

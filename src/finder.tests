@@ -1,9 +1,25 @@
+import ./found_string { Obstacle }
 import ./samples { cut_caret }
+import ./yaml { Place }
+import ./yaml_structure { Role }
 
-fn found(syntax: Syntax, sample: Str) -> (Text, Style?)? {
+fn reading_of(syntax: Syntax, sample: Str) -> (Text, Reading)? {
   (text, caret) = cut_caret(sample)
   string = try string_at(text, syntax, caret)
-  (chars.to_text(text[string.span.start..string.span.end]), string.style)
+  (chars.to_text(text[string.span.start..string.span.end]), string.reading)
+}
+
+// Returns the string at the caret, which has to be one that opens.
+fn found(syntax: Syntax, sample: Str) -> (Text, Style)? {
+  (string, reading) = try reading_of(syntax, sample)
+  :opens_as(style) = reading else panic("the string can't be opened")
+  (string, style)
+}
+
+// Returns the string at the caret, if it can't be opened.
+fn blocked(syntax: Syntax, sample: Str) -> (Text, Obstacle)? {
+  some((string, :blocked(obstacle))) = reading_of(syntax, sample) else return none
+  (string, obstacle)
 }
 
 test "a caret is in a string from one quote to the other" {
@@ -27,7 +43,7 @@ test "the shell's strings end where the shell ends them" {
   expect found(:shell, `echo \" "$(cat "a")" '^b'`) == ("'b'", :shell_single)
   expect found(:shell, `echo "$(cat "a"^)"`) == (`"$(cat "a")"`, :shell_double)
   expect found(:shell, `echo \$'^a'`) == ("'a'", :shell_single)
-  expect found(:shell, `echo $'a\'^b'`) == (`'a\'b'`, none)
+  expect blocked(:shell, `echo $'a\'^b'`) == (`'a\'b'`, :dollar_quotes)
 }
 
 test "stray quotes and broken strings don't hide the next string" {
@@ -76,14 +92,14 @@ test "a # or << in an expansion's braces is text, unless it's in a command there
 test "if only one shell can end a string, only double quotes open after it" {
   first = each(`b "${A:-it's}"`, `b "${A:-'"'}"`, `b "${A#$'\''}"`) + each("\n", "; ")
   expect found(:shell, first + `c "^a"`) == (`"a"`, :shell_double)
-  expect found(:shell, first + "c '^a'") == ("a", none)
+  expect blocked(:shell, first + "c '^a'") == ("a", :disputed_quotes)
 }
 
 test "if sh and bash end a string in different places, nothing opens until they're back in step" {
   line = "b \"$\{A:-it's}\"\n"
-  expect found(:shell, line + each(`c "^a"`, "c '^a'") + "\n" + line) == ("a", none)
+  expect blocked(:shell, line + each(`c "^a"`, "c '^a'") + "\n" + line) == ("a", :disputed_quotes)
   expect found(:shell, line + line + "c '^a'") == ("'a'", :shell_single)
-  expect found(:shell, line + "c '}' \"d\" \"^a\" '\"'") == ("a", none)
+  expect blocked(:shell, line + "c '}' \"d\" \"^a\" '\"'") == ("a", :disputed_quotes)
 }
 
 test "a quoted here-document is read by itself" {
@@ -193,7 +209,7 @@ test "a quoted value has the place of a plain value that stood there" {
   )
   plain = string_at(setting.replace("@", "a").char_list(), :yaml, setting.find('@') else 0)
     else panic("there's no plain value")
-  expect plain.style == :yaml_plain
+  expect plain.reading == :opens_as(:yaml_plain)
   expect role(:yaml, setting.replace("@", each("'^a'", `"^a"`))) == :value(plain.place)
   expect role(:shell, "cat <<-'E'\n\tk: [\n\t'^a']\n\tE\n")
     == :value(Place { is_in_brackets: true, starts_line: true })
@@ -229,12 +245,12 @@ test "a TOML file's strings are TOML's wherever they stand" {
 }
 
 test "triple quotes that are never closed take the rest of a TOML file" {
-  expect found(:toml, "b = '''\nc = \"^a\"") == ("'''\nc = \"a\"", none)
+  expect blocked(:toml, "b = '''\nc = \"^a\"") == ("'''\nc = \"a\"", :triple_quotes)
 }
 
 test "elsewhere, single quotes after an equals sign are TOML's if TOML can read them" {
   expect found(:mixed, each(`b = '^a\'`, "b =  '^a\\' # c\n")) == (`'a\'`, :toml_single)
-  expect found(:mixed, "b = '''^a'''") == ("'''a'''", none)
+  expect blocked(:mixed, "b = '''^a'''") == ("'''a'''", :triple_quotes)
   expect found(:mixed, "b = 'it''^s'") == ("'it''s'", :yaml_single)
   expect found(:mixed, each("b = ['^a']", "b: '^a'")) == ("'a'", :yaml_single)
   expect found(:mixed, each("b='^a'", "[ b = '^a' ]")) == ("'a'", :shell_single)
@@ -245,7 +261,7 @@ test "with the backtick for an escape, a Dockerfile has no strings but those of 
   expect found(:dockerfile, top + each("WORKDIR c:\\\nCMD [\"^a\"]", "CMD`\n [`\n\"^a\"]"))
     == (`"a"`, :json)
   other = each(`# "^a"`, `ENV B="c:\" D="^a"`, "RUN b `\nCMD [\"^a\"]", "RUN <<E\nb '^a'\nE")
-  expect found(:dockerfile, top + other) == ("a", none)
+  expect blocked(:dockerfile, top + other) == ("a", :backtick_escape)
 }
 
 test "an escape directive counts only at the top of a Dockerfile" {
@@ -259,7 +275,7 @@ test "whatever is found holds the caret" (syntax: Syntax, picks: List<u8>) {
     if string_at(text, syntax, caret) is some(string) {
       expect string.span.end <= text.size
       expect string.span.has(caret)
-        or (caret == string.span.end and string.style is some(:yaml_plain | :yaml_block))
+        or (caret == string.span.end and string.reading is :opens_as(:yaml_plain | :yaml_block))
     }
   }
 }

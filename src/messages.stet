@@ -3,7 +3,7 @@ import ./chars
 import ./document { Document, Refusal }
 import ./editor { NoValue }
 import ./enclosure { Enclosure }
-import ./finder { NoString }
+import ./found_string { Obstacle }
 import ./offers { Offer }
 import ./opening { Unreadable }
 import ./yaml { Misfit }
@@ -94,9 +94,8 @@ pub fn offer(proposal: Offer) -> Text {
   proposal.switches.map(switch => "{switch.style.title} for layer {switch.depth}").join(", and ")
 }
 
-pub table no_string(reason: NoString) -> Str {
-  :none_here        => "The caret isn't in a quoted string."
-  :unknown_style    => "The editor can't read bash's $'…' strings."
+pub table obstacle(reason: Obstacle) -> Str {
+  :dollar_quotes    => "The editor can't read bash's $'…' strings."
   :in_expanded_text => "A string in backticks or an unquoted here-document can't be opened."
   :disputed_quotes  => "This can't be opened: sh and bash pair the quotes of a $\{…} differently."
   :triple_quotes    => "TOML's triple quotes can't be opened."
