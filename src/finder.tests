@@ -1,4 +1,5 @@
-import ./found_string { Obstacle }
+import ./found_string { Obstacle, Reading }
+import ./quoting { Style }
 import ./samples { cut_caret }
 import ./yaml { Place }
 import ./yaml_structure { Role }
