@@ -1,7 +1,7 @@
 // What the screen shows, and what each key does.
 import extra/term_ui as ui
-import extra/tui { Event, Frame, Style }
-import ./app { App }
+import extra/tui { Event, Frame, Mods, Style }
+import ./app { App, Question, WaitingEdit }
 import ./layout { Columns }
 import ./messages
 import ./panes
@@ -35,8 +35,13 @@ pub fn show(edit app: App) {
 }
 
 fn draw_panes(edit frame: Frame, app: App) {
-  if app.question is some(:final_breaks(splice, _)) {
-    return panes.draw_waiting(edit frame, file_title(app), app.editor.document.value, splice)
+  if app.mode is :waiting(waiting) and not waiting.has_offers() {
+    return panes.draw_waiting(
+      edit frame,
+      file_title(app),
+      app.editor.document.value,
+      waiting.splice,
+    )
   }
 
   shown = app.preview()
@@ -51,31 +56,40 @@ fn draw_panes(edit frame: Frame, app: App) {
 
 fn file_title(app: App) -> Text {
   name = app.stored.name()
-  if app.question is some(:which_style(_)) { return "{name} (preview)" }
+  if app.is_offering() { return "{name} (preview)" }
   if app.is_modified() { "{name} (modified)" } else { name }
 }
 
 fn footer(app: App) {
   if not app.notice.is_empty() { announce(app.notice) }
-  match app.question {
-    none => if app.notice.is_empty() { hint(editing_help) }
-    some(:discard_changes) => announce("Quit and lose your changes? (y/n)")
-    some(:replace_read_only) => announce("The file is read-only. Save it anyway? (y/n)")
-    some(:overwrite_file(_)) => announce("Something else has changed the file. Overwrite it? (y/n)")
-    some(:final_breaks(_, reason)) => {
-      announce(reason)
-      hint("This edit is waiting. Go on typing, or press Esc to drop it.")
-    }
-    some(:which_style(choice)) => ui.panel("Use another style?", padding: (1, 0), () => {
-      announce(choice.reason)
-      for index, offer in choice.offers {
-        mark = if index == choice.selected { "▸" } else { " " }
-        ui.label("{mark} {messages.offer(offer)}", style: Style { bold: index == choice.selected })
-      }
-
-      hint("↑↓ choose  Enter accept  Esc cancel")
-    })
+  match app.mode {
+    :editing => if app.notice.is_empty() { hint(editing_help) }
+    :waiting(waiting) => explain_wait(waiting)
+    :asking(question) => announce("{wording(question)} (y/n)")
   }
+}
+
+table wording(question: Question) -> Str {
+  :discard_changes   => "Quit and lose your changes?"
+  :replace_read_only => "The file is read-only. Save it anyway?"
+  :overwrite_file(_) => "Something else has changed the file. Overwrite it?"
+}
+
+fn explain_wait(waiting: WaitingEdit) {
+  if not waiting.has_offers() {
+    announce(waiting.reason)
+    return hint("This edit is waiting. Go on typing, or press Esc to drop it.")
+  }
+
+  ui.panel("Use another style?", padding: (1, 0), () => {
+    announce(waiting.reason)
+    for index, offer in waiting.offers {
+      mark = if index == waiting.selected { "▸" } else { " " }
+      ui.label("{mark} {messages.offer(offer)}", style: Style { bold: index == waiting.selected })
+    }
+
+    hint("↑↓ choose  Enter accept  Esc cancel")
+  })
 }
 
 fn announce(text: Str) { ui.text(text, style: Style { bold: true }) }
@@ -88,6 +102,16 @@ fn typed_text(event: Event) -> Text? {
     :key(:tab, :plain) => "\t"
     // Terminals paste a line break as CR.
     :paste(text) => text.replace("\r\n", "\n").replace("\r", "\n")
+    else => none
+  }
+}
+
+// Returns the modifiers of a Backspace, or none for any other key.
+fn backspace_mods(event: Event) -> Mods? {
+  match event {
+    :key(:backspace, mods) => mods
+    // Some terminals send this for Backspace.
+    :key(:char('h'), :ctrl) => :plain
     else => none
   }
 }
@@ -118,7 +142,7 @@ fn release_escape(edit app: App, columns: Columns) {
 fn with_alt(event: Event) -> Event? {
   match event {
     :key(:char(char), :plain) => :key(:char(char), :alt)
-    :key(:backspace, :plain) | :key(:char('h'), :ctrl) => :key(:backspace, :alt)
+    _ if backspace_mods(event) == :plain => :key(:backspace, :alt)
     else => none
   }
 }
@@ -127,9 +151,9 @@ fn on_key(edit app: App, event: Event, columns: Columns) {
   // Ctrl-S saves. Only a yes to its own question may replace someone else's changes, or a read-only
   // file.
   claim before App.save(_, may_overwrite, may_replace_read_only) {
-    (if may_overwrite { old app.question is some(:overwrite_file(_)) })
+    (if may_overwrite { old app.mode is :asking(:overwrite_file(_)) })
       and (if may_replace_read_only {
-        old app.question is some(:replace_read_only | :overwrite_file(true))
+        old app.mode is :asking(:replace_read_only | :overwrite_file(true))
       })
       and if may_overwrite or may_replace_read_only {
         event is :key(:char('y' | 'Y'), :plain)
@@ -139,8 +163,8 @@ fn on_key(edit app: App, event: Event, columns: Columns) {
   }
 
   // That yes is carried on only to the next question of the same save.
-  claim if app.question is some(:overwrite_file(true)) {
-    old app.question is some(:replace_read_only | :overwrite_file(true))
+  claim if app.mode is :asking(:overwrite_file(true)) {
+    old app.mode is :asking(:replace_read_only | :overwrite_file(true))
       and event is :key(:char('y' | 'Y'), :plain)
   }
 
@@ -150,22 +174,20 @@ fn on_key(edit app: App, event: Event, columns: Columns) {
   app.expire_notice(is_typing: typed_text(event) is not none)
   is_yes = event is :key(:char('y' | 'Y'), :plain)
   is_alt = event is :key(:char(_) | :backspace, mods) and mods.has_alt
-  match app.question {
-    none | some(:which_style(_) | :final_breaks(_, _)) if is_alt => app.refuse_alt()
-    none => on_editing_key(edit app, event, columns)
-    some(:which_style(_)) => on_offer_key(edit app, event)
-    some(:final_breaks(_, _)) => on_waiting_key(edit app, event)
-    some(:discard_changes) => if is_yes { ui.quit() } else { app.dismiss_question() }
-    some(:replace_read_only) => if is_yes {
-      app.save(may_replace_read_only: true)
-    } else {
-      app.dismiss_question()
-    }
-    some(:overwrite_file(may_replace_read_only)) => if is_yes {
+  match app.mode {
+    :asking(question) => if is_yes { on_yes(edit app, question) } else { app.cancel() }
+    _ if is_alt => app.refuse_alt()
+    :editing => on_editing_key(edit app, event, columns)
+    :waiting(_) => on_waiting_key(edit app, event)
+  }
+}
+
+fn on_yes(edit app: App, question: Question) {
+  match question {
+    :discard_changes => ui.quit()
+    :replace_read_only => app.save(may_replace_read_only: true)
+    :overwrite_file(may_replace_read_only) =>
       app.save(may_overwrite: true, may_replace_read_only: may_replace_read_only)
-    } else {
-      app.dismiss_question()
-    }
   }
 }
 
@@ -193,32 +215,34 @@ fn on_editing_key(edit app: App, event: Event, columns: Columns) {
     :key(:down, _) => app.move_down(1, columns)
     :key(:page_up, _) => app.move_down(-page_rows, columns)
     :key(:page_down, _) => app.move_down(page_rows, columns)
-    :key(:backspace, _) | :key(:char('h'), :ctrl) => app.delete_backward()
-    :key(:delete, _) => app.delete_forward()
-    else => if typed_text(event) is some(text) { app.type_text(text) }
+    else => on_text_key(edit app, event)
   }
 }
 
-fn on_offer_key(edit app: App, event: Event) {
-  // Only Enter changes a style.
-  claim event is :key(:enter, _)
+fn on_waiting_key(edit app: App, event: Event) {
+  // Only Enter on an offer changes a style.
+  claim (event is :key(:enter, _) and (old app).is_offering())
     or app.editor.document.value.path() == (old app).editor.document.value.path()
 
   match event {
     :key(:up, _) => app.select_offer(-1)
     :key(:down, _) => app.select_offer(1)
-    :key(:enter, _) => app.accept_offer()
-    else => on_waiting_key(edit app, event)
+    :key(:enter, _) if app.is_offering() => app.accept_offer()
+    :key(:escape, _) | :key(:char('c'), :ctrl) => app.cancel()
+    else => on_text_key(edit app, event)
   }
 }
 
-fn on_waiting_key(edit app: App, event: Event) {
-  claim app.editor.document.value.path() == (old app).editor.document.value.path()
+// These keys make an edit, or carry on the one that's waiting.
+fn on_text_key(edit app: App, event: Event) {
+  // None of them leads to a question.
+  claim if app.mode is :asking(_) { old app.mode is :asking(_) }
 
-  match event {
-    :key(:backspace, _) | :key(:char('h'), :ctrl) => app.delete_backward()
-    :key(:delete, _) => app.delete_forward()
-    :key(:escape, _) | :key(:char('c'), :ctrl) => app.dismiss_question()
-    else => if typed_text(event) is some(text) { app.type_text(text) }
+  if backspace_mods(event) is not none {
+    app.delete_backward()
+  } else if event is :key(:delete, _) {
+    app.delete_forward()
+  } else if typed_text(event) is some(text) {
+    app.type_text(text)
   }
 }

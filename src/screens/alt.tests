@@ -22,18 +22,18 @@ test "after any keys, Alt with a character or Backspace changes nothing, and say
   typed = if quoting.is_control(char) { [backspace, ctrl_h][Int(char) % 2] } else { "{char}" }
   expect screen.press(escape + typed).text().contains("does nothing here")
   expect screen.app.editor.document.value == before.editor.document.value
-  expect screen.app.editor.caret == before.editor.caret and screen.app.question == before.question
+  expect screen.app.editor.caret == before.editor.caret and screen.app.mode == before.mode
 }
 
 test "Alt with any ASCII character keeps the panes, and an edit that's waiting" {
   (sample, keys) = each(("a: '^hi'\n", ""), ("a: ^hi\n", "#"), ("a: |\n  ^hi\n", end + enter))
   var screen = Screen.new(sample, "a.yml")
   _ = screen.press(step_in + keys)
-  waiting = copy screen.app.question
+  waiting = copy screen.app.mode
   for byte in u8(' ')..=0x7f {
     expect screen.press("{escape}{Char(byte)}").text().contains("does nothing here")
     expect screen.is_unchanged() and screen.app.editor.depth() == 1
-    expect screen.app.question == waiting
+    expect screen.app.mode == waiting
   }
 }
 

@@ -13,7 +13,7 @@ test "a string in a block takes line breaks, which end as the file's lines do" {
   _ = screen.press(step_in + step_in)
   for key in ["a", enter, enter, "b", " "] {
     _ = screen.press(key)
-    expect screen.app.question is none
+    expect screen.app.mode is :editing
   }
 
   expect screen.file()
@@ -46,7 +46,7 @@ test "a space before a block's first text needs a JSON string, or a digit in the
 
   screen = Screen.new("a: ^|2  # boot\n  one\n  two\nb: 2\n", "a.yml")
   _ = screen.press(step_in + " ")
-  expect screen.file() == "a: |2  # boot\n   one\n  two\nb: 2\n" and screen.app.question is none
+  expect screen.file() == "a: |2  # boot\n   one\n  two\nb: 2\n" and screen.app.mode is :editing
 }
 
 test "a tab before a block's first text needs a JSON string, or a digit in the header" {
@@ -58,7 +58,7 @@ test "a tab before a block's first text needs a JSON string, or a digit in the h
 
   screen = Screen.new("a: |2\n  ^one\n", "a.yml")
   _ = screen.press(step_in + tab)
-  expect screen.file() == "a: |2\n  \tone\n" and screen.app.question is none
+  expect screen.file() == "a: |2\n  \tone\n" and screen.app.mode is :editing
 }
 
 test "a block that starts with a tab doesn't open, but its strings do" {
@@ -89,7 +89,7 @@ test "an edit waits with no offer if only a block's final line breaks don't suit
     (backspace + backspace, screen.original),
   )
   _ = screen.press(keys)
-  expect screen.file() == file and screen.app.question is none
+  expect screen.file() == file and screen.app.mode is :editing
 }
 
 test "text after a block's last line break waits for one of its own" {
@@ -105,11 +105,11 @@ test "text after a block's last line break waits for one of its own" {
 test "a waiting edit gets an offer once more than its final line breaks are unfit" {
   var screen = Screen.new("a: |^\n  b\n", "a.yml")
   _ = screen.press(step_in + end + delete)
-  expect screen.app.question is some(:final_breaks(_, _))
+  expect screen.app.mode is :waiting(_) and screen.offers().is_empty()
   _ = screen.press(backspace)
   expect screen.offers() == ["JSON string for layer 1"]
   _ = screen.press("c")
-  expect screen.app.question is some(:final_breaks(_, _))
+  expect screen.app.mode is :waiting(_) and screen.offers().is_empty()
   _ = screen.press(enter)
   expect screen.file() == "a: |\n  c\n"
 }
@@ -131,11 +131,11 @@ test "after any keys in YAML's values, the file has only changed in them, and un
   choices = any_keys + [delete, home, end, ":", "#", tab, unquote]
   for pick in picks {
     key = choices[pick % choices.size]
-    if key == escape and screen.app.editor.depth() == 1 and screen.app.question is none { continue }
+    if key == escape and screen.app.editor.depth() == 1 and screen.app.mode is :editing { continue }
 
     before = screen.file()
     _ = screen.press(key)
-    expect screen.app.question is none or screen.file() == before
+    expect screen.app.mode is :editing or screen.file() == before
     expect screen.file().starts_with("a: ") and screen.file().ends_with("\nf: g\n")
   }
 

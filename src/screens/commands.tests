@@ -10,7 +10,7 @@ test "a script that starts by giving a variable a default is a command" {
   var screen = Screen.new("run: |\n  : \"$\{A:=1}\"\n  echo \"^hi\"\n", "a.yml")
   expect screen.press(step_in + step_in).text().contains("2: shell double quotes")
   _ = screen.press("a: ")
-  expect screen.app.question is none and screen.file() == screen.original.replace("hi", "a: hi")
+  expect screen.app.mode is :editing and screen.file() == screen.original.replace("hi", "a: hi")
 
   screen = Screen.new("run: |\n  : \"$\{A:=^1}\"\n  echo \"hi\"\n", "a.yml")
   _ = screen.press(step_in + step_in)

@@ -46,8 +46,8 @@ pub fn Screen.file(self) -> Text { file_of(@app.editor.document.value) }
 pub fn Screen.is_unchanged(self) -> Bool { @file() == @original }
 
 pub fn Screen.offers(self) -> List<Text> {
-  some(:which_style(choice)) = @app.question else return []
-  choice.offers.map(offer => messages.offer(offer))
+  :waiting(waiting) = @app.mode else return []
+  waiting.offers.map(offer => messages.offer(offer))
 }
 
 // Presses Ctrl-U where it has to change nothing, and returns the screen's text.
@@ -55,7 +55,7 @@ pub fn Screen.refuses_unquote(edit self) -> Text {
   before = copy @app.editor
   shown = @press(unquote).text()
   expect @app.editor.document.value == before.document.value and @app.editor.caret == before.caret
-  expect @app.question is none
+  expect @app.mode is :editing
   shown
 }
 

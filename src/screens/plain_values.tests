@@ -55,7 +55,7 @@ test "an edit that's unfit only halfway costs no quotes, and is undone as one" {
   expect screen.press(home + delete.repeat(4)).text().contains("can't start with a space")
   expect screen.file() == "run: e all check\n"
   _ = screen.press(delete)
-  expect screen.file() == "run: all check\n" and screen.app.question is none
+  expect screen.file() == "run: all check\n" and screen.app.mode is :editing
   _ = screen.press(undo)
   expect screen.file() == "run: e all check\n"
 }
@@ -106,7 +106,7 @@ test "a no-break or ideographic space is part of a plain value" {
   )
   var screen = Screen.new("title: {value}\n".replace("_", space), "a.yml")
   _ = screen.press(step_in + keys.replace("_", space))
-  expect screen.file() == "title: {saved}\n".replace("_", space) and screen.app.question is none
+  expect screen.file() == "title: {saved}\n".replace("_", space) and screen.app.mode is :editing
 }
 
 test "quotes after a colon and a no-break space are a plain value's own text" {

@@ -86,7 +86,7 @@ test "a read-only or changed file is replaced only after a yes to that, in the s
     }
   }
 
-  expect not is_theirs and screen.app.question is none
+  expect not is_theirs and screen.app.mode is :editing
 }
 
 test "a save that fails says so, and keeps both the file and the changes" {

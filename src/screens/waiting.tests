@@ -59,7 +59,7 @@ test "Delete carries a waiting edit on, and Esc drops all of it" {
   expect screen.press(step_in + "'" + delete + delete).text().contains(`echo "'s"`)
   expect screen.file() == "echo 'his'"
   _ = screen.press(keys)
-  expect screen.file() == file and screen.app.question is none
+  expect screen.file() == file and screen.app.mode is :editing
   _ = screen.press(undo)
   expect screen.file() == "echo 'his'"
 }
@@ -74,7 +74,7 @@ test "a waiting edit stops at the end of the text, and at an expansion" {
 test "a paste that no style can hold is refused whole" {
   var screen = Screen.new(nested)
   expect screen.press(to_innermost + paste("a\0")).text().contains("can't hold U+0000")
-  expect screen.is_unchanged() and screen.app.question is none
+  expect screen.is_unchanged() and screen.app.mode is :editing
 }
 
 test "a refusal names what no style can get past, and not what another style would hold" {
