@@ -32,8 +32,6 @@ pub type App {
   pub readonly mode: Mode = :editing,
   pub readonly notice: Text = "",
   is_notice_a_refusal: Bool = false,
-  // When an Esc arrived that hasn't been acted on, since it may be half of Alt with a key.
-  pub escape_time: Duration? = none,
 }
   // An offer is never stale: it's for the edit that's waiting, in the document as it is now.
   claim if @mode is :waiting(waiting) {

@@ -27,12 +27,12 @@ Options is cli.Cli { file as "FILE" }
 const time_to_stop = 5s
 
 // Takes over the terminal, runs the view until it ends, and then puts the terminal back.
-fn run_on_screen(edit app: App) -> ui.Ending {
+fn run_on_screen(edit state: view.State) -> ui.Ending {
   // Esc steps outward, so it's often followed at once by another key. The library would take all
   // such pairs for Alt, and couldn't tell Esc and Left from Alt-Left, so the view picks them out.
   options = ui.Options { uses_mouse: false, uses_alt: false }
   (ending, received) = terminal.full_screen(time_to_stop, screen => with ScreenIo = screen.io() {
-    ui.run(edit app, options, (edit draft, edit provider) => with ui.View = edit provider {
+    ui.run(edit state, options, (edit draft, edit provider) => with ui.View = edit provider {
       view.show(edit draft)
     })
   })
@@ -45,12 +45,14 @@ fn run_on_screen(edit app: App) -> ui.Ending {
 fn main() -> u8 {
   options = cli.read<Options>("quotes") catch e { return cli.report(e) }
   stored = storage.open(options.file.path()) catch e { return io.report(1, "quotes: {e}") }
-  var app = App.new(stored)
-  ending = run_on_screen(edit app) catch e {
+  var state = view.State.new(App.new(stored))
+  ending = run_on_screen(edit state) catch e {
     return io.report(1, "quotes: can't use the terminal: {e}")
   }
 
-  if ending is :interrupted and app.is_modified() { Log.line("quotes: your changes weren't saved") }
+  if ending is :interrupted and state.app.is_modified() {
+    Log.line("quotes: your changes weren't saved")
+  }
 
   match ending {
     :quit => 0

@@ -15,23 +15,31 @@ const alt_wait = 10ms
 const editing_help =
   "^O step in  Esc out  ^T read as  ^U unquote  ^Z undo  ^Y redo  ^S save  ^Q quit"
 
-pub fn show(edit app: App) {
+pub type State {
+  pub readonly app: App,
+  // When an Esc arrived that hasn't been acted on, since it may be half of Alt with a key.
+  escape_time: Duration? = none,
+}
+
+pub fn State.new(take app: App) -> State { State { app } }
+
+pub fn show(edit state: State) {
   ui.with_size((width, _) => {
     columns = panes.text_columns(width)
     ui.intercept_keys(event => {
-      on_input(edit app, event, columns)
+      on_input(edit state, event, columns)
       true
     })
 
     // Each Esc needs a timer of its own, since an earlier one's may already be due.
-    if app.escape_time is some(time) and ui.after("escape {time.ms()}", alt_wait) {
-      release_escape(edit app, columns)
+    if state.escape_time is some(time) and ui.after("escape {time.ms()}", alt_wait) {
+      release_escape(edit state, columns)
     }
 
-    ui.canvas((edit frame) => draw_panes(edit frame, app))
+    ui.canvas((edit frame) => draw_panes(edit frame, state.app))
   })
 
-  footer(app)
+  footer(state.app)
 }
 
 fn draw_panes(edit frame: Frame, app: App) {
@@ -117,25 +125,25 @@ fn backspace_mods(event: Event) -> Mods? {
 }
 
 // A terminal sends Alt with a key as Esc and then that key, so an Esc waits to see what follows it.
-fn on_input(edit app: App, event: Event, columns: Columns) {
+fn on_input(edit state: State, event: Event, columns: Columns) {
   // It makes up no key that could save, or say yes.
   claim before on_key(_, key, _) { key == event or key is :key(:escape, _) | :key(_, :alt) }
 
-  if app.escape_time is not none and with_alt(event) is some(pair) {
-    app.escape_time = none
-    return on_key(edit app, pair, columns)
+  if state.escape_time is not none and with_alt(event) is some(pair) {
+    state.escape_time = none
+    return on_key(edit state.app, pair, columns)
   }
 
-  release_escape(edit app, columns)
+  release_escape(edit state, columns)
   if event is :key(:escape, _) {
-    app.escape_time = ui.elapsed()
+    state.escape_time = ui.elapsed()
   } else {
-    on_key(edit app, event, columns)
+    on_key(edit state.app, event, columns)
   }
 }
 
-fn release_escape(edit app: App, columns: Columns) {
-  if app.escape_time.take() is not none { on_key(edit app, :key(:escape, :plain), columns) }
+fn release_escape(edit state: State, columns: Columns) {
+  if state.escape_time.take() is not none { on_key(edit state.app, :key(:escape, :plain), columns) }
 }
 
 // Returns what a key is after an Esc, if the two are taken for Alt.

@@ -18,22 +18,22 @@ test "after any keys, Alt with a character or Backspace changes nothing, and say
   _ = screen.press(step_in.repeat(3))
   for pick in picks.first_items(20) { _ = screen.press(any_keys[pick % any_keys.size]) }
 
-  before = copy screen.app
+  before = copy screen.app()
   typed = if quoting.is_control(char) { [backspace, ctrl_h][Int(char) % 2] } else { "{char}" }
   expect screen.press(escape + typed).text().contains("does nothing here")
-  expect screen.app.editor.document.value == before.editor.document.value
-  expect screen.app.editor.caret == before.editor.caret and screen.app.mode == before.mode
+  expect screen.app().editor.document.value == before.editor.document.value
+  expect screen.app().editor.caret == before.editor.caret and screen.app().mode == before.mode
 }
 
 test "Alt with any ASCII character keeps the panes, and an edit that's waiting" {
   (sample, keys) = each(("a: '^hi'\n", ""), ("a: ^hi\n", "#"), ("a: |\n  ^hi\n", end + enter))
   var screen = Screen.new(sample, "a.yml")
   _ = screen.press(step_in + keys)
-  waiting = copy screen.app.mode
+  waiting = copy screen.app().mode
   for byte in u8(' ')..=0x7f {
     expect screen.press("{escape}{Char(byte)}").text().contains("does nothing here")
-    expect screen.is_unchanged() and screen.app.editor.depth() == 1
-    expect screen.app.mode == waiting
+    expect screen.is_unchanged() and screen.app().editor.depth() == 1
+    expect screen.app().mode == waiting
   }
 }
 
@@ -43,8 +43,8 @@ test "at a question, Alt with a character or Backspace is a no" {
   if each(true, false) { file_details.chmod("a.json", 0o444) } else { Fs.write_file("a.json", "") }
   expect screen.press(each(save, quit)).text().contains("(y/n)")
   expect not screen.press(escape + each("y", "Y", "b", backspace)).text().contains("(y/n)")
-  expect screen.file() == `"xhi"` and screen.app.editor.depth() == 1
-  expect screen.app.is_modified() and not screen.session.has_quit()
+  expect screen.file() == `"xhi"` and screen.app().editor.depth() == 1
+  expect screen.app().is_modified() and not screen.session.has_quit()
 }
 
 test "Esc and any other key do the same at once as after a pause" {

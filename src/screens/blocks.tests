@@ -13,32 +13,32 @@ test "a string in a block takes line breaks, which end as the file's lines do" {
   _ = screen.press(step_in + step_in)
   for key in ["a", enter, enter, "b", " "] {
     _ = screen.press(key)
-    expect screen.app.mode is :editing
+    expect screen.app().mode is :editing
   }
 
   expect screen.file()
     == "args:\n- |\n  sh -c 'echo a\n\n  b hi'\n  exit\n".replace("\n", line_break)
-  expect screen.app.editor.document.layers.map(layer => chars.to_text(layer.text))
+  expect screen.app().editor.document.layers.map(layer => chars.to_text(layer.text))
     == ["sh -c 'echo a\n\nb hi'\nexit\n", "echo a\n\nb hi"]
 }
 
 test "a new line in two blocks is indented for both, and an expansion there stays live" {
   var screen = Screen.new("app.yaml: |\n  run: |-\n    echo \"^hi $V\"\n", "a.yml")
   expect underlined(screen.press(step_in.repeat(3) + "$5" + enter)) == "$V"
-  expect screen.app.editor.document.layers.map(layer => layer.opening.style)
+  expect screen.app().editor.document.layers.map(layer => layer.opening.style)
     == [:yaml_block, :yaml_block, :shell_double]
   expect screen.file() == "app.yaml: |\n  run: |-\n    echo \"\\$5\n    hi $V\"\n"
 }
 
 test "a block with no text says so" {
   var screen = Screen.new("a: |+^\n\nb: 2\n", "a.yml")
-  expect screen.press(step_in).text().contains("has no text") and screen.app.editor.depth() == 0
+  expect screen.press(step_in).text().contains("has no text") and screen.app().editor.depth() == 0
 }
 
 test "a space before a block's first text needs a JSON string, or a digit in the header" {
   var screen = Screen.new("a: ^|  # boot\n  one\n  two\nb: 2\n", "a.yml")
   expect screen.press(step_in).text().contains("1: YAML block")
-  expect screen.app.editor.caret == 0
+  expect screen.app().editor.caret == 0
   _ = screen.press(" ")
   expect screen.offers() == ["JSON string for layer 1"]
   _ = screen.press(enter)
@@ -46,7 +46,7 @@ test "a space before a block's first text needs a JSON string, or a digit in the
 
   screen = Screen.new("a: ^|2  # boot\n  one\n  two\nb: 2\n", "a.yml")
   _ = screen.press(step_in + " ")
-  expect screen.file() == "a: |2  # boot\n   one\n  two\nb: 2\n" and screen.app.mode is :editing
+  expect screen.file() == "a: |2  # boot\n   one\n  two\nb: 2\n" and screen.app().mode is :editing
 }
 
 test "a tab before a block's first text needs a JSON string, or a digit in the header" {
@@ -58,13 +58,13 @@ test "a tab before a block's first text needs a JSON string, or a digit in the h
 
   screen = Screen.new("a: |2\n  ^one\n", "a.yml")
   _ = screen.press(step_in + tab)
-  expect screen.file() == "a: |2\n  \tone\n" and screen.app.mode is :editing
+  expect screen.file() == "a: |2\n  \tone\n" and screen.app().mode is :editing
 }
 
 test "a block that starts with a tab doesn't open, but its strings do" {
   var screen = Screen.new("a: |^\n  \techo 'b\n  hi'\n", "a.yml")
   expect screen.press(step_in).text().contains("can't start with a tab")
-  expect screen.app.editor.depth() == 0
+  expect screen.app().editor.depth() == 0
 
   screen = Screen.new("a: |\n  \techo 'b\n  ^hi'\n", "a.yml")
   expect screen.press(step_in + "c").text().contains("1: shell single quotes")
@@ -75,7 +75,7 @@ test "a block that starts with a tab doesn't open, but its strings do" {
 test "an edit waits with no offer if only a block's final line breaks don't suit it" {
   var screen = Screen.new("a: |\n  one^\n\nb: 2\n", "a.yml")
   _ = screen.press(step_in)
-  expect screen.app.editor.text() == "one\n".char_list()
+  expect screen.app().editor.text() == "one\n".char_list()
 
   frame = screen.press("\r\r")
   expect frame.text().contains("has to end with just one line break")
@@ -89,27 +89,27 @@ test "an edit waits with no offer if only a block's final line breaks don't suit
     (backspace + backspace, screen.original),
   )
   _ = screen.press(keys)
-  expect screen.file() == file and screen.app.mode is :editing
+  expect screen.file() == file and screen.app().mode is :editing
 }
 
 test "text after a block's last line break waits for one of its own" {
   var screen = Screen.new("a: |^\n  one\nb: 2\n", "a.yml")
   expect screen.press(step_in + down + "two").text().contains(" two")
-  expect not screen.app.is_modified()
+  expect not screen.app().is_modified()
   _ = screen.press(enter)
   expect screen.file() == "a: |\n  one\n  two\nb: 2\n"
   _ = screen.press(undo)
-  expect not screen.app.is_modified()
+  expect not screen.app().is_modified()
 }
 
 test "a waiting edit gets an offer once more than its final line breaks are unfit" {
   var screen = Screen.new("a: |^\n  b\n", "a.yml")
   _ = screen.press(step_in + end + delete)
-  expect screen.app.mode is :waiting(_) and screen.offers().is_empty()
+  expect screen.app().mode is :waiting(_) and screen.offers().is_empty()
   _ = screen.press(backspace)
   expect screen.offers() == ["JSON string for layer 1"]
   _ = screen.press("c")
-  expect screen.app.mode is :waiting(_) and screen.offers().is_empty()
+  expect screen.app().mode is :waiting(_) and screen.offers().is_empty()
   _ = screen.press(enter)
   expect screen.file() == "a: |\n  c\n"
 }
@@ -131,11 +131,13 @@ test "after any keys in YAML's values, the file has only changed in them, and un
   choices = any_keys + [delete, home, end, ":", "#", tab, unquote]
   for pick in picks {
     key = choices[pick % choices.size]
-    if key == escape and screen.app.editor.depth() == 1 and screen.app.mode is :editing { continue }
+    if key == escape and screen.app().editor.depth() == 1 and screen.app().mode is :editing {
+      continue
+    }
 
     before = screen.file()
     _ = screen.press(key)
-    expect screen.app.mode is :editing or screen.file() == before
+    expect screen.app().mode is :editing or screen.file() == before
     expect screen.file().starts_with("a: ") and screen.file().ends_with("\nf: g\n")
   }
 

@@ -10,7 +10,7 @@ test "a script that starts by giving a variable a default is a command" {
   var screen = Screen.new("run: |\n  : \"$\{A:=1}\"\n  echo \"^hi\"\n", "a.yml")
   expect screen.press(step_in + step_in).text().contains("2: shell double quotes")
   _ = screen.press("a: ")
-  expect screen.app.mode is :editing and screen.file() == screen.original.replace("hi", "a: hi")
+  expect screen.app().mode is :editing and screen.file() == screen.original.replace("hi", "a: hi")
 
   screen = Screen.new("run: |\n  : \"$\{A:=^1}\"\n  echo \"hi\"\n", "a.yml")
   _ = screen.press(step_in + step_in)
@@ -25,13 +25,13 @@ test "a script that starts with a banner or a test is a command" {
     Screen.new("run: |\n  {first}\n  cat <<EOF\n  \{\"name\": \"^hi\"}\n  EOF\n", "a.yml")
   expect screen.press(step_in).text().contains("1: YAML block")
   expect screen.press(step_in).text().contains("an unquoted here-document can't be opened")
-  expect screen.app.editor.depth() == 1
+  expect screen.app().editor.depth() == 1
 }
 
 test "a test of one string is a command, but a list with blanks in it is JSON" {
   var screen = Screen.new(`{"c": "[ '^hi' ] && x"}`, "a.json")
   expect screen.press(step_in + step_in).text().contains("2: shell single quotes")
-  expect screen.press("'").text().contains("Use another style?") and not screen.app.is_modified()
+  expect screen.press("'").text().contains("Use another style?") and not screen.app().is_modified()
 
   screen = Screen.new(`{"c": "[ \"a\", \"^hi\" ]"}`, "a.json")
   expect screen.press(step_in + step_in + "$").text().contains("2: JSON string")
@@ -53,7 +53,7 @@ test "a first line that could be data or a command decides a later string's styl
 test "YAML in a block is read as YAML if its first key is in double quotes" {
   var screen = Screen.new("r: |\n  \"name\": \"up\"\n  \"run\": echo \"^hi\"\n", "a.yml")
   expect screen.press(step_in + step_in).text().contains("2: YAML plain value")
-  expect chars.to_text(screen.app.editor.text()) == `echo "hi"`
+  expect chars.to_text(screen.app().editor.text()) == `echo "hi"`
   _ = screen.press("a #1 " + enter)
   expect screen.file() == screen.original.replace(`echo "hi"`, `'echo "a #1 hi"'`)
 
@@ -70,7 +70,7 @@ test "quotes in an earlier line's expansion don't spoil a string" {
   (line, text) = each((`echo "say '^hi'"`, "say 'hi'"), (`echo "^hi"`, "hi"))
   var screen = Screen.new("{first}\n{line}\n", "a.sh")
   expect screen.press(step_in).text().contains("1: shell double quotes")
-  expect chars.to_text(screen.app.editor.text()) == text
+  expect chars.to_text(screen.app().editor.text()) == text
   _ = screen.press("$(touch ran)")
   expect screen.file() == "{first}\n{line.replace("^", `\$(touch ran)`)}\n"
 }
@@ -78,14 +78,14 @@ test "quotes in an earlier line's expansion don't spoil a string" {
 test "a string that sh and bash wouldn't both find says why it doesn't open" {
   var screen = Screen.new("echo \"$\{A:-it's}\"\necho '^hi'\n", "a.sh")
   expect screen.press(step_in).text().contains("sh and bash pair the quotes")
-  expect screen.app.editor.depth() == 0
+  expect screen.app().editor.depth() == 0
 }
 
 test "a string whose own expansions sh and bash would end differently says why it doesn't open" {
   var screen = Screen.new(`echo "${A:-it's} ${B:-it's} ^hi"` + "\n", "a.bash")
   shown = screen.press(step_in).text()
   expect shown.contains("This string has an expansion that's unclosed or has quotes of its own.")
-  expect screen.app.editor.depth() == 0
+  expect screen.app().editor.depth() == 0
 }
 
 test "single quotes open after an apostrophe that has double quotes of its own in an expansion" {

@@ -29,6 +29,6 @@ test "a label with a lone backtick opens" {
 test "if a Dockerfile's escape is the backtick, only its JSON lists open" {
   var screen = Screen.new("# escape=`\nENV A=\"^hi\"\nCMD [\"hi\"]", "Dockerfile")
   expect screen.press(step_in).text().contains("escape character is the backtick")
-  expect screen.app.editor.depth() == 0
+  expect screen.app().editor.depth() == 0
   expect screen.press(down + step_in).text().contains("1: JSON string")
 }

@@ -14,18 +14,19 @@ import ./keys { backspace, down, enter, escape, left, read_as, redo, right, step
 with Fs, Disk, FileInfo, FileControl = FakeDisk.new()
 
 // `original` is the text that the file was opened with.
-pub data Screen { app: App, session: ui.Session, original: Text }
+pub data Screen { state: view.State, session: ui.Session, original: Text }
 
 // Opens a sample as a file, and presses Right as far as its caret.
 pub fn Screen.new(sample: Str, path: Path = "sample", size: (Int, Int) = (80, 24)) -> Screen {
   (text, caret) = cut_caret(sample)
   original = chars.to_text(text)
   Fs.write_file(path.display(), original)
-  var screen = Screen { app: App.new(storage.open(path)), session: ui.Session.new(size), original }
+  state = view.State.new(App.new(storage.open(path)))
+  var screen = Screen { state, session: ui.Session.new(size), original }
 
   // This counts from the end, since the editor's text has no byte-order mark.
-  goal = screen.app.editor.text().size - (text.size - caret)
-  while screen.app.editor.caret < goal { _ = screen.press(right) }
+  goal = screen.app().editor.text().size - (text.size - caret)
+  while screen.app().editor.caret < goal { _ = screen.press(right) }
   screen
 }
 
@@ -38,24 +39,27 @@ pub fn Screen.press(edit self, keys: Str) -> Frame {
 }
 
 fn Screen.render(edit self) -> Frame {
-  @session.render((edit provider) => with ui.View = edit provider { view.show(edit @app) })
+  @session.render((edit provider) => with ui.View = edit provider { view.show(edit @state) })
 }
 
-pub fn Screen.file(self) -> Text { file_of(@app.editor.document.value) }
+pub fn Screen.app(self) -> read App { @state.app }
+
+pub fn Screen.file(self) -> Text { file_of(@app().editor.document.value) }
 
 pub fn Screen.is_unchanged(self) -> Bool { @file() == @original }
 
 pub fn Screen.offers(self) -> List<Text> {
-  :waiting(waiting) = @app.mode else return []
+  :waiting(waiting) = @app().mode else return []
   waiting.offers.map(offer => messages.offer(offer))
 }
 
 // Presses Ctrl-U where it has to change nothing, and returns the screen's text.
 pub fn Screen.refuses_unquote(edit self) -> Text {
-  before = copy @app.editor
+  before = copy @app().editor
   shown = @press(unquote).text()
-  expect @app.editor.document.value == before.document.value and @app.editor.caret == before.caret
-  expect @app.mode is :editing
+  expect @app().editor.document.value == before.document.value
+    and @app().editor.caret == before.caret
+  expect @app().mode is :editing
   shown
 }
 

@@ -42,7 +42,7 @@ test "a plain value stays a string, and one that isn't doesn't open" {
   expect screen.press(escape + down + left + step_in)
     .text()
     .contains("doesn't read this value as a string")
-  expect screen.app.editor.depth() == 0
+  expect screen.app().editor.depth() == 0
 }
 
 test "an edit that's unfit only halfway costs no quotes, and is undone as one" {
@@ -55,7 +55,7 @@ test "an edit that's unfit only halfway costs no quotes, and is undone as one" {
   expect screen.press(home + delete.repeat(4)).text().contains("can't start with a space")
   expect screen.file() == "run: e all check\n"
   _ = screen.press(delete)
-  expect screen.file() == "run: all check\n" and screen.app.mode is :editing
+  expect screen.file() == "run: all check\n" and screen.app().mode is :editing
   _ = screen.press(undo)
   expect screen.file() == "run: e all check\n"
 }
@@ -106,12 +106,12 @@ test "a no-break or ideographic space is part of a plain value" {
   )
   var screen = Screen.new("title: {value}\n".replace("_", space), "a.yml")
   _ = screen.press(step_in + keys.replace("_", space))
-  expect screen.file() == "title: {saved}\n".replace("_", space) and screen.app.mode is :editing
+  expect screen.file() == "title: {saved}\n".replace("_", space) and screen.app().mode is :editing
 }
 
 test "quotes after a colon and a no-break space are a plain value's own text" {
   var screen = Screen.new("title: Note:\u{a0}\"^hi\"\n", "a.yml")
   expect screen.press(step_in).text().contains("1: YAML plain value")
-  expect chars.to_text(screen.app.editor.text()) == "Note:\u{a0}\"hi\""
+  expect chars.to_text(screen.app().editor.text()) == "Note:\u{a0}\"hi\""
   expect screen.refuses_unquote().contains("has no quotes to take off")
 }

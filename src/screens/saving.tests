@@ -86,7 +86,7 @@ test "a read-only or changed file is replaced only after a yes to that, in the s
     }
   }
 
-  expect not is_theirs and screen.app.mode is :editing
+  expect not is_theirs and screen.app().mode is :editing
 }
 
 test "a save that fails says so, and keeps both the file and the changes" {
@@ -115,5 +115,5 @@ test "any keys do to a file with a byte-order mark just what they do without it"
   _ = plain.press(keys + escape + save)
   _ = marked.press(keys + escape + save)
   expect Fs.files["sample"] == concat(["\u{feff}", Fs.files["plain"]])
-  expect not marked.app.is_modified()
+  expect not marked.app().is_modified()
 }

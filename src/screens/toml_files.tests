@@ -27,7 +27,7 @@ test "double quotes in a TOML file's inline table are a JSON string" {
 test "nothing opens between TOML's triple quotes, but what follows them does" {
   var screen = Screen.new("a = \"\"\"\nsay \"^hi\"\n\"\"\"\nb = 'hi'", "config.toml")
   expect screen.press(step_in).text().contains("triple quotes can't be opened")
-  expect screen.app.editor.depth() == 0
+  expect screen.app().editor.depth() == 0
   expect screen.press(down + down + step_in).text().contains("1: TOML single quotes")
 }
 

@@ -9,8 +9,8 @@ test "undo brings back an escape's own spelling, and the layer that it was in" {
   var screen = Screen.new(`"\u00E9^"`)
   _ = screen.press(step_in + backspace + escape + undo)
   expect screen.file() == `"\u00E9"`
-    and screen.app.editor.depth() == 1
-    and screen.app.editor.caret == 1
+    and screen.app().editor.depth() == 1
+    and screen.app().editor.caret == 1
   _ = screen.press("x" + redo)
   expect screen.file() == `"\u00E9x"`
 }
@@ -27,7 +27,7 @@ test "after any keys, undo goes back to the start and redo to the end, and nothi
 ) {
   var screen = Screen.new(nested)
   _ = screen.press(to_innermost + picks.map(pick => any_keys[pick % any_keys.size]).join(""))
-  _ = screen.press(escape.repeat(screen.app.editor.depth() + 1))
+  _ = screen.press(escape.repeat(screen.app().editor.depth() + 1))
   _ = screen.press("x")
   last = screen.file()
 

@@ -8,8 +8,8 @@ with Fs, Disk, FileInfo, FileControl = FakeDisk.new()
 test "Ctrl-U takes a value's quotes off, as one step, and the pane stays open" {
   var screen = Screen.new("command: 'make ^all'  # build\n", "a.yml")
   expect screen.press(step_in + unquote).text().contains("1: YAML plain value")
-  expect screen.file() == "command: make all  # build\n" and screen.app.mode is :editing
-  expect screen.app.editor.document.value.carets(screen.app.editor.caret) == [14, 5]
+  expect screen.file() == "command: make all  # build\n" and screen.app().mode is :editing
+  expect screen.app().editor.document.value.carets(screen.app().editor.caret) == [14, 5]
 
   expect screen.press(undo).text().contains("1: YAML single quotes") and screen.is_unchanged()
   expect screen.press(redo + "-j ").text().contains("1: YAML plain value")
@@ -52,7 +52,7 @@ test "Ctrl-U works wherever text is read as YAML" {
   )
   var screen = Screen.new(around.replace("@", "'^hi'"), path)
   _ = screen.press(step_in.repeat(depth) + unquote)
-  expect screen.file() == around.replace("@", "hi") and screen.app.editor.depth() == depth
+  expect screen.file() == around.replace("@", "hi") and screen.app().editor.depth() == depth
 }
 
 test "Ctrl-U takes off the quotes that an offer put on" {
@@ -119,5 +119,5 @@ test "Ctrl-U is ignored while an edit waits" {
   var screen = Screen.new(sample, "a.yml")
   before = screen.press(step_in + keys).text()
   expect screen.press(unquote).text() == before
-  expect screen.app.mode is :waiting(_) and screen.is_unchanged()
+  expect screen.app().mode is :waiting(_) and screen.is_unchanged()
 }

@@ -25,7 +25,7 @@ test "the offer that's accepted is the one that was shown, with all that was typ
 
   frame = screen.press(step_in + step_in + "'" + keys + paste("\rc"))
   expect frame.text().contains("▸ {listed}, and JSON string for layer 1")
-  expect frame.text().contains(file) and not screen.app.is_modified()
+  expect frame.text().contains(file) and not screen.app().is_modified()
   _ = screen.press(enter)
   expect screen.file() == file
 }
@@ -50,7 +50,7 @@ test "Ctrl-C drops a waiting edit, asks nothing, and leaves the pane open" {
   before = screen.press(step_in).text()
   expect screen.press("'" + ctrl_c).text() == before and not screen.session.has_quit()
   _ = screen.press("$")
-  expect screen.file() == "echo 'a$b'\n" and screen.app.editor.depth() == 1
+  expect screen.file() == "echo 'a$b'\n" and screen.app().editor.depth() == 1
 }
 
 test "Delete carries a waiting edit on, and Esc drops all of it" {
@@ -59,7 +59,7 @@ test "Delete carries a waiting edit on, and Esc drops all of it" {
   expect screen.press(step_in + "'" + delete + delete).text().contains(`echo "'s"`)
   expect screen.file() == "echo 'his'"
   _ = screen.press(keys)
-  expect screen.file() == file and screen.app.mode is :editing
+  expect screen.file() == file and screen.app().mode is :editing
   _ = screen.press(undo)
   expect screen.file() == "echo 'his'"
 }
@@ -74,7 +74,7 @@ test "a waiting edit stops at the end of the text, and at an expansion" {
 test "a paste that no style can hold is refused whole" {
   var screen = Screen.new(nested)
   expect screen.press(to_innermost + paste("a\0")).text().contains("can't hold U+0000")
-  expect screen.is_unchanged() and screen.app.mode is :editing
+  expect screen.is_unchanged() and screen.app().mode is :editing
 }
 
 test "a refusal names what no style can get past, and not what another style would hold" {
@@ -84,7 +84,7 @@ test "a refusal names what no style can get past, and not what another style wou
   )
   var screen = Screen.new(sample)
   _ = screen.press(step_in + typed)
-  expect screen.app.notice.contains(reason) and screen.is_unchanged()
+  expect screen.app().notice.contains(reason) and screen.is_unchanged()
 }
 
 test "a refusal stays on the screen until typing stops" {
