@@ -163,24 +163,7 @@ pub fn Document.restyled(self, depth: Size, style: Style) -> Document {
     )
   }
 
-  splices = @requoted(depth, style)
-  var next = @rewritten(depth - 1, splices)
-  spec file = next.file
-  proof spelling.leaves_the_rest(self, depth - 1, splices, @layers[depth - 1].span(), file)
-  for index in depth - 1..@layers.size {
-    invariant index < depth or next.text() == @text_at(index)
-
-    layer = @layers[index]
-    opening = Opening {
-      ..copy layer.opening,
-      style: if index == depth - 1 { style } else { layer.opening.style },
-    }
-
-    next.reenter(opening, layer.text)
-  }
-
-  @check_expansions(next)
-  @check_enclosures(next)
+  next = @reopened(depth, Opening { ..copy @layers[depth - 1].opening, style })
   @check_moved_comment(next, depth)
   next
 }
@@ -223,12 +206,48 @@ pub fn Document.unquoted(self, place: Place) -> Document {
   check_can_take(opening, depth, layer.text)
   if yaml_plain.misfit(layer.text, place) is some(reason) { fail Refusal.misfit(depth, reason) }
 
+  @reopened(depth, opening)
+}
+
+// Writes the string at `depth` in the style of its new opening, and then opens it again, with all
+// the strings that were open inside it.
+fn Document.reopened(self, depth: Size, opening: Opening) -> Document {
+  require 1 <= depth <= @layers.size
+  claim if succeeds {
+    result.layers.size == @layers.size and result.text() == @text()
+  }
+
+  claim if succeeds {
+    every i, layer in @layers {
+      result.layers[i].opening == if i == depth - 1 { opening } else { layer.opening }
+    }
+  }
+
+  claim if succeeds { result.expansions() == @expansions() }
+  claim if succeeds { result.reserved() == @reserved() }
+  claim if succeeds {
+    spelling.is_restyled(self, depth, opening.style, result.file)
+  }
+
+  // Neither the text around the string nor the file changes outside it.
+  claim if succeeds {
+    string = @layers[depth - 1].span()
+    patch.is_same_outside(string, @text_at(depth - 1), result.text_at(depth - 1))
+      and patch.is_same_outside(spelling.in_file(self, depth - 1, string), @file, result.file)
+  }
+
   splices = @requoted(depth, opening.style)
   var next = @rewritten(depth - 1, splices)
   spec file = next.file
-  proof spelling.leaves_the_rest(self, depth - 1, splices, layer.span(), file)
-  proof patch.leaves_the_rest(@text_at(depth - 1), splices, layer.span())
-  next.reenter(opening, layer.text)
+  proof spelling.leaves_the_rest(self, depth - 1, splices, @layers[depth - 1].span(), file)
+  proof patch.leaves_the_rest(@text_at(depth - 1), splices, @layers[depth - 1].span())
+  next.reenter(opening, @text_at(depth))
+  for index in depth..@layers.size {
+    invariant next.text() == @text_at(index)
+
+    next.reenter(@layers[index].opening, @layers[index].text)
+  }
+
   @check_expansions(next)
   @check_enclosures(next)
   next
