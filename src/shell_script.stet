@@ -41,7 +41,7 @@ pub fn part_at(text: [Char], caret: Size) -> (Part, Pairing)? {
       end = chars.line_end(text, at)
       if caret < end { return (:comment(Span { start: at, end }), pairing) }
       at = end
-    } else if char == '`' and closing.backslashed_end(text, at) is some(end) {
+    } else if char == '`' and closing.string_end(text, at, :backslash) is some(end) {
       if caret < end { return (:backticks(Span { start: at, end }), pairing) }
       at = end
     } else if char == '<'

@@ -18,6 +18,7 @@ pub fn string_from(text: [Char], syntax: Syntax, start: Size) -> Found? {
   if syntax == :json and not is_double { return none }
 
   if syntax is not :shell | :docker_words {
+    // JSON's strings end as YAML's double quotes do.
     value_end = yaml.quoted_end(text, start)
     if syntax == :json or (value_end is some(end) and stands_as_value(text[..start], text[end..])) {
       style: Style = if is_double { :json } else { :yaml_single }
@@ -83,11 +84,11 @@ fn shell_string(text: [Char], syntax: Syntax, start: Size) -> (Size?, Reading) {
   if syntax != :docker_words
       and text[..start].last() == '$'
       and not chars.is_escaped(text, start - 1) {
-    return (closing.backslashed_end(text, start), :blocked(:dollar_quotes))
+    return (closing.string_end(text, start, :backslash), :blocked(:dollar_quotes))
   }
 
-  plain_end = closing.single_quoted_end(text, start, :shell_single)
-  spliced_end = closing.single_quoted_end(text, start, :shell_spliced)
+  plain_end = closing.string_end(text, start, :nothing)
+  spliced_end = closing.string_end(text, start, :splice)
   if spliced_end is none or spliced_end == plain_end {
     (plain_end, :opens_as(:shell_single))
   } else {

@@ -25,8 +25,8 @@ pub fn starts_document(text: [Char], at: Size) -> Bool {
 
 // Returns the end of the string that the quote at `start` opens, or none if it's never closed.
 pub fn quoted_end(text: [Char], start: Size) -> Size? {
-  if text[start] == '"' { return closing.backslashed_end(text, start) }
-  closing.single_quoted_end(text, start, :yaml_single)
+  if text[start] == '"' { return closing.string_end(text, start, :backslash) }
+  closing.string_end(text, start, :doubling)
 }
 
 // Returns where a plain value ends, with any blanks after it. It goes on in lines that are further
