@@ -2,7 +2,8 @@
 import system { FakeDisk }
 import ./screens/driver { Screen, nested, to_innermost }
 import ./screens/keys {
-  backspace, delete, down, escape, left, page_down, page_up, paste, step_in, up,
+  backspace, delete, down, end, enter, escape, left, page_down, page_up, paste, quit, save, step_in,
+  up,
 }
 
 with Fs, Disk, FileInfo, FileControl = FakeDisk.new()
@@ -83,4 +84,14 @@ test "Page Down and Page Up move ten rows" {
   var screen = Screen.new("a^b\n" + "ab\n".repeat(14), "a.txt")
   _ = screen.press(page_down + "X" + page_up + "Y")
   expect screen.file() == "abY\n" + "ab\n".repeat(9) + "aXb\n" + "ab\n".repeat(4)
+}
+
+test "README.md's example saves what it shows" {
+  before = `"sh -c \"curl -s -d '{\\\"note\\\": \\\"say \\\\\\\"^hi\\\\\\\"\\\"}'`
+  after = `"sh -c \"curl -s -d \\\"{\\\\\\\"note\\\\\\\": \\\\\\\"say `
+    + `\\\\\\\\\\\\\\\"hi\\\\\\\\\\\\\\\", it's me\\\\\\\"}\\\"`
+  line = `  "healthcheck": @ localhost:$PORT\/ping\""`
+  var screen = Screen.new(line.replace("@", before), "container.json")
+  _ = screen.press(step_in.repeat(4) + end + ", it's me" + enter + save + quit)
+  expect Fs.files["container.json"] == line.replace("@", after).bytes and screen.session.has_quit()
 }
