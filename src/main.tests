@@ -2,6 +2,9 @@
 import sockets { FakeSignals }
 import system { FakeDisk, FakeEnv, FakeLog, FakeStdin, FakeStdout }
 import unix { FakeTerminal }
+import ./chars
+import ./samples { cut_caret }
+import ./screens/keys { backspace, ctrl_e, escape, quit, right, save, step_in }
 
 fn disk_with_file() -> FakeDisk {
   var disk = FakeDisk.new()
@@ -20,8 +23,8 @@ with Env = FakeEnv { vars: Map(), arguments: ["a.json"] },
 test "Ctrl-Q quits, and the terminal is put back" {
   // If the key were lost, the program would rightly keep running.
   run_as_written()
-  Stdin.after(1s, "\x0f")
-  Stdin.after(2s, "\x11")
+  Stdin.after(1s, step_in)
+  Stdin.after(2s, quit)
   expect main() == 0 and Terminal.mode is :normal
   expect Stdout.out.contains("café")
 }
@@ -46,16 +49,17 @@ test "it says so if there's no terminal" {
 
 test "an edit inside a string is saved with its escapes" {
   run_as_written()
-  Stdin.after(1s, "\x0f\x05\"\x13\x11")
+  Stdin.after(1s, step_in + ctrl_e + "\"" + save + quit)
   expect main() == 0 and Fs.files["a.json"] == `"caf\u00E9\""`
 }
 
 test "Alt with a key leaves the pane open, but Esc and a later key don't" {
   run_as_written()
-  Fs.write_file("a.json", `{"a": "x\nhi"}`)
-  Stdin.after(1s, "\x1b[C".repeat(10) + "\x0f\x1b\x7f\x1bb")
-  Stdin.after(2s, "\"\x1b")
-  Stdin.after(3s, "b\"\x13\x11")
+  (text, caret) = cut_caret(`{"a": "x\n^hi"}`)
+  Fs.write_file("a.json", chars.to_text(text))
+  Stdin.after(1s, right.repeat(caret) + step_in + escape + backspace + escape + "b")
+  Stdin.after(2s, "\"" + escape)
+  Stdin.after(3s, "b\"" + save + quit)
   expect main() == 0 and Fs.files["a.json"] == `{"a": "x\n\"b"hi"}`
   expect Stdout.out.contains("nothing")
 }

@@ -9,6 +9,7 @@ pub const save = "\x13"
 pub const quit = "\x11"
 pub const ctrl_a = "\x01"
 pub const ctrl_c = "\x03"
+pub const ctrl_e = "\x05"
 pub const ctrl_h = "\x08"
 
 pub const escape = "\x1b"
